@@ -1,0 +1,156 @@
+// The files that have been read, each only once, and the way from an address to an element.
+// All addresses here are relative to the root map's folder.
+import io
+import system
+import ./dita
+import ./uri
+import ./xml
+
+pub type Id = index of Library.elements
+type FileId = index of Library.files
+
+pub type Kind = map | topic | other
+pub type Child = element(Id) | leaf(xml.Node)
+
+pub data Element {
+  name: Text,
+  kind: Kind,
+  attributes: List<xml.Attribute>,  // The href has been respelled for the root map's folder.
+  children: List<Child>,
+  parent: Id?,
+  line: Int,
+}
+
+// Says why a reference can't be followed.
+pub data Unresolved { reason: Text }
+
+type File { name: Text, address: Text }
+type Stored { element: Frozen<Element>, file: FileId }
+type Loaded = root(Id) | failed(Unresolved)
+
+pub type Library {
+  map_folder: Text,
+  working_folder: Text,  // Messages name files from here.
+  files: List<File> = [],
+  elements: List<Stored> = [],
+  by_path: Map<Text, Loaded> = Map(),
+  topics: Map<(FileId, Text), Id> = Map(),
+  members: Map<(Id, Text), Id> = Map(),  // These are keyed by the enclosing topic or map.
+}
+
+// Both folders are absolute paths.
+pub fn Library.new(map_folder: Str, working_folder: Str) -> Library {
+  Library { map_folder, working_folder }
+}
+
+pub fn Library.element(self, id: Id) -> Frozen<Element> { @elements[id].element }
+
+pub fn Element.attribute(self, name: Str) -> Str? {
+  from self
+
+  xml.value_of(@attributes, name)
+}
+
+fn Library.file(self, id: Id) -> read File { @files[@elements[id].file] }
+
+pub fn Library.location(self, id: Id) -> Text { "{@file(id).name}:{@element(id).line}" }
+
+// Respells an address that was written on this element.
+pub fn Library.rebase(self, address: Str, written_on: Id) -> Text {
+  uri.rebase(address, @file(written_on).address)
+}
+
+// Returns the element that an address names, which is the root if it has no fragment.
+pub fn Library.find(edit self, address: Str) -> Id {
+  if uri.is_remote(address) { fail Unresolved { reason: "{address} isn't a local file" } }
+  root = @load(uri.file_path(address, @map_folder))
+  encoded = address.cut('#').1 else ""
+  fragment: Text = encoded.percent_decode() else encoded
+  if fragment.is_empty() { return root }
+  if @element(root).kind == :map { return @member(root, fragment) }
+
+  (topic_id, member_id) = fragment.cut('/')
+  topic = @topics.get((@elements[root].file, topic_id))
+    else fail Unresolved { reason: "{@file(root).name} has no topic with the id \"{topic_id}\"" }
+
+  if member_id is some(name) { @member(topic, name) } else { topic }
+}
+
+// Returns the first element with this id in a topic or a map, leaving out nested topics.
+pub fn Library.member(self, container: Id, name: Str) -> Id {
+  @members.get((container, name)) else fail Unresolved {
+    reason: "the <{@element(container).name}> at {@location(container)} has no element with the id \"{name}\"",
+  }
+}
+
+fn Library.load(edit self, path: Str) -> Id {
+  if not @by_path.has(path) {
+    loaded = Loaded.root(@read_file(path)) catch e { :failed(e) }
+    @by_path[path] = loaded
+  }
+
+  match @by_path[path] {
+    :root(id) => id
+    :failed(failure) => fail failure
+  }
+}
+
+fn Library.read_file(edit self, path: Str) -> Id {
+  name = uri.relative_path(path, @working_folder)
+
+  // A map may lead anywhere, as to ../shared/warnings.dita.
+  bytes = io.read(system.any_path(path)) catch e {
+    fail Unresolved { reason: "can't read {name}: {e.reason}" }
+  }
+
+  root = xml.parse(bytes) catch e { fail Unresolved { reason: "{name}:{e.line}: {e.message}" } }
+  @files.push(File { name, address: uri.address_of(path, @map_folder) })
+  kind: Kind = if dita.is_map(root) { :map } else if root.name == "dita" { :other } else { :topic }
+  @store(root, kind, FileId.at(@files, @files.size - 1), parent: none, container: none)
+}
+
+fn Library.store(
+  edit self,
+  source: xml.Element,
+  kind: Kind,
+  file: FileId,
+  parent: Id?,
+  container: Id?,
+) -> Id {
+  attributes = respelled(source.attributes, @files[file].address)
+  element = Element { name: source.name, kind, attributes, children: [], parent, line: source.line }
+  @elements.push(Stored { element: Frozen.of(element), file })
+  id = Id.at(@elements, @elements.size - 1)
+  inner_container = if kind == :other { container } else { id }
+
+  if xml.value_of(source.attributes, "id") is some(name) {
+    if kind == :topic {
+      _ = @topics.get_or_insert((file, name), id)
+    } else if inner_container is some(owner) {
+      _ = @members.get_or_insert((owner, name), id)
+    }
+  }
+
+  var children = List<Child>()
+  for node in source.children {
+    if node is :element(child) {
+      is_topic = source.name == "dita" or (kind == :topic and dita.is_nested_topic(child))
+      child_kind: Kind = if is_topic { :topic } else { :other }
+      children.push(:element(@store(child, child_kind, file, id, inner_container)))
+    } else {
+      children.push(:leaf(node))
+    }
+  }
+
+  @elements[id].element.edit_value(stored => stored.children = children)
+  id
+}
+
+fn respelled(attributes: [xml.Attribute], file_address: Str) -> List<xml.Attribute> {
+  is_external = xml.value_of(attributes, "scope") == "external"
+  attributes.map(attribute => if attribute.name == "href" and not is_external {
+    xml.Attribute { name: "href", value: uri.rebase(attribute.value, file_address) }
+  } else {
+    attribute
+  })
+}
