@@ -55,6 +55,13 @@ fn Library.file(self, id: Id) -> read File { @files[@elements[id].file] }
 
 pub fn Library.location(self, id: Id) -> Text { "{@file(id).name}:{@element(id).line}" }
 
+// Returns an element's location and its start tag, with only its id and the named attribute.
+pub fn Library.describe(self, id: Id, attribute: Str = "id") -> Text {
+  element = @element(id)
+  shown = element.attributes.filter(each => each.name == "id" or each.name == attribute)
+  "{@location(id)} <{element.name}{shown.map(each => " {each.name}=\"{each.value}\"").join("")}>"
+}
+
 // Respells an address that was written on this element.
 pub fn Library.rebase(self, address: Str, written_on: Id) -> Text {
   uri.rebase(address, @file(written_on).address)

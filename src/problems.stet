@@ -1,0 +1,45 @@
+// The messages for the writer. Content that's reused is resolved many times, but each of its
+// problems is reported once.
+import ./library { Id, Library }
+import ./trail { Cycle, Step }
+
+pub type Problems {
+  pub readonly messages: Set<Text> = Set(),
+  pub readonly has_error: Bool = false,
+  cycles: Set<List<Id>> = Set(),
+}
+
+pub fn Problems.new() -> Problems { Problems {} }
+
+pub fn Problems.has_cycle(self) -> Bool { not @cycles.is_empty() }
+
+pub fn Problems.warn(edit self, location: Str, message: Str) {
+  @messages.add("{location}: warning: {message}")
+}
+
+pub fn Problems.error(edit self, location: Str, message: Str) {
+  @messages.add("{location}: error: {message}")
+  @has_error = true
+}
+
+pub fn Problems.cycle(edit self, cycle: Cycle, library: Library) {
+  // It's the same cycle wherever it's entered.
+  members = cycle.chain.map(step => step.source).sorted()
+  if @cycles.has(members) { return }
+  @cycles.add(members)
+
+  var message = "circular inclusion"
+  for step in cycle.chain { message.add("\n  {describe_step(step, library)}") }
+  for step in reverse cycle.approach {
+    if not members.has(step.source) {
+      message.add("\n  reached from {library.describe(step.source, step.attribute)}")
+    }
+  }
+
+  @error(library.location(cycle.chain[0].source), message)
+}
+
+fn describe_step(step: Step, library: Library) -> Text {
+  source = library.describe(step.source, step.attribute)
+  "{source} includes {library.describe(step.target.element)}"
+}
