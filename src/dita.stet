@@ -1,5 +1,6 @@
 // What DITA's elements mean. Without DTDs, that has to come from a class attribute if one is
 // written out, or else from an element's name and shape.
+import ./uri
 import ./xml
 
 const topic_names: List<Text> = [
@@ -23,4 +24,59 @@ pub fn is_nested_topic(child: xml.Element) -> Bool {
   topic_names.has(child.name)
     or has_class(child.attributes, "topic/topic")
     or child.children.any(node => node is :element(inner) and inner.name == "title")
+}
+
+const metadata_names: List<Text> = [
+  "title", "booktitle", "topicmeta", "bookmeta", "data", "data-about", "navref",
+]
+
+// Returns true if an element of a map holds text, and so isn't part of its structure.
+pub fn is_metadata(name: Str, attributes: [xml.Attribute]) -> Bool {
+  metadata_names.has(name)
+    or ["map/topicmeta", "topic/title", "topic/data"].any(token => has_class(attributes, token))
+}
+
+// The attributes that an element of a map passes down to those inside it.
+pub data Cascade {
+  scope: Text? = none,
+  format: Text? = none,
+  is_resource_only: Bool = false,
+  is_in_reltable: Bool = false,
+}
+
+// Returns what holds for an element that stands where this cascade does.
+pub fn Cascade.enter(self, name: Str, attributes: [xml.Attribute]) -> Cascade {
+  is_mapref = name == "mapref" or has_class(attributes, "mapgroup-d/mapref")
+  inherited_format: Text? = if is_mapref {
+    "ditamap"
+  } else if @format == "ditamap" {
+    none
+  } else {
+    @format
+  }
+
+  is_resource_only = match xml.value_of(attributes, "processing-role") {
+    some(role) => role == "resource-only"
+    none => @is_resource_only
+      or name is "keydef" | "subjectScheme"
+      or has_class(attributes, "mapgroup-d/keydef")
+  }
+
+  Cascade {
+    scope: xml.value_of(attributes, "scope") else @scope,
+    format: xml.value_of(attributes, "format") else inherited_format,
+    is_resource_only,
+    is_in_reltable: @is_in_reltable or name == "reltable" or has_class(attributes, "map/reltable"),
+  }
+}
+
+// What an href in a map brings into the manual.
+pub type Role = submap | topic | link_only
+
+pub fn Cascade.role(self, href: Str) -> Role {
+  if uri.is_remote(href) or @scope is some("external" | "peer") { return :link_only }
+  format = @format else uri.extension(href) else "dita"
+  if format == "ditamap" { return :submap }
+  is_dita = format == "dita" or (@format is none and format == "xml")
+  if is_dita and not @is_resource_only and not @is_in_reltable { :topic } else { :link_only }
 }

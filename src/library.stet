@@ -24,7 +24,7 @@ pub data Element {
 // Says why a reference can't be followed.
 pub data Unresolved { reason: Text }
 
-type File { name: Text, address: Text }
+type File { name: Text, address: Text, is_map: Bool }
 type Stored { element: Frozen<Element>, file: FileId }
 type Loaded = root(Id) | failed(Unresolved)
 
@@ -52,6 +52,8 @@ pub fn Element.attribute(self, name: Str) -> Str? {
 }
 
 fn Library.file(self, id: Id) -> read File { @files[@elements[id].file] }
+
+pub fn Library.is_in_map(self, id: Id) -> Bool { @file(id).is_map }
 
 pub fn Library.location(self, id: Id) -> Text { "{@file(id).name}:{@element(id).line}" }
 
@@ -111,8 +113,9 @@ fn Library.read_file(edit self, path: Str) -> Id {
   }
 
   root = xml.parse(bytes) catch e { fail Unresolved { reason: "{name}:{e.line}: {e.message}" } }
-  @files.push(File { name, address: uri.address_of(path, @map_folder) })
-  kind: Kind = if dita.is_map(root) { :map } else if root.name == "dita" { :other } else { :topic }
+  is_map = dita.is_map(root)
+  @files.push(File { name, address: uri.address_of(path, @map_folder), is_map })
+  kind: Kind = if is_map { :map } else if root.name == "dita" { :other } else { :topic }
   @store(root, kind, FileId.at(@files, @files.size - 1), parent: none, container: none)
 }
 

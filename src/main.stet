@@ -1,24 +1,41 @@
 // ditaflat MAP
+//
+// Exits with 0 if the manual was printed, even with warnings, with 1 if it has errors, with 2 for a
+// wrong command line or a root map that can't be read, and with 3 if the output was lost.
 import cli
 import io
+import ./library { Library }
+import ./resolver { Outcome }
+import ./uri
 import ./xml
 
-// Prints a DITA map as XML.
+// Prints a DITA map and its topics as one XML document, with all reused content filled in.
 data Options {
   map: cli.File,  // the root map
 }
 
 Options is cli.Cli { map as "MAP" }
 
+fn flatten_file(map: Path) -> Outcome {
+  path = io.real_path(map)
+  folder = path.cut_last('/').0
+  resolver.flatten(Library(folder, io.real_path(".")), uri.address_of(path, folder))
+}
+
 fn main() -> u8 {
   options = cli.read<Options>("ditaflat") catch e { return cli.report(e) }
-  bytes = io.read(options.map.path()) catch e { return io.report(2, "ditaflat: {e}") }
-  root = xml.parse(bytes) catch e {
-    io.print_error("{options.map.text()}:{e.line}: error: {e.message}")
-    return 1
+  outcome = flatten_file(options.map.path()) catch e {
+    io.print_error(match e {
+      io.Error(failure) => "ditaflat: {failure.unquoted()}"
+      library.Unresolved(failure) => "ditaflat: {failure.reason}"
+    })
+
+    return 2
   }
 
-  io.write_stdout(xml.write(root)) catch e {
+  for message in outcome.messages { io.print_error(message) }
+  document = outcome.document else return 1
+  io.write_stdout(xml.write(document)) catch e {
     return io.report(3, "ditaflat: the output is incomplete: {e}")
   }
 

@@ -3,11 +3,49 @@ import server/scenarios { CommandResult, run_command }
 
 const declaration = "<?xml version=\"1.0\" encoding=\"UTF-8\"?>\n"
 
-test "a map is printed, and a missing one exits with 2" with scenarios {
-  scenarios.run(main, autostart: false, files: [("a.ditamap", "<map></map>")], () => {
-    expect run_command("a.ditamap") == CommandResult { stdout: "{declaration}<map/>\n" }
+fn with_manuals(scene: fn()) {
+  scenarios.run(
+    main,
+    autostart: false,
+    files: [
+      ("maps/good.ditamap", "<map><topicref href='../a.dita'/></map>"),
+      ("maps/broken.ditamap", "<map><topicref href='b.dita'/></map>"),
+      ("maps/cut.ditamap", "<map>"),
+      ("a.dita", "<topic id='a'/>"),
+    ],
+    scene,
+  )
+}
+
+test "a manual is printed" with scenarios {
+  with_manuals(() => {
+    expect run_command("maps/good.ditamap") == CommandResult {
+      stdout: "{declaration}<map><topicref href=\"../a.dita\"><topic id=\"a\"/></topicref></map>\n",
+    }
+  })
+}
+
+test "a manual with an error isn't printed, and exits with 1" with scenarios {
+  with_manuals(() => {
+    expect run_command("maps/broken.ditamap") == CommandResult {
+      exit_code: 1,
+      stderr: "maps/broken.ditamap:1: error: <topicref href=\"b.dita\">: "
+        + "can't read maps/b.dita: no such file or folder\n",
+    }
+  })
+}
+
+test "a root that isn't a readable map exits with 2" with scenarios {
+  with_manuals(() => {
     expect run_command("x")
-      == CommandResult { exit_code: 2, stderr: "ditaflat: \"x\": no such file or folder\n" }
+      == CommandResult { exit_code: 2, stderr: "ditaflat: x: no such file or folder\n" }
+    expect run_command("a.dita")
+      == CommandResult { exit_code: 2, stderr: "ditaflat: a.dita:1 <topic id=\"a\"> isn't a map\n" }
+    expect run_command("maps/cut.ditamap") == CommandResult {
+      exit_code: 2,
+      stderr: "ditaflat: maps/cut.ditamap:1: <map> isn't closed\n",
+    }
+
     expect run_command("--help").stdout.contains("usage")
   })
 }

@@ -1,0 +1,38 @@
+// Helpers that flatten a manual on a fake disk.
+import system { FakeDisk }
+import ./library { Library }
+import ./resolver { Outcome }
+import ./xml
+
+// The map's content goes in /root.ditamap, and the other files are named from there.
+pub fn flatten(map: Str, files: [(Str, Str)] = []) -> Outcome {
+  var disk = FakeDisk.new()
+  disk.files["/root.ditamap"] = "<map>{map}</map>".bytes
+  for (name, text) in files { disk.files["/{name}"] = text.bytes }
+  with Fs, Disk, FileInfo, FileControl = take disk {
+    resolver.flatten(Library("/", "/"), "root.ditamap") catch e {
+      Outcome { document: none, messages: [e.reason] }
+    }
+  }
+}
+
+pub fn topic(body: Str) -> Text { "<topic id='t'><body>{body}</body></topic>" }
+
+// Returns the messages, and then the XML inside each element with this name, a line for each.
+// Double quotes become single ones, which are easier to write in a test.
+pub fn show(outcome: Outcome, name: Str = "body") -> Text {
+  var lines = copy outcome.messages
+  if outcome.document is some(root) { collect(root, name, edit lines) }
+  lines.join("\n").replace("\"", "'")
+}
+
+fn collect(element: xml.Element, name: Str, edit lines: List<Text>) {
+  if element.name == name {
+    written = xml.write(xml.Element { name: "_", children: element.children })
+    return lines.push((written.cut_text("<_>").1 else "").trim_suffix("</_>\n"))
+  }
+
+  for child in element.children {
+    if child is :element(inner) { collect(inner, name, edit lines) }
+  }
+}

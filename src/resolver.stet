@@ -1,0 +1,79 @@
+// Flattens a root map into one document, in which each reference to a map or a topic holds what
+// it refers to.
+import ./dita { Cascade }
+import ./library { Id, Library, Unresolved }
+import ./problems { Problems }
+import ./trail { Step, Target, Trail }
+import ./xml
+
+part maps, content
+
+// Each level takes a few stack frames, so this is what stands between deep input and a crash.
+const max_nesting = 2000
+
+// There's no document if there was an error.
+pub data Outcome { document: xml.Element?, messages: List<Text> }
+
+type Resolver {
+  library: Library,
+  problems: Problems = Problems(),
+  explored: Set<Target> = Set(),  // The targets that were entered after a cycle was found.
+}
+
+// One use of a source element, which may have many.
+type Site { id: Id, trail: Trail = :start, nesting: Int = 0 }
+
+fn Site.child(self, id: Id) -> Site { Site { ..self, id, nesting: @nesting + 1 } }
+
+// Fails if the root map itself can't be read.
+pub fn flatten(take library: Library, root_address: Str) -> Outcome {
+  root = library.find(root_address)
+  if library.element(root).kind != :map {
+    fail Unresolved { reason: "{library.describe(root)} isn't a map" }
+  }
+
+  var resolver = Resolver { library }
+  nodes = resolver.flatten_map(Site { id: root }, Cascade {})
+  Outcome { document: resolver.document(nodes, root), messages: resolver.problems.messages.keys() }
+}
+
+fn Resolver.document(edit self, take nodes: List<xml.Node>, root: Id) -> xml.Element? {
+  claim if result is not none { not @problems.has_error }
+
+  if @problems.has_error { return none }
+  if nodes.size == 1 and nodes.pop() is some(:element(document)) { return document }
+  @problems.error(@library.location(root), "the root map has to resolve to one element")
+  none
+}
+
+// Takes a step from a site. Returns none, with an error on record, if that can't be done.
+fn Resolver.follow(edit self, site: Site, step: Step) -> Site? {
+  trail = site.trail.follow(step) catch cycle {
+    @problems.cycle(cycle, @library)
+    return none
+  }
+
+  if site.nesting >= max_nesting {
+    @reject(site.id, step.attribute, "reuse is nested more than {max_nesting} levels deep")
+    return none
+  }
+
+  // After a cycle there'll be no output, and only other problems are left to find. One visit to
+  // each target finds them, where trying every path through a tangle could take years.
+  if @problems.has_cycle() {
+    if @explored.has(step.target) { return none }
+    @explored.add(step.target)
+  }
+
+  Site { id: step.target.element, trail, nesting: site.nesting + 1 }
+}
+
+fn Resolver.reject(edit self, id: Id, attribute: Str, reason: Str) {
+  @problems.error(@library.location(id), "{@quote(id, attribute)}: {reason}")
+}
+
+fn Resolver.quote(self, id: Id, attribute: Str) -> Text {
+  element = @library.element(id)
+  value = element.attribute(attribute) else return "<{element.name}>"
+  "<{element.name} {attribute}=\"{value}\">"
+}
