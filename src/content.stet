@@ -2,14 +2,32 @@
 part of resolver
 
 fn Resolver.flatten_content(edit self, site: Site) -> List<xml.Node> {
-  element = @library.element(site.id)
-  var children = List<xml.Node>()
-  for child in element.children {
-    match child {
-      :element(id) => children.append(@flatten_content(site.child(id)))
-      :leaf(node) => children.push(node)
+  var nodes = List<xml.Node>()
+  for part in take @expand(site) {
+    match take part {
+      :piece(piece) => nodes.push(@flatten_piece(piece))
+      :leaf(node) => nodes.push(node)
     }
   }
 
-  [:element(xml.Element { name: element.name, attributes: element.attributes, children })]
+  nodes
+}
+
+fn Resolver.flatten_piece(edit self, piece: Piece) -> xml.Node {
+  piece.to_node(@flatten_children(piece.content))
+}
+
+fn Resolver.flatten_children(edit self, take parent: Site) -> List<xml.Node> {
+  element = @library.element(parent.id)
+  if element.kind == :topic { parent.context.topic = parent.id }
+
+  var nodes = List<xml.Node>()
+  for child in element.children {
+    match child {
+      :element(id) => nodes.append(@flatten_content(parent.child(id)))
+      :leaf(node) => nodes.push(node)
+    }
+  }
+
+  nodes
 }

@@ -85,6 +85,40 @@ pub fn Library.find(edit self, address: Str) -> Id {
   if member_id is some(name) { @member(topic, name) } else { topic }
 }
 
+// A <dita> element only wraps topics, and an address of its file means the first of them.
+pub fn Library.first_topic(self, id: Id) -> Id {
+  if @element(id).name != "dita" { return id }
+  @child_ids(id).first() else fail Unresolved { reason: "{@describe(id)} has no topic" }
+}
+
+pub fn Library.child_ids(self, parent: Id) -> List<Id> {
+  @element(parent).children.filter_map(child => if child is :element(id) { id } else { none })
+}
+
+// Returns the innermost topic or map that an element is in, which may be the element itself.
+pub fn Library.container(self, id: Id) -> Id {
+  element = @element(id)
+  if element.kind == :other and element.parent is some(parent) { @container(parent) } else { id }
+}
+
+// Returns the xml:lang and the namespace declarations that are in force at an element.
+pub fn Library.xml_context(self, id: Id) -> List<xml.Attribute> {
+  element = @element(id)
+  var found = if element.parent is some(parent) { @xml_context(parent) } else { [] }
+  for attribute in element.attributes {
+    if attribute.name == "xml:lang" or attribute.name.cut(':').0 == "xmlns" {
+      found.retain(outer => outer.name != attribute.name)
+      found.push(attribute)
+    }
+  }
+
+  found
+}
+
+pub fn Library.has_member(self, container: Id, name: Str) -> Bool {
+  @members.has((container, name))
+}
+
 // Returns the first element with this id in a topic or a map, leaving out nested topics.
 pub fn Library.member(self, container: Id, name: Str) -> Id {
   @members.get((container, name)) else fail Unresolved {

@@ -1,46 +1,55 @@
 // The structure of maps: which submaps and topics they bring in.
 part of resolver
 
-fn Resolver.flatten_map(edit self, site: Site, outer: Cascade) -> List<xml.Node> {
+fn Resolver.flatten_map(edit self, site: Site, cascade: Cascade) -> List<xml.Node> {
   element = @library.element(site.id)
   if dita.is_metadata(element.name, element.attributes) { return @flatten_content(site) }
+  @expand(site).map(part => match part {
+    :piece(piece) => @flatten_branch(piece, cascade)
+    :leaf(node) => node
+  })
+}
 
-  cascade = outer.enter(element.name, element.attributes)
+fn Resolver.flatten_branch(edit self, piece: Piece, outer: Cascade) -> xml.Node {
+  cascade = outer.enter(piece.name, piece.plain_attributes())
   var children = List<xml.Node>()
-  if element.attribute("href") is some(href) {
-    match cascade.role(href) {
-      :submap => if @open(site, href, wants_map: true) is some(submap) {
+  if piece.attribute("href") is some(href) {
+    match cascade.role(href.value) {
+      :submap => if @open(href, wants_map: true) is some(submap) {
         children = @flatten_map(submap, Cascade { ..cascade, format: none })
       }
-      :topic => if @open(site, href, wants_map: false) is some(topic) {
+      :topic => if @open(href, wants_map: false) is some(topic) {
         children = @flatten_content(topic)
       }
       :link_only => {}
     }
   }
 
+  element = @library.element(piece.content.id)
   for child in element.children {
     match child {
-      :element(id) => children.append(@flatten_map(site.child(id), cascade))
+      :element(id) => children.append(@flatten_map(piece.content.child(id), cascade))
       :leaf(node) => children.push(node)
     }
   }
 
-  [:element(xml.Element { name: element.name, attributes: element.attributes, children })]
+  piece.to_node(children)
 }
 
 // Follows an href to the map or the topic that it names.
-fn Resolver.open(edit self, site: Site, href: Str, wants_map: Bool) -> Site? {
-  target = @library.find(href) catch e {
-    @reject(site.id, "href", e.reason)
+fn Resolver.open(edit self, href: Attribute, wants_map: Bool) -> Site? {
+  source = href.site.id
+  element = @library.find(href.value) catch e {
+    @reject(source, "href", e.reason)
     return none
   }
 
-  if @library.is_in_map(target) != wants_map {
+  if @library.is_in_map(element) != wants_map {
     found = if wants_map { "isn't a map" } else { "is a map, and needs format=\"ditamap\"" }
-    @reject(site.id, "href", "{@library.describe(target)} {found}")
+    @reject(source, "href", "{@library.describe(element)} {found}")
     return none
   }
 
-  @follow(site, Step { source: site.id, attribute: "href", target: Target { element: target } })
+  target = Target { element, context: Context {} }
+  @follow(href.site, Step { source, attribute: "href", target })
 }

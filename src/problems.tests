@@ -1,5 +1,5 @@
 import system { FakeDisk }
-import ./trail { Target, Trail }
+import ./trail { Context, Target, Trail }
 
 fn sample_disk() -> FakeDisk {
   var disk = FakeDisk.new()
@@ -18,7 +18,8 @@ fn walk(names: [Str], edit library: Library, edit problems: Problems) {
   ids = names.map(name => library.find("m.ditamap#{name}"))
   var path = Trail.start
   for at in 1..ids.size {
-    step = Step { source: ids[at - 1], attribute: "conref", target: Target { element: ids[at] } }
+    target = Target { element: ids[at], context: Context {} }
+    step = Step { source: ids[at - 1], attribute: "conref", target }
     path = path.follow(step) catch cycle { return problems.cycle(cycle, library) }
   }
 }

@@ -3,10 +3,11 @@
 import ./dita { Cascade }
 import ./library { Id, Library, Unresolved }
 import ./problems { Problems }
-import ./trail { Step, Target, Trail }
+import ./trail { Context, Step, Target, Trail }
+import ./uri
 import ./xml
 
-part maps, content
+part maps, content, conrefs
 
 // Each level takes a few stack frames, so this is what stands between deep input and a crash.
 const max_nesting = 2000
@@ -21,7 +22,7 @@ type Resolver {
 }
 
 // One use of a source element, which may have many.
-type Site { id: Id, trail: Trail = :start, nesting: Int = 0 }
+type Site { id: Id, context: Context = Context {}, trail: Trail = :start, nesting: Int = 0 }
 
 fn Site.child(self, id: Id) -> Site { Site { ..self, id, nesting: @nesting + 1 } }
 
@@ -65,11 +66,15 @@ fn Resolver.follow(edit self, site: Site, step: Step) -> Site? {
     @explored.add(step.target)
   }
 
-  Site { id: step.target.element, trail, nesting: site.nesting + 1 }
+  Site { id: step.target.element, context: step.target.context, trail, nesting: site.nesting + 1 }
 }
 
 fn Resolver.reject(edit self, id: Id, attribute: Str, reason: Str) {
   @problems.error(@library.location(id), "{@quote(id, attribute)}: {reason}")
+}
+
+fn Resolver.warn(edit self, id: Id, attribute: Str, reason: Str) {
+  @problems.warn(@library.location(id), "{@quote(id, attribute)}: {reason}")
 }
 
 fn Resolver.quote(self, id: Id, attribute: Str) -> Text {

@@ -2,8 +2,13 @@
 // extended into a new one, so what one element has borrowed is no concern of its siblings.
 import ./library { Id }
 
+// All that the meaning of an element depends on, besides the element itself.
+pub data Context {
+  topic: Id? = none,  // The topic that it ends up in.
+}
+
 // What a reference leads to. Arriving at a target from inside that same target would never end.
-pub data Target { element: Id }
+pub data Target { element: Id, context: Context }
 
 pub data Step {
   source: Id,       // The element that holds the reference.

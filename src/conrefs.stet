@@ -1,0 +1,125 @@
+// Content references: what an element turns into once it has borrowed another's content.
+part of resolver
+
+// An attribute remembers where it was written, since one element can combine several others'.
+type Attribute { name: Text, value: Text, site: Site }
+
+// An element with its conref resolved. Its children, which aren't resolved yet, are those of the
+// element at `content`.
+type Piece { name: Text, attributes: List<Attribute>, content: Site }
+
+type Part = piece(Piece) | leaf(xml.Node)
+
+const reuse_attributes: List<Text> = ["conref"]
+
+fn Piece.attribute(self, name: Str) -> read Attribute? {
+  from self
+
+  @attributes.first_where(attribute => attribute.name == name)
+}
+
+fn Piece.plain_attributes(self) -> List<xml.Attribute> {
+  @attributes.map(attribute => xml.Attribute { name: attribute.name, value: attribute.value })
+}
+
+fn Piece.to_node(self, take children: List<xml.Node>) -> xml.Node {
+  :element(xml.Element { name: @name, attributes: @plain_attributes(), children })
+}
+
+// Returns what takes an element's place, which is nothing if its reference is broken.
+fn Resolver.expand(edit self, site: Site) -> List<Part> {
+  element = @library.element(site.id)
+  attributes = element.attributes.map(attribute => Attribute {
+    name: attribute.name,
+    value: attribute.value,
+    site,
+  })
+
+  own = Piece { name: element.name, attributes, content: site }
+  if element.attribute("conaction") is not none {
+    @warn(site.id, "conaction", "pushing content isn't supported, so this is left as it is")
+    return [:piece(own)]
+  }
+
+  step = @content_reference(site) catch e {
+    @reject(site.id, "conref", e.reason)
+    return []
+  }
+
+  target = @follow(site, step else return [:piece(own)]) else return []
+  var parts = @expand(target)
+  for edit part in parts {
+    if edit part is :piece(borrowed) {
+      @check_type(site.id, target.id)
+      borrowed.take_place_of(own)
+      borrowed.add_missing(@inherited_attributes(target, placed_at: site.id))
+    }
+  }
+
+  parts
+}
+
+fn Resolver.content_reference(edit self, site: Site) -> Step? {
+  address = try @library.element(site.id).attribute("conref")
+  target = Target { element: @find_content(address, site), context: site.context }
+  Step { source: site.id, attribute: "conref", target }
+}
+
+fn Resolver.find_content(edit self, address: Str, site: Site) -> Id {
+  if not uri.is_same_topic(address) {
+    return @library.first_topic(@library.find(@library.rebase(address, site.id)))
+  }
+
+  written_in = @library.container(site.id)
+  used_in = site.context.topic else written_in
+  name = address.strip_prefix("#./") else return used_in
+
+  // The element that's meant may have been borrowed along with the reference to it.
+  @library.member(if @library.has_member(used_in, name) { used_in } else { written_in }, name)
+}
+
+// Gives a borrowed element the name and the attributes of the element that borrows it.
+fn Piece.take_place_of(edit self, borrower: Piece) {
+  overrides = borrower.attributes.filter(attribute => {
+    not reuse_attributes.has(attribute.name) and attribute.value != "-dita-use-conref-target"
+  })
+
+  borrowed = replace(edit @attributes, overrides)
+  is_renamed = @name != borrower.name
+  @add_missing(borrowed.filter(attribute => match attribute.name {
+    "id" => borrower.attribute("id") is not none  // It was -dita-use-conref-target.
+    "class" => not is_renamed
+    else => true
+  }))
+
+  @name = borrower.name
+}
+
+fn Piece.add_missing(edit self, attributes: [Attribute]) {
+  for attribute in attributes {
+    if @attribute(attribute.name) is none { @attributes.push(attribute) }
+  }
+}
+
+// Returns the language and namespaces that an element would lose by being moved.
+fn Resolver.inherited_attributes(self, site: Site, placed_at: Id) -> List<Attribute> {
+  present = @library.xml_context(placed_at)
+  @library.xml_context(site.id)
+    .filter(attribute => not present.has(attribute))
+    .map(attribute => Attribute { name: attribute.name, value: attribute.value, site })
+}
+
+// Without DTDs, a specialization can't always be told from a mistake, so this only warns.
+fn Resolver.check_type(edit self, borrower: Id, lender: Id) {
+  name = @library.element(borrower).name
+  lent = @library.element(lender)
+  if lent.name == name or (name == "topic" and lent.kind == :topic) { return }
+  if lent.attribute("class") is some(class) and class.words().any(word => word.cut('/').1 == name) {
+    return
+  }
+
+  @problems.warn(
+    @library.location(borrower),
+    "<{name}> borrows from another type of element, {@library.describe(lender)}",
+  )
+}
