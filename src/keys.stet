@@ -1,0 +1,148 @@
+// Key scopes, and which definition of a key wins in each.
+
+pub type ScopeId = Size
+
+pub const root_scope: ScopeId = 0
+
+// Where an element stands: how many maps below the root map it is, and its place in document order
+// once every submap is counted as standing where it's referenced.
+pub data Position { map_depth: Int, order: Int }
+
+// `definition` is the caller's number for the element that defines the key.
+pub data Binding { position: Position, definition: Int }
+
+type Scope { parent: ScopeId?, position: Position, label: Text }
+
+pub type KeySpace {
+  scopes: List<Scope>,
+  bindings: Map<(ScopeId, Text), List<Binding>> = Map(),
+  named_children: Map<(ScopeId, Text), List<ScopeId>> = Map(),
+}
+  claim every id, scope in @scopes {
+    if scope.parent is some(parent) { parent < id }
+  }
+
+pub fn KeySpace.new() -> KeySpace {
+  root = Scope { parent: none, position: Position { map_depth: 0, order: 0 }, label: "" }
+  KeySpace { scopes: [root] }
+}
+
+// A scope can have several names, and two scopes can share one.
+pub fn KeySpace.open_scope(edit self, parent: ScopeId, name: Str, position: Position) -> ScopeId {
+  require parent < @scopes.size
+
+  claim result == (old @scopes).size and @parent(result) == parent
+  claim @scopes[..result] == old @scopes and identical(@bindings, old @bindings)
+
+  label: Text = if parent == root_scope { name } else { "{@label(parent)}.{name}" }
+  @scopes.push(Scope { parent, position, label })
+  scope = @scopes.size - 1
+  @add_name(scope, name)
+  scope
+}
+
+pub fn KeySpace.add_name(edit self, scope: ScopeId, name: Str) {
+  parent = @parent(scope) else panic("the root scope has no name")
+  @named_children.get_or_insert((parent, name), []).push_unique(scope)
+}
+
+// Returns the scope's first name after those of the scopes around it, such as "guide.pro".
+pub fn KeySpace.label(self, scope: ScopeId) -> Str { @scopes[scope].label }
+
+fn KeySpace.parent(self, scope: ScopeId) -> ScopeId? { @scopes[scope].parent }
+
+pub fn KeySpace.define(edit self, scope: ScopeId, key: Str, binding: Binding) {
+  // A definition joins its own scope and no other, and none is lost.
+  claim @own_bindings(scope, key) == (old self).own_bindings(scope, key) + [binding]
+  claim every other: (ScopeId, Text) {
+    (other.0 == scope and other.1 == key) or @bindings.get(other) == (old @bindings).get(other)
+  }
+
+  @bindings.get_or_insert((scope, key), []).push(binding)
+}
+
+fn KeySpace.own_bindings(self, scope: ScopeId, key: Str) -> [Binding] {
+  from self
+
+  @bindings.get((scope, key)) else []
+}
+
+// True if `outer` is `inner`, or is around it.
+spec fn encloses(space: KeySpace, outer: ScopeId, inner: ScopeId) -> Bool {
+  decreases inner
+
+  if outer == inner { return true }
+  if inner >= space.scopes.size { return false }
+  space.scopes[inner].parent is some(parent) and parent < inner and encloses(space, outer, parent)
+}
+
+// A key's definition, and the scope in which it won.
+pub data Winner { scope: ScopeId, binding: Binding }
+
+pub fn KeySpace.look_up(self, scope: ScopeId, key: Str) -> Winner? {
+  // An enclosing scope beats an inner one: the key is found if any scope around the reference
+  // defines it, and no scope around the winning one does.
+  claim if result is none {
+    every outer: ScopeId {
+      if encloses(self, outer, scope) { @own_bindings(outer, key).is_empty() }
+    }
+  }
+
+  claim if result is some(winner) {
+    every outer: ScopeId {
+      if outer != winner.scope and encloses(self, outer, winner.scope) {
+        @own_bindings(outer, key).is_empty()
+      }
+    }
+  }
+
+  // Within that scope the shallowest map wins, and then document order.
+  claim if result is some(winner) {
+    every rival in @own_bindings(winner.scope, key) {
+      not outranks(rival.position, winner.binding.position)
+    }
+  }
+
+  // Another product's definition never comes in, unless the key names its scope with a dot.
+  claim if result is some(winner) {
+    encloses(self, winner.scope, scope)
+      and (key.has('.') or @own_bindings(winner.scope, key).has(winner.binding))
+  }
+
+  if @parent(scope) is some(parent) and @look_up(parent, key) is some(winner) { return winner }
+  Winner { scope, binding: try @best_binding(scope, key) }
+}
+
+spec fn outranks(a: Position, b: Position) -> Bool {
+  a.map_depth < b.map_depth or (a.map_depth == b.map_depth and a.order < b.order)
+}
+
+fn KeySpace.best_binding(self, scope: ScopeId, key: Str) -> Binding? {
+  claim if result is none { @own_bindings(scope, key).is_empty() }
+  claim if result is some(best) {
+    (key.has('.') or @own_bindings(scope, key).has(best))
+      and every rival in @own_bindings(scope, key) { not outranks(rival.position, best.position) }
+  }
+
+  var candidates = copy @own_bindings(scope, key)
+  if key.has('.') { candidates.append(@qualified_bindings(scope, key)) }
+  try candidates.min_by(binding => (binding.position.map_depth, binding.position.order))
+}
+
+// A child scope's key is known to its parent as "child.key", and counts as defined where the child
+// scope begins. A scope's name and a key can both have dots, so any dot may be the one between
+// them.
+fn KeySpace.qualified_bindings(self, scope: ScopeId, key: Str) -> List<Binding> {
+  var found = List<Binding>()
+  for dot, byte in key.bytes {
+    if byte != '.' { continue }
+    children = @named_children.get((scope, key[..dot])) else continue
+    for child in children {
+      if @best_binding(child, key[dot + 1..]) is some(inner) {
+        found.push(Binding { ..inner, position: @scopes[child].position })
+      }
+    }
+  }
+
+  found
+}
