@@ -18,6 +18,13 @@ fn Piece.attribute(self, name: Str) -> read Attribute? {
   @attributes.first_where(attribute => attribute.name == name)
 }
 
+fn Piece.set(edit self, name: Str, value: Str) {
+  @remove(name)
+  @attributes.push(Attribute { name, value, site: @content })
+}
+
+fn Piece.remove(edit self, name: Str) { @attributes.retain(attribute => attribute.name != name) }
+
 fn Piece.plain_attributes(self) -> List<xml.Attribute> {
   @attributes.map(attribute => xml.Attribute { name: attribute.name, value: attribute.value })
 }

@@ -63,3 +63,24 @@ test "a map may be included twice" {
   ])
   expect show(outcome) == "a\na\na\na"
 }
+
+test "a map that includes itself is circular, though each lap would open a new scope" {
+  expect show(manuals.flatten("<mapref keyscope='again' href='root.ditamap'/>")) == """
+    root.ditamap:1: error: circular inclusion
+      root.ditamap:1 <mapref href='root.ditamap'> includes root.ditamap:1 <map>
+    """
+}
+
+test "each copy of a topic says which scope it's for" {
+  outcome = manuals.flatten(
+    "<mapref keyscope='a' href='s.ditamap'/><topicgroup keyscope='b c'><mapref href='s.ditamap'/></topicgroup>",
+    [
+      ("s.ditamap", "<map keyscope='s'><part><topicref href='t.dita'/></part></map>"),
+      ("t.dita", "<topic/>"),
+    ],
+  )
+  expect show(outcome, "part") == """
+    <topicref href='t.dita' resolved-keyscope='a'><topic/></topicref>
+    <topicref href='t.dita' resolved-keyscope='b.s'><topic/></topicref>
+    """
+}

@@ -1,6 +1,7 @@
 // Flattens a root map into one document, in which each reference to a map or a topic holds what
 // it refers to.
 import ./dita { Cascade }
+import ./keys { KeySpace, ScopeId }
 import ./library { Id, Library, Unresolved }
 import ./problems { Problems }
 import ./trail { Context, Step, Target, Trail }
@@ -17,6 +18,9 @@ pub data Outcome { document: xml.Element?, messages: List<Text> }
 
 type Resolver {
   library: Library,
+  keys: KeySpace = KeySpace(),
+  definitions: List<Frozen<Definition>> = [],
+  last_order: Int = 0,  // The place in document order of the latest key or scope.
   problems: Problems = Problems(),
   explored: Set<Target> = Set(),  // The targets that were entered after a cycle was found.
 }
@@ -26,6 +30,8 @@ type Site { id: Id, context: Context = Context {}, trail: Trail = :start, nestin
 
 fn Site.child(self, id: Id) -> Site { Site { ..self, id, nesting: @nesting + 1 } }
 
+fn Site.in_scope(self, scope: ScopeId) -> Site { Site { ..self, context: Context { scope } } }
+
 // Fails if the root map itself can't be read.
 pub fn flatten(take library: Library, root_address: Str) -> Outcome {
   root = library.find(root_address)
@@ -34,7 +40,10 @@ pub fn flatten(take library: Library, root_address: Str) -> Outcome {
   }
 
   var resolver = Resolver { library }
-  nodes = resolver.flatten_map(Site { id: root }, Cascade {})
+  outline = resolver.outline(Site { id: root }, Place {})
+
+  // If a map is broken, its keys are missing, and the errors from that would bury the real one.
+  nodes = if resolver.problems.has_error { [] } else { resolver.publish(outline, keys.root_scope) }
   Outcome { document: resolver.document(nodes, root), messages: resolver.problems.messages.keys() }
 }
 

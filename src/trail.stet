@@ -1,10 +1,12 @@
 // The references that were followed to reach the content in hand. A trail is never changed, only
 // extended into a new one, so what one element has borrowed is no concern of its siblings.
+import ./keys { ScopeId }
 import ./library { Id }
 
 // All that the meaning of an element depends on, besides the element itself.
 pub data Context {
-  topic: Id? = none,  // The topic that it ends up in.
+  scope: ScopeId? = none,  // This is none while the keys are still being collected.
+  topic: Id? = none,       // The topic that it ends up in.
 }
 
 // What a reference leads to. Arriving at a target from inside that same target would never end.
