@@ -10,7 +10,7 @@ type Piece { name: Text, attributes: List<Attribute>, content: Site }
 
 type Part = piece(Piece) | leaf(xml.Node)
 
-const reuse_attributes: List<Text> = ["conref"]
+const reuse_attributes: List<Text> = ["conref", "conkeyref"]
 
 fn Piece.attribute(self, name: Str) -> read Attribute? {
   from self
@@ -48,8 +48,13 @@ fn Resolver.expand(edit self, site: Site) -> List<Part> {
     return [:piece(own)]
   }
 
-  step = @content_reference(site) catch e {
-    @reject(site.id, "conref", e.reason)
+  step = @content_reference(own) catch e {
+    attribute = if own.attribute("conkeyref") is none { "conref" } else { "conkeyref" }
+    match e {
+      Unresolved(failure) => @reject(site.id, attribute, failure.reason)
+      Cycle(cycle) => @problems.cycle(cycle, @library)
+    }
+
     return []
   }
 
@@ -66,9 +71,24 @@ fn Resolver.expand(edit self, site: Site) -> List<Part> {
   parts
 }
 
-fn Resolver.content_reference(edit self, site: Site) -> Step? {
-  address = try @library.element(site.id).attribute("conref")
-  target = Target { element: @find_content(address, site), context: site.context }
+// A conkeyref comes first, and a conref beside it is for when the key isn't defined.
+fn Resolver.content_reference(edit self, borrower: Piece) -> Step? {
+  site = borrower.content
+  if borrower.attribute("conkeyref") is some(reference) {
+    scope = site.context.scope
+      else fail Unresolved { reason: "this isn't supported in the structure of a map" }
+    if @look_up(reference, scope) is some(key) {
+      // The context stays the same, so the keys in borrowed content are the borrower's.
+      target = Target { element: @find_key_content(key), context: site.context }
+      key_definitions = key.definitions.map(definition => definition.id)
+      return Step { source: site.id, attribute: "conkeyref", target, key_definitions }
+    }
+
+    if borrower.attribute("conref") is none { fail Unresolved { reason: @undefined_key(scope) } }
+  }
+
+  address = try borrower.attribute("conref")
+  target = Target { element: @find_content(address.value, site), context: site.context }
   Step { source: site.id, attribute: "conref", target }
 }
 

@@ -73,9 +73,9 @@ test "a cycle is reported with every file and element, and the way into it" {
     "<div id='a' conref='#t/b'/>\n<div id='b'>\n<div conref='../a.dita#t/c'/></div>",
   ) == """
     a.dita:3: error: circular inclusion
-      a.dita:3 <div conref='lib/l.dita#t/a'> includes lib/l.dita:1 <div id='a'>
-      lib/l.dita:1 <div id='a' conref='#t/b'> includes lib/l.dita:2 <div id='b'>
-      lib/l.dita:3 <div conref='../a.dita#t/c'> includes a.dita:2 <div id='c'>
+      a.dita:3 <div conref='lib/l.dita#t/a'> leads to lib/l.dita:1 <div id='a'>
+      lib/l.dita:1 <div id='a' conref='#t/b'> leads to lib/l.dita:2 <div id='b'>
+      lib/l.dita:3 <div conref='../a.dita#t/c'> leads to a.dita:2 <div id='c'>
       reached from a.dita:1 <div conref='lib/l.dita#t/a'>
       reached from root.ditamap:1 <topicref href='a.dita'>
     """

@@ -57,10 +57,11 @@ pub fn Library.is_in_map(self, id: Id) -> Bool { @file(id).is_map }
 
 pub fn Library.location(self, id: Id) -> Text { "{@file(id).name}:{@element(id).line}" }
 
-// Returns an element's location and its start tag, with only its id and the named attribute.
+// Returns an element's location and its start tag, with only the named attribute and those that
+// identify it.
 pub fn Library.describe(self, id: Id, attribute: Str = "id") -> Text {
   element = @element(id)
-  shown = element.attributes.filter(each => each.name == "id" or each.name == attribute)
+  shown = element.attributes.filter(each => each.name is "id" | "keys" or each.name == attribute)
   "{@location(id)} <{element.name}{shown.map(each => " {each.name}=\"{each.value}\"").join("")}>"
 }
 

@@ -51,8 +51,8 @@ test "maps that include each other are reported with the chain" {
   ])
   expect show(outcome) == """
     root.ditamap:1: error: circular inclusion
-      root.ditamap:1 <mapref href='a.ditamap'> includes a.ditamap:1 <map>
-      a.ditamap:2 <mapref href='root.ditamap'> includes root.ditamap:1 <map>
+      root.ditamap:1 <mapref href='a.ditamap'> leads to a.ditamap:1 <map>
+      a.ditamap:2 <mapref href='root.ditamap'> leads to root.ditamap:1 <map>
     """
 }
 
@@ -67,7 +67,7 @@ test "a map may be included twice" {
 test "a map that includes itself is circular, though each lap would open a new scope" {
   expect show(manuals.flatten("<mapref keyscope='again' href='root.ditamap'/>")) == """
     root.ditamap:1: error: circular inclusion
-      root.ditamap:1 <mapref href='root.ditamap'> includes root.ditamap:1 <map>
+      root.ditamap:1 <mapref href='root.ditamap'> leads to root.ditamap:1 <map>
     """
 }
 

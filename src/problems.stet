@@ -41,5 +41,7 @@ pub fn Problems.cycle(edit self, cycle: Cycle, library: Library) {
 
 fn describe_step(step: Step, library: Library) -> Text {
   source = library.describe(step.source, step.attribute)
-  "{source} includes {library.describe(step.target.element)}"
+  var text = "{source} leads to {library.describe(step.target.element)}"
+  for id in step.key_definitions { text.add("\n    through {library.describe(id)}") }
+  text
 }

@@ -34,8 +34,8 @@ test "a cycle is reported once with its whole chain, wherever it's entered" {
   expect problems.has_error and problems.messages.size == 1
   expect problems.messages.keys()[0] == """
     m.ditamap:3: error: circular inclusion
-      m.ditamap:3 <topicref id="b" conref="#a"> includes m.ditamap:2 <topicref id="a">
-      m.ditamap:2 <topicref id="a" conref="#b"> includes m.ditamap:3 <topicref id="b">
+      m.ditamap:3 <topicref id="b" conref="#a"> leads to m.ditamap:2 <topicref id="a">
+      m.ditamap:2 <topicref id="a" conref="#b"> leads to m.ditamap:3 <topicref id="b">
       reached from m.ditamap:1 <topicref id="start" conref="#a">
     """
 }

@@ -4,11 +4,11 @@ import ./dita { Cascade }
 import ./keys { KeySpace, ScopeId }
 import ./library { Id, Library, Unresolved }
 import ./problems { Problems }
-import ./trail { Context, Step, Target, Trail }
+import ./trail { Context, Cycle, Step, Target, Trail }
 import ./uri
 import ./xml
 
-part maps, content, conrefs
+part maps, content, conrefs, keyrefs
 
 // Each level takes a few stack frames, so this is what stands between deep input and a crash.
 const max_nesting = 2000

@@ -16,6 +16,7 @@ pub data Step {
   source: Id,       // The element that holds the reference.
   attribute: Text,  // The name of the attribute that holds it.
   target: Target,
+  key_definitions: List<Id> = [],  // The definitions that it goes through, if it names a key.
 }
 
 // Each step of the chain starts in the target of the one before it, and the first in the last's.
