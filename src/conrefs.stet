@@ -29,8 +29,8 @@ fn Piece.plain_attributes(self) -> List<xml.Attribute> {
   @attributes.map(attribute => xml.Attribute { name: attribute.name, value: attribute.value })
 }
 
-fn Piece.to_node(self, take children: List<xml.Node>) -> xml.Node {
-  :element(xml.Element { name: @name, attributes: @plain_attributes(), children })
+fn Piece.to_element(self, take children: List<xml.Node>) -> xml.Element {
+  xml.Element { name: @name, attributes: @plain_attributes(), children }
 }
 
 // Returns what takes an element's place, which is nothing if its reference is broken.

@@ -5,7 +5,7 @@ fn Resolver.flatten_content(edit self, site: Site) -> List<xml.Node> {
   var nodes = List<xml.Node>()
   for part in take @expand(site) {
     match take part {
-      :piece(piece) => nodes.push(@flatten_piece(piece))
+      :piece(piece) => nodes.push(:element(@flatten_piece(piece)))
       :leaf(node) => nodes.push(node)
     }
   }
@@ -13,8 +13,13 @@ fn Resolver.flatten_content(edit self, site: Site) -> List<xml.Node> {
   nodes
 }
 
-fn Resolver.flatten_piece(edit self, piece: Piece) -> xml.Node {
-  piece.to_node(@flatten_children(piece.content))
+fn Resolver.flatten_piece(edit self, take piece: Piece) -> xml.Element {
+  if piece.attribute("keyref") is some(reference)
+      and @use_key(edit piece, reference) is some(text) {
+    return piece.to_element(text)
+  }
+
+  piece.to_element(@flatten_children(piece.content))
 }
 
 fn Resolver.flatten_children(edit self, take parent: Site) -> List<xml.Node> {

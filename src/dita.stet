@@ -74,9 +74,39 @@ pub fn Cascade.enter(self, name: Str, attributes: [xml.Attribute]) -> Cascade {
 pub type Role = submap | topic | link_only
 
 pub fn Cascade.role(self, href: Str) -> Role {
-  if uri.is_remote(href) or @scope is some("external" | "peer") { return :link_only }
-  format = @format else uri.extension(href) else "dita"
-  if format == "ditamap" { return :submap }
-  is_dita = format == "dita" or (@format is none and format == "xml")
-  if is_dita and not @is_resource_only and not @is_in_reltable { :topic } else { :link_only }
+  if @local_format(href) == "ditamap" { return :submap }
+  if @is_topic(href) and not @is_resource_only and not @is_in_reltable {
+    :topic
+  } else {
+    :link_only
+  }
+}
+
+pub fn Cascade.is_topic(self, href: Str) -> Bool { @local_format(href) == "dita" }
+
+fn Cascade.local_format(self, href: Str) -> Text? {
+  if uri.is_remote(href) or @scope is some("external" | "peer") { return none }
+  extension = uri.extension(href) else "dita"
+  @format else if extension == "xml" { "dita" } else { extension }
+}
+
+// How an empty element with a keyref takes its text from the key. `sources` are paths inside the
+// definition's topicmeta, best first. `wrapper` is the child element that has to hold the text.
+pub table KeyTextUsage | sources: Str                              | wrapper: Str? {
+  phrase               | "keywords/keyword keywords/term linktext navtitle" | none
+  xref                 | "linktext keywords/keyword keywords/term navtitle" | none
+  link                 | "linktext keywords/keyword keywords/term navtitle" | "linktext"
+  image                | "linktext keywords/keyword keywords/term" | "alt"
+  no_text              | ""                                        | none
+}
+
+pub fn key_text_usage(element_name: Str) -> KeyTextUsage {
+  match element_name {
+    "xref" => :xref
+    "link" => :link
+    "image" | "hazardsymbol" | "glossSymbol" => :image
+    "abbreviated-form" | "coderef" | "longdescref" | "longquoteref" => :no_text
+    "mathmlref" | "navref" | "param" | "svgref" => :no_text
+    else => :phrase
+  }
 }

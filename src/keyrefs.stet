@@ -49,3 +49,117 @@ fn Resolver.find_key_content(edit self, key: Key) -> Id {
   found = @library.first_topic(@library.find(href.value))
   if key.member is some(name) { @library.member(@library.container(found), name) } else { found }
 }
+
+// Replaces an element's keyref with the key's address, and returns the key. If that isn't defined,
+// the element keeps its own href and text.
+fn Resolver.apply_key(edit self, edit piece: Piece, reference: Attribute, scope: ScopeId) -> Key? {
+  {
+    key = @look_up(reference, scope) else {
+      @warn(reference.site.id, "keyref", @undefined_key(scope))
+      return none
+    }
+
+    piece.link_to(@key_address(key), key.last().place.cascade)
+    key
+  } catch e {
+    match e {
+      Unresolved(failure) => @reject(reference.site.id, "keyref", failure.reason)
+      Cycle(cycle) => @problems.cycle(cycle, @library)
+    }
+
+    none
+  }
+}
+
+fn Resolver.key_address(edit self, key: Key) -> Text? {
+  href = (try key.last().piece.attribute("href")).value
+  member = key.member else return href
+  container = @library.element(@library.container(@library.first_topic(@library.find(href))))
+  file = href.cut('#').0
+  if container.kind == :map { return "{file}#{member}" }
+  topic_id = container.attribute("id") else fail Unresolved { reason: "{file}'s topic has no id" }
+  "{file}#{topic_id}/{member}"
+}
+
+fn Piece.link_to(edit self, address: Text?, definition: Cascade) {
+  @remove("keyref")
+  if @attribute("href") is not none {
+    // These describe the fallback, which isn't needed.
+    for name in ["href", "scope", "format"] { @remove(name) }
+  }
+
+  @set("href", address else return)
+  if definition.scope is some(scope) { @set("scope", scope) }
+  if definition.format is some(format) { @set("format", format) }
+}
+
+// Resolves a keyref in a topic or in metadata. Returns the key's text if the element needs it.
+fn Resolver.use_key(edit self, edit piece: Piece, reference: Attribute) -> List<xml.Node>? {
+  scope = reference.site.context.scope else panic("content is resolved after keys are collected")
+  key = try @apply_key(edit piece, reference, scope)
+  home = key.last().place
+  if piece.attribute("href") is some(href) and home.cascade.is_topic(href.value) {
+    @mark_scope(edit piece, home.scope)
+  }
+
+  usage = dita.key_text_usage(piece.name)
+  if usage == :no_text or not @library.element(piece.content.id).is_blank() { return none }
+  step = @find_key_text(key, usage, reference) else {
+    // After a cycle, the search for the text may have been cut short.
+    if piece.attribute("href") is none and not @problems.has_cycle() {
+      @warn(reference.site.id, "keyref", "the key has no text and no href")
+    }
+
+    return none
+  }
+
+  text = @flatten_key_text(try @follow(reference.site, step), edit piece)
+  wrapper = usage.wrapper else return text
+  [:element(xml.Element { name: wrapper, children: text })]
+}
+
+fn Resolver.flatten_key_text(edit self, site: Site, edit user: Piece) -> List<xml.Node> {
+  var text = List<xml.Node>()
+  for part in take @expand(site) {
+    :piece(holder) = take part else continue
+    inherited = @inherited_attributes(holder.content, placed_at: user.content.id)
+    user.add_missing(inherited.filter(attribute => attribute.name != "xml:lang"))
+    text.append(@flatten_piece(holder).children)
+  }
+
+  text
+}
+
+// Returns the step to the element that holds a key's text. Keys in that text are looked up where
+// it's defined, so that another product's name never takes on this product's details.
+fn Resolver.find_key_text(edit self, key: Key, usage: KeyTextUsage, reference: Attribute) -> Step? {
+  for at, definition in key.definitions {
+    context = Context { scope: definition.place.scope }
+    for path in usage.sources.words() {
+      start = Site { id: definition.piece.content.id, context }
+      element = @descendant(start, "topicmeta/{path}") else continue
+      return Step {
+        source: reference.site.id,
+        attribute: "keyref",
+        target: Target { element, context },
+        key_definitions: key.definitions[..at + 1].map(each => each.id),
+      }
+    }
+  }
+
+  none
+}
+
+// Returns the first element at a path such as a/b/c, looking into borrowed content on the way.
+fn Resolver.descendant(edit self, parent: Site, path: Str) -> Id? {
+  (name, rest) = path.cut('/')
+  for id in @library.child_ids(parent.id) {
+    if @library.element(id).name != name { continue }
+    below = rest else return id
+    for part in @expand(parent.child(id)) {
+      if part is :piece(piece) and @descendant(piece.content, below) is some(found) { return found }
+    }
+  }
+
+  none
+}

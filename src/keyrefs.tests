@@ -82,3 +82,81 @@ test "keys that are defined by each other are a cycle" {
       reached from a.dita:1 <p conkeyref='k/p'>
     """
 }
+
+fn text_key(name: Str, text: Str) -> Text {
+  "<keydef keys='{name}'><topicmeta><keywords><keyword>{text}</keyword></keywords></topicmeta></keydef>"
+}
+
+test "an empty element takes its key's text, for each scope" {
+  map = """
+    <part keyscope='a'>{text_key("name", "Pro<tm>X</tm>")}{use_a}</part>
+    <part keyscope='b'>{text_key("name", "Lite")}{use_a}</part>
+    """
+  expect with_keys(map, "<ph keyref='name'> </ph><ph keyref='name'>own</ph>")
+    == "<ph>Pro<tm>X</tm></ph><ph>own</ph>\n<ph>Lite</ph><ph>own</ph>"
+}
+
+test "keys in a key's text belong to the scope that defines it" {
+  full = text_key("full", "Acme <keyword keyref='model'/>")
+  map = """
+    <part keyscope='a'>{full}{text_key("model", "100")}</part>
+    <part keyscope='b'>{full}{text_key("model", "200")}{use_a}</part>
+    """
+  expect with_keys(map, "<ph keyref='a.full'/><ph keyref='full'/>")
+    == "<ph>Acme <keyword>100</keyword></ph><ph>Acme <keyword>200</keyword></ph>"
+}
+
+test "a key's text can be borrowed, or come from another key" {
+  map = """
+    {use_a}<keydef keys='alias' keyref='name'/>
+    <keydef keys='name'><topicmeta conref='#m'/></keydef>
+    <topicmeta id='m'><keywords><keyword conref='#w'/><keyword id='w'>Pro</keyword></keywords></topicmeta>
+    """
+  expect with_keys(map, "<ph keyref='alias'/>") == "<ph>Pro</ph>"
+}
+
+test "a link takes its key's address, and the text that suits it" {
+  text = "<topicmeta><linktext>Site</linktext><keywords><keyword>K</keyword></keywords></topicmeta>"
+  map = "{use_a}<keydef keys='k' href='https://a.example/' scope='external'>{text}</keydef>"
+  link = "href='https://a.example/' scope='external'"
+  expect with_keys(map, "<xref keyref='k' href='old.pdf' format='pdf'/>")
+    == "<xref {link}>Site</xref>"
+  expect with_keys(map, "<link keyref='k'/>") == "<link {link}><linktext>Site</linktext></link>"
+  expect with_keys(map, "<image keyref='k'/>") == "<image {link}><alt>Site</alt></image>"
+  expect with_keys(map, "<term keyref='k'/>") == "<term {link}>K</term>"
+  expect with_keys(map, "<coderef keyref='k'/>") == "<coderef {link}/>"
+}
+
+test "a link can name an element, and says which scope's copy it means" {
+  expect with_keys("{use_a}<part keyscope='a'>{k_one}</part>", "<xref keyref='a.k/p'/>")
+    == "<xref href='one.dita#t/p' resolved-keyscope='a'/>"
+}
+
+test "a keyref that gives nothing warns, and the element keeps what it has" {
+  expect with_keys("{use_a}<keydef keys='k'/>", "<xref keyref='x' href='b.dita'/><ph keyref='k'/>")
+    == """
+      a.dita:1: warning: <xref keyref='x'>: the key isn't defined in the root scope
+      a.dita:1: warning: <ph keyref='k'>: the key has no text and no href
+      <xref keyref='x' href='b.dita'/><ph/>
+      """
+}
+
+test "a key whose text needs itself is a cycle" {
+  map = "{text_key("k", "<ph conref='a.dita#t/p'/>")}\n{use_a}"
+  expect with_keys(map, "\n<ph id='p' keyref='k'/>") == """
+    root.ditamap:1: error: circular inclusion
+      root.ditamap:1 <ph conref='a.dita#t/p'> leads to a.dita:2 <ph id='p'>
+      a.dita:2 <ph id='p' keyref='k'> leads to root.ditamap:1 <keyword>
+        through root.ditamap:1 <keydef keys='k'>
+    """
+}
+
+test "an element may be inside its own copy from another scope" {
+  map = """
+    <part keyscope='a'>{text_key("k", "<ph conref='a.dita#t/p'/>")}{text_key("j", "end")}</part>
+    <part keyscope='b'>{text_key("k", "<ph conref='a.dita#t/p'/>")}
+    <keydef keys='j' keyref='a.k'/></part>
+    <part keyscope='c'><keydef keys='j' keyref='b.k'/>{use_a}</part>
+    """
+  expect with_keys(map, "<ph id='p' keyref='j'/>") == "<ph id='p'><ph><ph>end</ph></ph></ph>"
+}

@@ -51,6 +51,13 @@ pub fn Element.attribute(self, name: Str) -> Str? {
   xml.value_of(@attributes, name)
 }
 
+pub fn Element.is_blank(self) -> Bool {
+  @children.all(child => match child {
+    :element(_) => false
+    :leaf(node) => node is not :text(text) or text.is_blank()
+  })
+}
+
 fn Library.file(self, id: Id) -> read File { @files[@elements[id].file] }
 
 pub fn Library.is_in_map(self, id: Id) -> Bool { @file(id).is_map }

@@ -90,7 +90,7 @@ fn Resolver.publish(edit self, take entries: List<Entry>, scope: ScopeId) -> Lis
   var nodes = List<xml.Node>()
   for entry in take entries {
     match take entry {
-      :branch(branch) => nodes.push(@publish_branch(branch))
+      :branch(branch) => nodes.push(:element(@publish_branch(branch)))
       :metadata(site) => nodes.append(@flatten_content(site.in_scope(scope)))
       :leaf(node) => nodes.push(node)
     }
@@ -99,7 +99,7 @@ fn Resolver.publish(edit self, take entries: List<Entry>, scope: ScopeId) -> Lis
   nodes
 }
 
-fn Resolver.publish_branch(edit self, take branch: Branch) -> xml.Node {
+fn Resolver.publish_branch(edit self, take branch: Branch) -> xml.Element {
   Branch { piece: found, place, entries } = take branch
   var piece = found, children = List<xml.Node>()
   if piece.attribute("href") is some(href) and place.cascade.role(href.value) == :topic {
@@ -111,7 +111,7 @@ fn Resolver.publish_branch(edit self, take branch: Branch) -> xml.Node {
   }
 
   children.append(@publish(entries, place.scope))
-  piece.to_node(children)
+  piece.to_element(children)
 }
 
 // A topic can be in the output several times, and this attribute tells the copies apart.

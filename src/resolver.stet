@@ -1,6 +1,6 @@
 // Flattens a root map into one document, in which each reference to a map or a topic holds what
 // it refers to.
-import ./dita { Cascade }
+import ./dita { Cascade, KeyTextUsage }
 import ./keys { KeySpace, ScopeId }
 import ./library { Id, Library, Unresolved }
 import ./problems { Problems }
