@@ -33,8 +33,15 @@ fn Piece.to_element(self, take children: List<xml.Node>) -> xml.Element {
   xml.Element { name: @name, attributes: @plain_attributes(), children }
 }
 
+// A conkeyref was met while the keys were still being collected.
+type NeedsKeys {}
+
 // Returns what takes an element's place, which is nothing if its reference is broken.
 fn Resolver.expand(edit self, site: Site) -> List<Part> {
+  @expand_in_outline(site) catch NeedsKeys(_) { panic("only the outline's sites lack a scope") }
+}
+
+fn Resolver.expand_in_outline(edit self, site: Site) -> List<Part> {
   element = @library.element(site.id)
   attributes = element.attributes.map(attribute => Attribute {
     name: attribute.name,
@@ -53,13 +60,14 @@ fn Resolver.expand(edit self, site: Site) -> List<Part> {
     match e {
       Unresolved(failure) => @reject(site.id, attribute, failure.reason)
       Cycle(cycle) => @problems.cycle(cycle, @library)
+      NeedsKeys(failure) => fail failure
     }
 
     return []
   }
 
   target = @follow(site, step else return [:piece(own)]) else return []
-  var parts = @expand(target)
+  var parts = @expand_in_outline(target)
   for edit part in parts {
     if edit part is :piece(borrowed) {
       @check_type(site.id, target.id)
@@ -75,12 +83,11 @@ fn Resolver.expand(edit self, site: Site) -> List<Part> {
 fn Resolver.content_reference(edit self, borrower: Piece) -> Step? {
   site = borrower.content
   if borrower.attribute("conkeyref") is some(reference) {
-    scope = site.context.scope
-      else fail Unresolved { reason: "this isn't supported in the structure of a map" }
+    scope = site.context.scope else fail NeedsKeys {}
     if @look_up(reference, scope) is some(key) {
       // The context stays the same, so the keys in borrowed content are the borrower's.
       target = Target { element: @find_key_content(key), context: site.context }
-      key_definitions = key.definitions.map(definition => definition.id)
+      key_definitions = key.definition_ids()
       return Step { source: site.id, attribute: "conkeyref", target, key_definitions }
     }
 

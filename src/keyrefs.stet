@@ -11,6 +11,8 @@ type Key {
 // Returns the definition that has the key's address, if any has.
 fn Key.last(self) -> Frozen<Definition> { @definitions[@definitions.size - 1] }
 
+fn Key.definition_ids(self) -> List<Id> { @definitions.map(definition => definition.id) }
+
 // Returns none if the key isn't defined.
 fn Resolver.look_up(self, reference: Attribute, scope: ScopeId) -> Key? {
   @chase_key(reference, scope, :start) catch TooDeep(_) {
@@ -142,7 +144,7 @@ fn Resolver.find_key_text(edit self, key: Key, usage: KeyTextUsage, reference: A
         source: reference.site.id,
         attribute: "keyref",
         target: Target { element, context },
-        key_definitions: key.definitions[..at + 1].map(each => each.id),
+        key_definitions: key.definition_ids()[..at + 1],
       }
     }
   }

@@ -1,20 +1,28 @@
 // Maps take two passes, since a key can be used before it's defined. The first makes an outline of
-// all the maps, and collects their scopes and keys. The second publishes it, with its topics.
+// all the maps, and collects their scopes and keys. The second publishes it, with its topics. A
+// part of a map that's itself reached through a key is outlined in the second, too late to define
+// keys.
 part of resolver
 
-type Entry = branch(Branch) | metadata(Site) | leaf(xml.Node)
+type Entry = branch(Branch) | metadata(Site) | awaits_keys(Site, Place) | leaf(xml.Node)
 
-type Branch { piece: Piece, place: Place, entries: List<Entry> }
+type Branch { piece: Piece, place: Place, inherited: Cascade, entries: List<Entry> }
 
 // Where an element of a map stands.
 type Place {
   scope: ScopeId = keys.root_scope,
   map_depth: Int = 0,
   cascade: Cascade = Cascade {},
+  is_behind_key: Bool = false,
 
   // If a mapref and its map both have a keyscope, those name one scope and not two.
   joins_scope: Bool = false,
 }
+
+// The address of a topic or a submap, and the href or keyref that gave it.
+type Link { reference: Attribute, address: Text, key_definitions: List<Id> = [] }
+
+fn Link.direct(href: Attribute) -> Link { Link { reference: href, address: href.value } }
 
 // An element that has a keys attribute.
 type Definition { id: Id, piece: Piece, place: Place }
@@ -22,47 +30,70 @@ type Definition { id: Id, piece: Piece, place: Place }
 fn Resolver.outline(edit self, site: Site, place: Place) -> List<Entry> {
   element = @library.element(site.id)
   if dita.is_metadata(element.name, element.attributes) { return [:metadata(site)] }
-  @expand(site).map(part => match part {
+  parts = @expand_in_outline(site) catch NeedsKeys(_) {
+    scope = @enter_scope(site.id, element.attribute("keyscope") else "", place)
+    joins_scope = place.joins_scope or scope != place.scope
+    later = Place { ..place, scope, joins_scope, is_behind_key: true }
+    return [:awaits_keys(site.in_scope(scope), later)]
+  }
+
+  parts.map(part => match part {
     :piece(piece) => :branch(@outline_branch(piece, place))
     :leaf(node) => :leaf(node)
   })
 }
 
 fn Resolver.outline_branch(edit self, piece: Piece, outer: Place) -> Branch {
-  scope = @enter_scope(piece.attribute("keyscope")?.value else "", outer)
-  cascade = outer.cascade.enter(piece.name, piece.plain_attributes())
-  place = Place { ..outer, scope, cascade, joins_scope: false }
-  @define_keys(piece, place)
-
-  var entries = List<Entry>()
-  if piece.attribute("href") is some(href) and cascade.role(href.value) == :submap {
-    entries = @outline_submap(href, Place { ..place, joins_scope: scope != outer.scope })
+  var scope = outer.scope
+  if piece.attribute("keyscope") is some(names) {
+    scope = @enter_scope(names.site.id, names.value, outer)
   }
 
+  cascade = outer.cascade.enter(piece.name, piece.plain_attributes())
+  joins_scope = piece.attribute("keyscope") is some(names) and not names.value.is_blank()
+  place = Place { ..outer, scope, cascade, joins_scope }
+  @define_keys(piece, place)
+
+  // An href beside a keyref is only a fallback, so it has to wait for the keys too.
+  var entries = List<Entry>()
+  if piece.attribute("href") is some(href) and piece.attribute("keyref") is none {
+    if cascade.role(href.value) == :submap { entries = @outline_submap(Link.direct(href), place) }
+  }
+
+  inside = Place { ..place, joins_scope: false }
   element = @library.element(piece.content.id)
   for child in element.children {
     match child {
-      :element(id) => entries.append(@outline(piece.content.child(id), place))
+      :element(id) => entries.append(@outline(piece.content.child(id), inside))
       :leaf(node) => entries.push(:leaf(node))
     }
   }
 
-  Branch { piece, place, entries }
+  Branch { piece, place, inherited: outer.cascade, entries }
 }
 
-fn Resolver.outline_submap(edit self, href: Attribute, reference: Place) -> List<Entry> {
-  submap = @open(href, Context {}, wants_map: true) else return []
+fn Resolver.outline_submap(edit self, link: Link, place: Place) -> List<Entry> {
+  context = Context { scope: if place.is_behind_key { place.scope } else { none } }
+  submap = @open(link, context, wants_map: true) else return []
   @outline(submap, Place {
-    ..reference,
-    map_depth: reference.map_depth + 1,
-    cascade: Cascade { ..reference.cascade, format: none },
-    joins_scope: reference.joins_scope and @library.element(submap.id).kind == :map,
+    ..place,
+    map_depth: place.map_depth + 1,
+    cascade: Cascade { ..place.cascade, format: none },
+    joins_scope: place.joins_scope and @library.element(submap.id).kind == :map,
   })
 }
 
 // Returns the scope of an element with this keyscope, which may be blank.
-fn Resolver.enter_scope(edit self, keyscope: Str, outer: Place) -> ScopeId {
+fn Resolver.enter_scope(edit self, id: Id, keyscope: Str, outer: Place) -> ScopeId {
   first_name = keyscope.words().first() else return outer.scope
+  if outer.is_behind_key {
+    if not outer.joins_scope {
+      @reject(id, "keyscope", "this is reached through a key, so it can't start a scope")
+    }
+
+    return outer.scope
+  }
+
   scope = if outer.joins_scope {
     outer.scope
   } else {
@@ -76,9 +107,21 @@ fn Resolver.enter_scope(edit self, keyscope: Str, outer: Place) -> ScopeId {
 
 fn Resolver.define_keys(edit self, piece: Piece, place: Place) {
   names = piece.attribute("keys") else return
+  if place.is_behind_key { return @warn_of_late_keys(names, place.scope) }
   binding = keys.Binding { position: @next_position(place), definition: @definitions.size }
   @definitions.push(Frozen.of(Definition { id: names.site.id, piece, place }))
   for name in names.value.words() { @keys.define(place.scope, name, binding) }
+}
+
+fn Resolver.warn_of_late_keys(edit self, names: Attribute, scope: ScopeId) {
+  is_known = names.value.words().all(name => {
+    @keys.look_up(scope, name) is some(winner)
+      and @definitions[winner.binding.definition].id == names.site.id
+  })
+
+  if not is_known {
+    @warn(names.site.id, "keys", "this is reached through a key, so it can't define keys")
+  }
 }
 
 fn Resolver.next_position(edit self, place: Place) -> keys.Position {
@@ -92,6 +135,7 @@ fn Resolver.publish(edit self, take entries: List<Entry>, scope: ScopeId) -> Lis
     match take entry {
       :branch(branch) => nodes.push(:element(@publish_branch(branch)))
       :metadata(site) => nodes.append(@flatten_content(site.in_scope(scope)))
+      :awaits_keys(site, place) => nodes.append(@publish(@outline(site, place), place.scope))
       :leaf(node) => nodes.push(node)
     }
   }
@@ -100,18 +144,36 @@ fn Resolver.publish(edit self, take entries: List<Entry>, scope: ScopeId) -> Lis
 }
 
 fn Resolver.publish_branch(edit self, take branch: Branch) -> xml.Element {
-  Branch { piece: found, place, entries } = take branch
-  var piece = found, children = List<xml.Node>()
-  if piece.attribute("href") is some(href) and place.cascade.role(href.value) == :topic {
-    if @open(href, Context { scope: place.scope }, wants_map: false) is some(topic) {
-      children = @flatten_content(topic)
-    }
-
-    @mark_scope(edit piece, place.scope)
-  }
-
+  Branch { piece: written, place, inherited, entries } = take branch
+  var piece = written
+  var children = @publish_target(edit piece, place, inherited)
   children.append(@publish(entries, place.scope))
   piece.to_element(children)
+}
+
+// Returns the topic that an element refers to, or the submap if that isn't in the outline yet.
+fn Resolver.publish_target(
+  edit self,
+  edit piece: Piece,
+  place: Place,
+  inherited: Cascade,
+) -> List<xml.Node> {
+  has_keyref = piece.attribute("keyref") is not none
+  link = @resolve_link(edit piece, place.scope) else return []
+  cascade = inherited.enter(piece.name, piece.plain_attributes())
+  match cascade.role(link.address) {
+    :topic => {
+      // The topic is resolved for the scope that uses it, wherever its key was defined.
+      @mark_scope(edit piece, place.scope)
+      topic = @open(link, Context { scope: place.scope }, wants_map: false)
+      @flatten_content(topic else return [])
+    }
+    :submap if has_keyref => {
+      later = Place { ..place, cascade, is_behind_key: true }
+      @publish(@outline_submap(link, later), place.scope)
+    }
+    :submap | :link_only => []
+  }
 }
 
 // A topic can be in the output several times, and this attribute tells the copies apart.
@@ -119,19 +181,31 @@ fn Resolver.mark_scope(self, edit piece: Piece, scope: ScopeId) {
   if scope != keys.root_scope { piece.set("resolved-keyscope", @keys.label(scope)) }
 }
 
-// Follows an href to the map or the topic that it names.
-fn Resolver.open(edit self, href: Attribute, context: Context, wants_map: Bool) -> Site? {
-  source = href.site.id
-  element = @library.find(href.value) catch e {
-    @reject(source, "href", e.reason)
+fn Resolver.resolve_link(edit self, edit piece: Piece, scope: ScopeId) -> Link? {
+  keyref: Attribute? = copy piece.attribute("keyref")
+  if keyref is some(reference) and @apply_key(edit piece, reference, scope) is some(key) {
+    address = (try piece.attribute("href")).value
+    return Link { reference, address, key_definitions: key.definition_ids() }
+  }
+
+  Link.direct(try piece.attribute("href"))
+}
+
+fn Resolver.open(edit self, link: Link, context: Context, wants_map: Bool) -> Site? {
+  source = link.reference.site.id
+  attribute = link.reference.name
+  element = @library.find(link.address) catch e {
+    @reject(source, attribute, e.reason)
     return none
   }
 
   if @library.is_in_map(element) != wants_map {
     found = if wants_map { "isn't a map" } else { "is a map, and needs format=\"ditamap\"" }
-    @reject(source, "href", "{@library.describe(element)} {found}")
+    @reject(source, attribute, "{@library.describe(element)} {found}")
     return none
   }
 
-  @follow(href.site, Step { source, attribute: "href", target: Target { element, context } })
+  target = Target { element, context }
+  step = Step { source, attribute, target, key_definitions: link.key_definitions }
+  @follow(link.reference.site, step)
 }

@@ -84,3 +84,67 @@ test "each copy of a topic says which scope it's for" {
     <topicref href='t.dita' resolved-keyscope='b.s'><topic/></topicref>
     """
 }
+
+// Flattens a map that can use sub.ditamap, and a.dita, which borrows a paragraph from the key k.
+fn with_submap(map: Str, submap: Str = "") -> Text {
+  show(manuals.flatten(map, [
+    ("a.dita", topic("<p conkeyref='k/p'/>")),
+    ("one.dita", topic("<p id='p'>one</p>")),
+    ("two.dita", topic("<p id='p'>two</p>")),
+    ("sub.ditamap", "<map>{submap}</map>"),
+  ]))
+}
+
+const k_one = "<keydef keys='k' href='one.dita'/>"
+const k_two = "<keydef keys='k' href='two.dita'/>"
+
+test "a topic that's named by a key is resolved for the scope that uses it" {
+  map = """
+    <part keyscope='a'>{k_one}<keydef keys='t' href='a.dita'/><topicref keyref='t'/></part>
+    <part keyscope='b'>{k_two}<topicref keyref='a.t' href='gone.dita'/></part>
+    """
+  expect with_submap(map) == "<p>one</p>\n<p>two</p>"
+}
+
+test "a topicref falls back on its href if its key isn't defined" {
+  expect with_submap("<topicref keyref='x' href='one.dita'/>") == """
+    root.ditamap:1: warning: <topicref keyref='x'>: the key isn't defined in the root scope
+    <p id='p'>one</p>
+    """
+}
+
+test "a conref in a map can bring in keys" {
+  map = "<part conref='sub.ditamap#b'/><topicref href='a.dita'/>"
+  expect with_submap(map, "<part id='b'>{k_one}</part>") == "<p>one</p>"
+}
+
+test "a submap or a branch can be reached through a key, and used in several scopes" {
+  use = each("<mapref keyref='m'/>", "<part conkeyref='m/b'/>")
+  map = """
+    <keydef keys='m' href='sub.ditamap'/>
+    <part keyscope='a'>{k_one}{use}</part><part keyscope='b'>{k_two}{use}</part>
+    """
+  expect with_submap(map, "<part id='b'><topicref keys='t' href='a.dita'/></part>")
+    == "<p>one</p>\n<p>two</p>"
+}
+
+test "an element that borrows through a key keeps its own scope" {
+  map = "<keydef keys='m' href='sub.ditamap'/><part keyscope='a' conkeyref='m/b'/>"
+  expect with_submap(map, "<part id='b'><topicref href='a.dita'/></part>")
+    == "a.dita:1: error: <p conkeyref='k/p'>: the key isn't defined in the scope a"
+}
+
+test "what's reached through a key can't define keys or scopes" {
+  map = "<keydef keys='m' href='sub.ditamap' scope='peer'/><part conkeyref='m/b'/>"
+  expect with_submap(map, "<part id='b'>{k_one}\n<part keyscope='s'/></part>") == """
+    sub.ditamap:1: warning: <keydef keys='k'>: this is reached through a key, so it can't define keys
+    sub.ditamap:2: error: <part keyscope='s'>: this is reached through a key, so it can't start a scope
+    """
+}
+
+test "a map that includes itself through a key is circular" {
+  use = each("<mapref keyref='m'/>", "<part conkeyref='m/b'/>")
+  report = with_submap("<keydef keys='m' href='sub.ditamap'/>", "<part id='b'>{use}</part>")
+  expect report.starts_with("sub.ditamap:1: error: circular inclusion")
+  expect report.contains("\n    through root.ditamap:1 <keydef keys='m'>")
+}
