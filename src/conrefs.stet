@@ -10,7 +10,8 @@ type Piece { name: Text, attributes: List<Attribute>, content: Site }
 
 type Part = piece(Piece) | leaf(xml.Node)
 
-const reuse_attributes: List<Text> = ["conref", "conkeyref"]
+const reuse_attributes: List<Text> = ["conref", "conkeyref", "conrefend"]
+const use_target = "-dita-use-conref-target"
 
 fn Piece.attribute(self, name: Str) -> read Attribute? {
   from self
@@ -66,17 +67,55 @@ fn Resolver.expand_in_outline(edit self, site: Site) -> List<Part> {
     return []
   }
 
-  target = @follow(site, step else return [:piece(own)]) else return []
-  var parts = @expand_in_outline(target)
+  reference = step else return [:piece(own)]
+  start = @follow(site, reference) else return []
+  @check_type(site.id, start.id)
+  var parts = @expand_range(start, reference.target.range_end)
+  hand_over(edit parts, own)
+
+  // The borrowed elements are siblings, so they inherit alike.
+  inherited = @inherited_attributes(start, placed_at: site.id)
   for edit part in parts {
-    if edit part is :piece(borrowed) {
-      @check_type(site.id, target.id)
-      borrowed.take_place_of(own)
-      borrowed.add_missing(@inherited_attributes(target, placed_at: site.id))
-    }
+    if edit part is :piece(borrowed) { borrowed.add_missing(inherited) }
   }
 
   parts
+}
+
+fn Resolver.expand_range(edit self, start: Site, end: Id?) -> List<Part> {
+  last = end else return @expand_in_outline(start)
+  var parts = List<Part>()
+  for sibling in @library.siblings_from(start.id) {
+    match sibling {
+      :element(id) => parts.append(@expand_in_outline(Site { ..start, id }))
+      :leaf(node) => parts.push(:leaf(node))
+    }
+
+    if sibling == :element(last) { break }
+  }
+
+  parts
+}
+
+// The borrower's id goes to the first borrowed element, and its other attributes go to every one of
+// that type. The first and the last lose their own ids.
+fn hand_over(edit parts: List<Part>, borrower: Piece) {
+  :piece(first) = parts.first() else return
+  lent_name = copy first.name
+  var without_id = copy borrower
+  without_id.remove("id")
+
+  last = parts.size - 1
+  for at, edit part in parts {
+    :piece(piece) = edit part else continue
+    keeps_id = if at == 0 { borrower.attribute("id")?.value == use_target } else { at < last }
+    if not keeps_id { piece.remove("id") }
+    if at == 0 {
+      piece.take_place_of(borrower)
+    } else if piece.name == lent_name or piece.name == borrower.name {
+      piece.take_place_of(without_id)
+    }
+  }
 }
 
 // A conkeyref comes first, and a conref beside it is for when the key isn't defined.
@@ -86,7 +125,14 @@ fn Resolver.content_reference(edit self, borrower: Piece) -> Step? {
     scope = site.context.scope else fail NeedsKeys {}
     if @look_up(reference, scope) is some(key) {
       // The context stays the same, so the keys in borrowed content are the borrower's.
-      target = Target { element: @find_key_content(key), context: site.context }
+      element = @find_key_content(key)
+      var target = Target { element, context: site.context }
+      if borrower.attribute("conrefend") is some(end) {
+        // The key stands in for the file and the topic in conrefend, so only its last id counts.
+        name = end.value.split_in(ascii_set("#/")).last()
+        target.range_end = @range_end(element, id => @library.element(id).attribute("id") == name)
+      }
+
       key_definitions = key.definition_ids()
       return Step { source: site.id, attribute: "conkeyref", target, key_definitions }
     }
@@ -95,8 +141,21 @@ fn Resolver.content_reference(edit self, borrower: Piece) -> Step? {
   }
 
   address = try borrower.attribute("conref")
-  target = Target { element: @find_content(address.value, site), context: site.context }
+  var target = Target { element: @find_content(address.value, site), context: site.context }
+  if borrower.attribute("conrefend") is some(end) {
+    wanted = @find_content(end.value, site)
+    target.range_end = @range_end(target.element, id => id == wanted)
+  }
+
   Step { source: site.id, attribute: "conref", target }
+}
+
+fn Resolver.range_end(self, start: Id, is_end: fn(Id) -> Bool) -> Id {
+  for sibling in @library.siblings_from(start) {
+    if sibling is :element(id) and is_end(id) { return id }
+  }
+
+  fail Unresolved { reason: "its conrefend isn't a later sibling of {@library.describe(start)}" }
 }
 
 fn Resolver.find_content(edit self, address: Str, site: Site) -> Id {
@@ -115,17 +174,11 @@ fn Resolver.find_content(edit self, address: Str, site: Site) -> Id {
 // Gives a borrowed element the name and the attributes of the element that borrows it.
 fn Piece.take_place_of(edit self, borrower: Piece) {
   overrides = borrower.attributes.filter(attribute => {
-    not reuse_attributes.has(attribute.name) and attribute.value != "-dita-use-conref-target"
+    not reuse_attributes.has(attribute.name) and attribute.value != use_target
   })
 
   borrowed = replace(edit @attributes, overrides)
-  is_renamed = @name != borrower.name
-  @add_missing(borrowed.filter(attribute => match attribute.name {
-    "id" => borrower.attribute("id") is not none  // It was -dita-use-conref-target.
-    "class" => not is_renamed
-    else => true
-  }))
-
+  @add_missing(borrowed.filter(attribute => attribute.name != "class" or @name == borrower.name))
   @name = borrower.name
 }
 

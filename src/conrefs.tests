@@ -99,3 +99,45 @@ test "a tangle in which everything borrows everything is reported quickly" {
   for n in 0..20 { body.add("<div id='d{n}'>{references}</div>\n") }
   expect borrow(body).contains("circular inclusion")
 }
+
+const steps = "<ol id='a'>1</ol> <p id='b'>2</p><ol id='c'>3</ol><ol id='d'>4</ol><ol id='e'>5</ol>"
+
+test "a range brings every sibling from its start to its end" {
+  expect borrow("<ol id='n' x='1' conref='lib/l.dita#t/a' conrefend='lib/l.dita#t/d'/>", steps)
+    == "<ol id='n' x='1'>1</ol> <p id='b'>2</p><ol x='1' id='c'>3</ol><ol x='1'>4</ol>"
+  expect borrow("<ol conref='lib/l.dita#t/a' conrefend='lib/l.dita#t/a'/>", steps) == "<ol>1</ol>"
+}
+
+test "a range can be borrowed through a key" {
+  outcome = manuals.flatten("<topicref href='a.dita'/><keydef keys='k' href='l.dita'/>", [
+    ("a.dita", topic("<ol conkeyref='k/c' conrefend='default.dita#default/d'/>")),
+    ("l.dita", topic(steps)),
+  ])
+  expect show(outcome) == "<ol>3</ol><ol>4</ol>"
+}
+
+test "a range can't run backward or leave its parent" {
+  end = each("a", "f")
+  body = "<ol conref='lib/l.dita#t/c' conrefend='lib/l.dita#t/{end}'/>"
+  expect borrow(body, "{steps}<div><ol id='f'/></div>")
+    == "a.dita:1: error: <ol conref='lib/l.dita#t/c'>: its conrefend isn't a later sibling of lib/l.dita:1 <ol id='c'>"
+}
+
+test "a range may reuse its own start, but not itself" {
+  range = "conref='#t/a' conrefend='#t/c'"
+  expect borrow("<p id='a'>1</p><p conref='#t/a'/><p id='c'>2</p><div><p {range}/></div>")
+    == "<p id='a'>1</p><p>1</p><p id='c'>2</p><div><p>1</p><p>1</p><p>2</p></div>"
+  expect borrow("<p id='a'/>\n<p {range}/>\n<p id='c'/>") == """
+    a.dita:2: error: circular inclusion
+      a.dita:2 <p conref='#t/a'> leads to a.dita:1 <p id='a'>
+        up to a.dita:3 <p id='c'>
+      reached from root.ditamap:1 <topicref href='a.dita'>
+    """
+}
+
+test "the language of a range's first element doesn't spread to the rest" {
+  expect borrow(
+    "<p conref='lib/l.dita#t/a' conrefend='lib/l.dita#t/b'/>",
+    "<div xml:lang='de'><p id='a' xml:lang='fr'/><p id='b'/></div>",
+  ) == "<p xml:lang='fr'/><p xml:lang='de'/>"
+}

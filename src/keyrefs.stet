@@ -124,8 +124,8 @@ fn Resolver.flatten_key_text(edit self, site: Site, edit user: Piece) -> List<xm
   var text = List<xml.Node>()
   for part in take @expand(site) {
     :piece(holder) = take part else continue
-    inherited = @inherited_attributes(holder.content, placed_at: user.content.id)
-    user.add_missing(inherited.filter(attribute => attribute.name != "xml:lang"))
+    in_force = holder.attributes + @inherited_attributes(site, placed_at: user.content.id)
+    user.add_missing(in_force.filter(attribute => xml.declares_namespace(attribute.name)))
     text.append(@flatten_piece(holder).children)
   }
 

@@ -160,3 +160,8 @@ test "an element may be inside its own copy from another scope" {
     """
   expect with_keys(map, "<ph id='p' keyref='j'/>") == "<ph id='p'><ph><ph>end</ph></ph></ph>"
 }
+
+test "a key's text brings the namespaces that it needs" {
+  map = "{use_a}<part xmlns:m='urn:m'>{text_key("k", "<m:x/>")}</part>"
+  expect with_keys(map, "<ph keyref='k'/>") == "<ph xmlns:m='urn:m'><m:x/></ph>"
+}

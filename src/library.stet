@@ -103,18 +103,25 @@ pub fn Library.child_ids(self, parent: Id) -> List<Id> {
   @element(parent).children.filter_map(child => if child is :element(id) { id } else { none })
 }
 
+// Returns an element and all that follows it in its parent.
+pub fn Library.siblings_from(self, first: Id) -> List<Child> {
+  parent = @element(@element(first).parent else return [:element(first)])
+  start = parent.children.find(:element(first)) else panic("an element is among its parent's")
+  parent.children[start..]
+}
+
 // Returns the innermost topic or map that an element is in, which may be the element itself.
 pub fn Library.container(self, id: Id) -> Id {
   element = @element(id)
   if element.kind == :other and element.parent is some(parent) { @container(parent) } else { id }
 }
 
-// Returns the xml:lang and the namespace declarations that are in force at an element.
+// Returns the xml:lang and the namespace declarations that an element gets from those around it.
 pub fn Library.xml_context(self, id: Id) -> List<xml.Attribute> {
-  element = @element(id)
-  var found = if element.parent is some(parent) { @xml_context(parent) } else { [] }
-  for attribute in element.attributes {
-    if attribute.name == "xml:lang" or attribute.name.cut(':').0 == "xmlns" {
+  parent = @element(id).parent else return []
+  var found = @xml_context(parent)
+  for attribute in @element(parent).attributes {
+    if attribute.name == "xml:lang" or xml.declares_namespace(attribute.name) {
       found.retain(outer => outer.name != attribute.name)
       found.push(attribute)
     }

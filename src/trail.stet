@@ -10,7 +10,11 @@ pub data Context {
 }
 
 // What a reference leads to. Arriving at a target from inside that same target would never end.
-pub data Target { element: Id, context: Context }
+pub data Target {
+  element: Id,
+  context: Context,
+  range_end: Id? = none,  // The last sibling that's borrowed with it.
+}
 
 pub data Step {
   source: Id,       // The element that holds the reference.

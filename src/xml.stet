@@ -230,6 +230,8 @@ pub fn value_of(attributes: [Attribute], name: Str) -> Str? {
   (try attributes.first_where(attribute => attribute.name == name)).value
 }
 
+pub fn declares_namespace(attribute_name: Str) -> Bool { attribute_name.cut(':').0 == "xmlns" }
+
 // Returns a whole document. It adds no indentation, since that would change mixed content.
 pub fn write(root: Element) -> Text {
   var output = "<?xml version=\"1.0\" encoding=\"UTF-8\"?>\n"
