@@ -1,0 +1,190 @@
+// Compares the resolver with slow models that are written from DITA's rules, on generated manuals.
+import ./manuals { show, topic }
+
+table KeyName | text: Str {
+  k           | "k"
+  a_k         | "a.k"
+  b_k         | "b.k"
+  a_b_k       | "a.b.k"
+}
+
+table ScopeNames | text: Str {
+  unscoped       | ""
+  a              | "a"
+  b              | "b"
+  both           | "b a"
+  dotted         | "a.b"
+}
+
+// A manual is generated as its moves in document order. What's still open at the end is closed.
+type Move =
+  | define(KeyName)
+  | use_topic
+  | open_group(ScopeNames)
+  | open_submap(on_reference: ScopeNames, on_map: ScopeNames)
+  | close
+
+// Returns the XML of the moves up to the matching close. Each definition's text is its move's
+// number.
+fn write_moves(moves: [Move], edit at: Int, edit files: List<(Text, Text)>) -> Text {
+  var map = ""
+  while at < moves.size {
+    number = at
+    at += 1
+    match moves[number] {
+      :define(key) => map.add(
+        "<keydef keys='{key.text}'><topicmeta><linktext>{number}</linktext></topicmeta></keydef>"
+      )
+      :use_topic => map.add("<topicref href='t.dita'/>")
+      :open_group(names) => {
+        map.add("<part keyscope='{names.text}'>{write_moves(moves, edit at, edit files)}</part>")
+      }
+      :open_submap(on_reference, on_map) => {
+        map.add("<mapref keyscope='{on_reference.text}' href='{number}.ditamap'/>")
+        inside = write_moves(moves, edit at, edit files)
+        files.push(("{number}.ditamap", "<map keyscope='{on_map.text}'>{inside}</map>"))
+      }
+      :close => break
+    }
+  }
+
+  map
+}
+
+type ModelKey { name: Text, map_depth: Int, order: Int, number: Int }
+type ModelScope { parent: Int?, names: Text, map_depth: Int, order: Int, keys: List<ModelKey> = [] }
+
+// Returns the number of the winning definition of each key, for each use of the topic.
+fn model_winners(moves: [Move]) -> List<List<Int?>> {
+  var scopes: List<ModelScope> = [ModelScope { parent: none, names: "", map_depth: 0, order: 0 }]
+  var open: List<(Int, Int)> = [(0, 0)], used_in = List<Int>()
+  for order, move in moves {
+    (scope, depth) = open.last() else break
+    match move {
+      :define(key) => {
+        scopes[scope].keys.push(ModelKey { name: key.text, map_depth: depth, order, number: order })
+      }
+      :use_topic => used_in.push(scope)
+      :open_group(:unscoped) => open.push((scope, depth))
+      :open_submap(:unscoped, :unscoped) => open.push((scope, depth + 1))
+      :open_group(names) => {
+        open.push((scopes.size, depth))
+        scopes.push(ModelScope { parent: scope, names: names.text, map_depth: depth, order })
+      }
+      :open_submap(on_reference, on_map) => {
+        open.push((scopes.size, depth + 1))
+        names = "{on_reference.text} {on_map.text}"
+        map_depth = if on_reference == :unscoped { depth + 1 } else { depth }
+        scopes.push(ModelScope { parent: scope, names, map_depth, order })
+      }
+      :close => { _ = open.pop() }
+    }
+  }
+
+  // Each scope hands its keys up under qualified names. Longer names than we ask for are dropped.
+  for at in reverse 0..scopes.size {
+    scopes[at].keys.sort_by(key => (key.map_depth, key.order))
+    child = copy scopes[at]
+    parent = child.parent else continue
+    for name in child.names.words() {
+      for key in child.keys.filter(key => key.name.size < 5) {
+        scopes[parent].keys.push(ModelKey {
+          name: "{name}.{key.name}",
+          map_depth: child.map_depth,
+          order: child.order,
+          number: key.number,
+        })
+      }
+    }
+  }
+
+  // Then each scope puts all of its parent's keys ahead of its own, and the first one wins.
+  for at in 0..scopes.size {
+    if scopes[at].parent is some(parent) { scopes[at].keys = scopes[parent].keys + scopes[at].keys }
+  }
+
+  used_in.map(scope => KeyName.all.map(wanted => {
+    scopes[scope].keys.first_where(key => key.name == wanted.text)?.number
+  }))
+}
+
+test "every use of a topic gets the keys that the model gives it" (
+  first: List<Move>,
+  rest: List<Move>,
+) {
+  // The two lists start out in sibling scopes, which a random list seldom has.
+  moves: List<Move> = [Move.open_group(:a), :use_topic]
+    + first.filter(move => move != :close)
+    + List.filled(1 + first.count(move => move is :open_group(_) | :open_submap(_, _)), Move.close)
+    + [:use_topic, :open_group(:b), :use_topic]
+    + rest.flat_map(move => [move, :use_topic])
+
+  body = KeyName.all.map(key => "<ph keyref='{key.text}'/>").join("")
+  var files: List<(Text, Text)> = [("t.dita", topic(body))], at = 0
+  map = write_moves(moves, edit at, edit files)
+  outcome = manuals.flatten(map, files.map(file => (file.0[..], file.1[..])))
+
+  expected = model_winners(moves).map(
+    winners => KeyName.all
+      .map(key => match winners[Int(key)] {
+        some(number) => "<ph>{number}</ph>"
+        none => "<ph keyref='{key.text}'/>"
+      })
+      .join("")
+  )
+  expect show(Outcome { document: outcome.document, messages: [] }) == expected.join("\n")
+}
+
+// A generated graph has five elements, each in a file of its own. The manual starts at the first.
+type Vertex = Int where 0 <= it < 5
+type Edge { from: Vertex, to: Vertex, by_key: Bool }
+
+// Returns an element's flattened content, or none if that never ends.
+fn model_content(vertex: Int, edges: [Edge], depth: Int = 0) -> Text? {
+  if depth > 5 { return none }
+  var content = "{vertex}"
+  for edge in edges.filter(edge => edge.from == vertex) {
+    content.add("<div>{try model_content(edge.to, edges, depth + 1)}</div>")
+  }
+
+  content
+}
+
+test "a graph of reuse is refused exactly if it's circular, with a chain that closes" (
+  drawn: List<Edge>,
+  is_forward_only: Bool,
+) {
+  edges = drawn.filter(edge => edge.from < edge.to or not is_forward_only)
+  var map = "<topicref href='0.dita'/>", files = List<(Text, Text)>()
+  for vertex in 0..5 {
+    references = edges.filter(edge => edge.from == vertex).map(edge => if edge.by_key {
+      "<div conkeyref='k{edge.to}/d'/>"
+    } else {
+      "<div conref='{edge.to}.dita#t/d'/>"
+    })
+
+    files.push(("{vertex}.dita", topic("<div id='d'>{vertex}{references.join("")}</div>")))
+    map.add("<keydef keys='k{vertex}' href='{vertex}.dita'/>")
+  }
+
+  outcome = manuals.flatten(map, files.map(file => (file.0[..], file.1[..])))
+  if model_content(0, edges) is some(content) {
+    expect show(outcome) == "<div id='d'>{content}</div>"
+    return
+  }
+
+  expect outcome.document is none and not outcome.messages.is_empty()
+  for message in outcome.messages {
+    // Each line of the chain is like `  1.dita:1 <div conref="…"> leads to 2.dita:1 <div id="d">`.
+    chain = message.lines().filter_map(line => {
+      (source, target) = line.trim().cut_text(" leads to ")
+      (try source[..1].to_int(), try (try target)[..1].to_int())
+    })
+
+    expect message.contains("error: circular inclusion") and not chain.is_empty()
+    for at, (from, to) in chain {
+      expect edges.any(edge => edge.from == from and edge.to == to)
+      expect to == chain[(at + 1) % chain.size].0
+    }
+  }
+}
