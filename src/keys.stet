@@ -110,14 +110,19 @@ pub fn KeySpace.look_up(self, scope: ScopeId, key: Str) -> Winner? {
   }
 
   if @parent(scope) is some(parent) and @look_up(parent, key) is some(winner) { return winner }
-  Winner { scope, binding: try @best_binding(scope, key) }
+  var answers = Answers()
+  Winner { scope, binding: try @best_binding(scope, key, edit answers) }
 }
 
 spec fn outranks(a: Position, b: Position) -> Bool {
   a.map_depth < b.map_depth or (a.map_depth == b.map_depth and a.order < b.order)
 }
 
-fn KeySpace.best_binding(self, scope: ScopeId, key: Str) -> Binding? {
+// What inner scopes have answered during one lookup, by how many bytes of the key were left. Scope
+// names with dots can split a key in exponentially many ways, which all lead to the same few asks.
+type Answers = Map<(ScopeId, Int), Binding?>
+
+fn KeySpace.best_binding(self, scope: ScopeId, key: Str, edit answers: Answers) -> Binding? {
   claim if result is none { @own_bindings(scope, key).is_empty() }
   claim if result is some(best) {
     (key.has('.') or @own_bindings(scope, key).has(best))
@@ -125,20 +130,34 @@ fn KeySpace.best_binding(self, scope: ScopeId, key: Str) -> Binding? {
   }
 
   var candidates = copy @own_bindings(scope, key)
-  if key.has('.') { candidates.append(@qualified_bindings(scope, key)) }
+  if key.has('.') {
+    candidates.append(@qualified_bindings(scope, key, edit answers))
+  }
+
   try candidates.min_by(binding => (binding.position.map_depth, binding.position.order))
 }
 
 // A child scope's key is known to its parent as "child.key", and counts as defined where the child
 // scope begins. A scope's name and a key can both have dots, so any dot may be the one between
 // them.
-fn KeySpace.qualified_bindings(self, scope: ScopeId, key: Str) -> List<Binding> {
+fn KeySpace.qualified_bindings(
+  self,
+  scope: ScopeId,
+  key: Str,
+  edit answers: Answers,
+) -> List<Binding> {
   var found = List<Binding>()
   for dot, byte in key.bytes {
     if byte != '.' { continue }
     children = @named_children.get((scope, key[..dot])) else continue
+    rest = key[dot + 1..]
     for child in children {
-      if @best_binding(child, key[dot + 1..]) is some(inner) {
+      if not answers.has((child, rest.size)) {
+        answer = @best_binding(child, rest, edit answers)
+        answers[(child, rest.size)] = answer
+      }
+
+      if answers[(child, rest.size)] is some(inner) {
         found.push(Binding { ..inner, position: @scopes[child].position })
       }
     }

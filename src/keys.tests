@@ -42,3 +42,14 @@ test "a qualified key counts as defined where its scope begins" {
   space.add(root_scope, "a.k", at(0, 3))
   expect space.winner(root_scope, "a.k") == 2
 }
+
+test "a key that can be split among scopes in very many ways is found quickly" {
+  var space = KeySpace(), scope = root_scope
+  for order in 0..40 {
+    scope = space.open_scope(scope, "a", at(0, order))
+    space.add_name(scope, "a.a")
+  }
+
+  space.add(scope, "k", at(0, 40))
+  expect space.winner(root_scope, "a.".repeat(60) + "k") == 40
+}
