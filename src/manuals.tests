@@ -22,7 +22,11 @@ pub fn topic(body: Str) -> Text { "<topic id='t'><body>{body}</body></topic>" }
 // Double quotes become single ones, which are easier to write in a test.
 pub fn show(outcome: Outcome, name: Str = "body") -> Text {
   var lines = copy outcome.messages
-  if outcome.document is some(root) { collect(root, name, edit lines) }
+  if outcome.document is some(document) {
+    root = xml.parse(xml.write(document)) catch e { panic("the output isn't XML: {e.message}") }
+    collect(root, name, edit lines)
+  }
+
   lines.join("\n").replace("\"", "'")
 }
 

@@ -166,7 +166,7 @@ fn Resolver.publish_target(
       // The topic is resolved for the scope that uses it, wherever its key was defined.
       @mark_scope(edit piece, place.scope)
       topic = @open(link, Context { scope: place.scope }, wants_map: false)
-      @flatten_content(topic else return [])
+      [xml.pack(@flatten_content(topic else return []))]
     }
     :submap if has_keyref => {
       later = Place { ..place, cascade, is_behind_key: true }

@@ -3,7 +3,10 @@ import scan
 
 pub data Attribute { name: Text, value: Text }
 
-pub type Node = element(Element) | text(Text) | instruction(Text)
+pub type Node =
+  | element(Element)
+  | text(Text)
+  | markup(Text)  // This is written as it is. A processing instruction is read as one.
 
 pub data Element {
   name: Text,
@@ -140,7 +143,7 @@ fn Parser.element(edit self) -> Element {
     } else if @input.eat("<![CDATA[") {
       element.add_text(@read_through("]]>"))
     } else if @input.eat("<?") {
-      element.children.push(:instruction(@name() + @read_through("?>")))
+      element.children.push(:markup("<?{@name()}{@read_through("?>")}?>"))
     } else if @input.eat("<") {
       element.children.push(:element(@element()))
     } else if @input.eat("&") {
@@ -247,15 +250,26 @@ fn write_element(edit output: Text, element: Element) {
 
   if element.children.is_empty() { return output.add("/>") }
   output.add(">")
-  for child in element.children {
-    match child {
-      :element(inner) => write_element(edit output, inner)
+  write_nodes(edit output, element.children)
+  output.add("</{element.name}>")
+}
+
+fn write_nodes(edit output: Text, nodes: [Node]) {
+  for node in nodes {
+    match node {
+      :element(element) => write_element(edit output, element)
       :text(text) => output.add(escape_text(text))
-      :instruction(text) => output.add("<?{text}?>")
+      :markup(markup) => output.add(markup)
     }
   }
+}
 
-  output.add("</{element.name}>")
+// Returns a node that's written just as these would be, and takes far less memory.
+pub fn pack(nodes: [Node]) -> Node {
+  var markup = ""
+  write_nodes(edit markup, nodes)
+  markup.shrink_to_fit()
+  :markup(markup)
 }
 
 fn escape_text(text: Str) -> Text {
