@@ -11,7 +11,6 @@ type Piece { name: Text, attributes: List<Attribute>, content: Site }
 type Part = piece(Piece) | leaf(xml.Node)
 
 const reuse_attributes: List<Text> = ["conref", "conkeyref", "conrefend"]
-const use_target = "-dita-use-conref-target"
 
 fn Piece.attribute(self, name: Str) -> read Attribute? {
   from self
@@ -108,7 +107,12 @@ fn hand_over(edit parts: List<Part>, borrower: Piece) {
   last = parts.size - 1
   for at, edit part in parts {
     :piece(piece) = edit part else continue
-    keeps_id = if at == 0 { borrower.attribute("id")?.value == use_target } else { at < last }
+    keeps_id = if at == 0 {
+      borrower.attribute("id")?.value == dita.use_conref_target
+    } else {
+      at < last
+    }
+
     if not keeps_id { piece.remove("id") }
     if at == 0 {
       piece.take_place_of(borrower)
@@ -174,7 +178,7 @@ fn Resolver.find_content(edit self, address: Str, site: Site) -> Id {
 // Gives a borrowed element the name and the attributes of the element that borrows it.
 fn Piece.take_place_of(edit self, borrower: Piece) {
   overrides = borrower.attributes.filter(attribute => {
-    not reuse_attributes.has(attribute.name) and attribute.value != use_target
+    not reuse_attributes.has(attribute.name) and attribute.value != dita.use_conref_target
   })
 
   borrowed = replace(edit @attributes, overrides)

@@ -141,3 +141,11 @@ test "the language of a range's first element doesn't spread to the rest" {
     "<div xml:lang='de'><p id='a' xml:lang='fr'/><p id='b'/></div>",
   ) == "<p xml:lang='fr'/><p xml:lang='de'/>"
 }
+
+test "an href can be left to the lender, from any folder" {
+  outcome = manuals.flatten("<topicref href='t/a.dita'/>", [
+    ("t/a.dita", topic("<xref href='-dita-use-conref-target' conref='../l.dita#t/x'/>")),
+    ("l.dita", topic("<xref id='x' href='b.dita'/>")),
+  ])
+  expect show(outcome) == "<xref href='b.dita'/>"
+}

@@ -3,6 +3,9 @@
 import ./uri
 import ./xml
 
+// An attribute with this value takes the value from the element that's borrowed.
+pub const use_conref_target = "-dita-use-conref-target"
+
 const topic_names: List<Text> = [
   "topic", "concept", "task", "reference", "troubleshooting", "glossentry", "glossgroup",
 ]
@@ -74,12 +77,9 @@ pub fn Cascade.enter(self, name: Str, attributes: [xml.Attribute]) -> Cascade {
 pub type Role = submap | topic | link_only
 
 pub fn Cascade.role(self, href: Str) -> Role {
+  if @is_in_reltable { return :link_only }
   if @local_format(href) == "ditamap" { return :submap }
-  if @is_topic(href) and not @is_resource_only and not @is_in_reltable {
-    :topic
-  } else {
-    :link_only
-  }
+  if @is_topic(href) and not @is_resource_only { :topic } else { :link_only }
 }
 
 pub fn Cascade.is_topic(self, href: Str) -> Bool { @local_format(href) == "dita" }

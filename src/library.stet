@@ -206,8 +206,12 @@ fn Library.store(
 }
 
 fn respelled(attributes: [xml.Attribute], file_address: Str) -> List<xml.Attribute> {
-  is_external = xml.value_of(attributes, "scope") == "external"
-  attributes.map(attribute => if attribute.name == "href" and not is_external {
+  href = xml.value_of(attributes, "href")
+  if href == dita.use_conref_target or xml.value_of(attributes, "scope") == "external" {
+    return attributes
+  }
+
+  attributes.map(attribute => if attribute.name == "href" {
     xml.Attribute { name: "href", value: uri.rebase(attribute.value, file_address) }
   } else {
     attribute

@@ -148,3 +148,8 @@ test "a map that includes itself through a key is circular" {
   expect report.starts_with("sub.ditamap:1: error: circular inclusion")
   expect report.contains("\n    through root.ditamap:1 <keydef keys='m'>")
 }
+
+test "a relationship table only links to a map, so it can name its own" {
+  map = "<reltable><relrow><relcell><topicref href='root.ditamap'/></relcell></relrow></reltable>"
+  expect show(manuals.flatten(map), "map") == map
+}
