@@ -53,6 +53,9 @@ fn Resolver.outline_branch(edit self, piece: Piece, outer: Place) -> Branch {
   joins_scope = piece.attribute("keyscope") is some(names) and not names.value.is_blank()
   place = Place { ..outer, scope, cascade, joins_scope }
   @define_keys(piece, place)
+  if piece.name == "ditavalref" {
+    @warn(piece.content.id, "href", "filtering isn't supported, so nothing is left out")
+  }
 
   // An href beside a keyref is only a fallback, so it has to wait for the keys too.
   var entries = List<Entry>()
