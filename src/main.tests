@@ -49,3 +49,30 @@ test "a root that isn't a readable map exits with 2" with scenarios {
     expect run_command("--help").stdout.contains("usage")
   })
 }
+
+const example = embed "../example/"
+
+// A thorough run also damages these files, which between them have every kind of reference.
+test "the example gives each product its own warning, and its cycle is refused" with scenarios {
+  scenarios.run(main, autostart: false, () => {
+    for (name, bytes) in example { scenarios.write_file(name, bytes) }
+    manual = run_command("manual.ditamap")
+    expect manual.exit_code == 0 and manual.stderr == ""
+    (kettle, some(blender)) = manual.stdout.cut_text("<mapref keyscope=\"blender\"")
+      else panic("the blender's chapter is missing")
+    expect kettle.contains("water cool") and not kettle.contains("blades")
+    expect blender.contains("blades") and not blender.contains("Kettle")
+
+    expect run_command("circular.ditamap") == CommandResult {
+      exit_code: 1,
+      stderr: """
+        circular.dita:5: error: circular inclusion
+          circular.dita:5 <div conref="#t/power"> leads to circular.dita:7 <div id="power">
+          circular.dita:8 <div conkeyref="safety/heat"> leads to circular.dita:4 <div id="heat">
+            through circular.ditamap:2 <keydef keys="safety">
+          reached from circular.ditamap:3 <topicref href="circular.dita">
+
+        """,
+    }
+  })
+}

@@ -22,6 +22,24 @@ echo '<map></map>' > empty.ditamap
 expect_exit 0 "$PROGRAM" empty.ditamap
 expect_text out '<map/>'
 
+# A warning doesn't stop the output, and a map can reach files above its own folder.
+mkdir maps
+echo '<map><topicref href="../my%20topic.dita"/></map>' > maps/root.ditamap
+echo '<topic id="t"><title><ph keyref="name">Ours</ph></title></topic>' > 'my topic.dita'
+expect_exit 0 "$PROGRAM" maps/root.ditamap
+expect_text out Ours
+expect_text err 'my topic.dita:1: warning:'
+
+# Through this link, each lap of the cycle has a longer path. The run still has to end.
+ln -s . again
+echo '<map><mapref href="again/loop.ditamap"/></map>' > loop.ditamap
+expect_exit 1 "$PROGRAM" loop.ditamap
+test ! -s out
+
+if [ -w /dev/full ]; then
+  expect_exit 3 sh -c '"$PROGRAM" empty.ditamap > /dev/full'
+fi
+
 expect_exit 2 "$PROGRAM" missing
 expect_text err 'no such file or folder'
 

@@ -1,0 +1,4 @@
+<map>
+  <keydef keys="safety" href="circular.dita"/>
+  <topicref href="circular.dita"/>
+</map>

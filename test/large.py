@@ -1,0 +1,61 @@
+#!/usr/bin/env python3
+"""Runs the built program on a large manual and on the deepest nesting that it accepts."""
+import os
+import subprocess
+import xml.etree.ElementTree as ElementTree
+from pathlib import Path
+
+
+def write_topic(name, body):
+    Path(name).write_text(f"<topic id='t'><title>T</title><body>{body}</body></topic>")
+
+
+def flatten(map_content):
+    Path("root.ditamap").write_text(f"<map>{map_content}</map>")
+    command = [os.environ["PROGRAM"], "root.ditamap"]
+    return subprocess.run(command, capture_output=True, text=True, timeout=120)
+
+
+def check_large_manual(products=10, topics=1000, notes=10):
+    for topic in range(topics):
+        write_topic(f"{topic}.dita", "".join(f"<note conkeyref='w/n{n}'/>" for n in range(notes)))
+    references = "".join(f"<topicref href='{topic}.dita'/>" for topic in range(topics))
+    Path("shared.ditamap").write_text(f"<map>{references}</map>")
+
+    parts = ""
+    for product in range(products):
+        warnings = (f"<note id='n{n}'>{product}.{n} <ph keyref='name'/></note>" for n in range(notes))
+        write_topic(f"w{product}.dita", "".join(warnings))
+        parts += f"""<part keyscope='p{product}'><mapref href='shared.ditamap'/>
+          <keydef keys='w' href='w{product}.dita'/>
+          <keydef keys='name'><topicmeta><linktext>P{product}</linktext></topicmeta></keydef></part>"""
+
+    result = flatten(parts)
+    assert (result.returncode, result.stderr) == (0, ""), result.stderr
+    chapters = list(ElementTree.fromstring(result.stdout.encode()))
+    assert len(chapters) == products
+    for product, chapter in enumerate(chapters):
+        texts = ["".join(note.itertext()) for note in chapter.iter("note")]
+        assert texts == [f"{product}.{n} P{product}" for n in range(notes)] * topics
+
+
+def flatten_chain(length, end):
+    write_topic("a.dita", "<div conref='chain.dita#t/d0'/>")
+    links = "\n".join(f"<div id='d{n}' conref='#t/d{n + 1}'/>" for n in range(length))
+    write_topic("chain.dita", f"{links}\n<div id='d{length}'>{end}</div>")
+    return flatten("<topicref href='a.dita'/>")
+
+
+def check_deep_nesting():
+    deep = flatten_chain(1990, "<b>" * 990 + "end" + "</b>" * 990)
+    assert deep.returncode == 0 and "<b>end</b>" in deep.stdout, deep.stderr
+
+    ring = flatten_chain(1990, "<div conref='#t/d0'/>")
+    assert ring.returncode == 1 and ring.stderr.count(" leads to ") == 1991
+
+    too_deep = flatten_chain(5000, "end")
+    assert too_deep.returncode == 1 and "more than 2000 levels deep" in too_deep.stderr
+
+
+check_large_manual()
+check_deep_nesting()
