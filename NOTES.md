@@ -20,3 +20,33 @@
 5. Nothing goes missing silently. If borrowed content can't be filled in, I'm told where, and I get
    no half-finished manual.
 6. My text comes out as I wrote it, and my files are never changed.
+
+## Other rules
+Keys
+- A qualified key such as `a.k` ranks as if it were defined where the scope `a` begins.
+- A `keyscope` on a mapref and one on its map name a single scope.
+- A topic is resolved for the scope of its topicref, even if a key from another scope names it.
+- Part of a map that's reached by `keyref` or `conkeyref` comes too late to define keys, which warns,
+  or to start a scope, which is an error. The referring element's own `keyscope` does count.
+- A `keydef` whose `href` is a map includes that map, for its keys only.
+- A reference to a branch of a map gets only the keys and scopes in that branch.
+- An empty element takes its key's first keyword, term, linktext or navtitle, in that order. Links
+  and images prefer the linktext.
+- A resolved `keyref` is removed, and the key's `href` replaces the element's, even if it has none.
+  A link to a topic gets `resolved-keyscope` if the key's definition is in a named scope.
+
+Borrowing
+- The borrower's name and attributes win, and its own content is dropped.
+- Borrowing another type of element warns, unless a `class` attribute shows it's a specialization.
+- Ids inside borrowed content are kept, so they can repeat. An address finds the first element with
+  its id, and sees only ids that are written in the file, not borrowed ones.
+- `conref="#./id"` means the borrowing topic, or the topic that it's written in if that has no such id.
+
+What's published and reported
+- A topic isn't put in the output for a reference that's resource-only, in a relationship table,
+  external, peer, or in another format. Without `format`, a topic's name ends in .dita or .xml, or
+  has no extension, and a map's ends in .ditamap.
+- Only content that the manual uses is checked.
+- If the maps have errors, topics aren't checked until those are mended.
+- A cycle is reported once. Where cycles overlap, mending one may bring another to light.
+- A root map that's a symbolic link is read from the place that it leads to.
