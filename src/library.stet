@@ -136,8 +136,9 @@ pub fn Library.has_member(self, container: Id, name: Str) -> Bool {
 
 // Returns the first element with this id in a topic or a map, leaving out nested topics.
 pub fn Library.member(self, container: Id, name: Str) -> Id {
-  @members.get((container, name)) else fail Unresolved {
-    reason: "the <{@element(container).name}> at {@location(container)} has no element with the id \"{name}\"",
+  @members.get((container, name)) else {
+    place = "the <{@element(container).name}> at {@location(container)}"
+    fail Unresolved { reason: "{place} has no element with the id \"{name}\"" }
   }
 }
 

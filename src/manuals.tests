@@ -22,11 +22,7 @@ pub fn topic(body: Str) -> Text { "<topic id='t'><body>{body}</body></topic>" }
 // Double quotes become single ones, which are easier to write in a test.
 pub fn show(outcome: Outcome, name: Str = "body") -> Text {
   var lines = copy outcome.messages
-  if outcome.document is some(document) {
-    root = xml.parse(xml.write(document)) catch e { panic("the output isn't XML: {e.message}") }
-    collect(root, name, edit lines)
-  }
-
+  if outcome.document is some(root) { collect(root, name, edit lines) }
   lines.join("\n").replace("\"", "'")
 }
 
@@ -37,6 +33,13 @@ fn collect(element: xml.Element, name: Str, edit lines: List<Text>) {
   }
 
   for child in element.children {
-    if child is :element(inner) { collect(inner, name, edit lines) }
+    match child {
+      :element(inner) => collect(inner, name, edit lines)
+      :markup(topic) => {
+        unpacked = xml.parse("<_>{topic}</_>") catch e { panic("a topic isn't XML: {e.message}") }
+        collect(unpacked, name, edit lines)
+      }
+      :text(_) => {}
+    }
   }
 }

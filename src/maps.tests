@@ -160,3 +160,14 @@ test "a branch that asks to be filtered warns that it isn't" {
     <p id='p'>one</p>
     """
 }
+
+test "the output may nest more deeply than any one file can" {
+  var files: List<(Text, Text)> = [("a.dita", topic("end"))]
+  for n in 0..500 {
+    files.push(("{n}.ditamap", "<map><mapref href='{n + 1}.ditamap'/></map>"))
+  }
+
+  files.push(("500.ditamap", "<map><topicref href='a.dita'/></map>"))
+  outcome = manuals.flatten("<mapref href='0.ditamap'/>", files.map(f => (f.0[..], f.1[..])))
+  expect show(outcome) == "end"
+}
