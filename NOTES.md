@@ -23,7 +23,8 @@
 
 ## Other rules
 Keys
-- A qualified key such as `a.k` ranks as if it were defined where the scope `a` begins.
+- A qualified key such as `a.k` ranks as if it were defined where the scope `a` begins. If one scope
+  gives the same qualified name twice, the shallower definition wins, and then the earlier.
 - A `keyscope` on a mapref and one on its map name a single scope.
 - A topic is resolved for the scope of its topicref, even if a key from another scope names it.
 - Part of a map that's reached by `keyref` or `conkeyref` comes too late to define keys, which warns,

@@ -76,8 +76,8 @@ spec fn encloses(space: KeySpace, outer: ScopeId, inner: ScopeId) -> Bool {
   space.scopes[inner].parent is some(parent) and parent < inner and encloses(space, outer, parent)
 }
 
-// A key's definition, and the scope in which it won.
-pub data Winner { scope: ScopeId, binding: Binding }
+// A key's definition, the scope in which it won, and the position that it counted as having there.
+pub data Winner { scope: ScopeId, rank: Position, binding: Binding }
 
 pub fn KeySpace.look_up(self, scope: ScopeId, key: Str) -> Winner? {
   // An enclosing scope beats an inner one: the key is found if any scope around the reference
@@ -98,10 +98,10 @@ pub fn KeySpace.look_up(self, scope: ScopeId, key: Str) -> Winner? {
 
   // Within that scope the shallowest map wins, and then document order.
   claim if result is some(winner) {
-    every rival in @own_bindings(winner.scope, key) {
-      not outranks(rival.position, winner.binding.position)
-    }
+    every rival in @own_bindings(winner.scope, key) { not outranks(rival.position, winner.rank) }
   }
+
+  claim if result is some(winner) and not key.has('.') { winner.rank == winner.binding.position }
 
   // Another product's definition never comes in, unless the key names its scope with a dot.
   claim if result is some(winner) {
@@ -111,54 +111,68 @@ pub fn KeySpace.look_up(self, scope: ScopeId, key: Str) -> Winner? {
 
   if @parent(scope) is some(parent) and @look_up(parent, key) is some(winner) { return winner }
   var answers = Answers()
-  Winner { scope, binding: try @best_binding(scope, key, edit answers) }
+  best = try @best_candidate(scope, key, edit answers)
+  Winner { scope, rank: best.rank, binding: best.binding }
 }
 
 spec fn outranks(a: Position, b: Position) -> Bool {
   a.map_depth < b.map_depth or (a.map_depth == b.map_depth and a.order < b.order)
 }
 
-// What inner scopes have answered during one lookup, by how many bytes of the key were left. Scope
-// names with dots can split a key in exponentially many ways, which all lead to the same few asks.
-type Answers = Map<(ScopeId, Int), Binding?>
+type Candidate { rank: Position, binding: Binding }
 
-fn KeySpace.best_binding(self, scope: ScopeId, key: Str, edit answers: Answers) -> Binding? {
+// What inner scopes have answered during one lookup, by how many bytes of the key were left. Scope
+// names with dots can split a key in exponentially many ways, which share a few questions.
+type Answers = Map<(ScopeId, Int), Candidate?>
+
+fn KeySpace.best_candidate(self, scope: ScopeId, key: Str, edit answers: Answers) -> Candidate? {
   claim if result is none { @own_bindings(scope, key).is_empty() }
   claim if result is some(best) {
-    (key.has('.') or @own_bindings(scope, key).has(best))
-      and every rival in @own_bindings(scope, key) { not outranks(rival.position, best.position) }
+    every rival in @own_bindings(scope, key) { not outranks(rival.position, best.rank) }
   }
 
-  var candidates = copy @own_bindings(scope, key)
+  claim if result is some(best) and not key.has('.') {
+    best.rank == best.binding.position and @own_bindings(scope, key).has(best.binding)
+  }
+
+  var candidates =
+    @own_bindings(scope, key).map(binding => Candidate { rank: binding.position, binding })
   if key.has('.') {
-    candidates.append(@qualified_bindings(scope, key, edit answers))
+    candidates.append(@qualified_candidates(scope, key, edit answers))
   }
 
-  try candidates.min_by(binding => (binding.position.map_depth, binding.position.order))
+  // Ranks tie if one child scope gives the key under two names, as a + b.k and as a.b + k.
+  try candidates.min_by(
+    each => (
+      each.rank.map_depth,
+      each.rank.order,
+      each.binding.position.map_depth,
+      each.binding.position.order,
+    )
+  )
 }
 
-// A child scope's key is known to its parent as "child.key", and counts as defined where the child
-// scope begins. A scope's name and a key can both have dots, so any dot may be the one between
-// them.
-fn KeySpace.qualified_bindings(
+// A child scope's key is known to its parent as "child.key", and ranks as if it were defined where
+// the child scope begins. Both names can have dots, so any dot may be the one between them.
+fn KeySpace.qualified_candidates(
   self,
   scope: ScopeId,
   key: Str,
   edit answers: Answers,
-) -> List<Binding> {
-  var found = List<Binding>()
+) -> List<Candidate> {
+  var found = List<Candidate>()
   for dot, byte in key.bytes {
     if byte != '.' { continue }
     children = @named_children.get((scope, key[..dot])) else continue
     rest = key[dot + 1..]
     for child in children {
       if not answers.has((child, rest.size)) {
-        answer = @best_binding(child, rest, edit answers)
+        answer = @best_candidate(child, rest, edit answers)
         answers[(child, rest.size)] = answer
       }
 
       if answers[(child, rest.size)] is some(inner) {
-        found.push(Binding { ..inner, position: @scopes[child].position })
+        found.push(Candidate { ..inner, rank: @scopes[child].position })
       }
     }
   }

@@ -53,3 +53,13 @@ test "a key that can be split among scopes in very many ways is found quickly" {
   space.add(scope, "k", at(0, 40))
   expect space.winner(root_scope, "a.".repeat(60) + "k") == 40
 }
+
+test "if one scope gives a qualified name twice, the shallower definition wins" {
+  var space = KeySpace()
+  inner = space.open_scope(root_scope, "a", at(0, 1))
+  space.add_name(inner, "a.b")
+  (deep, shallow) = each(("b.k", "k"), ("k", "b.k"))
+  space.add(inner, deep, at(1, 2))
+  space.add(inner, shallow, at(0, 3))
+  expect space.winner(root_scope, "a.b.k") == 3
+}

@@ -51,7 +51,7 @@ fn write_moves(moves: [Move], edit at: Int, edit files: List<(Text, Text)>) -> T
   map
 }
 
-type ModelKey { name: Text, map_depth: Int, order: Int, number: Int }
+type ModelKey { name: Text, map_depth: Int, order: Int, own_depth: Int, number: Int }
 type ModelScope { parent: Int?, names: Text, map_depth: Int, order: Int, keys: List<ModelKey> = [] }
 
 // Returns the number of the winning definition of each key, for each use of the topic.
@@ -62,7 +62,13 @@ fn model_winners(moves: [Move]) -> List<List<Int?>> {
     (scope, depth) = open.last() else break
     match move {
       :define(key) => {
-        scopes[scope].keys.push(ModelKey { name: key.text, map_depth: depth, order, number: order })
+        scopes[scope].keys.push(ModelKey {
+          name: key.text,
+          map_depth: depth,
+          order,
+          own_depth: depth,
+          number: order,
+        })
       }
       :use_topic => used_in.push(scope)
       :open_group(:unscoped) => open.push((scope, depth))
@@ -81,9 +87,12 @@ fn model_winners(moves: [Move]) -> List<List<Int?>> {
     }
   }
 
-  // Each scope hands its keys up under qualified names. Longer names than we ask for are dropped.
+  // Each scope hands its winners up under qualified names. Longer names than we ask for are
+  // dropped.
   for at in reverse 0..scopes.size {
-    scopes[at].keys.sort_by(key => (key.map_depth, key.order))
+    scopes[at].keys.sort_by(key => (key.map_depth, key.order, key.own_depth, key.number))
+    var seen = Set<Text>()
+    scopes[at].keys.retain(key => seen.add(key.name))
     child = copy scopes[at]
     parent = child.parent else continue
     for name in child.names.words() {
@@ -92,6 +101,7 @@ fn model_winners(moves: [Move]) -> List<List<Int?>> {
           name: "{name}.{key.name}",
           map_depth: child.map_depth,
           order: child.order,
+          own_depth: key.own_depth,
           number: key.number,
         })
       }
