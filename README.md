@@ -61,8 +61,8 @@ Proved, in src/keys.stet, src/trail.stet and src/resolver.stet:
 - Once an error is on record, no document is returned.
 
 Only tested:
-- Collecting the scopes and definitions from the maps, the rank of qualified names, and resolving a
-  topic for each scope. These are compared with a slow model on generated manuals.
+- Collecting the scopes and definitions from the maps, finding and ranking qualified names, and
+  resolving a topic for each scope. These are compared with a slow model on generated manuals.
 - That every reference goes through the check for cycles, and the wording of the report. Generated
   graphs of reuse are compared with a model too.
 - Reading and writing XML, addresses, attributes, ranges and key text.
