@@ -6,7 +6,12 @@ type Attribute { name: Text, value: Text, site: Site }
 
 // An element with its conref resolved. Its children, which aren't resolved yet, are those of the
 // element at `content`.
-type Piece { name: Text, attributes: List<Attribute>, content: Site }
+type Piece {
+  name: Text,
+  attributes: List<Attribute>,
+  content: Site,
+  borrowed_through: List<Id> = [],  // The borrowers and key definitions that led to `content`.
+}
 
 type Part = piece(Piece) | leaf(xml.Node)
 
@@ -17,6 +22,9 @@ fn Piece.attribute(self, name: Str) -> read Attribute? {
 
   @attributes.first_where(attribute => attribute.name == name)
 }
+
+// Returns every element that went into a piece, from the one that it replaces to the last lender.
+fn Piece.route(self) -> List<Id> { @borrowed_through + [@content.id] }
 
 fn Piece.set(edit self, name: Str, value: Str) {
   @remove(name)
@@ -56,9 +64,8 @@ fn Resolver.expand_in_outline(edit self, site: Site) -> List<Part> {
   }
 
   step = @content_reference(own) catch e {
-    attribute = if own.attribute("conkeyref") is none { "conref" } else { "conkeyref" }
     match e {
-      Unresolved(failure) => @reject(site.id, attribute, failure.reason)
+      Unresolved(failure) => @reject(site.id, element.borrowing_attribute(), failure.reason)
       Cycle(cycle) => @problems.cycle(cycle, @library)
       NeedsKeys(failure) => fail failure
     }
@@ -75,7 +82,9 @@ fn Resolver.expand_in_outline(edit self, site: Site) -> List<Part> {
   // The borrowed elements are siblings, so they inherit alike.
   inherited = @inherited_attributes(start, placed_at: site.id)
   for edit part in parts {
-    if edit part is :piece(borrowed) { borrowed.add_missing(inherited) }
+    :piece(borrowed) = edit part else continue
+    borrowed.add_missing(inherited)
+    borrowed.borrowed_through = [site.id] + reference.through + borrowed.borrowed_through
   }
 
   parts
@@ -137,8 +146,8 @@ fn Resolver.content_reference(edit self, borrower: Piece) -> Step? {
         target.range_end = @range_end(element, id => @library.element(id).attribute("id") == name)
       }
 
-      key_definitions = key.definition_ids()
-      return Step { source: site.id, attribute: "conkeyref", target, key_definitions }
+      through = route_through(key.definitions)
+      return Step { source: site.id, attribute: "conkeyref", target, through }
     }
 
     if borrower.attribute("conref") is none { fail Unresolved { reason: @undefined_key(scope) } }

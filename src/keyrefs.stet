@@ -11,7 +11,9 @@ type Key {
 // Returns the definition that has the key's address, if any has.
 fn Key.last(self) -> Frozen<Definition> { @definitions[@definitions.size - 1] }
 
-fn Key.definition_ids(self) -> List<Id> { @definitions.map(definition => definition.id) }
+fn route_through(definitions: [Frozen<Definition>]) -> List<Id> {
+  definitions.flat_map(definition => definition.piece.route())
+}
 
 // Returns none if the key isn't defined.
 fn Resolver.look_up(self, reference: Attribute, scope: ScopeId) -> Key? {
@@ -27,7 +29,9 @@ fn Resolver.chase_key(self, reference: Attribute, scope: ScopeId, trail: Trail) 
   definition = @definitions[(try @keys.look_up(scope, name)).binding.definition]
   home = definition.place.scope
   target = Target { element: definition.id, context: Context { scope: home } }
-  longer = trail.follow(Step { source: reference.site.id, attribute: reference.name, target })
+  through = definition.piece.route().filter(id => id != definition.id)
+  step = Step { source: reference.site.id, attribute: reference.name, target, through }
+  longer = trail.follow(step)
 
   if definition.piece.attribute("keyref") is some(next)
       and @chase_key(next, home, longer) is some(key) {
@@ -139,12 +143,12 @@ fn Resolver.find_key_text(edit self, key: Key, usage: KeyTextUsage, reference: A
     context = Context { scope: definition.place.scope }
     for path in usage.sources.words() {
       start = Site { id: definition.piece.content.id, context }
-      element = @descendant(start, "topicmeta/{path}") else continue
+      (element, lenders) = @descendant(start, "topicmeta/{path}") else continue
       return Step {
         source: reference.site.id,
         attribute: "keyref",
         target: Target { element, context },
-        key_definitions: key.definition_ids()[..at + 1],
+        through: route_through(key.definitions[..at + 1]) + lenders,
       }
     }
   }
@@ -152,14 +156,19 @@ fn Resolver.find_key_text(edit self, key: Key, usage: KeyTextUsage, reference: A
   none
 }
 
-// Returns the first element at a path such as a/b/c, looking into borrowed content on the way.
-fn Resolver.descendant(edit self, parent: Site, path: Str) -> Id? {
+// Returns the first element at a path such as a/b/c, and the route of any borrowing on the way.
+fn Resolver.descendant(edit self, parent: Site, path: Str) -> (Id, List<Id>)? {
   (name, rest) = path.cut('/')
   for id in @library.child_ids(parent.id) {
     if @library.element(id).name != name { continue }
-    below = rest else return id
+    below = rest else return (id, [])
     for part in @expand(parent.child(id)) {
-      if part is :piece(piece) and @descendant(piece.content, below) is some(found) { return found }
+      :piece(piece) = part else continue
+      (found, lenders) = @descendant(piece.content, below) else continue
+      return (
+        found,
+        if piece.borrowed_through.is_empty() { lenders } else { piece.route() + lenders },
+      )
     }
   }
 

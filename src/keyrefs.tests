@@ -165,3 +165,48 @@ test "a key's text brings the namespaces that it needs" {
   map = "{use_a}<part xmlns:m='urn:m'>{text_key("k", "<m:x/>")}</part>"
   expect with_keys(map, "<ph keyref='k'/>") == "<ph xmlns:m='urn:m'><m:x/></ph>"
 }
+
+test "a cycle through a key's borrowed metadata names every lender, whichever comes first" {
+  definition = "<keydef keys='p'><topicmeta conref='m.ditamap#tm'/></keydef>"
+  report = show(manuals.flatten(each(use_a + definition, definition + use_a), [
+    ("a.dita", topic("<ph keyref='p'/>")),
+    ("m.ditamap", "<map><topicmeta id='tm'><keywords conref='u.dita#t/ks'/></topicmeta></map>"),
+    ("u.dita", topic("<keywords id='ks'><keyword><keyword keyref='p'/></keyword></keywords>")),
+  ]))
+  expect report.cut_text("\n  reached from").0 == """
+    u.dita:1: error: circular inclusion
+      u.dita:1 <keyword keyref='p'> leads to u.dita:1 <keyword>
+        through root.ditamap:1 <keydef keys='p'>
+        through root.ditamap:1 <topicmeta conref='m.ditamap#tm'>
+        through m.ditamap:1 <topicmeta id='tm'>
+        through m.ditamap:1 <keywords conref='u.dita#t/ks'>
+        through u.dita:1 <keywords id='ks'>
+    """
+}
+
+test "a cycle through a borrowed definition names every lender" {
+  (lent, body) = each(
+    ("<keydef id='d' href='a.dita'/>", "<p id='p' conkeyref='k/p'/>"),
+    ("<keydef id='d' keyref='k'/>", "<ph keyref='k'/>"),
+    ("<keydef id='d'><topicmeta><linktext><ph keyref='k'/></linktext></topicmeta></keydef>", ""),
+  )
+  report = show(manuals.flatten("{use_a}<keydef keys='k' conref='m.ditamap#d'/>", [
+    ("a.dita", topic(body)),
+    ("m.ditamap", "<map><keydef id='d' conref='n.ditamap#d'/></map>"),
+    ("n.ditamap", "<map>{lent}</map>"),
+  ]))
+  chain = report.cut_text("\n  reached from").0
+  expect chain.contains("error: circular inclusion")
+  expect chain.contains("root.ditamap:1 <keydef keys='k'")
+  expect chain.contains("through m.ditamap:1 <keydef id='d' conref='n.ditamap#d'>")
+  expect chain.contains("through n.ditamap:1 <keydef id='d'>")
+}
+
+test "a key's link text may use its keyword, even if both are borrowed" {
+  map = """
+    {use_a}<keydef keys='k'><topicmeta conref='#m'/></keydef>
+    <topicmeta id='m'><linktext>About <ph keyref='k'/></linktext>
+    <keywords><keyword>Pro</keyword></keywords></topicmeta>
+    """
+  expect with_keys(map, "<xref keyref='k'/>") == "<xref>About <ph>Pro</ph></xref>"
+}

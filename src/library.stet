@@ -51,6 +51,11 @@ pub fn Element.attribute(self, name: Str) -> Str? {
   xml.value_of(@attributes, name)
 }
 
+// Returns the name of the attribute by which an element borrows, if it does.
+pub fn Element.borrowing_attribute(self) -> Text {
+  if @attribute("conkeyref") is none { "conref" } else { "conkeyref" }
+}
+
 pub fn Element.is_blank(self) -> Bool {
   @children.all(child => match child {
     :element(_) => false

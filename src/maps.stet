@@ -20,7 +20,7 @@ type Place {
 }
 
 // The address of a topic or a submap, and the href or keyref that gave it.
-type Link { reference: Attribute, address: Text, key_definitions: List<Id> = [] }
+type Link { reference: Attribute, address: Text, through: List<Id> = [] }
 
 fn Link.direct(href: Attribute) -> Link { Link { reference: href, address: href.value } }
 
@@ -188,7 +188,7 @@ fn Resolver.resolve_link(edit self, edit piece: Piece, scope: ScopeId) -> Link? 
   keyref: Attribute? = copy piece.attribute("keyref")
   if keyref is some(reference) and @apply_key(edit piece, reference, scope) is some(key) {
     address = (try piece.attribute("href")).value
-    return Link { reference, address, key_definitions: key.definition_ids() }
+    return Link { reference, address, through: route_through(key.definitions) }
   }
 
   Link.direct(try piece.attribute("href"))
@@ -209,6 +209,6 @@ fn Resolver.open(edit self, link: Link, context: Context, wants_map: Bool) -> Si
   }
 
   target = Target { element, context }
-  step = Step { source, attribute, target, key_definitions: link.key_definitions }
+  step = Step { source, attribute, target, through: link.through }
   @follow(link.reference.site, step)
 }

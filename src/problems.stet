@@ -43,6 +43,9 @@ fn describe_step(step: Step, library: Library) -> Text {
   source = library.describe(step.source, step.attribute)
   var text = "{source} leads to {library.describe(step.target.element)}"
   if step.target.range_end is some(end) { text.add("\n    up to {library.describe(end)}") }
-  for id in step.key_definitions { text.add("\n    through {library.describe(id)}") }
+  for id in step.through {
+    text.add("\n    through {library.describe(id, library.element(id).borrowing_attribute())}")
+  }
+
   text
 }

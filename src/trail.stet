@@ -20,7 +20,10 @@ pub data Step {
   source: Id,       // The element that holds the reference.
   attribute: Text,  // The name of the attribute that holds it.
   target: Target,
-  key_definitions: List<Id> = [],  // The definitions that it goes through, if it names a key.
+
+  // If it names a key, the definitions that it goes through, and all that they borrow on the way.
+  // These are only for the report, since passing through one twice can be harmless.
+  through: List<Id> = [],
 }
 
 // Each step of the chain starts in the target of the one before it, and the first in the last's.
