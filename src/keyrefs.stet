@@ -111,8 +111,8 @@ fn Resolver.use_key(edit self, edit piece: Piece, reference: Attribute) -> List<
   usage = dita.key_text_usage(piece.name)
   if usage == :no_text or not @library.element(piece.content.id).is_blank() { return none }
   step = @find_key_text(key, usage, reference) else {
-    // After a cycle, the search for the text may have been cut short.
-    if piece.attribute("href") is none and not @problems.has_cycle() {
+    // After a runaway, the search for the text may have been cut short.
+    if piece.attribute("href") is none and not @problems.has_runaway {
       @warn(reference.site.id, "keyref", "the key has no text and no href")
     }
 

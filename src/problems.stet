@@ -6,12 +6,11 @@ import ./trail { Cycle, Step }
 pub type Problems {
   pub readonly messages: Set<Text> = Set(),
   pub readonly has_error: Bool = false,
+  pub readonly has_runaway: Bool = false,  // Some reuse is circular, or too deep to tell.
   cycles: Set<List<Id>> = Set(),
 }
 
 pub fn Problems.new() -> Problems { Problems {} }
-
-pub fn Problems.has_cycle(self) -> Bool { not @cycles.is_empty() }
 
 pub fn Problems.warn(edit self, location: Str, message: Str) {
   @messages.add("{location}: warning: {message}")
@@ -20,6 +19,11 @@ pub fn Problems.warn(edit self, location: Str, message: Str) {
 pub fn Problems.error(edit self, location: Str, message: Str) {
   @messages.add("{location}: error: {message}")
   @has_error = true
+}
+
+pub fn Problems.runaway(edit self, location: Str, message: Str) {
+  @error(location, message)
+  @has_runaway = true
 }
 
 pub fn Problems.cycle(edit self, cycle: Cycle, library: Library) {
@@ -36,7 +40,7 @@ pub fn Problems.cycle(edit self, cycle: Cycle, library: Library) {
     }
   }
 
-  @error(library.location(cycle.chain[0].source), message)
+  @runaway(library.location(cycle.chain[0].source), message)
 }
 
 fn describe_step(step: Step, library: Library) -> Text {

@@ -22,7 +22,7 @@ type Resolver {
   definitions: List<Frozen<Definition>> = [],
   last_order: Int = 0,  // The place in document order of the latest key or scope.
   problems: Problems = Problems(),
-  explored: Set<Target> = Set(),  // The targets that were entered after a cycle was found.
+  explored: Set<Target> = Set(),  // The targets that were entered after a runaway was found.
 }
 
 // One use of a source element, which may have many.
@@ -64,13 +64,14 @@ fn Resolver.follow(edit self, site: Site, step: Step) -> Site? {
   }
 
   if site.nesting >= max_nesting {
-    @reject(site.id, step.attribute, "reuse is nested more than {max_nesting} levels deep")
+    reason = "reuse is nested more than {max_nesting} levels deep"
+    @problems.runaway(@library.location(site.id), "{@quote(site.id, step.attribute)}: {reason}")
     return none
   }
 
-  // After a cycle there'll be no output, and only other problems are left to find. One visit to
+  // After a runaway there'll be no output, and only other problems are left to find. One visit to
   // each target finds them, where trying every path through a tangle could take years.
-  if @problems.has_cycle() {
+  if @problems.has_runaway {
     if @explored.has(step.target) { return none }
     @explored.add(step.target)
   }

@@ -57,5 +57,15 @@ def check_deep_nesting():
     assert too_deep.returncode == 1 and "more than 2000 levels deep" in too_deep.stderr
 
 
+def check_wide_ring(length=1500):
+    """The ring is too long to be followed to its end, and the paths into it double at each link."""
+    write_topic("a.dita", "<div conref='ring.dita#t/d0'/>")
+    links = (f"<div conref='#t/d{(n + 1) % length}'/>" * 2 for n in range(length))
+    write_topic("ring.dita", "".join(f"<div id='d{n}'>{two}</div>" for n, two in enumerate(links)))
+    result = flatten("<topicref href='a.dita'/>")
+    assert result.returncode == 1 and "more than 2000 levels deep" in result.stderr
+
+
 check_large_manual()
 check_deep_nesting()
+check_wide_ring()
