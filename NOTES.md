@@ -1,6 +1,10 @@
 # Notes
 
 ## Open questions
+- **Should a product's map work if the root map names it with a `keydef`?** By DITA's rules that
+  `keydef` puts the product's keys in the root scope, where they beat every other product's. So
+  rules 1 and 2 disagree, and we refuse the manual if a chapter would get such a key (see Keys).
+  The owner may prefer to depart from DITA, and treat `<mapref keyref="…"/>` just like an `href`.
 - **Whose keys does borrowed content use?** DITA 1.3 says those of the place that borrows it, and so
   do we. So `conkeyref="b.warnings/hot"`, written in scope `a`, borrows b's warning, but a product
   name inside that warning is a's. The owner may prefer b's.
@@ -29,7 +33,10 @@ Keys
 - A topic is resolved for the scope of its topicref, even if a key from another scope names it.
 - Part of a map that's reached by `keyref` or `conkeyref` comes too late to define keys, which warns,
   or to start a scope, which is an error. The referring element's own `keyscope` does count.
-- A `keydef` whose `href` is a map includes that map, for its keys only.
+- A `keydef` whose `href` is a map includes that map, for its keys only. It's an error for a chapter
+  to use one of them if the chapter is outside every scope that the manual puts that map in, and
+  - the key beats a definition of the chapter's own that's reached through a key, or
+  - the chapter's scope and the map's are both inside the `keydef`'s.
 - A reference to a branch of a map gets only the keys and scopes in that branch.
 - An empty element takes its key's first keyword, term, linktext or navtitle, in that order. Links
   and images prefer the linktext.

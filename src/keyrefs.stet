@@ -16,10 +16,14 @@ fn route_through(definitions: [Frozen<Definition>]) -> List<Id> {
 }
 
 // Returns none if the key isn't defined.
-fn Resolver.look_up(self, reference: Attribute, scope: ScopeId) -> Key? {
-  @chase_key(reference, scope, :start) catch TooDeep(_) {
+fn Resolver.look_up(edit self, reference: Attribute, scope: ScopeId) -> Key? {
+  found = @chase_key(reference, scope, :start) catch TooDeep(_) {
     fail Unresolved { reason: "more than {max_nesting} keys are defined by one another" }
   }
+
+  key = try found
+  for definition in key.definitions { @guests.note_use(definition, reference) }
+  key
 }
 
 fn Resolver.chase_key(self, reference: Attribute, scope: ScopeId, trail: Trail) -> Key? {
@@ -42,8 +46,11 @@ fn Resolver.chase_key(self, reference: Attribute, scope: ScopeId, trail: Trail) 
 }
 
 fn Resolver.undefined_key(self, scope: ScopeId) -> Text {
-  if scope == keys.root_scope { return "the key isn't defined in the root scope" }
-  "the key isn't defined in the scope {@keys.label(scope)}"
+  "the key isn't defined in {@describe_scope(scope)}"
+}
+
+fn Resolver.describe_scope(self, scope: ScopeId) -> Text {
+  if scope == keys.root_scope { "the root scope" } else { "the scope {@keys.label(scope)}" }
 }
 
 fn Resolver.find_key_content(edit self, key: Key) -> Id {

@@ -51,6 +51,12 @@ pub fn KeySpace.label(self, scope: ScopeId) -> Str { @scopes[scope].label }
 
 fn KeySpace.parent(self, scope: ScopeId) -> ScopeId? { @scopes[scope].parent }
 
+pub fn KeySpace.is_within(self, inner: ScopeId, outer: ScopeId) -> Bool {
+  claim result == encloses(self, outer, inner)
+
+  inner == outer or (@parent(inner) is some(parent) and @is_within(parent, outer))
+}
+
 pub fn KeySpace.define(edit self, scope: ScopeId, key: Str, binding: Binding) {
   // A definition joins its own scope and no other, and none is lost.
   claim @own_bindings(scope, key) == (old self).own_bindings(scope, key) + [binding]

@@ -14,9 +14,16 @@ type Place {
   map_depth: Int = 0,
   cascade: Cascade = Cascade {},
   is_behind_key: Bool = false,
+  is_guest: Bool = false,  // Its map is here only because a keydef names it.
 
   // If a mapref and its map both have a keyscope, those name one scope and not two.
   joins_scope: Bool = false,
+}
+
+// Returns the place from which the element that stands here refers to a submap.
+fn Place.for_submap_of(self, piece: Piece) -> Place {
+  is_keydef = @cascade.is_resource_only and piece.attribute("keys") is not none
+  Place { ..self, is_guest: @is_guest or is_keydef }
 }
 
 // The address of a topic or a submap, and the href or keyref that gave it.
@@ -60,7 +67,9 @@ fn Resolver.outline_branch(edit self, piece: Piece, outer: Place) -> Branch {
   // An href beside a keyref is only a fallback, so it has to wait for the keys too.
   var entries = List<Entry>()
   if piece.attribute("href") is some(href) and piece.attribute("keyref") is none {
-    if cascade.role(href.value) == :submap { entries = @outline_submap(Link.direct(href), place) }
+    if cascade.role(href.value) == :submap {
+      entries = @outline_submap(Link.direct(href), place.for_submap_of(piece))
+    }
   }
 
   inside = Place { ..place, joins_scope: false }
@@ -110,19 +119,21 @@ fn Resolver.enter_scope(edit self, id: Id, keyscope: Str, outer: Place) -> Scope
 
 fn Resolver.define_keys(edit self, piece: Piece, place: Place) {
   names = piece.attribute("keys") else return
-  if place.is_behind_key { return @warn_of_late_keys(names, place.scope) }
+  @guests.note_definition(piece, place)
+  if place.is_behind_key { return @check_late_keys(names, piece, place) }
   binding = keys.Binding { position: @next_position(place), definition: @definitions.size }
   @definitions.push(Frozen.of(Definition { id: names.site.id, piece, place }))
   for name in names.value.words() { @keys.define(place.scope, name, binding) }
 }
 
-fn Resolver.warn_of_late_keys(edit self, names: Attribute, scope: ScopeId) {
-  is_known = names.value.words().all(name => {
-    @keys.look_up(scope, name) is some(winner)
-      and @definitions[winner.binding.definition].id == names.site.id
-  })
+fn Resolver.check_late_keys(edit self, names: Attribute, piece: Piece, place: Place) {
+  for name in names.value.words() {
+    if @keys.look_up(place.scope, name) is some(winner) {
+      definition = @definitions[winner.binding.definition]
+      if definition.piece.route() == piece.route() { continue }
+      @guests.note_late_rival(definition, place)
+    }
 
-  if not is_known {
     @warn(names.site.id, "keys", "this is reached through a key, so it can't define keys")
   }
 }
@@ -132,13 +143,19 @@ fn Resolver.next_position(edit self, place: Place) -> keys.Position {
   keys.Position { map_depth: place.map_depth, order: @last_order }
 }
 
-fn Resolver.publish(edit self, take entries: List<Entry>, scope: ScopeId) -> List<xml.Node> {
+fn Resolver.publish(edit self, take entries: List<Entry>, parent: Place) -> List<xml.Node> {
   var nodes = List<xml.Node>()
   for entry in take entries {
     match take entry {
       :branch(branch) => nodes.push(:element(@publish_branch(branch)))
-      :metadata(site) => nodes.append(@flatten_content(site.in_scope(scope)))
-      :awaits_keys(site, place) => nodes.append(@publish(@outline(site, place), place.scope))
+      :metadata(site) => {
+        @guests.enter(parent)
+        nodes.append(@flatten_content(site.in_scope(parent.scope)))
+      }
+      :awaits_keys(site, place) => {
+        @guests.enter(place)
+        nodes.append(@publish(@outline(site, place), place))
+      }
       :leaf(node) => nodes.push(node)
     }
   }
@@ -149,8 +166,9 @@ fn Resolver.publish(edit self, take entries: List<Entry>, scope: ScopeId) -> Lis
 fn Resolver.publish_branch(edit self, take branch: Branch) -> xml.Element {
   Branch { piece: written, place, inherited, entries } = take branch
   var piece = written
+  @guests.enter(place)
   var children = @publish_target(edit piece, place, inherited)
-  children.append(@publish(entries, place.scope))
+  children.append(@publish(entries, place))
   piece.to_element(children)
 }
 
@@ -172,8 +190,9 @@ fn Resolver.publish_target(
       [xml.pack(@flatten_content(topic else return []))]
     }
     :submap if has_keyref => {
-      later = Place { ..place, cascade, is_behind_key: true }
-      @publish(@outline_submap(link, later), place.scope)
+      later = Place { ..place, cascade, is_behind_key: true }.for_submap_of(piece)
+      @guests.enter(later)
+      @publish(@outline_submap(link, later), later)
     }
     :submap | :link_only => []
   }

@@ -8,7 +8,7 @@ import ./trail { Context, Cycle, Step, Target, Trail }
 import ./uri
 import ./xml
 
-part maps, content, conrefs, keyrefs
+part maps, content, conrefs, keyrefs, guests
 
 // Each level takes a few stack frames, so this is what stands between deep input and a crash.
 const max_nesting = 2000
@@ -21,6 +21,7 @@ type Resolver {
   keys: KeySpace = KeySpace(),
   definitions: List<Frozen<Definition>> = [],
   last_order: Int = 0,  // The place in document order of the latest key or scope.
+  guests: Guests = Guests {},
   problems: Problems = Problems(),
   explored: Set<Target> = Set(),  // The targets that were entered after a runaway was found.
 }
@@ -43,7 +44,8 @@ pub fn flatten(take library: Library, root_address: Str) -> Outcome {
   outline = resolver.outline(Site { id: root }, Place {})
 
   // If a map is broken, its keys are missing, and the errors from that would bury the real one.
-  nodes = if resolver.problems.has_error { [] } else { resolver.publish(outline, keys.root_scope) }
+  nodes = if resolver.problems.has_error { [] } else { resolver.publish(outline, Place {}) }
+  resolver.reject_intruders()
   Outcome { document: resolver.document(nodes, root), messages: resolver.problems.messages.keys() }
 }
 

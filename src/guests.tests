@@ -1,0 +1,98 @@
+import ./manuals { show, topic }
+
+fn name_key(key: Str, text: Str) -> Text {
+  "<keydef keys='{key}'><topicmeta><linktext>{text}</linktext></topicmeta></keydef>"
+}
+
+// Flattens a map that can use two products' maps. Each has these definitions, and a chapter that
+// shows the key product.
+fn with_products(map: Str, kettle: Str, blender: Str) -> Text {
+  chapter = "<topicref href='t.dita'/>"
+  show(manuals.flatten(map, [
+    ("t.dita", topic("<ph keyref='product'/>")),
+    ("kettle.ditamap", "<map>{kettle}{chapter}</map>"),
+    ("blender.ditamap", "<map>{blender}{chapter}</map>"),
+  ]))
+}
+
+const kettle_key = "<keydef keys='k' href='kettle.ditamap'/>"
+const blender_key = "<keydef keys='b' href='blender.ditamap'/>"
+const use_kettle = "<mapref keyref='k' keyscope='kettle'/>"
+const use_blender = "<mapref keyref='b' keyscope='blender'/>"
+const kettle_name = name_key("product", "Kettle")
+const blender_name = name_key("product", "Blender")
+
+const late_warning = "blender.ditamap:1: warning: <keydef keys='product'>: this is reached through a key, so it can't define keys"
+
+fn refusal(scope: Str = "the scope blender") -> Text {
+  "t.dita:1: error: <ph keyref='product'>: {scope} would get another map's kettle.ditamap:1 <keydef keys='product'>. "
+    + "Move the keydef that names that map into its own scope, or use the map only by href"
+}
+
+test "a product that's reached by a key doesn't get the name of the one before it" {
+  uses = each(use_kettle + use_blender, use_blender + use_kettle, use_blender)
+  expect with_products(kettle_key + blender_key + uses, kettle_name, blender_name)
+    == "{late_warning}\n{refusal()}"
+}
+
+test "nor does a product in the root scope" {
+  map = "{kettle_key}{blender_key}{use_kettle}<mapref keyref='b'/>"
+  expect with_products(map, kettle_name, blender_name)
+    == "{late_warning}\n{refusal("the root scope")}"
+}
+
+test "nor does a product that's reached by its href, or that has no name of its own" {
+  use = each(use_kettle, "<mapref href='kettle.ditamap' keyscope='kettle'/>")
+  map = "{kettle_key}<mapref href='blender.ditamap' keyscope='blender'/>{use}"
+  expect with_products(map, kettle_name, each("", blender_name)) == refusal()
+}
+
+test "another product's name can't come in through the root map's own key" {
+  product = each(
+    "<keydef keys='product' keyref='model'/>",
+    name_key("product", "Acme <ph keyref='model'/>"),
+  )
+  map = product + kettle_key + blender_key + use_kettle + use_blender
+  expect with_products(map, name_key("model", "K1"), "")
+    .contains("the scope blender would get another map's kettle.ditamap:1 <keydef keys='model'>")
+}
+
+test "products that borrow one definition, each with its own text, are told apart" {
+  template = "<keydef id='d' keys='product'/>"
+  outcome = manuals.flatten(kettle_key + blender_key + use_kettle + use_blender, [
+    ("t.dita", topic("<xref keyref='product'/>")),
+    ("template.ditamap", "<map>{template}</map>"),
+    ("kettle.ditamap", "<map><keydef conref='template.ditamap#d' href='k.pdf'/></map>"),
+    (
+      "blender.ditamap",
+      "<map><keydef conref='template.ditamap#d' href='b.pdf'/><topicref href='t.dita'/></map>",
+    ),
+  ])
+  expect show(outcome).contains("the scope blender would get another map's")
+}
+
+test "both remedies in the message work" {
+  map = each(
+    "<part keyscope='k'>{kettle_key}<mapref keyref='k'/></part><part keyscope='b'>{blender_key}<mapref keyref='b'/></part>",
+    "<mapref href='kettle.ditamap' keyscope='k'/><mapref href='blender.ditamap' keyscope='b'/>",
+  )
+  expect with_products(map, kettle_name, blender_name) == "<ph>Kettle</ph>\n<ph>Blender</ph>"
+}
+
+test "a map that's named only for its keys serves every product" {
+  map = "{kettle_key}<mapref href='blender.ditamap' keyscope='blender'/>"
+  expect with_products(map, kettle_name, blender_name) == "<ph>Kettle</ph>"
+}
+
+test "the root scope may use a product's key, and so may a scope inside that product" {
+  map = """
+    {kettle_key}<topicref href='t.dita'/>
+    <mapref keyref='k' keyscope='kettle'><topicref keyscope='mini' href='t.dita'/></mapref>
+    """
+  expect with_products(map, kettle_name, "") == "<ph>Kettle</ph>\n<ph>Kettle</ph>\n<ph>Kettle</ph>"
+}
+
+test "the root map's own definition beats a product's, however that's reached" {
+  map = name_key("product", "Acme") + blender_key + use_blender
+  expect with_products(map, "", blender_name) == "{late_warning}\n<ph>Acme</ph>"
+}
