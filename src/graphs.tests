@@ -159,9 +159,7 @@ fn Graph.is_circular(self) -> Bool {
 }
 
 // Returns the messages, and then the text of all the topics, with no tags.
-fn plain_text(outcome: Outcome) -> Text {
-  show(outcome).replace("\n", "").split('<').map(part => part.cut('>').1 else part).join("")
-}
+fn plain_text(outcome: Outcome) -> Text { manuals.without_tags(show(outcome).replace("\n", "")) }
 
 // Returns the file and the id of each element on an edge's way, and of the vertex at its end.
 fn Graph.elements_on(self, at: Int) -> List<(Text, Text)> {

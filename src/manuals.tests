@@ -26,6 +26,10 @@ pub fn show(outcome: Outcome, name: Str = "body") -> Text {
   lines.join("\n").replace("\"", "'")
 }
 
+pub fn without_tags(markup: Str) -> Text {
+  markup.split('<').map(part => part.cut('>').1 else part).join("")
+}
+
 fn collect(element: xml.Element, name: Str, edit lines: List<Text>) {
   if element.name == name {
     written = xml.write(xml.Element { name: "_", children: element.children })
