@@ -54,7 +54,8 @@ What's published and reported
 - A topic isn't put in the output for a reference that's resource-only, in a relationship table,
   external, peer, or in another format. Without `format`, a topic's name ends in .dita or .xml, or
   has no extension, and a map's ends in .ditamap.
-- Only content that the manual uses is checked.
+- Only content that the manual uses is checked, except that a `conaction` warns from anywhere in a
+  file that's borrowed from, or in a local topic or map that a map names, published or not.
 - If the maps have errors, topics aren't checked until those are mended.
 - A cycle is reported once. Where cycles overlap, mending one may bring another to light.
 - A cycle that's longer than the limit on depth is reported as too deep, with no chain.

@@ -58,10 +58,7 @@ fn Resolver.expand_in_outline(edit self, site: Site) -> List<Part> {
   })
 
   own = Piece { name: element.name, attributes, content: site }
-  if element.attribute("conaction") is not none {
-    @warn(site.id, "conaction", "pushing content isn't supported, so this is left as it is")
-    return [:piece(own)]
-  }
+  if element.attribute("conaction") is not none { return [:piece(own)] }  // See warn_of_pushes.
 
   step = @content_reference(own) catch e {
     match e {
@@ -222,4 +219,17 @@ fn Resolver.check_type(edit self, borrower: Id, lender: Id) {
     @library.location(borrower),
     "<{name}> borrows from another type of element, {@library.describe(lender)}",
   )
+}
+
+// A push changes another topic, so it matters even if its own is never published.
+fn Resolver.warn_of_pushes(edit self) {
+  for address, source in copy @unpublished_topics {
+    @library.load_if_it_pushes(address) catch e {
+      @problems.warn(@library.location(source), "any push in this topic is missed: {e.reason}")
+    }
+  }
+
+  for id in copy @library.pushes {
+    @warn(id, "conaction", "pushing content isn't supported, so this is left as it is")
+  }
 }

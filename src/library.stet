@@ -36,6 +36,7 @@ pub type Library {
   by_path: Map<Text, Loaded> = Map(),
   topics: Map<(FileId, Text), Id> = Map(),
   members: Map<(Id, Text), Id> = Map(),  // These are keyed by the enclosing topic or map.
+  pub readonly pushes: List<Id> = [],    // The elements that have a conaction.
 }
 
 // Both folders are absolute paths.
@@ -147,6 +148,20 @@ pub fn Library.member(self, container: Id, name: Str) -> Id {
   }
 }
 
+// Adds a file's pushes to the list. One that's missing has none, and few files need parsing.
+pub fn Library.load_if_it_pushes(edit self, address: Str) {
+  path = uri.file_path(address, @map_folder)
+  if @by_path.has(path) { return }
+  may_push = read_bytes(path).contains("conaction") catch e {
+    e.reason is not :missing | :is_folder | :not_folder
+  }
+
+  if may_push { _ = @load(path) }
+}
+
+// A map may lead anywhere, as to ../shared/warnings.dita.
+fn read_bytes(path: Str) -> List<u8> { io.read(system.any_path(path)) }
+
 fn Library.load(edit self, path: Str) -> Id {
   if not @by_path.has(path) {
     loaded = Loaded.root(@read_file(path)) catch e { :failed(e) }
@@ -161,11 +176,7 @@ fn Library.load(edit self, path: Str) -> Id {
 
 fn Library.read_file(edit self, path: Str) -> Id {
   name = uri.relative_path(path, @working_folder)
-
-  // A map may lead anywhere, as to ../shared/warnings.dita.
-  bytes = io.read(system.any_path(path)) catch e {
-    fail Unresolved { reason: "can't read {name}: {e.reason}" }
-  }
+  bytes = read_bytes(path) catch e { fail Unresolved { reason: "can't read {name}: {e.reason}" } }
 
   root = xml.parse(bytes) catch e { fail Unresolved { reason: "{name}:{e.line}: {e.message}" } }
   is_map = dita.is_map(root)
@@ -187,6 +198,7 @@ fn Library.store(
   @elements.push(Stored { element: Frozen.of(element), file })
   id = Id.at(@elements, @elements.size - 1)
   inner_container = if kind == :other { container } else { id }
+  if xml.value_of(source.attributes, "conaction") is not none { @pushes.push(id) }
 
   if xml.value_of(source.attributes, "id") is some(name) {
     if kind == :topic {

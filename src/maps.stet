@@ -194,6 +194,10 @@ fn Resolver.publish_target(
       @guests.enter(later)
       @publish(@outline_submap(link, later), later)
     }
+    :link_only if cascade.is_topic(link.address) => {
+      _ = @unpublished_topics.get_or_insert(link.address.cut('#').0, link.reference.site.id)
+      []
+    }
     :submap | :link_only => []
   }
 }

@@ -22,6 +22,7 @@ type Resolver {
   definitions: List<Frozen<Definition>> = [],
   last_order: Int = 0,  // The place in document order of the latest key or scope.
   guests: Guests = Guests {},
+  unpublished_topics: Map<Text, Id> = Map(),  // The first reference to each, by its address.
   problems: Problems = Problems(),
   explored: Set<Target> = Set(),  // The targets that were entered after a runaway was found.
 }
@@ -46,6 +47,7 @@ pub fn flatten(take library: Library, root_address: Str) -> Outcome {
   // If a map is broken, its keys are missing, and the errors from that would bury the real one.
   nodes = if resolver.problems.has_error { [] } else { resolver.publish(outline, Place {}) }
   resolver.reject_intruders()
+  resolver.warn_of_pushes()
   Outcome { document: resolver.document(nodes, root), messages: resolver.problems.messages.keys() }
 }
 
