@@ -48,6 +48,7 @@ Borrowing
 - Borrowing another type of element warns, unless a `class` attribute shows it's a specialization.
 - Ids inside borrowed content are kept, so they can repeat. An address finds the first element with
   its id, and sees only ids that are written in the file, not borrowed ones.
+- A `conrefend` with no `conref` or `conkeyref` is an error.
 - `conref="#./id"` means the borrowing topic, or the topic that it's written in if that has no such id.
 
 What's published and reported

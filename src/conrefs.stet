@@ -150,7 +150,11 @@ fn Resolver.content_reference(edit self, borrower: Piece) -> Step? {
     if borrower.attribute("conref") is none { fail Unresolved { reason: @undefined_key(scope) } }
   }
 
-  address = try borrower.attribute("conref")
+  address = borrower.attribute("conref") else {
+    if borrower.attribute("conrefend") is none { return none }
+    fail Unresolved { reason: "it has a conrefend, but no conref or conkeyref" }
+  }
+
   var target = Target { element: @find_content(address.value, site), context: site.context }
   if borrower.attribute("conrefend") is some(end) {
     wanted = @find_content(end.value, site)

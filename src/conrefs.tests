@@ -153,6 +153,11 @@ test "a range can't run backward or leave its parent" {
     == "a.dita:1: error: <ol conref='lib/l.dita#t/c'>: its conrefend isn't a later sibling of lib/l.dita:1 <ol id='c'>"
 }
 
+test "a range with no start is an error" {
+  expect borrow("<ol conrefend='lib/l.dita#t/d'/>", steps)
+    == "a.dita:1: error: <ol>: it has a conrefend, but no conref or conkeyref"
+}
+
 test "a range may reuse its own start, but not itself" {
   range = "conref='#t/a' conrefend='#t/c'"
   expect borrow("<p id='a'>1</p><p conref='#t/a'/><p id='c'>2</p><div><p {range}/></div>")

@@ -233,3 +233,51 @@ test "repeated reuse passes, whichever ways it takes" (drawn: Graph) {
   graph = drawn.without_cycles()
   expect plain_text(graph.manual().flatten()) == graph.model_text(0)
 }
+
+type Damage = remove_file | cut_file_short | rename_id(u8)
+
+test "a damaged file either makes no difference, or is named in an error that stops the manual" (
+  drawn: Graph,
+  choice: u8,
+  damage: Damage,
+) {
+  graph = drawn.without_cycles()
+  var manual = graph.manual()
+  at = Int(choice) % manual.files.size
+  (name, text) = copy manual.files[at]
+  match damage {
+    :remove_file => { _ = manual.files.remove(at) }
+    :cut_file_short => manual.files[at].1.truncate(text.size - 1)
+    :rename_id(which) => {
+      ids = ids_in(text)
+      manual.files[at].1 = text.replace(" id='{ids[Int(which) % ids.size]}'", " id='other'")
+    }
+  }
+
+  outcome = manual.flatten()
+  if outcome.document is none {
+    expect outcome.messages.any(message => message.cut_text(": error: ").1?.contains(name) == true)
+  } else {
+    expect plain_text(outcome) == graph.model_text(0)
+  }
+}
+
+test "a key that isn't defined either makes no difference, or is reported" (
+  drawn: Graph,
+  choice: u8,
+) {
+  graph = drawn.without_cycles()
+  var manual = graph.manual()
+  keys = manual.map.split_text(" keys='").list()[1..].map(rest => copy rest.cut('\'').0)
+  if keys.is_empty() { return }
+  manual.map = manual.map.replace(" keys='{keys[Int(choice) % keys.size]}'", " keys='other'")
+
+  outcome = manual.flatten()
+  if outcome.messages.is_empty() {
+    expect plain_text(outcome) == graph.model_text(0)
+  } else {
+    expect outcome.messages.any(message => message.contains("the key isn't defined"))
+    expect (outcome.document is none)
+      == outcome.messages.any(message => message.contains("conkeyref="))
+  }
+}

@@ -132,15 +132,11 @@ fn Resolver.use_key(edit self, edit piece: Piece, reference: Attribute) -> List<
 }
 
 fn Resolver.flatten_key_text(edit self, site: Site, edit user: Piece) -> List<xml.Node> {
-  var text = List<xml.Node>()
-  for part in take @expand(site) {
-    :piece(holder) = take part else continue
-    in_force = holder.attributes + @inherited_attributes(site, placed_at: user.content.id)
-    user.add_missing(in_force.filter(attribute => xml.declares_namespace(attribute.name)))
-    text.append(@flatten_piece(holder).children)
-  }
-
-  text
+  // If it borrows a range, only the first element counts, as it would if they were written out.
+  some(:piece(holder)) = @expand(site).first() else return []
+  in_force = holder.attributes + @inherited_attributes(site, placed_at: user.content.id)
+  user.add_missing(in_force.filter(attribute => xml.declares_namespace(attribute.name)))
+  @flatten_piece(holder).children
 }
 
 // Returns the step to the element that holds a key's text. Keys in that text are looked up where

@@ -210,3 +210,10 @@ test "a key's link text may use its keyword, even if both are borrowed" {
     """
   expect with_keys(map, "<xref keyref='k'/>") == "<xref>About <ph>Pro</ph></xref>"
 }
+
+test "a key takes the first keyword of a borrowed range, as it does of those written out" {
+  words = "<keyword id='a'>Pro</keyword> <keyword id='b'>Max</keyword>"
+  inside = each(words, "<keyword conref='a.dita#t/a' conrefend='a.dita#t/b'/>")
+  map = "{use_a}<keydef keys='k'><topicmeta><keywords>{inside}</keywords></topicmeta></keydef>"
+  expect with_keys(map, "<ph keyref='k'/>{words}") == "<ph>Pro</ph>{words}"
+}
