@@ -50,6 +50,8 @@ fn Resolver.expand(edit self, site: Site) -> List<Part> {
 }
 
 fn Resolver.expand_in_outline(edit self, site: Site) -> List<Part> {
+  claim if succeeds { @problems.has_error or result.first() is some(:piece(_)) }
+
   element = @library.element(site.id)
   attributes = element.attributes.map(attribute => Attribute {
     name: attribute.name,
@@ -88,9 +90,17 @@ fn Resolver.expand_in_outline(edit self, site: Site) -> List<Part> {
 }
 
 fn Resolver.expand_range(edit self, start: Site, end: Id?) -> List<Part> {
+  claim if succeeds { @problems.has_error or result.first() is some(:piece(_)) }
+
   last = end else return @expand_in_outline(start)
   var parts = List<Part>()
-  for sibling in @library.siblings_from(start.id) {
+  for at, sibling in @library.siblings_from(start.id) {
+    invariant if at == 0 {
+      parts.is_empty()
+    } else {
+      @problems.has_error or parts.first() is some(:piece(_))
+    }
+
     match sibling {
       :element(id) => parts.append(@expand_in_outline(Site { ..start, id }))
       :leaf(node) => parts.push(:leaf(node))
@@ -130,6 +140,8 @@ fn hand_over(edit parts: List<Part>, borrower: Piece) {
 
 // A conkeyref comes first, and a conref beside it is for when the key isn't defined.
 fn Resolver.content_reference(edit self, borrower: Piece) -> Step? {
+  claim fails Unresolved or fails Cycle or is_nothing_lost()
+
   site = borrower.content
   if borrower.attribute("conkeyref") is some(reference) {
     scope = site.context.scope else fail NeedsKeys {}
@@ -173,6 +185,8 @@ fn Resolver.range_end(self, start: Id, is_end: fn(Id) -> Bool) -> Id {
 }
 
 fn Resolver.find_content(edit self, address: Str, site: Site) -> Id {
+  claim if succeeds { is_nothing_lost() }
+
   if not uri.is_same_topic(address) {
     return @library.first_topic(@library.find(@library.rebase(address, site.id)))
   }

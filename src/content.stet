@@ -2,6 +2,8 @@
 part of resolver
 
 fn Resolver.flatten_content(edit self, site: Site) -> List<xml.Node> {
+  claim @problems.has_error or not result.is_empty()
+
   var nodes = List<xml.Node>()
   for part in take @expand(site) {
     match take part {
@@ -23,6 +25,8 @@ fn Resolver.flatten_piece(edit self, take piece: Piece) -> xml.Element {
 }
 
 fn Resolver.flatten_children(edit self, take parent: Site) -> List<xml.Node> {
+  claim @problems.has_error or result.size >= (old @library).element(parent.id).children.size
+
   element = @library.element(parent.id)
   if element.kind == :topic { parent.context.topic = parent.id }
 

@@ -17,6 +17,8 @@ fn route_through(definitions: [Frozen<Definition>]) -> List<Id> {
 
 // Returns none if the key isn't defined.
 fn Resolver.look_up(edit self, reference: Attribute, scope: ScopeId) -> Key? {
+  claim if succeeds { is_nothing_lost() }
+
   found = @chase_key(reference, scope, :start) catch TooDeep(_) {
     fail Unresolved { reason: "more than {max_nesting} keys are defined by one another" }
   }
@@ -28,6 +30,7 @@ fn Resolver.look_up(edit self, reference: Attribute, scope: ScopeId) -> Key? {
 
 fn Resolver.chase_key(self, reference: Attribute, scope: ScopeId, trail: Trail) -> Key? {
   max_depth max_nesting
+  claim if succeeds { Trail.follow never failed }
 
   (name, member) = reference.value.trim().cut('/')
   definition = @definitions[(try @keys.look_up(scope, name)).binding.definition]
@@ -54,6 +57,8 @@ fn Resolver.describe_scope(self, scope: ScopeId) -> Text {
 }
 
 fn Resolver.find_key_content(edit self, key: Key) -> Id {
+  claim if succeeds { is_nothing_lost() }
+
   definition = key.last()
   href = definition.piece.attribute("href") else fail Unresolved {
     reason: "the key's definition, {@library.describe(definition.id)}, has no href",
@@ -85,6 +90,8 @@ fn Resolver.apply_key(edit self, edit piece: Piece, reference: Attribute, scope:
 }
 
 fn Resolver.key_address(edit self, key: Key) -> Text? {
+  claim if succeeds { is_nothing_lost() }
+
   href = (try key.last().piece.attribute("href")).value
   member = key.member else return href
   container = @library.element(@library.container(@library.first_topic(@library.find(href))))

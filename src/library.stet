@@ -111,6 +111,8 @@ pub fn Library.child_ids(self, parent: Id) -> List<Id> {
 
 // Returns an element and all that follows it in its parent.
 pub fn Library.siblings_from(self, first: Id) -> List<Child> {
+  claim result.first() == :element(first)
+
   parent = @element(@element(first).parent else return [:element(first)])
   start = parent.children.find(:element(first)) else panic("an element is among its parent's")
   parent.children[start..]

@@ -23,6 +23,13 @@ fn flatten_file(map: Path) -> Outcome {
 }
 
 fn main() -> u8 {
+  // A manual is printed only if it's whole, and the writer's files are only read.
+  claim before io.write_stdout(_) {
+    any flatten_file(_) returned outcome { outcome.document is not none }
+  }
+
+  claim never uses files except [files.read]
+
   options = cli.read<Options>("ditaflat") catch e { return cli.report(e) }
   outcome = flatten_file(options.map.path()) catch e {
     io.print_error(match e {

@@ -35,6 +35,8 @@ fn Link.direct(href: Attribute) -> Link { Link { reference: href, address: href.
 type Definition { id: Id, piece: Piece, place: Place }
 
 fn Resolver.outline(edit self, site: Site, place: Place) -> List<Entry> {
+  claim @problems.has_error or not result.is_empty()
+
   element = @library.element(site.id)
   if dita.is_metadata(element.name, element.attributes) { return [:metadata(site)] }
   parts = @expand_in_outline(site) catch NeedsKeys(_) {
@@ -85,6 +87,8 @@ fn Resolver.outline_branch(edit self, piece: Piece, outer: Place) -> Branch {
 }
 
 fn Resolver.outline_submap(edit self, link: Link, place: Place) -> List<Entry> {
+  claim @problems.has_error or not result.is_empty()
+
   context = Context { scope: if place.is_behind_key { place.scope } else { none } }
   submap = @open(link, context, wants_map: true) else return []
   @outline(submap, Place {
@@ -144,6 +148,8 @@ fn Resolver.next_position(edit self, place: Place) -> keys.Position {
 }
 
 fn Resolver.publish(edit self, take entries: List<Entry>, parent: Place) -> List<xml.Node> {
+  claim @problems.has_error or result.size >= entries.size
+
   var nodes = List<xml.Node>()
   for entry in take entries {
     match take entry {
@@ -218,6 +224,8 @@ fn Resolver.resolve_link(edit self, edit piece: Piece, scope: ScopeId) -> Link? 
 }
 
 fn Resolver.open(edit self, link: Link, context: Context, wants_map: Bool) -> Site? {
+  claim if result is none { @problems.has_error }
+
   source = link.reference.site.id
   attribute = link.reference.name
   element = @library.find(link.address) catch e {

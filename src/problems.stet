@@ -9,6 +9,8 @@ pub type Problems {
   pub readonly has_runaway: Bool = false,  // Some reuse is circular, or too deep to tell.
   cycles: Set<List<Id>> = Set(),
 }
+  claim if @has_runaway or not @cycles.is_empty() { @has_error }
+  claim if @has_error { not @messages.is_empty() }
 
 pub fn Problems.new() -> Problems { Problems {} }
 
@@ -27,10 +29,11 @@ pub fn Problems.runaway(edit self, location: Str, message: Str) {
 }
 
 pub fn Problems.cycle(edit self, cycle: Cycle, library: Library) {
+  claim @has_error
+
   // It's the same cycle wherever it's entered.
   members = cycle.chain.map(step => step.source).sorted()
   if @cycles.has(members) { return }
-  @cycles.add(members)
 
   var message = "circular inclusion"
   for step in cycle.chain { message.add("\n  {describe_step(step, library)}") }
@@ -41,6 +44,7 @@ pub fn Problems.cycle(edit self, cycle: Cycle, library: Library) {
   }
 
   @runaway(library.location(cycle.chain[0].source), message)
+  @cycles.add(members)
 }
 
 fn describe_step(step: Step, library: Library) -> Text {

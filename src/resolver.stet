@@ -26,6 +26,29 @@ type Resolver {
   problems: Problems = Problems(),
   explored: Set<Target> = Set(),  // The targets that were entered after a runaway was found.
 }
+  // An error stays on record, and content is never lost without one.
+  claim every method {
+    if old @problems.has_error { @problems.has_error }
+  }
+  claim every method except [
+    content_reference,
+    find_content,
+    find_key_content,
+    key_address,
+    look_up,
+  ] { @problems.has_error or is_nothing_lost() }
+
+// True if each address and each key so far has led to its content, and each step there was taken.
+spec fn is_nothing_lost() -> Bool {
+  Library.find never failed
+    and Library.first_topic never failed
+    and Library.member never failed
+    and Resolver.look_up never failed
+    and Resolver.content_reference never failed Unresolved
+    and Trail.follow never failed
+    and Resolver.follow never returned none
+    and Resolver.open never returned none
+}
 
 // One use of a source element, which may have many.
 type Site { id: Id, context: Context = Context {}, trail: Trail = :start, nesting: Int = 0 }
@@ -36,6 +59,9 @@ fn Site.in_scope(self, scope: ScopeId) -> Site { Site { ..self, context: Context
 
 // Fails if the root map itself can't be read.
 pub fn flatten(take library: Library, root_address: Str) -> Outcome {
+  claim if succeeds and result.document is not none { is_nothing_lost() }
+  claim if succeeds and result.document is none { not result.messages.is_empty() }
+
   root = library.find(root_address)
   if library.element(root).kind != :map {
     fail Unresolved { reason: "{library.describe(root)} isn't a map" }
@@ -52,7 +78,7 @@ pub fn flatten(take library: Library, root_address: Str) -> Outcome {
 }
 
 fn Resolver.document(edit self, take nodes: List<xml.Node>, root: Id) -> xml.Element? {
-  claim if result is not none { not @problems.has_error }
+  claim (result is none) == @problems.has_error
 
   if @problems.has_error { return none }
   if nodes.size == 1 and nodes.pop() is some(:element(document)) { return document }
@@ -62,6 +88,8 @@ fn Resolver.document(edit self, take nodes: List<xml.Node>, root: Id) -> xml.Ele
 
 // Takes a step from a site. Returns none, with an error on record, if that can't be done.
 fn Resolver.follow(edit self, site: Site, step: Step) -> Site? {
+  claim if result is none { @problems.has_error }
+
   trail = site.trail.follow(step) catch cycle {
     @problems.cycle(cycle, @library)
     return none
