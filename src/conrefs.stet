@@ -41,6 +41,12 @@ fn Piece.to_element(self, take children: List<xml.Node>) -> xml.Element {
   xml.Element { name: @name, attributes: @plain_attributes(), children }
 }
 
+spec fn are_all_in(parts: [Part], scope: ScopeId?) -> Bool {
+  every part in parts {
+    if part is :piece(piece) { piece.content.context.scope == scope }
+  }
+}
+
 // A conkeyref was met while the keys were still being collected.
 type NeedsKeys {}
 
@@ -51,6 +57,9 @@ fn Resolver.expand(edit self, site: Site) -> List<Part> {
 
 fn Resolver.expand_in_outline(edit self, site: Site) -> List<Part> {
   claim if succeeds { @problems.has_error or result.first() is some(:piece(_)) }
+  claim if succeeds { are_all_in(result, site.context.scope) }
+  claim before Resolver.look_up(_, _, scope) { scope == site.context.scope }
+  claim uses_only_own_keys(@keys, site.context.scope)
 
   element = @library.element(site.id)
   attributes = element.attributes.map(attribute => Attribute {
@@ -91,6 +100,9 @@ fn Resolver.expand_in_outline(edit self, site: Site) -> List<Part> {
 
 fn Resolver.expand_range(edit self, start: Site, end: Id?) -> List<Part> {
   claim if succeeds { @problems.has_error or result.first() is some(:piece(_)) }
+  claim if succeeds { are_all_in(result, start.context.scope) }
+  claim before Resolver.look_up(_, _, scope) { scope == start.context.scope }
+  claim uses_only_own_keys(@keys, start.context.scope)
 
   last = end else return @expand_in_outline(start)
   var parts = List<Part>()

@@ -3,6 +3,7 @@ part of resolver
 
 fn Resolver.flatten_content(edit self, site: Site) -> List<xml.Node> {
   claim @problems.has_error or not result.is_empty()
+  claim uses_only_own_keys(@keys, site.context.scope)
 
   var nodes = List<xml.Node>()
   for part in take @expand(site) {
@@ -16,6 +17,8 @@ fn Resolver.flatten_content(edit self, site: Site) -> List<xml.Node> {
 }
 
 fn Resolver.flatten_piece(edit self, take piece: Piece) -> xml.Element {
+  claim uses_only_own_keys(@keys, (old piece).content.context.scope)
+
   if piece.attribute("keyref") is some(reference)
       and @use_key(edit piece, reference) is some(text) {
     return piece.to_element(text)
@@ -26,6 +29,7 @@ fn Resolver.flatten_piece(edit self, take piece: Piece) -> xml.Element {
 
 fn Resolver.flatten_children(edit self, take parent: Site) -> List<xml.Node> {
   claim @problems.has_error or result.size >= (old @library).element(parent.id).children.size
+  claim uses_only_own_keys(@keys, (old parent).context.scope)
 
   element = @library.element(parent.id)
   if element.kind == :topic { parent.context.topic = parent.id }

@@ -8,6 +8,24 @@ type Key {
   member: Text?,  // The id after the slash.
 }
 
+// True if all of a key's definitions are in this scope or in those around it.
+spec fn is_own_key(space: KeySpace, key: Key, scope: ScopeId) -> Bool {
+  every definition in key.definitions { keys.encloses(space, definition.place.scope, scope) }
+}
+
+// True if a key with a dot in its name was asked for, which is how a writer names another scope.
+spec fn is_scope_named() -> Bool {
+  any KeySpace.look_up(_, _, name) returned _ { name.has('.') }
+}
+
+// True if no key so far has come from another product's scope, unless the writer named a scope.
+spec fn uses_only_own_keys(space: KeySpace, scope: ScopeId?) -> Bool {
+  is_scope_named()
+    or every Resolver.look_up(_, _, _) returned found {
+      if found is some(key) { scope is some(own) and is_own_key(space, key, own) }
+    }
+}
+
 // Returns the definition that has the key's address, if any has.
 fn Key.last(self) -> Frozen<Definition> { @definitions[@definitions.size - 1] }
 
@@ -18,6 +36,7 @@ fn route_through(definitions: [Frozen<Definition>]) -> List<Id> {
 // Returns none if the key isn't defined.
 fn Resolver.look_up(edit self, reference: Attribute, scope: ScopeId) -> Key? {
   claim if succeeds { is_nothing_lost() }
+  claim if succeeds and result is some(key) { is_scope_named() or is_own_key(@keys, key, scope) }
 
   found = @chase_key(reference, scope, :start) catch TooDeep(_) {
     fail Unresolved { reason: "more than {max_nesting} keys are defined by one another" }
@@ -31,10 +50,12 @@ fn Resolver.look_up(edit self, reference: Attribute, scope: ScopeId) -> Key? {
 fn Resolver.chase_key(self, reference: Attribute, scope: ScopeId, trail: Trail) -> Key? {
   max_depth max_nesting
   claim if succeeds { Trail.follow never failed }
+  claim if succeeds and result is some(key) { is_scope_named() or is_own_key(@keys, key, scope) }
 
   (name, member) = reference.value.trim().cut('/')
   definition = @definitions[(try @keys.look_up(scope, name)).binding.definition]
   home = definition.place.scope
+  proof keys.encloses_through(@keys, home)
   target = Target { element: definition.id, context: Context { scope: home } }
   through = definition.piece.route().filter(id => id != definition.id)
   step = Step { source: reference.site.id, attribute: reference.name, target, through }
@@ -115,7 +136,10 @@ fn Piece.link_to(edit self, address: Text?, definition: Cascade) {
 
 // Resolves a keyref in a topic or in metadata. Returns the key's text if the element needs it.
 fn Resolver.use_key(edit self, edit piece: Piece, reference: Attribute) -> List<xml.Node>? {
-  scope = reference.site.context.scope else panic("content is resolved after keys are collected")
+  claim uses_only_own_keys(@keys, (old piece).content.context.scope)
+  claim piece.content.context == (old piece).content.context
+
+  scope = piece.content.context.scope else panic("content is resolved after keys are collected")
   key = try @apply_key(edit piece, reference, scope)
   home = key.last().place
   if piece.attribute("href") is some(href) and home.cascade.is_topic(href.value) {
@@ -133,12 +157,16 @@ fn Resolver.use_key(edit self, edit piece: Piece, reference: Attribute) -> List<
     return none
   }
 
+  proof keys.encloses_through(@keys, step.target.context.scope else scope)
   text = @flatten_key_text(try @follow(reference.site, step), edit piece)
   wrapper = usage.wrapper else return text
   [:element(xml.Element { name: wrapper, children: text })]
 }
 
 fn Resolver.flatten_key_text(edit self, site: Site, edit user: Piece) -> List<xml.Node> {
+  claim uses_only_own_keys(@keys, site.context.scope)
+  claim user.content.context == (old user).content.context
+
   // If it borrows a range, only the first element counts, as it would if they were written out.
   some(:piece(holder)) = @expand(site).first() else return []
   in_force = holder.attributes + @inherited_attributes(site, placed_at: user.content.id)
@@ -149,7 +177,16 @@ fn Resolver.flatten_key_text(edit self, site: Site, edit user: Piece) -> List<xm
 // Returns the step to the element that holds a key's text. Keys in that text are looked up where
 // it's defined, so that another product's name never takes on this product's details.
 fn Resolver.find_key_text(edit self, key: Key, usage: KeyTextUsage, reference: Attribute) -> Step? {
+  claim every scope: ScopeId {
+    if is_own_key(@keys, key, scope) { uses_only_own_keys(@keys, scope) }
+  }
+
+  claim if result is some(step) {
+    any definition in key.definitions { step.target.context.scope == definition.place.scope }
+  }
+
   for at, definition in key.definitions {
+    proof keys.encloses_through(@keys, definition.place.scope)
     context = Context { scope: definition.place.scope }
     for path in usage.sources.words() {
       start = Site { id: definition.piece.content.id, context }
@@ -168,6 +205,8 @@ fn Resolver.find_key_text(edit self, key: Key, usage: KeyTextUsage, reference: A
 
 // Returns the first element at a path such as a/b/c, and the route of any borrowing on the way.
 fn Resolver.descendant(edit self, parent: Site, path: Str) -> (Id, List<Id>)? {
+  claim uses_only_own_keys(@keys, parent.context.scope)
+
   (name, rest) = path.cut('/')
   for id in @library.child_ids(parent.id) {
     if @library.element(id).name != name { continue }

@@ -64,6 +64,13 @@ pub fn KeySpace.define(edit self, scope: ScopeId, key: Str, binding: Binding) {
     (other.0 == scope and other.1 == key) or @bindings.get(other) == (old @bindings).get(other)
   }
 
+  claim every other: ScopeId, definition: Int {
+    if is_made_in(self, other, definition) {
+      is_made_in(old self, other, definition)
+        or (other == scope and definition == binding.definition)
+    }
+  }
+
   @bindings.get_or_insert((scope, key), []).push(binding)
 }
 
@@ -74,12 +81,41 @@ fn KeySpace.own_bindings(self, scope: ScopeId, key: Str) -> [Binding] {
 }
 
 // True if `outer` is `inner`, or is around it.
-spec fn encloses(space: KeySpace, outer: ScopeId, inner: ScopeId) -> Bool {
+pub spec fn encloses(space: KeySpace, outer: ScopeId, inner: ScopeId) -> Bool {
   decreases inner
 
   if outer == inner { return true }
   if inner >= space.scopes.size { return false }
   space.scopes[inner].parent is some(parent) and parent < inner and encloses(space, outer, parent)
+}
+
+// Whatever is around `middle` is around all that's inside it.
+pub proof fn encloses_through(space: KeySpace, middle: ScopeId) {
+  claim every outer: ScopeId, inner: ScopeId {
+    if encloses(space, outer, middle) and encloses(space, middle, inner) {
+      encloses(space, outer, inner)
+    }
+  } by {
+    encloses_is_transitive(space, outer, middle, inner)
+  }
+}
+
+proof fn encloses_is_transitive(space: KeySpace, outer: ScopeId, middle: ScopeId, inner: ScopeId) {
+  decreases inner
+  claim if encloses(space, outer, middle) and encloses(space, middle, inner) {
+    encloses(space, outer, inner)
+  }
+
+  if inner < space.scopes.size and space.scopes[inner].parent is some(parent) {
+    encloses_is_transitive(space, outer, middle, parent)
+  }
+}
+
+// True if a definition was made in this very scope, under any name.
+pub spec fn is_made_in(space: KeySpace, scope: ScopeId, definition: Int) -> Bool {
+  any name, bindings in space.bindings {
+    name.0 == scope and any binding in bindings { binding.definition == definition }
+  }
 }
 
 // A key's definition, the scope in which it won, and the position that it counted as having there.
@@ -113,6 +149,10 @@ pub fn KeySpace.look_up(self, scope: ScopeId, key: Str) -> Winner? {
   claim if result is some(winner) {
     encloses(self, winner.scope, scope)
       and (key.has('.') or @own_bindings(winner.scope, key).has(winner.binding))
+  }
+
+  claim if result is some(winner) and not key.has('.') {
+    is_made_in(self, winner.scope, winner.binding.definition)
   }
 
   if @parent(scope) is some(parent) and @look_up(parent, key) is some(winner) { return winner }

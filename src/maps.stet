@@ -185,6 +185,11 @@ fn Resolver.publish_target(
   place: Place,
   inherited: Cascade,
 ) -> List<xml.Node> {
+  // Its own topic is resolved for its own scope.
+  claim before Resolver.publish_topic(_, _, scope) {
+    scope == place.scope or Resolver.outline_submap returned _
+  }
+
   has_keyref = piece.attribute("keyref") is not none
   link = @resolve_link(edit piece, place.scope) else return []
   cascade = inherited.enter(piece.name, piece.plain_attributes())
@@ -192,8 +197,7 @@ fn Resolver.publish_target(
     :topic => {
       // The topic is resolved for the scope that uses it, wherever its key was defined.
       @mark_scope(edit piece, place.scope)
-      topic = @open(link, Context { scope: place.scope }, wants_map: false)
-      [xml.pack(@flatten_content(topic else return []))]
+      @publish_topic(link, place.scope)
     }
     :submap if has_keyref => {
       later = Place { ..place, cascade, is_behind_key: true }.for_submap_of(piece)
@@ -206,6 +210,14 @@ fn Resolver.publish_target(
     }
     :submap | :link_only => []
   }
+}
+
+fn Resolver.publish_topic(edit self, link: Link, scope: ScopeId) -> List<xml.Node> {
+  // One product's text never lands in another's chapter, through any depth of reuse.
+  claim uses_only_own_keys(@keys, scope)
+
+  topic = @open(link, Context { scope }, wants_map: false) else return []
+  [xml.pack(@flatten_content(topic))]
 }
 
 // A topic can be in the output several times, and this attribute tells the copies apart.

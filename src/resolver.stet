@@ -26,6 +26,25 @@ type Resolver {
   problems: Problems = Problems(),
   explored: Set<Target> = Set(),  // The targets that were entered after a runaway was found.
 }
+  // A definition's place has the scope that it was made in.
+  claim every scope: ScopeId, number: Int {
+    if keys.is_made_in(@keys, scope, number) {
+      0 <= number < @definitions.size and @definitions[number].place.scope == scope
+    }
+  }
+
+  // Resolving content changes no key and no scope.
+  claim every method except [
+    outline,
+    outline_branch,
+    outline_submap,
+    enter_scope,
+    define_keys,
+    publish,
+    publish_branch,
+    publish_target,
+  ] { identical(@keys, old @keys) }
+
   // An error stays on record, and content is never lost without one.
   claim every method {
     if old @problems.has_error { @problems.has_error }
