@@ -127,6 +127,15 @@ fn Resolver.expand_range(edit self, start: Site, end: Id?) -> List<Part> {
 // The borrower's id goes to the first borrowed element, and its other attributes go to every one of
 // that type. The first and the last lose their own ids.
 fn hand_over(edit parts: List<Part>, borrower: Piece) {
+  claim parts.size == (old parts).size
+  claim every at, part in parts {
+    if part is :piece(piece) {
+      (old parts)[at] is :piece(lent) and piece.content.context == lent.content.context
+    } else {
+      (old parts)[at] is :leaf(_)
+    }
+  }
+
   :piece(first) = parts.first() else return
   lent_name = copy first.name
   var without_id = copy borrower

@@ -64,10 +64,9 @@ pub fn KeySpace.define(edit self, scope: ScopeId, key: Str, binding: Binding) {
     (other.0 == scope and other.1 == key) or @bindings.get(other) == (old @bindings).get(other)
   }
 
-  claim every other: ScopeId, definition: Int {
-    if is_made_in(self, other, definition) {
-      is_made_in(old self, other, definition)
-        or (other == scope and definition == binding.definition)
+  claim every other: ScopeId, made: Binding {
+    if is_made_in(self, other, made) {
+      is_made_in(old self, other, made) or (other == scope and made == binding)
     }
   }
 
@@ -112,10 +111,8 @@ proof fn encloses_is_transitive(space: KeySpace, outer: ScopeId, middle: ScopeId
 }
 
 // True if a definition was made in this very scope, under any name.
-pub spec fn is_made_in(space: KeySpace, scope: ScopeId, definition: Int) -> Bool {
-  any name, bindings in space.bindings {
-    name.0 == scope and any binding in bindings { binding.definition == definition }
-  }
+pub spec fn is_made_in(space: KeySpace, scope: ScopeId, binding: Binding) -> Bool {
+  any name, bindings in space.bindings { name.0 == scope and bindings.has(binding) }
 }
 
 // A key's definition, the scope in which it won, and the position that it counted as having there.
@@ -152,7 +149,7 @@ pub fn KeySpace.look_up(self, scope: ScopeId, key: Str) -> Winner? {
   }
 
   claim if result is some(winner) and not key.has('.') {
-    is_made_in(self, winner.scope, winner.binding.definition)
+    is_made_in(self, winner.scope, winner.binding)
   }
 
   if @parent(scope) is some(parent) and @look_up(parent, key) is some(winner) { return winner }

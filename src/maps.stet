@@ -6,7 +6,26 @@ part of resolver
 
 type Entry = branch(Branch) | metadata(Site) | awaits_keys(Site, Place) | leaf(xml.Node)
 
-type Branch { piece: Piece, place: Place, inherited: Cascade, entries: List<Entry> }
+// `outer` is the place that an element is put in, and `place` has its own attributes applied too.
+type Branch { piece: Piece, outer: Place, place: Place, submap: List<Entry>, children: List<Entry> }
+  // Only a keyscope changes the scope, and only a submap changes the depth, which it does by one.
+  claim @place.scope == @outer.scope or @piece.attribute("keyscope") is not none
+  claim @place.map_depth == @outer.map_depth
+  claim are_put_in(@children, @place.scope, @place.map_depth)
+  claim are_put_in(@submap, @place.scope, @place.map_depth + 1)
+
+  // So a child's keyscope is never taken for another name of its parent's.
+  claim every child in @children {
+    if child is :branch(branch) { not branch.outer.joins_scope }
+  }
+
+spec fn are_put_in(entries: [Entry], scope: ScopeId, map_depth: Int) -> Bool {
+  every entry in entries {
+    if entry is :branch(branch) {
+      branch.outer.scope == scope and branch.outer.map_depth == map_depth
+    }
+  }
+}
 
 // Where an element of a map stands.
 type Place {
@@ -32,9 +51,13 @@ type Link { reference: Attribute, address: Text, through: List<Id> = [] }
 fn Link.direct(href: Attribute) -> Link { Link { reference: href, address: href.value } }
 
 // An element that has a keys attribute.
-type Definition { id: Id, piece: Piece, place: Place }
+type Definition { id: Id, piece: Piece, place: Place, order: Int }
 
 fn Resolver.outline(edit self, site: Site, place: Place) -> List<Entry> {
+  claim every entry in result {
+    if entry is :branch(branch) { branch.outer == place }
+  }
+
   claim @problems.has_error or not result.is_empty()
 
   element = @library.element(site.id)
@@ -53,6 +76,9 @@ fn Resolver.outline(edit self, site: Site, place: Place) -> List<Entry> {
 }
 
 fn Resolver.outline_branch(edit self, piece: Piece, outer: Place) -> Branch {
+  claim result.outer == outer
+  claim any Resolver.define_keys(_, _, place) returned _ { place == result.place }
+
   var scope = outer.scope
   if piece.attribute("keyscope") is some(names) {
     scope = @enter_scope(names.site.id, names.value, outer)
@@ -67,26 +93,28 @@ fn Resolver.outline_branch(edit self, piece: Piece, outer: Place) -> Branch {
   }
 
   // An href beside a keyref is only a fallback, so it has to wait for the keys too.
-  var entries = List<Entry>()
+  var submap = List<Entry>()
   if piece.attribute("href") is some(href) and piece.attribute("keyref") is none {
     if cascade.role(href.value) == :submap {
-      entries = @outline_submap(Link.direct(href), place.for_submap_of(piece))
+      submap = @outline_submap(Link.direct(href), place.for_submap_of(piece))
     }
   }
 
   inside = Place { ..place, joins_scope: false }
   element = @library.element(piece.content.id)
+  var children = List<Entry>()
   for child in element.children {
     match child {
-      :element(id) => entries.append(@outline(piece.content.child(id), inside))
-      :leaf(node) => entries.push(:leaf(node))
+      :element(id) => children.append(@outline(piece.content.child(id), inside))
+      :leaf(node) => children.push(:leaf(node))
     }
   }
 
-  Branch { piece, place, inherited: outer.cascade, entries }
+  Branch { piece, outer, place, submap, children }
 }
 
 fn Resolver.outline_submap(edit self, link: Link, place: Place) -> List<Entry> {
+  claim are_put_in(result, place.scope, place.map_depth + 1)
   claim @problems.has_error or not result.is_empty()
 
   context = Context { scope: if place.is_behind_key { place.scope } else { none } }
@@ -101,6 +129,17 @@ fn Resolver.outline_submap(edit self, link: Link, place: Place) -> List<Entry> {
 
 // Returns the scope of an element with this keyscope, which may be blank.
 fn Resolver.enter_scope(edit self, id: Id, keyscope: Str, outer: Place) -> ScopeId {
+  // A keyscope starts a new scope inside the one that it stands in, or else there's an error.
+  claim keyscope.words().first() is none
+    or outer.joins_scope
+    or @problems.has_error
+    or any KeySpace.open_scope(_, parent, _, position) returned scope {
+      scope == result
+        and parent == outer.scope
+        and position.map_depth == outer.map_depth
+        and position.order > old @last_order
+    }
+
   first_name = keyscope.words().first() else return outer.scope
   if outer.is_behind_key {
     if not outer.joins_scope {
@@ -122,11 +161,28 @@ fn Resolver.enter_scope(edit self, id: Id, keyscope: Str, outer: Place) -> Scope
 }
 
 fn Resolver.define_keys(edit self, piece: Piece, place: Place) {
+  // Unless it comes too late, an element defines each of its keys, at its own place.
+  claim if piece.attribute("keys") is some(names) and not place.is_behind_key {
+    @definitions.size == (old @definitions).size + 1
+      and @definitions[@definitions.size - 1].place == place
+      and every name in names.value.words().list() {
+        any KeySpace.define(_, _, key, binding) returned _ {
+          key == name and binding.definition == @definitions.size - 1
+        }
+      }
+  }
+
   names = piece.attribute("keys") else return
   @guests.note_definition(piece, place)
   if place.is_behind_key { return @check_late_keys(names, piece, place) }
   binding = keys.Binding { position: @next_position(place), definition: @definitions.size }
-  @definitions.push(Frozen.of(Definition { id: names.site.id, piece, place }))
+  @definitions.push(Frozen.of(Definition {
+    id: names.site.id,
+    piece,
+    place,
+    order: binding.position.order,
+  }))
+
   for name in names.value.words() { @keys.define(place.scope, name, binding) }
 }
 
@@ -170,12 +226,13 @@ fn Resolver.publish(edit self, take entries: List<Entry>, parent: Place) -> List
 }
 
 fn Resolver.publish_branch(edit self, take branch: Branch) -> xml.Element {
-  Branch { piece: written, place, inherited, entries } = take branch
+  Branch { piece: written, outer, place, submap, children } = take branch
   var piece = written
   @guests.enter(place)
-  var children = @publish_target(edit piece, place, inherited)
-  children.append(@publish(entries, place))
-  piece.to_element(children)
+  var nodes = @publish_target(edit piece, place, outer.cascade)
+  nodes.append(@publish(submap, place))
+  nodes.append(@publish(children, place))
+  piece.to_element(nodes)
 }
 
 // Returns the topic that an element refers to, or the submap if that isn't in the outline yet.

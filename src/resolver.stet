@@ -26,11 +26,20 @@ type Resolver {
   problems: Problems = Problems(),
   explored: Set<Target> = Set(),  // The targets that were entered after a runaway was found.
 }
-  // A definition's place has the scope that it was made in.
-  claim every scope: ScopeId, number: Int {
-    if keys.is_made_in(@keys, scope, number) {
-      0 <= number < @definitions.size and @definitions[number].place.scope == scope
+  // A definition competes in the scope and at the depth of its place.
+  claim every scope: ScopeId, binding: keys.Binding {
+    if keys.is_made_in(@keys, scope, binding) {
+      0 <= binding.definition < @definitions.size
+        and @definitions[binding.definition].place.scope == scope
+        and @definitions[binding.definition].place.map_depth == binding.position.map_depth
+        and @definitions[binding.definition].order == binding.position.order
     }
+  }
+
+  // One that's met later has a later order.
+  claim every at, definition in @definitions {
+    definition.order <= @last_order
+      and every earlier in 0..at { @definitions[earlier].order < definition.order }
   }
 
   // Resolving content changes no key and no scope.
