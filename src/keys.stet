@@ -1,4 +1,5 @@
 // Key scopes, and which definition of a key wins in each.
+part proofs/keys
 
 pub type ScopeId = Size
 
@@ -22,6 +23,11 @@ pub type KeySpace {
     if scope.parent is some(parent) { parent < id }
   }
 
+  // A name only ever leads from a scope to its own child.
+  claim every name, children in @named_children {
+    every child in children { child < @scopes.size and @scopes[child].parent == name.0 }
+  }
+
 pub fn KeySpace.new() -> KeySpace {
   root = Scope { parent: none, position: Position { map_depth: 0, order: 0 }, label: "" }
   KeySpace { scopes: [root] }
@@ -42,6 +48,8 @@ pub fn KeySpace.open_scope(edit self, parent: ScopeId, name: Str, position: Posi
 }
 
 pub fn KeySpace.add_name(edit self, scope: ScopeId, name: Str) {
+  claim @scopes[scope].parent is some(parent) and @children_named(parent, name).has(scope)
+
   parent = @parent(scope) else panic("the root scope has no name")
   @named_children.get_or_insert((parent, name), []).push_unique(scope)
 }
@@ -79,6 +87,12 @@ fn KeySpace.own_bindings(self, scope: ScopeId, key: Str) -> [Binding] {
   @bindings.get((scope, key)) else []
 }
 
+fn KeySpace.children_named(self, scope: ScopeId, name: Str) -> [ScopeId] {
+  from self
+
+  @named_children.get((scope, name)) else []
+}
+
 // True if `outer` is `inner`, or is around it.
 pub spec fn encloses(space: KeySpace, outer: ScopeId, inner: ScopeId) -> Bool {
   decreases inner
@@ -96,17 +110,6 @@ pub proof fn encloses_through(space: KeySpace, middle: ScopeId) {
     }
   } by {
     encloses_is_transitive(space, outer, middle, inner)
-  }
-}
-
-proof fn encloses_is_transitive(space: KeySpace, outer: ScopeId, middle: ScopeId, inner: ScopeId) {
-  decreases inner
-  claim if encloses(space, outer, middle) and encloses(space, middle, inner) {
-    encloses(space, outer, inner)
-  }
-
-  if inner < space.scopes.size and space.scopes[inner].parent is some(parent) {
-    encloses_is_transitive(space, outer, middle, parent)
   }
 }
 
@@ -152,6 +155,14 @@ pub fn KeySpace.look_up(self, scope: ScopeId, key: Str) -> Winner? {
     is_made_in(self, winner.scope, winner.binding)
   }
 
+  // The same rules hold for a qualified name, in each scope along its way.
+  claim if result is some(winner) { wins(self, winner.scope, key, winner.binding) }
+  claim every outer: ScopeId {
+    if encloses(self, outer, scope) and knows(self, outer, key) {
+      result is some(winner) and encloses(self, winner.scope, outer)
+    }
+  }
+
   if @parent(scope) is some(parent) and @look_up(parent, key) is some(winner) { return winner }
   var answers = Answers()
   best = try @best_candidate(scope, key, edit answers)
@@ -162,13 +173,53 @@ spec fn outranks(a: Position, b: Position) -> Bool {
   a.map_depth < b.map_depth or (a.map_depth == b.map_depth and a.order < b.order)
 }
 
+// True if a scope defines a key, or the key starts with the name of a child that knows the rest.
+spec fn knows(space: KeySpace, scope: ScopeId, key: Str) -> Bool {
+  decreases key.size
+
+  not space.own_bindings(scope, key).is_empty() or any dot in 0..key.size {
+    key[dot] == '.' and any child in space.children_named(scope, key[..dot]) {
+      knows(space, child, key[dot + 1..])
+    }
+  }
+}
+
+// True if nothing that gives this scope the key comes before this position.
+spec fn is_unbeaten(space: KeySpace, scope: ScopeId, key: Str, rank: Position) -> Bool {
+  every rival in space.own_bindings(scope, key) { not outranks(rival.position, rank) }
+    and every dot in 0..key.size {
+      if key[dot] == '.' {
+        every child in space.children_named(scope, key[..dot]) {
+          if knows(space, child, key[dot + 1..]) {
+            not outranks(space.scopes[child].position, rank)
+          }
+        }
+      }
+    }
+}
+
+// True if a definition is this scope's own and unbeaten, or it wins in a child that's unbeaten.
+spec fn wins(space: KeySpace, scope: ScopeId, key: Str, binding: Binding) -> Bool {
+  decreases key.size
+
+  (space.own_bindings(scope, key).has(binding) and is_unbeaten(space, scope, key, binding.position))
+    or any dot in 0..key.size {
+      key[dot] == '.' and any child in space.children_named(scope, key[..dot]) {
+        wins(space, child, key[dot + 1..], binding)
+          and is_unbeaten(space, scope, key, space.scopes[child].position)
+      }
+    }
+}
+
 type Candidate { rank: Position, binding: Binding }
 
-// What inner scopes have answered during one lookup, by how many bytes of the key were left. Scope
-// names with dots can split a key in exponentially many ways, which share a few questions.
-type Answers = Map<(ScopeId, Int), Candidate?>
+// What inner scopes have answered during one lookup, by what was left of the key. Scope names with
+// dots can split a key in exponentially many ways, which share a few questions.
+type Answers = Map<(ScopeId, Text), Candidate?>
 
 fn KeySpace.best_candidate(self, scope: ScopeId, key: Str, edit answers: Answers) -> Candidate? {
+  proved require are_right(self, answers)
+  claim are_right(self, answers) and is_right(self, scope, key, result)
   claim if result is none { @own_bindings(scope, key).is_empty() }
   claim if result is some(best) {
     every rival in @own_bindings(scope, key) { not outranks(rival.position, best.rank) }
@@ -185,7 +236,7 @@ fn KeySpace.best_candidate(self, scope: ScopeId, key: Str, edit answers: Answers
   }
 
   // Ranks tie if one child scope gives the key under two names, as a + b.k and as a.b + k.
-  try candidates.min_by(
+  best = try candidates.min_by(
     each => (
       each.rank.map_depth,
       each.rank.order,
@@ -193,6 +244,13 @@ fn KeySpace.best_candidate(self, scope: ScopeId, key: Str, edit answers: Answers
       each.binding.position.order,
     )
   )
+
+  prove every each in candidates { not outranks(each.rank, best.rank) }
+  prove is_unbeaten(self, scope, key, best.rank)
+  prove is_qualified(self, scope, key, best)
+    or (@own_bindings(scope, key).has(best.binding) and best.rank == best.binding.position)
+  prove wins(self, scope, key, best.binding)
+  best
 }
 
 // A child scope's key is known to its parent as "child.key", and ranks as if it were defined where
@@ -203,18 +261,41 @@ fn KeySpace.qualified_candidates(
   key: Str,
   edit answers: Answers,
 ) -> List<Candidate> {
+  proved require are_right(self, answers)
+  claim are_right(self, answers)
+  claim every candidate in result { is_qualified(self, scope, key, candidate) }
+  claim every dot in 0..key.size {
+    if key[dot] == '.' {
+      are_heard(self, @children_named(scope, key[..dot]), key[dot + 1..], result)
+    }
+  }
+
   var found = List<Candidate>()
   for dot, byte in key.bytes {
+    invariant are_right(self, answers)
+    invariant every candidate in found { is_qualified(self, scope, key, candidate) }
+    invariant every done in 0..dot {
+      if key[done] == '.' {
+        are_heard(self, @children_named(scope, key[..done]), key[done + 1..], found)
+      }
+    }
+
     if byte != '.' { continue }
-    children = @named_children.get((scope, key[..dot])) else continue
+    children = @children_named(scope, key[..dot])
     rest = key[dot + 1..]
-    for child in children {
-      if not answers.has((child, rest.size)) {
+    spec before = found
+    for at, child in children {
+      invariant are_right(self, answers)
+      invariant every candidate in found { is_qualified(self, scope, key, candidate) }
+      invariant every candidate in before { found.has(candidate) }
+      invariant are_heard(self, children[..at], rest, found)
+
+      if not answers.has((child, rest)) {
         answer = @best_candidate(child, rest, edit answers)
-        answers[(child, rest.size)] = answer
+        answers[(child, rest)] = answer
       }
 
-      if answers[(child, rest.size)] is some(inner) {
+      if answers[(child, rest)] is some(inner) {
         found.push(Candidate { ..inner, rank: @scopes[child].position })
       }
     }
