@@ -4,7 +4,7 @@ import ./dita { Cascade, KeyTextUsage }
 import ./keys { KeySpace, ScopeId }
 import ./library { Id, Library, Unresolved }
 import ./problems { Problems }
-import ./trail { Context, Cycle, Step, Target, Trail }
+import ./trail { Context, Cycle, Step, Target, Trail, history }
 import ./uri
 import ./xml
 
@@ -117,6 +117,21 @@ fn Resolver.document(edit self, take nodes: List<xml.Node>, root: Id) -> xml.Ele
 // Takes a step from a site. Returns none, with an error on record, if that can't be done.
 fn Resolver.follow(edit self, site: Site, step: Step) -> Site? {
   claim if result is none { @problems.has_error }
+
+  // A step is never taken into something that it's already inside, and the trail keeps each one.
+  spec is_circular = history(site.trail).any(earlier => earlier.target == step.target)
+  claim if is_circular { result is none and Problems.cycle called }
+  claim if result is some(next) {
+    history(next.trail) == history(site.trail) + [step]
+      and next.id == step.target.element
+      and next.context == step.target.context
+  }
+
+  // Any other step is taken, however often its target has been used before.
+  claim is_circular
+    or site.nesting >= max_nesting
+    or old @problems.has_runaway
+    or result is not none
 
   trail = site.trail.follow(step) catch cycle {
     @problems.cycle(cycle, @library)
