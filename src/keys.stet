@@ -273,7 +273,6 @@ fn KeySpace.qualified_candidates(
   var found = List<Candidate>()
   for dot, byte in key.bytes {
     invariant are_right(self, answers)
-    invariant every candidate in found { is_qualified(self, scope, key, candidate) }
     invariant every done in 0..dot {
       if key[done] == '.' {
         are_heard(self, @children_named(scope, key[..done]), key[done + 1..], found)
@@ -285,7 +284,6 @@ fn KeySpace.qualified_candidates(
     rest = key[dot + 1..]
     spec before = found
     for at, child in children {
-      invariant are_right(self, answers)
       invariant every candidate in found { is_qualified(self, scope, key, candidate) }
       invariant every candidate in before { found.has(candidate) }
       invariant are_heard(self, children[..at], rest, found)
