@@ -217,3 +217,14 @@ test "a key takes the first keyword of a borrowed range, as it does of those wri
   map = "{use_a}<keydef keys='k'><topicmeta><keywords>{inside}</keywords></topicmeta></keydef>"
   expect with_keys(map, "<ph keyref='k'/>{words}") == "<ph>Pro</ph>{words}"
 }
+
+test "a key's text may borrow the element that uses it, if that's given another key" {
+  definitions = text_key("full", "<ph conref='l.dita#t/p'/>")
+    + text_key("model", "<ph conref='l.dita#t/p' keyref='brand'/> Pro")
+    + text_key("brand", "Acme")
+  outcome = manuals.flatten(use_a + definitions, [
+    ("a.dita", topic("<ph keyref='full'/>")),
+    ("l.dita", topic("<ph id='p' keyref='model'/>")),
+  ])
+  expect show(outcome) == "<ph><ph><ph>Acme</ph> Pro</ph></ph>"
+}

@@ -171,3 +171,15 @@ test "the output may nest more deeply than any one file can" {
   outcome = manuals.flatten("<mapref href='0.ditamap'/>", files.map(f => (f.0[..], f.1[..])))
   expect show(outcome) == "end"
 }
+
+test "a reference may be borrowed again inside its own target, if it's sent elsewhere" {
+  templates = "<mapref id='m' conref='#n'/><mapref id='n' href='outer.ditamap'/>"
+  (href, is_circular) = each(("inner.ditamap", false), ("-dita-use-conref-target", true))
+  report = show(manuals.flatten("<mapref conref='lib.ditamap#m'/>", [
+    ("lib.ditamap", "<map>{templates}</map>"),
+    ("outer.ditamap", "<map><mapref conref='lib.ditamap#m' href='{href}'/></map>"),
+    ("inner.ditamap", "<map><topicref href='a.dita'/></map>"),
+    ("a.dita", topic("end")),
+  ]))
+  expect if is_circular { report.contains("error: circular inclusion") } else { report == "end" }
+}

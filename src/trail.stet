@@ -14,7 +14,11 @@ pub data Target {
   element: Id,
   context: Context,
   range_end: Id? = none,  // The last sibling that's borrowed with it.
+  overrides: Overrides = Overrides {},
 }
+
+// The links that an element's borrowers replace, so that it doesn't lead where it otherwise would.
+pub data Overrides { href: Bool = false, keyref: Bool = false }
 
 pub data Step {
   source: Id,       // The element that holds the reference.
