@@ -96,3 +96,11 @@ test "the root map's own definition beats a product's, however that's reached" {
   map = name_key("product", "Acme") + blender_key + use_blender
   expect with_products(map, "", blender_name) == "{late_warning}\n<ph>Acme</ph>"
 }
+
+test "a product's key can be asked for by the name of the scope that has its keydef" {
+  map = """
+    <part keyscope='x'>{kettle_key}{use_kettle}</part>
+    <part keyscope='y'><keydef keys='product' keyref='x.product'/><topicref href='t.dita'/></part>
+    """
+  expect with_products(map, kettle_name, "") == "<ph>Kettle</ph>\n<ph>Kettle</ph>"
+}

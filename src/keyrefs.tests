@@ -228,3 +228,28 @@ test "a key's text may borrow the element that uses it, if that's given another 
   ])
   expect show(outcome) == "<ph><ph><ph>Acme</ph> Pro</ph></ph>"
 }
+
+test "an element keeps its own content, even if that's only another element" {
+  expect with_keys(use_a + text_key("k", "Pro"), "<ph keyref='k'><image href='a.png'/></ph>")
+    == "<ph><image href='a.png'/></ph>"
+}
+
+test "a link to an element is an error if its key's file can't be read" {
+  expect with_keys("{use_a}<keydef keys='k' href='gone.dita'/>", "<xref keyref='k/p'/>")
+    == "a.dita:1: error: <xref keyref='k/p'>: can't read gone.dita: no such file or folder"
+}
+
+test "a key's text that can't be borrowed is an error" {
+  meta =
+    each("<topicmeta conref='gone.dita'/>", "<topicmeta><linktext conref='gone.dita'/></topicmeta>")
+  outcome = manuals.flatten("{use_a}<keydef keys='k'>{meta}</keydef>", [
+    ("a.dita", topic("<ph keyref='k'/>")),
+  ])
+  expect outcome.document is none and show(outcome).contains("can't read gone.dita")
+}
+
+test "a link takes its key's format, and can name a branch of a map" {
+  map = "{use_a}<keydef keys='m' href='sub.ditamap' format='ditamap'/>"
+  expect with_keys(map, "<xref keyref='m/b'/>", submap: "<part id='b'/>")
+    == "<xref href='sub.ditamap#b' format='ditamap'/>"
+}

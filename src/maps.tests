@@ -183,3 +183,25 @@ test "a reference may be borrowed again inside its own target, if it's sent else
   ]))
   expect if is_circular { report.contains("error: circular inclusion") } else { report == "end" }
 }
+
+test "a specialized element is known by its class" {
+  outcome = manuals.flatten(
+    """
+      <guide class='- map/topicref mapgroup-d/mapref ' href='guide.xml'/>
+      <name class='- map/topicref mapgroup-d/keydef ' keys='k' href='one.dita'/>
+      """,
+    [
+      ("guide.xml", "<book class='- map/map '><topicref href='a.dita'/></book>"),
+      ("a.dita", topic("<p conkeyref='k/p'/>")),
+      ("one.dita", topic("<p id='p'>one</p>")),
+    ],
+  )
+  expect show(outcome) == "<p>one</p>"
+}
+
+test "a range in a map keeps the text between its elements" {
+  outcome = manuals.flatten("<part conref='s.ditamap#a' conrefend='s.ditamap#b'/>", [
+    ("s.ditamap", "<map><part id='a'/> and <part id='b'/></map>"),
+  ])
+  expect show(outcome, "map") == "<part/> and <part/>"
+}
