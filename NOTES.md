@@ -39,7 +39,7 @@ Keys
   - the chapter's scope and the map's are both inside the `keydef`'s.
 - A reference to a branch of a map gets only the keys and scopes in that branch.
 - An empty element takes its key's first keyword, term, linktext or navtitle, in that order. Links
-  and images prefer the linktext.
+  and images prefer the linktext. If the key has an `href` and no text, it stays empty, with no warning.
 - A resolved `keyref` is removed, and the key's `href` replaces the element's, even if it has none.
   A link to a topic gets `resolved-keyscope` if the key's definition is in a named scope.
 
@@ -48,6 +48,8 @@ Borrowing
 - Borrowing another type of element warns, unless a `class` attribute shows it's a specialization.
 - Ids inside borrowed content are kept, so they can repeat. An address finds the first element with
   its id, and sees only ids that are written in the file, not borrowed ones.
+- An element that's borrowed again inside itself isn't circular if the borrower replaces the `href` or
+  `keyref` that led there.
 - A `conrefend` with no `conref` or `conkeyref` is an error.
 - `conref="#./id"` means the borrowing topic, or the topic that it's written in if that has no such id.
 
@@ -56,7 +58,8 @@ What's published and reported
   external, peer, or in another format. Without `format`, a topic's name ends in .dita or .xml, or
   has no extension, and a map's ends in .ditamap.
 - Only content that the manual uses is checked, except that a `conaction` warns from anywhere in a
-  file that's borrowed from, or in a local topic or map that a map names, published or not.
+  file that's borrowed from, or in a local topic or map that a map names, published or not. An
+  unpublished topic that can't be searched for one warns too, unless it's missing.
 - If the maps have errors, topics aren't checked until those are mended.
 - A cycle is reported once. Where cycles overlap, mending one may bring another to light.
 - A cycle that's longer than the limit on depth is reported as too deep, with no chain.

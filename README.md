@@ -39,7 +39,9 @@ circular inclusion comes with its whole chain:
 
 ## What's left out
 - Filtering and flagging. Attributes such as `product` are passed on, and a `ditavalref` warns.
-- Pushing content with `conaction`, which warns.
+- Pushing content with `conaction`, which warns, even from a resource-only topic.
+- Keys and scopes in a part of a map that's itself reached through a key. Refer to a product's map by
+  `href`, or put the `keydef` for it inside that product's scope.
 - Keys in other deliverables (`scope="peer"` maps), which count as undefined.
 - `chunk`, `copy-to`, `coderef` and its kin, anchors, the cascade of metadata into topics, links
   from relationship tables, and link text from a target's title. Their markup is passed on.
@@ -51,21 +53,46 @@ circular inclusion comes with its whole chain:
 NOTES.md has the finer rules, and the open questions.
 
 ## What's proved, and what's tested
-Proved, in src/keys.stet, src/trail.stet and src/resolver.stet:
-- Among the definitions that were collected, a key is found if the reference's scope or one around
-  it defines it. An enclosing scope beats an inner one, then the shallowest map wins, then document
-  order.
-- A key name with no dot never gets its definition from a sibling scope or an inner one.
-- The check for cycles refuses a reference exactly when it leads to something that it's already
-  inside, and its chain has every step since then.
-- Once an error is on record, no document is returned.
+These follow the rules in NOTES.md. The proofs start from elements that have been read. Reading and
+writing XML, finding what an address names, and telling maps, topics and links apart are only tested.
 
-Only tested:
-- Collecting the scopes and definitions from the maps, finding and ranking qualified names, and
-  resolving a topic for each scope. These are compared with a slow model on generated manuals.
-- That every reference goes through the check for cycles, and the wording of the report. Generated
-  graphs of reuse are compared with a model too.
-- Reading and writing XML, addresses, attributes, ranges and key text.
+**1. The right definition wins**
+- Proved: a key is found exactly if the reference's scope, or one around it, has a definition for it.
+  An enclosing scope beats an inner one, then the shallowest map wins, then the earliest. That holds
+  for a qualified name too, in each scope that it names.
+- Proved: each definition competes in the scope and at the depth of its element. Only a `keyscope`
+  changes the scope, a submap is one level deeper than its reference, and a definition that's met
+  later ranks later.
+- Only tested, against a slow model on generated manuals: that maps are walked in document order,
+  which names a scope gets, and the tie when one scope gives a qualified name twice.
 
-That the program changes no file is enforced as it runs. It reads any file that a map or a topic
-names, wherever that is, so look over a stranger's manual before you publish its output.
+**2. One product's warning never lands in another's chapter**
+- Proved: every definition that a topic uses is in the scope that it's published for, or in one
+  around it. That covers any depth of borrowing, keys that are defined by keys, and a key's text. The
+  proof says nothing of a topic that uses a key with a dot in its name, directly or not.
+- Only tested: those topics, a map's own references and metadata, the scope of a part of a map that's
+  reached through a key, and the refusal when a `keydef` of one product's map would give its keys to
+  another. Generated manuals share a topic and a submap among products, and are compared with a model.
+
+**3 and 4. A cycle is reported with its chain, and harmless reuse passes**
+- Proved: the check for cycles refuses a step exactly when it leads to something that it's already
+  inside, and its chain has every step since then. Any other step is taken, unless it's past the depth
+  limit, or a cycle or that limit has already been met.
+- Only tested: that every reference goes through that check, what counts as the same target, that the
+  report names every file and element, and that the run ends. Generated graphs go through topics,
+  maps, ranges, keys that are defined by keys, borrowed definitions and a key's text.
+
+**5. Nothing goes missing silently**
+- Proved: a manual is printed only if no error is on record, and otherwise there's a message. There is
+  an error whenever an address that's followed leads nowhere, a `conref` or `conkeyref` can't be
+  resolved, a cycle is met, or an element or a submap resolves to nothing.
+- Only tested: that what's resolved all reaches the output, that a message says where, and all the
+  warnings, such as those for a push or an undefined `keyref`. Generated manuals have a file, an id or
+  a key taken away.
+
+**6. Text comes out as it was written, and no file is changed**
+- Only tested: generated content comes through the whole resolver unchanged, in place or borrowed. How
+  an `href` is respelled, and how a borrower's attributes are merged, are tested on examples.
+- The compiler checks that the program only reads files, and that's also enforced as it runs. It reads
+  any file that a map or a topic names, wherever that is, so look over a stranger's manual before you
+  publish its output.
