@@ -70,9 +70,10 @@ writing XML, finding what an address names, and telling maps, topics and links a
 - Proved: every definition that a topic uses is in the scope that it's published for, or in one
   around it. That covers any depth of borrowing, keys that are defined by keys, and a key's text. The
   proof says nothing of a topic that uses a key with a dot in its name, directly or not.
-- Only tested: those topics, a map's own references and metadata, the scope of a part of a map that's
-  reached through a key, and the refusal when a `keydef` of one product's map would give its keys to
-  another. Generated manuals share a topic and a submap among products, and are compared with a model.
+- Only tested: those topics, that a topic is published for its reference's scope, and the keys in a
+  map's own references and metadata. So is the refusal when a `keydef` of one product's map would give
+  its keys to another. Generated manuals share a topic and a submap among products, and are compared
+  with a model.
 
 **3 and 4. A cycle is reported with its chain, and harmless reuse passes**
 - Proved: the check for cycles refuses a step exactly when it leads to something that it's already
