@@ -104,3 +104,33 @@ test "a product's key can be asked for by the name of the scope that has its key
     """
   expect with_products(map, kettle_name, "") == "<ph>Kettle</ph>\n<ph>Kettle</ph>"
 }
+
+// Flattens a map that can use two products' maps, whose chapters show the key safety.warning.
+fn with_safety_scopes(map: Str) -> Text {
+  chapter = "<topicref href='t.dita'/>"
+  kettle = "<part keyscope='safety'>{name_key("warning", "Hot")}</part>"
+  blender = "<part keyscope='safety'>{name_key("warning", "Sharp")}</part>"
+  show(manuals.flatten(map, [
+    ("t.dita", topic("<ph keyref='safety.warning'/>")),
+    ("kettle.ditamap", "<map>{kettle}{chapter}</map>"),
+    ("blender.ditamap", "<map>{blender}{chapter}</map>"),
+  ]))
+}
+
+test "a product doesn't get another's warning from a scope that both have inside them" {
+  kettle = "<mapref href='kettle.ditamap' keyscope='kettle'/>"
+  blender = "<mapref href='blender.ditamap' keyscope='blender'/>"
+  expect with_safety_scopes(kettle + blender) == "<ph>Hot</ph>\n<ph>Sharp</ph>"
+  expect with_safety_scopes(kettle_key + kettle) == "<ph>Hot</ph>"
+  expect with_safety_scopes(kettle_key + kettle + blender)
+    .contains("the scope blender would get another map's kettle.ditamap:1 <keydef keys='warning'>")
+}
+
+test "a product's key can be asked for by the name that its own map gives its scope" {
+  use = each("<mapref href='kettle.ditamap'/>", "<mapref keyref='k' keyscope='kettle'/>")
+  outcome = manuals.flatten("{kettle_key}{use}<topicref keyscope='blender' href='t.dita'/>", [
+    ("t.dita", topic("<ph keyref='kettle.product'/>")),
+    ("kettle.ditamap", "<map keyscope='kettle'>{kettle_name}</map>"),
+  ])
+  expect show(outcome).lines().last() == "<ph>Kettle</ph>"
+}
