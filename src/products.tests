@@ -26,9 +26,16 @@ table Sharing      | markup: Str {
   branch_conkeyref | "<part conkeyref='submap/all'/>"
 }
 
+// What every key's name starts with. A qualified one is defined in an inner scope.
+table Naming | prefix: Str {
+  plain      | ""
+  dotted     | "safety."
+  qualified  | "safety."
+}
+
 type Product { defines: Set<KeyName>, reach: Reach, sharing: Sharing }
 type Products = List<Product> where 2 <= it.size <= 4
-type Lineup { root_defines: Set<KeyName>, products: Products }
+type Lineup { root_defines: Set<KeyName>, products: Products, naming: Naming }
 
 // The keys in the last paragraph are reached only after it has been borrowed.
 const shared_body = "<ph keyref='name'/>|<ph keyref='full'/>|"
@@ -36,6 +43,25 @@ const shared_body = "<ph keyref='name'/>|<ph keyref='full'/>|"
   + "<p conkeyref='alias/w' conref='nobody.dita#t/w'/>|<div conref='nobody.dita#t/d'/>"
 
 const nobody_body = "<p id='w'>nobody</p><div id='d'><p conkeyref='warning/w' conref='#t/w'/></div>"
+
+fn Naming.spell_references(self, markup: Str) -> Text {
+  markup.replace("keyref='", "keyref='{@prefix}")
+}
+
+fn Naming.spell_definitions(self, markup: Str) -> Text {
+  spelled = @spell_references(markup)
+  if self == :qualified { return "<part keyscope='safety'>{spelled}</part>" }
+  spelled.replace("keys='", "keys='{@prefix}")
+}
+
+// A map that's reached through a key can't have an inner scope.
+fn Lineup.reach(self, product: Product) -> Reach {
+  match product.reach {
+    :key_in_own_scope if @naming == :qualified => :href
+    :keyref | :conkeyref if @naming == :qualified => :href_and_unused_key
+    else => product.reach
+  }
+}
 
 // Each owner's text has its name in it, which is root, or product0 and so on.
 fn definitions(owner: Str, keys: Set<KeyName>) -> Text {
@@ -51,24 +77,24 @@ fn definitions(owner: Str, keys: Set<KeyName>) -> Text {
 
 // Returns the text of each product's chapter, or none if the manual is refused.
 fn Lineup.chapters(self) -> List<Text>? {
-  var map = definitions("root", @root_defines)
+  var map = @naming.spell_definitions(definitions("root", @root_defines))
     + "<keydef keys='topic' href='shared.dita'/><keydef keys='submap' href='shared.ditamap'/>"
   var files: List<(Text, Text)> = [
-    ("shared.dita", topic(shared_body)),
+    ("shared.dita", topic(@naming.spell_references(shared_body))),
     ("shared.ditamap", "<map><part id='all'><topicref keys='s' href='shared.dita'/></part></map>"),
-    ("nobody.dita", topic(nobody_body)),
+    ("nobody.dita", topic(@naming.spell_references(nobody_body))),
     ("root.dita", topic("<p id='w'>root</p>")),
   ]
 
   for at, product in @products {
     name = "product{at}"
-    content = product.sharing.markup + definitions(name, product.defines)
+    content = product.sharing.markup + @naming.spell_definitions(definitions(name, product.defines))
     files.push(("{name}.ditamap", "<map><part id='all'>{content}</part></map>"))
     files.push(("{name}.dita", topic("<p id='w'>{name}</p>")))
 
     keydef = "<keydef keys='{name}' href='{name}.ditamap'/>"
     by_href = "<mapref keyscope='{name}' href='{name}.ditamap'/>"
-    map.add(match product.reach {
+    map.add(match @reach(product) {
       :written_in_root => "<part keyscope='{name}'>{content}</part>"
       :href => by_href
       :conref => "<part keyscope='{name}' conref='{name}.ditamap#all'/>"
