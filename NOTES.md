@@ -34,7 +34,8 @@ Keys
 - Part of a map that's reached by `keyref` or `conkeyref` comes too late to define keys, which warns,
   or to start a scope, which is an error. The referring element's own `keyscope` does count.
 - A `keydef` whose `href` is a map includes that map, for its keys only. It's an error for a chapter
-  to use one of them if the chapter is outside every scope that the manual puts that map in, and
+  to use one of them, by a plain or a qualified name, if the chapter is outside every scope that the
+  manual puts that map in, and
   - the key beats a definition of the chapter's own that's reached through a key, or
   - the chapter's scope and the map's are both inside the `keydef`'s.
 - A reference to a branch of a map gets only the keys and scopes in that branch.

@@ -72,8 +72,8 @@ writing XML, finding what an address names, and telling maps, topics and links a
   proof says nothing of a topic that uses a key with a dot in its name, directly or not.
 - Only tested: those topics, that a topic is published for its reference's scope, and the keys in a
   map's own references and metadata. So is the refusal when a `keydef` of one product's map would give
-  its keys to another. Generated manuals share a topic and a submap among products, and are compared
-  with a model.
+  its keys to another. Generated manuals share a topic and a submap among products, with plain,
+  dotted and qualified keys, and are compared with a model.
 
 **3 and 4. A cycle is reported with its chain, and harmless reuse passes**
 - Proved: the check for cycles refuses a step exactly when it leads to something that it's already

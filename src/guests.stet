@@ -12,27 +12,28 @@ type Guests {
   first_uses: Map<GuestUse, Mention> = Map(),
 }
 
-type GuestUse { route: List<Id>, host: ScopeId, chapter: ScopeId }
+// `scope` is the definition's own, which is inside its host if its map has scopes.
+type GuestUse { route: List<Id>, scope: ScopeId, host: ScopeId, chapter: ScopeId }
 type Mention { source: Id, attribute: Text, definition: Id }
 
 fn Guests.enter(edit self, place: Place) {
-  @chapter = if place.is_guest { none } else { place.scope }
+  @chapter = if place.host is none { place.scope } else { none }
 }
 
 fn Guests.note_definition(edit self, piece: Piece, place: Place) {
-  if not place.is_guest { @homes.get_or_insert(piece.route(), Set()).add(place.scope) }
+  if place.host is none { @homes.get_or_insert(piece.route(), Set()).add(place.scope) }
 }
 
 fn Guests.note_late_rival(edit self, winner: Definition, rival: Place) {
-  if winner.place.is_guest and not rival.is_guest {
+  if winner.place.host is not none and rival.host is none {
     @ousted.get_or_insert(winner.piece.route(), Set()).add(rival.scope)
   }
 }
 
 fn Guests.note_use(edit self, definition: Definition, reference: Attribute) {
-  if not definition.place.is_guest { return }
+  host = definition.place.host else return
   chapter = @chapter else return
-  use = GuestUse { route: definition.piece.route(), host: definition.place.scope, chapter }
+  use = GuestUse { route: definition.piece.route(), scope: definition.place.scope, host, chapter }
   mention = Mention {
     source: reference.site.id,
     attribute: reference.name,
@@ -47,7 +48,9 @@ fn Guests.is_intruder(self, use: GuestUse, space: KeySpace) -> Bool {
   // From outside its host, a guest is reached only by naming that scope.
   if not space.is_within(use.chapter, use.host) { return false }
 
-  homes = @homes.get(use.route)?.keys() else []
+  // A key in one of its map's own scopes is known, by a qualified name, wherever that map is put.
+  levels = space.depth(use.scope) - space.depth(use.host)
+  homes = (@homes.get(use.route)?.keys() else []).map(home => space.ancestor(home, levels))
   if homes.any(home => space.is_within(use.chapter, home)) { return false }
 
   ousted = @ousted.get(use.route)?.keys() else []

@@ -59,6 +59,16 @@ pub fn KeySpace.label(self, scope: ScopeId) -> Str { @scopes[scope].label }
 
 fn KeySpace.parent(self, scope: ScopeId) -> ScopeId? { @scopes[scope].parent }
 
+// Returns how many scopes are around this one.
+pub fn KeySpace.depth(self, scope: ScopeId) -> Int {
+  if @parent(scope) is some(parent) { @depth(parent) + 1 } else { 0 }
+}
+
+// Returns the scope that's this many levels out, or the root scope if there are fewer.
+pub fn KeySpace.ancestor(self, scope: ScopeId, levels: Int) -> ScopeId {
+  if levels > 0 and @parent(scope) is some(parent) { @ancestor(parent, levels - 1) } else { scope }
+}
+
 pub fn KeySpace.is_within(self, inner: ScopeId, outer: ScopeId) -> Bool {
   claim result == encloses(self, outer, inner)
 

@@ -33,7 +33,7 @@ type Place {
   map_depth: Int = 0,
   cascade: Cascade = Cascade {},
   is_behind_key: Bool = false,
-  is_guest: Bool = false,  // Its map is here only because a keydef names it.
+  host: ScopeId? = none,  // If its map is here only because a keydef names it, that keydef's scope.
 
   // If a mapref and its map both have a keyscope, those name one scope and not two.
   joins_scope: Bool = false,
@@ -42,7 +42,7 @@ type Place {
 // Returns the place from which the element that stands here refers to a submap.
 fn Place.for_submap_of(self, piece: Piece) -> Place {
   is_keydef = @cascade.is_resource_only and piece.attribute("keys") is not none
-  Place { ..self, is_guest: @is_guest or is_keydef }
+  if is_keydef and @host is none { Place { ..self, host: @scope } } else { self }
 }
 
 // The address of a topic or a submap, and the href or keyref that gave it.
