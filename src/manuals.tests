@@ -1,15 +1,18 @@
 // Helpers that flatten a manual on a fake disk.
+import file_details
 import system { FakeDisk }
 import ./library { Library }
 import ./resolver { Outcome }
 import ./xml
 
-// The map's content goes in /root.ditamap, and the other files are named from there.
+// The map's content goes in /root.ditamap, and the other files are named from there. The folder
+// /again is a symbolic link that leads back there.
 pub fn flatten(map: Str, files: [(Str, Str)] = []) -> Outcome {
   var disk = FakeDisk.new()
   disk.files["/root.ditamap"] = "<map>{map}</map>".bytes
   for (name, text) in files { disk.files["/{name}"] = text.bytes }
   with Fs, Disk, FileInfo, FileControl = take disk {
+    file_details.make_symlink(".", "/again") catch e { panic("a new disk takes a link: {e}") }
     resolver.flatten(Library("/", "/"), "root.ditamap") catch e {
       Outcome { document: none, messages: [e.reason] }
     }

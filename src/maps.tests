@@ -205,3 +205,10 @@ test "a range in a map keeps the text between its elements" {
   ])
   expect show(outcome, "map") == "<part/> and <part/>"
 }
+
+test "a map that includes itself through a linked folder is circular, though its path keeps growing" {
+  expect show(manuals.flatten("<mapref href='again/root.ditamap'/>")) == """
+    root.ditamap:1: error: circular inclusion
+      root.ditamap:1 <mapref href='again/root.ditamap'> leads to root.ditamap:1 <map>
+    """
+}

@@ -30,11 +30,27 @@ expect_exit 0 "$PROGRAM" maps/root.ditamap
 expect_text out Ours
 expect_text err 'my topic.dita:1: warning:'
 
-# Through this link, each lap of the cycle has a longer path. The run still has to end.
-ln -s . again
-echo '<map><mapref href="again/loop.ditamap"/></map>' > loop.ditamap
-expect_exit 1 "$PROGRAM" loop.ditamap
+# Through these links, each lap of the cycle has a longer path, and twice as many ways in.
+mkdir kettle blender
+ln -s ../blender kettle/other
+ln -s ../kettle blender/other
+echo '<map><mapref href="other/m.ditamap"/><mapref href="other/m.ditamap"/></map>' > kettle/m.ditamap
+cp kettle/m.ditamap blender/m.ditamap
+expect_exit 1 timeout 10 "$PROGRAM" kettle/m.ditamap
 test ! -s out
+expect_text err 'circular inclusion'
+expect_text err 'leads to kettle/other/m.ditamap:1 <map>'
+
+# A linked topic borrows from beside its link, so each product can have its own warnings.
+echo '<topic id="t"><p conref="own.dita#t/p"/></topic>' > shared.dita
+for product in kettle blender; do
+  ln -s ../shared.dita $product/shared.dita
+  echo "<topic id='t'><p id='p'>for the $product</p></topic>" > $product/own.dita
+done
+echo '<map><topicref href="kettle/shared.dita"/><topicref href="blender/shared.dita"/></map>' > both.ditamap
+expect_exit 0 "$PROGRAM" both.ditamap
+expect_text out 'for the kettle'
+expect_text out 'for the blender'
 
 if [ -w /dev/full ]; then
   expect_exit 3 sh -c '"$PROGRAM" empty.ditamap > /dev/full'
