@@ -90,7 +90,16 @@ fn range_way(name: Str) -> Way {
   }
 }
 
-type Edge { from: Vertex, to: Vertex, topic_way: TopicWay, map_way: MapWay }
+// The ways to write the folder that every file is in.
+table Spelling | folder: Str {
+  plain        | ""
+  detour       | "x/../"
+  absolute     | "/"
+  linked       | "again/"
+  encoded      | "%61gain/again/"
+}
+
+type Edge { from: Vertex, to: Vertex, topic_way: TopicWay, map_way: MapWay, spelling: Spelling }
 
 type Graph { edges: List<Edge>, is_of_maps: Bool, definitions_come_first: Bool }
 
@@ -105,7 +114,7 @@ fn Graph.without_cycles(self) -> Graph {
 fn Graph.fill_in(self, markup: Str, edge: Int) -> Text {
   to = @edges[edge].to
   address = if @is_of_maps { "{to}.ditamap#v{to}" } else { "{to}.dita#t/v{to}" }
-  markup.replace("TO", address).replace("E", "e{edge}")
+  markup.replace("TO", @edges[edge].spelling.folder + address).replace("E", "e{edge}")
 }
 
 type Manual { map: Text, files: List<(Text, Text)> }
