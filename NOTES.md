@@ -64,4 +64,5 @@ What's published and reported
 - If the maps have errors, topics aren't checked until those are mended.
 - A cycle is reported once. Where cycles overlap, mending one may bring another to light.
 - A cycle that's longer than the limit on depth is reported as too deep, with no chain.
-- A root map that's a symbolic link is read from the place that it leads to.
+- A root map that's a symbolic link is read from the place that it leads to. Any other file counts as
+  being where its link is, unless its path comes back to a folder that it has already been through.

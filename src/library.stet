@@ -164,10 +164,39 @@ pub fn Library.load_if_it_pushes(edit self, address: Str) {
 // A map may lead anywhere, as to ../shared/warnings.dita.
 fn read_bytes(path: Str) -> List<u8> { io.read(system.any_path(path)) }
 
+// Cuts out each part of a path that symbolic links bring back to a folder that it has been through.
+// Otherwise a cycle could meet its files under new names forever. Any other link is kept, since a
+// file's own addresses start from where its link is.
+fn without_laps(path: Str) -> Text {
+  (folder, some(file_name)) = path.cut_last('/') else panic("a file's path is absolute")
+  if real_path("{folder}/") == folder { return path }
+
+  var names: List<Str> = [""], real_folders: List<Text> = ["/"]
+  for name in folder.split('/').list()[1..] {
+    names.push(name)
+    real_folders.push(real_path(names.join("/")) else return path)
+    first = real_folders.find(real_folders[names.size - 1]) else panic("it was just added")
+    names.truncate(first + 1)
+    real_folders.truncate(first + 1)
+  }
+
+  "{names.join("/")}/{file_name}"
+}
+
+// Returns none if a folder can't be reached. Reading a file in it will then say why.
+fn real_path(folder: Str) -> Text? {
+  io.real_path(system.any_path(folder)) catch _ { none }
+}
+
 fn Library.load(edit self, path: Str) -> Id {
   if not @by_path.has(path) {
-    loaded = Loaded.root(@read_file(path)) catch e { :failed(e) }
-    @by_path[path] = loaded
+    direct = without_laps(path)
+    if not @by_path.has(direct) {
+      loaded = Loaded.root(@read_file(direct)) catch e { :failed(e) }
+      @by_path[direct] = loaded
+    }
+
+    @by_path[path] = @by_path[direct]
   }
 
   match @by_path[path] {
