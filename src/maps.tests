@@ -212,3 +212,16 @@ test "a map that includes itself through a linked folder is circular, though its
       root.ditamap:1 <mapref href='again/root.ditamap'> leads to root.ditamap:1 <map>
     """
 }
+
+test "a map may borrow the reference that led to it, as a link to itself" {
+  link = each(
+    "<mapref conref='lib.ditamap#m' scope='peer'/>",
+    "<reltable><relrow><relcell><mapref conref='lib.ditamap#m'/></relcell></relrow></reltable>",
+  )
+  outcome = manuals.flatten("<mapref conref='lib.ditamap#m'/>", [
+    ("lib.ditamap", "<map><mapref id='m' href='guide.ditamap'/></map>"),
+    ("guide.ditamap", "<map><topicref href='a.dita'/>{link}</map>"),
+    ("a.dita", topic("end")),
+  ])
+  expect show(outcome) == "end"
+}
