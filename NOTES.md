@@ -49,8 +49,8 @@ Borrowing
 - Borrowing another type of element warns, unless a `class` attribute shows it's a specialization.
 - Ids inside borrowed content are kept, so they can repeat. An address finds the first element with
   its id, and sees only ids that are written in the file, not borrowed ones.
-- An element that's borrowed again inside itself isn't circular if the borrower replaces the `href` or
-  `keyref` that led there.
+- An element that's borrowed again inside itself isn't circular if the `href` or `keyref` that led
+  there isn't followed again, as when the borrower replaces it, or is in a relationship table.
 - A `conrefend` with no `conref` or `conkeyref` is an error.
 - `conref="#./id"` means the borrowing topic, or the topic that it's written in if that has no such id.
 
@@ -62,7 +62,8 @@ What's published and reported
   file that's borrowed from, or in a local topic or map that a map names, published or not. An
   unpublished topic that can't be searched for one warns too, unless it's missing.
 - If the maps have errors, topics aren't checked until those are mended.
-- A cycle is reported once. Where cycles overlap, mending one may bring another to light.
+- A cycle is reported once. Where cycles overlap, or one goes through an element twice, mending one
+  may bring another to light.
 - A cycle that's longer than the limit on depth is reported as too deep, with no chain.
 - A root map that's a symbolic link is read from the place that it leads to. Any other file counts as
   being where its link is, unless its path comes back to a folder that it has already been through.

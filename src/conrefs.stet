@@ -169,7 +169,7 @@ fn Resolver.content_reference(edit self, borrower: Piece) -> Step? {
     if @look_up(reference, scope) is some(key) {
       // The context stays the same, so the keys in borrowed content are the borrower's.
       element = @find_key_content(key)
-      var target = borrower.target(element)
+      var target = Target { element, context: site.context }
       if borrower.attribute("conrefend") is some(end) {
         // The key stands in for the file and the topic in conrefend, so only its last id counts.
         name = end.value.split_in(ascii_set("#/")).last()
@@ -188,26 +188,13 @@ fn Resolver.content_reference(edit self, borrower: Piece) -> Step? {
     fail Unresolved { reason: "it has a conrefend, but no conref or conkeyref" }
   }
 
-  var target = borrower.target(@find_content(address.value, site))
+  var target = Target { element: @find_content(address.value, site), context: site.context }
   if borrower.attribute("conrefend") is some(end) {
     wanted = @find_content(end.value, site)
     target.range_end = @range_end(target.element, id => id == wanted)
   }
 
   Step { source: site.id, attribute: "conref", target }
-}
-
-fn Piece.target(self, lender: Id) -> Target {
-  overrides = Overrides {
-    href: @content.overrides.href or @overrides("href"),
-    keyref: @content.overrides.keyref or @overrides("keyref"),
-  }
-
-  Target { element: lender, context: @content.context, overrides }
-}
-
-fn Piece.overrides(self, name: Str) -> Bool {
-  @attribute(name) is some(attribute) and attribute.value != dita.use_conref_target
 }
 
 fn Resolver.range_end(self, start: Id, is_end: fn(Id) -> Bool) -> Id {

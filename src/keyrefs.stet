@@ -194,7 +194,7 @@ fn Resolver.find_key_text(edit self, key: Key, usage: KeyTextUsage, reference: A
       return Step {
         source: reference.site.id,
         attribute: "keyref",
-        target: Target { element, context },
+        target: Target.of_link(element, context.scope),
         through: route_through(key.definitions[..at + 1]) + lenders,
       }
     }

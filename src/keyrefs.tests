@@ -144,10 +144,10 @@ test "a keyref that gives nothing warns, and the element keeps what it has" {
 test "a key whose text needs itself is a cycle" {
   map = "{text_key("k", "<ph conref='a.dita#t/p'/>")}\n{use_a}"
   expect with_keys(map, "\n<ph id='p' keyref='k'/>") == """
-    root.ditamap:1: error: circular inclusion
-      root.ditamap:1 <ph conref='a.dita#t/p'> leads to a.dita:2 <ph id='p'>
+    a.dita:2: error: circular inclusion
       a.dita:2 <ph id='p' keyref='k'> leads to root.ditamap:1 <keyword>
         through root.ditamap:1 <keydef keys='k'>
+      root.ditamap:1 <ph conref='a.dita#t/p'> leads to a.dita:2 <ph id='p'>
     """
 }
 

@@ -117,8 +117,8 @@ fn Resolver.outline_submap(edit self, link: Link, place: Place) -> List<Entry> {
   claim are_put_in(result, place.scope, place.map_depth + 1)
   claim @problems.has_error or not result.is_empty()
 
-  context = Context { scope: if place.is_behind_key { place.scope } else { none } }
-  submap = @open(link, context, wants_map: true) else return []
+  scope: ScopeId? = if place.is_behind_key { place.scope } else { none }
+  submap = @open(link, scope, wants_map: true) else return []
   @outline(submap, Place {
     ..place,
     map_depth: place.map_depth + 1,
@@ -273,7 +273,7 @@ fn Resolver.publish_topic(edit self, link: Link, scope: ScopeId) -> List<xml.Nod
   // One product's text never lands in another's chapter, through any depth of reuse.
   claim uses_only_own_keys(@keys, scope)
 
-  topic = @open(link, Context { scope }, wants_map: false) else return []
+  topic = @open(link, scope, wants_map: false) else return []
   [xml.pack(@flatten_content(topic))]
 }
 
@@ -292,7 +292,7 @@ fn Resolver.resolve_link(edit self, edit piece: Piece, scope: ScopeId) -> Link? 
   Link.direct(try piece.attribute("href"))
 }
 
-fn Resolver.open(edit self, link: Link, context: Context, wants_map: Bool) -> Site? {
+fn Resolver.open(edit self, link: Link, scope: ScopeId?, wants_map: Bool) -> Site? {
   claim if result is none { @problems.has_error }
 
   source = link.reference.site.id
@@ -308,7 +308,7 @@ fn Resolver.open(edit self, link: Link, context: Context, wants_map: Bool) -> Si
     return none
   }
 
-  target = Target { element, context }
+  target = Target.of_link(element, scope)
   step = Step { source, attribute, target, through: link.through }
   @follow(link.reference.site, step)
 }

@@ -35,6 +35,11 @@ pub fn Problems.cycle(edit self, cycle: Cycle, library: Library) {
   members = cycle.chain.map(step => step.source).sorted()
   if @cycles.has(members) { return }
 
+  // The first chain takes no needless detour, but a later one may be only two others joined
+  // together.
+  visits = Set.of(cycle.chain.map(step => (step.target.element, step.target.context.scope)))
+  if visits.size < cycle.chain.size and not @cycles.is_empty() { return }
+
   var message = "circular inclusion"
   for step in cycle.chain { message.add("\n  {describe_step(step, library)}") }
   for step in reverse cycle.approach {

@@ -4,7 +4,7 @@ import ./dita { Cascade, KeyTextUsage }
 import ./keys { KeySpace, ScopeId }
 import ./library { Id, Library, Unresolved }
 import ./problems { Problems }
-import ./trail { Context, Cycle, Overrides, Step, Target, Trail, history }
+import ./trail { Context, Cycle, Step, Target, Trail, history }
 import ./uri
 import ./xml
 
@@ -79,19 +79,13 @@ spec fn is_nothing_lost() -> Bool {
 }
 
 // One use of a source element, which may have many.
-type Site {
-  id: Id,
-  context: Context = Context {},
-  overrides: Overrides = Overrides {},
-  trail: Trail = :start,
-  nesting: Int = 0,
-}
+type Site { id: Id, context: Context = Context {}, trail: Trail = :start, nesting: Int = 0 }
 
-fn Site.child(self, id: Id) -> Site {
-  Site { ..self, id, overrides: Overrides {}, nesting: @nesting + 1 }
-}
+fn Site.child(self, id: Id) -> Site { Site { ..self, id, nesting: @nesting + 1 } }
 
-fn Site.in_scope(self, scope: ScopeId) -> Site { Site { ..self, context: Context { scope } } }
+fn Site.in_scope(self, scope: ScopeId) -> Site {
+  Site { ..self, context: Context { ..@context, scope } }
+}
 
 // Fails if the root map itself can't be read.
 pub fn flatten(take library: Library, root_address: Str) -> Outcome {
@@ -159,8 +153,7 @@ fn Resolver.follow(edit self, site: Site, step: Step) -> Site? {
     @explored.add(step.target)
   }
 
-  Target { element, context, overrides, .. } = step.target
-  Site { id: element, context, overrides, trail, nesting: site.nesting + 1 }
+  Site { id: step.target.element, context: step.target.context, trail, nesting: site.nesting + 1 }
 }
 
 fn Resolver.reject(edit self, id: Id, attribute: Str, reason: Str) {

@@ -3,10 +3,15 @@
 import ./keys { ScopeId }
 import ./library { Id }
 
-// All that the meaning of an element depends on, besides the element itself.
+// Where an element ends up, which its meaning depends on.
 pub data Context {
   scope: ScopeId? = none,  // This is none while the keys are still being collected.
   topic: Id? = none,       // The topic that it ends up in.
+
+  // The map, the topic or the key's text that the last href or keyref led to. Whether such a link
+  // is followed depends on who borrows it, and where, so an element may be borrowed again beyond
+  // its own link. It's circular only once a link leads to the same place again.
+  link_target: Id? = none,
 }
 
 // What a reference leads to. Arriving at a target from inside that same target would never end.
@@ -14,11 +19,12 @@ pub data Target {
   element: Id,
   context: Context,
   range_end: Id? = none,  // The last sibling that's borrowed with it.
-  overrides: Overrides = Overrides {},
 }
 
-// The links that an element's borrowers replace, so that it doesn't lead where it otherwise would.
-pub data Overrides { href: Bool = false, keyref: Bool = false }
+// Returns the target of an href or a keyref.
+pub fn Target.of_link(element: Id, scope: ScopeId?) -> Target {
+  Target { element, context: Context { scope, link_target: element } }
+}
 
 pub data Step {
   source: Id,       // The element that holds the reference.
