@@ -225,3 +225,16 @@ test "a map may borrow the reference that led to it, as a link to itself" {
   ])
   expect show(outcome) == "end"
 }
+
+test "a topic or a branch that's picked from its file keeps its language and namespaces" {
+  outcome = manuals.flatten(
+    "<part><topicref href='a.dita#t'/><mapref href='s.ditamap#b'/></part>",
+    [
+      ("a.dita", "<dita xml:lang='de' xmlns:m='urn:m'><topic id='t'><m:x/></topic></dita>"),
+      ("s.ditamap", "<map xml:lang='fr' xmlns:n='urn:n'><topichead id='b' n:y='1'/></map>"),
+    ],
+  )
+  expect show(outcome, "part")
+    == "<topicref href='a.dita#t'><topic id='t' xml:lang='de' xmlns:m='urn:m'><m:x/></topic></topicref>"
+      + "<mapref href='s.ditamap#b'><topichead id='b' n:y='1' xml:lang='fr' xmlns:n='urn:n'/></mapref>"
+}
