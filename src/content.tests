@@ -131,3 +131,58 @@ test "text with no references comes out as it was written, in place or borrowed"
   printed = xml.write(outcome.document else panic("there was no error"))
   expect sections(xml.parse(printed)) == List.filled(7, expected_form(contents))
 }
+
+// The ways to bring in the element with the id x, which is two levels down in its file.
+table Way         | map: Str                            | body: Str {
+  topic_href      | "<topicref href='l.dita#x'/>"       | ""
+  topic_keyref    | "<topicref keyref='topic'/>"        | ""
+  topic_conref    | ""                                  | "<topic conref='l.dita#x'/>"
+  topic_conkeyref | ""                                  | "<topic conkeyref='topic'/>"
+  branch_href     | "<mapref href='l.ditamap#x'/>"      | ""
+  branch_keyref   | "<mapref keyref='branch'/>"         | ""
+  branch_conref   | "<part conref='l.ditamap#x'/>"      | ""
+  branch_range    | "<part conref='l.ditamap#w' conrefend='l.ditamap#x'/>" | ""
+  borrowing_part  | "<mapref href='l.ditamap#by-key'/>" | ""
+}
+
+type Declaration = absent | first | second
+
+// Returns the language and the namespace of the prefix m that are in force at each probe.
+fn in_force(element: xml.Element, outer: (Text, Text)) -> List<(Text, Text)> {
+  own: (Text, Text) = (
+    xml.value_of(element.attributes, "xml:lang") else outer.0,
+    xml.value_of(element.attributes, "xmlns:m") else outer.1,
+  )
+  if element.name == "m:probe" { return [own] }
+  element.children.flat_map(node => if node is :element(child) { in_force(child, own) } else { [] })
+}
+
+test "an element has the language and namespaces that it was written in, however it's brought in" (
+  way: Way,
+  languages: [Declaration; 4],
+  namespaces: [Declaration; 4],
+) {
+  declarations = List.filled_by(4, level => {
+    language = if languages[level] == :absent { "" } else { " xml:lang='{languages[level]}'" }
+    "{language}{if namespaces[level] == :absent { "" } else { " xmlns:m='{namespaces[level]}'" }}"
+  })
+
+  [root, middle, own, user] = declarations else panic("there are four")
+  topics = "<dita{root}><topic{middle}><topic id='x'{own}><m:probe/></topic></topic></dita>"
+  parts = "<part id='w'/><part id='x'{own}><m:probe/></part><part id='by-key' conkeyref='branch'/>"
+  branch_key = "<keydef keys='branch' href='l.ditamap#x'/>"  // This includes the branch too.
+  map = """
+    <keydef keys='topic' href='l.dita#x'/><part{user}>{way.map}<topicref href='a.dita'/>
+    {if way is :branch_keyref | :borrowing_part { branch_key } else { "" }}</part>
+    """
+  outcome = manuals.flatten(map, [
+    ("a.dita", "<topic{user}>{way.body}</topic>"),
+    ("l.dita", topics),
+    ("l.ditamap", "<map{root}><part{middle}>{parts}</part></map>"),
+  ])
+
+  // What its own file doesn't declare is left to the place that it's put in.
+  written = in_force(xml.parse("<_{user}>{topics}</_>"), ("", ""))
+  printed = xml.write(outcome.document else panic("{outcome.messages}"))
+  expect Set.of(in_force(xml.parse(printed), ("", ""))) == Set.of(written)
+}
