@@ -68,8 +68,10 @@ fn Resolver.expand_in_outline(edit self, site: Site) -> List<Part> {
     site,
   })
 
-  own = Piece { name: element.name, attributes, content: site }
-  if element.attribute("conaction") is not none { return [:piece(own)] }  // See warn_of_pushes.
+  var own = Piece { name: element.name, attributes, content: site }
+
+  // What a link leads to is lifted out of the elements around it.
+  left_behind = if site.context.link_target == site.id { @inherited_attributes(site) } else { [] }
 
   step = @content_reference(own) catch e {
     match e {
@@ -81,14 +83,18 @@ fn Resolver.expand_in_outline(edit self, site: Site) -> List<Part> {
     return []
   }
 
-  reference = step else return [:piece(own)]
+  reference = step else {
+    own.add_missing(left_behind)
+    return [:piece(own)]
+  }
+
   start = @follow(site, reference) else return []
   @check_type(site.id, start.id)
   var parts = @expand_range(start, reference.target.range_end)
   hand_over(edit parts, own)
 
   // The borrowed elements are siblings, so they inherit alike.
-  inherited = @inherited_attributes(start, placed_at: site.id)
+  inherited = @not_in_force(@inherited_attributes(start), at: site.id) + left_behind
   for edit part in parts {
     :piece(borrowed) = edit part else continue
     borrowed.add_missing(inherited)
@@ -162,6 +168,8 @@ fn hand_over(edit parts: List<Part>, borrower: Piece) {
 // A conkeyref comes first, and a conref beside it is for when the key isn't defined.
 fn Resolver.content_reference(edit self, borrower: Piece) -> Step? {
   claim fails Unresolved or fails Cycle or is_nothing_lost()
+
+  if borrower.attribute("conaction") is not none { return none }  // See warn_of_pushes.
 
   site = borrower.content
   if borrower.attribute("conkeyref") is some(reference) {
@@ -238,11 +246,15 @@ fn Piece.add_missing(edit self, attributes: [Attribute]) {
 }
 
 // Returns the language and namespaces that an element would lose by being moved.
-fn Resolver.inherited_attributes(self, site: Site, placed_at: Id) -> List<Attribute> {
-  present = @library.xml_context(placed_at)
+fn Resolver.inherited_attributes(self, site: Site) -> List<Attribute> {
   @library.xml_context(site.id)
-    .filter(attribute => not present.has(attribute))
     .map(attribute => Attribute { name: attribute.name, value: attribute.value, site })
+}
+
+// Leaves out the language and namespaces that an element already gets from those around it.
+fn Resolver.not_in_force(self, attributes: [Attribute], at: Id) -> List<Attribute> {
+  present = @library.xml_context(at)
+  attributes.filter(each => xml.value_of(present, each.name) != each.value)
 }
 
 // Without DTDs, a specialization can't always be told from a mistake, so this only warns.

@@ -169,8 +169,8 @@ fn Resolver.flatten_key_text(edit self, site: Site, edit user: Piece) -> List<xm
 
   // If it borrows a range, only the first element counts, as it would if they were written out.
   some(:piece(holder)) = @expand(site).first() else return []
-  in_force = holder.attributes + @inherited_attributes(site, placed_at: user.content.id)
-  user.add_missing(in_force.filter(attribute => xml.declares_namespace(attribute.name)))
+  namespaces = holder.attributes.filter(attribute => xml.declares_namespace(attribute.name))
+  user.add_missing(@not_in_force(namespaces, at: user.content.id))
   @flatten_piece(holder).children
 }
 
