@@ -253,3 +253,10 @@ test "a link takes its key's format, and can name a branch of a map" {
   expect with_keys(map, "<xref keyref='m/b'/>", submap: "<part id='b'/>")
     == "<xref href='sub.ditamap#b' format='ditamap'/>"
 }
+
+test "a name that's left empty warns, even if its key has an href" {
+  expect with_keys(use_a + k_one, "Unplug the <keyword keyref='k'/>.") == """
+    a.dita:1: warning: <keyword keyref='k'>: the key has no text, so this is left empty
+    Unplug the <keyword href='one.dita'/>.
+    """
+}
