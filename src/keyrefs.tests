@@ -260,3 +260,19 @@ test "a name that's left empty warns, even if its key has an href" {
     Unplug the <keyword href='one.dita'/>.
     """
 }
+
+test "an empty element gets text or a warning, unless it's a link that gets an address" {
+  name = each("ph", "keyword", "term", "cite", "author", "uicontrol", "xref", "link", "image")
+  href = each("", " href='one.dita'", " href='https://a.example/'")
+  metadata = each(
+    "",
+    "<linktext>Text</linktext>",
+    "<navtitle>Text</navtitle>",
+    "<keywords><indexterm>other</indexterm></keywords>",
+  )
+  map = "{use_a}<keydef keys='alias' keyref='k'/><keydef keys='k'{href}><topicmeta>{metadata}</topicmeta></keydef>"
+  shown = with_keys(map, "<{name} keyref='{each("k", "alias")}'/>")
+
+  is_link = name is "xref" | "link" | "image" and href != ""
+  expect shown.contains("a.dita:1: warning:") == not (shown.contains("Text") or is_link)
+}
