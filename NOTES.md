@@ -40,7 +40,8 @@ Keys
   - the chapter's scope and the map's are both inside the `keydef`'s.
 - A reference to a branch of a map gets only the keys and scopes in that branch.
 - An empty element takes its key's first keyword, term, linktext or navtitle, in that order. Links
-  and images prefer the linktext. If the key has an `href` and no text, it stays empty, with no warning.
+  and images prefer the linktext. If the key has no text, it stays empty. That warns, unless it's a
+  link or an image that gets an `href`.
 - A resolved `keyref` is removed, and the key's `href` replaces the element's, even if it has none.
   A link to a topic gets `resolved-keyscope` if the key's definition is in a named scope.
 

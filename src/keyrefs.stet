@@ -150,8 +150,11 @@ fn Resolver.use_key(edit self, edit piece: Piece, reference: Attribute) -> List<
   if usage == :no_text or not @library.element(piece.content.id).is_blank() { return none }
   step = @find_key_text(key, usage, reference) else {
     // After a runaway, the search for the text may have been cut short.
-    if piece.attribute("href") is none and not @problems.has_runaway {
+    if @problems.has_runaway { return none }
+    if piece.attribute("href") is none {
       @warn(reference.site.id, "keyref", "the key has no text and no href")
+    } else if usage == :phrase {
+      @warn(reference.site.id, "keyref", "the key has no text, so this is left empty")
     }
 
     return none
