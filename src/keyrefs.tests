@@ -276,3 +276,9 @@ test "an empty element gets text or a warning, unless it's a link that gets an a
   is_link = name is "xref" | "link" | "image" and href != ""
   expect shown.contains("a.dita:1: warning:") == not (shown.contains("Text") or is_link)
 }
+
+test "a space that XML doesn't ignore is an element's own content" {
+  space = each("\u{a0}", "\u{2009}", "\u{200b}", "\u{3000}")
+  expect with_keys(use_a + text_key("k", "Pro"), "<ph keyref='k'>{space}</ph>")
+    == "<ph>{space}</ph>"
+}
