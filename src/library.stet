@@ -60,7 +60,7 @@ pub fn Element.borrowing_attribute(self) -> Text {
 pub fn Element.is_blank(self) -> Bool {
   @children.all(child => match child {
     :element(_) => false
-    :leaf(node) => node is not :text(text) or text.is_blank()
+    :leaf(node) => node is not :text(text) or text.trim().is_empty()
   })
 }
 
