@@ -238,3 +238,10 @@ test "a topic or a branch that's picked from its file keeps its language and nam
     == "<topicref href='a.dita#t'><topic id='t' xml:lang='de' xmlns:m='urn:m'><m:x/></topic></topicref>"
       + "<mapref href='s.ditamap#b'><topichead id='b' n:y='1' xml:lang='fr' xmlns:n='urn:n'/></mapref>"
 }
+
+test "a chapter whose address can't be read isn't just left out" {
+  expect with_submap("<topicref href='file:///one.dita'/>")
+    == "root.ditamap:1: error: <topicref href='file:///one.dita'>: file:///one.dita isn't a path, and no other kind of address is read"
+  expect with_submap("<topicref href='one.dita '/>").contains("error:")
+  expect with_submap("<topicref href='one.dita' format=''/>") == "<p id='p'>one</p>"
+}
