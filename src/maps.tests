@@ -245,3 +245,43 @@ test "a chapter whose address can't be read isn't just left out" {
   expect with_submap("<topicref href='one.dita '/>").contains("error:")
   expect with_submap("<topicref href='one.dita' format=''/>") == "<p id='p'>one</p>"
 }
+
+test "a reference to DITA that's meant to be local is published, or else is an error" {
+  (name, extension, format) = each(
+    ("topicref", "dita", "dita"),
+    ("topicref", "ditamap", "ditamap"),
+    ("mapref", "ditamap", "ditamap"),
+  )
+  (start, is_web) = each(
+    ("", false),
+    (" ", false),
+    ("/", false),
+    ("file:/", false),
+    ("FILE://localhost/", false),
+    ("C:\\docs\\", false),
+    ("https://a.example/", true),
+    ("HTTP://a.example/", true),
+    ("//a.example/", true),
+  )
+  href = "{start}one.{extension}{each("", " ", "#t")}"
+  stated = each("", " format=''", " format='{format}'", " format=' {format.upper_ascii()} '")
+  scope = each("", " scope='local'")
+  outcome = manuals.flatten("<{name} href='{href}'{stated}{scope}/>", [
+    ("one.dita", topic("one")),
+    ("one.ditamap", "<map id='t'><topicref href='one.dita'/></map>"),
+  ])
+
+  if is_web and scope == "" {
+    expect outcome.document is not none and show(outcome) == ""
+  } else if start is "" | "/" and not href.ends_with(" ") {
+    expect show(outcome) == "one"
+  } else {
+    expect outcome.document is none and show(outcome).starts_with("root.ditamap:1: error:")
+  }
+}
+
+test "a link to something that isn't DITA is passed on, whatever its scheme" {
+  href =
+    each("tel:123", "urn:isbn:1", "mailto:a@b.example", "file:///a.pdf", "https://a.example/docs")
+  expect with_submap("<topicref href='{href}'{each("", " scope='local'")}/>") == ""
+}
