@@ -58,7 +58,9 @@ Borrowing
 What's published and reported
 - A topic isn't put in the output for a reference that's resource-only, in a relationship table,
   external, peer, or in another format. Without `format`, a topic's name ends in .dita or .xml, or
-  has no extension, and a map's ends in .ditamap.
+  has no extension, and a map's ends in .ditamap. A blank `format` counts as none.
+- Only an http, https, ftp or mailto address is external without `scope` saying so. Any other URL of a
+  topic or a map that's part of the manual, even a `file:` one, is an error.
 - Only content that the manual uses is checked, except that a `conaction` warns from anywhere in a
   file that's borrowed from, or in a local topic or map that a map names, published or not. An
   unpublished topic that can't be searched for one warns too, unless it's missing.

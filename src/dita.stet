@@ -85,9 +85,11 @@ pub fn Cascade.role(self, href: Str) -> Role {
 pub fn Cascade.is_topic(self, href: Str) -> Bool { @local_format(href) == "dita" }
 
 fn Cascade.local_format(self, href: Str) -> Text? {
-  if uri.is_remote(href) or @scope is some("external" | "peer") { return none }
-  extension = uri.extension(href) else "dita"
-  @format else if extension == "xml" { "dita" } else { extension }
+  // DITA takes only a web address to be external without being told.
+  if @scope is some("external" | "peer") or (uri.is_web(href) and @scope != "local") { return none }
+  if @format is some(format) and not format.is_blank() { return format.trim().lower_ascii() }
+  extension = uri.extension(href) else return if uri.is_remote(href) { none } else { "dita" }
+  if extension == "xml" { "dita" } else { extension }
 }
 
 // How an empty element with a keyref takes its text from the key. `sources` are paths inside the

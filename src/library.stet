@@ -85,7 +85,10 @@ pub fn Library.rebase(self, address: Str, written_on: Id) -> Text {
 
 // Returns the element that an address names, which is the root if it has no fragment.
 pub fn Library.find(edit self, address: Str) -> Id {
-  if uri.is_remote(address) { fail Unresolved { reason: "{address} isn't a local file" } }
+  if uri.is_remote(address) {
+    fail Unresolved { reason: "{address} isn't a path, and no other kind of address is read" }
+  }
+
   root = @load(uri.file_path(address, @map_folder))
   encoded = address.cut('#').1 else ""
   fragment: Text = encoded.percent_decode() else encoded

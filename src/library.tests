@@ -36,7 +36,8 @@ test "an address that leads nowhere says why" {
   expect found("t/a.dita#p") == "doc/t/a.dita has no topic with the id \"p\""
   expect found("gone.dita") == "can't read doc/gone.dita: no such file or folder"
   expect found("bad.dita") == "doc/bad.dita:2: </p> doesn't close the <topic> of line 1"
-  expect found("https://example.com/a") == "https://example.com/a isn't a local file"
+  expect found("https://example.com/a")
+    == "https://example.com/a isn't a path, and no other kind of address is read"
 }
 
 test "a file is read once, and its links are respelled" {

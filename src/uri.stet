@@ -3,9 +3,14 @@
 const scheme_chars = ascii_set_where(c => c is 'a'..='z' | 'A'..='Z' | '0'..='9' | '+' | '-' | '.')
 const path_chars = ascii_set_where(c => c is 'a'..='z' | 'A'..='Z' | '0'..='9' | '-'..='/' | '_')
 
-// Returns true for an address such as https://example.com/a, which names no local file.
+// Returns true for an address such as https://example.com/a, which is more than a path.
 pub fn is_remote(address: Str) -> Bool {
   address.starts_with("//") or address.trim_start_chars(scheme_chars).starts_with(":")
+}
+
+pub fn is_web(address: Str) -> Bool {
+  start = address.lower_ascii()
+  ["http:", "https:", "ftp:", "mailto:", "//"].any(scheme => start.starts_with(scheme))
 }
 
 // Returns true for #. and #./id, which mean whichever topic they end up in.
@@ -44,7 +49,7 @@ pub fn relative_path(path: Str, folder: Str) -> Text {
 // Returns the file's extension in lower case, or none if it hasn't one.
 pub fn extension(address: Str) -> Text? {
   name = try names(address.cut('#').0).last()
-  (try name.cut_last('.').1).lower_ascii()
+  (try name.cut_last('.').1).trim().lower_ascii()
 }
 
 fn names(path: Str) -> List<Str> { path.split('/').filter(name => name != "" and name != ".") }
