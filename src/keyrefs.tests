@@ -282,3 +282,13 @@ test "a space that XML doesn't ignore is an element's own content" {
   expect with_keys(use_a + text_key("k", "Pro"), "<ph keyref='k'>{space}</ph>")
     == "<ph>{space}</ph>"
 }
+
+test "an external key leads to the file beside its own map, and not to the root's of that name" {
+  outcome = manuals.flatten("{use_a}<mapref href='kettle/k.ditamap'/>", [
+    ("kettle/k.ditamap", "<map><keydef keys='k' href='warnings.dita' scope='external'/></map>"),
+    ("kettle/warnings.dita", topic("<p id='p'>hot</p>")),
+    ("warnings.dita", topic("<p id='p'>sharp</p>")),
+    ("a.dita", topic("{borrow_k}<xref keyref='k'/>")),
+  ])
+  expect show(outcome) == "<p>hot</p><xref href='kettle/warnings.dita' scope='external'/>"
+}
