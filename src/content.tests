@@ -186,3 +186,18 @@ test "an element has the language and namespaces that it was written in, however
   printed = xml.write(outcome.document else panic("{outcome.messages}"))
   expect Set.of(in_force(xml.parse(printed), ("", ""))) == Set.of(written)
 }
+
+test "a link leads to the file that it was written for, whatever its scope and wherever it's moved" {
+  folder = each("", "a/", "a/b/")
+  href = each("x.pdf", "../x.pdf", "c/x.pdf#page=2", "/x.pdf")
+  link = "href='{href}'{each("", " scope='local'", " scope='peer'", " scope='external'")}"
+  outcome = manuals.flatten("<mapref href='{folder}m.ditamap'/><topicref href='user.dita'/>", [
+    ("{folder}m.ditamap", "<map><keydef keys='k' {link}/><topicref href='l.dita'/></map>"),
+    ("{folder}l.dita", manuals.topic("<xref id='x' {link}/>")),
+    ("user.dita", manuals.topic("<xref keyref='k'/><xref conref='{folder}l.dita#t/x'/>")),
+  ])
+
+  printed = manuals.show(outcome).split_text("href='").list()[1..].map(rest => rest.cut('\'').0)
+  expect printed.map(each => uri.file_path(each, "/manual"))
+    == List.filled(3, uri.file_path(href, "/manual/{folder}"))
+}
