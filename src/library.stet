@@ -258,11 +258,7 @@ fn Library.store(
 }
 
 fn respelled(attributes: [xml.Attribute], file_address: Str) -> List<xml.Attribute> {
-  href = xml.value_of(attributes, "href")
-  if href == dita.use_conref_target or xml.value_of(attributes, "scope") == "external" {
-    return attributes
-  }
-
+  if xml.value_of(attributes, "href") == dita.use_conref_target { return attributes }
   attributes.map(attribute => if attribute.name == "href" {
     xml.Attribute { name: "href", value: uri.rebase(attribute.value, file_address) }
   } else {
