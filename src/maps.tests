@@ -285,3 +285,9 @@ test "a link to something that isn't DITA is passed on, whatever its scheme" {
     each("tel:123", "urn:isbn:1", "mailto:a@b.example", "file:///a.pdf", "https://a.example/docs")
   expect with_submap("<topicref href='{href}'{each("", " scope='local'")}/>") == ""
 }
+
+test "a keyscope that's left to the lender isn't taken for a scope's name" {
+  map = "<keydef keys='m' href='sub.ditamap' scope='peer'/><part conkeyref='m/b' keyscope='-dita-use-conref-target'/>"
+  expect with_submap(map, "<part id='b' keyscope='s'><topicref href='one.dita'/></part>")
+    == "sub.ditamap:1: error: <part keyscope='s'>: this is reached through a key, so it can't start a scope"
+}
