@@ -68,3 +68,29 @@ test "a manual with borrowed references is circular only if it is with them writ
   expect published(references, each => each.borrowed())
     == published(references, each => each.written_out(each.setting.attribute))
 }
+
+test "an attribute that's left to the lender is as good as not written" {
+  (name, value) = each(
+    ("keyscope", "s"),
+    ("keys", "k"),
+    ("href", "b.dita"),
+    ("keyref", "b"),
+    ("scope", "peer"),
+    ("format", "html"),
+    ("processing-role", "resource-only"),
+    ("xml:lang", "de"),
+  )
+  lent = each("", " {name}='{value}'")
+  reference = each("conref='lib.ditamap#r'", "conkeyref='lib/r'")
+  keys = "<keydef keys='lib' href='lib.ditamap' scope='peer'/><keydef keys='b' href='b.dita'/>"
+  results = ["", " {name}='-dita-use-conref-target'"].map(own => {
+    outcome = manuals.flatten("{keys}<topicref {reference}{own}/>", [
+      ("lib.ditamap", "<map><topicref id='r'{lent}><topicref href='a.dita'/></topicref></map>"),
+      ("a.dita", topic("<ph keyref='k'/>")),
+      ("b.dita", topic("b")),
+    ])
+    show(outcome, "map")
+  })
+
+  expect results[0] == results[1]
+}
