@@ -63,7 +63,9 @@ fn Resolver.outline(edit self, site: Site, place: Place) -> List<Entry> {
   element = @library.element(site.id)
   if dita.is_metadata(element.name, element.attributes) { return [:metadata(site)] }
   parts = @expand_in_outline(site) catch NeedsKeys(_) {
-    scope = @enter_scope(site.id, element.attribute("keyscope") else "", place)
+    keyscope = element.attribute("keyscope") else ""
+    scope =
+      @enter_scope(site.id, if keyscope == dita.use_conref_target { "" } else { keyscope }, place)
     joins_scope = place.joins_scope or scope != place.scope
     later = Place { ..place, scope, joins_scope, is_behind_key: true }
     return [:awaits_keys(site.in_scope(scope), later)]
