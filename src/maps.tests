@@ -291,3 +291,13 @@ test "a keyscope that's left to the lender isn't taken for a scope's name" {
   expect with_submap(map, "<part id='b' keyscope='s'><topicref href='one.dita'/></part>")
     == "sub.ditamap:1: error: <part keyscope='s'>: this is reached through a key, so it can't start a scope"
 }
+
+test "a topic is known by its class, even if its name ends in map" {
+  roadmap = "<roadmap class='- topic/topic roadmap/roadmap '><body>soon</body></roadmap>"
+  expect show(manuals.flatten("<topicref href='a.dita'/>", [("a.dita", roadmap)])) == "soon"
+}
+
+test "an anchor or a filter isn't copied into the element that names it" {
+  map = each("<anchor id='x'/><anchorref href='root.ditamap#x'/>", "<ditavalref href='pro.xml'/>")
+  expect show(manuals.flatten(map, [("pro.xml", "<val/>")]), "map").lines().last() == map
+}
