@@ -17,6 +17,7 @@ pub fn has_class(attributes: [xml.Attribute], token: Str) -> Bool {
 
 // Returns true if the root element of a file is a map.
 pub fn is_map(root: xml.Element) -> Bool {
+  if has_class(root.attributes, "topic/topic") { return false }
   root.name.lower_ascii().ends_with("map")
     or root.name == "subjectScheme"
     or has_class(root.attributes, "map/map")
@@ -45,6 +46,7 @@ pub data Cascade {
   format: Text? = none,
   is_resource_only: Bool = false,
   is_in_reltable: Bool = false,
+  is_pointer: Bool = false,  // Its href names an anchor or a filter. This isn't passed down.
 }
 
 // Returns what holds for an element that stands where this cascade does.
@@ -70,6 +72,9 @@ pub fn Cascade.enter(self, name: Str, attributes: [xml.Attribute]) -> Cascade {
     format: xml.value_of(attributes, "format") else inherited_format,
     is_resource_only,
     is_in_reltable: @is_in_reltable or name == "reltable" or has_class(attributes, "map/reltable"),
+    is_pointer: name is "anchorref" | "ditavalref"
+      or has_class(attributes, "mapgroup-d/anchorref")
+      or has_class(attributes, "ditavalref-d/ditavalref"),
   }
 }
 
@@ -77,7 +82,7 @@ pub fn Cascade.enter(self, name: Str, attributes: [xml.Attribute]) -> Cascade {
 pub type Role = submap | topic | link_only
 
 pub fn Cascade.role(self, href: Str) -> Role {
-  if @is_in_reltable { return :link_only }
+  if @is_in_reltable or @is_pointer { return :link_only }
   if @local_format(href) == "ditamap" { return :submap }
   if @is_topic(href) and not @is_resource_only { :topic } else { :link_only }
 }
