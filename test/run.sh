@@ -52,6 +52,17 @@ expect_exit 0 "$PROGRAM" both.ditamap
 expect_text out 'for the kettle'
 expect_text out 'for the blender'
 
+# Reading a pipe or a device might never end, whether it's a chapter or is searched for a push.
+mkfifo pipe
+for target in pipe /dev/null; do
+  echo "<map><topicref href='$target'/></map>" > special.ditamap
+  expect_exit 1 timeout 10 "$PROGRAM" special.ditamap
+  expect_text err "a pipe, a socket or a device"
+  echo "<map><keydef keys='k' href='$target'/></map>" > special.ditamap
+  expect_exit 0 timeout 10 "$PROGRAM" special.ditamap
+  expect_text err 'any push in this topic is missed'
+done
+
 if [ -w /dev/full ]; then
   expect_exit 3 sh -c '"$PROGRAM" empty.ditamap > /dev/full'
 fi
