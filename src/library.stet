@@ -165,7 +165,16 @@ pub fn Library.load_if_it_pushes(edit self, address: Str) {
 }
 
 // A map may lead anywhere, as to ../shared/warnings.dita.
-fn read_bytes(path: Str) -> List<u8> { io.read(system.any_path(path)) }
+fn read_bytes(path: Str) -> List<u8> {
+  file = system.any_path(path)
+
+  // A pipe or a device may never end.
+  if io.stat(file) is some(stat) and stat.kind is not :file | :folder {
+    fail io.error(file, :not_file)
+  }
+
+  io.read(file)
+}
 
 // Cuts out each part of a path that symbolic links bring back to a folder that it has been through.
 // Otherwise a cycle could meet its files under new names forever. Any other link is kept, since a
