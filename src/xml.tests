@@ -46,3 +46,10 @@ test "any text and any value that XML allows survive being written" (chars: List
   element = Element { name: "p", attributes, children: [:text(text)], line: 2 }
   expect parse(write(element)) == element
 }
+
+test "what would make the output malformed is refused" {
+  expect complaint("<a>\n<?xml version='1.0'?></a>")
+    == "2: an XML declaration has to start its file"
+  expect complaint("<a><?br'now'?></a>") == "1: expected ?>"
+  expect complaint("<a×b/>") == "1: expected >"
+}
