@@ -50,11 +50,16 @@ fn is_allowed(char: Char) -> Bool {
 }
 
 fn starts_name(char: Char) -> Bool {
-  char is 'a'..='z' | 'A'..='Z' | '_' | ':' or Int(char) >= 0xc0
+  char is 'a'..='z' | 'A'..='Z' | '_' | ':'
+    or Int(char) is 0xc0..=0xd6 | 0xd8..=0xf6 | 0xf8..=0x2ff | 0x370..=0x37d | 0x37f..=0x1fff
+    or Int(char) is 0x200c | 0x200d | 0x2070..=0x218f | 0x2c00..=0x2fef | 0x3001..=0xd7ff
+    or Int(char) is 0xf900..=0xfdcf | 0xfdf0..=0xfffd | 0x10000..=0xeffff
 }
 
 fn continues_name(char: Char) -> Bool {
-  starts_name(char) or char is '0'..='9' | '-' | '.' or Int(char) == 0xb7
+  starts_name(char)
+    or char is '0'..='9' | '-' | '.'
+    or Int(char) is 0xb7 | 0x300..=0x36f | 0x203f | 0x2040
 }
 
 fn Parser.line(self) -> Int { @lines.line_at(@input.offset()) }
@@ -143,7 +148,7 @@ fn Parser.element(edit self) -> Element {
     } else if @input.eat("<![CDATA[") {
       element.add_text(@read_through("]]>"))
     } else if @input.eat("<?") {
-      element.children.push(:markup("<?{@name()}{@read_through("?>")}?>"))
+      element.children.push(:markup(@instruction()))
     } else if @input.eat("<") {
       element.children.push(:element(@element()))
     } else if @input.eat("&") {
@@ -161,6 +166,15 @@ fn Parser.element(edit self) -> Element {
   @input.skip_while(spaces)
   @require_next(">")
   element
+}
+
+// Reads a processing instruction whose <? has been consumed, and returns all of it.
+fn Parser.instruction(edit self) -> Text {
+  name = @name()
+  if name.lower_ascii() == "xml" { fail @error("an XML declaration has to start its file") }
+  if @input.peek() is some(' ' | '\t' | '\n') { return "<?{name}{@read_through("?>")}?>" }
+  @require_next("?>")
+  "<?{name}?>"
 }
 
 fn Element.add_text(edit self, text: Str) {
