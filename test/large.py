@@ -10,10 +10,10 @@ def write_topic(name, body):
     Path(name).write_text(f"<topic id='t'><title>T</title><body>{body}</body></topic>")
 
 
-def flatten(map_content):
+def flatten(map_content, timeout=120):
     Path("root.ditamap").write_text(f"<map>{map_content}</map>")
     command = [os.environ["PROGRAM"], "root.ditamap"]
-    return subprocess.run(command, capture_output=True, text=True, timeout=120)
+    return subprocess.run(command, capture_output=True, text=True, timeout=timeout)
 
 
 def check_large_manual(products=10, topics=1000, notes=10):
@@ -37,6 +37,21 @@ def check_large_manual(products=10, topics=1000, notes=10):
     for product, chapter in enumerate(chapters):
         texts = ["".join(note.itertext()) for note in chapter.iter("note")]
         assert texts == [f"{product}.{n} P{product}" for n in range(notes)] * topics
+
+
+def check_wide_library(count=40_000):
+    """Borrowing from a long list mustn't take time for all that follows. This needs under a second."""
+    write_topic("list.dita", "".join(f"<p id='a{n}'>{n}</p>\n<p id='b{n}'/>\n" for n in range(count)))
+    for reference in [
+        "conref='list.dita#t/a{n}' conrefend='list.dita#t/b{n}'",
+        "conkeyref='list/a{n}' conrefend='list.dita#t/b{n}'",
+        "conref='list.dita#t/a{n}'",
+        "conkeyref='list/a{n}'",
+    ]:
+        write_topic("a.dita", "".join(f"<p {reference.format(n=n)}/>\n" for n in range(count)))
+        result = flatten("<keydef keys='list' href='list.dita'/><topicref href='a.dita'/>", timeout=30)
+        body = ElementTree.fromstring(result.stdout.encode()).find(".//body")
+        assert "".join(body.itertext()).split() == [str(n) for n in range(count)]
 
 
 def flatten_chain(length, end):
@@ -67,5 +82,6 @@ def check_wide_ring(length=1500):
 
 
 check_large_manual()
+check_wide_library()
 check_deep_nesting()
 check_wide_ring()
