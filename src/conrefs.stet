@@ -111,8 +111,10 @@ fn Resolver.expand_range(edit self, start: Site, end: Id?) -> List<Part> {
   claim uses_only_own_keys(@keys, start.context.scope)
 
   last = end else return @expand_in_outline(start)
+  siblings = @library.siblings_through(start.id, id => id == last)
+    else panic("range_end found this among them")
   var parts = List<Part>()
-  for at, sibling in @library.siblings_from(start.id) {
+  for at, sibling in siblings {
     invariant if at == 0 {
       parts.is_empty()
     } else {
@@ -123,8 +125,6 @@ fn Resolver.expand_range(edit self, start: Site, end: Id?) -> List<Part> {
       :element(id) => parts.append(@expand_in_outline(Site { ..start, id }))
       :leaf(node) => parts.push(:leaf(node))
     }
-
-    if sibling == :element(last) { break }
   }
 
   parts
@@ -206,10 +206,7 @@ fn Resolver.content_reference(edit self, borrower: Piece) -> Step? {
 }
 
 fn Resolver.range_end(self, start: Id, is_end: fn(Id) -> Bool) -> Id {
-  for sibling in @library.siblings_from(start) {
-    if sibling is :element(id) and is_end(id) { return id }
-  }
-
+  if @library.siblings_through(start, is_end)?.last() is some(:element(id)) { return id }
   fail Unresolved { reason: "its conrefend isn't a later sibling of {@library.describe(start)}" }
 }
 

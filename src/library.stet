@@ -18,6 +18,7 @@ pub data Element {
   attributes: List<xml.Attribute>,  // The href has been respelled for the root map's folder.
   children: List<Child>,
   parent: Id?,
+  position: Size,  // Its place among its parent's children.
   line: Int,
 }
 
@@ -112,13 +113,16 @@ pub fn Library.child_ids(self, parent: Id) -> List<Id> {
   @element(parent).children.filter_map(child => if child is :element(id) { id } else { none })
 }
 
-// Returns an element and all that follows it in its parent.
-pub fn Library.siblings_from(self, first: Id) -> List<Child> {
-  claim result.first() == :element(first)
+// Returns an element and what follows it in its parent, up to the first element that passes a test.
+pub fn Library.siblings_through(self, first: Id, is_last: fn(Id) -> Bool) -> List<Child>? {
+  claim if result is some(siblings) { siblings.first() == :element(first) }
 
-  parent = @element(@element(first).parent else return [:element(first)])
-  start = parent.children.find(:element(first)) else panic("an element is among its parent's")
-  parent.children[start..]
+  if is_last(first) { return [:element(first)] }
+  element = @element(first)
+  parent = @element(try element.parent)
+  later = parent.children[element.position + 1..]
+  last = try later.find_where(child => child is :element(id) and is_last(id))
+  [Child.element(first)] + later[..=last]
 }
 
 // Returns the innermost topic or map that an element is in, which may be the element itself.
@@ -225,7 +229,7 @@ fn Library.read_file(edit self, path: Str) -> Id {
   is_map = dita.is_map(root)
   @files.push(File { name, address: uri.address_of(path, @map_folder), is_map })
   kind: Kind = if is_map { :map } else if root.name == "dita" { :other } else { :topic }
-  @store(root, kind, FileId.at(@files, @files.size - 1), parent: none, container: none)
+  @store(root, kind, FileId.at(@files, @files.size - 1), parent: none, position: 0, container: none)
 }
 
 fn Library.store(
@@ -234,10 +238,20 @@ fn Library.store(
   kind: Kind,
   file: FileId,
   parent: Id?,
+  position: Size,
   container: Id?,
 ) -> Id {
   attributes = respelled(source.attributes, @files[file].address)
-  element = Element { name: source.name, kind, attributes, children: [], parent, line: source.line }
+  element = Element {
+    name: source.name,
+    kind,
+    attributes,
+    children: [],
+    parent,
+    position,
+    line: source.line,
+  }
+
   @elements.push(Stored { element: Frozen.of(element), file })
   id = Id.at(@elements, @elements.size - 1)
   inner_container = if kind == :other { container } else { id }
@@ -252,11 +266,11 @@ fn Library.store(
   }
 
   var children = List<Child>()
-  for node in source.children {
+  for at, node in source.children {
     if node is :element(child) {
       is_topic = source.name == "dita" or (kind == :topic and dita.is_nested_topic(child))
       child_kind: Kind = if is_topic { :topic } else { :other }
-      children.push(:element(@store(child, child_kind, file, id, inner_container)))
+      children.push(:element(@store(child, child_kind, file, id, at, inner_container)))
     } else {
       children.push(:leaf(node))
     }
