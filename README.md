@@ -62,9 +62,11 @@ writing XML, finding what an address names, and telling maps, topics and links a
   for a qualified name too, in each scope that it names.
 - Proved: each definition competes in the scope and at the depth of its element. Only a `keyscope`
   changes the scope, a submap is one level deeper than its reference, and a definition that's met
-  later ranks later.
+  later ranks later. A `keyscope` puts its element in a new scope, unless it's refused, or is taken as
+  another name for a scope that has just begun.
 - Only tested, against a slow model on generated manuals: that maps are walked in document order,
-  which names a scope gets, and the tie when one scope gives a qualified name twice.
+  which names a scope gets, when two `keyscope`s name one scope, and the tie when one scope gives a
+  qualified name twice. The scope of an element that has a `conkeyref` is only tested too.
 
 **2. One product's warning never lands in another's chapter**
 - Proved: every definition that a topic uses is in the scope that it's published for, or in one
@@ -84,7 +86,7 @@ writing XML, finding what an address names, and telling maps, topics and links a
   maps, ranges, keys that are defined by keys, borrowed definitions and a key's text.
 
 **5. Nothing goes missing silently**
-- Proved: a manual is printed only if no error is on record, and otherwise there's a message. There is
+- Proved: a manual is printed only if no error has been reported, and otherwise there's a message. There is
   an error whenever an address that's followed leads nowhere, a `conref` or `conkeyref` can't be
   resolved, a cycle is met, or an element or a submap resolves to nothing.
 - Only tested: that what's resolved all reaches the output, that a message says where, and all the

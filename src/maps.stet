@@ -81,6 +81,13 @@ fn Resolver.outline_branch(edit self, piece: Piece, outer: Place) -> Branch {
   claim result.outer == outer
   claim any Resolver.define_keys(_, _, place) returned _ { place == result.place }
 
+  // An element with a keyscope stands in the scope that those names give it.
+  claim if piece.attribute("keyscope") is some(names) {
+    any Resolver.enter_scope(_, _, keyscope, around) returned scope {
+      keyscope == names.value and around == outer and scope == result.place.scope
+    }
+  }
+
   var scope = outer.scope
   if piece.attribute("keyscope") is some(names) {
     scope = @enter_scope(names.site.id, names.value, outer)
@@ -228,6 +235,9 @@ fn Resolver.publish(edit self, take entries: List<Entry>, parent: Place) -> List
 }
 
 fn Resolver.publish_branch(edit self, take branch: Branch) -> xml.Element {
+  // What it refers to is published for its own place, with its own keyscope applied.
+  claim any Resolver.publish_target(_, _, place, _) returned _ { place == (old branch).place }
+
   Branch { piece: written, outer, place, submap, children } = take branch
   var piece = written
   @guests.enter(place)

@@ -56,7 +56,7 @@ type Resolver {
 
   // An error stays on record, and content is never lost without one.
   claim every method {
-    if old @problems.has_error { @problems.has_error }
+    if old @problems.has_error or Problems.error called { @problems.has_error }
   }
   claim every method except [
     content_reference,
@@ -89,7 +89,10 @@ fn Site.in_scope(self, scope: ScopeId) -> Site {
 
 // Fails if the root map itself can't be read.
 pub fn flatten(take library: Library, root_address: Str) -> Outcome {
-  claim if succeeds and result.document is not none { is_nothing_lost() }
+  claim if succeeds and result.document is not none {
+    is_nothing_lost() and Problems.error never called
+  }
+
   claim if succeeds and result.document is none { not result.messages.is_empty() }
 
   root = library.find(root_address)
