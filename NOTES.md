@@ -5,6 +5,8 @@
   `keydef` puts the product's keys in the root scope, where they beat every other product's. So
   rules 1 and 2 disagree, and we refuse the manual if a chapter would get such a key (see Keys).
   The owner may prefer to depart from DITA, and treat `<mapref keyref="…"/>` just like an `href`.
+  One case isn't refused: a product that's included by `href`, with no `keyscope`, can get the keys of
+  a product that has one. Rule 1 says so, and without the `keydef` it would give them its own instead.
 - **Whose keys does borrowed content use?** DITA 1.3 says those of the place that borrows it, and so
   do we. So `conkeyref="b.warnings/hot"`, written in scope `a`, borrows b's warning, but a product
   name inside that warning is a's. The owner may prefer b's.
@@ -13,6 +15,18 @@
   text from keys that only the products define.
 - **Should an undefined `keyref` stop the run?** DITA lets the element fall back on its own `href`
   or text, so it's a warning. An undefined `conkeyref` with no `conref` to fall back on is an error.
+- **Should a key that's defined too late stop the run?** `<keydef keys="w" conkeyref="…"/>` only warns,
+  and then another definition of `w` wins, though rule 1 would have chosen this one.
+- **Should files that the manual doesn't use be checked?** They aren't, so a cycle in an unused
+  topic passes, and a push in a topic that only an `xref` names doesn't warn.
+- **Should a cycle that's longer than the limit on depth have a chain?** Rule 3 asks for one, but we
+  only say that reuse is too deep. It would take a limit that grows with the manual.
+- **Should a topic inside a reference to a PDF be published?** DITA passes `format="pdf"` down to it,
+  so it's left out, with no message. We could warn when its name ends in .dita.
+- **Should an id in a borrower's dropped content be found?** It is, so a `conref` can get a
+  placeholder that's never published itself. It could be an error.
+- **Should a link to an element of a peer topic need that topic?** `keyref="k/id"` reads the key's
+  file for its topic's id, and is an error if it can't. We could trust the id in the key's `href`.
 
 ## Rules that must always hold
 1. The right definition wins: an enclosing scope beats an inner one, and within a scope the
@@ -67,6 +81,5 @@ What's published and reported
 - If the maps have errors, topics aren't checked until those are mended.
 - A cycle is reported once. Where cycles overlap, or one goes through an element twice, mending one
   may bring another to light.
-- A cycle that's longer than the limit on depth is reported as too deep, with no chain.
 - A root map that's a symbolic link is read from the place that it leads to. Any other file counts as
   being where its link is, unless its path comes back to a folder that it has already been through.

@@ -13,7 +13,7 @@ that's used under two scopes appears twice, resolved for each:
     <topicref href="cleaning.dita" resolved-keyscope="kettle"><task id="cleaning">
       <title>Cleaning your <keyword>Acme Kettle</keyword></title>
 
-Every `href` is respelled to work from the root map's folder. Problems go to standard error, and a
+Every relative `href` is respelled to work from the root map's folder. Problems go to standard error, and a
 circular inclusion comes with its whole chain:
 
     example/circular.dita:5: error: circular inclusion
@@ -45,6 +45,10 @@ circular inclusion comes with its whole chain:
 - Keys in other deliverables (`scope="peer"` maps), which count as undefined.
 - `chunk`, `copy-to`, `coderef` and its kin, anchors, the cascade of metadata into topics, links
   from relationship tables, and link text from a target's title. Their markup is passed on.
+- The text of an `abbreviated-form`, the keys of an `object` (`datakeyref` and its kin), and any
+  metadata that a key would hand on besides its text, such as its `author`, or its `navtitle` for a
+  `topicref`.
+- Reading from a URL, even a `file:` one.
 - DTDs and schemas, so there's no validation, and no entity but XML's own and `&nbsp;`.
 - Any encoding but UTF-8. Comments are dropped.
 - Deep nesting: a file can nest 1,000 elements, and reuse can go 2,000 levels deep, counting both
@@ -83,7 +87,8 @@ writing XML, finding what an address names, and telling maps, topics and links a
   limit, or a cycle or that limit has already been met.
 - Only tested: that every reference goes through that check, what counts as the same target, that the
   report names every file and element, and that the run ends. Generated graphs go through topics,
-  maps, ranges, keys that are defined by keys, borrowed definitions and a key's text.
+  maps, ranges, keys that are defined by keys, borrowed definitions, a key's text and linked folders.
+  Generated maps have to give the same manual whether their references are borrowed or written out.
 
 **5. Nothing goes missing silently**
 - Proved: a manual is printed only if no error has been reported, and otherwise there's a message. There is
@@ -94,8 +99,8 @@ writing XML, finding what an address names, and telling maps, topics and links a
   a key taken away.
 
 **6. Text comes out as it was written, and no file is changed**
-- Only tested: generated content comes through the whole resolver unchanged, in place or borrowed. How
+- Only tested: generated content comes through the whole resolver unchanged, in place or borrowed, and
+  keeps its language and namespaces. Another parser reads what's printed for damaged topics. How
   an `href` is respelled, and how a borrower's attributes are merged, are tested on examples.
-- The compiler checks that the program only reads files, and that's also enforced as it runs. It reads
-  any file that a map or a topic names, wherever that is, so look over a stranger's manual before you
-  publish its output.
+- The compiler checks that the program only reads files. It reads any regular file that a map or a
+  topic names, wherever that is, so look over a stranger's manual before you publish its output.
