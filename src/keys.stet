@@ -283,6 +283,8 @@ fn KeySpace.qualified_candidates(
   var found = List<Candidate>()
   for dot, byte in key.bytes {
     invariant are_right(self, answers)
+
+    // Every way to split the key at an earlier dot has been tried.
     invariant every done in 0..dot {
       if key[done] == '.' {
         are_heard(self, @children_named(scope, key[..done]), key[done + 1..], found)
