@@ -134,3 +134,28 @@ test "a product's key can be asked for by the name that its own map gives its sc
   ])
   expect show(outcome).lines().last() == "<ph>Kettle</ph>"
 }
+
+// Flattens a map that can use two products' maps, whose chapters borrow the warning hot.
+fn with_warnings(map: Str) -> Text {
+  chapter = "<topicref href='care.dita'/>"
+  show(manuals.flatten("<keydef keys='km' href='kettle.ditamap' format='ditamap'/>{map}", [
+    ("kettle.ditamap", "<map><keydef keys='warnings' href='hot.dita'/>{chapter}</map>"),
+    ("blender.ditamap", "<map><keydef keys='warnings' href='sharp.dita'/>{chapter}</map>"),
+    ("hot.dita", topic("<note id='hot'>Hot water</note>")),
+    ("sharp.dita", topic("<note id='hot'>Sharp blades</note>")),
+    ("care.dita", topic("<note conkeyref='warnings/hot'/>")),
+  ]))
+}
+
+const keyscope_advice = ", and also give the other product a keyscope"
+
+test "a product with no keyscope doesn't get another's warning in place of its own" {
+  expect with_warnings("<mapref keyref='km' keyscope='kettle'/><mapref href='blender.ditamap'/>")
+    == "care.dita:1: error: <note conkeyref='warnings/hot'>: the root scope would get another map's kettle.ditamap:1 <keydef keys='warnings'>. "
+      + "Move the keydef that names that map into its own scope, or use the map only by href{keyscope_advice}"
+}
+
+test "a chapter in the root scope with no warning of its own may use a product's" {
+  map = "<mapref href='kettle.ditamap' keyscope='kettle'/><topicref href='care.dita'/>"
+  expect with_warnings(map) == "<note>Hot water</note>\n<note>Hot water</note>"
+}
