@@ -1,0 +1,104 @@
+// Generated manuals in which keydefs name two products' maps, whether or not each has a keyscope.
+import ./manuals { show, topic }
+import ./resolver { Outcome }
+
+// How a product's chapter is included. The last two leave its definitions to the keydef.
+table Inclusion    | markup: Str                              | needs_keydef: Bool {
+  href             | "<mapref href='NAME.ditamap'/>"          | false
+  conref           | "<part conref='NAME.ditamap#all'/>"      | false
+  keyref           | "<mapref keyref='NAME'/>"                | true
+  branch_href      | "<mapref href='NAME.ditamap#chapters'/>" | true
+  branch_conkeyref | "<part conkeyref='NAME/chapters'/>"      | true
+}
+
+// Where a product's map has its warning.
+type Keeping = nowhere | in_map | in_submap | behind_keydef
+
+// How a chapter asks for the warning.
+table Asking | key: Str {
+  plain      | "warning"
+  by_alias   | "alias"
+  qualified  | "safety.warning"
+}
+
+type Product { has_keyscope: Bool, has_keydef: Bool, inclusion: Inclusion, keeping: Keeping }
+type Pair { kettle: Product, blender: Product, asking: Asking }
+
+fn Pair.products(self) -> List<(Text, Product)> { [("kettle", @kettle), ("blender", @blender)] }
+
+fn Pair.flatten(self, are_keydefs_moved: Bool = false) -> Outcome {
+  var map = "<keydef keys='alias' keyref='warning'/>", files = List<(Text, Text)>()
+  for (name, product) in @products() {
+    var definition =
+      "<keydef keys='warning'><topicmeta><linktext>{name}</linktext></topicmeta></keydef>"
+    if @asking == :qualified { definition = "<part keyscope='safety'>{definition}</part>" }
+    keys = match product.keeping {
+      :nowhere => ""
+      :in_map => definition
+      :in_submap => "<mapref href='{name}-keys.ditamap'/>"
+      :behind_keydef => "<keydef keys='{name}-keys' href='{name}-keys.ditamap'/>"
+    }
+
+    chapters = "<part id='chapters'><topicref href='t.dita'/></part>"
+    files.push(("{name}.ditamap", "<map><part id='all'>{keys}{chapters}</part></map>"))
+    files.push(("{name}-keys.ditamap", "<map>{definition}</map>"))
+
+    // A map that's reached through a key can't have an inner scope.
+    is_too_late = product.inclusion == :keyref and @asking == :qualified
+    use = (if is_too_late { Inclusion.href } else { product.inclusion }).markup.replace(
+      "NAME",
+      name,
+    )
+    has_keydef = product.has_keydef or product.inclusion.needs_keydef
+    keydef = if has_keydef { "<keydef keys='{name}' href='{name}.ditamap'/>" } else { "" }
+    start = if product.has_keyscope { "<part keyscope='{name}'>" } else { "<part>" }
+    map.add((if are_keydefs_moved { start + keydef } else { keydef + start }) + use + "</part>")
+  }
+
+  files.push(("t.dita", topic("<ph keyref='{@asking.key}'/>")))
+  manuals.flatten(map, files.map(file => (file.0[..], file.1[..])))
+}
+
+// Returns the warning in the kettle's chapter and in the blender's, or none for a refusal.
+fn warnings(outcome: Outcome) -> List<Text>? {
+  if outcome.document is none {
+    errors = outcome.messages.filter(message => message.contains(": error: "))
+    expect errors.all(error => error.contains("would get another map's"))
+    return none
+  }
+
+  show(Outcome { document: outcome.document, messages: [] }).lines().map(manuals.without_tags)
+}
+
+test "the warning of a product with a keyscope never takes the place of another's own" (
+  pair: Pair,
+) {
+  chapters = warnings(pair.flatten()) else return
+  [in_kettle, in_blender] = chapters else panic("each product has one chapter")
+  if pair.kettle.has_keyscope and pair.blender.keeping != :nowhere { expect in_blender != "kettle" }
+  if pair.blender.has_keyscope and pair.kettle.keeping != :nowhere { expect in_kettle != "blender" }
+}
+
+test "a product with no keyscope and no warning may use the other's" (drawn: Pair) {
+  var pair = drawn
+  pair.blender.has_keyscope = false
+  pair.blender.keeping = :nowhere
+  expect warnings(pair.flatten()) is not none
+}
+
+test "following a refusal's advice gives each product its own warning" (drawn: Pair) {
+  // The root map's alias can't see into a product's scope.
+  var pair = drawn
+  if pair.asking == :by_alias { pair.asking = :plain }
+  refusal = pair.flatten()
+  if refusal.document is not none { return }
+
+  if show(refusal).contains("give the other product a keyscope") {
+    pair.kettle.has_keyscope = true
+    pair.blender.has_keyscope = true
+  }
+
+  own: List<Text> =
+    pair.products().map(((name, product)) => if product.keeping == :nowhere { "" } else { name })
+  expect warnings(pair.flatten(are_keydefs_moved: true)) == own
+}
