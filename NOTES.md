@@ -1,12 +1,6 @@
 # Notes
 
 ## Open questions
-- **Should a product's map work if the root map names it with a `keydef`?** By DITA's rules that
-  `keydef` puts the product's keys in the root scope, where they beat every other product's. So
-  rules 1 and 2 disagree, and we refuse the manual if a chapter would get such a key (see Keys).
-  The owner may prefer to depart from DITA, and treat `<mapref keyref="…"/>` just like an `href`.
-  One case isn't refused: a product that's included by `href`, with no `keyscope`, can get the keys of
-  a product that has one. Rule 1 says so, and without the `keydef` it would give them its own instead.
 - **Whose keys does borrowed content use?** DITA 1.3 says those of the place that borrows it, and so
   do we. So `conkeyref="b.warnings/hot"`, written in scope `a`, borrows b's warning, but a product
   name inside that warning is a's. The owner may prefer b's.
@@ -38,6 +32,7 @@
 5. Nothing goes missing silently. If borrowed content can't be filled in, I'm told where, and I get
    no half-finished manual.
 6. My text comes out as I wrote it, and my files are never changed.
+7. A `keydef` of a map that I include for one product never puts its warning in place of another's own.
 
 ## Other rules
 Keys
@@ -47,11 +42,19 @@ Keys
 - A topic is resolved for the scope of its topicref, even if a key from another scope names it.
 - Part of a map that's reached by `keyref` or `conkeyref` comes too late to define keys, which warns,
   or to start a scope, which is an error. The referring element's own `keyscope` does count.
-- A `keydef` whose `href` is a map includes that map, for its keys only. It's an error for a chapter
-  to use one of them, by a plain or a qualified name, if the chapter is outside every scope that the
-  manual puts that map in, and
+- A `keydef` whose `href` is a map brings in that map's keys, and nothing else. A manual is refused if
+  that would give one product's keys to another. So it's an error for a chapter to use one of them,
+  by a plain or a qualified name, if the chapter is outside every scope that the manual includes that
+  map in, and
+  - the manual includes that map, or a branch of it, and a different definition of the chapter's own
+    would otherwise win, or
   - the key beats a definition of the chapter's own that's reached through a key, or
   - the chapter's scope and the map's are both inside the `keydef`'s.
+- What another `keydef` brings is a chapter's own only if that map is included around the chapter, or
+  isn't included at all and is named from another map or scope, as in a product's own map.
+- A chapter in the root scope with no definition of its own may use a product's key. A map that's
+  included with no `keyscope` serves all of the scope that it's in.
+- The refusal also says to give the other product a `keyscope`, if moving the `keydef` isn't enough.
 - A reference to a branch of a map gets only the keys and scopes in that branch.
 - An empty element takes its key's first keyword, term, linktext or navtitle, in that order. Links
   and images prefer the linktext. If the key has no text, it stays empty. That warns, unless it's a

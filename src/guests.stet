@@ -9,12 +9,18 @@ type Guests {
   // Where each definition stands other than as a guest.
   homes: Map<List<Id>, Set<ScopeId>> = Map(),
   ousted: Map<List<Id>, Set<ScopeId>> = Map(),  // Where each beat one that's reached through a key.
+  // Where the manual includes each map, or each branch that has an id, and where any part of a map.
+  wholes: Map<Id, Set<ScopeId>> = Map(),
+  parts: Map<Id, Set<ScopeId>> = Map(),
   first_uses: Map<GuestUse, Mention> = Map(),
 }
 
-// `scope` is the definition's own, which is inside its host if its map has scopes.
-type GuestUse { route: List<Id>, scope: ScopeId, host: ScopeId, chapter: ScopeId }
-type Mention { source: Id, attribute: Text, definition: Id }
+// A map or a branch that a keydef names, and the map that has the keydef.
+type NamedMap { id: Id, named_in: Id }
+
+// A chapter needed a key, which was looked up from `scope`, and a guest won.
+type GuestUse { name: Text, scope: ScopeId, chapter: ScopeId }
+type Mention { source: Id, attribute: Text, guest: Frozen<Definition> }
 
 fn Guests.enter(edit self, place: Place) {
   @chapter = if place.host is none { place.scope } else { none }
@@ -24,49 +30,145 @@ fn Guests.note_definition(edit self, piece: Piece, place: Place) {
   if place.host is none { @homes.get_or_insert(piece.route(), Set()).add(place.scope) }
 }
 
+fn Guests.note_inclusion(edit self, id: Id, place: Place, library: Library) {
+  if place.host is not none { return }
+  element = library.element(id)
+  if element.kind == :map or element.attribute("id") is not none {
+    @wholes.get_or_insert(id, Set()).add(place.scope)
+  }
+
+  @parts.get_or_insert(library.container(id), Set()).add(place.scope)
+}
+
 fn Guests.note_late_rival(edit self, winner: Definition, rival: Place) {
   if winner.place.host is not none and rival.host is none {
     @ousted.get_or_insert(winner.piece.route(), Set()).add(rival.scope)
   }
 }
 
-fn Guests.note_use(edit self, definition: Definition, reference: Attribute) {
-  host = definition.place.host else return
+fn Guests.note_uses(edit self, key: Key, reference: Attribute, scope: ScopeId, space: KeySpace) {
   chapter = @chapter else return
-  use = GuestUse { route: definition.piece.route(), scope: definition.place.scope, host, chapter }
-  mention = Mention {
-    source: reference.site.id,
-    attribute: reference.name,
-    definition: definition.id,
-  }
+  for at, guest in key.definitions {
+    if guest.place.host is none { continue }
+    (keyref, asked_in) = if at == 0 {
+      (reference.value, scope)
+    } else {
+      alias = key.definitions[at - 1]
+      (alias.piece.attribute("keyref")?.value else panic("this led to the next"), alias.place.scope)
+    }
 
-  _ = @first_uses.get_or_insert(use, mention)
+    // From inside that scope the chapter sees the same winner, and its own definitions too.
+    seen_from = if space.is_within(chapter, asked_in) { chapter } else { asked_in }
+    use = GuestUse { name: split_keyref(keyref).0, scope: seen_from, chapter }
+    mention = Mention { source: reference.site.id, attribute: reference.name, guest }
+    _ = @first_uses.get_or_insert(use, mention)
+  }
 }
 
-// Returns true if a chapter got a definition that was meant for another.
-fn Guests.is_intruder(self, use: GuestUse, space: KeySpace) -> Bool {
-  // From outside its host, a guest is reached only by naming that scope.
-  if not space.is_within(use.chapter, use.host) { return false }
+// Returns the scopes in which the manual puts a guest's map, going by where the definition stands.
+fn Guests.homes_of(self, guest: Definition, space: KeySpace) -> List<ScopeId> {
+  host = guest.place.host else return []
 
   // A key in one of its map's own scopes is known, by a qualified name, wherever that map is put.
-  levels = space.depth(use.scope) - space.depth(use.host)
-  homes = (@homes.get(use.route)?.keys() else []).map(home => space.ancestor(home, levels))
-  if homes.any(home => space.is_within(use.chapter, home)) { return false }
+  levels = space.depth(guest.place.scope) - space.depth(host)
+  (@homes.get(guest.piece.route())?.keys() else []).map(home => space.ancestor(home, levels))
+}
 
-  ousted = @ousted.get(use.route)?.keys() else []
-  ousted.any(scope => space.is_within(use.chapter, scope))
-    or (use.chapter != use.host and homes.any(home => space.is_within(home, use.host)))
+// Returns the scopes of each map that brought a guest and that the manual also includes. There's no
+// such map if they're named only for their keys, or if the definition isn't a guest.
+fn Guests.inclusions(self, guest: Definition, space: KeySpace) -> List<List<ScopeId>> {
+  homes = @homes_of(guest, space)
+  var found = [homes] + guest.place.named_maps.map(map => @wholes.get(map.id)?.keys() else [])
+
+  // The manual may take just a product's chapters from its map, and leave the keys to the keydef.
+  for map in guest.place.named_maps {
+    if homes.is_empty() and not @wholes.has(map.id) {
+      found.push(@parts.get(map.id)?.keys() else [])
+    }
+  }
+
+  found.filter(scopes => not scopes.is_empty())
+}
+
+// Returns true if a guest came from a map that the manual includes, but not around this chapter.
+fn Guests.is_foreign(self, guest: Definition, chapter: ScopeId, space: KeySpace) -> Bool {
+  @inclusions(guest, space).any(scopes => not scopes.any(home => space.is_within(chapter, home)))
+}
+
+// Returns true if a definition that a guest beats is the chapter's own.
+fn Guests.is_own(
+  self,
+  rival: Definition,
+  guest: Definition,
+  chapter: ScopeId,
+  space: KeySpace,
+) -> Bool {
+  if rival.place.host is none { return true }
+  if not @inclusions(rival, space).is_empty() { return not @is_foreign(rival, chapter, space) }
+
+  // A map that's named only for its keys is a product's own, unless it's named beside the guest's.
+  rival.place.host != guest.place.host
+    or rival.place.named_maps[0].named_in != guest.place.named_maps[0].named_in
+}
+
+// Returns true if a guest is out of place in a chapter, whatever else could have won there.
+fn Guests.is_intruder(self, guest: Definition, chapter: ScopeId, space: KeySpace) -> Bool {
+  host = guest.place.host else return false
+
+  // From outside its host, a guest is reached only by naming that scope.
+  if not space.is_within(chapter, host) { return false }
+  homes = @homes_of(guest, space)
+  if homes.any(home => space.is_within(chapter, home)) { return false }
+
+  ousted = @ousted.get(guest.piece.route())?.keys() else []
+  ousted.any(scope => space.is_within(chapter, scope))
+    or (chapter != host and homes.any(home => space.is_within(home, host)))
+}
+
+// Returns the chapter's own definition that would win, if another product's guest didn't.
+fn Resolver.displaced(
+  self,
+  use: GuestUse,
+  guest: Definition,
+  edit space: KeySpace,
+) -> keys.Winner? {
+  if not @guests.is_foreign(guest, use.chapter, @keys) { return none }
+  winner = try space.look_up_among(use.scope, use.name, binding => {
+    @guests.is_own(@definitions[binding.definition], guest, use.chapter, @keys)
+  })
+
+  rival = @definitions[winner.binding.definition]
+  if rival.piece.route() == guest.piece.route() { none } else { winner }
+}
+
+// Returns true if moving a guest's keydef isn't enough. Either the chapter's product has no scope
+// that sets it apart from that keydef, or its own definition would go on to win in the guest's.
+fn Resolver.needs_keyscope(self, guest: Definition, chapter: ScopeId, own: keys.Winner?) -> Bool {
+  if guest.place.host == chapter { return true }
+  winner = own else return false
+  definition = @definitions[winner.binding.definition]
+  homes = @guests.inclusions(guest, @keys).flat_map(scopes => scopes)
+  homes.any(home => {
+    @keys.is_within(home, winner.scope) and not @guests.is_foreign(definition, home, @keys)
+  })
 }
 
 // This has to come last, since a definition's home may be later in the manual than its use.
 fn Resolver.reject_intruders(edit self) {
+  if @guests.first_uses.is_empty() { return }
+  var space = copy @keys
   for use, mention in copy @guests.first_uses {
-    if not @guests.is_intruder(use, @keys) { continue }
-    @reject(
-      mention.source,
-      mention.attribute,
-      "{@describe_scope(use.chapter)} would get another map's {@library.describe(mention.definition)}. "
-        + "Move the keydef that names that map into its own scope, or use the map only by href",
-    )
+    guest = mention.guest
+    own = @displaced(use, guest, edit space)
+    if own is none and not @guests.is_intruder(guest, use.chapter, @keys) { continue }
+
+    var reason =
+      "{@describe_scope(use.chapter)} would get another map's {@library.describe(guest.id)}. "
+        + "Move the keydef that names that map into its own scope, or use the map only by href"
+    if @needs_keyscope(guest, use.chapter, own) {
+      reason.add(", and also give the other product a keyscope")
+    }
+
+    @reject(mention.source, mention.attribute, reason)
   }
 }

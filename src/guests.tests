@@ -24,6 +24,8 @@ const blender_name = name_key("product", "Blender")
 
 const late_warning = "blender.ditamap:1: warning: <keydef keys='product'>: this is reached through a key, so it can't define keys"
 
+const keyscope_advice = ", and also give the other product a keyscope"
+
 fn refusal(scope: Str = "the scope blender") -> Text {
   "t.dita:1: error: <ph keyref='product'>: {scope} would get another map's kettle.ditamap:1 <keydef keys='product'>. "
     + "Move the keydef that names that map into its own scope, or use the map only by href"
@@ -38,7 +40,7 @@ test "a product that's reached by a key doesn't get the name of the one before i
 test "nor does a product in the root scope" {
   map = "{kettle_key}{blender_key}{use_kettle}<mapref keyref='b'/>"
   expect with_products(map, kettle_name, blender_name)
-    == "{late_warning}\n{refusal("the root scope")}"
+    == "{late_warning}\n{refusal("the root scope")}{keyscope_advice}"
 }
 
 test "nor does a product that's reached by its href, or that has no name of its own" {
@@ -147,8 +149,6 @@ fn with_warnings(map: Str) -> Text {
   ]))
 }
 
-const keyscope_advice = ", and also give the other product a keyscope"
-
 test "a product with no keyscope doesn't get another's warning in place of its own" {
   expect with_warnings("<mapref keyref='km' keyscope='kettle'/><mapref href='blender.ditamap'/>")
     == "care.dita:1: error: <note conkeyref='warnings/hot'>: the root scope would get another map's kettle.ditamap:1 <keydef keys='warnings'>. "
@@ -158,4 +158,74 @@ test "a product with no keyscope doesn't get another's warning in place of its o
 test "a chapter in the root scope with no warning of its own may use a product's" {
   map = "<mapref href='kettle.ditamap' keyscope='kettle'/><topicref href='care.dita'/>"
   expect with_warnings(map) == "<note>Hot water</note>\n<note>Hot water</note>"
+}
+
+test "the advice for a product with no keyscope works, but only with the keyscope" {
+  kettle = "<mapref href='kettle.ditamap' keyscope='kettle'/>"
+  unscoped = "<mapref href='blender.ditamap'/>"
+  expect with_products(kettle_key + kettle + unscoped, kettle_name, blender_name)
+    == refusal("the root scope") + keyscope_advice
+  expect with_products(kettle + unscoped, kettle_name, blender_name)
+    == "<ph>Blender</ph>\n<ph>Blender</ph>"
+
+  scoped = "<mapref href='blender.ditamap' keyscope='blender'/>"
+  expect with_products(kettle + scoped, kettle_name, blender_name)
+    == "<ph>Kettle</ph>\n<ph>Blender</ph>"
+}
+
+test "a chapter with a scope of its own is told if its product needs one" {
+  map = "{kettle_key}<mapref href='blender.ditamap'/>{use_kettle}"
+  blender = "{blender_name}<topicref keyscope='mini' href='t.dita'/>"
+  expect with_products(map, kettle_name, blender)
+    .lines()
+    .has(refusal("the scope mini") + keyscope_advice)
+}
+
+test "a product's own key is kept from a keydef even if the other product is outside that scope" {
+  map = """
+    <part keyscope='x'>{kettle_key}<mapref href='blender.ditamap' keyscope='blender'/></part>
+    <mapref href='kettle.ditamap' keyscope='kettle'/>
+    """
+  expect with_products(map, kettle_name, blender_name) == refusal("the scope x.blender")
+}
+
+test "naming the keydef's scope doesn't let its guest take the place of that scope's own key" {
+  map = """
+    <keydef keys='product' keyref='x.name'/><topicref href='t.dita'/>
+    <part keyscope='x'>{kettle_key}<mapref href='blender.ditamap'/>{use_kettle}</part>
+    """
+  expect with_products(map, name_key("name", "Kettle"), name_key("name", "Blender"))
+    .contains("the root scope would get another map's kettle.ditamap:1 <keydef keys='name'>")
+}
+
+test "a scope's name that two products' maps share doesn't bring in the other's key" {
+  chapter = "<topicref href='t.dita'/>"
+  outcome = manuals.flatten(
+    "{kettle_key}<mapref href='blender.ditamap'/><mapref href='kettle.ditamap'/>",
+    [
+      ("t.dita", topic("<ph keyref='own.product'/>")),
+      ("kettle.ditamap", "<map keyscope='own'>{kettle_name}</map>"),
+      ("blender.ditamap", "<map keyscope='own'>{blender_name}{chapter}</map>"),
+    ],
+  )
+  expect show(outcome)
+    .starts_with("t.dita:1: error: <ph keyref='own.product'>: the scope own would")
+}
+
+test "what another keydef beside it brings isn't a root chapter's own" {
+  blender = each("", "<mapref href='blender.ditamap#none' keyscope='blender'/>")
+  map = "{kettle_key}{blender_key}{use_kettle}{blender}<topicref href='t.dita'/>"
+  expect with_products(map, kettle_name, "{blender_name}<part id='none'/>")
+    == "<ph>Kettle</ph>\n<ph>Kettle</ph>"
+}
+
+test "a definition that two products share takes the place of nothing" {
+  chapter = "<topicref href='t.dita'/>"
+  outcome = manuals.flatten("{kettle_key}{use_kettle}<mapref href='blender.ditamap'/>", [
+    ("t.dita", topic("<ph keyref='product'/>")),
+    ("common.ditamap", "<map>{name_key("product", "Acme")}</map>"),
+    ("kettle.ditamap", "<map><mapref href='common.ditamap'/>{chapter}</map>"),
+    ("blender.ditamap", "<map><mapref href='common.ditamap'/>{chapter}</map>"),
+  ])
+  expect show(outcome) == "<ph>Acme</ph>\n<ph>Acme</ph>"
 }

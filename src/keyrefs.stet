@@ -33,6 +33,9 @@ fn route_through(definitions: [Frozen<Definition>]) -> List<Id> {
   definitions.flat_map(definition => definition.piece.route())
 }
 
+// Returns the key's name, and the id after the slash.
+fn split_keyref(keyref: Str) -> (Str, Str?) { keyref.trim().cut('/') }
+
 // Returns none if the key isn't defined.
 fn Resolver.look_up(edit self, reference: Attribute, scope: ScopeId) -> Key? {
   claim if succeeds { is_nothing_lost() }
@@ -43,7 +46,7 @@ fn Resolver.look_up(edit self, reference: Attribute, scope: ScopeId) -> Key? {
   }
 
   key = try found
-  for definition in key.definitions { @guests.note_use(definition, reference) }
+  @guests.note_uses(key, reference, scope, @keys)
   key
 }
 
@@ -52,7 +55,7 @@ fn Resolver.chase_key(self, reference: Attribute, scope: ScopeId, trail: Trail) 
   claim if succeeds { Trail.follow never failed }
   claim if succeeds and result is some(key) { is_scope_named() or is_own_key(@keys, key, scope) }
 
-  (name, member) = reference.value.trim().cut('/')
+  (name, member) = split_keyref(reference.value)
   definition = @definitions[(try @keys.look_up(scope, name)).binding.definition]
   home = definition.place.scope
   proof keys.encloses_through(@keys, home)

@@ -13,10 +13,11 @@ pub data Position { map_depth: Int, order: Int }
 pub data Binding { position: Position, definition: Int }
 
 type Scope { parent: ScopeId?, position: Position, label: Text }
+type Bindings = Map<(ScopeId, Text), List<Binding>>
 
 pub type KeySpace {
   scopes: List<Scope>,
-  bindings: Map<(ScopeId, Text), List<Binding>> = Map(),
+  bindings: Bindings = Map(),
   named_children: Map<(ScopeId, Text), List<ScopeId>> = Map(),
 }
   claim every id, scope in @scopes {
@@ -177,6 +178,34 @@ pub fn KeySpace.look_up(self, scope: ScopeId, key: Str) -> Winner? {
   var answers = Answers()
   best = try @best_candidate(scope, key, edit answers)
   Winner { scope, rank: best.rank, binding: best.binding }
+}
+
+// Returns what would win if only the definitions that pass a test had been made.
+pub fn KeySpace.look_up_among(
+  edit self,
+  scope: ScopeId,
+  key: Str,
+  counts: fn(Binding) -> Bool,
+) -> Winner? {
+  var counted = Bindings()
+  for levels in 0..=@depth(scope) { @gather(@ancestor(scope, levels), key, edit counted) }
+  for _, edit bindings in counted { bindings.retain(counts) }
+
+  // These stand in for a moment, since a copy of all the scopes would be slow.
+  all = replace(edit @bindings, counted)
+  winner = @look_up(scope, key)
+  @bindings = all
+  winner
+}
+
+// Adds every definition that could give a scope this key, by a plain or a qualified name.
+fn KeySpace.gather(self, scope: ScopeId, key: Str, edit found: Bindings) {
+  if found.has((scope, key)) { return }
+  found[(scope, key)] = @own_bindings(scope, key)
+  for dot, byte in key.bytes {
+    if byte != '.' { continue }
+    for child in @children_named(scope, key[..dot]) { @gather(child, key[dot + 1..], edit found) }
+  }
 }
 
 spec fn outranks(a: Position, b: Position) -> Bool {

@@ -63,3 +63,37 @@ test "if one scope gives a qualified name twice, the shallower definition wins" 
   space.add(inner, shallow, at(0, 3))
   expect space.winner(root_scope, "a.b.k") == 3
 }
+
+table Name | text: Str {
+  k        | "k"
+  a        | "a"
+  a_k      | "a.k"
+  a_a      | "a.a"
+  a_a_k    | "a.a.k"
+}
+
+type Move = open(Name) | close | define(Name, counts: Bool)
+
+test "a lookup among some definitions is as if the others had never been made" (moves: List<Move>) {
+  var all = KeySpace(), some_only = KeySpace(), scope = root_scope
+  for order, move in moves {
+    match move {
+      :open(name) => {
+        _ = some_only.open_scope(scope, name.text, at(0, order))
+        scope = all.open_scope(scope, name.text, at(0, order))
+      }
+      :close => scope = all.ancestor(scope, 1)
+      :define(name, counts) => {
+        all.add(scope, name.text, at(0, order))
+        if counts { some_only.add(scope, name.text, at(0, order)) }
+      }
+    }
+  }
+
+  for key in Name.all.map(name => name.text) {
+    before = all.look_up(scope, key)
+    expect all.look_up_among(scope, key, binding => moves[binding.definition] is :define(_, true))
+      == some_only.look_up(scope, key)
+    expect all.look_up(scope, key) == before
+  }
+}

@@ -34,15 +34,19 @@ type Place {
   cascade: Cascade = Cascade {},
   is_behind_key: Bool = false,
   host: ScopeId? = none,  // If its map is here only because a keydef names it, that keydef's scope.
+  named_maps: List<NamedMap> = [],  // What that keydef names, and then each keydef on the way here.
 
   // If a mapref and its map both have a keyscope, those name one scope and not two.
   joins_scope: Bool = false,
 }
 
+fn Place.has_keydef(self, piece: Piece) -> Bool {
+  @cascade.is_resource_only and piece.attribute("keys") is not none
+}
+
 // Returns the place from which the element that stands here refers to a submap.
 fn Place.for_submap_of(self, piece: Piece) -> Place {
-  is_keydef = @cascade.is_resource_only and piece.attribute("keys") is not none
-  if is_keydef and @host is none { Place { ..self, host: @scope } } else { self }
+  if @has_keydef(piece) and @host is none { Place { ..self, host: @scope } } else { self }
 }
 
 // The address of a topic or a submap, and the href or keyref that gave it.
@@ -97,6 +101,7 @@ fn Resolver.outline_branch(edit self, piece: Piece, outer: Place) -> Branch {
   joins_scope = piece.attribute("keyscope") is some(names) and not names.value.is_blank()
   place = Place { ..outer, scope, cascade, joins_scope }
   @define_keys(piece, place)
+  @guests.note_inclusion(piece.content.id, place, @library)
   if piece.name == "ditavalref" {
     @warn(piece.content.id, "href", "filtering isn't supported, so nothing is left out")
   }
@@ -105,7 +110,7 @@ fn Resolver.outline_branch(edit self, piece: Piece, outer: Place) -> Branch {
   var submap = List<Entry>()
   if piece.attribute("href") is some(href) and piece.attribute("keyref") is none {
     if cascade.role(href.value) == :submap {
-      submap = @outline_submap(Link.direct(href), place.for_submap_of(piece))
+      submap = @outline_submap(piece, Link.direct(href), place.for_submap_of(piece))
     }
   }
 
@@ -122,14 +127,20 @@ fn Resolver.outline_branch(edit self, piece: Piece, outer: Place) -> Branch {
   Branch { piece, outer, place, submap, children }
 }
 
-fn Resolver.outline_submap(edit self, link: Link, place: Place) -> List<Entry> {
+fn Resolver.outline_submap(edit self, referrer: Piece, link: Link, place: Place) -> List<Entry> {
   claim are_put_in(result, place.scope, place.map_depth + 1)
   claim @problems.has_error or not result.is_empty()
 
   scope: ScopeId? = if place.is_behind_key { place.scope } else { none }
   submap = @open(link, scope, wants_map: true) else return []
+  named = NamedMap { id: submap.id, named_in: @library.container(link.reference.site.id) }
   @outline(submap, Place {
     ..place,
+    named_maps: if place.has_keydef(referrer) {
+      place.named_maps + [named]
+    } else {
+      place.named_maps
+    },
     map_depth: place.map_depth + 1,
     cascade: Cascade { ..place.cascade, format: none },
     joins_scope: place.joins_scope and @library.element(submap.id).kind == :map,
@@ -271,7 +282,7 @@ fn Resolver.publish_target(
     :submap if has_keyref => {
       later = Place { ..place, cascade, is_behind_key: true }.for_submap_of(piece)
       @guests.enter(later)
-      @publish(@outline_submap(link, later), later)
+      @publish(@outline_submap(piece, link, later), later)
     }
     :link_only if cascade.is_topic(link.address) => {
       _ = @unpublished_topics.get_or_insert(link.address.cut('#').0, link.reference.site.id)

@@ -93,10 +93,11 @@ test "following a refusal's advice gives each product its own warning" (drawn: P
   refusal = pair.flatten()
   if refusal.document is not none { return }
 
-  if show(refusal).contains("give the other product a keyscope") {
-    pair.kettle.has_keyscope = true
-    pair.blender.has_keyscope = true
-  }
+  // The map that a message names gets a scope for its keydef, and the other only if that's advised.
+  message = show(refusal)
+  is_advised = message.contains("give the other product a keyscope")
+  if is_advised or message.contains("another map's kettle") { pair.kettle.has_keyscope = true }
+  if is_advised or message.contains("another map's blender") { pair.blender.has_keyscope = true }
 
   own: List<Text> =
     pair.products().map(((name, product)) => if product.keeping == :nowhere { "" } else { name })
