@@ -301,3 +301,18 @@ test "an anchor or a filter isn't copied into the element that names it" {
   map = each("<anchor id='x'/><anchorref href='root.ditamap#x'/>", "<ditavalref href='pro.xml'/>")
   expect show(manuals.flatten(map, [("pro.xml", "<val/>")]), "map").lines().last() == map
 }
+
+test "a topic under a reference to a PDF is left out, with a warning" {
+  map = "<topicref href='quick.pdf' format='pdf'><topicref href='one.dita'/><topicref href='two.dita' format='dita'/></topicref>"
+  expect with_submap(map) == """
+    root.ditamap:1: warning: <topicref href='one.dita'>: one.dita is left out, since it inherits format='pdf'. To publish it, write format='dita' on this reference
+    <p id='p'>two</p>
+    """
+}
+
+test "a map under a reference to a web page is left out, with a warning" {
+  map =
+    "<topicref href='https://example.com/' scope='external'><mapref href='sub.ditamap'/></topicref>"
+  expect with_submap(map, "<topicref href='one.dita'/>")
+    == "root.ditamap:1: warning: <mapref href='sub.ditamap'>: sub.ditamap is left out, since it inherits scope='external'. To publish it, write scope='local' on this reference"
+}
