@@ -15,8 +15,6 @@
   topic passes, and a push in a topic that only an `xref` names doesn't warn.
 - **Should a cycle that's longer than the limit on depth have a chain?** Rule 3 asks for one, but we
   only say that reuse is too deep. It would take a limit that grows with the manual.
-- **Should a topic inside a reference to a PDF be published?** DITA passes `format="pdf"` down to it,
-  so it's left out, with no message. We could warn when its name ends in .dita.
 - **Should an id in a borrower's dropped content be found?** It is, so a `conref` can get a
   placeholder that's never published itself. It could be an error.
 - **Should a link to an element of a peer topic need that topic?** `keyref="k/id"` reads the key's
@@ -33,6 +31,8 @@
    no half-finished manual.
 6. My text comes out as I wrote it, and my files are never changed.
 7. A `keydef` of a map that I include for one product never puts its warning in place of another's own.
+8. A local .dita or .ditamap file never drops out in silence because of an inherited `format` or
+   `scope="external"`.
 
 ## Other rules
 Keys
@@ -76,6 +76,10 @@ What's published and reported
 - A topic isn't put in the output for a reference that's resource-only, in a relationship table,
   external, peer, or in another format. Without `format`, a topic's name ends in .dita or .xml, or
   has no extension, and a map's ends in .ditamap. A blank `format` counts as none.
+- A reference to a path that ends in .dita or .ditamap warns if it would be published but for a `format`
+  or a `scope="external"` that it, or its key's definition, inherits. The warning says what to write on
+  the reference, or on the definition if that has the last word. A `format` or a `scope` beside both a
+  `keyref` and an `href` is only for the fallback, so it doesn't count while the key is defined.
 - Only an http, https, ftp or mailto address is external without `scope` saying so. Any other URL of a
   topic or a map that's part of the manual, even a `file:` one, is an error.
 - Only content that the manual uses is checked, except that a `conaction` warns from anywhere in a

@@ -89,6 +89,38 @@ pub fn Cascade.role(self, href: Str) -> Role {
 
 pub fn Cascade.is_topic(self, href: Str) -> Bool { @local_format(href) == "dita" }
 
+// Returns this without the attributes that could keep local DITA out of the manual by accident.
+pub fn Cascade.unhindered(self) -> Cascade {
+  Cascade { ..self, format: none, scope: if @scope == "external" { none } else { @scope } }
+}
+
+// An inherited attribute that keeps a file out of the manual, and the value that would let it in.
+pub data Hindrance { name: Text, inherited: Text, needed: Text }
+
+pub fn Hindrance.is_in(self, cascade: Cascade) -> Bool {
+  @inherited == (if @name == "scope" { cascade.scope } else { cascade.format })
+}
+
+// Returns what keeps out a local .dita or .ditamap file, if it's published where `unhindered`
+// holds.
+pub fn Cascade.hindrances(self, href: Str, unhindered: Cascade) -> List<Hindrance> {
+  if uri.is_remote(href) or uri.extension(href) is not some("dita" | "ditamap") { return [] }
+  if @is_resource_only or unhindered.role(href) == :link_only { return [] }
+
+  var found = List<Hindrance>()
+  if @format is some(inherited)
+      and unhindered.local_format(href) is some(needed)
+      and Cascade { ..unhindered, format: inherited }.local_format(href) != needed {
+    found.push(Hindrance { name: "format", inherited, needed })
+  }
+
+  if @scope == "external" {
+    found.push(Hindrance { name: "scope", inherited: "external", needed: "local" })
+  }
+
+  found
+}
+
 fn Cascade.local_format(self, href: Str) -> Text? {
   // DITA takes only a web address to be external without being told.
   if @scope is some("external" | "peer") or (uri.is_web(href) and @scope != "local") { return none }

@@ -50,7 +50,7 @@ fn Place.for_submap_of(self, piece: Piece) -> Place {
 }
 
 // The address of a topic or a submap, and the href or keyref that gave it.
-type Link { reference: Attribute, address: Text, through: List<Id> = [] }
+type Link { reference: Attribute, address: Text, key: Key? = none }
 
 fn Link.direct(href: Attribute) -> Link { Link { reference: href, address: href.value } }
 
@@ -270,6 +270,7 @@ fn Resolver.publish_target(
     scope == place.scope or Resolver.outline_submap returned _
   }
 
+  written = copy piece
   has_keyref = piece.attribute("keyref") is not none
   link = @resolve_link(edit piece, place.scope) else return []
   cascade = inherited.enter(piece.name, piece.plain_attributes())
@@ -288,8 +289,53 @@ fn Resolver.publish_target(
       _ = @unpublished_topics.get_or_insert(link.address.cut('#').0, link.reference.site.id)
       []
     }
-    :submap | :link_only => []
+    :link_only => {
+      @warn_if_hindered(written, link, cascade, inherited)
+      []
+    }
+    :submap => []
   }
+}
+
+// Warns of a reference that's left out only for a format or a scope that it or its key inherits.
+fn Resolver.warn_if_hindered(
+  edit self,
+  written: Piece,
+  link: Link,
+  cascade: Cascade,
+  inherited: Cascade,
+) {
+  hindrances = cascade.hindrances(link.address, unhindered_cascade(written, link, inherited))
+  if hindrances.is_empty() { return }
+
+  // A key's attributes replace the reference's, and those beside an href are only for that
+  // fallback.
+  var place: Text = "this reference"
+  if link.key?.last() is some(definition) {
+    is_from_key = hindrances.any(each => each.is_in(definition.place.cascade))
+    if is_from_key or written.attribute("href") is not none {
+      place = @library.describe(definition.id)
+    }
+  }
+
+  causes = hindrances.map(each => "{each.name}=\"{each.inherited}\"").join(" and ")
+  remedy = hindrances.map(each => "{each.name}=\"{each.needed}\"").join(" ")
+  @warn(
+    link.reference.site.id,
+    link.reference.name,
+    "{link.address} is left out, since it inherits {causes}. To publish it, write {remedy} on {place}",
+  )
+}
+
+// Returns what would hold for a reference if neither it nor its key inherited a hindrance.
+fn unhindered_cascade(take written: Piece, link: Link, inherited: Cascade) -> Cascade {
+  if link.key?.last() is some(definition) {
+    stated = definition.piece.plain_attributes()
+    given = definition.place.cascade.unhindered().enter(definition.piece.name, stated)
+    written.link_to(link.address, given)
+  }
+
+  inherited.unhindered().enter(written.name, written.plain_attributes())
 }
 
 fn Resolver.publish_topic(edit self, link: Link, scope: ScopeId) -> List<xml.Node> {
@@ -309,7 +355,7 @@ fn Resolver.resolve_link(edit self, edit piece: Piece, scope: ScopeId) -> Link? 
   keyref: Attribute? = copy piece.attribute("keyref")
   if keyref is some(reference) and @apply_key(edit piece, reference, scope) is some(key) {
     address = (try piece.attribute("href")).value
-    return Link { reference, address, through: route_through(key.definitions) }
+    return Link { reference, address, key }
   }
 
   Link.direct(try piece.attribute("href"))
@@ -332,6 +378,7 @@ fn Resolver.open(edit self, link: Link, scope: ScopeId?, wants_map: Bool) -> Sit
   }
 
   target = Target.of_link(element, scope)
-  step = Step { source, attribute, target, through: link.through }
+  through = if link.key is some(key) { route_through(key.definitions) } else { [] }
+  step = Step { source, attribute, target, through }
   @follow(link.reference.site, step)
 }

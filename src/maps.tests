@@ -316,3 +316,26 @@ test "a map under a reference to a web page is left out, with a warning" {
   expect with_submap(map, "<topicref href='one.dita'/>")
     == "root.ditamap:1: warning: <mapref href='sub.ditamap'>: sub.ditamap is left out, since it inherits scope='external'. To publish it, write scope='local' on this reference"
 }
+
+test "a warning names both attributes if both are needed, and the address that a key gives" {
+  map = "{k_one}<topicref href='https://example.com/' scope='external' format='html'><topicref keyref='k'/></topicref>"
+  expect with_submap(map)
+    == "root.ditamap:1: warning: <topicref keyref='k'>: one.dita is left out, since it inherits format='html' and scope='external'. "
+      + "To publish it, write format='dita' scope='local' on this reference"
+}
+
+test "what wouldn't be published anyway, or isn't plainly local DITA, is left out quietly" {
+  inside = each(
+    "<topicref href='one.dita' format='pdf'/>",
+    "<topicref href='one.dita' scope='external'/>",
+    "<topicref href='one.dita' scope='peer'/>",
+    "<topicref href='sub.ditamap' processing-role='resource-only'/>",
+    "<keydef keys='m' href='sub.ditamap'/>{k_one}",
+    "<keydef keys='k' href='one.dita' format='pdf'/><topicref keyref='k'/>",
+    "<reltable><relrow><relcell><topicref href='one.dita'/></relcell></relrow></reltable>",
+    "<anchorref href='sub.ditamap#a'/>",
+    "<topicref href='https://example.com/one.dita'/>",
+    "<topicref href='one.xml'/><topicref href='one'/><topicref href='a.pdf#one.dita'/>",
+  )
+  expect with_submap("<part {each("format='pdf'", "scope='external'")}>{inside}</part>") == ""
+}
