@@ -292,3 +292,34 @@ test "an external key leads to the file beside its own map, and not to the root'
   ])
   expect show(outcome) == "<p>hot</p><xref href='kettle/warnings.dita' scope='external'/>"
 }
+
+const link_to_fuse = "<xref keyref='service/fuse'>the fuse</xref>"
+
+test "a link to an element of a peer topic trusts the topic's id, and needs no file" {
+  map = "<keydef keys='service' href='service/s.dita#s' scope='peer'/>{use_a}"
+  expect with_keys(map, link_to_fuse)
+    == "<xref href='service/s.dita#s/fuse' scope='peer'>the fuse</xref>"
+}
+
+test "without the topic's id or its file, a link goes to the peer topic, and warns" {
+  map = "<keydef keys='service' href='service/s.dita' scope='peer'/>{use_a}"
+  expect with_keys(map, link_to_fuse) == """
+    a.dita:1: warning: <xref keyref='service/fuse'>: the link won't reach the element: can't read service/s.dita: no such file or folder
+    <xref href='service/s.dita' scope='peer'>the fuse</xref>
+    """
+}
+
+test "a peer's file still gives its topic's id, and a web page's link warns" {
+  site = "href='https://example.com/help.html#top' scope='external' format='html'"
+  map = "<keydef keys='service' href='one.dita' scope='peer'/><keydef keys='site' {site}/>{use_a}"
+  expect with_keys(map, "{link_to_fuse}<xref keyref='site/returns'>returns</xref>") == """
+    a.dita:1: warning: <xref keyref='site/returns'>: the link won't reach the element: https://example.com/help.html#top isn't a path, and no other kind of address is read
+    <xref href='one.dita#t/fuse' scope='peer'>the fuse</xref><xref {site}>returns</xref>
+    """
+}
+
+test "borrowing from a peer topic needs its file" {
+  map = "<keydef keys='service' href='service/s.dita#s' scope='peer'/>{use_a}"
+  expect with_keys(map, "<p conkeyref='service/fuse'/>")
+    == "a.dita:1: error: <p conkeyref='service/fuse'>: can't read service/s.dita: no such file or folder"
+}
