@@ -323,3 +323,51 @@ test "borrowing from a peer topic needs its file" {
   expect with_keys(map, "<p conkeyref='service/fuse'/>")
     == "a.dita:1: error: <p conkeyref='service/fuse'>: can't read service/s.dita: no such file or folder"
 }
+
+test "no link into another manual needs its files, and one that misses its element warns" {
+  (start, around, own) = each(
+    ("other/", "", " scope='peer'"),
+    ("other/", "", " scope='external'"),
+    ("other/", " scope='peer'", ""),
+    ("https://a.example/", "", ""),
+  )
+
+  // The last two say what the link becomes without the file, and with a sound one.
+  (name, trusted, checked) = each(
+    ("s.dita#s", "s.dita#s/fuse", "s.dita#s/fuse"),
+    ("s.dita#s/p", "s.dita#s/fuse", "s.dita#s/fuse"),
+    ("s.dita#newer", "s.dita#newer/fuse", "s.dita#newer/fuse"),
+    ("s.dita", "", "s.dita#s/fuse"),
+    ("s.dita#", "", "s.dita#s/fuse"),
+    ("s.ditamap#s", "", "s.ditamap#fuse"),
+    ("s.pdf#s", "", ""),
+  )
+  content = each("missing", "sound", "<topic", "<dita/>", "<topic/>")
+  use = each(
+    "<xref keyref='k/fuse'>it</xref>",
+    "<ph keyref='alias'>it</ph>",
+    "<topicref keyref='k/fuse'/>",
+  )
+
+  is_in_map = use.starts_with("<topicref")
+  var files: List<(Str, Str)> = []
+  if content == "sound" {
+    files = [("other/s.dita", "<topic id='s'/>"), ("other/s.ditamap", "<map><part id='s'/></map>")]
+  } else if content != "missing" {
+    files = [("other/s.dita", content), ("other/s.ditamap", content)]
+  }
+
+  chapter = topic(if is_in_map { "" } else { use })
+  outcome = manuals.flatten(
+    "<part{around}><keydef keys='k' href='{start}{name}'{own}/></part><keydef keys='alias' keyref='k/fuse'/>"
+      + "{use_a}<chapter>{if is_in_map { use } else { "" }}</chapter>",
+    files + [("a.dita", chapter[..])],
+  )
+
+  reached = if content == "sound" and start == "other/" { checked } else { trusted }
+  expect outcome.document is not none
+  link = show(outcome, if is_in_map { "chapter" } else { "body" }).lines().last() else ""
+  expect link.contains(" href='{start}{if reached == "" { name } else { reached }}'")
+  expect outcome.messages.is_empty() == (reached != "")
+  expect outcome.messages.all(message => message.contains("won't reach the element"))
+}
