@@ -17,8 +17,6 @@
   only say that reuse is too deep. It would take a limit that grows with the manual.
 - **Should an id in a borrower's dropped content be found?** It is, so a `conref` can get a
   placeholder that's never published itself. It could be an error.
-- **Should a link to an element of a peer topic need that topic?** `keyref="k/id"` reads the key's
-  file for its topic's id, and is an error if it can't. We could trust the id in the key's `href`.
 
 ## Rules that must always hold
 1. The right definition wins: an enclosing scope beats an inner one, and within a scope the
@@ -33,6 +31,7 @@
 7. A `keydef` of a map that I include for one product never puts its warning in place of another's own.
 8. A local .dita or .ditamap file never drops out in silence because of an inherited `format` or
    `scope="external"`.
+9. A link into another manual never needs that manual's files.
 
 ## Other rules
 Keys
@@ -61,6 +60,9 @@ Keys
   link or an image that gets an `href`.
 - A resolved `keyref` is removed, and the key's `href` replaces the element's, even if it has none.
   A link to a topic gets `resolved-keyscope` if the key's definition is in a named scope.
+- A `keyref` with an element's id, whose key is peer or external, trusts the id that the key's `href`
+  gives for a DITA topic, and reads no file. Otherwise it takes the id from the file, and if it can't,
+  it links to the `href` as it is, and warns. A `conkeyref` needs the file, and so does a local key.
 
 Borrowing
 - The borrower's name and attributes win, and its own content is dropped.

@@ -121,9 +121,23 @@ pub fn Cascade.hindrances(self, href: Str, unhindered: Cascade) -> List<Hindranc
   found
 }
 
+// Returns true if an href is peer or external. Only a web address is that without being told.
+pub fn Cascade.is_elsewhere(self, href: Str) -> Bool {
+  @scope is some("external" | "peer") or (uri.is_web(href) and @scope != "local")
+}
+
+// Returns the id that an href gives for a topic, in this manual or another.
+pub fn Cascade.topic_id(self, href: Str) -> Text? {
+  if @format_of(href) != "dita" { return none }
+  id = (try href.cut('#').1).cut('/').0
+  if id is "" | "." { none } else { id }
+}
+
 fn Cascade.local_format(self, href: Str) -> Text? {
-  // DITA takes only a web address to be external without being told.
-  if @scope is some("external" | "peer") or (uri.is_web(href) and @scope != "local") { return none }
+  if @is_elsewhere(href) { none } else { @format_of(href) }
+}
+
+fn Cascade.format_of(self, href: Str) -> Text? {
   if @format is some(format) and not format.is_blank() { return format.trim().lower_ascii() }
   extension = uri.extension(href) else return if uri.is_remote(href) { none } else { "dita" }
   if extension == "xml" { "dita" } else { extension }

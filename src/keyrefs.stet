@@ -101,7 +101,7 @@ fn Resolver.apply_key(edit self, edit piece: Piece, reference: Attribute, scope:
       return none
     }
 
-    piece.link_to(@key_address(key), key.last().place.cascade)
+    piece.link_to(@key_address(key, reference), key.last().place.cascade)
     key
   } catch e {
     match e {
@@ -113,15 +113,39 @@ fn Resolver.apply_key(edit self, edit piece: Piece, reference: Attribute, scope:
   }
 }
 
-fn Resolver.key_address(edit self, key: Key) -> Text? {
+fn Resolver.key_address(edit self, key: Key, reference: Attribute) -> Text? {
   claim if succeeds { is_nothing_lost() }
+
+  // A link into another manual never stops this one.
+  claim if key.last().piece.attribute("href") is some(href)
+      and key.last().place.cascade.is_elsewhere(href.value) {
+    succeeds and Problems.error never called
+  }
 
   href = (try key.last().piece.attribute("href")).value
   member = key.member else return href
-  container = @library.element(@library.container(@library.first_topic(@library.find(href))))
+  cascade = key.last().place.cascade
+  if not cascade.is_elsewhere(href) {
+    container = @library.container(@library.first_topic(@library.find(href)))
+    return @member_address(href, container, member)
+  }
+
+  if cascade.topic_id(href) is some(topic_id) { return "{href.cut('#').0}#{topic_id}/{member}" }
+  {
+    container = @library.find_optional_container(href)
+    @member_address(href, container, member)
+  } catch e {
+    @warn(reference.site.id, "keyref", "the link won't reach the element: {e.reason}")
+    href
+  }
+}
+
+// Returns the address of an element in the topic or the map that an href led to.
+fn Resolver.member_address(self, href: Str, container: Id, member: Str) -> Text {
+  element = @library.element(container)
   file = href.cut('#').0
-  if container.kind == :map { return "{file}#{member}" }
-  topic_id = container.attribute("id") else fail Unresolved { reason: "{file}'s topic has no id" }
+  if element.kind == :map { return "{file}#{member}" }
+  topic_id = element.attribute("id") else fail Unresolved { reason: "{file}'s topic has no id" }
   "{file}#{topic_id}/{member}"
 }
 

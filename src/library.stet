@@ -85,7 +85,16 @@ pub fn Library.rebase(self, address: Str, written_on: Id) -> Text {
 }
 
 // Returns the element that an address names, which is the root if it has no fragment.
-pub fn Library.find(edit self, address: Str) -> Id {
+pub fn Library.find(edit self, address: Str) -> Id { @locate(address) }
+
+// Returns the topic or the map that an address leads into, in a file that the manual can do
+// without. A failure of `find`, `first_topic` or `member` is proved to stop the manual, so this
+// uses none.
+pub fn Library.find_optional_container(edit self, address: Str) -> Id {
+  @container(@locate_first_topic(@locate(address)))
+}
+
+fn Library.locate(edit self, address: Str) -> Id {
   if uri.is_remote(address) {
     fail Unresolved { reason: "{address} isn't a path, and no other kind of address is read" }
   }
@@ -94,17 +103,19 @@ pub fn Library.find(edit self, address: Str) -> Id {
   encoded = address.cut('#').1 else ""
   fragment: Text = encoded.percent_decode() else encoded
   if fragment.is_empty() { return root }
-  if @element(root).kind == :map { return @member(root, fragment) }
+  if @element(root).kind == :map { return @locate_member(root, fragment) }
 
   (topic_id, member_id) = fragment.cut('/')
   topic = @topics.get((@elements[root].file, topic_id))
     else fail Unresolved { reason: "{@file(root).name} has no topic with the id \"{topic_id}\"" }
 
-  if member_id is some(name) { @member(topic, name) } else { topic }
+  if member_id is some(name) { @locate_member(topic, name) } else { topic }
 }
 
 // A <dita> element only wraps topics, and an address of its file means the first of them.
-pub fn Library.first_topic(self, id: Id) -> Id {
+pub fn Library.first_topic(self, id: Id) -> Id { @locate_first_topic(id) }
+
+fn Library.locate_first_topic(self, id: Id) -> Id {
   if @element(id).name != "dita" { return id }
   @child_ids(id).first() else fail Unresolved { reason: "{@describe(id)} has no topic" }
 }
@@ -150,7 +161,9 @@ pub fn Library.has_member(self, container: Id, name: Str) -> Bool {
 }
 
 // Returns the first element with this id in a topic or a map, leaving out nested topics.
-pub fn Library.member(self, container: Id, name: Str) -> Id {
+pub fn Library.member(self, container: Id, name: Str) -> Id { @locate_member(container, name) }
+
+fn Library.locate_member(self, container: Id, name: Str) -> Id {
   @members.get((container, name)) else {
     place = "the <{@element(container).name}> at {@location(container)}"
     fail Unresolved { reason: "{place} has no element with the id \"{name}\"" }
