@@ -1,29 +1,15 @@
 # Notes
 
 ## Open questions
-- **Whose keys does borrowed content use?** DITA 1.3 says those of the place that borrows it, and so
-  do we. So `conkeyref="b.warnings/hot"`, written in scope `a`, borrows b's warning, but a product
-  name inside that warning is a's. The owner may prefer b's.
-- **Whose keys does a key's own text use?** We use the scope that defines the key, so that
-  `b.full-name` never mixes in a's model number. A key in the root map therefore can't build its
-  text from keys that only the products define.
-- **Should an undefined `keyref` stop the run?** DITA lets the element fall back on its own `href`
-  or text, so it's a warning. An undefined `conkeyref` with no `conref` to fall back on is an error.
-- **Should a key that's defined too late stop the run?** `<keydef keys="w" conkeyref="…"/>` only warns,
-  and then another definition of `w` wins, though rule 1 would have chosen this one.
-- **Should files that the manual doesn't use be checked?** They aren't, so a cycle in an unused
-  topic passes, and a push in a topic that only an `xref` names doesn't warn.
-- **Should a cycle that's longer than the limit on depth have a chain?** Rule 3 asks for one, but we
-  only say that reuse is too deep. It would take a limit that grows with the manual.
-- **Should an id in a borrower's dropped content be found?** It is, so a `conref` can get a
-  placeholder that's never published itself. It could be an error.
+None.
 
 ## Rules that must always hold
 1. The right definition wins: an enclosing scope beats an inner one, and within a scope the
    shallowest map wins, then document order.
 2. One product's warning never lands in another's chapter. A topic is resolved separately for each
    scope that uses it.
-3. A circular inclusion is reported with every file and element in its chain, and never hangs the run.
+3. A circular inclusion is reported with every file and element in its chain, unless it's past the
+   limit on depth, and it never hangs the run.
 4. Harmless repeated reuse passes.
 5. Nothing goes missing silently. If borrowed content can't be filled in, I'm told where, and I get
    no half-finished manual.
@@ -40,7 +26,12 @@ Keys
 - A `keyscope` on a mapref and one on its map name a single scope.
 - A topic is resolved for the scope of its topicref, even if a key from another scope names it.
 - Part of a map that's reached by `keyref` or `conkeyref` comes too late to define keys, which warns,
-  or to start a scope, which is an error. The referring element's own `keyscope` does count.
+  or to start a scope, which is an error. The referring element's own `keyscope` does count. A key
+  that's defined too late defines nothing, so another definition may win.
+- A key's text uses the keys of the scope that defines it, so a key in the root map can't build its
+  text from keys that only the products define.
+- An undefined `keyref` warns, and the element keeps its own `href` and text. An undefined `conkeyref`
+  with no `conref` to fall back on is an error.
 - A `keydef` whose `href` is a map brings in that map's keys, and nothing else. A manual is refused if
   that would give one product's keys to another. So it's an error for a chapter to use one of them,
   by a plain or a qualified name, if the chapter is outside every scope that the manual includes that
@@ -65,7 +56,10 @@ Keys
   it links to the `href` as it is, and warns. A `conkeyref` needs the file, and so does a local key.
 
 Borrowing
-- The borrower's name and attributes win, and its own content is dropped.
+- Borrowed content uses the borrower's keys. So `conkeyref="b.warnings/hot"`, written in scope `a`,
+  borrows b's warning, but a product name inside that warning is a's.
+- The borrower's name and attributes win, and its own content is dropped. An id in that dropped content
+  can still be borrowed.
 - Borrowing another type of element warns, unless a `class` attribute shows it's a specialization.
 - Ids inside borrowed content are kept, so they can repeat. An address finds the first element with
   its id, and sees only ids that are written in the file, not borrowed ones.
@@ -84,11 +78,13 @@ What's published and reported
   `keyref` and an `href` is only for the fallback, so it doesn't count while the key is defined.
 - Only an http, https, ftp or mailto address is external without `scope` saying so. Any other URL of a
   topic or a map that's part of the manual, even a `file:` one, is an error.
-- Only content that the manual uses is checked, except that a `conaction` warns from anywhere in a
-  file that's borrowed from, or in a local topic or map that a map names, published or not. An
-  unpublished topic that can't be searched for one warns too, unless it's missing.
+- Unused files aren't checked, so a cycle in an unused topic passes. Nor is any other content that the
+  manual doesn't use, except that a `conaction` warns from anywhere in a file that's borrowed from, or
+  in a local topic or map that a map names, published or not. An unpublished topic that can't be
+  searched for one warns too, unless it's missing.
 - If the maps have errors, topics aren't checked until those are mended.
 - A cycle is reported once. Where cycles overlap, or one goes through an element twice, mending one
   may bring another to light.
+- A cycle past the limit on depth is an error with no chain.
 - A root map that's a symbolic link is read from the place that it leads to. Any other file counts as
   being where its link is, unless its path comes back to a folder that it has already been through.

@@ -54,7 +54,7 @@ circular inclusion comes with its whole chain:
 - Deep nesting: a file can nest 1,000 elements, and reuse can go 2,000 levels deep, counting both
   elements and references. More is an error.
 
-NOTES.md has the finer rules, and the open questions.
+NOTES.md has the finer rules.
 
 ## What's proved, and what's tested
 These follow the rules in NOTES.md. The proofs start from elements that have been read. Reading and
@@ -72,14 +72,15 @@ writing XML, finding what an address names, and telling maps, topics and links a
   which names a scope gets, when two `keyscope`s name one scope, and the tie when one scope gives a
   qualified name twice. The scope of an element that has a `conkeyref` is only tested too.
 
-**2. One product's warning never lands in another's chapter**
+**2 and 7. One product's warning never lands in another's chapter**
 - Proved: every definition that a topic uses is in the scope that it's published for, or in one
   around it. That covers any depth of borrowing, keys that are defined by keys, and a key's text. The
   proof says nothing of a topic that uses a key with a dot in its name, directly or not.
 - Only tested: those topics, that a topic is published for its reference's scope, and the keys in a
   map's own references and metadata. So is the refusal when a `keydef` of one product's map would give
   its keys to another. Generated manuals share a topic and a submap among products, with plain,
-  dotted and qualified keys, and are compared with a model.
+  dotted and qualified keys, and are compared with a model. Generated pairs of products, with and
+  without a `keyscope`, have to keep their own warnings or be refused, with advice that works.
 
 **3 and 4. A cycle is reported with its chain, and harmless reuse passes**
 - Proved: the check for cycles refuses a step exactly when it leads to something that it's already
@@ -90,13 +91,15 @@ writing XML, finding what an address names, and telling maps, topics and links a
   maps, ranges, keys that are defined by keys, borrowed definitions, a key's text and linked folders.
   Generated maps have to give the same manual whether their references are borrowed or written out.
 
-**5. Nothing goes missing silently**
+**5 and 8. Nothing goes missing silently**
 - Proved: a manual is printed only if no error has been reported, and otherwise there's a message. There is
-  an error whenever an address that's followed leads nowhere, a `conref` or `conkeyref` can't be
-  resolved, a cycle is met, or an element or a submap resolves to nothing.
+  an error whenever an address that's followed leads nowhere (apart from a link into another manual),
+  a `conref` or `conkeyref` can't be resolved, a cycle is met, or an element or a submap resolves to
+  nothing.
 - Only tested: that what's resolved all reaches the output, that a message says where, and all the
   warnings, such as those for a push or an undefined `keyref`. Generated manuals have a file, an id or
-  a key taken away.
+  a key taken away. Generated references inherit a `format` or a `scope`, and have to warn exactly if
+  that leaves them out, with advice that works.
 
 **6. Text comes out as it was written, and no file is changed**
 - Only tested: generated content comes through the whole resolver unchanged, in place or borrowed, and
@@ -104,3 +107,9 @@ writing XML, finding what an address names, and telling maps, topics and links a
   an `href` is respelled, and how a borrower's attributes are merged, are tested on examples.
 - The compiler checks that the program only reads files. It reads any regular file that a map or a
   topic names, wherever that is, so look over a stranger's manual before you publish its output.
+
+**9. A link into another manual never needs that manual's files**
+- Proved: once a `keyref`'s key has been found, and is peer or external, making its address never
+  gives an error.
+- Only tested: which keys count as peer or external, the address itself, the warning when it can't
+  reach its element, and that nothing else needs the file.
