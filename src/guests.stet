@@ -30,14 +30,18 @@ fn Guests.note_definition(edit self, piece: Piece, place: Place) {
   if place.host is none { @homes.get_or_insert(piece.route(), Set()).add(place.scope) }
 }
 
-fn Guests.note_inclusion(edit self, id: Id, place: Place, library: Library) {
+fn Guests.note_inclusion(edit self, piece: Piece, place: Place, library: Library) {
   if place.host is not none { return }
+  id = piece.content.id
   element = library.element(id)
   if element.kind == :map or element.attribute("id") is not none {
     @wholes.get_or_insert(id, Set()).add(place.scope)
   }
 
-  @parts.get_or_insert(library.container(id), Set()).add(place.scope)
+  // Any other element is inside one of these, and so adds no scope that's outside theirs.
+  if piece.content.context.link_target == id or not piece.borrowed_through.is_empty() {
+    @parts.get_or_insert(library.container(id), Set()).add(place.scope)
+  }
 }
 
 fn Guests.note_late_rival(edit self, winner: Definition, rival: Place) {
@@ -65,34 +69,51 @@ fn Guests.note_uses(edit self, key: Key, reference: Attribute, scope: ScopeId, s
   }
 }
 
-// Returns the scopes in which the manual puts a guest's map, going by where the definition stands.
-fn Guests.homes_of(self, guest: Definition, space: KeySpace) -> List<ScopeId> {
-  host = guest.place.host else return []
+// The manual puts a map this many levels out from each of these scopes.
+type Inclusion { scopes: read Set<ScopeId>, levels: Int = 0 }
 
-  // A key in one of its map's own scopes is known, by a qualified name, wherever that map is put.
-  levels = space.depth(guest.place.scope) - space.depth(host)
-  (@homes.get(guest.piece.route())?.keys() else []).map(home => space.ancestor(home, levels))
+fn Inclusion.any(self, space: KeySpace, test: fn(ScopeId) -> Bool) -> Bool {
+  @scopes.any(scope => test(space.ancestor(scope, @levels)))
 }
 
-// Returns the scopes of each map that brought a guest and that the manual also includes. There's no
-// such map if they're named only for their keys, or if the definition isn't a guest.
-fn Guests.inclusions(self, guest: Definition, space: KeySpace) -> List<List<ScopeId>> {
-  homes = @homes_of(guest, space)
-  var found = [homes] + guest.place.named_maps.map(map => @wholes.get(map.id)?.keys() else [])
+fn Inclusion.is_around(self, chapter: ScopeId, space: KeySpace) -> Bool {
+  // Thousands of scopes may share a map, so the usual case isn't searched for.
+  @scopes.has(chapter) or @any(space, home => space.is_within(chapter, home))
+}
 
-  // The manual may take just a product's chapters from its map, and leave the keys to the keydef.
+// Returns where the manual puts a guest's map, going by where else the definition stands.
+fn Guests.homes_of(self, guest: Definition, space: KeySpace) -> Inclusion? {
+  from self
+
+  // A key in one of its map's own scopes is known, by a qualified name, wherever that map is put.
+  levels = space.depth(guest.place.scope) - space.depth(try guest.place.host)
+  Inclusion { scopes: try @homes.get(guest.piece.route()), levels }
+}
+
+// Returns where the manual includes the maps that brought a guest. That's nowhere if they're named
+// only for their keys, or if the definition isn't a guest.
+fn Guests.inclusions(self, guest: Definition, space: KeySpace) -> List<Inclusion> {
+  from self
+
+  var found = List<Inclusion>()
+  homes = @homes_of(guest, space)
+  if homes is some(inclusion) { found.push(inclusion) }
   for map in guest.place.named_maps {
-    if homes.is_empty() and not @wholes.has(map.id) {
-      found.push(@parts.get(map.id)?.keys() else [])
+    if @wholes.get(map.id) is some(scopes) {
+      found.push(Inclusion { scopes })
+    } else if homes is none and @parts.get(map.id) is some(scopes) {
+      // The manual may take just a product's chapters from its map, and leave the keys to the
+      // keydef.
+      found.push(Inclusion { scopes })
     }
   }
 
-  found.filter(scopes => not scopes.is_empty())
+  found
 }
 
 // Returns true if a guest came from a map that the manual includes, but not around this chapter.
 fn Guests.is_foreign(self, guest: Definition, chapter: ScopeId, space: KeySpace) -> Bool {
-  @inclusions(guest, space).any(scopes => not scopes.any(home => space.is_within(chapter, home)))
+  @inclusions(guest, space).any(inclusion => not inclusion.is_around(chapter, space))
 }
 
 // Returns true if a definition that a guest beats is the chapter's own.
@@ -104,7 +125,10 @@ fn Guests.is_own(
   space: KeySpace,
 ) -> Bool {
   if rival.place.host is none { return true }
-  if not @inclusions(rival, space).is_empty() { return not @is_foreign(rival, chapter, space) }
+  inclusions = @inclusions(rival, space)
+  if not inclusions.is_empty() {
+    return inclusions.all(each => each.is_around(chapter, space))
+  }
 
   // A map that's named only for its keys is a product's own, unless it's named beside the guest's.
   rival.place.host != guest.place.host
@@ -118,11 +142,11 @@ fn Guests.is_intruder(self, guest: Definition, chapter: ScopeId, space: KeySpace
   // From outside its host, a guest is reached only by naming that scope.
   if not space.is_within(chapter, host) { return false }
   homes = @homes_of(guest, space)
-  if homes.any(home => space.is_within(chapter, home)) { return false }
+  if homes?.is_around(chapter, space) == true { return false }
 
   ousted = @ousted.get(guest.piece.route())?.keys() else []
   ousted.any(scope => space.is_within(chapter, scope))
-    or (chapter != host and homes.any(home => space.is_within(home, host)))
+    or (chapter != host and homes?.any(space, home => space.is_within(home, host)) == true)
 }
 
 // Returns the chapter's own definition that would win, if another product's guest didn't.
@@ -147,10 +171,9 @@ fn Resolver.needs_keyscope(self, guest: Definition, chapter: ScopeId, own: keys.
   if guest.place.host == chapter { return true }
   winner = own else return false
   definition = @definitions[winner.binding.definition]
-  homes = @guests.inclusions(guest, @keys).flat_map(scopes => scopes)
-  homes.any(home => {
+  @guests.inclusions(guest, @keys).any(inclusion => inclusion.any(@keys, home => {
     @keys.is_within(home, winner.scope) and not @guests.is_foreign(definition, home, @keys)
-  })
+  }))
 }
 
 // This has to come last, since a definition's home may be later in the manual than its use.

@@ -101,7 +101,7 @@ fn Resolver.outline_branch(edit self, piece: Piece, outer: Place) -> Branch {
   joins_scope = piece.attribute("keyscope") is some(names) and not names.value.is_blank()
   place = Place { ..outer, scope, cascade, joins_scope }
   @define_keys(piece, place)
-  @guests.note_inclusion(piece.content.id, place, @library)
+  @guests.note_inclusion(piece, place, @library)
   if piece.name == "ditavalref" {
     @warn(piece.content.id, "href", "filtering isn't supported, so nothing is left out")
   }

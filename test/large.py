@@ -54,6 +54,18 @@ def check_wide_library(count=40_000):
         assert "".join(body.itertext()).split() == [str(n) for n in range(count)]
 
 
+def check_many_guests(count=30_000):
+    """Looking for a chapter's own definition mustn't take time for all the others. This needs a second."""
+    keys = "".join(f"<keydef keys='k{n}' href='{n}.pdf'/>" for n in range(count))
+    Path("kettle.ditamap").write_text(f"<map>{keys}</map>")
+    Path("blender.ditamap").write_text("<map><keydef keys='k7' href='own.pdf'/><topicref href='a.dita'/></map>")
+    write_topic("a.dita", "".join(f"<xref keyref='k{n}'/>" for n in range(count)))
+    kettle = "<keydef keys='m' href='kettle.ditamap'/><mapref keyref='m' keyscope='kettle'/>"
+    result = flatten(f"{kettle}<mapref href='blender.ditamap'/>", timeout=30)
+    [error] = result.stderr.splitlines()
+    assert result.returncode == 1 and '<xref keyref="k7">' in error, error
+
+
 def flatten_chain(length, end):
     write_topic("a.dita", "<div conref='chain.dita#t/d0'/>")
     links = "\n".join(f"<div id='d{n}' conref='#t/d{n + 1}'/>" for n in range(length))
@@ -83,5 +95,6 @@ def check_wide_ring(length=1500):
 
 check_large_manual()
 check_wide_library()
+check_many_guests()
 check_deep_nesting()
 check_wide_ring()
