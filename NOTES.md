@@ -1,7 +1,9 @@
 # Notes
 
 ## Open questions
-None.
+- Should a branch's filter judge the `mapref` that brought an outside definition? Today it doesn't, since
+  an element excludes only what's inside it in its file. So a plain `keydef` under
+  `<mapref product="kettle">` can still win in a branch that excludes the kettle, with no message.
 
 ## Rules that must always hold
 1. The right definition wins: an enclosing scope beats an inner one, and within a scope the
@@ -18,6 +20,11 @@ None.
 8. A local .dita or .ditamap file never drops out in silence because of an inherited `format` or
    `scope="external"`.
 9. A link into another manual never needs that manual's files.
+10. Text that a filter excludes never appears in what it filters, whether written there, borrowed or
+    given by a key.
+11. A branch's filter never applies to another branch's copy of the same topic or map, apart from the
+    text of a key that the first branch defines.
+12. A filter that excludes nothing changes nothing, apart from the refusals under Filtering.
 
 ## Other rules
 Keys
@@ -61,12 +68,36 @@ Borrowing
 - The borrower's name and attributes win, and its own content is dropped. An id in that dropped content
   can still be borrowed.
 - Borrowing another type of element warns, unless a `class` attribute shows it's a specialization.
-- Ids inside borrowed content are kept, so they can repeat. An address finds the first element with
+- Ids inside borrowed content are kept, so they can repeat. An address finds the first kept element with
   its id, and sees only ids that are written in the file, not borrowed ones.
 - An element that's borrowed again inside itself isn't circular if the `href` or `keyref` that led
   there isn't followed again, as when the borrower replaces it, or is in a relationship table.
 - A `conrefend` with no `conref` or `conkeyref` is an error.
 - `conref="#./id"` means the borrowing topic, or the topic that it's written in if that has no such id.
+
+Filtering
+- The manual is resolved as if excluded elements had never been written. Where an address finds only
+  excluded content, its borrower is left out, a range loses just those elements, a reference stays
+  without its topic or map and warns, and a link stays. An address that finds nothing is still an error.
+- A bad filter, an excluded root map, two kept `ditavalref`s in one element, and a grouped value on an
+  element that a filter has to judge are refused.
+- Any value with a parenthesis is a group. It isn't refused in content that the manual doesn't use, or
+  on an element that's excluded anyway, by another attribute, filter or element around it.
+- `-dita-use-conref-target` isn't a value of an element's own.
+- A borrower that's left out gives no key text, and doesn't stop its parent from being empty. An address
+  still finds it by its id.
+- A `<dita>` file whose topics are all excluded counts as excluded. A `keydef` of an excluded map warns,
+  like any other reference whose map would be in the output.
+- A branch's filter doesn't judge the elements around the branch, unless it's asked about something
+  outside the branch that's inside them, such as a definition or borrowed content.
+- Using an outside definition that the branch's filter excludes is an error, unless its key, or one that
+  led to it through other definitions, was named with a dot. Then it gives its address, but no text.
+- A key's text has to pass the filters of its user, its definition, and each definition on the way.
+- A `ditavalref` counts if the filters outside it keep it, though its own may then drop it from the
+  output. With no `href` it adds no filter. Its `keyref` is never used for one, which warns.
+- A `ditavalref` may be borrowed with its parent, or by its own `conref`. One that comes too late to
+  filter, by `conkeyref` or in another element's range, is an error. One in a borrower's dropped content
+  filters nothing, and warns. A reference to a branch of a map gets only the `ditavalref`s in that branch.
 
 What's published and reported
 - A topic isn't put in the output for a reference that's resource-only, in a relationship table,
