@@ -13,7 +13,8 @@ type Piece {
   borrowed_through: List<Id> = [],  // The borrowers and key definitions that led to `content`.
 }
 
-type Part = piece(Piece) | leaf(xml.Node)
+// An excluded element keeps its place among the parts, so that a range's ends stay where they are.
+type Part = piece(Piece) | leaf(xml.Node) | excluded(Id)
 
 const reuse_attributes: List<Text> = ["conref", "conkeyref", "conrefend"]
 
@@ -61,6 +62,7 @@ fn Resolver.expand_in_outline(edit self, site: Site) -> List<Part> {
   claim before Resolver.look_up(_, _, scope) { scope == site.context.scope }
   claim uses_only_own_keys(@keys, site.context.scope)
 
+  if @excludes(site.id, site.context.filters) { return [:excluded(site.id)] }
   element = @library.element(site.id)
   attributes = element.attributes.map(attribute => Attribute {
     name: attribute.name,

@@ -10,6 +10,7 @@ fn Resolver.flatten_content(edit self, site: Site) -> List<xml.Node> {
     match take part {
       :piece(piece) => nodes.push(:element(@flatten_piece(piece)))
       :leaf(node) => nodes.push(node)
+      :excluded(_) => {}
     }
   }
 

@@ -215,16 +215,17 @@ fn Resolver.find_key_text(edit self, key: Key, usage: KeyTextUsage, reference: A
     any definition in key.definitions { step.target.context.scope == definition.place.scope }
   }
 
+  filters = reference.site.context.filters
   for at, definition in key.definitions {
     proof keys.encloses_through(@keys, definition.place.scope)
-    context = Context { scope: definition.place.scope }
+    context = Context { scope: definition.place.scope, filters: copy filters }
+    start = Site { id: definition.piece.content.id, context }
     for path in usage.sources.words() {
-      start = Site { id: definition.piece.content.id, context }
       (element, lenders) = @descendant(start, "topicmeta/{path}") else continue
       return Step {
         source: reference.site.id,
         attribute: "keyref",
-        target: Target.of_link(element, context.scope),
+        target: Target.of_link(element, definition.place.scope, filters),
         through: route_through(key.definitions[..at + 1]) + lenders,
       }
     }

@@ -3,8 +3,11 @@
 import io
 import system
 import ./dita
+import ./ditaval { Ditaval }
 import ./uri
 import ./xml
+
+part exclusions
 
 pub type Id = index of Library.elements
 type FileId = index of Library.files
@@ -38,6 +41,8 @@ pub type Library {
   topics: Map<(FileId, Text), Id> = Map(),
   members: Map<(Id, Text), Id> = Map(),  // These are keyed by the enclosing topic or map.
   pub readonly pushes: List<Id> = [],    // The elements that have a conaction.
+  ditavals: List<Ditaval> = [],
+  ditavals_by_path: Map<Text, DitavalId> = Map(),
 }
 
 // Both folders are absolute paths.

@@ -12,6 +12,10 @@ fn with_manuals(scene: fn()) {
       ("maps/broken.ditamap", "<map><topicref href='b.dita'/></map>"),
       ("maps/cut.ditamap", "<map>"),
       ("a.dita", "<topic id='a'/>"),
+      ("maps/mixed.ditamap", "<map><data props='a'/><data props='b'/><data props='c'/></map>"),
+      ("maps/a.ditamap", "<map props='a'/>"),
+      ("no-a.ditaval", "<val><prop att='props' val='a' action='exclude'/></val>"),
+      ("no-b.ditaval", "<val><prop att='props' val='b' action='exclude'/></val>"),
     ],
     scene,
   )
@@ -47,6 +51,33 @@ test "a root that isn't a readable map exits with 2" with scenarios {
     }
 
     expect run_command("--help").stdout.contains("usage")
+  })
+}
+
+test "filters are named from the working folder, and there may be several" with scenarios {
+  with_manuals(() => {
+    expect run_command("--filter no-a.ditaval --filter no-b.ditaval maps/mixed.ditamap")
+      == CommandResult { stdout: "{declaration}<map><data props=\"c\"/></map>\n" }
+  })
+}
+
+test "a bad --filter exits with 2" with scenarios {
+  with_manuals(() => {
+    expect run_command("--filter x maps/good.ditamap")
+      == CommandResult { exit_code: 2, stderr: "ditaflat: can't read x: no such file or folder\n" }
+    expect run_command("--filter a.dita maps/good.ditamap") == CommandResult {
+      exit_code: 2,
+      stderr: "ditaflat: a.dita:1: a filter has to be a <val>, not a <topic>\n",
+    }
+  })
+}
+
+test "an excluded root map is an error" with scenarios {
+  with_manuals(() => {
+    expect run_command("--filter no-a.ditaval maps/a.ditamap") == CommandResult {
+      exit_code: 1,
+      stderr: "maps/a.ditamap:1: error: the root map is excluded by a filter\n",
+    }
   })
 }
 

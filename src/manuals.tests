@@ -6,14 +6,20 @@ import ./resolver { Outcome }
 import ./xml
 
 // The map's content goes in /root.ditamap, and the other files are named from there. The folder
-// /again is a symbolic link that leads back there.
-pub fn flatten(map: Str, files: [(Str, Str)] = []) -> Outcome {
+// /again is a symbolic link that leads back there. kettle.ditaval and blender.ditaval are there
+// too, and each excludes the other product.
+pub fn flatten(map: Str, files: [(Str, Str)] = [], filters: [Str] = []) -> Outcome {
   var disk = FakeDisk.new()
   disk.files["/root.ditamap"] = "<map>{map}</map>".bytes
+  for (own, other) in [("kettle", "blender"), ("blender", "kettle")] {
+    prop = "<prop att='product' val='{other}' action='exclude'/>"
+    disk.files["/{own}.ditaval"] = "<val>{prop}</val>".bytes
+  }
+
   for (name, text) in files { disk.files["/{name}"] = text.bytes }
   with Fs, Disk, FileInfo, FileControl = take disk {
     file_details.make_symlink(".", "/again") catch e { panic("a new disk takes a link: {e}") }
-    resolver.flatten(Library("/", "/"), "root.ditamap") catch e {
+    resolver.flatten(Library("/", "/"), "root.ditamap", filters) catch e {
       Outcome { document: none, messages: [e.reason] }
     }
   }

@@ -75,9 +75,10 @@ fn Resolver.outline(edit self, site: Site, place: Place) -> List<Entry> {
     return [:awaits_keys(site.in_scope(scope), later)]
   }
 
-  parts.map(part => match part {
-    :piece(piece) => :branch(@outline_branch(piece, place))
-    :leaf(node) => :leaf(node)
+  parts.filter_map(part => match part {
+    :piece(piece) => Entry.branch(@outline_branch(piece, place))
+    :leaf(node) => Entry.leaf(node)
+    :excluded(_) => none
   })
 }
 
@@ -377,7 +378,7 @@ fn Resolver.open(edit self, link: Link, scope: ScopeId?, wants_map: Bool) -> Sit
     return none
   }
 
-  target = Target.of_link(element, scope)
+  target = Target.of_link(element, scope, link.reference.site.context.filters)
   through = if link.key is some(key) { route_through(key.definitions) } else { [] }
   step = Step { source, attribute, target, through }
   @follow(link.reference.site, step)

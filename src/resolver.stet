@@ -2,13 +2,13 @@
 // it refers to.
 import ./dita { Cascade, KeyTextUsage }
 import ./keys { KeySpace, ScopeId }
-import ./library { Id, Library, Unresolved }
+import ./library { Filter, Id, Library, Unresolved }
 import ./problems { Problems }
 import ./trail { Context, Cycle, Step, Target, Trail, history }
 import ./uri
 import ./xml
 
-part maps, content, conrefs, keyrefs, guests
+part maps, content, conrefs, keyrefs, guests, filtering
 
 // Each level takes a few stack frames, so this is what stands between deep input and a crash.
 const max_nesting = 2000
@@ -87,21 +87,22 @@ fn Site.in_scope(self, scope: ScopeId) -> Site {
   Site { ..self, context: Context { ..@context, scope } }
 }
 
-// Fails if the root map itself can't be read.
-pub fn flatten(take library: Library, root_address: Str) -> Outcome {
+// Fails if the root map itself can't be read, or one of these filters is bad.
+pub fn flatten(take library: Library, root_address: Str, filter_paths: [Str]) -> Outcome {
   claim if succeeds and result.document is not none {
     is_nothing_lost() and Problems.error never called
   }
 
   claim if succeeds and result.document is none { not result.messages.is_empty() }
 
+  filters = filter_paths.map(path => library.manual_filter(path))
   root = library.find(root_address)
   if library.element(root).kind != :map {
     fail Unresolved { reason: "{library.describe(root)} isn't a map" }
   }
 
   var resolver = Resolver { library }
-  outline = resolver.outline(Site { id: root }, Place {})
+  outline = resolver.outline(Site { id: root, context: Context { filters } }, Place {})
 
   // If a map is broken, its keys are missing, and the errors from that would bury the real one.
   nodes = if resolver.problems.has_error { [] } else { resolver.publish(outline, Place {}) }
@@ -114,8 +115,9 @@ fn Resolver.document(edit self, take nodes: List<xml.Node>, root: Id) -> xml.Ele
   claim (result is none) == @problems.has_error
 
   if @problems.has_error { return none }
+  fault = if nodes.is_empty() { "is excluded by a filter" } else { "has to resolve to one element" }
   if nodes.size == 1 and nodes.pop() is some(:element(document)) { return document }
-  @problems.error(@library.location(root), "the root map has to resolve to one element")
+  @problems.error(@library.location(root), "the root map {fault}")
   none
 }
 

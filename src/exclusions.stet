@@ -1,0 +1,55 @@
+// The filters that have been read, and which elements they exclude. One file may be used under many
+// filters, so nothing is ever taken out of it.
+part of library
+
+pub type DitavalId = index of Library.ditavals
+
+pub data Filter { ditaval: DitavalId }
+
+// `grouped` names an element and its attribute, which can't be judged.
+pub type Fate = kept | excluded | grouped(Id, Text)
+
+// Reads a filter for the whole manual. Its path may be relative to the working folder.
+pub fn Library.manual_filter(edit self, path: Str) -> Filter {
+  absolute: Text = if path.starts_with("/") { path } else { "{@working_folder}/{path}" }
+  Filter { ditaval: @load_ditaval(absolute) }
+}
+
+fn Library.load_ditaval(edit self, path: Str) -> DitavalId {
+  if @ditavals_by_path.get(path) is some(id) { return id }
+  name = uri.relative_path(path, @working_folder)
+  bytes = read_bytes(path) catch e { fail Unresolved { reason: "can't read {name}: {e.reason}" } }
+  parsed = ditaval.parse(bytes) catch e {
+    fail Unresolved { reason: "{name}:{e.line}: {e.message}" }
+  }
+
+  @ditavals.push(parsed)
+  id = DitavalId.at(@ditavals, @ditavals.size - 1)
+  @ditavals_by_path[path] = id
+  id
+}
+
+// Judges an element, and those around it in its file. What's excluded causes no error, so a group
+// counts only if the element would otherwise be kept.
+pub fn Library.fate(self, id: Id, filters: [Filter]) -> Fate {
+  var fate = Fate.kept
+  for filter in filters {
+    match @fate_under(id, filter) {
+      :kept => {}
+      :excluded => return :excluded
+      :grouped(holder, attribute) => fate = :grouped(holder, attribute)
+    }
+  }
+
+  fate
+}
+
+fn Library.fate_under(self, id: Id, filter: Filter) -> Fate {
+  element = @element(id)
+  around: Fate = if element.parent is some(parent) { @fate_under(parent, filter) } else { :kept }
+  match @ditavals[filter.ditaval].judge(element.attributes) {
+    :excluded => :excluded
+    :grouped(attribute) if around == :kept => :grouped(id, attribute)
+    else => around
+  }
+}
