@@ -91,8 +91,9 @@ fn Resolver.expand_in_outline(edit self, site: Site) -> List<Part> {
   }
 
   start = @follow(site, reference) else return []
-  @check_type(site.id, start.id)
+  if not @library.excludes(start.id, site.context.filters) { @check_type(site.id, start.id) }
   var parts = @expand_range(start, reference.target.range_end)
+  if only_excluded(parts) is some(excluded) { @warn_of_borrower(site, start.id, excluded) }
   hand_over(edit parts, own)
 
   // The borrowed elements are siblings, so they inherit alike.
@@ -178,7 +179,7 @@ fn Resolver.content_reference(edit self, borrower: Piece) -> Step? {
     scope = site.context.scope else fail NeedsKeys {}
     if @look_up(reference, scope) is some(key) {
       // The context stays the same, so the keys in borrowed content are the borrower's.
-      element = @find_key_content(key)
+      element = @find_key_content(key, site.context.filters)
       var target = Target { element, context: site.context }
       if borrower.attribute("conrefend") is some(end) {
         // The key stands in for the file and the topic in conrefend, so only its last id counts.
@@ -215,8 +216,9 @@ fn Resolver.range_end(self, start: Id, is_end: fn(Id) -> Bool) -> Id {
 fn Resolver.find_content(edit self, address: Str, site: Site) -> Id {
   claim if succeeds { is_nothing_lost() }
 
+  filters = site.context.filters
   if not uri.is_same_topic(address) {
-    return @library.first_topic(@library.find(@library.rebase(address, site.id)))
+    return @library.first_topic(@library.find(@library.rebase(address, site.id), filters), filters)
   }
 
   written_in = @library.container(site.id)
@@ -224,7 +226,11 @@ fn Resolver.find_content(edit self, address: Str, site: Site) -> Id {
   name = address.strip_prefix("#./") else return used_in
 
   // The element that's meant may have been borrowed along with the reference to it.
-  @library.member(if @library.has_member(used_in, name) { used_in } else { written_in }, name)
+  topics = [used_in, written_in]
+  topic = topics.first_where(id => @library.has_member(id, name, filters))
+    else topics.first_where(id => @library.has_member(id, name, []))
+    else written_in
+  @library.member(topic, name, filters)
 }
 
 // Gives a borrowed element the name and the attributes of the element that borrows it.

@@ -53,3 +53,25 @@ fn Library.fate_under(self, id: Id, filter: Filter) -> Fate {
     else => around
   }
 }
+
+pub fn Library.excludes(self, id: Id, filters: [Filter]) -> Bool { @fate(id, filters) == :excluded }
+
+pub fn Library.excludes_parent(self, id: Id, filters: [Filter]) -> Bool {
+  @element(id).parent is some(parent) and @excludes(parent, filters)
+}
+
+// Returns the first kept element. If all are excluded, it prefers one that can still be the end of
+// a range that has something left.
+fn Library.choose(self, candidates: [Id], filters: [Filter]) -> Id? {
+  candidates.first_where(id => not @excludes(id, filters))
+    else candidates.first_where(id => not @excludes_parent(id, filters))
+    else candidates.first()
+}
+
+// Returns the name of a filtering attribute for which an element has its own value.
+pub fn Library.filtering_attribute(self, id: Id, filters: [Filter]) -> Text? {
+  element = @element(id)
+  element.attributes.first_where(
+    attribute => filters.any(filter => @ditavals[filter.ditaval].judges(attribute))
+  )?.name
+}

@@ -55,3 +55,61 @@ test "a grouped value is an error only if a filter has to judge it" {
   expect chapter("<p conkeyref='w/a'>{grouped}</p>", "<p id='a'/>{grouped}") == "<p/>"
   expect show(manuals.flatten("<title>{grouped}</title>"), "title") == grouped
 }
+
+test "an address finds the first kept element with its id" {
+  lent =
+    "<p id='a' product='kettle'>1</p><div product='kettle'><p id='a'>2</p></div><p id='a'>3</p>"
+  expect chapter("<p {each("conref='w.dita#t/a'", "conkeyref='w/a'")}/>", lent) == "<p>3</p>"
+}
+
+// Flattens a topic whose key w leads to a file in which the kettle's topic is before the blender's.
+fn with_two_topics(body: Str, href: Str, blender_id: Str) -> Text {
+  kettle = "<topic id='t' product='kettle'><p id='a'>hot</p><p id='b'>scale</p></topic>"
+  show(filtered("<keydef keys='w' href='{href}'/><topicref href='a.dita'/>", [
+    ("a.dita", topic(body)),
+    ("w.dita", "<dita>{kettle}<topic id='{blender_id}'><p id='a'>sharp</p></topic></dita>"),
+  ]))
+}
+
+test "an address finds the first kept topic, and an id that's only in an earlier one is excluded" {
+  (href, id) = each(("w.dita", "u"), ("w.dita#t", "t"))
+  expect with_two_topics("<p conkeyref='w/a'/><p conkeyref='w/b'/>", href, id) == "<p>sharp</p>"
+  expect with_two_topics("<p conref='w.dita#t/b'/>", href, id) == ""
+  expect with_two_topics("<xref keyref='w/a'/><xref keyref='w/b'/>", href, id)
+    == "<xref href='w.dita#{id}/a'/><xref href='w.dita#t/b'/>"
+}
+
+test "a same-topic reference passes over an excluded id, if the lender's topic has it too" {
+  body = "<p conkeyref='w/a'/><ph id='name' product='kettle'>me</ph>"
+  lent = "<p id='a'><ph conref='#./name'/></p>"
+  expect chapter(body, "{lent}<ph id='name'>lender</ph>") == "<p><ph>lender</ph></p>"
+  expect chapter(body, lent) == "<p/>"
+}
+
+const descale =
+  "<div product='kettle'><p id='a'>Descale</p></div>\n<p id='b' conref='#t/a'/><p id='c'/>"
+
+test "a borrower of excluded content is left out, through any depth, and takes no fallback" {
+  own = each("", "product=''", "product='-dita-use-conref-target'", "rev='2'")
+  expect chapter("<p conkeyref='w/{each("a", "b")}' conref='w.dita#t/c' {own}>x</p>", descale) == ""
+  expect chapter("<note conkeyref='w/a'/>", descale) == ""
+}
+
+test "a borrower that's left out warns if it has its own value for a filtering attribute" {
+  warning = "a.dita:1: warning: <p audience='home'>: "
+    + "this is left out, since a filter excludes w.dita:1 <p id='a'>, which it borrows"
+  expect chapter("<p conkeyref='w/a' audience='home'/>", descale) == "{warning}\n"
+  expect chapter("<p conkeyref='w/b' audience='home'/>", descale)
+    == "{warning} through w.dita:2 <p id='b'>\n"
+}
+
+test "an address that finds nothing is still an error" {
+  expect with_two_topics("<p conref='w.dita#t/x'/>", "w.dita", "u")
+    .contains("no element with the id")
+}
+
+test "a grouped value around borrowed content is an error, but not around a link's target" {
+  lent = "<div props='a(b)'><p id='a'/></div>"
+  expect chapter("<p conkeyref='w/a'/>", lent).starts_with("w.dita:1: error: <div props='a(b)'>")
+  expect chapter("<xref keyref='w/a'/>", lent) == "<xref href='w.dita#t/a'/>"
+}

@@ -80,7 +80,7 @@ fn Resolver.describe_scope(self, scope: ScopeId) -> Text {
   if scope == keys.root_scope { "the root scope" } else { "the scope {@keys.label(scope)}" }
 }
 
-fn Resolver.find_key_content(edit self, key: Key) -> Id {
+fn Resolver.find_key_content(edit self, key: Key, filters: [Filter]) -> Id {
   claim if succeeds { is_nothing_lost() }
 
   definition = key.last()
@@ -88,8 +88,17 @@ fn Resolver.find_key_content(edit self, key: Key) -> Id {
     reason: "the key's definition, {@library.describe(definition.id)}, has no href",
   }
 
-  found = @library.first_topic(@library.find(href.value))
-  if key.member is some(name) { @library.member(@library.container(found), name) } else { found }
+  name = key.member else return @library.first_topic(@library.find(href.value, filters), filters)
+  @library.member(@find_container(href.value, name, filters), name, filters)
+}
+
+// Returns the topic or the map that a key's href gives for the id after its slash.
+fn Resolver.find_container(edit self, href: Str, member: Str, filters: [Filter]) -> Id {
+  claim if succeeds { is_nothing_lost() }
+
+  found = @library.find(href, filters)
+  topic = @library.first_topic(found, filters)
+  @library.container_for(member, topic, @library.first_topic(found, []))
 }
 
 // Replaces an element's keyref with the key's address, and returns the key. If that isn't defined,
@@ -125,14 +134,15 @@ fn Resolver.key_address(edit self, key: Key, reference: Attribute) -> Text? {
   href = (try key.last().piece.attribute("href")).value
   member = key.member else return href
   cascade = key.last().place.cascade
+  filters = reference.site.context.filters
   if not cascade.is_elsewhere(href) {
-    container = @library.container(@library.first_topic(@library.find(href)))
+    container = @find_container(href, member, filters)
     return @member_address(href, container, member)
   }
 
   if cascade.topic_id(href) is some(topic_id) { return "{href.cut('#').0}#{topic_id}/{member}" }
   {
-    container = @library.find_optional_container(href)
+    container = @library.find_optional_container(href, member, filters)
     @member_address(href, container, member)
   } catch e {
     @warn(reference.site.id, "keyref", "the link won't reach the element: {e.reason}")

@@ -38,9 +38,9 @@ pub type Library {
   files: List<File> = [],
   elements: List<Stored> = [],
   by_path: Map<Text, Loaded> = Map(),
-  topics: Map<(FileId, Text), Id> = Map(),
-  members: Map<(Id, Text), Id> = Map(),  // These are keyed by the enclosing topic or map.
-  pub readonly pushes: List<Id> = [],    // The elements that have a conaction.
+  topics: Map<(FileId, Text), List<Id>> = Map(),
+  members: Map<(Id, Text), List<Id>> = Map(),  // These are keyed by the enclosing topic or map.
+  pub readonly pushes: List<Id> = [],          // The elements that have a conaction.
   ditavals: List<Ditaval> = [],
   ditavals_by_path: Map<Text, DitavalId> = Map(),
 }
@@ -66,7 +66,7 @@ pub fn Element.borrowing_attribute(self) -> Text {
 pub fn Element.is_blank(self) -> Bool {
   @children.all(child => match child {
     :element(_) => false
-    :leaf(node) => node is not :text(text) or text.trim().is_empty()
+    :leaf(node) => node.is_blank()
   })
 }
 
@@ -89,17 +89,24 @@ pub fn Library.rebase(self, address: Str, written_on: Id) -> Text {
   uri.rebase(address, @file(written_on).address)
 }
 
-// Returns the element that an address names, which is the root if it has no fragment.
-pub fn Library.find(edit self, address: Str) -> Id { @locate(address) }
+// Returns the element that an address names, which is the root if it has no fragment. It's an
+// excluded one only if the address finds nothing else.
+pub fn Library.find(edit self, address: Str, filters: [Filter]) -> Id { @locate(address, filters) }
 
 // Returns the topic or the map that an address leads into, in a file that the manual can do
 // without. A failure of `find`, `first_topic` or `member` is proved to stop the manual, so this
 // uses none.
-pub fn Library.find_optional_container(edit self, address: Str) -> Id {
-  @container(@locate_first_topic(@locate(address)))
+pub fn Library.find_optional_container(
+  edit self,
+  address: Str,
+  member: Str,
+  filters: [Filter],
+) -> Id {
+  found = @locate(address, filters)
+  @container_for(member, @locate_first_topic(found, filters), @locate_first_topic(found, []))
 }
 
-fn Library.locate(edit self, address: Str) -> Id {
+fn Library.locate(edit self, address: Str, filters: [Filter]) -> Id {
   if uri.is_remote(address) {
     fail Unresolved { reason: "{address} isn't a path, and no other kind of address is read" }
   }
@@ -108,21 +115,24 @@ fn Library.locate(edit self, address: Str) -> Id {
   encoded = address.cut('#').1 else ""
   fragment: Text = encoded.percent_decode() else encoded
   if fragment.is_empty() { return root }
-  if @element(root).kind == :map { return @locate_member(root, fragment) }
+  if @element(root).kind == :map { return @locate_member(root, fragment, filters) }
 
   (topic_id, member_id) = fragment.cut('/')
-  topic = @topics.get((@elements[root].file, topic_id))
+  topic = @choose(@topics.get((@elements[root].file, topic_id)) else [], filters)
     else fail Unresolved { reason: "{@file(root).name} has no topic with the id \"{topic_id}\"" }
 
-  if member_id is some(name) { @locate_member(topic, name) } else { topic }
+  name = member_id else return topic
+  @locate_member(@container_for(name, topic, topic), name, filters)
 }
 
 // A <dita> element only wraps topics, and an address of its file means the first of them.
-pub fn Library.first_topic(self, id: Id) -> Id { @locate_first_topic(id) }
+pub fn Library.first_topic(self, id: Id, filters: [Filter]) -> Id {
+  @locate_first_topic(id, filters)
+}
 
-fn Library.locate_first_topic(self, id: Id) -> Id {
+fn Library.locate_first_topic(self, id: Id, filters: [Filter]) -> Id {
   if @element(id).name != "dita" { return id }
-  @child_ids(id).first() else fail Unresolved { reason: "{@describe(id)} has no topic" }
+  @choose(@child_ids(id), filters) else fail Unresolved { reason: "{@describe(id)} has no topic" }
 }
 
 pub fn Library.child_ids(self, parent: Id) -> List<Id> {
@@ -147,6 +157,25 @@ pub fn Library.container(self, id: Id) -> Id {
   if element.kind == :other and element.parent is some(parent) { @container(parent) } else { id }
 }
 
+// Returns the topic or the map in which to look for an id, given where an address leads with and
+// without filters. An id that's only in an excluded topic is excluded, and not missing.
+pub fn Library.container_for(self, name: Str, filtered: Id, unfiltered: Id) -> Id {
+  kept = @container(filtered)
+  if @has_member(kept, name, []) { return kept }
+  first = @namesakes(@container(unfiltered)).first() else @container(unfiltered)
+  if @has_member(first, name, []) { first } else { kept }
+}
+
+// Returns all the elements that have the same address as this one, if it has an id.
+pub fn Library.namesakes(self, id: Id) -> [Id] {
+  from self
+
+  element = @element(id)
+  name = element.attribute("id") else return []
+  if element.kind == :topic { return @topics.get((@elements[id].file, name)) else [] }
+  @members.get((@container(id), name)) else []
+}
+
 // Returns the xml:lang and the namespace declarations that an element gets from those around it.
 pub fn Library.xml_context(self, id: Id) -> List<xml.Attribute> {
   parent = @element(id).parent else return []
@@ -161,15 +190,17 @@ pub fn Library.xml_context(self, id: Id) -> List<xml.Attribute> {
   found
 }
 
-pub fn Library.has_member(self, container: Id, name: Str) -> Bool {
-  @members.has((container, name))
+pub fn Library.has_member(self, container: Id, name: Str, filters: [Filter]) -> Bool {
+  @members.get((container, name)) is some(ids) and ids.any(id => not @excludes(id, filters))
 }
 
-// Returns the first element with this id in a topic or a map, leaving out nested topics.
-pub fn Library.member(self, container: Id, name: Str) -> Id { @locate_member(container, name) }
+// Returns the first kept element with this id in a topic or a map, leaving out nested topics.
+pub fn Library.member(self, container: Id, name: Str, filters: [Filter]) -> Id {
+  @locate_member(container, name, filters)
+}
 
-fn Library.locate_member(self, container: Id, name: Str) -> Id {
-  @members.get((container, name)) else {
+fn Library.locate_member(self, container: Id, name: Str, filters: [Filter]) -> Id {
+  @choose(@members.get((container, name)) else [], filters) else {
     place = "the <{@element(container).name}> at {@location(container)}"
     fail Unresolved { reason: "{place} has no element with the id \"{name}\"" }
   }
@@ -277,9 +308,9 @@ fn Library.store(
 
   if xml.value_of(source.attributes, "id") is some(name) {
     if kind == :topic {
-      _ = @topics.get_or_insert((file, name), id)
+      @topics.get_or_insert((file, name), []).push(id)
     } else if inner_container is some(owner) {
-      _ = @members.get_or_insert((owner, name), id)
+      @members.get_or_insert((owner, name), []).push(id)
     }
   }
 

@@ -367,7 +367,8 @@ fn Resolver.open(edit self, link: Link, scope: ScopeId?, wants_map: Bool) -> Sit
 
   source = link.reference.site.id
   attribute = link.reference.name
-  element = @library.find(link.address) catch e {
+  filters = link.reference.site.context.filters
+  element = @library.find(link.address, filters) catch e {
     @reject(source, attribute, e.reason)
     return none
   }
@@ -378,7 +379,7 @@ fn Resolver.open(edit self, link: Link, scope: ScopeId?, wants_map: Bool) -> Sit
     return none
   }
 
-  target = Target.of_link(element, scope, link.reference.site.context.filters)
+  target = Target.of_link(element, scope, filters)
   through = if link.key is some(key) { route_through(key.definitions) } else { [] }
   step = Step { source, attribute, target, through }
   @follow(link.reference.site, step)

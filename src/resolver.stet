@@ -60,6 +60,7 @@ type Resolver {
   }
   claim every method except [
     content_reference,
+    find_container,
     find_content,
     find_key_content,
     key_address,
@@ -96,7 +97,7 @@ pub fn flatten(take library: Library, root_address: Str, filter_paths: [Str]) ->
   claim if succeeds and result.document is none { not result.messages.is_empty() }
 
   filters = filter_paths.map(path => library.manual_filter(path))
-  root = library.find(root_address)
+  root = library.find(root_address, filters)
   if library.element(root).kind != :map {
     fail Unresolved { reason: "{library.describe(root)} isn't a map" }
   }

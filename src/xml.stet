@@ -247,6 +247,14 @@ pub fn value_of(attributes: [Attribute], name: Str) -> Str? {
   (try attributes.first_where(attribute => attribute.name == name)).value
 }
 
+pub fn Node.is_blank(self) -> Bool {
+  match self {
+    :element(_) => false
+    :text(text) => text.trim().is_empty()
+    :markup(_) => true
+  }
+}
+
 pub fn declares_namespace(attribute_name: Str) -> Bool { attribute_name.cut(':').0 == "xmlns" }
 
 // Returns a whole document. It adds no indentation, since that would change mixed content.
