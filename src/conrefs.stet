@@ -94,7 +94,7 @@ fn Resolver.expand_in_outline(edit self, site: Site) -> List<Part> {
   if not @library.excludes(start.id, site.context.filters) { @check_type(site.id, start.id) }
   var parts = @expand_range(start, reference.target.range_end)
   if only_excluded(parts) is some(excluded) { @warn_of_borrower(site, start.id, excluded) }
-  hand_over(edit parts, own)
+  hand_over(edit parts, own, lent_name: @library.element(start.id).name)
 
   // The borrowed elements are siblings, so they inherit alike.
   inherited = @not_in_force(@inherited_attributes(start), at: site.id) + left_behind
@@ -114,6 +114,9 @@ fn Resolver.expand_range(edit self, start: Site, end: Id?) -> List<Part> {
   claim uses_only_own_keys(@keys, start.context.scope)
 
   last = end else return @expand_in_outline(start)
+
+  // The text between the elements goes with their parent.
+  if @library.excludes_parent(start.id, start.context.filters) { return @expand_in_outline(start) }
   siblings = @library.siblings_through(start.id, id => id == last)
     else panic("range_end found this among them")
   var parts = List<Part>()
@@ -135,7 +138,7 @@ fn Resolver.expand_range(edit self, start: Site, end: Id?) -> List<Part> {
 
 // The borrower's id goes to the first borrowed element, and its other attributes go to every one of
 // that type. The first and the last lose their own ids.
-fn hand_over(edit parts: List<Part>, borrower: Piece) {
+fn hand_over(edit parts: List<Part>, borrower: Piece, lent_name: Str) {
   claim parts.size == (old parts).size
   claim every at, part in parts {
     if part is :piece(piece) {
@@ -145,8 +148,6 @@ fn hand_over(edit parts: List<Part>, borrower: Piece) {
     }
   }
 
-  :piece(first) = parts.first() else return
-  lent_name = copy first.name
   var without_id = copy borrower
   without_id.remove("id")
 
@@ -175,16 +176,18 @@ fn Resolver.content_reference(edit self, borrower: Piece) -> Step? {
   if borrower.attribute("conaction") is not none { return none }  // See warn_of_pushes.
 
   site = borrower.content
+  filters = site.context.filters
   if borrower.attribute("conkeyref") is some(reference) {
     scope = site.context.scope else fail NeedsKeys {}
     if @look_up(reference, scope) is some(key) {
       // The context stays the same, so the keys in borrowed content are the borrower's.
-      element = @find_key_content(key, site.context.filters)
+      element = @find_key_content(key, filters)
       var target = Target { element, context: site.context }
       if borrower.attribute("conrefend") is some(end) {
         // The key stands in for the file and the topic in conrefend, so only its last id counts.
         name = end.value.split_in(ascii_set("#/")).last()
-        target.range_end = @range_end(element, id => @library.element(id).attribute("id") == name)
+        target.range_end =
+          @range_end(element, filters, id => @library.element(id).attribute("id") == name)
       }
 
       through = route_through(key.definitions)
@@ -202,14 +205,22 @@ fn Resolver.content_reference(edit self, borrower: Piece) -> Step? {
   var target = Target { element: @find_content(address.value, site), context: site.context }
   if borrower.attribute("conrefend") is some(end) {
     wanted = @find_content(end.value, site)
-    target.range_end = @range_end(target.element, id => id == wanted)
+
+    // If either end is excluded, the two addresses may have led to different copies of the range.
+    is_cut = @library.excludes(target.element, filters) or @library.excludes(wanted, filters)
+    target.range_end = @range_end(target.element, filters, id => {
+      id == wanted or (is_cut and @library.namesakes(wanted).has(id))
+    })
   }
 
   Step { source: site.id, attribute: "conref", target }
 }
 
-fn Resolver.range_end(self, start: Id, is_end: fn(Id) -> Bool) -> Id {
-  if @library.siblings_through(start, is_end)?.last() is some(:element(id)) { return id }
+fn Resolver.range_end(self, start: Id, filters: [Filter], is_end: fn(Id) -> Bool) -> Id {
+  if @library.siblings_through(start, is_end)?.last() is some(:element(id)) {
+    return @library.kept_sibling_like(id, filters) else id
+  }
+
   fail Unresolved { reason: "its conrefend isn't a later sibling of {@library.describe(start)}" }
 }
 

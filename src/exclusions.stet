@@ -68,6 +68,17 @@ fn Library.choose(self, candidates: [Id], filters: [Filter]) -> Id? {
     else candidates.first()
 }
 
+// Returns the first kept element with this one's id, among it and its later siblings.
+pub fn Library.kept_sibling_like(self, id: Id, filters: [Filter]) -> Id? {
+  if not @excludes(id, filters) { return id }
+  element = @element(id)
+  @namesakes(id).first_where(other => {
+    @element(other).parent == element.parent
+      and @element(other).position > element.position
+      and not @excludes(other, filters)
+  })
+}
+
 // Returns the name of a filtering attribute for which an element has its own value.
 pub fn Library.filtering_attribute(self, id: Id, filters: [Filter]) -> Text? {
   element = @element(id)

@@ -113,3 +113,45 @@ test "a grouped value around borrowed content is an error, but not around a link
   expect chapter("<p conkeyref='w/a'/>", lent).starts_with("w.dita:1: error: <div props='a(b)'>")
   expect chapter("<xref keyref='w/a'/>", lent) == "<xref href='w.dita#t/a'/>"
 }
+
+// Borrows the range from a to c in each of the two ways.
+fn range(lent: Str, own: Str = "") -> Text {
+  start = each("conref='w.dita#t/a'", "conkeyref='w/a'")
+  chapter("<li {own} {start} conrefend='w.dita#t/c'/>", lent)
+}
+
+test "a range loses just its excluded elements, and the rest come out as they would unfiltered" {
+  is_kept = [each(true, false), each(true, false), each(true, false)]
+  unfiltered = ["<li id='n' x='1'>a</li>", "<li x='1' id='b'>b</li>", "<li x='1'>c</li>"]
+  exclusion = each("product='kettle'", "conref='#t/gone'")
+  var lent = List<Text>(), expected = List<Text>()
+  for at, id in ["a", "b", "c"] {
+    lent.push(
+      "<step class='topic/li' id='{id}' {if is_kept[at] { "" } else { exclusion }}>{id}</step>"
+    )
+    expected.push(if is_kept[at] { unfiltered[at] } else { "" })
+  }
+
+  expect range("{lent.join(",")}<step id='gone' product='kettle'/>", own: "id='n' x='1'")
+    == expected.join(",")
+}
+
+test "a range's text goes with its parent, and its borrower warns only if nothing is left" {
+  own = "product='blender'"
+  expect range("<ol product='kettle'><li id='a'/>hot<li id='c'/></ol>") == ""
+  expect range("<li id='a' product='kettle'/><li id='c'/>", own) == "<li {own}/>"
+  expect range("<li id='a' product='kettle'/> <li id='c' product='kettle'/>", own)
+    .starts_with("a.dita:1: warning: <li {own}>: this is left out")
+}
+
+test "a range ends at the first kept element with its id" {
+  expect range("<li id='a'>1</li><li id='c' product='kettle'>2</li><li id='c'>3</li><li id='c'/>")
+    == "<li>1</li><li>3</li>"
+}
+
+test "a range with an excluded end stays in one list, if another has the same ids" {
+  kettle = "<ol product='kettle'><li id='a'/><li id='c'/></ol>"
+  expect range("{kettle}<ol><li id='a' product='kettle'/><li id='c'>c</li></ol>") == "<li>c</li>"
+  expect range("{kettle}<ol><li id='a'>a</li><li id='c' product='kettle'/></ol>") == "<li>a</li>"
+  expect range("{kettle}<ol><li id='c'>c</li></ol>") == ""
+}
