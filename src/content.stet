@@ -5,8 +5,10 @@ fn Resolver.flatten_content(edit self, site: Site) -> List<xml.Node> {
   claim @problems.has_error or not result.is_empty()
   claim uses_only_own_keys(@keys, site.context.scope)
 
+  parts = @expand(site)
+  @warn_if_unpublished(site, parts)
   var nodes = List<xml.Node>()
-  for part in take @expand(site) {
+  for part in take parts {
     match take part {
       :piece(piece) => nodes.push(:element(@flatten_piece(piece)))
       :leaf(node) => nodes.push(node)

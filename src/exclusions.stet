@@ -68,6 +68,13 @@ fn Library.choose(self, candidates: [Id], filters: [Filter]) -> Id? {
     else candidates.first()
 }
 
+// A <dita> element only wraps topics, so if they're all excluded, an address finds nothing else.
+fn Library.first_of_excluded_topics(self, root: Id, filters: [Filter]) -> Id? {
+  if @element(root).name != "dita" { return none }
+  topics = @child_ids(root)
+  if topics.all(id => @excludes(id, filters)) { topics.first() } else { none }
+}
+
 // Returns the first kept element with this one's id, among it and its later siblings.
 pub fn Library.kept_sibling_like(self, id: Id, filters: [Filter]) -> Id? {
   if not @excludes(id, filters) { return id }

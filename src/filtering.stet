@@ -27,3 +27,12 @@ fn Resolver.warn_of_borrower(edit self, borrower: Site, lender: Id, excluded: Id
   if lender != excluded { reason.add(" through {@library.describe(lender)}") }
   @warn(borrower.id, attribute, reason)
 }
+
+// Warns if these parts are what a map's reference led to, and nothing is left of them.
+fn Resolver.warn_if_unpublished(edit self, site: Site, parts: [Part]) {
+  excluded = only_excluded(parts) else return
+  if site.trail is :after(_, step) and step.target.element == site.id {
+    reason = "nothing is published for this, since a filter excludes {@library.describe(excluded)}"
+    @warn(step.source, step.attribute, reason)
+  }
+}

@@ -155,3 +155,27 @@ test "a range with an excluded end stays in one list, if another has the same id
   expect range("{kettle}<ol><li id='a'>a</li><li id='c' product='kettle'/></ol>") == "<li>a</li>"
   expect range("{kettle}<ol><li id='c'>c</li></ol>") == ""
 }
+
+test "a reference stays without its excluded topic, and warns" {
+  kettle = "<topic id='t' product='kettle'/>"
+  file = each(kettle, "<dita>{kettle}</dita>", "<topic id='t' conref='kettle.dita'/>")
+  href = each("a.dita", "a.dita#t")
+  source = if file.contains("conref") { "kettle.dita" } else { "a.dita" }
+  reference = "<topicref href='{href}'"
+  expect show(filtered("{reference}/>", [("a.dita", file), ("kettle.dita", kettle)]), "map") == """
+    root.ditamap:1: warning: {reference}>: nothing is published for this, since a filter excludes {source}:1 <topic id='t'>
+    {reference}/>
+    """
+}
+
+test "a reference stays without its excluded map or branch, and keeps its own children" {
+  href = each("k.ditamap", "k.ditamap#b", "late.ditamap")
+  lender = "<keydef keys='k' href='k.ditamap' scope='peer'/>"
+  outcome = filtered("{lender}<mapref href='{href}'><data/></mapref>", [
+    ("k.ditamap", "<map product='kettle'><topicref id='b' href='gone.dita'/></map>"),
+    ("late.ditamap", "<map conkeyref='k'/>"),
+  ])
+  [warning, inside] = show(outcome, "mapref").lines() else panic("there's one warning")
+  expect warning.contains("warning: <mapref href='{href}'>: nothing is published for this")
+  expect inside == "<data/>"
+}

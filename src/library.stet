@@ -114,7 +114,7 @@ fn Library.locate(edit self, address: Str, filters: [Filter]) -> Id {
   root = @load(uri.file_path(address, @map_folder))
   encoded = address.cut('#').1 else ""
   fragment: Text = encoded.percent_decode() else encoded
-  if fragment.is_empty() { return root }
+  if fragment.is_empty() { return @first_of_excluded_topics(root, filters) else root }
   if @element(root).kind == :map { return @locate_member(root, fragment, filters) }
 
   (topic_id, member_id) = fragment.cut('/')

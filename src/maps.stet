@@ -75,6 +75,7 @@ fn Resolver.outline(edit self, site: Site, place: Place) -> List<Entry> {
     return [:awaits_keys(site.in_scope(scope), later)]
   }
 
+  @warn_if_unpublished(site, parts)
   parts.filter_map(part => match part {
     :piece(piece) => Entry.branch(@outline_branch(piece, place))
     :leaf(node) => Entry.leaf(node)
@@ -344,7 +345,8 @@ fn Resolver.publish_topic(edit self, link: Link, scope: ScopeId) -> List<xml.Nod
   claim uses_only_own_keys(@keys, scope)
 
   topic = @open(link, scope, wants_map: false) else return []
-  [xml.pack(@flatten_content(topic))]
+  nodes = @flatten_content(topic)
+  if nodes.is_empty() { [] } else { [xml.pack(nodes)] }
 }
 
 // A topic can be in the output several times, and this attribute tells the copies apart.
