@@ -19,6 +19,25 @@ fn only_excluded(parts: [Part]) -> Id? {
   if is_anything_left { none } else { id }
 }
 
+// Returns true if an element has no text, and no child that the filters leave in.
+fn Resolver.is_blank(edit self, site: Site) -> Bool {
+  claim uses_only_own_keys(@keys, site.context.scope)
+
+  // After a runaway, a look at a child would use up the one visit to what it borrows.
+  may_lose_children = not site.context.filters.is_empty() and not @problems.has_runaway
+  element = @library.element(site.id)
+  for child in element.children {
+    is_blank = match child {
+      :element(id) => may_lose_children and only_excluded(@expand(site.child(id))) is not none
+      :leaf(node) => node.is_blank()
+    }
+
+    if not is_blank { return false }
+  }
+
+  true
+}
+
 // A borrower that says who it's for was probably meant to stay, so it isn't left out in silence.
 fn Resolver.warn_of_borrower(edit self, borrower: Site, lender: Id, excluded: Id) {
   attribute = @library.filtering_attribute(borrower.id, borrower.context.filters) else return

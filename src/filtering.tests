@@ -179,3 +179,36 @@ test "a reference stays without its excluded map or branch, and keeps its own ch
   expect warning.contains("warning: <mapref href='{href}'>: nothing is published for this")
   expect inside == "<data/>"
 }
+
+// Flattens a topic that can use the key k, whose definition has this content.
+fn with_key(body: Str, definition: Str) -> Text {
+  show(filtered("<keydef keys='k'>{definition}</keydef><topicref href='a.dita'/>", [
+    ("a.dita", topic(body)),
+    ("w.dita", topic("<keyword id='a' product='kettle'>K</keyword><keyword id='b'>B</keyword>")),
+  ]))
+}
+
+test "a key's text comes from its first element that isn't left out" {
+  blender = "<keyword>B<ph product='kettle'>K</ph></keyword>"
+  keywords = each(
+    "<keywords><keyword product='kettle'>K</keyword>{blender}</keywords>",
+    "<keywords><keyword conref='w.dita#t/a'/>{blender}</keywords>",
+    "<keywords><keyword conref='w.dita#t/a' conrefend='w.dita#t/b'/></keywords>",
+    "<keywords product='kettle'><keyword>K</keyword></keywords><navtitle>B</navtitle>",
+  )
+  kettle = "<topicmeta product='kettle'><keywords><keyword>K</keyword></keywords></topicmeta>"
+  expect with_key("<ph keyref='k'/>", "{kettle}<topicmeta>{keywords}</topicmeta>") == "<ph>B</ph>"
+}
+
+test "a key whose text is all left out has none" {
+  keywords = "<keywords><keyword {each("product='kettle'", "conref='w.dita#t/a'")}/></keywords>"
+  expect with_key("<ph keyref='k'/>", "<topicmeta>{keywords}</topicmeta>")
+    == with_key("<ph keyref='k'/>", "")
+}
+
+test "an element whose content is all left out takes its key's text" {
+  gone = "<keyword {each("product='kettle'", "conref='w.dita#t/a'")}>K</keyword>"
+  definition = "<topicmeta><linktext>B</linktext></topicmeta>"
+  expect with_key("<ph keyref='k'> {gone}</ph>", definition) == "<ph>B</ph>"
+  expect with_key("<ph keyref='k'>{gone}<b/></ph>", definition) == "<ph><b/></ph>"
+}

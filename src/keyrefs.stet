@@ -184,31 +184,44 @@ fn Resolver.use_key(edit self, edit piece: Piece, reference: Attribute) -> List<
   }
 
   usage = dita.key_text_usage(piece.name)
-  if usage == :no_text or not @library.element(piece.content.id).is_blank() { return none }
-  step = @find_key_text(key, usage, reference) else {
-    // After a runaway, the search for the text may have been cut short.
-    if @problems.has_runaway { return none }
-    if piece.attribute("href") is none {
-      @warn(reference.site.id, "keyref", "the key has no text and no href")
-    } else if usage == :phrase {
-      @warn(reference.site.id, "keyref", "the key has no text, so this is left empty")
+  if usage == :no_text or not @is_blank(piece.content) { return none }
+
+  // An element that turns out to borrow only excluded content gives way to the next.
+  var left_out = Set<Id>()
+  while @find_key_text(key, usage, reference, left_out) is some(step) {
+    proof keys.encloses_through(@keys, step.target.context.scope else scope)
+    site = try @follow(reference.site, step)
+    if @flatten_key_text(site, edit piece) is some(text) {
+      wrapper = usage.wrapper else return text
+      return [:element(xml.Element { name: wrapper, children: text })]
     }
 
-    return none
+    left_out.add(site.id)
   }
 
-  proof keys.encloses_through(@keys, step.target.context.scope else scope)
-  text = @flatten_key_text(try @follow(reference.site, step), edit piece)
-  wrapper = usage.wrapper else return text
-  [:element(xml.Element { name: wrapper, children: text })]
+  // After a runaway, the search for the text may have been cut short.
+  if @problems.has_runaway { return none }
+  if piece.attribute("href") is none {
+    @warn(reference.site.id, "keyref", "the key has no text and no href")
+  } else if usage == :phrase {
+    @warn(reference.site.id, "keyref", "the key has no text, so this is left empty")
+  }
+
+  none
 }
 
-fn Resolver.flatten_key_text(edit self, site: Site, edit user: Piece) -> List<xml.Node> {
+// Returns none if the filters leave this element out.
+fn Resolver.flatten_key_text(edit self, site: Site, edit user: Piece) -> List<xml.Node>? {
   claim uses_only_own_keys(@keys, site.context.scope)
   claim user.content.context == (old user).content.context
 
+  parts = @expand(site)
+  if parts.first() is none | some(:leaf(_)) { return [] }  // Its reference is broken.
+
   // If it borrows a range, only the first element counts, as it would if they were written out.
-  some(:piece(holder)) = @expand(site).first() else return []
+  element = @library.element(site.id)
+  first = parts.first_where(part => part is :piece(piece) and piece.name == element.name)
+  some(:piece(holder)) = first else return none
   namespaces = holder.attributes.filter(attribute => xml.declares_namespace(attribute.name))
   user.add_missing(@not_in_force(namespaces, at: user.content.id))
   @flatten_piece(holder).children
@@ -216,7 +229,13 @@ fn Resolver.flatten_key_text(edit self, site: Site, edit user: Piece) -> List<xm
 
 // Returns the step to the element that holds a key's text. Keys in that text are looked up where
 // it's defined, so that another product's name never takes on this product's details.
-fn Resolver.find_key_text(edit self, key: Key, usage: KeyTextUsage, reference: Attribute) -> Step? {
+fn Resolver.find_key_text(
+  edit self,
+  key: Key,
+  usage: KeyTextUsage,
+  reference: Attribute,
+  left_out: Set<Id>,
+) -> Step? {
   claim every scope: ScopeId {
     if is_own_key(@keys, key, scope) { uses_only_own_keys(@keys, scope) }
   }
@@ -231,7 +250,7 @@ fn Resolver.find_key_text(edit self, key: Key, usage: KeyTextUsage, reference: A
     context = Context { scope: definition.place.scope, filters: copy filters }
     start = Site { id: definition.piece.content.id, context }
     for path in usage.sources.words() {
-      (element, lenders) = @descendant(start, "topicmeta/{path}") else continue
+      (element, lenders) = @descendant(start, "topicmeta/{path}", left_out) else continue
       return Step {
         source: reference.site.id,
         attribute: "keyref",
@@ -244,17 +263,19 @@ fn Resolver.find_key_text(edit self, key: Key, usage: KeyTextUsage, reference: A
   none
 }
 
-// Returns the first element at a path such as a/b/c, and the route of any borrowing on the way.
-fn Resolver.descendant(edit self, parent: Site, path: Str) -> (Id, List<Id>)? {
+// Returns the first kept element at a path such as a/b/c, and the route of any borrowing on the
+// way.
+fn Resolver.descendant(edit self, parent: Site, path: Str, left_out: Set<Id>) -> (Id, List<Id>)? {
   claim uses_only_own_keys(@keys, parent.context.scope)
 
   (name, rest) = path.cut('/')
   for id in @library.child_ids(parent.id) {
     if @library.element(id).name != name { continue }
+    if left_out.has(id) or @library.excludes(id, parent.context.filters) { continue }
     below = rest else return (id, [])
     for part in @expand(parent.child(id)) {
       :piece(piece) = part else continue
-      (found, lenders) = @descendant(piece.content, below) else continue
+      (found, lenders) = @descendant(piece.content, below, left_out) else continue
       return (
         found,
         if piece.borrowed_through.is_empty() { lenders } else { piece.route() + lenders },

@@ -63,13 +63,6 @@ pub fn Element.borrowing_attribute(self) -> Text {
   if @attribute("conkeyref") is none { "conref" } else { "conkeyref" }
 }
 
-pub fn Element.is_blank(self) -> Bool {
-  @children.all(child => match child {
-    :element(_) => false
-    :leaf(node) => node.is_blank()
-  })
-}
-
 fn Library.file(self, id: Id) -> read File { @files[@elements[id].file] }
 
 pub fn Library.is_in_map(self, id: Id) -> Bool { @file(id).is_map }
