@@ -288,15 +288,27 @@ fn Resolver.check_type(edit self, borrower: Id, lender: Id) {
   )
 }
 
+// The first reference to a topic that isn't published, and the filters of every one.
+type Unpublished { source: Id, filterings: Set<List<Filter>> = Set() }
+
+fn Resolver.note_unpublished(edit self, address: Str, reference: Site) {
+  file = address.cut('#').0
+  edit topic = @unpublished_topics.get_or_insert(file, Unpublished { source: reference.id })
+  topic.filterings.add(reference.context.filters)
+}
+
 // A push changes another topic, so it matters even if its own is never published.
 fn Resolver.warn_of_pushes(edit self) {
-  for address, source in copy @unpublished_topics {
-    @library.load_if_it_pushes(address) catch e {
-      @problems.warn(@library.location(source), "any push in this topic is missed: {e.reason}")
+  for address, topic in copy @unpublished_topics {
+    @library.load_if_it_pushes(address, topic.filterings) catch e {
+      @problems.warn(
+        @library.location(topic.source),
+        "any push in this topic is missed: {e.reason}",
+      )
     }
   }
 
-  for id in copy @library.pushes {
+  for id in @library.kept_pushes() {
     @warn(id, "conaction", "pushing content isn't supported, so this is left as it is")
   }
 }

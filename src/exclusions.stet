@@ -93,3 +93,12 @@ pub fn Library.filtering_attribute(self, id: Id, filters: [Filter]) -> Text? {
     attribute => filters.any(filter => @ditavals[filter.ditaval].judges(attribute))
   )?.name
 }
+
+fn Library.note_use(edit self, root: Id, filters: [Filter]) {
+  if not @pushes.is_empty() { @files[@elements[root].file].filterings.add(filters) }
+}
+
+// Returns the elements with a conaction that are kept in some use of their file.
+pub fn Library.kept_pushes(self) -> List<Id> {
+  @pushes.filter(id => @file(id).filterings.any(filters => not @excludes(id, filters)))
+}

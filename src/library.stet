@@ -28,7 +28,13 @@ pub data Element {
 // Says why a reference can't be followed.
 pub data Unresolved { reason: Text }
 
-type File { name: Text, address: Text, is_map: Bool }
+type File {
+  name: Text,
+  address: Text,
+  is_map: Bool,
+  filterings: Set<List<Filter>> = Set(),  // The filters of each use, which only pushes need.
+}
+
 type Stored { element: Frozen<Element>, file: FileId }
 type Loaded = root(Id) | failed(Unresolved)
 
@@ -40,7 +46,7 @@ pub type Library {
   by_path: Map<Text, Loaded> = Map(),
   topics: Map<(FileId, Text), List<Id>> = Map(),
   members: Map<(Id, Text), List<Id>> = Map(),  // These are keyed by the enclosing topic or map.
-  pub readonly pushes: List<Id> = [],          // The elements that have a conaction.
+  pushes: List<Id> = [],                       // The elements that have a conaction.
   ditavals: List<Ditaval> = [],
   ditavals_by_path: Map<Text, DitavalId> = Map(),
 }
@@ -105,6 +111,7 @@ fn Library.locate(edit self, address: Str, filters: [Filter]) -> Id {
   }
 
   root = @load(uri.file_path(address, @map_folder))
+  @note_use(root, filters)
   encoded = address.cut('#').1 else ""
   fragment: Text = encoded.percent_decode() else encoded
   if fragment.is_empty() { return @first_of_excluded_topics(root, filters) else root }
@@ -200,14 +207,17 @@ fn Library.locate_member(self, container: Id, name: Str, filters: [Filter]) -> I
 }
 
 // Adds a file's pushes to the list. One that's missing has none, and few files need parsing.
-pub fn Library.load_if_it_pushes(edit self, address: Str) {
+pub fn Library.load_if_it_pushes(edit self, address: Str, filterings: Set<List<Filter>>) {
   path = uri.file_path(address, @map_folder)
-  if @by_path.has(path) { return }
-  may_push = read_bytes(path).contains("conaction") catch e {
+  if not @by_path.has(path) and may_push(path) { _ = @load(path) }
+  some(:root(root)) = @by_path.get(path) else return
+  for filters in filterings { @note_use(root, filters) }
+}
+
+fn may_push(path: Str) -> Bool {
+  read_bytes(path).contains("conaction") catch e {
     e.reason is not :missing | :is_folder | :not_folder
   }
-
-  if may_push { _ = @load(path) }
 }
 
 // A map may lead anywhere, as to ../shared/warnings.dita.

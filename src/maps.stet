@@ -288,7 +288,7 @@ fn Resolver.publish_target(
       @publish(@outline_submap(piece, link, later), later)
     }
     :link_only if cascade.is_topic(link.address) => {
-      _ = @unpublished_topics.get_or_insert(link.address.cut('#').0, link.reference.site.id)
+      @note_unpublished(link.address, link.reference.site)
       []
     }
     :link_only => {

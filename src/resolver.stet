@@ -22,7 +22,7 @@ type Resolver {
   definitions: List<Frozen<Definition>> = [],
   last_order: Int = 0,  // The place in document order of the latest key or scope.
   guests: Guests = Guests {},
-  unpublished_topics: Map<Text, Id> = Map(),  // The first reference to each, by its address.
+  unpublished_topics: Map<Text, Unpublished> = Map(),  // These are keyed by their addresses.
   problems: Problems = Problems(),
   explored: Set<Target> = Set(),  // The targets that were entered after a runaway was found.
 }
