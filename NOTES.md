@@ -93,8 +93,8 @@ Filtering
 - Using an outside definition that the branch's filter excludes is an error, unless its key, or one that
   led to it through other definitions, was named with a dot. Then it gives its address, but no text.
 - A key's text has to pass the filters of its user, its definition, and each definition on the way.
-- A `ditavalref` counts if the filters outside it keep it, though its own may then drop it from the
-  output. With no `href` it adds no filter. Its `keyref` is never used for one, which warns.
+- A `ditavalref` counts if the filters outside it keep it, and isn't judged by its own.
+  With no `href` it adds no filter. Its `keyref` is never used for one, which warns.
 - A `ditavalref` may be borrowed with its parent, or by its own `conref`. One that comes too late to
   filter, by `conkeyref` or in another element's range, is an error. One in a borrower's dropped content
   filters nothing, and warns. A reference to a branch of a map gets only the `ditavalref`s in that branch.

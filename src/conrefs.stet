@@ -62,7 +62,7 @@ fn Resolver.expand_in_outline(edit self, site: Site) -> List<Part> {
   claim before Resolver.look_up(_, _, scope) { scope == site.context.scope }
   claim uses_only_own_keys(@keys, site.context.scope)
 
-  if @excludes(site.id, site.context.filters) { return [:excluded(site.id)] }
+  if @is_excluded(@library.fate(site.id, site.context.filters)) { return [:excluded(site.id)] }
   element = @library.element(site.id)
   attributes = element.attributes.map(attribute => Attribute {
     name: attribute.name,

@@ -40,6 +40,10 @@ pub fn is_metadata(name: Str, attributes: [xml.Attribute]) -> Bool {
     or ["map/topicmeta", "topic/title", "topic/data"].any(token => has_class(attributes, token))
 }
 
+pub fn is_ditavalref(name: Str, attributes: [xml.Attribute]) -> Bool {
+  name == "ditavalref" or has_class(attributes, "ditavalref-d/ditavalref")
+}
+
 // The attributes that an element of a map passes down to those inside it.
 pub data Cascade {
   scope: Text? = none,
@@ -72,9 +76,9 @@ pub fn Cascade.enter(self, name: Str, attributes: [xml.Attribute]) -> Cascade {
     format: xml.value_of(attributes, "format") else inherited_format,
     is_resource_only,
     is_in_reltable: @is_in_reltable or name == "reltable" or has_class(attributes, "map/reltable"),
-    is_pointer: name is "anchorref" | "ditavalref"
+    is_pointer: name == "anchorref"
       or has_class(attributes, "mapgroup-d/anchorref")
-      or has_class(attributes, "ditavalref-d/ditavalref"),
+      or is_ditavalref(name, attributes),
   }
 }
 

@@ -4,7 +4,8 @@ part of library
 
 pub type DitavalId = index of Library.ditavals
 
-pub data Filter { ditaval: DitavalId }
+// A branch's filter doesn't judge the ditavalref that names it, or the branch by what's around it.
+pub data Filter { ditaval: DitavalId, branch: Id? = none, ditavalref: Id? = none }
 
 // `grouped` names an element and its attribute, which can't be judged.
 pub type Fate = kept | excluded | grouped(Id, Text)
@@ -13,6 +14,18 @@ pub type Fate = kept | excluded | grouped(Id, Text)
 pub fn Library.manual_filter(edit self, path: Str) -> Filter {
   absolute: Text = if path.starts_with("/") { path } else { "{@working_folder}/{path}" }
   Filter { ditaval: @load_ditaval(absolute) }
+}
+
+pub fn Library.branch_filter(edit self, address: Str, branch: Id, ditavalref: Id) -> Filter {
+  filter = Filter { ditaval: @load_ditaval(@path_of(address)), branch, ditavalref }
+  @branch_filters[branch] = filter
+  filter
+}
+
+// Returns true if one of these filters was read from this address.
+pub fn Library.is_in_force(self, address: Str, filters: [Filter]) -> Bool {
+  @ditavals_by_path.get(uri.file_path(address, @map_folder)) is some(id)
+    and filters.any(filter => filter.ditaval == id)
 }
 
 fn Library.load_ditaval(edit self, path: Str) -> DitavalId {
@@ -45,12 +58,19 @@ pub fn Library.fate(self, id: Id, filters: [Filter]) -> Fate {
 }
 
 fn Library.fate_under(self, id: Id, filter: Filter) -> Fate {
-  element = @element(id)
-  around: Fate = if element.parent is some(parent) { @fate_under(parent, filter) } else { :kept }
-  match @ditavals[filter.ditaval].judge(element.attributes) {
+  own = @own_fate(id, filter)
+  if own == :excluded or filter.branch == id { return own }
+  around = @fate_under(@element(id).parent else return own, filter)
+  if around == :kept { own } else { around }
+}
+
+// Judges an element by its own attributes alone.
+pub fn Library.own_fate(self, id: Id, filter: Filter) -> Fate {
+  if filter.ditavalref == id { return :kept }
+  match @ditavals[filter.ditaval].judge(@element(id).attributes) {
+    :kept => :kept
     :excluded => :excluded
-    :grouped(attribute) if around == :kept => :grouped(id, attribute)
-    else => around
+    :grouped(attribute) => :grouped(id, attribute)
   }
 }
 
@@ -100,5 +120,18 @@ fn Library.note_use(edit self, root: Id, filters: [Filter]) {
 
 // Returns the elements with a conaction that are kept in some use of their file.
 pub fn Library.kept_pushes(self) -> List<Id> {
-  @pushes.filter(id => @file(id).filterings.any(filters => not @excludes(id, filters)))
+  @pushes.filter(id => {
+    @file(id).filterings.any(filters => not @excludes(id, filters + @branch_filters_around(id)))
+  })
+}
+
+fn Library.branch_filters_around(self, id: Id) -> List<Filter> {
+  var filters = if @element(id).parent is some(parent) {
+    @branch_filters_around(parent)
+  } else {
+    []
+  }
+
+  if @branch_filters.get(id) is some(own) { filters.push(own) }
+  filters
 }

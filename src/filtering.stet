@@ -1,9 +1,8 @@
 // What the filters leave out of a manual, and what the writer is told of that.
 part of resolver
 
-// Judges an element that the manual is about to use.
-fn Resolver.excludes(edit self, id: Id, filters: [Filter]) -> Bool {
-  fate = @library.fate(id, filters)
+// Takes the fate of an element that the manual needs, and so refuses one that can't be judged.
+fn Resolver.is_excluded(edit self, fate: library.Fate) -> Bool {
   if fate is :grouped(holder, attribute) {
     @reject(holder, attribute, "a grouped value can't be filtered")
   }

@@ -215,13 +215,12 @@ fn Resolver.flatten_key_text(edit self, site: Site, edit user: Piece) -> List<xm
   claim uses_only_own_keys(@keys, site.context.scope)
   claim user.content.context == (old user).content.context
 
-  parts = @expand(site)
-  if parts.first() is none | some(:leaf(_)) { return [] }  // Its reference is broken.
-
   // If it borrows a range, only the first element counts, as it would if they were written out.
+  parts = @expand(site)
   element = @library.element(site.id)
   first = parts.first_where(part => part is :piece(piece) and piece.name == element.name)
-  some(:piece(holder)) = first else return none
+  some(:piece(holder)) = first
+    else return if parts.first() is some(:excluded(_)) { none } else { [] }
   namespaces = holder.attributes.filter(attribute => xml.declares_namespace(attribute.name))
   user.add_missing(@not_in_force(namespaces, at: user.content.id))
   @flatten_piece(holder).children

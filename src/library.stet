@@ -49,6 +49,7 @@ pub type Library {
   pushes: List<Id> = [],                       // The elements that have a conaction.
   ditavals: List<Ditaval> = [],
   ditavals_by_path: Map<Text, DitavalId> = Map(),
+  branch_filters: Map<Id, Filter> = Map(),
 }
 
 // Both folders are absolute paths.
@@ -105,12 +106,16 @@ pub fn Library.find_optional_container(
   @container_for(member, @locate_first_topic(found, filters), @locate_first_topic(found, []))
 }
 
-fn Library.locate(edit self, address: Str, filters: [Filter]) -> Id {
+fn Library.path_of(self, address: Str) -> Text {
   if uri.is_remote(address) {
     fail Unresolved { reason: "{address} isn't a path, and no other kind of address is read" }
   }
 
-  root = @load(uri.file_path(address, @map_folder))
+  uri.file_path(address, @map_folder)
+}
+
+fn Library.locate(edit self, address: Str, filters: [Filter]) -> Id {
+  root = @load(@path_of(address))
   @note_use(root, filters)
   encoded = address.cut('#').1 else ""
   fragment: Text = encoded.percent_decode() else encoded

@@ -66,13 +66,21 @@ fn Resolver.outline(edit self, site: Site, place: Place) -> List<Entry> {
 
   element = @library.element(site.id)
   if dita.is_metadata(element.name, element.attributes) { return [:metadata(site)] }
-  parts = @expand_in_outline(site) catch NeedsKeys(_) {
+  expanded = @expand_in_outline(site) catch NeedsKeys(_) {
     keyscope = element.attribute("keyscope") else ""
     scope =
       @enter_scope(site.id, if keyscope == dita.use_conref_target { "" } else { keyscope }, place)
     joins_scope = place.joins_scope or scope != place.scope
     later = Place { ..place, scope, joins_scope, is_behind_key: true }
     return [:awaits_keys(site.in_scope(scope), later)]
+  }
+
+  var parts = List<Part>()
+  for part in take expanded {
+    match take part {
+      :piece(piece) => parts.push(@apply_ditavalref(piece) else continue)
+      other => parts.push(other)
+    }
   }
 
   @warn_if_unpublished(site, parts)
@@ -99,14 +107,13 @@ fn Resolver.outline_branch(edit self, piece: Piece, outer: Place) -> Branch {
     scope = @enter_scope(names.site.id, names.value, outer)
   }
 
-  cascade = outer.cascade.enter(piece.name, piece.plain_attributes())
+  attributes = piece.plain_attributes()
+  cascade = outer.cascade.enter(piece.name, attributes)
   joins_scope = piece.attribute("keyscope") is some(names) and not names.value.is_blank()
   place = Place { ..outer, scope, cascade, joins_scope }
   @define_keys(piece, place)
   @guests.note_inclusion(piece, place, @library)
-  if piece.name == "ditavalref" {
-    @warn(piece.content.id, "href", "filtering isn't supported, so nothing is left out")
-  }
+  if dita.is_ditavalref(piece.name, attributes) { @check_ditavalref(piece) }
 
   // An href beside a keyref is only a fallback, so it has to wait for the keys too.
   var submap = List<Entry>()

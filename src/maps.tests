@@ -154,13 +154,6 @@ test "a relationship table only links to a map, so it can name its own" {
   expect show(manuals.flatten(map), "map") == map
 }
 
-test "a branch that asks to be filtered warns that it isn't" {
-  expect with_submap("<topicref href='one.dita'><ditavalref href='pro.ditaval'/></topicref>") == """
-    root.ditamap:1: warning: <ditavalref href='pro.ditaval'>: filtering isn't supported, so nothing is left out
-    <p id='p'>one</p>
-    """
-}
-
 test "the output may nest more deeply than any one file can" {
   var files: List<(Text, Text)> = [("a.dita", topic("end"))]
   for n in 0..500 {

@@ -8,7 +8,7 @@ import ./trail { Context, Cycle, Step, Target, Trail, history }
 import ./uri
 import ./xml
 
-part maps, content, conrefs, keyrefs, guests, filtering
+part maps, content, conrefs, keyrefs, guests, filtering, ditavalrefs
 
 // Each level takes a few stack frames, so this is what stands between deep input and a crash.
 const max_nesting = 2000
@@ -153,10 +153,13 @@ fn Resolver.follow(edit self, site: Site, step: Step) -> Site? {
   }
 
   // After a runaway there'll be no output, and only other problems are left to find. One visit to
-  // each target finds them, where trying every path through a tangle could take years.
+  // each target finds them, where trying every path through a tangle could take years. Each path
+  // may gather a different list of filters, so only the newest tells two visits apart.
   if @problems.has_runaway {
-    if @explored.has(step.target) { return none }
-    @explored.add(step.target)
+    var visit = step.target
+    visit.context.filters = step.target.context.filters.last_items(1)
+    if @explored.has(visit) { return none }
+    @explored.add(visit)
   }
 
   Site { id: step.target.element, context: step.target.context, trail, nesting: site.nesting + 1 }

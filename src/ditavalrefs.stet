@@ -1,0 +1,78 @@
+// A ditavalref adds a filter for one branch of a map. The filter then travels in the context of
+// each site in that branch, through every reference.
+part of resolver
+
+// Puts an element of a map under its own filter, if it has one. Returns none after an error, since
+// the branch's other problems may be in what that filter was meant to exclude.
+fn Resolver.apply_ditavalref(edit self, take piece: Piece) -> Part? {
+  if piece.borrowed_through.first() is some(borrower) {
+    @warn_of_dropped_ditavalrefs(borrower, piece.content.context.filters)
+  }
+
+  ditavalrefs = @kept_ditavalrefs(piece.content)
+  (id, first) = ditavalrefs.first() else return :piece(piece)
+  if ditavalrefs.get(1) is some((second, _)) {
+    reason =
+      "an element can have only one ditavalref, and there's another at {@library.location(id)}"
+    @reject(second, "href", reason)
+    return none
+  }
+
+  href = first.attribute("href") else return :piece(piece)
+  filter = @library.branch_filter(href.value, piece.content.id, ditavalref: id) catch e {
+    @reject(href.site.id, "href", e.reason)
+    return none
+  }
+
+  // If it borrows, it's made of several elements, and each has to pass.
+  for source in piece.attributes.map(attribute => attribute.site.id) + [piece.content.id] {
+    if @is_excluded(@library.own_fate(source, filter)) { return :excluded(source) }
+  }
+
+  // A cycle meets the same filter again, and has to arrive in the same context to be noticed.
+  piece.content.context.filters.push_unique(filter)
+  for edit attribute in piece.attributes { attribute.site.context.filters.push_unique(filter) }
+  :piece(piece)
+}
+
+fn Resolver.written_ditavalrefs(self, parent: Id) -> List<Id> {
+  @library.child_ids(parent).filter(id => {
+    element = @library.element(id)
+    dita.is_ditavalref(element.name, element.attributes)
+  })
+}
+
+// Returns each one as it's written, and as it is once it has borrowed.
+fn Resolver.kept_ditavalrefs(edit self, parent: Site) -> List<(Id, Piece)> {
+  var found = List<(Id, Piece)>()
+  for id in @written_ditavalrefs(parent.id) {
+    parts = @expand_in_outline(parent.child(id)) catch NeedsKeys(_) { continue }
+    for part in parts {
+      if part is :piece(piece) and dita.is_ditavalref(piece.name, piece.plain_attributes()) {
+        found.push((id, piece))
+      }
+    }
+  }
+
+  found
+}
+
+fn Resolver.warn_of_dropped_ditavalrefs(edit self, borrower: Id, filters: [Filter]) {
+  for id in @written_ditavalrefs(borrower) {
+    if not @library.excludes(id, filters) {
+      @warn(id, "href", "its parent borrows, so this is dropped and filters nothing")
+    }
+  }
+}
+
+// Makes sure that a ditavalref in the output doesn't just seem to have been honored.
+fn Resolver.check_ditavalref(edit self, piece: Piece) {
+  if piece.attribute("keyref") is some(keyref) {
+    @warn(keyref.site.id, "keyref", "only an href can name a filter")
+  }
+
+  href = piece.attribute("href") else return
+  if not @library.is_in_force(href.value, piece.content.context.filters) {
+    @reject(href.site.id, "href", "this is borrowed too late to filter its branch")
+  }
+}
