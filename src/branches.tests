@@ -133,3 +133,36 @@ test "a tangle of maps, each with a filter of its own, is reported quickly" {
   names = List.filled_by(12, n => "{n}.ditamap")
   expect texts(references, names.map(name => (name[..], map[..]))).contains("circular inclusion")
 }
+
+// Flattens a map that ends with the blender's chapter.
+fn blender_chapter(map: Str, body: Str) -> Text {
+  chapter = "<topicref href='c.dita'>{for_blender}</topicref>"
+  show(flatten(map + chapter, [("c.dita", topic(body))]))
+}
+
+test "using an outside definition that the branch's filter excludes is an error" {
+  definitions = each(
+    "<keydef keys='k' href='w.dita' product='kettle'/>",
+    "<part product='kettle'><keydef keys='k' href='w.dita'/></part>",
+    "<keydef keys='k' conref='#d' product='kettle'/><keydef id='d' href='w.dita'/>",
+    "<keydef keys='k' conref='#d'/><keydef id='d' href='w.dita' product='kettle'/>",
+  )
+  use = "p {each("keyref", "conkeyref")}='{each("k", "alias")}/{each("p", "p.1")}'"
+  map = "{definitions}<keydef keys='k' href='a.dita'/><keydef keys='alias' keyref='k'/>"
+  expect blender_chapter(map, "<{use}/>")
+    == "c.dita:1: error: <{use}>: this branch's filter excludes the definition that wins, root.ditamap:1 <keydef keys='k'>"
+  expect blender_chapter(map, "<{use} product='kettle'/>") == ""
+}
+
+test "a branch's own keyref is held to its filter, which has to judge the definition" {
+  use = "<topicref keyref='k'>{for_blender}</topicref>"
+  expect texts("<keydef keys='k' href='a.dita' product='kettle'/>{use}").contains("filter excludes")
+  expect texts("<keydef keys='k' href='a.dita' product='a(b)'/>{use}").contains("a grouped value")
+}
+
+test "a key name with a dot may lead to an excluded definition" {
+  inner = "<keydef keys='w' href='w.dita' product='kettle'/><keydef keys='inner' keyref='w'/>"
+  map = "<part keyscope='k'>{for_kettle}{inner}</part><keydef keys='alias' keyref='k.w'/>"
+  expect blender_chapter(map, "<p conkeyref='{each("k.w", "k.inner", "alias")}/p'/>")
+    == "<p><ph product='blender'>b</ph></p>"
+}

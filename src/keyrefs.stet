@@ -46,6 +46,7 @@ fn Resolver.look_up(edit self, reference: Attribute, scope: ScopeId) -> Key? {
   }
 
   key = try found
+  @check_definitions(key, reference)
   @guests.note_uses(key, reference, scope, @keys)
   key
 }

@@ -57,6 +57,8 @@ fn Link.direct(href: Attribute) -> Link { Link { reference: href, address: href.
 // An element that has a keys attribute.
 type Definition { id: Id, piece: Piece, place: Place, order: Int }
 
+fn Definition.filters(self) -> [Filter] { @piece.content.context.filters }
+
 fn Resolver.outline(edit self, site: Site, place: Place) -> List<Entry> {
   claim every entry in result {
     if entry is :branch(branch) { branch.outer == place }
