@@ -166,3 +166,32 @@ test "a key name with a dot may lead to an excluded definition" {
   expect blender_chapter(map, "<p conkeyref='{each("k.w", "k.inner", "alias")}/p'/>")
     == "<p><ph product='blender'>b</ph></p>"
 }
+
+fn keywords(inside: Str) -> Text { "<topicmeta><keywords>{inside}</keywords></topicmeta>" }
+
+const products = "<keyword product='kettle'>K</keyword><keyword product='blender'>B</keyword>"
+  + "<keyword>both</keyword>"
+
+test "a key's text passes the filters of its user, its definition and any between them" {
+  name = "<keydef keys='name'>{keywords(products)}</keydef>"
+  expect blender_chapter(name, "<ph keyref='name'/>") == "<ph>B</ph>"
+
+  own = each(name, "<keydef keys='name' keyref='name'/>")
+  map = "{name}<part keyscope='k'>{for_kettle}{own}</part>"
+  expect blender_chapter(map, "<ph keyref='k.name'/>") == "<ph>both</ph>"
+}
+
+test "an excluded definition gives no text, even to a key name with a dot" {
+  definition = each(
+    "<keydef keys='k.name' product='kettle'>{keywords(products)}</keydef>",
+    "<keydef keys='k.name' product='kettle' conref='#d'/><keydef id='d'>{keywords(products)}</keydef>",
+  )
+  expect blender_chapter(definition, "<ph keyref='k.name'/>")
+    == "c.dita:1: warning: <ph keyref='k.name'>: the key has no text and no href\n<ph/>"
+}
+
+test "a definition in a branch isn't judged by what's around that branch" {
+  inside = "<keydef keys='name'>{keywords(products)}</keydef><data><ph keyref='name'/></data>"
+  expect show(flatten("<part product='kettle'><part>{for_blender}{inside}</part></part>"), "data")
+    == "<ph>B</ph>"
+}

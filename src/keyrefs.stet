@@ -244,9 +244,13 @@ fn Resolver.find_key_text(
     any definition in key.definitions { step.target.context.scope == definition.place.scope }
   }
 
-  filters = reference.site.context.filters
+  // The text has to pass its user's filters, and those of each definition on the way to it.
+  var filters = copy reference.site.context.filters
   for at, definition in key.definitions {
     proof keys.encloses_through(@keys, definition.place.scope)
+    for filter in definition.filters() { filters.push_unique(filter) }
+    if @excludes_definition(definition, filters) { continue }
+
     context = Context { scope: definition.place.scope, filters: copy filters }
     start = Site { id: definition.piece.content.id, context }
     for path in usage.sources.words() {
