@@ -147,8 +147,8 @@ fn Graph.manual(self) -> Manual {
   Manual { map, files }
 }
 
-fn Manual.flatten(self) -> Outcome {
-  manuals.flatten(@map, @files.map(file => (file.0[..], file.1[..])))
+fn Manual.flatten(self, filters: [Str] = []) -> Outcome {
+  manuals.flatten(@map, @files.map(file => (file.0[..], file.1[..])), filters)
 }
 
 // Returns a vertex's flattened text, or none if that never ends.
@@ -241,6 +241,13 @@ test "a graph is refused exactly if it's circular, and each chain has just what'
 test "repeated reuse passes, whichever ways it takes" (drawn: Graph) {
   graph = drawn.without_cycles()
   expect plain_text(graph.manual().flatten()) == graph.model_text(0)
+}
+
+test "a filter that excludes nothing changes no graph's manual, and no cycle's report" (
+  graph: Graph,
+) {
+  manual = graph.manual()
+  expect manual.flatten(["blender.ditaval"]) == manual.flatten()
 }
 
 type Damage = remove_file | cut_file_short | rename_id(u8)
