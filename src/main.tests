@@ -107,3 +107,257 @@ test "the example gives each product its own warning, and its cycle is refused" 
     }
   })
 }
+
+// Runs one of the owner's cases. Its output is written with single quotes. With no `error_has`,
+// there must be no message at all.
+fn check_case(
+  command: Str,
+  files: [(Str, Str)],
+  output: Str = "",
+  exit_code: Int = 0,
+  error_has: Str? = none,
+) {
+  scenarios.run(main, autostart: false, () => {
+    for (name, text) in files { scenarios.write_file(name, text) }
+    ran = run_command(command)
+    expect ran.exit_code == exit_code
+    document = "<?xml version='1.0' encoding='UTF-8'?>\n{output}\n".replace("'", "\"")
+    expect ran.stdout == if exit_code == 0 { document } else { "" }
+    expect if error_has is some(words) { ran.stderr.contains(words) } else { ran.stderr == "" }
+  })
+}
+
+test "a filter chooses among definitions, and hides a missing map and a cycle" with scenarios {
+  check_case(
+    "--filter blender.ditaval root.ditamap",
+    [
+      ("blender.ditaval", "<val><prop att='product' val='kettle' action='exclude'/></val>"),
+      (
+        "root.ditamap",
+        "<map><keydef keys='name' product='kettle'><topicmeta><keywords><keyword>"
+          + "Kettle</keyword></keywords></topicmeta></keydef>"
+          + "<keydef keys='name' product='blender'><topicmeta><keywords><keyword>"
+          + "Blender</keyword></keywords></topicmeta></keydef>"
+          + "<mapref href='missing.ditamap' product='kettle'/><topicref href='t.dita'/></map>",
+      ),
+      (
+        "t.dita",
+        "<topic id='t'><title>T</title><body><p>Wipe <ph product='kettle'>and descale </ph>"
+          + "the <keyword keyref='name'/>.</p><div id='loop' product='kettle'>"
+          + "<div conref='#t/loop'/></div></body></topic>",
+      ),
+    ],
+    output: "<map><keydef keys='name' product='blender'><topicmeta><keywords><keyword>"
+      + "Blender</keyword></keywords></topicmeta></keydef><topicref href='t.dita'>"
+      + "<topic id='t'><title>T</title><body><p>Wipe the <keyword>Blender</keyword>.</p>"
+      + "</body></topic></topicref></map>",
+  )
+}
+
+test "two filters have their own defaults and attributes" with scenarios {
+  check_case(
+    "--filter a.ditaval --filter b.ditaval root.ditamap",
+    [
+      (
+        "a.ditaval",
+        "<val><prop action='exclude'/><prop att='audience' action='include'/>"
+          + "<prop att='audience' val='service' action='exclude'/>"
+          + "<prop att='product' val='blender' action='flag' color='red'/>"
+          + "<revprop val='2' action='flag'/></val>",
+      ),
+      (
+        "b.ditaval",
+        "<val><prop att='market' val='us' action='exclude'/>"
+          + "<prop att='product' val='kettle' action='include'/></val>",
+      ),
+      ("root.ditamap", "<map><topicref href='t.dita'/></map>"),
+      (
+        "t.dita",
+        "<topic id='t'><title>T</title><body><p product='kettle blender'>1</p>"
+          + "<p product='kettle'>2</p><p product='blender' audience='service'>3</p>"
+          + "<p audience='home'>4</p><p platform='ios'>5</p><p product='' rev='2'>6</p>"
+          + "<p market='us'>7</p><p market='us eu'>8</p><div product='kettle'>"
+          + "<p product='blender'>9</p></div></body></topic>",
+      ),
+    ],
+    output: "<map><topicref href='t.dita'><topic id='t'><title>T</title><body>"
+      + "<p product='kettle blender'>1</p><p audience='home'>4</p><p product='' rev='2'>6</p>"
+      + "<p market='us eu'>8</p></body></topic></topicref></map>",
+  )
+}
+
+test "borrowers and ranges lose what's excluded" with scenarios {
+  check_case(
+    "--filter blender.ditaval root.ditamap",
+    [
+      ("blender.ditaval", "<val><prop att='product' val='kettle' action='exclude'/></val>"),
+      ("root.ditamap", "<map><keydef keys='w' href='w.dita'/><topicref href='t.dita'/></map>"),
+      (
+        "w.dita",
+        "<topic id='w'><title>T</title><body><note id='care' product='kettle'>"
+          + "Hot water</note><note id='care' product='blender'>Sharp blades</note>"
+          + "<div product='kettle'><p id='scale'>Descale it.</p></div>"
+          + "<p id='again' conref='#w/scale'/><ol><li id='a' product='kettle'>Cool</li>"
+          + "<li id='b'>Unplug</li><li product='kettle'>Empty</li><li id='c'>Wipe</li></ol>"
+          + "</body></topic>",
+      ),
+      (
+        "t.dita",
+        "<topic id='t'><title>T</title><body><note conkeyref='w/care'/>"
+          + "<p conkeyref='w/again'>dropped</p><p conkeyref='w/scale' product='blender'/><ol>"
+          + "<li conref='w.dita#w/a' conrefend='w.dita#w/c'/></ol></body></topic>",
+      ),
+    ],
+    output: "<map><keydef keys='w' href='w.dita'/><topicref href='t.dita'><topic id='t'><title>"
+      + "T</title><body><note product='blender'>Sharp blades</note><ol><li id='b'>Unplug</li>"
+      + "<li>Wipe</li></ol></body></topic></topicref></map>",
+    error_has: "w.dita",
+  )
+}
+
+test "an excluded topic's reference and links stay" with scenarios {
+  check_case(
+    "--filter blender.ditaval root.ditamap",
+    [
+      ("blender.ditaval", "<val><prop att='product' val='kettle' action='exclude'/></val>"),
+      (
+        "root.ditamap",
+        "<map><topicref keys='d' href='descale.dita'><topicref href='t.dita'/></topicref>"
+          + "</map>",
+      ),
+      (
+        "descale.dita",
+        "<topic id='d' product='kettle'><title>T</title><body><p id='how'>Use vinegar.</p>"
+          + "</body></topic>",
+      ),
+      (
+        "t.dita",
+        "<topic id='t'><title>T</title><body><p><xref keyref='d/how'>Descaling</xref></p>"
+          + "</body></topic>",
+      ),
+    ],
+    output: "<map><topicref keys='d' href='descale.dita'><topicref href='t.dita'><topic id='t'>"
+      + "<title>T</title><body><p><xref href='descale.dita#d/how'>Descaling</xref></p></body>"
+      + "</topic></topicref></topicref></map>",
+    error_has: "descale.dita",
+  )
+}
+
+test "two branches share a map, each under its own filter" with scenarios {
+  check_case(
+    "--filter home.ditaval root.ditamap",
+    [
+      ("blender.ditaval", "<val><prop att='product' val='kettle' action='exclude'/></val>"),
+      ("kettle.ditaval", "<val><prop att='product' val='blender' action='exclude'/></val>"),
+      ("home.ditaval", "<val><prop att='audience' val='service' action='exclude'/></val>"),
+      (
+        "root.ditamap",
+        "<map><keydef keys='name'><topicmeta><keywords><keyword product='kettle'>"
+          + "Kettle</keyword><keyword product='blender'>Blender</keyword></keywords></topicmeta>"
+          + "</keydef><mapref href='body.ditamap' keyscope='kettle'>"
+          + "<ditavalref href='kettle.ditaval'/></mapref>"
+          + "<mapref href='body.ditamap' keyscope='blender'><ditavalref href='blender.ditaval'/>"
+          + "</mapref></map>",
+      ),
+      (
+        "body.ditamap",
+        "<map><keydef keys='w' href='hot.dita' product='kettle'/>"
+          + "<keydef keys='w' href='sharp.dita' product='blender'/><topicref href='t.dita'/>"
+          + "</map>",
+      ),
+      (
+        "hot.dita",
+        "<topic id='w'><title>T</title><body><note id='care'>Hot water</note></body></topic>",
+      ),
+      (
+        "sharp.dita",
+        "<topic id='w'><title>T</title><body><note id='care'>Sharp blades</note></body>"
+          + "</topic>",
+      ),
+      (
+        "t.dita",
+        "<topic id='t'><title>T</title><body><p><keyword keyref='name'/></p>"
+          + "<note conkeyref='w/care'/><p product='kettle'>Descale it.</p><p audience='service'>"
+          + "Open the base.</p></body></topic>",
+      ),
+    ],
+    output: "<map><keydef keys='name'><topicmeta><keywords><keyword product='kettle'>"
+      + "Kettle</keyword><keyword product='blender'>Blender</keyword></keywords></topicmeta>"
+      + "</keydef><mapref href='body.ditamap' keyscope='kettle'><map>"
+      + "<keydef keys='w' href='hot.dita' product='kettle'/>"
+      + "<topicref href='t.dita' resolved-keyscope='kettle'><topic id='t'><title>T</title>"
+      + "<body><p><keyword>Kettle</keyword></p><note>Hot water</note><p product='kettle'>"
+      + "Descale it.</p></body></topic></topicref></map><ditavalref href='kettle.ditaval'/>"
+      + "</mapref><mapref href='body.ditamap' keyscope='blender'><map>"
+      + "<keydef keys='w' href='sharp.dita' product='blender'/>"
+      + "<topicref href='t.dita' resolved-keyscope='blender'><topic id='t'><title>T</title>"
+      + "<body><p><keyword>Blender</keyword></p><note>Sharp blades</note></body></topic>"
+      + "</topicref></map><ditavalref href='blender.ditaval'/></mapref></map>",
+  )
+}
+
+test "a branch can't use the other product's definition" with scenarios {
+  check_case(
+    "root.ditamap",
+    [
+      ("blender.ditaval", "<val><prop att='product' val='kettle' action='exclude'/></val>"),
+      (
+        "root.ditamap",
+        "<map><keydef keys='w' href='hot.dita' product='kettle'/>"
+          + "<keydef keys='w' href='sharp.dita' product='blender'/><topicref href='t.dita'>"
+          + "<ditavalref href='blender.ditaval'/></topicref></map>",
+      ),
+      (
+        "hot.dita",
+        "<topic id='w'><title>T</title><body><note id='care'>Hot water</note></body></topic>",
+      ),
+      (
+        "sharp.dita",
+        "<topic id='w'><title>T</title><body><note id='care'>Sharp blades</note></body>"
+          + "</topic>",
+      ),
+      ("t.dita", "<topic id='t'><title>T</title><body><note conkeyref='w/care'/></body></topic>"),
+    ],
+    exit_code: 1,
+    error_has: "w/care",
+  )
+}
+
+test "a misspelled action is refused" with scenarios {
+  check_case(
+    "--filter blender.ditaval root.ditamap",
+    [
+      ("blender.ditaval", "<val><prop att='product' val='kettle' action='exlude'/></val>"),
+      ("root.ditamap", "<map><topicref href='t.dita'/></map>"),
+      (
+        "t.dita",
+        "<topic id='t'><title>T</title><body><p product='kettle'>Descale it.</p></body>"
+          + "</topic>",
+      ),
+    ],
+    exit_code: 2,
+    error_has: "blender.ditaval",
+  )
+}
+
+test "two ditavalrefs in one element are refused" with scenarios {
+  check_case(
+    "root.ditamap",
+    [
+      ("blender.ditaval", "<val><prop att='product' val='kettle' action='exclude'/></val>"),
+      ("kettle.ditaval", "<val><prop att='product' val='blender' action='exclude'/></val>"),
+      (
+        "root.ditamap",
+        "<map><topicref href='t.dita'><ditavalref href='kettle.ditaval'/>"
+          + "<ditavalref href='blender.ditaval'/></topicref></map>",
+      ),
+      (
+        "t.dita",
+        "<topic id='t'><title>T</title><body><p product='kettle'>Descale it.</p></body>"
+          + "</topic>",
+      ),
+    ],
+    exit_code: 1,
+    error_has: "ditavalref",
+  )
+}
