@@ -66,16 +66,56 @@ def check_many_guests(count=30_000):
     assert result.returncode == 1 and '<xref keyref="k7">' in error, error
 
 
-def flatten_chain(length, end):
+def write_filter(product):
+    """Writes a filter that keeps only one product, and returns a ditavalref for it."""
+    props = f"<prop att='product' action='exclude'/><prop att='product' val='{product}' action='include'/>"
+    Path(f"{product}.ditaval").write_text(f"<val>{props}</val>")
+    return f"<ditavalref href='{product}.ditaval'/>"
+
+
+def check_filtered_branches(products=10, topics=1000, notes=10):
+    """The products share every file, and only their filters tell them apart."""
+    names = [f"p{product}" for product in range(products)]
+    for topic in range(topics):
+        write_topic(f"{topic}.dita", "".join(f"<note conkeyref='w/n{n}'/>" for n in range(notes)))
+    note = "<note id='n{n}' product='{name}'>{name}.{n} <ph keyref='name'/></note>"
+    write_topic("w.dita", "".join(note.format(n=n, name=name) for name in names for n in range(notes)))
+    texts = "".join(f"<linktext product='{name}'>{name}</linktext>" for name in names)
+    keys = f"<keydef keys='w' href='w.dita'/><keydef keys='name'><topicmeta>{texts}</topicmeta></keydef>"
+    references = "".join(f"<topicref href='{topic}.dita'/>" for topic in range(topics))
+
+    result = flatten(keys + "".join(f"<part>{write_filter(name)}{references}</part>" for name in names))
+    assert (result.returncode, result.stderr) == (0, ""), result.stderr
+    chapters = ElementTree.fromstring(result.stdout.encode()).findall("part")
+    assert len(chapters) == products
+    for name, chapter in zip(names, chapters):
+        found = ["".join(note.itertext()) for note in chapter.iter("note")]
+        assert found == [f"{name}.{n} {name}" for n in range(notes)] * topics
+
+
+def check_filtered_ranges(count=40_000):
+    """Looking for a kept end of a range mustn't take time for all that follows. This needs a second."""
+    pairs = (f"<p id='a{n}'>{n}</p>\n<p id='b{n}' product='kettle'>hot</p>\n" for n in range(count))
+    write_topic("list.dita", "".join(pairs))
+    for start in ["conref='list.dita#t", "conkeyref='list"]:
+        write_topic("a.dita", "".join(f"<p {start}/a{n}' conrefend='list.dita#t/b{n}'/>" for n in range(count)))
+        content = "<keydef keys='list' href='list.dita'/><topicref href='a.dita'/>"
+        result = flatten(write_filter("blender") + content, timeout=30)
+        body = ElementTree.fromstring(result.stdout.encode()).find(".//body")
+        assert "".join(body.itertext()).split() == [str(n) for n in range(count)]
+
+
+def flatten_chain(length, end, ditavalref=""):
     write_topic("a.dita", "<div conref='chain.dita#t/d0'/>")
     links = "\n".join(f"<div id='d{n}' conref='#t/d{n + 1}'/>" for n in range(length))
     write_topic("chain.dita", f"{links}\n<div id='d{length}'>{end}</div>")
-    return flatten("<topicref href='a.dita'/>")
+    return flatten(f"{ditavalref}<topicref href='a.dita'/>")
 
 
 def check_deep_nesting():
-    deep = flatten_chain(1990, "<b>" * 990 + "end" + "</b>" * 990)
-    assert deep.returncode == 0 and "<b>end</b>" in deep.stdout, deep.stderr
+    for ditavalref in ["", write_filter("blender")]:
+        deep = flatten_chain(1990, "<b>" * 990 + "end" + "</b>" * 990, ditavalref)
+        assert deep.returncode == 0 and "<b>end</b>" in deep.stdout, deep.stderr
 
     ring = flatten_chain(1990, "<div conref='#t/d0'/>")
     assert ring.returncode == 1 and ring.stderr.count(" leads to ") == 1991
@@ -96,5 +136,7 @@ def check_wide_ring(length=1500):
 check_large_manual()
 check_wide_library()
 check_many_guests()
+check_filtered_branches()
+check_filtered_ranges()
 check_deep_nesting()
 check_wide_ring()
