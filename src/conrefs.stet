@@ -62,7 +62,8 @@ fn Resolver.expand_in_outline(edit self, site: Site) -> List<Part> {
   claim before Resolver.look_up(_, _, scope) { scope == site.context.scope }
   claim uses_only_own_keys(@keys, site.context.scope)
 
-  if @is_excluded(@library.fate(site.id, site.context.filters)) { return [:excluded(site.id)] }
+  fate = @library.fate(site.id, @library.listed(site.context.filters))
+  if @is_excluded(fate) { return [:excluded(site.id)] }
   element = @library.element(site.id)
   attributes = element.attributes.map(attribute => Attribute {
     name: attribute.name,
@@ -216,7 +217,7 @@ fn Resolver.content_reference(edit self, borrower: Piece) -> Step? {
   Step { source: site.id, attribute: "conref", target }
 }
 
-fn Resolver.range_end(self, start: Id, filters: [Filter], is_end: fn(Id) -> Bool) -> Id {
+fn Resolver.range_end(self, start: Id, filters: Filters, is_end: fn(Id) -> Bool) -> Id {
   if @library.siblings_through(start, is_end)?.last() is some(:element(id)) {
     return @library.kept_sibling_like(id, filters) else id
   }
@@ -239,7 +240,7 @@ fn Resolver.find_content(edit self, address: Str, site: Site) -> Id {
   // The element that's meant may have been borrowed along with the reference to it.
   topics = [used_in, written_in]
   topic = topics.first_where(id => @library.has_member(id, name, filters))
-    else topics.first_where(id => @library.has_member(id, name, []))
+    else topics.first_where(id => @library.has_member(id, name, none))
     else written_in
   @library.member(topic, name, filters)
 }
@@ -269,6 +270,7 @@ fn Resolver.inherited_attributes(self, site: Site) -> List<Attribute> {
 
 // Leaves out the language and namespaces that an element already gets from those around it.
 fn Resolver.not_in_force(self, attributes: [Attribute], at: Id) -> List<Attribute> {
+  if attributes.is_empty() { return [] }
   present = @library.xml_context(at)
   attributes.filter(each => xml.value_of(present, each.name) != each.value)
 }
@@ -289,7 +291,7 @@ fn Resolver.check_type(edit self, borrower: Id, lender: Id) {
 }
 
 // The first reference to a topic that isn't published, and the filters of every one.
-type Unpublished { source: Id, filterings: Set<List<Filter>> = Set() }
+type Unpublished { source: Id, filterings: Set<Filters> = Set() }
 
 fn Resolver.note_unpublished(edit self, address: Str, reference: Site) {
   file = address.cut('#').0

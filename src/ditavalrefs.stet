@@ -29,9 +29,9 @@ fn Resolver.apply_ditavalref(edit self, take piece: Piece) -> Part? {
     if @is_excluded(@library.own_fate(source, filter)) { return :excluded(source) }
   }
 
-  // A cycle meets the same filter again, and has to arrive in the same context to be noticed.
-  piece.content.context.filters.push_unique(filter)
-  for edit attribute in piece.attributes { attribute.site.context.filters.push_unique(filter) }
+  filters = @library.extended(piece.content.context.filters, [filter])
+  piece.content.context.filters = filters
+  for edit attribute in piece.attributes { attribute.site.context.filters = filters }
   :piece(piece)
 }
 
@@ -57,7 +57,7 @@ fn Resolver.kept_ditavalrefs(edit self, parent: Site) -> List<(Id, Piece)> {
   found
 }
 
-fn Resolver.warn_of_dropped_ditavalrefs(edit self, borrower: Id, filters: [Filter]) {
+fn Resolver.warn_of_dropped_ditavalrefs(edit self, borrower: Id, filters: Filters) {
   for id in @written_ditavalrefs(borrower) {
     if not @library.excludes(id, filters) {
       @warn(id, "href", "its parent borrows, so this is dropped and filters nothing")
@@ -80,9 +80,10 @@ fn Resolver.check_ditavalref(edit self, piece: Piece) {
 // A definition outside a branch wins whatever the branch's filter makes of it, so the branch could
 // get another product's warning. A dot in a key's name shows that the writer meant that.
 fn Resolver.check_definitions(edit self, key: Key, reference: Attribute) {
-  if split_keyref(reference.value).0.has('.') { return }
+  filters = reference.site.context.filters
+  if filters is none or split_keyref(reference.value).0.has('.') { return }
   for definition in key.definitions {
-    if @excludes_definition(definition, reference.site.context.filters) {
+    if @excludes_definition(definition, filters) {
       described = @library.describe(definition.id)
       fail Unresolved {
         reason: "this branch's filter excludes the definition that wins, {described}",
@@ -94,8 +95,9 @@ fn Resolver.check_definitions(edit self, key: Key, reference: Attribute) {
   }
 }
 
-fn Resolver.excludes_definition(edit self, definition: Definition, filters: [Filter]) -> Bool {
-  untried = filters.filter(filter => not definition.filters().has(filter))
+fn Resolver.excludes_definition(edit self, definition: Definition, filters: Filters) -> Bool {
+  passed = @library.listed(definition.filters())
+  untried = @library.listed(filters).filter(filter => not passed.has(filter))
   not untried.is_empty()
     and definition.piece.route().any(id => @is_excluded(@library.fate(id, untried)))
 }

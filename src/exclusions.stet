@@ -3,9 +3,13 @@
 part of library
 
 pub type DitavalId = index of Library.ditavals
+pub type FilterListId = index of Library.filter_lists
 
 // A branch's filter doesn't judge the ditavalref that names it, or the branch by what's around it.
 pub data Filter { ditaval: DitavalId, branch: Id? = none, ditavalref: Id? = none }
+
+// The filters that are in force, if any. Every site has these, so they have to be cheap to copy.
+pub type Filters = FilterListId?
 
 // `grouped` names an element and its attribute, which can't be judged.
 pub type Fate = kept | excluded | grouped(Id, Text)
@@ -22,10 +26,26 @@ pub fn Library.branch_filter(edit self, address: Str, branch: Id, ditavalref: Id
   filter
 }
 
+pub fn Library.listed(self, filters: Filters) -> [Filter] { @filter_lists[filters else return []] }
+
+// Adds those that aren't in force yet. A cycle meets the same filters again, and has to arrive in
+// the same context to be noticed.
+pub fn Library.extended(edit self, filters: Filters, more: [Filter]) -> Filters {
+  if more.all(filter => @listed(filters).has(filter)) { return filters }
+  var list = copy @listed(filters)
+  for filter in more { list.push_unique(filter) }
+  if @filter_list_ids.get(list) is some(id) { return id }
+
+  @filter_lists.push(list)
+  id = FilterListId.at(@filter_lists, @filter_lists.size - 1)
+  @filter_list_ids[list] = id
+  id
+}
+
 // Returns true if one of these filters was read from this address.
-pub fn Library.is_in_force(self, address: Str, filters: [Filter]) -> Bool {
+pub fn Library.is_in_force(self, address: Str, filters: Filters) -> Bool {
   @ditavals_by_path.get(uri.file_path(address, @map_folder)) is some(id)
-    and filters.any(filter => filter.ditaval == id)
+    and @listed(filters).any(filter => filter.ditaval == id)
 }
 
 fn Library.load_ditaval(edit self, path: Str) -> DitavalId {
@@ -74,29 +94,31 @@ pub fn Library.own_fate(self, id: Id, filter: Filter) -> Fate {
   }
 }
 
-pub fn Library.excludes(self, id: Id, filters: [Filter]) -> Bool { @fate(id, filters) == :excluded }
+pub fn Library.excludes(self, id: Id, filters: Filters) -> Bool {
+  filters is not none and @fate(id, @listed(filters)) == :excluded
+}
 
-pub fn Library.excludes_parent(self, id: Id, filters: [Filter]) -> Bool {
+pub fn Library.excludes_parent(self, id: Id, filters: Filters) -> Bool {
   @element(id).parent is some(parent) and @excludes(parent, filters)
 }
 
 // Returns the first kept element. If all are excluded, it prefers one that can still be the end of
 // a range that has something left.
-fn Library.choose(self, candidates: [Id], filters: [Filter]) -> Id? {
+fn Library.choose(self, candidates: [Id], filters: Filters) -> Id? {
   candidates.first_where(id => not @excludes(id, filters))
     else candidates.first_where(id => not @excludes_parent(id, filters))
     else candidates.first()
 }
 
 // A <dita> element only wraps topics, so if they're all excluded, an address finds nothing else.
-fn Library.first_of_excluded_topics(self, root: Id, filters: [Filter]) -> Id? {
+fn Library.first_of_excluded_topics(self, root: Id, filters: Filters) -> Id? {
   if @element(root).name != "dita" { return none }
   topics = @child_ids(root)
   if topics.all(id => @excludes(id, filters)) { topics.first() } else { none }
 }
 
 // Returns the first kept element with this one's id, among it and its later siblings.
-pub fn Library.kept_sibling_like(self, id: Id, filters: [Filter]) -> Id? {
+pub fn Library.kept_sibling_like(self, id: Id, filters: Filters) -> Id? {
   if not @excludes(id, filters) { return id }
   element = @element(id)
   @namesakes(id).first_where(other => {
@@ -107,21 +129,22 @@ pub fn Library.kept_sibling_like(self, id: Id, filters: [Filter]) -> Id? {
 }
 
 // Returns the name of a filtering attribute for which an element has its own value.
-pub fn Library.filtering_attribute(self, id: Id, filters: [Filter]) -> Text? {
+pub fn Library.filtering_attribute(self, id: Id, filters: Filters) -> Text? {
   element = @element(id)
   element.attributes.first_where(
-    attribute => filters.any(filter => @ditavals[filter.ditaval].judges(attribute))
+    attribute => @listed(filters).any(filter => @ditavals[filter.ditaval].judges(attribute))
   )?.name
 }
 
-fn Library.note_use(edit self, root: Id, filters: [Filter]) {
+fn Library.note_use(edit self, root: Id, filters: Filters) {
   if not @pushes.is_empty() { @files[@elements[root].file].filterings.add(filters) }
 }
 
 // Returns the elements with a conaction that are kept in some use of their file.
 pub fn Library.kept_pushes(self) -> List<Id> {
   @pushes.filter(id => {
-    @file(id).filterings.any(filters => not @excludes(id, filters + @branch_filters_around(id)))
+    @file(id).filterings
+      .any(filters => @fate(id, @branch_filters_around(id) + @listed(filters)) != :excluded)
   })
 }
 

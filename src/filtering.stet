@@ -23,7 +23,7 @@ fn Resolver.is_blank(edit self, site: Site) -> Bool {
   claim uses_only_own_keys(@keys, site.context.scope)
 
   // After a runaway, a look at a child would use up the one visit to what it borrows.
-  may_lose_children = not site.context.filters.is_empty() and not @problems.has_runaway
+  may_lose_children = site.context.filters is not none and not @problems.has_runaway
   element = @library.element(site.id)
   for child in element.children {
     is_blank = match child {

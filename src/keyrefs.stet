@@ -81,7 +81,7 @@ fn Resolver.describe_scope(self, scope: ScopeId) -> Text {
   if scope == keys.root_scope { "the root scope" } else { "the scope {@keys.label(scope)}" }
 }
 
-fn Resolver.find_key_content(edit self, key: Key, filters: [Filter]) -> Id {
+fn Resolver.find_key_content(edit self, key: Key, filters: Filters) -> Id {
   claim if succeeds { is_nothing_lost() }
 
   definition = key.last()
@@ -94,12 +94,13 @@ fn Resolver.find_key_content(edit self, key: Key, filters: [Filter]) -> Id {
 }
 
 // Returns the topic or the map that a key's href gives for the id after its slash.
-fn Resolver.find_container(edit self, href: Str, member: Str, filters: [Filter]) -> Id {
+fn Resolver.find_container(edit self, href: Str, member: Str, filters: Filters) -> Id {
   claim if succeeds { is_nothing_lost() }
 
   found = @library.find(href, filters)
   topic = @library.first_topic(found, filters)
-  @library.container_for(member, topic, @library.first_topic(found, []))
+  if filters is none { return @library.container(topic) }
+  @library.container_for(member, topic, @library.first_topic(found, none))
 }
 
 // Replaces an element's keyref with the key's address, and returns the key. If that isn't defined,
@@ -219,12 +220,16 @@ fn Resolver.flatten_key_text(edit self, site: Site, edit user: Piece) -> List<xm
   // If it borrows a range, only the first element counts, as it would if they were written out.
   parts = @expand(site)
   element = @library.element(site.id)
-  first = parts.first_where(part => part is :piece(piece) and piece.name == element.name)
-  some(:piece(holder)) = first
-    else return if parts.first() is some(:excluded(_)) { none } else { [] }
-  namespaces = holder.attributes.filter(attribute => xml.declares_namespace(attribute.name))
-  user.add_missing(@not_in_force(namespaces, at: user.content.id))
-  @flatten_piece(holder).children
+  is_first_left_out = parts.first() is some(:excluded(_))
+  for part in take parts {
+    :piece(holder) = take part else continue
+    if holder.name != element.name { continue }
+    namespaces = holder.attributes.filter(attribute => xml.declares_namespace(attribute.name))
+    user.add_missing(@not_in_force(namespaces, at: user.content.id))
+    return @flatten_piece(holder).children
+  }
+
+  if is_first_left_out { none } else { [] }
 }
 
 // Returns the step to the element that holds a key's text. Keys in that text are looked up where
@@ -245,13 +250,13 @@ fn Resolver.find_key_text(
   }
 
   // The text has to pass its user's filters, and those of each definition on the way to it.
-  var filters = copy reference.site.context.filters
+  var filters = reference.site.context.filters
   for at, definition in key.definitions {
     proof keys.encloses_through(@keys, definition.place.scope)
-    for filter in definition.filters() { filters.push_unique(filter) }
+    filters = @library.extended(filters, copy @library.listed(definition.filters()))
     if @excludes_definition(definition, filters) { continue }
 
-    context = Context { scope: definition.place.scope, filters: copy filters }
+    context = Context { scope: definition.place.scope, filters }
     start = Site { id: definition.piece.content.id, context }
     for path in usage.sources.words() {
       (element, lenders) = @descendant(start, "topicmeta/{path}", left_out) else continue

@@ -32,7 +32,7 @@ type File {
   name: Text,
   address: Text,
   is_map: Bool,
-  filterings: Set<List<Filter>> = Set(),  // The filters of each use, which only pushes need.
+  filterings: Set<Filters> = Set(),  // The filters of each use, which only pushes need.
 }
 
 type Stored { element: Frozen<Element>, file: FileId }
@@ -49,6 +49,8 @@ pub type Library {
   pushes: List<Id> = [],                       // The elements that have a conaction.
   ditavals: List<Ditaval> = [],
   ditavals_by_path: Map<Text, DitavalId> = Map(),
+  filter_lists: List<List<Filter>> = [],
+  filter_list_ids: Map<List<Filter>, FilterListId> = Map(),
   branch_filters: Map<Id, Filter> = Map(),
 }
 
@@ -91,7 +93,7 @@ pub fn Library.rebase(self, address: Str, written_on: Id) -> Text {
 
 // Returns the element that an address names, which is the root if it has no fragment. It's an
 // excluded one only if the address finds nothing else.
-pub fn Library.find(edit self, address: Str, filters: [Filter]) -> Id { @locate(address, filters) }
+pub fn Library.find(edit self, address: Str, filters: Filters) -> Id { @locate(address, filters) }
 
 // Returns the topic or the map that an address leads into, in a file that the manual can do
 // without. A failure of `find`, `first_topic` or `member` is proved to stop the manual, so this
@@ -100,10 +102,10 @@ pub fn Library.find_optional_container(
   edit self,
   address: Str,
   member: Str,
-  filters: [Filter],
+  filters: Filters,
 ) -> Id {
   found = @locate(address, filters)
-  @container_for(member, @locate_first_topic(found, filters), @locate_first_topic(found, []))
+  @container_for(member, @locate_first_topic(found, filters), @locate_first_topic(found, none))
 }
 
 fn Library.path_of(self, address: Str) -> Text {
@@ -114,7 +116,7 @@ fn Library.path_of(self, address: Str) -> Text {
   uri.file_path(address, @map_folder)
 }
 
-fn Library.locate(edit self, address: Str, filters: [Filter]) -> Id {
+fn Library.locate(edit self, address: Str, filters: Filters) -> Id {
   root = @load(@path_of(address))
   @note_use(root, filters)
   encoded = address.cut('#').1 else ""
@@ -131,11 +133,11 @@ fn Library.locate(edit self, address: Str, filters: [Filter]) -> Id {
 }
 
 // A <dita> element only wraps topics, and an address of its file means the first of them.
-pub fn Library.first_topic(self, id: Id, filters: [Filter]) -> Id {
+pub fn Library.first_topic(self, id: Id, filters: Filters) -> Id {
   @locate_first_topic(id, filters)
 }
 
-fn Library.locate_first_topic(self, id: Id, filters: [Filter]) -> Id {
+fn Library.locate_first_topic(self, id: Id, filters: Filters) -> Id {
   if @element(id).name != "dita" { return id }
   @choose(@child_ids(id), filters) else fail Unresolved { reason: "{@describe(id)} has no topic" }
 }
@@ -166,9 +168,9 @@ pub fn Library.container(self, id: Id) -> Id {
 // without filters. An id that's only in an excluded topic is excluded, and not missing.
 pub fn Library.container_for(self, name: Str, filtered: Id, unfiltered: Id) -> Id {
   kept = @container(filtered)
-  if @has_member(kept, name, []) { return kept }
+  if @has_member(kept, name, none) { return kept }
   first = @namesakes(@container(unfiltered)).first() else @container(unfiltered)
-  if @has_member(first, name, []) { first } else { kept }
+  if @has_member(first, name, none) { first } else { kept }
 }
 
 // Returns all the elements that have the same address as this one, if it has an id.
@@ -195,16 +197,16 @@ pub fn Library.xml_context(self, id: Id) -> List<xml.Attribute> {
   found
 }
 
-pub fn Library.has_member(self, container: Id, name: Str, filters: [Filter]) -> Bool {
+pub fn Library.has_member(self, container: Id, name: Str, filters: Filters) -> Bool {
   @members.get((container, name)) is some(ids) and ids.any(id => not @excludes(id, filters))
 }
 
 // Returns the first kept element with this id in a topic or a map, leaving out nested topics.
-pub fn Library.member(self, container: Id, name: Str, filters: [Filter]) -> Id {
+pub fn Library.member(self, container: Id, name: Str, filters: Filters) -> Id {
   @locate_member(container, name, filters)
 }
 
-fn Library.locate_member(self, container: Id, name: Str, filters: [Filter]) -> Id {
+fn Library.locate_member(self, container: Id, name: Str, filters: Filters) -> Id {
   @choose(@members.get((container, name)) else [], filters) else {
     place = "the <{@element(container).name}> at {@location(container)}"
     fail Unresolved { reason: "{place} has no element with the id \"{name}\"" }
@@ -212,7 +214,7 @@ fn Library.locate_member(self, container: Id, name: Str, filters: [Filter]) -> I
 }
 
 // Adds a file's pushes to the list. One that's missing has none, and few files need parsing.
-pub fn Library.load_if_it_pushes(edit self, address: Str, filterings: Set<List<Filter>>) {
+pub fn Library.load_if_it_pushes(edit self, address: Str, filterings: Set<Filters>) {
   path = uri.file_path(address, @map_folder)
   if not @by_path.has(path) and may_push(path) { _ = @load(path) }
   some(:root(root)) = @by_path.get(path) else return

@@ -17,7 +17,7 @@ with Fs, Disk, FileInfo, FileControl = sample_disk()
 
 fn found(address: Str) -> Text {
   var library = Library("/doc", "/")
-  id = library.find(address, []) catch e { return e.reason }
+  id = library.find(address, none) catch e { return e.reason }
   "{library.location(id)} {library.element(id).name}"
 }
 
@@ -42,7 +42,7 @@ test "an address that leads nowhere says why" {
 
 test "a file is read once, and its links are respelled" {
   var library = Library("/doc", "/")
-  image = library.find("t/a.dita#a/i", [])
-  expect library.find("../doc/t/./a.dita#a/i", []) == image
+  image = library.find("t/a.dita#a/i", none)
+  expect library.find("../doc/t/./a.dita#a/i", none) == image
   expect library.element(image).attribute("href") == "logo.png"
 }

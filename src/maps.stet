@@ -57,7 +57,7 @@ fn Link.direct(href: Attribute) -> Link { Link { reference: href, address: href.
 // An element that has a keys attribute.
 type Definition { id: Id, piece: Piece, place: Place, order: Int }
 
-fn Definition.filters(self) -> [Filter] { @piece.content.context.filters }
+fn Definition.filters(self) -> Filters { @piece.content.context.filters }
 
 fn Resolver.outline(edit self, site: Site, place: Place) -> List<Entry> {
   claim every entry in result {

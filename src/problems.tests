@@ -15,7 +15,7 @@ with Fs, Disk, FileInfo, FileControl = sample_disk()
 
 // Follows references from each named element to the next, and reports any cycle.
 fn walk(names: [Str], edit library: Library, edit problems: Problems) {
-  ids = names.map(name => library.find("m.ditamap#{name}", []))
+  ids = names.map(name => library.find("m.ditamap#{name}", none))
   var path = Trail.start
   for at in 1..ids.size {
     target = Target { element: ids[at], context: Context {} }

@@ -2,7 +2,7 @@
 // it refers to.
 import ./dita { Cascade, KeyTextUsage }
 import ./keys { KeySpace, ScopeId }
-import ./library { Filter, Id, Library, Unresolved }
+import ./library { Filter, Filters, Id, Library, Unresolved }
 import ./problems { Problems }
 import ./trail { Context, Cycle, Step, Target, Trail, history }
 import ./uri
@@ -24,7 +24,8 @@ type Resolver {
   guests: Guests = Guests {},
   unpublished_topics: Map<Text, Unpublished> = Map(),  // These are keyed by their addresses.
   problems: Problems = Problems(),
-  explored: Set<Target> = Set(),  // The targets that were entered after a runaway was found.
+  // The targets that were entered after a runaway was found.
+  explored: Set<(Target, Filter?)> = Set(),
 }
   // A definition competes in the scope and at the depth of its place.
   claim every scope: ScopeId, binding: keys.Binding {
@@ -96,7 +97,8 @@ pub fn flatten(take library: Library, root_address: Str, filter_paths: [Str]) ->
 
   claim if succeeds and result.document is none { not result.messages.is_empty() }
 
-  filters = filter_paths.map(path => library.manual_filter(path))
+  given = filter_paths.map(path => library.manual_filter(path))
+  filters = library.extended(none, given)
   root = library.find(root_address, filters)
   if library.element(root).kind != :map {
     fail Unresolved { reason: "{library.describe(root)} isn't a map" }
@@ -156,8 +158,8 @@ fn Resolver.follow(edit self, site: Site, step: Step) -> Site? {
   // each target finds them, where trying every path through a tangle could take years. Each path
   // may gather a different list of filters, so only the newest tells two visits apart.
   if @problems.has_runaway {
-    var visit = step.target
-    visit.context.filters = step.target.context.filters.last_items(1)
+    unfiltered = Target { ..step.target, context: Context { ..step.target.context, filters: none } }
+    visit: (Target, Filter?) = (unfiltered, @library.listed(step.target.context.filters).last())
     if @explored.has(visit) { return none }
     @explored.add(visit)
   }

@@ -1,13 +1,13 @@
 // The references that were followed to reach the content in hand. A trail is never changed, only
 // extended into a new one, so what one element has borrowed is no concern of its siblings.
 import ./keys { ScopeId }
-import ./library { Filter, Id }
+import ./library { Filters, Id }
 
 // Where an element ends up, which its meaning depends on.
 pub data Context {
   scope: ScopeId? = none,  // This is none while the keys are still being collected.
   topic: Id? = none,       // The topic that it ends up in.
-  filters: List<Filter> = [],
+  filters: Filters = none,
 
   // The map, the topic or the key's text that the last href or keyref led to. Whether such a link
   // is followed depends on who borrows it, and where, so an element may be borrowed again beyond
@@ -23,7 +23,7 @@ pub data Target {
 }
 
 // Returns the target of an href or a keyref.
-pub fn Target.of_link(element: Id, scope: ScopeId?, filters: [Filter]) -> Target {
+pub fn Target.of_link(element: Id, scope: ScopeId?, filters: Filters) -> Target {
   Target { element, context: Context { scope, filters, link_target: element } }
 }
 
