@@ -48,6 +48,19 @@ spec fn are_all_in(parts: [Part], scope: ScopeId?) -> Bool {
   }
 }
 
+// True if these are the same elements and text as before, whatever their names and attributes.
+spec fn have_same_content(parts: [Part], before: [Part]) -> Bool {
+  parts.size == before.size and every at, part in parts {
+    if part is :piece(piece) {
+      before[at] is :piece(lent)
+        and piece.content.id == lent.content.id
+        and piece.content.context == lent.content.context
+    } else {
+      before[at] == part
+    }
+  }
+}
+
 // A conkeyref was met while the keys were still being collected.
 type NeedsKeys {}
 
@@ -57,7 +70,10 @@ fn Resolver.expand(edit self, site: Site) -> List<Part> {
 }
 
 fn Resolver.expand_in_outline(edit self, site: Site) -> List<Part> {
-  claim if succeeds { @problems.has_error or result.first() is some(:piece(_)) }
+  claim if succeeds {
+    @problems.has_error or is_anything_excluded() or result.first() is some(:piece(_))
+  }
+
   claim if succeeds { are_all_in(result, site.context.scope) }
   claim before Resolver.look_up(_, _, scope) { scope == site.context.scope }
   claim uses_only_own_keys(@keys, site.context.scope)
@@ -99,17 +115,25 @@ fn Resolver.expand_in_outline(edit self, site: Site) -> List<Part> {
 
   // The borrowed elements are siblings, so they inherit alike.
   inherited = @not_in_force(@inherited_attributes(start), at: site.id) + left_behind
-  for edit part in parts {
-    :piece(borrowed) = edit part else continue
-    borrowed.add_missing(inherited)
-    borrowed.borrowed_through = [site.id] + reference.through + borrowed.borrowed_through
-  }
-
+  mark_as_borrowed(edit parts, inherited, route: [site.id] + reference.through)
   parts
 }
 
+fn mark_as_borrowed(edit parts: List<Part>, inherited: [Attribute], route: [Id]) {
+  claim have_same_content(parts, old parts)
+
+  for edit part in parts {
+    :piece(borrowed) = edit part else continue
+    borrowed.add_missing(inherited)
+    borrowed.borrowed_through = copy route + borrowed.borrowed_through
+  }
+}
+
 fn Resolver.expand_range(edit self, start: Site, end: Id?) -> List<Part> {
-  claim if succeeds { @problems.has_error or result.first() is some(:piece(_)) }
+  claim if succeeds {
+    @problems.has_error or is_anything_excluded() or result.first() is some(:piece(_))
+  }
+
   claim if succeeds { are_all_in(result, start.context.scope) }
   claim before Resolver.look_up(_, _, scope) { scope == start.context.scope }
   claim uses_only_own_keys(@keys, start.context.scope)
@@ -125,7 +149,7 @@ fn Resolver.expand_range(edit self, start: Site, end: Id?) -> List<Part> {
     invariant if at == 0 {
       parts.is_empty()
     } else {
-      @problems.has_error or parts.first() is some(:piece(_))
+      @problems.has_error or is_anything_excluded() or parts.first() is some(:piece(_))
     }
 
     match sibling {
@@ -140,14 +164,7 @@ fn Resolver.expand_range(edit self, start: Site, end: Id?) -> List<Part> {
 // The borrower's id goes to the first borrowed element, and its other attributes go to every one of
 // that type. The first and the last lose their own ids.
 fn hand_over(edit parts: List<Part>, borrower: Piece, lent_name: Str) {
-  claim parts.size == (old parts).size
-  claim every at, part in parts {
-    if part is :piece(piece) {
-      (old parts)[at] is :piece(lent) and piece.content.context == lent.content.context
-    } else {
-      (old parts)[at] is :leaf(_)
-    }
-  }
+  claim have_same_content(parts, old parts)
 
   var without_id = copy borrower
   without_id.remove("id")

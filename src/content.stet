@@ -2,13 +2,16 @@
 part of resolver
 
 fn Resolver.flatten_content(edit self, site: Site) -> List<xml.Node> {
-  claim @problems.has_error or not result.is_empty()
+  claim @problems.has_error or is_anything_excluded() or not result.is_empty()
   claim uses_only_own_keys(@keys, site.context.scope)
 
   parts = @expand(site)
   @warn_if_unpublished(site, parts)
   var nodes = List<xml.Node>()
-  for part in take parts {
+  spec starts_with_piece = parts.first() is some(:piece(_))
+  for at, part in take parts {
+    invariant if at > 0 and starts_with_piece { not nodes.is_empty() }
+
     match take part {
       :piece(piece) => nodes.push(:element(@flatten_piece(piece)))
       :leaf(node) => nodes.push(node)
@@ -31,7 +34,9 @@ fn Resolver.flatten_piece(edit self, take piece: Piece) -> xml.Element {
 }
 
 fn Resolver.flatten_children(edit self, take parent: Site) -> List<xml.Node> {
-  claim @problems.has_error or result.size >= (old @library).element(parent.id).children.size
+  claim @problems.has_error
+    or is_anything_excluded()
+    or result.size >= (old @library).element(parent.id).children.size
   claim uses_only_own_keys(@keys, (old parent).context.scope)
 
   element = @library.element(parent.id)

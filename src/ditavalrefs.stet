@@ -2,9 +2,32 @@
 // each site in that branch, through every reference.
 part of resolver
 
+fn Resolver.apply_ditavalrefs(edit self, take parts: List<Part>) -> List<Part> {
+  claim if (old parts).first() is some(:piece(_)) {
+    @problems.has_error or is_anything_excluded() or result.first() is some(:piece(_))
+  }
+
+  var filtered = List<Part>()
+  for at, part in take parts {
+    invariant if at == 0 { filtered.is_empty() }
+    invariant if at > 0 and (old parts).first() is some(:piece(_)) {
+      @problems.has_error or is_anything_excluded() or filtered.first() is some(:piece(_))
+    }
+
+    match take part {
+      :piece(piece) => filtered.push(@apply_ditavalref(piece) else continue)
+      other => filtered.push(other)
+    }
+  }
+
+  filtered
+}
+
 // Puts an element of a map under its own filter, if it has one. Returns none after an error, since
 // the branch's other problems may be in what that filter was meant to exclude.
 fn Resolver.apply_ditavalref(edit self, take piece: Piece) -> Part? {
+  claim @problems.has_error or is_anything_excluded() or result is some(:piece(_))
+
   if piece.borrowed_through.first() is some(borrower) {
     @warn_of_dropped_ditavalrefs(borrower, piece.content.context.filters)
   }

@@ -65,6 +65,8 @@ fn Library.load_ditaval(edit self, path: Str) -> DitavalId {
 // Judges an element, and those around it in its file. What's excluded causes no error, so a group
 // counts only if the element would otherwise be kept.
 pub fn Library.fate(self, id: Id, filters: [Filter]) -> Fate {
+  claim if result == :excluded { Library.own_fate returned :excluded }
+
   var fate = Fate.kept
   for filter in filters {
     match @fate_under(id, filter) {
@@ -78,6 +80,8 @@ pub fn Library.fate(self, id: Id, filters: [Filter]) -> Fate {
 }
 
 fn Library.fate_under(self, id: Id, filter: Filter) -> Fate {
+  claim if result == :excluded { Library.own_fate returned :excluded }
+
   own = @own_fate(id, filter)
   if own == :excluded or filter.branch == id { return own }
   around = @fate_under(@element(id).parent else return own, filter)

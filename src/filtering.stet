@@ -1,6 +1,11 @@
 // What the filters leave out of a manual, and what the writer is told of that.
 part of resolver
 
+// True if a filter has excluded an element that would otherwise have been used.
+spec fn is_anything_excluded() -> Bool {
+  Resolver.is_excluded returned true and Library.own_fate returned :excluded
+}
+
 // Takes the fate of an element that the manual needs, and so refuses one that can't be judged.
 fn Resolver.is_excluded(edit self, fate: library.Fate) -> Bool {
   if fate is :grouped(holder, attribute) {

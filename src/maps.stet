@@ -64,7 +64,7 @@ fn Resolver.outline(edit self, site: Site, place: Place) -> List<Entry> {
     if entry is :branch(branch) { branch.outer == place }
   }
 
-  claim @problems.has_error or not result.is_empty()
+  claim @problems.has_error or is_anything_excluded() or not result.is_empty()
 
   element = @library.element(site.id)
   if dita.is_metadata(element.name, element.attributes) { return [:metadata(site)] }
@@ -77,20 +77,20 @@ fn Resolver.outline(edit self, site: Site, place: Place) -> List<Entry> {
     return [:awaits_keys(site.in_scope(scope), later)]
   }
 
-  var parts = List<Part>()
-  for part in take expanded {
-    match take part {
-      :piece(piece) => parts.push(@apply_ditavalref(piece) else continue)
-      other => parts.push(other)
+  parts = @apply_ditavalrefs(expanded)
+  @warn_if_unpublished(site, parts)
+  var entries = List<Entry>()
+  for at, part in parts {
+    invariant if at > 0 and parts.first() is some(:piece(_)) { not entries.is_empty() }
+
+    match part {
+      :piece(piece) => entries.push(:branch(@outline_branch(piece, place)))
+      :leaf(node) => entries.push(:leaf(node))
+      :excluded(_) => {}
     }
   }
 
-  @warn_if_unpublished(site, parts)
-  parts.filter_map(part => match part {
-    :piece(piece) => Entry.branch(@outline_branch(piece, place))
-    :leaf(node) => Entry.leaf(node)
-    :excluded(_) => none
-  })
+  entries
 }
 
 fn Resolver.outline_branch(edit self, piece: Piece, outer: Place) -> Branch {
@@ -140,7 +140,7 @@ fn Resolver.outline_branch(edit self, piece: Piece, outer: Place) -> Branch {
 
 fn Resolver.outline_submap(edit self, referrer: Piece, link: Link, place: Place) -> List<Entry> {
   claim are_put_in(result, place.scope, place.map_depth + 1)
-  claim @problems.has_error or not result.is_empty()
+  claim @problems.has_error or is_anything_excluded() or not result.is_empty()
 
   scope: ScopeId? = if place.is_behind_key { place.scope } else { none }
   submap = @open(link, scope, wants_map: true) else return []
@@ -235,7 +235,7 @@ fn Resolver.next_position(edit self, place: Place) -> keys.Position {
 }
 
 fn Resolver.publish(edit self, take entries: List<Entry>, parent: Place) -> List<xml.Node> {
-  claim @problems.has_error or result.size >= entries.size
+  claim @problems.has_error or is_anything_excluded() or result.size >= entries.size
 
   var nodes = List<xml.Node>()
   for entry in take entries {
