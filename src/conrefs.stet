@@ -75,11 +75,11 @@ fn Resolver.expand_in_outline(edit self, site: Site) -> List<Part> {
   }
 
   claim if succeeds { are_all_in(result, site.context.scope) }
+  claim if succeeds { have_all_passed(result, site.context.filters) }
   claim before Resolver.look_up(_, _, scope) { scope == site.context.scope }
   claim uses_only_own_keys(@keys, site.context.scope)
 
-  fate = @library.fate(site.id, @library.listed(site.context.filters))
-  if @is_excluded(fate) { return [:excluded(site.id)] }
+  if @excludes(site.id, site.context.filters) { return [:excluded(site.id)] }
   element = @library.element(site.id)
   attributes = element.attributes.map(attribute => Attribute {
     name: attribute.name,
@@ -135,6 +135,7 @@ fn Resolver.expand_range(edit self, start: Site, end: Id?) -> List<Part> {
   }
 
   claim if succeeds { are_all_in(result, start.context.scope) }
+  claim if succeeds { have_all_passed(result, start.context.filters) }
   claim before Resolver.look_up(_, _, scope) { scope == start.context.scope }
   claim uses_only_own_keys(@keys, start.context.scope)
 
@@ -146,6 +147,7 @@ fn Resolver.expand_range(edit self, start: Site, end: Id?) -> List<Part> {
     else panic("range_end found this among them")
   var parts = List<Part>()
   for at, sibling in siblings {
+    invariant have_all_passed(parts, start.context.filters)
     invariant if at == 0 {
       parts.is_empty()
     } else {

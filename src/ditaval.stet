@@ -56,8 +56,28 @@ fn fault(element: xml.Element, message: Str) -> xml.Malformed {
   xml.Malformed { line: element.line, message }
 }
 
+// True if the closest prop that there is for a value excludes it.
+spec fn is_value_excluded(actions: Map<Subject, Action>, attribute: Text, value: Text) -> Bool {
+  if actions.has(:value(attribute, value)) { return actions[:value(attribute, value)] == :exclude }
+  if actions.has(:attribute(attribute)) { return actions[:attribute(attribute)] == :exclude }
+  actions.get(:everything) == :exclude
+}
+
+// True for a filtering attribute that has plain values of its own, which are all excluded.
+spec fn are_all_excluded(filter: Ditaval, attribute: xml.Attribute) -> Bool {
+  filter.filtering_attributes.has(attribute.name)
+    and attribute.value != dita.use_conref_target
+    and not (attribute.value.has('(') or attribute.value.has(')'))
+    and attribute.value.words().first() is not none
+    and every value in attribute.value.words().list() {
+      is_value_excluded(filter.actions, attribute.name, value)
+    }
+}
+
 // One excluded attribute settles it, even if another has a group.
 pub fn Ditaval.judge(self, attributes: [xml.Attribute]) -> Verdict {
+  claim (result == :excluded) == any attribute in attributes { are_all_excluded(self, attribute) }
+
   if attributes.any(each => @excludes(each)) { return :excluded }
   grouped = attributes.first_where(each => is_grouped(each) and @judges(each)) else return :kept
   :grouped(grouped.name)
@@ -75,12 +95,16 @@ fn is_grouped(attribute: xml.Attribute) -> Bool {
 }
 
 fn Ditaval.excludes(self, attribute: xml.Attribute) -> Bool {
+  claim result == are_all_excluded(self, attribute)
+
   @judges(attribute)
     and not is_grouped(attribute)
-    and attribute.value.words().all(value => @action_for(attribute.name, value) == :exclude)
+    and attribute.value.words().list().all(value => @action_for(attribute.name, value) == :exclude)
 }
 
 fn Ditaval.action_for(self, attribute: Str, value: Str) -> Action {
+  claim (result == :exclude) == is_value_excluded(@actions, attribute, value)
+
   @actions.get(:value(attribute, value))
     else @actions.get(:attribute(attribute))
     else @actions.get(:everything)

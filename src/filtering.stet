@@ -6,6 +6,25 @@ spec fn is_anything_excluded() -> Bool {
   Resolver.is_excluded returned true and Library.own_fate returned :excluded
 }
 
+// True if each of these elements was judged by these filters and kept, and its content is still
+// under them.
+spec fn have_all_passed(parts: [Part], filters: Filters) -> Bool {
+  every part in parts {
+    if part is :piece(piece) {
+      piece.content.context.filters == filters
+        and any Resolver.excludes(_, id, judges) returned false {
+          id == piece.content.id and judges == filters
+        }
+    }
+  }
+}
+
+fn Resolver.excludes(edit self, id: Id, filters: Filters) -> Bool {
+  claim if filters is none { not result }
+
+  @is_excluded(@library.fate(id, @library.listed(filters)))
+}
+
 // Takes the fate of an element that the manual needs, and so refuses one that can't be judged.
 fn Resolver.is_excluded(edit self, fate: library.Fate) -> Bool {
   if fate is :grouped(holder, attribute) {
