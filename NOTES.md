@@ -68,8 +68,8 @@ Borrowing
 - The borrower's name and attributes win, and its own content is dropped. An id in that dropped content
   can still be borrowed.
 - Borrowing another type of element warns, unless a `class` attribute shows it's a specialization.
-- Ids inside borrowed content are kept, so they can repeat. An address finds the first kept element with
-  its id, and sees only ids that are written in the file, not borrowed ones.
+- Ids inside borrowed content are kept, so they can repeat. An address finds the first kept element
+  with its id, and sees only ids that are written in the file, not borrowed ones.
 - An element that's borrowed again inside itself isn't circular if the `href` or `keyref` that led
   there isn't followed again, as when the borrower replaces it, or is in a relationship table.
 - A `conrefend` with no `conref` or `conkeyref` is an error.

@@ -6,6 +6,7 @@ manual as one XML document. It's written in Stet.
     stet build                                  # writes tmp/main
     tmp/main example/manual.ditamap > tmp/flat.xml
     tmp/main example/circular.ditamap
+    tmp/main --filter blender.ditaval --filter home.ditaval your.ditamap
 
 The output is the root map, with each submap and topic inside the element that refers to it. A topic
 that's used under two scopes appears twice, resolved for each:
@@ -26,8 +27,29 @@ circular inclusion comes with its whole chain:
 |-|-|
 | 0 | The manual was printed, perhaps with warnings. |
 | 1 | The manual has errors, and nothing was printed. |
-| 2 | The command line is wrong, or the root map can't be read as a map. |
+| 2 | The command line is wrong, a `--filter` is bad, or the root map can't be read as a map. |
 | 3 | The output couldn't be written. |
+
+## Filtering
+`--filter FILE` filters the whole manual by a DITAVAL file, and may be repeated. A
+`<ditavalref href="FILE"/>` adds a filter for its parent element, all that's published under it, and
+whatever that borrows. The manual is resolved as if the excluded elements had never been written, so
+with this filter a `<keydef keys="name" product="kettle">` defines nothing:
+
+    <val><prop att="product" val="kettle" action="exclude"/></val>
+
+- A filter judges `audience`, `platform`, `product`, `otherprops`, `props`, `deliveryTarget`, and any
+  other attribute that it names. Each value takes the action of the `prop` with its `att` and `val`, else
+  with only its `att`, else with neither. An element goes, with all that's inside it in its file, if
+  one filter excludes all the values of one attribute.
+- A borrower of excluded content is left out too, and warns if it has its own value for a filtering
+  attribute. A range loses just its excluded elements. A reference to an excluded topic or map stays
+  without it, and warns. A link stays as it is.
+- A key's text has to pass the filters of both its definition and its user. A definition outside a
+  branch still wins there, and using one that the branch's filter excludes is an error, unless a key name
+  with a dot led to it. So give each product's branch a `keyscope`, and define its keys inside.
+- Two kept `ditavalref`s in one element are an error. Write the branch once for each filter.
+- A grouped value, like `product="small(kettle)"`, is an error on an element that a filter has to judge.
 
 ## What's covered
 - Maps, bookmaps, submaps, branches of maps (`sub.ditamap#id`), nested topics and `<dita>` files.
@@ -38,7 +60,8 @@ circular inclusion comes with its whole chain:
 - `keyref` for text, links, images, topics and submaps.
 
 ## What's left out
-- Filtering and flagging. Attributes such as `product` are passed on, and a `ditavalref` warns.
+- Flagging, subject schemes, and renaming by `ditavalmeta`. The actions `flag` and `passthrough` just
+  keep, and attributes such as `product` are passed on.
 - Pushing content with `conaction`, which warns, even from a resource-only topic.
 - Keys and scopes in a part of a map that's itself reached through a key. Refer to a product's map by
   `href`, or put the `keydef` for it inside that product's scope.
@@ -95,11 +118,11 @@ writing XML, finding what an address names, and telling maps, topics and links a
 - Proved: a manual is printed only if no error has been reported, and otherwise there's a message. There is
   an error whenever an address that's followed leads nowhere (apart from a link into another manual),
   a `conref` or `conkeyref` can't be resolved, a cycle is met, or an element or a submap resolves to
-  nothing.
-- Only tested: that what's resolved all reaches the output, that a message says where, and all the
-  warnings, such as those for a push or an undefined `keyref`. Generated manuals have a file, an id or
-  a key taken away. Generated references inherit a `format` or a `scope`, and have to warn exactly if
-  that leaves them out, with advice that works.
+  nothing though no filter excluded anything on the way.
+- Only tested: that what's resolved all reaches the output, that a filter takes no more than it
+  should, that a message says where, and all the warnings, such as those for a push or an undefined
+  `keyref`. Generated manuals have a file, an id or a key taken away. Generated references inherit a
+  `format` or a `scope`, and have to warn exactly if that leaves them out, with advice that works.
 
 **6. Text comes out as it was written, and no file is changed**
 - Only tested: generated content comes through the whole resolver unchanged, in place or borrowed, and
@@ -113,3 +136,15 @@ writing XML, finding what an address names, and telling maps, topics and links a
   gives an error.
 - Only tested: which keys count as peer or external, the address itself, the warning when it can't
   reach its element, and that nothing else needs the file.
+
+**10 to 12. A filter takes out what it excludes, only where it applies, and nothing else**
+- Proved: once a filter has been read, it excludes an element's own attributes exactly if a filtering
+  attribute has ungrouped values, and the closest `prop` for each excludes it.
+- Proved: when an element's `conref`, `conkeyref` or range is resolved, or it has none, each element that
+  takes its place was put to the filters in force there and passed, through any depth of borrowing.
+  Where no filter is in force, every element passes.
+- Only tested: reading a filter, combining several, judging an element by those around it, which filters
+  are in force for a branch or a key's text, the text between a range's elements, which element an
+  address finds, and the refusals. So the three rules as a whole are only tested. Generated manuals have
+  to match the same manual with the excluded elements never written, show none of their text, give each
+  branch what its filter would alone, and be unchanged by a filter that excludes nothing.
