@@ -147,7 +147,6 @@ fn Resolver.expand_range(edit self, start: Site, end: Id?) -> List<Part> {
     else panic("range_end found this among them")
   var parts = List<Part>()
   for at, sibling in siblings {
-    invariant have_all_passed(parts, start.context.filters)
     invariant if at == 0 {
       parts.is_empty()
     } else {

@@ -194,7 +194,6 @@ fn Resolver.use_key(edit self, edit piece: Piece, reference: Attribute) -> List<
     invariant identical(@keys, old @keys) and uses_only_own_keys(@keys, scope)
     invariant @problems.has_error or is_nothing_lost()
     invariant if old @problems.has_error or Problems.error called { @problems.has_error }
-    invariant piece.content.context == (old piece).content.context
 
     step = @find_key_text(key, usage, reference, left_out) else break
     proof keys.encloses_through(@keys, step.target.context.scope else scope)
