@@ -361,3 +361,118 @@ test "two ditavalrefs in one element are refused" with scenarios {
     error_has: "ditavalref",
   )
 }
+
+const for_blender = "<val><prop att='product' val='kettle' action='exclude'/></val>"
+
+const key_maps = "<mapref href='kettle-keys.ditamap' product='kettle'/>"
+  + "<mapref href='blender-keys.ditamap' product='blender'/>"
+
+const blender_chapter =
+  "<topicref href='t.dita' keyscope='blender'><ditavalref href='blender.ditaval'/></topicref>"
+
+fn text_key(name: Str, text: Str) -> Text {
+  "<keydef keys='{name}'><topicmeta><keywords><keyword>{text}</keyword></keywords></topicmeta></keydef>"
+}
+
+fn titled(id: Str, body: Str) -> Text {
+  "<topic id='{id}'><title>T</title><body>{body}</body></topic>"
+}
+
+test "a branch can't use the other product's map of keys" with scenarios {
+  check_case(
+    "root.ditamap",
+    [
+      ("blender.ditaval", for_blender),
+      ("root.ditamap", "<map>{key_maps}{blender_chapter}</map>"),
+      ("kettle-keys.ditamap", "<map>{text_key("warning", "Hot water")}</map>"),
+      ("blender-keys.ditamap", "<map>{text_key("warning", "Sharp blades")}</map>"),
+      ("t.dita", titled("t", "<p><ph keyref='warning'/></p>")),
+    ],
+    exit_code: 1,
+    error_has: "kettle-keys.ditamap",
+  )
+}
+
+test "a branch can't use the map of keys that another branch keeps" with scenarios {
+  check_case(
+    "root.ditamap",
+    [
+      ("kettle.ditaval", "<val><prop att='product' val='blender' action='exclude'/></val>"),
+      ("blender.ditaval", for_blender),
+      (
+        "root.ditamap",
+        "<map><mapref href='body.ditamap'><ditavalref href='kettle.ditaval'/></mapref>"
+          + "<mapref href='body.ditamap'><ditavalref href='blender.ditaval'/></mapref></map>",
+      ),
+      ("body.ditamap", "<map>{key_maps}<topicref href='t.dita'/></map>"),
+      ("kettle-keys.ditamap", "<map>{text_key("warning", "Hot water")}</map>"),
+      ("blender-keys.ditamap", "<map>{text_key("warning", "Sharp blades")}</map>"),
+      ("t.dita", titled("t", "<p><ph keyref='warning'/></p>")),
+    ],
+    exit_code: 1,
+    error_has: "kettle-keys.ditamap",
+  )
+}
+
+test "a mark around a reference excludes the definitions at any depth" with scenarios {
+  check_case(
+    "root.ditamap",
+    [
+      ("blender.ditaval", for_blender),
+      (
+        "root.ditamap",
+        "<map><topicgroup product='kettle'><mapref href='kettle.ditamap'/></topicgroup>"
+          + "{blender_chapter}</map>",
+      ),
+      ("kettle.ditamap", "<map><mapref href='safety.ditamap'/></map>"),
+      ("safety.ditamap", "<map><keydef keys='w' href='hot.dita'/></map>"),
+      ("hot.dita", titled("w", "<note id='care'>Hot water</note>")),
+      ("t.dita", titled("t", "<note conkeyref='w/care'/>")),
+    ],
+    exit_code: 1,
+    error_has: "topicgroup",
+  )
+}
+
+test "both products' maps may include a common one" with scenarios {
+  warning = text_key("warning", "Hot water")
+  common = "<map>{text_key("company", "Acme")}</map>"
+  included = "<mapref href='common.ditamap'>{common}</mapref>"
+  check_case(
+    "root.ditamap",
+    [
+      ("blender.ditaval", for_blender),
+      ("root.ditamap", "<map>{key_maps}{blender_chapter}</map>"),
+      ("kettle-keys.ditamap", "<map>{warning}<mapref href='common.ditamap'/></map>"),
+      ("blender-keys.ditamap", "<map><mapref href='common.ditamap'/></map>"),
+      ("common.ditamap", common),
+      ("t.dita", titled("t", "<p><ph keyref='company'/></p>")),
+    ],
+    output: "<map><mapref href='kettle-keys.ditamap' product='kettle'><map>{warning}{included}</map>"
+      + "</mapref><mapref href='blender-keys.ditamap' product='blender'><map>{included}</map>"
+      + "</mapref><topicref href='t.dita' keyscope='blender' resolved-keyscope='blender'>"
+      + "{titled("t", "<p><ph>Acme</ph></p>")}<ditavalref href='blender.ditaval'/></topicref></map>",
+  )
+}
+
+test "a common map's key is refused if the branch's own would otherwise win" with scenarios {
+  check_case(
+    "root.ditamap",
+    [
+      ("blender.ditaval", for_blender),
+      (
+        "root.ditamap",
+        "<map><mapref href='common.ditamap' product='kettle'/>"
+          + "<mapref href='blender-keys.ditamap' product='blender'/>{blender_chapter}</map>",
+      ),
+      ("common.ditamap", "<map>{text_key("warning", "Hot water")}</map>"),
+      (
+        "blender-keys.ditamap",
+        "<map>{text_key("warning", "Sharp blades")}<mapref href='common.ditamap'/></map>",
+      ),
+      ("t.dita", titled("t", "<p><ph keyref='warning'/></p>")),
+    ],
+    exit_code: 1,
+    error_has: "common.ditamap",
+  )
+}
