@@ -1,0 +1,131 @@
+// Generated manuals whose maps include one another, each time for any product, and which define a
+// key many times outside the blender's branch. A `--filter` never meets an excluded definition, so
+// it shows which ones the blender may have.
+import ./manuals { show, topic }
+import ./resolver { Outcome }
+
+const for_kettle = "<ditavalref href='kettle.ditaval'/>"
+const for_blender = "<ditavalref href='blender.ditaval'/>"
+
+table Product | attribute: Str {
+  any_product | ""
+  kettle      | " product='kettle'"
+  blender     | " product='blender'"
+}
+
+// The product goes in place of the @. REF is a mapref or a keydef, and N is the entry's number.
+table Reference | markup: Str {
+  plain         | "<REF href='MAP'@/>"
+  in_group      | "<part@><part><REF href='MAP'/></part></part>"
+  to_branch     | "<REF href='MAP#all'@/>"
+  borrowing     | "<part conref='MAP#all'@/>"
+  borrowed      | "<REF href='MAP' conref='#rN'/><REF id='rN'@/>"
+  scoped        | "<REF href='MAP' keyscope='s'@/>"
+  filtered      | "<REF href='MAP'@>FILTER</REF>"
+}
+
+// How the key k gets what it gives. Each definition of k that needs a base brings one too.
+type Source = itself | base_key | base_text
+
+// A map refers to later ones, and the last has only a definition.
+type Link { reference: Reference, product: Product, skips_a_map: Bool }
+type Submap { key: Product?, base: Product?, links: [Link; 2] }
+
+type Manual {
+  root: [Link; 2],
+  beside: Link?,  // This is in the blender's scope, if it has one.
+  submaps: [Submap; 3],
+  has_scope: Bool,
+  has_keydefs: Bool,
+  source: Source,
+}
+
+// Whatever a definition gives has its number, and there are no other digits in a chapter.
+fn definition(keys: Str, number: Int, product: Product, keyref: Str = "", more: Str = "") -> Text {
+  text = "<linktext>{number}</linktext><keywords><keyword>{number}{more}</keyword></keywords>"
+  "<keydef keys='{keys}' href='d.dita#t{number}'{keyref}{product.attribute}>"
+    + "<topicmeta>{text}</topicmeta></keydef>"
+}
+
+fn Manual.definitions(self, map: Int) -> Text {
+  submap = @submaps[map]
+  base = definition("base", map + 3, submap.base else :any_product)
+  product = submap.key else return if submap.base is none { "" } else { base }
+  match @source {
+    :itself => definition("k", map, product)
+    :base_key => definition("k", map, product, keyref: " keyref='base'") + base
+    :base_text => definition("k", map, product, more: "<ph keyref='base'/>") + base
+  }
+}
+
+fn Manual.references(self, links: [Link], next: Int) -> Text {
+  if next >= @submaps.size { return "" }
+  var written = ""
+  for at, link in links {
+    // A definition that needs a base is a use of it, so the kettle's branch might be refused.
+    filter = if @source == :itself { for_kettle } else { "" }
+    map = if link.skips_a_map { min(next + 1, @submaps.size - 1) } else { next }
+    written.add(
+      link.reference.markup
+        .replace("<REF", if @has_keydefs { "<keydef keys='map'" } else { "<mapref" })
+        .replace("REF>", if @has_keydefs { "keydef>" } else { "mapref>" })
+        .replace("FILTER", filter)
+        .replace("MAP", "{map}.ditamap")
+        .replace("N", "{links.size}{at}")
+        .replace("@", link.product.attribute)
+    )
+  }
+
+  written
+}
+
+// The key goes in place of KEY.
+table Use | in_topic: Str                     | in_map: Str {
+  text    | "<ph keyref='KEY'/>"              | ""
+  content | "<p conkeyref='KEY/p'/>"          | ""
+  picture | "<image keyref='KEY'>own</image>" | ""
+  chapter | ""                                | "<topicref keyref='KEY'/>"
+}
+
+// Returns the topics in the blender's branch, or none if the manual is refused.
+fn Manual.flatten(self, body: Str, branch: Str, filters: [Str] = []) -> Text? {
+  targets = List.filled_by(6, n => "<topic id='t{n}'><body><p id='p'>{n}</p></body></topic>")
+  var files: List<(Text, Text)> = [
+    ("c.dita", topic(body)),
+    ("d.dita", "<dita>{targets.join("")}</dita>"),
+  ]
+  for at, submap in @submaps {
+    content = @definitions(at) + @references(submap.links, next: at + 1)
+    files.push(("{at}.ditamap", "<map><part id='all'>{content}</part></map>"))
+  }
+
+  keyscope = if @has_scope { " keyscope='b'" } else { "" }
+  beside = if @beside is some(link) { @references([link], next: 1) } else { "" }
+  blender = "<part{keyscope}>{beside}<topicref href='c.dita'>{branch}</topicref></part>"
+  map = @references(@root, next: 0) + blender
+  outcome = manuals.flatten(map, files.map(((name, text)) => (name[..], text[..])), filters)
+  show(Outcome { document: try outcome.document, messages: [] })
+}
+
+// Returns the numbers of all the definitions that a use goes through, with no ditavalref.
+fn Manual.definitions_for(self, body: Str, branch: Str, key: Str, filters: [Str]) -> List<u8>? {
+  (try @flatten("{body}<xref keyref='{key}'/>", branch, filters)).bytes.filter(
+    byte => byte.is_digit()
+  )
+}
+
+fn Manual.check(self, use: Use, key: Str) {
+  body = use.in_topic.replace("KEY", key)
+  branch = use.in_map.replace("KEY", key)
+  is_rightful = @definitions_for(body, branch, key, [])
+    == @definitions_for(body, branch, key, ["blender.ditaval"])
+  expected: Text? = if is_rightful { @flatten(body, branch) } else { none }
+  expect @flatten(body, for_blender + branch) == expected
+}
+
+test "a branch is refused exactly if filtering the whole manual would change its definitions" (
+  manual: Manual,
+  use: Use,
+) {
+  manual.check(use, "k")
+}
