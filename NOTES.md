@@ -1,9 +1,7 @@
 # Notes
 
 ## Open questions
-- Should a branch's filter judge the `mapref` that brought an outside definition? Today it doesn't, since
-  an element excludes only what's inside it in its file. So a plain `keydef` under
-  `<mapref product="kettle">` can still win in a branch that excludes the kettle, with no message.
+None.
 
 ## Rules that must always hold
 1. The right definition wins: an enclosing scope beats an inner one, and within a scope the
@@ -25,6 +23,9 @@
 11. A branch's filter never applies to another branch's copy of the same topic or map, apart from the
     text of a key that the first branch defines.
 12. A filter that excludes nothing changes nothing, apart from the refusals under Filtering.
+13. A filtered branch never gets text, borrowed content, a picture or a chapter through a definition that
+    its filter excludes, whether the mark is on the definition or on a reference that brought it.
+14. Including one common map for several products is never, alone, a reason to refuse its keys.
 
 ## Other rules
 Keys
@@ -89,10 +90,18 @@ Filtering
 - A `<dita>` file whose topics are all excluded counts as excluded. A `keydef` of an excluded map warns,
   like any other reference whose map would be in the output.
 - A branch's filter doesn't judge the elements around the branch, unless it's asked about something
-  outside the branch that's inside them, such as a definition or borrowed content.
+  outside the branch that's inside them, such as a definition or borrowed content. The same goes for the
+  references that brought the branch. Another copy of the same written branch isn't outside it.
+- A branch's filter excludes an outside definition if it excludes any reference that brought it, at any
+  depth, or an element around one. A `keydef` of a map counts, and so does a `conref` in a map.
+- A definition isn't excluded if the same written one would win anyway, counting only those that all of
+  the branch's filters keep. The keys that it's made from are then judged from that copy's scope, though
+  the answer is still the first copy's. Two `keydef`s that borrow one element are different definitions.
+- A grouped value on a reference is refused if it brought the winner, or what would win in its place.
 - Using an outside definition that the branch's filter excludes is an error, unless its key, or one that
   led to it through other definitions, was named with a dot. Then it gives its address, but no text.
-- A key's text has to pass the filters of its user, its definition, and each definition on the way.
+- A key's text has to pass the filters of its user, its definition, and each definition on the way. Each
+  of those branches judges the later definitions by itself.
 - A `ditavalref` counts if the filters outside it keep it, and isn't judged by its own.
   With no `href` it adds no filter. Its `keyref` is never used for one, which warns.
 - A `ditavalref` may be borrowed with its parent, or by its own `conref`. One that comes too late to

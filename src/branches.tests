@@ -137,20 +137,34 @@ test "a tangle of maps, each with a filter of its own, is reported quickly" {
 // Flattens a map that ends with the blender's chapter.
 fn blender_chapter(map: Str, body: Str) -> Text {
   chapter = "<topicref href='c.dita'>{for_blender}</topicref>"
-  show(flatten(map + chapter, [("c.dita", topic(body))]))
+  show(flatten(map + chapter, [("c.dita", topic(body)), ("common.ditamap", common)]))
 }
 
+// Its slogan is made from its company's name, which its maker stands for too.
+const common =
+  "<map><part id='all'><keydef keys='company'>{keywords("<keyword>Acme</keyword>")}</keydef>"
+    + "<keydef keys='slogan'>{keywords("<keyword>Go <ph keyref='company'/></keyword>")}</keydef>"
+    + "<keydef keys='maker' keyref='company'/></part></map>"
+
+fn common_for(product: Str) -> Text { "<mapref href='common.ditamap' product='{product}'/>" }
+
 test "using an outside definition that the branch's filter excludes is an error" {
-  definitions = each(
-    "<keydef keys='k' href='w.dita' product='kettle'/>",
-    "<part product='kettle'><keydef keys='k' href='w.dita'/></part>",
-    "<keydef keys='k' conref='#d' product='kettle'/><keydef id='d' href='w.dita'/>",
-    "<keydef keys='k' conref='#d'/><keydef id='d' href='w.dita' product='kettle'/>",
+  (definitions, cause) = each(
+    ("<keydef keys='k' href='w.dita' product='kettle'/>", ""),
+    (
+      "<part product='kettle'><keydef keys='k' href='w.dita'/></part>",
+      ", since it excludes root.ditamap:1 <part>",
+    ),
+    ("<keydef keys='k' conref='#d' product='kettle'/><keydef id='d' href='w.dita'/>", ""),
+    (
+      "<keydef keys='k' conref='#d'/><keydef id='d' href='w.dita' product='kettle'/>",
+      ", since it excludes root.ditamap:1 <keydef id='d' href='w.dita'>",
+    ),
   )
   use = "p {each("keyref", "conkeyref")}='{each("k", "alias")}/{each("p", "p.1")}'"
   map = "{definitions}<keydef keys='k' href='a.dita'/><keydef keys='alias' keyref='k'/>"
   expect blender_chapter(map, "<{use}/>")
-    == "c.dita:1: error: <{use}>: this branch's filter excludes the definition that wins, root.ditamap:1 <keydef keys='k'>"
+    == "c.dita:1: error: <{use}>: this branch's filter excludes the definition that wins, root.ditamap:1 <keydef keys='k'>{cause}"
   expect blender_chapter(map, "<{use} product='kettle'/>") == ""
 }
 
@@ -194,4 +208,66 @@ test "a definition in a branch isn't judged by what's around that branch" {
   inside = "<keydef keys='name'>{keywords(products)}</keydef><data><ph keyref='name'/></data>"
   expect show(flatten("<part product='kettle'><part>{for_blender}{inside}</part></part>"), "data")
     == "<ph>B</ph>"
+}
+
+test "the error names the excluded reference that brought a definition, if that's used" {
+  (reference, marked) = each(
+    (common_for("kettle"), "<mapref href='common.ditamap'>"),
+    (
+      "<keydef keys='m' href='common.ditamap' product='kettle'/>",
+      "<keydef keys='m' href='common.ditamap'>",
+    ),
+    ("<part product='kettle'><mapref href='common.ditamap#all'/></part>", "<part>"),
+    ("<part conref='common.ditamap#all' product='kettle'/>", "<part>"),
+  )
+  expect blender_chapter(reference, "<ph keyref='company'/>")
+    == "c.dita:1: error: <ph keyref='company'>: this branch's filter excludes the definition that wins, "
+      + "common.ditamap:1 <keydef keys='company'>, since it excludes root.ditamap:1 {marked}"
+  expect blender_chapter(reference, "unused") == "unused"
+}
+
+const common_keys = "<ph keyref='company'/>, <ph keyref='maker'/>, <ph keyref='slogan'/>"
+
+test "a definition in a branch isn't judged by the references that brought that branch" {
+  inside = "{for_blender}<mapref href='common.ditamap'/><topicref href='c.dita'/>"
+  files = [
+    ("s.ditamap", "<map>{inside}</map>"[..]),
+    ("common.ditamap", common[..]),
+    ("c.dita", topic(common_keys)[..]),
+  ]
+  expect texts("<mapref href='s.ditamap' product='kettle'/>", files) == "Acme, Acme, Go Acme"
+}
+
+test "a common map's keys pass, and so do the keys that they're made from" {
+  first = each(common_for("kettle"), "<part>{for_kettle}{common_for("kettle")}</part>")
+  chapter = "{common_for("blender")}{for_blender}<topicref href='c.dita'/>"
+  map = "{first}<part{each("", " keyscope='b'")}>{chapter}</part>"
+  expect texts(map, [("common.ditamap", common), ("c.dita", topic(common_keys))])
+    == "Acme, Acme, Go Acme"
+}
+
+test "a copy of a common map counts only if all of a branch's filters keep it" {
+  home = "<val><prop att='audience' val='service' action='exclude'/></val>"
+  service = "<mapref href='common.ditamap' audience='service'/>"
+  chapter = "<topicref href='c.dita'>{for_blender}</topicref>"
+  map = "{service}<part><ditavalref href='home.ditaval'/>{common_for("kettle")}{chapter}</part>"
+  files = [
+    ("home.ditaval", home[..]),
+    ("common.ditamap", common[..]),
+    ("c.dita", topic("<ph keyref='company'/>")[..]),
+  ]
+  expect texts(map, files).contains("filter excludes")
+  expect texts(map + common_for("blender"), files) == "Acme"
+}
+
+test "a grouped value on a reference is refused only if it decides what the branch may have" {
+  use = "<ph keyref='company'/>"
+  expect blender_chapter(each("", common_for("kettle")) + common_for("a(b)"), use)
+    == "root.ditamap:1: error: <mapref product='a(b)'>: a grouped value can't be filtered"
+  expect blender_chapter(common_for("kettle") + common_for("blender") + common_for("a(b)"), use)
+    == "<ph>Acme</ph>"
+  expect blender_chapter(
+    "<part product='kettle'>{common_for("a(b)")}</part>{common_for("blender")}",
+    use,
+  ) == "<ph>Acme</ph>"
 }

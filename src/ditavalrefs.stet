@@ -99,28 +99,3 @@ fn Resolver.check_ditavalref(edit self, piece: Piece) {
     @reject(href.site.id, "href", "this is borrowed too late to filter its branch")
   }
 }
-
-// A definition outside a branch wins whatever the branch's filter makes of it, so the branch could
-// get another product's warning. A dot in a key's name shows that the writer meant that.
-fn Resolver.check_definitions(edit self, key: Key, reference: Attribute) {
-  filters = reference.site.context.filters
-  if filters is none or split_keyref(reference.value).0.has('.') { return }
-  for definition in key.definitions {
-    if @excludes_definition(definition, filters) {
-      described = @library.describe(definition.id)
-      fail Unresolved {
-        reason: "this branch's filter excludes the definition that wins, {described}",
-      }
-    }
-
-    next = definition.piece.attribute("keyref") else return
-    if split_keyref(next.value).0.has('.') { return }
-  }
-}
-
-fn Resolver.excludes_definition(edit self, definition: Definition, filters: Filters) -> Bool {
-  passed = @library.listed(definition.filters())
-  untried = @library.listed(filters).filter(filter => not passed.has(filter))
-  not untried.is_empty()
-    and definition.piece.route().any(id => @is_excluded(@library.fate(id, untried)))
-}

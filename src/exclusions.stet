@@ -11,8 +11,9 @@ pub data Filter { ditaval: DitavalId, branch: Id? = none, ditavalref: Id? = none
 // The filters that are in force, if any. Every site has these, so they have to be cheap to copy.
 pub type Filters = FilterListId?
 
-// `grouped` names an element and its attribute, which can't be judged.
-pub type Fate = kept | excluded | grouped(Id, Text)
+// `excluded` names the element that has the mark. `grouped` names an element and its attribute,
+// which can't be judged.
+pub type Fate = kept | excluded(Id) | grouped(Id, Text)
 
 // Reads a filter for the whole manual. Its path may be relative to the working folder.
 pub fn Library.manual_filter(edit self, path: Str) -> Filter {
@@ -42,6 +43,11 @@ pub fn Library.extended(edit self, filters: Filters, more: [Filter]) -> Filters 
   id
 }
 
+// Returns true if a ditavalref added one of these filters.
+pub fn Library.is_branch(self, filters: Filters) -> Bool {
+  @listed(filters).any(filter => filter.branch is not none)
+}
+
 // Returns true if one of these filters was read from this address.
 pub fn Library.is_in_force(self, address: Str, filters: Filters) -> Bool {
   @ditavals_by_path.get(uri.file_path(address, @map_folder)) is some(id)
@@ -65,13 +71,13 @@ fn Library.load_ditaval(edit self, path: Str) -> DitavalId {
 // Judges an element, and those around it in its file. What's excluded causes no error, so a group
 // counts only if the element would otherwise be kept.
 pub fn Library.fate(self, id: Id, filters: [Filter]) -> Fate {
-  claim if result == :excluded { Library.own_fate returned :excluded }
+  claim if result is :excluded(_) { Library.own_fate returned :excluded(_) }
 
   var fate = Fate.kept
   for filter in filters {
     match @fate_under(id, filter) {
       :kept => {}
-      :excluded => return :excluded
+      :excluded(marked) => return :excluded(marked)
       :grouped(holder, attribute) => fate = :grouped(holder, attribute)
     }
   }
@@ -79,11 +85,16 @@ pub fn Library.fate(self, id: Id, filters: [Filter]) -> Fate {
   fate
 }
 
+// Returns the fate of something that needs two others.
+pub fn Fate.and_also(self, other: Fate) -> Fate {
+  if self is :excluded(_) or other == :kept { self } else { other }
+}
+
 fn Library.fate_under(self, id: Id, filter: Filter) -> Fate {
-  claim if result == :excluded { Library.own_fate returned :excluded }
+  claim if result is :excluded(_) { Library.own_fate returned :excluded(_) }
 
   own = @own_fate(id, filter)
-  if own == :excluded or filter.branch == id { return own }
+  if own is :excluded(_) or filter.branch == id { return own }
   around = @fate_under(@element(id).parent else return own, filter)
   if around == :kept { own } else { around }
 }
@@ -93,13 +104,13 @@ pub fn Library.own_fate(self, id: Id, filter: Filter) -> Fate {
   if filter.ditavalref == id { return :kept }
   match @ditavals[filter.ditaval].judge(@element(id).attributes) {
     :kept => :kept
-    :excluded => :excluded
+    :excluded => :excluded(id)
     :grouped(attribute) => :grouped(id, attribute)
   }
 }
 
 pub fn Library.excludes(self, id: Id, filters: Filters) -> Bool {
-  filters is not none and @fate(id, @listed(filters)) == :excluded
+  filters is not none and @fate(id, @listed(filters)) is :excluded(_)
 }
 
 pub fn Library.excludes_parent(self, id: Id, filters: Filters) -> Bool {
@@ -148,7 +159,7 @@ fn Library.note_use(edit self, root: Id, filters: Filters) {
 pub fn Library.kept_pushes(self) -> List<Id> {
   @pushes.filter(id => {
     @file(id).filterings
-      .any(filters => @fate(id, @branch_filters_around(id) + @listed(filters)) != :excluded)
+      .any(filters => @fate(id, @branch_filters_around(id) + @listed(filters)) is not :excluded(_))
   })
 }
 

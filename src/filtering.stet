@@ -3,7 +3,7 @@ part of resolver
 
 // True if a filter has excluded an element that would otherwise have been used.
 spec fn is_anything_excluded() -> Bool {
-  Resolver.is_excluded returned true and Library.own_fate returned :excluded
+  Resolver.is_excluded returned true and Library.own_fate returned :excluded(_)
 }
 
 // True if each of these elements was judged by these filters and kept, and its content is still
@@ -26,12 +26,12 @@ fn Resolver.excludes(edit self, id: Id, filters: Filters) -> Bool {
 }
 
 // Takes the fate of an element that the manual needs, and so refuses one that can't be judged.
-fn Resolver.is_excluded(edit self, fate: library.Fate) -> Bool {
+fn Resolver.is_excluded(edit self, fate: Fate) -> Bool {
   if fate is :grouped(holder, attribute) {
     @reject(holder, attribute, "a grouped value can't be filtered")
   }
 
-  fate == :excluded
+  fate is :excluded(_)
 }
 
 // Returns the first excluded element, if the filters left nothing else of these parts.

@@ -54,16 +54,11 @@ fn Guests.note_uses(edit self, key: Key, reference: Attribute, scope: ScopeId, s
   chapter = @chapter else return
   for at, guest in key.definitions {
     if guest.place.host is none { continue }
-    (keyref, asked_in) = if at == 0 {
-      (reference.value, scope)
-    } else {
-      alias = key.definitions[at - 1]
-      (alias.piece.attribute("keyref")?.value else panic("this led to the next"), alias.place.scope)
-    }
+    asked_in = if at == 0 { scope } else { key.definitions[at - 1].place.scope }
 
     // From inside that scope the chapter sees the same winner, and its own definitions too.
     seen_from = if space.is_within(chapter, asked_in) { chapter } else { asked_in }
-    use = GuestUse { name: split_keyref(keyref).0, scope: seen_from, chapter }
+    use = GuestUse { name: key.name_of(at, reference), scope: seen_from, chapter }
     mention = Mention { source: reference.site.id, attribute: reference.name, guest }
     _ = @first_uses.get_or_insert(use, mention)
   }

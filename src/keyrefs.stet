@@ -29,6 +29,13 @@ spec fn uses_only_own_keys(space: KeySpace, scope: ScopeId?) -> Bool {
 // Returns the definition that has the key's address, if any has.
 fn Key.last(self) -> Frozen<Definition> { @definitions[@definitions.size - 1] }
 
+// Returns the name by which one of the definitions was asked for.
+fn Key.name_of(self, at: Int, reference: Attribute) -> Str {
+  if at == 0 { return split_keyref(reference.value).0 }
+  keyref = @definitions[at - 1].piece.attribute("keyref") else panic("this led to the next")
+  split_keyref(keyref.value).0
+}
+
 fn route_through(definitions: [Frozen<Definition>]) -> List<Id> {
   definitions.flat_map(definition => definition.piece.route())
 }
@@ -46,7 +53,7 @@ fn Resolver.look_up(edit self, reference: Attribute, scope: ScopeId) -> Key? {
   }
 
   key = try found
-  @check_definitions(key, reference)
+  @check_definitions(key, reference, scope)
   @guests.note_uses(key, reference, scope, @keys)
   key
 }
@@ -195,9 +202,10 @@ fn Resolver.use_key(edit self, edit piece: Piece, reference: Attribute) -> List<
     invariant @problems.has_error or is_nothing_lost()
     invariant if old @problems.has_error or Problems.error called { @problems.has_error }
 
-    step = @find_key_text(key, usage, reference, left_out) else break
+    (step, viewpoints) = @find_key_text(key, usage, reference, scope, left_out) else break
     proof keys.encloses_through(@keys, step.target.context.scope else scope)
-    site = try @follow(reference.site, step)
+    var site = try @follow(reference.site, step)
+    site.set_text_viewpoints(viewpoints)
     if @flatten_key_text(site, edit piece) is some(text) {
       wrapper = usage.wrapper else return text
       return [:element(xml.Element { name: wrapper, children: text })]
@@ -237,40 +245,51 @@ fn Resolver.flatten_key_text(edit self, site: Site, edit user: Piece) -> List<xm
   if is_first_left_out { none } else { [] }
 }
 
-// Returns the step to the element that holds a key's text. Keys in that text are looked up where
-// it's defined, so that another product's name never takes on this product's details.
+// Returns the step to the element that holds a key's text, and the branches that it's for. Keys in
+// that text are looked up where it's defined, so that another product's name never takes on this
+// product's details.
 fn Resolver.find_key_text(
   edit self,
   key: Key,
   usage: KeyTextUsage,
   reference: Attribute,
+  scope: ScopeId,
   left_out: Set<Id>,
-) -> Step? {
-  claim every scope: ScopeId {
-    if is_own_key(@keys, key, scope) { uses_only_own_keys(@keys, scope) }
+) -> (Step, List<Viewpoint>)? {
+  claim every user: ScopeId {
+    if is_own_key(@keys, key, user) { uses_only_own_keys(@keys, user) }
   }
 
-  claim if result is some(step) {
+  claim if result is some((step, _)) {
     any definition in key.definitions { step.target.context.scope == definition.place.scope }
   }
 
   // The text has to pass its user's filters, and those of each definition on the way to it.
-  var filters = reference.site.context.filters
+  var filters = reference.site.context.filters, viewpoints = @viewpoints(reference.site, scope)
   for at, definition in key.definitions {
     proof keys.encloses_through(@keys, definition.place.scope)
-    filters = @library.extended(filters, copy @library.listed(definition.filters()))
-    if @excludes_definition(definition, filters) { continue }
+    is_excluded = @exclusion(definition, key.name_of(at, reference), edit viewpoints) is not none
+    extended = @library.extended(filters, copy @library.listed(definition.filters()))
+    if extended != filters {
+      viewpoints.push(Viewpoint { filters: definition.filters(), scope: definition.place.scope })
+    }
+
+    filters = extended
+    if is_excluded { continue }
 
     context = Context { scope: definition.place.scope, filters }
-    start = Site { id: definition.piece.content.id, context }
+    var start = Site { id: definition.piece.content.id, context }
+    start.set_text_viewpoints(viewpoints)
     for path in usage.sources.words() {
       (element, lenders) = @descendant(start, "topicmeta/{path}", left_out) else continue
-      return Step {
+      step = Step {
         source: reference.site.id,
         attribute: "keyref",
         target: Target.of_link(element, definition.place.scope, filters),
         through: route_through(key.definitions[..at + 1]) + lenders,
       }
+
+      return (step, viewpoints)
     }
   }
 

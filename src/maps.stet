@@ -33,6 +33,7 @@ type Place {
   map_depth: Int = 0,
   cascade: Cascade = Cascade {},
   is_behind_key: Bool = false,
+  brought_by: ReferrerId? = none,  // The last reference on the way here, to a map or to content.
   host: ScopeId? = none,  // If its map is here only because a keydef names it, that keydef's scope.
   named_maps: List<NamedMap> = [],  // What that keydef names, and then each keydef on the way here.
 
@@ -125,7 +126,11 @@ fn Resolver.outline_branch(edit self, piece: Piece, outer: Place) -> Branch {
     }
   }
 
-  inside = Place { ..place, joins_scope: false }
+  var inside = Place { ..place, joins_scope: false }
+  if not piece.borrowed_through.is_empty() {
+    inside.brought_by = @outsiders.add_referrer(piece, place)
+  }
+
   element = @library.element(piece.content.id)
   var children = List<Entry>()
   for child in element.children {
@@ -145,8 +150,10 @@ fn Resolver.outline_submap(edit self, referrer: Piece, link: Link, place: Place)
   scope: ScopeId? = if place.is_behind_key { place.scope } else { none }
   submap = @open(link, scope, wants_map: true) else return []
   named = NamedMap { id: submap.id, named_in: @library.container(link.reference.site.id) }
+  brought_by = @outsiders.add_referrer(referrer, place)
   @outline(submap, Place {
     ..place,
+    brought_by,
     named_maps: if place.has_keydef(referrer) {
       place.named_maps + [named]
     } else {

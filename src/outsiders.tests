@@ -28,12 +28,12 @@ table Reference | markup: Str {
 type Source = itself | base_key | base_text
 
 // A map refers to later ones, and the last has only a definition.
-type Link { reference: Reference, product: Product, skips_a_map: Bool }
-type Submap { key: Product?, base: Product?, links: [Link; 2] }
+type MapLink { reference: Reference, product: Product, skips_a_map: Bool }
+type Submap { key: Product?, base: Product?, links: [MapLink; 2] }
 
 type Manual {
-  root: [Link; 2],
-  beside: Link?,  // This is in the blender's scope, if it has one.
+  root: [MapLink; 2],
+  beside: MapLink?,  // This is in the blender's scope, if it has one.
   submaps: [Submap; 3],
   has_scope: Bool,
   has_keydefs: Bool,
@@ -58,7 +58,7 @@ fn Manual.definitions(self, map: Int) -> Text {
   }
 }
 
-fn Manual.references(self, links: [Link], next: Int) -> Text {
+fn Manual.references(self, links: [MapLink], next: Int) -> Text {
   if next >= @submaps.size { return "" }
   var written = ""
   for at, link in links {

@@ -2,13 +2,13 @@
 // it refers to.
 import ./dita { Cascade, KeyTextUsage }
 import ./keys { KeySpace, ScopeId }
-import ./library { Filter, Filters, Id, Library, Unresolved }
+import ./library { Fate, Filter, Filters, Id, Library, Unresolved }
 import ./problems { Problems }
 import ./trail { Context, Cycle, Step, Target, Trail, history }
 import ./uri
 import ./xml
 
-part maps, content, conrefs, keyrefs, guests, filtering, ditavalrefs
+part maps, content, conrefs, keyrefs, guests, filtering, ditavalrefs, outsiders
 
 // Each level takes a few stack frames, so this is what stands between deep input and a crash.
 const max_nesting = 2000
@@ -22,6 +22,7 @@ type Resolver {
   definitions: List<Frozen<Definition>> = [],
   last_order: Int = 0,  // The place in document order of the latest key or scope.
   guests: Guests = Guests {},
+  outsiders: Outsiders = Outsiders {},
   unpublished_topics: Map<Text, Unpublished> = Map(),  // These are keyed by their addresses.
   problems: Problems = Problems(),
   // The targets that were entered after a runaway was found.
@@ -81,7 +82,15 @@ spec fn is_nothing_lost() -> Bool {
 }
 
 // One use of a source element, which may have many.
-type Site { id: Id, context: Context = Context {}, trail: Trail = :start, nesting: Int = 0 }
+type Site {
+  id: Id,
+  context: Context = Context {},
+  trail: Trail = :start,
+  nesting: Int = 0,
+
+  // If it's in a key's text, the filtered branches that this text is for.
+  text_viewpoints: Frozen<List<Viewpoint>>? = none,
+}
 
 fn Site.child(self, id: Id) -> Site { Site { ..self, id, nesting: @nesting + 1 } }
 
@@ -164,7 +173,13 @@ fn Resolver.follow(edit self, site: Site, step: Step) -> Site? {
     @explored.add(visit)
   }
 
-  Site { id: step.target.element, context: step.target.context, trail, nesting: site.nesting + 1 }
+  Site {
+    id: step.target.element,
+    context: step.target.context,
+    trail,
+    nesting: site.nesting + 1,
+    text_viewpoints: site.text_viewpoints,
+  }
 }
 
 fn Resolver.reject(edit self, id: Id, attribute: Str, reason: Str) {

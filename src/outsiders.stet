@@ -1,0 +1,133 @@
+// A definition outside a branch wins whatever the branch's filter makes of it, so the branch could
+// get another product's warning. We refuse that.
+part of resolver
+
+type ReferrerId = index of Outsiders.referrers
+
+// A reference that brought a map or a part of one, and the reference that brought that.
+type Referrer { route: List<Id>, brought_by: ReferrerId? }
+
+// A branch's filters, and the scope in which it would look for a key if only the definitions that
+// they keep had been made. One key's text can be for several branches, which each judge alone.
+type Viewpoint { filters: Filters, scope: ScopeId }
+
+type Outsiders {
+  referrers: List<Referrer> = [],
+  // These are keyed by the filters that a definition has passed, and then those that judge it.
+  referrer_fates: Map<(ReferrerId, Filters, Filters), Fate> = Map(),
+  kept_winners: Map<(Viewpoint, Text), keys.Winner?> = Map(),
+}
+
+fn Outsiders.add_referrer(edit self, piece: Piece, place: Place) -> ReferrerId {
+  @referrers.push(Referrer { route: piece.route(), brought_by: place.brought_by })
+  ReferrerId.at(@referrers, @referrers.size - 1)
+}
+
+// Judges a definition, and each reference that brought it, by the filters that it's outside of.
+fn Outsiders.fate(edit self, definition: Definition, filters: Filters, library: Library) -> Fate {
+  passed = library.listed(definition.filters())
+  untried = library.listed(filters).filter(filter => not passed.has(filter))
+  if untried.is_empty() { return :kept }
+
+  var fate = Fate.kept
+  if definition.place.brought_by is some(referrer) {
+    question = (referrer, definition.filters(), filters)
+    fate = @referrer_fates.get_or_insert_by(
+      question,
+      () => fate_of_referrers(@referrers, referrer, untried, library),
+    )
+  }
+
+  if fate is :excluded(_) { return fate }
+  fate.and_also(fate_of_route(definition.piece.route(), untried, library))
+}
+
+fn fate_of_referrers(
+  referrers: [Referrer],
+  last: ReferrerId,
+  filters: [Filter],
+  library: Library,
+) -> Fate {
+  var fate = Fate.kept, next: ReferrerId? = last
+  while next is some(id) {
+    fate = fate.and_also(fate_of_route(referrers[Int(id)].route, filters, library))
+    next = referrers[Int(id)].brought_by
+  }
+
+  fate
+}
+
+fn fate_of_route(route: [Id], filters: [Filter], library: Library) -> Fate {
+  var fate = Fate.kept
+  for id in route { fate = fate.and_also(library.fate(id, filters)) }
+  fate
+}
+
+// Returns the branches that a key is for, if it's used at this site.
+fn Resolver.viewpoints(self, site: Site, scope: ScopeId) -> List<Viewpoint> {
+  if site.text_viewpoints is some(viewpoints) { return viewpoints }
+  filters = site.context.filters
+  if @library.is_branch(filters) { [Viewpoint { filters, scope }] } else { [] }
+}
+
+fn Site.set_text_viewpoints(edit self, viewpoints: List<Viewpoint>) {
+  if not viewpoints.is_empty() { @text_viewpoints = Frozen.of(viewpoints) }
+}
+
+// A dot in a key's name shows that the writer meant another product's definition.
+fn Resolver.check_definitions(edit self, key: Key, reference: Attribute, scope: ScopeId) {
+  var viewpoints = @viewpoints(reference.site, scope)
+  if viewpoints.is_empty() { return }
+  for at, definition in key.definitions {
+    name = key.name_of(at, reference)
+    if name.has('.') { return }
+    marked = @exclusion(definition, name, edit viewpoints) else continue
+
+    var reason =
+      "this branch's filter excludes the definition that wins, {@library.describe(definition.id)}"
+    if marked != definition.id {
+      reason.add(", since it excludes {@library.describe(marked, "href")}")
+    }
+
+    fail Unresolved { reason }
+  }
+}
+
+// Returns the element whose mark keeps a name's winning definition from one of these branches. If
+// there's none, it moves them on to where that definition's own keys are looked up.
+fn Resolver.exclusion(
+  edit self,
+  winner: Definition,
+  name: Str,
+  edit viewpoints: List<Viewpoint>,
+) -> Id? {
+  for edit viewpoint in viewpoints {
+    fate = @outsiders.fate(winner, viewpoint.filters, @library)
+    if @is_excluded(fate) and fate is :excluded(marked) {
+      // A map that several products share may have a copy that wins anyway.
+      rival = @kept_winner(viewpoint, name) else return marked
+      _ = @is_excluded(@outsiders.fate(rival, viewpoint.filters, @library))  // Refuses a group.
+      if rival.piece.route() != winner.piece.route() { return marked }
+      viewpoint.scope = rival.place.scope
+    } else {
+      viewpoint.scope = winner.place.scope
+    }
+  }
+
+  none
+}
+
+// Returns what would win if the definitions that a branch excludes had never been made. One with a
+// grouped value counts, so that only a group that matters is refused.
+fn Resolver.kept_winner(edit self, viewpoint: Viewpoint, name: Str) -> Frozen<Definition>? {
+  if not @outsiders.kept_winners.has((viewpoint, name)) {
+    winner = @keys.look_up_among(viewpoint.scope, name, binding => {
+      @outsiders.fate(@definitions[binding.definition], viewpoint.filters, @library)
+        is not :excluded(_)
+    })
+
+    @outsiders.kept_winners[(viewpoint, name)] = winner
+  }
+
+  @definitions[(try @outsiders.kept_winners[(viewpoint, name)]).binding.definition]
+}
