@@ -476,3 +476,62 @@ test "a common map's key is refused if the branch's own would otherwise win" wit
     error_has: "common.ditamap",
   )
 }
+
+test "a dot in a key's name doesn't let a branch borrow the other product's warning"
+    with scenarios {
+  check_case(
+    "root.ditamap",
+    [
+      ("blender.ditaval", for_blender),
+      (
+        "root.ditamap",
+        "<map><keydef keys='safety.notes' href='hot.dita' product='kettle'/>"
+          + "<keydef keys='safety.notes' href='sharp.dita' product='blender'/>{blender_chapter}</map>",
+      ),
+      ("hot.dita", titled("w", "<note id='care'>Hot water</note>")),
+      ("sharp.dita", titled("w", "<note id='care'>Sharp blades</note>")),
+      ("t.dita", titled("t", "<note conkeyref='safety.notes/care'/>")),
+    ],
+    exit_code: 1,
+    error_has: "safety.notes/care",
+  )
+}
+
+test "a scope's name doesn't let a branch show the other product's picture" with scenarios {
+  check_case(
+    "root.ditamap",
+    [
+      ("blender.ditaval", for_blender),
+      (
+        "root.ditamap",
+        "<map><topicgroup keyscope='shared'>"
+          + "<keydef keys='front' href='kettle.png' format='png' product='kettle'/>"
+          + "<keydef keys='front' href='blender.png' format='png' product='blender'/>"
+          + "</topicgroup>{blender_chapter}</map>",
+      ),
+      ("t.dita", titled("t", "<image keyref='shared.front'/>")),
+    ],
+    exit_code: 1,
+    error_has: "shared.front",
+  )
+}
+
+test "a branch may point to the other product's chapter" with scenarios {
+  reference = "<mapref href='kettle.ditamap' keyscope='kettle' product='kettle'"
+  descale = titled("d", "<p>Use vinegar.</p>")
+  link = "<xref href='descale.dita' resolved-keyscope='kettle'>Descaling</xref>"
+  check_case(
+    "root.ditamap",
+    [
+      ("blender.ditaval", for_blender),
+      ("root.ditamap", "<map>{reference}/>{blender_chapter}</map>"),
+      ("kettle.ditamap", "<map><topicref keys='descale' href='descale.dita'/></map>"),
+      ("descale.dita", descale),
+      ("t.dita", titled("t", "<p><xref keyref='kettle.descale'>Descaling</xref></p>")),
+    ],
+    output: "<map>{reference}><map><topicref keys='descale' href='descale.dita' "
+      + "resolved-keyscope='kettle'>{descale}</topicref></map></mapref>"
+      + "<topicref href='t.dita' keyscope='blender' resolved-keyscope='blender'>"
+      + "{titled("t", "<p>{link}</p>")}<ditavalref href='blender.ditaval'/></topicref></map>",
+  )
+}
