@@ -38,6 +38,7 @@ type Manual {
   has_scope: Bool,
   has_keydefs: Bool,
   source: Source,
+  has_dotted_base: Bool,
 }
 
 // Whatever a definition gives has its number, and there are no other digits in a chapter.
@@ -49,12 +50,13 @@ fn definition(keys: Str, number: Int, product: Product, keyref: Str = "", more: 
 
 fn Manual.definitions(self, map: Int) -> Text {
   submap = @submaps[map]
-  base = definition("base", map + 3, submap.base else :any_product)
+  name = if @has_dotted_base { "a.base" } else { "base" }
+  base = definition(name, map + 3, submap.base else :any_product)
   product = submap.key else return if submap.base is none { "" } else { base }
   match @source {
-    :itself => definition("k", map, product)
-    :base_key => definition("k", map, product, keyref: " keyref='base'") + base
-    :base_text => definition("k", map, product, more: "<ph keyref='base'/>") + base
+    :itself => definition("k a.k", map, product)
+    :base_key => definition("k a.k", map, product, keyref: " keyref='{name}'") + base
+    :base_text => definition("k a.k", map, product, more: "<ph keyref='{name}'/>") + base
   }
 }
 
@@ -127,5 +129,22 @@ test "a branch is refused exactly if filtering the whole manual would change its
   manual: Manual,
   use: Use,
 ) {
-  manual.check(use, "k")
+  manual.check(use, each("k", "a.k"))
+}
+
+// Two scopes named s may have different bases that are both kept, so this key needs none.
+test "a key that's named by its scope is held to the same rule" (manual: Manual, use: Use) {
+  Manual { ..manual, source: :itself }.check(use, "s.k")
+}
+
+test "a link with a dot always gets its address, and no text but the blender's own" (
+  manual: Manual,
+) {
+  link = "<xref keyref='{each("a.k", "s.k")}'/>"
+  unfiltered = manual.flatten(link, "") else panic("nothing is excluded")
+  filtered = manual.flatten(link, "", ["blender.ditaval"]) else panic("a link needs no key")
+  is_text_rightful = manuals.without_tags(unfiltered) == manuals.without_tags(filtered)
+  without_text = "{unfiltered.cut('>').0.trim_suffix("/")}/>"
+  expect manual.flatten(link, for_blender)
+    == if is_text_rightful { unfiltered } else { without_text }
 }
