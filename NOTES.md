@@ -98,8 +98,11 @@ Filtering
   the branch's filters keep. The keys that it's made from are then judged from that copy's scope, though
   the answer is still the first copy's. Two `keydef`s that borrow one element are different definitions.
 - A grouped value on a reference is refused if it brought the winner, or what would win in its place.
-- Using an outside definition that the branch's filter excludes is an error, unless its key, or one that
-  led to it through other definitions, was named with a dot. Then it gives its address, but no text.
+- Using an outside definition that the branch's filter excludes is an error, unless the use only points,
+  and its key, or one that led to it through other definitions, was named with a dot. Then it gives its
+  address, but no text, not even that of a key that it's defined by.
+- What only points is the `keyref` of an element named `xref` or `link`, whatever its `class`, and of a
+  map's reference that's resource-only or in a relationship table.
 - A key's text has to pass the filters of its user, its definition, and each definition on the way. Each
   of those branches judges the later definitions by itself.
 - A `ditavalref` counts if the filters outside it keep it, and isn't judged by its own.

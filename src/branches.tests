@@ -174,11 +174,50 @@ test "a branch's own keyref is held to its filter, which has to judge the defini
   expect texts("<keydef keys='k' href='a.dita' product='a(b)'/>{use}").contains("a grouped value")
 }
 
-test "a key name with a dot may lead to an excluded definition" {
-  inner = "<keydef keys='w' href='w.dita' product='kettle'/><keydef keys='inner' keyref='w'/>"
-  map = "<part keyscope='k'>{for_kettle}{inner}</part><keydef keys='alias' keyref='k.w'/>"
-  expect blender_chapter(map, "<p conkeyref='{each("k.w", "k.inner", "alias")}/p'/>")
-    == "<p><ph product='blender'>b</ph></p>"
+// The keys k.w, k.inner and alias all lead to the kettle's definition of w.
+const kettle_scope =
+  "<part keyscope='k'>{for_kettle}<keydef keys='w' href='w.dita' product='kettle'/>"
+    + "<keydef keys='inner' keyref='w'/></part><keydef keys='alias' keyref='k.w'/>"
+
+test "in a topic, only a link's keyref may lead by a dot to an excluded definition" {
+  key = each("k.w", "k.inner", "alias")
+  for link in ["xref", "link"] {
+    expect blender_chapter(kettle_scope, "<{link} keyref='{key}/p'/>")
+      == "<{link} href='w.dita#t/p' resolved-keyscope='k'/>"
+  }
+
+  for use in ["p conkeyref", "xref conkeyref", "ph keyref", "image keyref", "coderef keyref"] {
+    expect blender_chapter(kettle_scope, "<{use}='{key}/p'/>")
+      == "c.dita:1: error: <{use}='{key}/p'>: this branch's filter excludes the definition that wins, root.ditamap:1 <keydef keys='w'>"
+  }
+}
+
+test "in a map, only a reference that publishes nothing may lead by a dot to an excluded definition" {
+  keyref = "keyref='{each("k.w", "k.inner", "alias")}'"
+  for pointer in [
+    "<keydef keys='own' {keyref}/>",
+    "<part processing-role='resource-only'><topicref {keyref}/></part>",
+    "<reltable><relrow><relcell><topicref {keyref}/></relcell></relrow></reltable>",
+  ] {
+    expect show(flatten("{kettle_scope}<branch>{pointer}{for_blender}</branch>"), "branch")
+      == pointer.replace(keyref, "href='w.dita'") + for_blender
+  }
+
+  for use in [
+    "<topicref {keyref}/>",
+    "<keydef keys='own' {keyref} processing-role='normal'/>",
+    "<keydef keys='own' con{keyref}/>",
+    "<keydef keys='own' {keyref}/><topicref keyref='own'/>",
+  ] {
+    expect texts("{kettle_scope}<branch>{use}{for_blender}</branch>").contains("filter excludes")
+  }
+}
+
+test "a link with no dot on its way can't lead to an excluded definition" {
+  map = "<keydef keys='k' href='w.dita' product='kettle'/>"
+  expect blender_chapter(map, "<{each("xref", "link")} keyref='k'/>").contains("filter excludes")
+  expect texts("{map}<part>{for_blender}<keydef keys='own' keyref='k'/></part>")
+    .contains("filter excludes")
 }
 
 fn keywords(inside: Str) -> Text { "<topicmeta><keywords>{inside}</keywords></topicmeta>" }
@@ -195,13 +234,15 @@ test "a key's text passes the filters of its user, its definition and any betwee
   expect blender_chapter(map, "<ph keyref='k.name'/>") == "<ph>both</ph>"
 }
 
-test "an excluded definition gives no text, even to a key name with a dot" {
+test "an excluded definition gives a link no text, not even another key's" {
   definition = each(
     "<keydef keys='k.name' product='kettle'>{keywords(products)}</keydef>",
     "<keydef keys='k.name' product='kettle' conref='#d'/><keydef id='d'>{keywords(products)}</keydef>",
+    "<keydef keys='k.name' product='kettle' keyref='d'/><keydef keys='d'>{keywords(products)}</keydef>",
   )
-  expect blender_chapter(definition, "<ph keyref='k.name'/>")
-    == "c.dita:1: warning: <ph keyref='k.name'>: the key has no text and no href\n<ph/>"
+  expect blender_chapter(definition, "<xref keyref='k.name'/>")
+    == "c.dita:1: warning: <xref keyref='k.name'>: the key has no text and no href\n<xref/>"
+  expect blender_chapter(definition, "<ph keyref='k.name'/>").contains("filter excludes")
 }
 
 test "a definition in a branch isn't judged by what's around that branch" {

@@ -76,7 +76,7 @@ fn Resolver.expand_in_outline(edit self, site: Site) -> List<Part> {
 
   claim if succeeds { are_all_in(result, site.context.scope) }
   claim if succeeds { have_all_passed(result, site.context.filters) }
-  claim before Resolver.look_up(_, _, scope) { scope == site.context.scope }
+  claim before Resolver.look_up(_, _, scope, _) { scope == site.context.scope }
   claim uses_only_own_keys(@keys, site.context.scope)
 
   if @excludes(site.id, site.context.filters) { return [:excluded(site.id)] }
@@ -136,7 +136,7 @@ fn Resolver.expand_range(edit self, start: Site, end: Id?) -> List<Part> {
 
   claim if succeeds { are_all_in(result, start.context.scope) }
   claim if succeeds { have_all_passed(result, start.context.filters) }
-  claim before Resolver.look_up(_, _, scope) { scope == start.context.scope }
+  claim before Resolver.look_up(_, _, scope, _) { scope == start.context.scope }
   claim uses_only_own_keys(@keys, start.context.scope)
 
   last = end else return @expand_in_outline(start)
@@ -198,7 +198,7 @@ fn Resolver.content_reference(edit self, borrower: Piece) -> Step? {
   filters = site.context.filters
   if borrower.attribute("conkeyref") is some(reference) {
     scope = site.context.scope else fail NeedsKeys {}
-    if @look_up(reference, scope) is some(key) {
+    if @look_up(reference, scope, :content) is some(key) {
       // The context stays the same, so the keys in borrowed content are the borrower's.
       element = @find_key_content(key, filters)
       var target = Target { element, context: site.context }

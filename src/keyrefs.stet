@@ -21,7 +21,7 @@ spec fn is_scope_named() -> Bool {
 // True if no key so far has come from another product's scope, unless the writer named a scope.
 spec fn uses_only_own_keys(space: KeySpace, scope: ScopeId?) -> Bool {
   is_scope_named()
-    or every Resolver.look_up(_, _, _) returned found {
+    or every Resolver.look_up(_, _, _, _) returned found {
       if found is some(key) { scope is some(own) and is_own_key(space, key, own) }
     }
 }
@@ -44,7 +44,7 @@ fn route_through(definitions: [Frozen<Definition>]) -> List<Id> {
 fn split_keyref(keyref: Str) -> (Str, Str?) { keyref.trim().cut('/') }
 
 // Returns none if the key isn't defined.
-fn Resolver.look_up(edit self, reference: Attribute, scope: ScopeId) -> Key? {
+fn Resolver.look_up(edit self, reference: Attribute, scope: ScopeId, purpose: Purpose) -> Key? {
   claim if succeeds { is_nothing_lost() }
   claim if succeeds and result is some(key) { is_scope_named() or is_own_key(@keys, key, scope) }
 
@@ -53,7 +53,7 @@ fn Resolver.look_up(edit self, reference: Attribute, scope: ScopeId) -> Key? {
   }
 
   key = try found
-  @check_definitions(key, reference, scope)
+  @check_definitions(key, reference, scope, purpose)
   @guests.note_uses(key, reference, scope, @keys)
   key
 }
@@ -112,9 +112,15 @@ fn Resolver.find_container(edit self, href: Str, member: Str, filters: Filters) 
 
 // Replaces an element's keyref with the key's address, and returns the key. If that isn't defined,
 // the element keeps its own href and text.
-fn Resolver.apply_key(edit self, edit piece: Piece, reference: Attribute, scope: ScopeId) -> Key? {
+fn Resolver.apply_key(
+  edit self,
+  edit piece: Piece,
+  reference: Attribute,
+  scope: ScopeId,
+  purpose: Purpose,
+) -> Key? {
   {
-    key = @look_up(reference, scope) else {
+    key = @look_up(reference, scope, purpose) else {
       @warn(reference.site.id, "keyref", @undefined_key(scope))
       return none
     }
@@ -186,13 +192,14 @@ fn Resolver.use_key(edit self, edit piece: Piece, reference: Attribute) -> List<
   claim piece.content.context == (old piece).content.context
 
   scope = piece.content.context.scope else panic("content is resolved after keys are collected")
-  key = try @apply_key(edit piece, reference, scope)
+  usage = dita.key_text_usage(piece.name)
+  purpose: Purpose = if usage is :xref | :link { :pointing } else { :content }
+  key = try @apply_key(edit piece, reference, scope, purpose)
   home = key.last().place
   if piece.attribute("href") is some(href) and home.cascade.is_topic(href.value) {
     @mark_scope(edit piece, home.scope)
   }
 
-  usage = dita.key_text_usage(piece.name)
   if usage == :no_text or not @is_blank(piece.content) { return none }
 
   // An element that turns out to borrow only excluded content gives way to the next.
@@ -268,15 +275,13 @@ fn Resolver.find_key_text(
   var filters = reference.site.context.filters, viewpoints = @viewpoints(reference.site, scope)
   for at, definition in key.definitions {
     proof keys.encloses_through(@keys, definition.place.scope)
-    is_excluded = @exclusion(definition, key.name_of(at, reference), edit viewpoints) is not none
+    if @exclusion(definition, key.name_of(at, reference), edit viewpoints) is not none { break }
     extended = @library.extended(filters, copy @library.listed(definition.filters()))
     if extended != filters {
       viewpoints.push(Viewpoint { filters: definition.filters(), scope: definition.place.scope })
     }
 
     filters = extended
-    if is_excluded { continue }
-
     context = Context { scope: definition.place.scope, filters }
     var start = Site { id: definition.piece.content.id, context }
     start.set_text_viewpoints(viewpoints)

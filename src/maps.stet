@@ -45,6 +45,10 @@ fn Place.has_keydef(self, piece: Piece) -> Bool {
   @cascade.is_resource_only and piece.attribute("keys") is not none
 }
 
+fn Place.purpose(self) -> Purpose {
+  if @cascade.is_resource_only or @cascade.is_in_reltable { :pointing } else { :content }
+}
+
 // Returns the place from which the element that stands here refers to a submap.
 fn Place.for_submap_of(self, piece: Piece) -> Place {
   if @has_keydef(piece) and @host is none { Place { ..self, host: @scope } } else { self }
@@ -290,7 +294,7 @@ fn Resolver.publish_target(
 
   written = copy piece
   has_keyref = piece.attribute("keyref") is not none
-  link = @resolve_link(edit piece, place.scope) else return []
+  link = @resolve_link(edit piece, place) else return []
   cascade = inherited.enter(piece.name, piece.plain_attributes())
   match cascade.role(link.address) {
     :topic => {
@@ -370,9 +374,10 @@ fn Resolver.mark_scope(self, edit piece: Piece, scope: ScopeId) {
   if scope != keys.root_scope { piece.set("resolved-keyscope", @keys.label(scope)) }
 }
 
-fn Resolver.resolve_link(edit self, edit piece: Piece, scope: ScopeId) -> Link? {
+fn Resolver.resolve_link(edit self, edit piece: Piece, place: Place) -> Link? {
   keyref: Attribute? = copy piece.attribute("keyref")
-  if keyref is some(reference) and @apply_key(edit piece, reference, scope) is some(key) {
+  if keyref is some(reference)
+      and @apply_key(edit piece, reference, place.scope, place.purpose()) is some(key) {
     address = (try piece.attribute("href")).value
     return Link { reference, address, key }
   }

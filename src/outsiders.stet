@@ -2,6 +2,9 @@
 // get another product's warning. We refuse that.
 part of resolver
 
+// A link only points to what its key names, as does a map's reference that publishes nothing.
+type Purpose = pointing | content
+
 type ReferrerId = index of Outsiders.referrers
 
 // A reference that brought a map or a part of one, and the reference that brought that.
@@ -74,13 +77,20 @@ fn Site.set_text_viewpoints(edit self, viewpoints: List<Viewpoint>) {
   if not viewpoints.is_empty() { @text_viewpoints = Frozen.of(viewpoints) }
 }
 
-// A dot in a key's name shows that the writer meant another product's definition.
-fn Resolver.check_definitions(edit self, key: Key, reference: Attribute, scope: ScopeId) {
+// Fails if a key needs a definition that's excluded where it's used. A name with a dot may still
+// point to another product's chapter.
+fn Resolver.check_definitions(
+  edit self,
+  key: Key,
+  reference: Attribute,
+  scope: ScopeId,
+  purpose: Purpose,
+) {
   var viewpoints = @viewpoints(reference.site, scope)
   if viewpoints.is_empty() { return }
   for at, definition in key.definitions {
     name = key.name_of(at, reference)
-    if name.has('.') { return }
+    if purpose == :pointing and name.has('.') { return }
     marked = @exclusion(definition, name, edit viewpoints) else continue
 
     var reason =
