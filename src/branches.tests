@@ -312,3 +312,21 @@ test "a grouped value on a reference is refused only if it decides what the bran
     use,
   ) == "<ph>Acme</ph>"
 }
+
+test "a resource-only reference to an excluded definition's map brings no chapter" {
+  keys =
+    "<keydef keys='k.map' href='m.ditamap' product='kettle'/><keydef keys='n' href='n.ditamap'/>"
+  pointer = each("keydef keys='own'", "mapref processing-role='resource-only'")
+  map = "{keys}<branch>{for_blender}<{pointer} keyref='k.map'/></branch>"
+  chapter = "<topicref href='a.dita' processing-role='normal'/>"
+  nested = "<map>{chapter}</map>"
+  expect show(flatten(map, [("m.ditamap", "<map>{use_a}</map>"), ("n.ditamap", nested)]), "branch")
+    .starts_with("{for_blender}<{pointer} href='m.ditamap'><map>{use_a}</map></")
+
+  published =
+    each(chapter, "<mapref href='s.ditamap' processing-role='normal'/>", "<mapref keyref='n'/>")
+  expect show(flatten(map, [("m.ditamap", "<map>{published}</map>"), ("n.ditamap", nested)]))
+    .ends_with(
+      "keyref='k.map'>: this branch's filter excludes the definition that wins, root.ditamap:1 <keydef keys='k.map'>"
+    )
+}
