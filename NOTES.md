@@ -102,7 +102,8 @@ Filtering
   and its key, or one that led to it through other definitions, was named with a dot. Then it gives its
   address, but no text, not even that of a key that it's defined by.
 - What only points is the `keyref` of an element named `xref` or `link`, whatever its `class`, and of a
-  map's reference that's resource-only or in a relationship table.
+  map's reference that's resource-only or in a relationship table. If a resource-only one names a map,
+  that map is still written inside it, but it's an error if any part of that map isn't resource-only.
 - A key's text has to pass the filters of its user, its definition, and each definition on the way. Each
   of those branches judges the later definitions by itself.
 - A `ditavalref` counts if the filters outside it keep it, and isn't judged by its own.

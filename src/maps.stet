@@ -274,6 +274,7 @@ fn Resolver.publish_branch(edit self, take branch: Branch) -> xml.Element {
   Branch { piece: written, outer, place, submap, children } = take branch
   var piece = written
   @guests.enter(place)
+  if place.purpose() == :content { @published_count += 1 }
   var nodes = @publish_target(edit piece, place, outer.cascade)
   nodes.append(@publish(submap, place))
   nodes.append(@publish(children, place))
@@ -305,7 +306,12 @@ fn Resolver.publish_target(
     :submap if has_keyref => {
       later = Place { ..place, cascade, is_behind_key: true }.for_submap_of(piece)
       @guests.enter(later)
-      @publish(@outline_submap(piece, link, later), later)
+      count_before = @published_count
+      nodes = @publish(@outline_submap(piece, link, later), later)
+
+      // Even a resource-only map may have a chapter that says it's to be published.
+      if @published_count > count_before { @check_published(link, place.scope) }
+      nodes
     }
     :link_only if cascade.is_topic(link.address) => {
       @note_unpublished(link.address, link.reference.site)

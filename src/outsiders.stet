@@ -103,6 +103,14 @@ fn Resolver.check_definitions(
   }
 }
 
+// Holds a reference whose map has published something to the rule for content.
+fn Resolver.check_published(edit self, link: Link, scope: ScopeId) {
+  key = link.key else return
+  @check_definitions(key, link.reference, scope, :content) catch e {
+    @reject(link.reference.site.id, link.reference.name, e.reason)
+  }
+}
+
 // Returns the element whose mark keeps a name's winning definition from one of these branches. If
 // there's none, it moves them on to where that definition's own keys are looked up.
 fn Resolver.exclusion(
