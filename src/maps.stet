@@ -225,6 +225,7 @@ fn Resolver.define_keys(edit self, piece: Piece, place: Place) {
     order: binding.position.order,
   }))
 
+  @outsiders.origins.push(@definitions[binding.definition].origin())
   for name in names.value.words() { @keys.define(place.scope, name, binding) }
 }
 

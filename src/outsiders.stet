@@ -14,10 +14,25 @@ type Referrer { route: List<Id>, brought_by: ReferrerId? }
 // they keep had been made. One key's text can be for several branches, which each judge alone.
 type Viewpoint { filters: Filters, scope: ScopeId }
 
+// How a definition came to be where it is, and the filters that it passed there.
+type Origin { brought_by: ReferrerId?, passed: Filters }
+
+fn Definition.origin(self) -> Origin {
+  Origin { brought_by: @place.brought_by, passed: @filters() }
+}
+
+fn Origin.untried(self, filters: Filters, library: Library) -> List<Filter> {
+  passed = library.listed(@passed)
+  library.listed(filters).filter(filter => not passed.has(filter))
+}
+
+// Each product may have its own copy of a common map, and each product's branch has to go through
+// them all for every key. So that's kept cheap.
 type Outsiders {
   referrers: List<Referrer> = [],
-  // These are keyed by the filters that a definition has passed, and then those that judge it.
-  referrer_fates: Map<(ReferrerId, Filters, Filters), Fate> = Map(),
+  origins: List<Origin> = [],  // Each definition's, which are much quicker to read side by side.
+  latest_filters: Filters = none,
+  latest_fates: Map<Origin, Fate> = Map(),  // What those filters have made of each origin.
   kept_winners: Map<(Viewpoint, Text), keys.Winner?> = Map(),
 }
 
@@ -27,34 +42,39 @@ fn Outsiders.add_referrer(edit self, piece: Piece, place: Place) -> ReferrerId {
 }
 
 // Judges a definition, and each reference that brought it, by the filters that it's outside of.
-fn Outsiders.fate(edit self, definition: Definition, filters: Filters, library: Library) -> Fate {
-  passed = library.listed(definition.filters())
-  untried = library.listed(filters).filter(filter => not passed.has(filter))
-  if untried.is_empty() { return :kept }
-
-  var fate = Fate.kept
-  if definition.place.brought_by is some(referrer) {
-    question = (referrer, definition.filters(), filters)
-    fate = @referrer_fates.get_or_insert_by(
-      question,
-      () => fate_of_referrers(@referrers, referrer, untried, library),
-    )
-  }
-
-  if fate is :excluded(_) { return fate }
-  fate.and_also(fate_of_route(definition.piece.route(), untried, library))
-}
-
-fn fate_of_referrers(
-  referrers: [Referrer],
-  last: ReferrerId,
-  filters: [Filter],
+fn Outsiders.fate(
+  edit self,
+  definition: Definition,
+  origin: Origin,
+  filters: Filters,
   library: Library,
 ) -> Fate {
-  var fate = Fate.kept, next: ReferrerId? = last
+  if origin.passed == filters { return :kept }
+  if @latest_filters != filters {
+    @latest_filters = filters
+    @latest_fates = Map()
+  }
+
+  fate = @latest_fates.get_or_insert_by(
+    origin,
+    () => fate_of_origin(origin, @referrers, filters, library),
+  )
+  if fate is :excluded(_) { return fate }
+  fate.and_also(fate_of_route(definition.piece.route(), origin.untried(filters, library), library))
+}
+
+fn fate_of_origin(
+  origin: Origin,
+  referrers: [Referrer],
+  filters: Filters,
+  library: Library,
+) -> Fate {
+  untried = origin.untried(filters, library)
+  var fate = Fate.kept, next = origin.brought_by
   while next is some(id) {
-    fate = fate.and_also(fate_of_route(referrers[Int(id)].route, filters, library))
-    next = referrers[Int(id)].brought_by
+    referrer = referrers[Int(id)]
+    fate = fate.and_also(fate_of_route(referrer.route, untried, library))
+    next = referrer.brought_by
   }
 
   fate
@@ -120,11 +140,13 @@ fn Resolver.exclusion(
   edit viewpoints: List<Viewpoint>,
 ) -> Id? {
   for edit viewpoint in viewpoints {
-    fate = @outsiders.fate(winner, viewpoint.filters, @library)
+    fate = @outsiders.fate(winner, winner.origin(), viewpoint.filters, @library)
     if @is_excluded(fate) and fate is :excluded(marked) {
       // A map that several products share may have a copy that wins anyway.
       rival = @kept_winner(viewpoint, name) else return marked
-      _ = @is_excluded(@outsiders.fate(rival, viewpoint.filters, @library))  // Refuses a group.
+
+      // Refuses a group.
+      _ = @is_excluded(@outsiders.fate(rival, rival.origin(), viewpoint.filters, @library))
       if rival.piece.route() != winner.piece.route() { return marked }
       viewpoint.scope = rival.place.scope
     } else {
@@ -140,7 +162,8 @@ fn Resolver.exclusion(
 fn Resolver.kept_winner(edit self, viewpoint: Viewpoint, name: Str) -> Frozen<Definition>? {
   if not @outsiders.kept_winners.has((viewpoint, name)) {
     winner = @keys.look_up_among(viewpoint.scope, name, binding => {
-      @outsiders.fate(@definitions[binding.definition], viewpoint.filters, @library)
+      origin = @outsiders.origins[binding.definition]
+      @outsiders.fate(@definitions[binding.definition], origin, viewpoint.filters, @library)
         is not :excluded(_)
     })
 

@@ -105,6 +105,23 @@ def check_filtered_ranges(count=40_000):
         assert "".join(body.itertext()).split() == [str(n) for n in range(count)]
 
 
+def check_common_map(products, count):
+    """Each product includes one map of keys. All but the first have to find their own copy of each key."""
+    keys = "".join(f"<keydef keys='k{n}'><topicmeta><linktext>{n}</linktext></topicmeta></keydef>" for n in range(count))
+    Path("common.ditamap").write_text(f"<map>{keys}</map>")
+    write_topic("a.dita", " ".join(f"<ph keyref='k{n}'/>" for n in range(count)))
+    references = [f"<mapref href='common.ditamap' product='p{product}'/>" for product in range(products)]
+    chapters = "".join(f"<topicref href='a.dita'>{write_filter(f'p{product}')}</topicref>" for product in range(products))
+
+    result = flatten("".join(references) + chapters, timeout=60)
+    assert (result.returncode, result.stderr) == (0, ""), result.stderr
+    texts = ["".join(body.itertext()).split() for body in ElementTree.fromstring(result.stdout.encode()).iter("body")]
+    assert texts == [[str(n) for n in range(count)]] * products
+
+    one_short = flatten("".join(references[:-1]) + chapters, timeout=60)
+    assert one_short.returncode == 1 and one_short.stderr.count("filter excludes") == count
+
+
 def flatten_chain(length, end, ditavalref=""):
     write_topic("a.dita", "<div conref='chain.dita#t/d0'/>")
     links = "\n".join(f"<div id='d{n}' conref='#t/d{n + 1}'/>" for n in range(length))
@@ -138,5 +155,7 @@ check_wide_library()
 check_many_guests()
 check_filtered_branches()
 check_filtered_ranges()
+check_common_map(products=2, count=30_000)
+check_common_map(products=300, count=100)
 check_deep_nesting()
 check_wide_ring()
