@@ -96,7 +96,8 @@ Filtering
   depth, or an element around one. A `keydef` of a map counts, and so does a `conref` in a map.
 - A definition isn't excluded if the same written one would win anyway, counting only those that all of
   the branch's filters keep. The keys that it's made from are then judged from that copy's scope, though
-  the answer is still the first copy's. Two `keydef`s that borrow one element are different definitions.
+  the answer is still the first copy's. Borrowers of one definition count as that one, unless they have
+  their own `keys`, `href`, `keyref`, `scope` or `format`.
 - A grouped value on a reference is refused if it brought the winner, or what would win in its place.
 - Using an outside definition that the branch's filter excludes is an error, unless the use only points,
   and its key, or one that led to it through other definitions, was named with a dot. Then it gives its

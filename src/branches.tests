@@ -287,6 +287,17 @@ test "a common map's keys pass, and so do the keys that they're made from" {
     == "Acme, Acme, Go Acme"
 }
 
+test "products may borrow one common definition, unless a borrower changes what it gives" {
+  definitions = "<keydef id='a' keys='k' href='w.dita'/><keydef id='z' keys='z'/>"
+  files: List<(Str, Str)> = [("l.ditamap", "<map>{definitions}</map>")]
+  start = "<keydef conref='l.ditamap#a'{each("", " conrefend='l.ditamap#z'")}"
+  rest = "{start} product='blender'/><topicref keyref='k'>{for_blender}</topicref>"
+  expect texts("{start} product='kettle'/>{rest}", files) == "b"
+
+  own = each("keys='k'", "href='a.dita'", "keyref='other'", "scope='peer'", "format='pdf'")
+  expect texts("{start} product='kettle' {own}/>{rest}", files).contains("filter excludes")
+}
+
 test "a copy of a common map counts only if all of a branch's filters keep it" {
   home = "<val><prop att='audience' val='service' action='exclude'/></val>"
   service = "<mapref href='common.ditamap' audience='service'/>"

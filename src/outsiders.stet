@@ -145,9 +145,9 @@ fn Resolver.exclusion(
       // A map that several products share may have a copy that wins anyway.
       rival = @kept_winner(viewpoint, name) else return marked
 
-      // Refuses a group.
+      // That one isn't excluded, but it may have a grouped value, which this refuses.
       _ = @is_excluded(@outsiders.fate(rival, rival.origin(), viewpoint.filters, @library))
-      if rival.piece.route() != winner.piece.route() { return marked }
+      if not rival.is_written_like(winner) { return marked }
       viewpoint.scope = rival.place.scope
     } else {
       viewpoint.scope = winner.place.scope
@@ -155,6 +155,14 @@ fn Resolver.exclusion(
   }
 
   none
+}
+
+// Returns true if all that two definitions give is written in the same place, whoever borrows it.
+fn Definition.is_written_like(self, other: Definition) -> Bool {
+  @piece.content.id == other.piece.content.id
+    and ["keys", "href", "keyref", "scope", "format"].all(name => {
+      @piece.attribute(name)?.site.id == other.piece.attribute(name)?.site.id
+    })
 }
 
 // Returns what would win if the definitions that a branch excludes had never been made. One with a
