@@ -1,7 +1,9 @@
 # Notes
 
 ## Open questions
-None.
+- May a resource-only reference name another product's map by a key with a dot? Today it may, and that
+  map is written inside the reference, with its titles and metadata. It's refused only if a part of that
+  map isn't resource-only. Should the map be left out, or the reference be refused?
 
 ## Rules that must always hold
 1. The right definition wins: an enclosing scope beats an inner one, and within a scope the

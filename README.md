@@ -45,9 +45,14 @@ with this filter a `<keydef keys="name" product="kettle">` defines nothing:
 - A borrower of excluded content is left out too, and warns if it has its own value for a filtering
   attribute. A range loses just its excluded elements. A reference to an excluded topic or map stays
   without it, and warns. A link stays as it is.
-- A key's text has to pass the filters of both its definition and its user. A definition outside a
-  branch still wins there, and using one that the branch's filter excludes is an error, unless a key name
-  with a dot led to it. So give each product's branch a `keyscope`, and define its keys inside.
+- A key's text has to pass the filters of both its definition and its user.
+- A definition outside a branch still wins there, and using one that the branch's filter excludes is an
+  error. The mark may be on the definition, on any reference that brought its map, or around either. So
+  give each product's branch a `keyscope`, and define its keys inside.
+- Several products may include one common map. Its definition passes if it would win anyway, counting
+  only those that the branch's filters keep.
+- A key name with a dot may still point to another product's chapter, from an `xref`, a `link`, or a
+  map's reference that's resource-only or in a relationship table. That gets the address, and no text.
 - Two kept `ditavalref`s in one element are an error. Write the branch once for each filter.
 - A grouped value, like `product="small(kettle)"`, is an error on an element that a filter has to judge.
 
@@ -148,3 +153,10 @@ writing XML, finding what an address names, and telling maps, topics and links a
   address finds, and the refusals. So the three rules as a whole are only tested. Generated manuals have
   to match the same manual with the excluded elements never written, show none of their text, give each
   branch what its filter would alone, and be unchanged by a filter that excludes nothing.
+
+**13 and 14. A branch gets nothing through an excluded definition, and a common map passes**
+- Only tested, apart from which attributes a filter excludes. In generated manuals, maps bring one
+  another's keys for any product. A branch that takes text, content, a picture or a chapter has to be
+  refused exactly if `--filter` would give it other definitions. A link with a dot has to get its address,
+  and only text that `--filter` gives too. Several filters at once, grouped values, a common map inside
+  the branch, a map's references that only point, and the message are tested on examples.
