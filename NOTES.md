@@ -1,9 +1,10 @@
 # Notes
 
 ## Open questions
-- May a resource-only reference name another product's map by a key with a dot? Today it may, and that
-  map is written inside the reference, with its titles and metadata. It's refused only if a part of that
-  map isn't resource-only. Should the map be left out, or the reference be refused?
+- Should a title have to pass the filter of the branch that defines its key? Today it does, like any text
+  that a key gives, so that a link to the kettle's chapter never has the blender's words. But if two
+  filtered branches with no `keyscope` both define the key, the first wins, and the second's links get
+  only the words that both filters keep. A `keyscope` on each branch avoids that.
 
 ## Rules that must always hold
 1. The right definition wins: an enclosing scope beats an inner one, and within a scope the
@@ -28,6 +29,8 @@
 13. A filtered branch never gets text, borrowed content, a picture or a chapter through a definition that
     its filter excludes, whether the mark is on the definition or on a reference that brought it.
 14. Including one common map for several products is never, alone, a reason to refuse its keys.
+15. A title never replaces text that I wrote, in the element or in its key's definition.
+16. An element shows the title of the topic that it leads to, and never another topic's.
 
 ## Other rules
 Keys
@@ -57,13 +60,29 @@ Keys
 - The refusal also says to give the other product a `keyscope`, if moving the `keydef` isn't enough.
 - A reference to a branch of a map gets only the keys and scopes in that branch.
 - An empty element takes its key's first keyword, term, linktext or navtitle, in that order. Links
-  and images prefer the linktext. If the key has no text, it stays empty. That warns, unless it's a
-  link or an image that gets an `href`.
+  and images prefer the linktext. If the key has no text, and no title applies, it stays empty. That
+  warns, unless it's a link or an image that gets an `href`.
 - A resolved `keyref` is removed, and the key's `href` replaces the element's, even if it has none.
   A link to a topic gets `resolved-keyscope` if the key's definition is in a named scope.
 - A `keyref` with an element's id, whose key is peer or external, trusts the id that the key's `href`
   gives for a DITA topic, and reads no file. Otherwise it takes the id from the file, and if it can't,
   it links to the `href` as it is, and warns. A `conkeyref` needs the file, and so does a local key.
+
+Titles
+- An empty element whose key gives no text, and leads to a local DITA topic, takes the content of that
+  topic's `title` or `glossterm`, published or not. An address with no id means the file's first topic.
+  An image takes no title, nor does a `keyref` or an address that names an element inside a topic.
+- Where a title could apply, a blank keyword, term, linktext or navtitle gives way to the key's next one,
+  and then to the title.
+- Keys and borrowed content in a title use the element's scope. If the definition with the address is
+  neither in that scope nor around it, they use the definition's. `#./id` means the title's topic.
+- If the topic can't be read or found, is excluded, or has no title or a blank one, the element stays
+  empty, and a warning names it and the file.
+- A topic that borrows another has the title that it borrows. If that, or anything in a title, can't be
+  borrowed, it's an error. A title that needs itself is a circular inclusion.
+- The element gains no attribute from a title, except to declare a namespace that its markup uses.
+- For filters, a title counts as its key's text. If the definition with the address is in a scope or a
+  branch that the element isn't in, only that definition's filters choose which topic the address means.
 
 Borrowing
 - Borrowed content uses the borrower's keys. So `conkeyref="b.warnings/hot"`, written in scope `a`,
@@ -103,10 +122,10 @@ Filtering
 - A grouped value on a reference is refused if it brought the winner, or what would win in its place.
 - Using an outside definition that the branch's filter excludes is an error, unless the use only points,
   and its key, or one that led to it through other definitions, was named with a dot. Then it gives its
-  address, but no text, not even that of a key that it's defined by.
+  address, but no title and no text, not even that of a key that it's defined by.
 - What only points is the `keyref` of an element named `xref` or `link`, whatever its `class`, and of a
-  map's reference that's resource-only or in a relationship table. If a resource-only one names a map,
-  that map is still written inside it, but it's an error if any part of that map isn't resource-only.
+  map's reference that's resource-only or in a relationship table. A resource-only reference or a
+  `keydef` that would bring in a map does more than point, whatever is in that map.
 - A key's text has to pass the filters of its user, its definition, and each definition on the way. Each
   of those branches judges the later definitions by itself.
 - A `ditavalref` counts if the filters outside it keep it, and isn't judged by its own.
