@@ -324,20 +324,44 @@ test "a grouped value on a reference is refused only if it decides what the bran
   ) == "<ph>Acme</ph>"
 }
 
-test "a resource-only reference to an excluded definition's map brings no chapter" {
-  keys =
-    "<keydef keys='k.map' href='m.ditamap' product='kettle'/><keydef keys='n' href='n.ditamap'/>"
-  pointer = each("keydef keys='own'", "mapref processing-role='resource-only'")
-  map = "{keys}<branch>{for_blender}<{pointer} keyref='k.map'/></branch>"
-  chapter = "<topicref href='a.dita' processing-role='normal'/>"
-  nested = "<map>{chapter}</map>"
-  expect show(flatten(map, [("m.ditamap", "<map>{use_a}</map>"), ("n.ditamap", nested)]), "branch")
-    .starts_with("{for_blender}<{pointer} href='m.ditamap'><map>{use_a}</map></")
+const map_keys =
+  "<keydef keys='k.map' href='m.ditamap' product='kettle'/><keydef keys='alias' keyref='k.map'/>"
+    + "<keydef keys='n' href='n.ditamap'/>"
 
-  published =
-    each(chapter, "<mapref href='s.ditamap' processing-role='normal'/>", "<mapref keyref='n'/>")
-  expect show(flatten(map, [("m.ditamap", "<map>{published}</map>"), ("n.ditamap", nested)]))
-    .ends_with(
-      "keyref='k.map'>: this branch's filter excludes the definition that wins, root.ditamap:1 <keydef keys='k.map'>"
-    )
+test "a resource-only reference can't bring an excluded definition's map, whatever is in it" {
+  pointer = each("keydef keys='own'", "mapref processing-role='resource-only'")
+  key = each("k.map", "alias")
+  chapter = "<topicref href='a.dita' processing-role='normal'/>"
+  content = each(
+    "",
+    "<title>Kettle</title>",
+    use_a,
+    chapter,
+    "<mapref href='s.ditamap' processing-role='normal'/>",
+    "<mapref keyref='n'/>",
+  )
+  files: List<(Str, Str)> = [
+    ("m.ditamap", "<map>{content}</map>"),
+    ("n.ditamap", "<map>{chapter}</map>"),
+  ]
+  reference = "<{pointer} keyref='{key}'/>"
+  expect show(flatten("{map_keys}<branch>{for_blender}{reference}</branch>", files))
+    == "root.ditamap:1: error: <{pointer.cut(' ').0} keyref='{key}'>: "
+      + "this branch's filter excludes the definition that wins, root.ditamap:1 <keydef keys='k.map'>"
+  expect flatten("{map_keys}<branch>{for_kettle}{reference}</branch>", files).document is not none
+}
+
+test "a reference that brings no map may still point to an excluded definition's" {
+  pointer = each(
+    "<reltable><relrow><relcell><mapref keyref='k.map'/></relcell></relrow></reltable>",
+    "<keydef keys='own' keyref='k.map' scope='peer'/>",
+  )
+  outcome = flatten("{map_keys}<branch>{for_blender}{pointer}</branch>", [
+    ("m.ditamap", "<map><title>Kettle</title></map>"),
+    ("n.ditamap", "<map/>"),
+  ])
+  shown = show(outcome, "branch")
+  expect outcome.messages == []
+    and shown.contains("href='m.ditamap'")
+    and not shown.contains("Kettle")
 }

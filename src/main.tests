@@ -535,3 +535,21 @@ test "a branch may point to the other product's chapter" with scenarios {
       + "{titled("t", "<p>{link}</p>")}<ditavalref href='blender.ditaval'/></topicref></map>",
   )
 }
+
+test "a resource-only reference may not bring the other product's map" with scenarios {
+  check_case(
+    "root.ditamap",
+    [
+      ("blender.ditaval", for_blender),
+      (
+        "root.ditamap",
+        "<map><keydef keys='kettle.manual' href='kettle.ditamap' product='kettle'/>"
+          + "<topicgroup><ditavalref href='blender.ditaval'/>"
+          + "<mapref keyref='kettle.manual' processing-role='resource-only'/></topicgroup></map>",
+      ),
+      ("kettle.ditamap", "<map><title>Kettle</title></map>"),
+    ],
+    exit_code: 1,
+    error_has: "excludes",
+  )
+}

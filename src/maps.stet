@@ -275,7 +275,6 @@ fn Resolver.publish_branch(edit self, take branch: Branch) -> xml.Element {
   Branch { piece: written, outer, place, submap, children } = take branch
   var piece = written
   @guests.enter(place)
-  if place.purpose() == :content { @published_count += 1 }
   var nodes = @publish_target(edit piece, place, outer.cascade)
   nodes.append(@publish(submap, place))
   nodes.append(@publish(children, place))
@@ -305,14 +304,10 @@ fn Resolver.publish_target(
       @publish_topic(link, place.scope)
     }
     :submap if has_keyref => {
+      if not @may_bring_map(link, place.scope) { return [] }
       later = Place { ..place, cascade, is_behind_key: true }.for_submap_of(piece)
       @guests.enter(later)
-      count_before = @published_count
-      nodes = @publish(@outline_submap(piece, link, later), later)
-
-      // Even a resource-only map may have a chapter that says it's to be published.
-      if @published_count > count_before { @check_published(link, place.scope) }
-      nodes
+      @publish(@outline_submap(piece, link, later), later)
     }
     :link_only if cascade.is_topic(link.address) => {
       @note_unpublished(link.address, link.reference.site)

@@ -2,7 +2,7 @@
 // get another product's warning. We refuse that.
 part of resolver
 
-// A link only points to what its key names, as does a map's reference that publishes nothing.
+// A link only points to what its key names, as does a map's reference that brings in nothing.
 type Purpose = pointing | content
 
 type ReferrerId = index of Outsiders.referrers
@@ -123,12 +123,17 @@ fn Resolver.check_definitions(
   }
 }
 
-// Holds a reference whose map has published something to the rule for content.
-fn Resolver.check_published(edit self, link: Link, scope: ScopeId) {
-  key = link.key else return
+// A map is written inside even a resource-only reference, so that's held to the rule for content.
+fn Resolver.may_bring_map(edit self, link: Link, scope: ScopeId) -> Bool {
+  claim result or @problems.has_error
+
+  key = link.key else return true
   @check_definitions(key, link.reference, scope, :content) catch e {
     @reject(link.reference.site.id, link.reference.name, e.reason)
+    return false
   }
+
+  true
 }
 
 // Returns the element whose mark keeps a name's winning definition from one of these branches. If

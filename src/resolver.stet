@@ -20,8 +20,7 @@ type Resolver {
   library: Library,
   keys: KeySpace = KeySpace(),
   definitions: List<Frozen<Definition>> = [],
-  last_order: Int = 0,       // The place in document order of the latest key or scope.
-  published_count: Int = 0,  // How many of the maps' elements so far do more than point.
+  last_order: Int = 0,  // The place in document order of the latest key or scope.
   guests: Guests = Guests {},
   outsiders: Outsiders = Outsiders {},
   unpublished_topics: Map<Text, Unpublished> = Map(),  // These are keyed by their addresses.
