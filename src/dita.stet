@@ -30,6 +30,11 @@ pub fn is_nested_topic(child: xml.Element) -> Bool {
     or child.children.any(node => node is :element(inner) and inner.name == "title")
 }
 
+// Returns true if a child of a topic is its title.
+pub fn is_title(name: Str, attributes: [xml.Attribute]) -> Bool {
+  name is "title" | "glossterm" or has_class(attributes, "topic/title")
+}
+
 const metadata_names: List<Text> = [
   "title", "booktitle", "topicmeta", "bookmeta", "data", "data-about", "navref",
 ]
@@ -155,6 +160,13 @@ pub table KeyTextUsage | sources: Str                              | wrapper: St
   link                 | "linktext keywords/keyword keywords/term navtitle" | "linktext"
   image                | "linktext keywords/keyword keywords/term" | "alt"
   no_text              | ""                                        | none
+}
+
+pub fn KeyTextUsage.takes_title(self) -> Bool { self is :phrase | :xref | :link }
+
+pub fn KeyTextUsage.wrap(self, take text: List<xml.Node>) -> List<xml.Node> {
+  name = @wrapper else return text
+  [:element(xml.Element { name, children: text })]
 }
 
 pub fn key_text_usage(element_name: Str) -> KeyTextUsage {

@@ -186,7 +186,8 @@ fn Piece.link_to(edit self, address: Text?, definition: Cascade) {
   if definition.format is some(format) { @set("format", format) }
 }
 
-// Resolves a keyref in a topic or in metadata. Returns the key's text if the element needs it.
+// Resolves a keyref in a topic or in metadata. Returns the key's text, or else its topic's title,
+// if the element needs it.
 fn Resolver.use_key(edit self, edit piece: Piece, reference: Attribute) -> List<xml.Node>? {
   claim uses_only_own_keys(@keys, (old piece).content.context.scope)
   claim piece.content.context == (old piece).content.context
@@ -213,16 +214,21 @@ fn Resolver.use_key(edit self, edit piece: Piece, reference: Attribute) -> List<
     proof keys.encloses_through(@keys, step.target.context.scope else scope)
     var site = try @follow(reference.site, step)
     site.set_text_viewpoints(viewpoints)
-    if @flatten_key_text(site, edit piece) is some(text) {
-      wrapper = usage.wrapper else return text
-      return [:element(xml.Element { name: wrapper, children: text })]
-    }
-
+    if @flatten_key_text(site, edit piece) is some(text) { return usage.wrap(text) }
     left_out.add(site.id)
   }
 
   // After a runaway, the search for the text may have been cut short.
   if @problems.has_runaway { return none }
+  if usage.takes_title() and key.topic_address() is some(address) {
+    title = @take_title(edit piece, key, address, reference, scope) catch e {
+      @warn(reference.site.id, "keyref", "this is left empty, since {e.reason}")
+      none
+    }
+
+    return usage.wrap(try title)
+  }
+
   if piece.attribute("href") is none {
     @warn(reference.site.id, "keyref", "the key has no text and no href")
   } else if usage == :phrase {
@@ -252,6 +258,34 @@ fn Resolver.flatten_key_text(edit self, site: Site, edit user: Piece) -> List<xm
   if is_first_left_out { none } else { [] }
 }
 
+// Who a key's text is for. It has to pass its user's filters, and those of each definition on the
+// way to it.
+type Audience { filters: Filters, viewpoints: List<Viewpoint> }
+
+fn Resolver.audience(self, user: Site, scope: ScopeId) -> Audience {
+  Audience { filters: user.context.filters, viewpoints: @viewpoints(user, scope) }
+}
+
+// Adds a definition's filters to an audience. Returns false if that audience excludes it.
+fn Resolver.pass_through(
+  edit self,
+  definition: Definition,
+  name: Str,
+  edit audience: Audience,
+) -> Bool {
+  if @exclusion(definition, name, edit audience.viewpoints) is not none { return false }
+  extended = @library.extended(audience.filters, copy @library.listed(definition.filters()))
+  if extended != audience.filters {
+    audience.viewpoints.push(Viewpoint {
+      filters: definition.filters(),
+      scope: definition.place.scope,
+    })
+  }
+
+  audience.filters = extended
+  true
+}
+
 // Returns the step to the element that holds a key's text, and the branches that it's for. Keys in
 // that text are looked up where it's defined, so that another product's name never takes on this
 // product's details.
@@ -271,30 +305,23 @@ fn Resolver.find_key_text(
     any definition in key.definitions { step.target.context.scope == definition.place.scope }
   }
 
-  // The text has to pass its user's filters, and those of each definition on the way to it.
-  var filters = reference.site.context.filters, viewpoints = @viewpoints(reference.site, scope)
+  var audience = @audience(reference.site, scope)
   for at, definition in key.definitions {
     proof keys.encloses_through(@keys, definition.place.scope)
-    if @exclusion(definition, key.name_of(at, reference), edit viewpoints) is not none { break }
-    extended = @library.extended(filters, copy @library.listed(definition.filters()))
-    if extended != filters {
-      viewpoints.push(Viewpoint { filters: definition.filters(), scope: definition.place.scope })
-    }
-
-    filters = extended
-    context = Context { scope: definition.place.scope, filters }
+    if not @pass_through(definition, key.name_of(at, reference), edit audience) { break }
+    context = Context { scope: definition.place.scope, filters: audience.filters }
     var start = Site { id: definition.piece.content.id, context }
-    start.set_text_viewpoints(viewpoints)
+    start.set_text_viewpoints(audience.viewpoints)
     for path in usage.sources.words() {
       (element, lenders) = @descendant(start, "topicmeta/{path}", left_out) else continue
       step = Step {
         source: reference.site.id,
         attribute: "keyref",
-        target: Target.of_link(element, definition.place.scope, filters),
+        target: Target.of_link(element, definition.place.scope, audience.filters),
         through: route_through(key.definitions[..at + 1]) + lenders,
       }
 
-      return (step, viewpoints)
+      return (step, audience.viewpoints)
     }
   }
 

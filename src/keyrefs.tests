@@ -255,15 +255,20 @@ test "a link takes its key's format, and can name a branch of a map" {
 }
 
 test "a name that's left empty warns, even if its key has an href" {
-  expect with_keys(use_a + k_one, "Unplug the <keyword keyref='k'/>.") == """
-    a.dita:1: warning: <keyword keyref='k'>: the key has no text, so this is left empty
-    Unplug the <keyword href='one.dita'/>.
+  (href, reason) = each(
+    ("one.pdf", "the key has no text, so this is left empty"),
+    ("one.dita", "this is left empty, since one.dita:1 <topic id='t'> has no title"),
+  )
+  map = "{use_a}<keydef keys='k' href='{href}'/>"
+  expect with_keys(map, "Unplug the <keyword keyref='k'/>.") == """
+    a.dita:1: warning: <keyword keyref='k'>: {reason}
+    Unplug the <keyword href='{href}'/>.
     """
 }
 
-test "an empty element gets text or a warning, unless it's a link that gets an address" {
+test "an empty element gets text or a warning, unless it's a link that can take no title" {
   name = each("ph", "keyword", "term", "cite", "author", "uicontrol", "xref", "link", "image")
-  href = each("", " href='one.dita'", " href='https://a.example/'")
+  href = each("", " href='one.dita'", " href='one.pdf'", " href='https://a.example/'")
   metadata = each(
     "",
     "<linktext>Text</linktext>",
@@ -274,7 +279,9 @@ test "an empty element gets text or a warning, unless it's a link that gets an a
   shown = with_keys(map, "<{name} keyref='{each("k", "alias")}'/>")
 
   is_link = name is "xref" | "link" | "image" and href != ""
-  expect shown.contains("a.dita:1: warning:") == not (shown.contains("Text") or is_link)
+  misses_title = href == " href='one.dita'" and name != "image"
+  expect shown.contains("a.dita:1: warning:")
+    == not (shown.contains("Text") or (is_link and not misses_title))
 }
 
 test "a space that XML doesn't ignore is an element's own content" {

@@ -108,6 +108,17 @@ pub fn Library.find_optional_container(
   @container_for(member, @locate_first_topic(found, filters), @locate_first_topic(found, none))
 }
 
+// Returns the topic that an address names, or its file's first. The manual can do without this too.
+pub fn Library.find_optional_topic(edit self, address: Str, filters: Filters) -> Id {
+  found = @locate(address, filters)
+  topic = @locate_first_topic(found, filters)
+  if @element(topic).kind != :topic {
+    fail Unresolved { reason: "{@describe(topic)} isn't a topic" }
+  }
+
+  topic
+}
+
 fn Library.path_of(self, address: Str) -> Text {
   if uri.is_remote(address) {
     fail Unresolved { reason: "{address} isn't a path, and no other kind of address is read" }
@@ -119,8 +130,7 @@ fn Library.path_of(self, address: Str) -> Text {
 fn Library.locate(edit self, address: Str, filters: Filters) -> Id {
   root = @load(@path_of(address))
   @note_use(root, filters)
-  encoded = address.cut('#').1 else ""
-  fragment: Text = encoded.percent_decode() else encoded
+  fragment = uri.fragment(address)
   if fragment.is_empty() { return @first_of_excluded_topics(root, filters) else root }
   if @element(root).kind == :map { return @locate_member(root, fragment, filters) }
 

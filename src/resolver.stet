@@ -8,7 +8,7 @@ import ./trail { Context, Cycle, Step, Target, Trail, history }
 import ./uri
 import ./xml
 
-part maps, content, conrefs, keyrefs, guests, filtering, ditavalrefs, outsiders
+part maps, content, conrefs, keyrefs, titles, guests, filtering, ditavalrefs, outsiders
 
 // Each level takes a few stack frames, so this is what stands between deep input and a crash.
 const max_nesting = 2000

@@ -16,6 +16,15 @@ pub fn is_web(address: Str) -> Bool {
 // Returns true for #. and #./id, which mean whichever topic they end up in.
 pub fn is_same_topic(address: Str) -> Bool { address == "#." or address.starts_with("#./") }
 
+// Returns true for an address such as a.dita#topic/figure, which leads inside a topic.
+pub fn names_member(address: Str) -> Bool { fragment(address).has('/') }
+
+// Returns what follows an address's #, which is empty if there's none.
+pub fn fragment(address: Str) -> Text {
+  encoded = address.cut('#').1 else ""
+  encoded.percent_decode() else encoded
+}
+
 // Respells an address that was written in the file at `base`, so that it leads to the same place
 // from the folder that `base` is relative to.
 pub fn rebase(address: Str, base: Str) -> Text {

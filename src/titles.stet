@@ -1,0 +1,86 @@
+// An empty element whose key gives no text shows the title of the topic that it leads to.
+part of resolver
+
+// Returns a key's address, if that's a whole local topic.
+fn Key.topic_address(self) -> Text? {
+  definition = @last()
+  href = (try definition.piece.attribute("href")).value
+  is_whole = @member is none and not uri.names_member(href)
+  if is_whole and definition.place.cascade.is_topic(href) { href } else { none }
+}
+
+// Returns the scope for the keys in a title, given its user's and its definition's.
+fn title_scope(space: KeySpace, user: ScopeId, home: ScopeId) -> ScopeId {
+  claim result == if keys.encloses(space, home, user) { user } else { home }
+
+  if space.is_within(user, home) { user } else { home }
+}
+
+// Returns who a title is for, or none if it would come through an excluded definition.
+fn Resolver.title_audience(edit self, key: Key, reference: Attribute, scope: ScopeId) -> Audience? {
+  start = @audience(reference.site, scope)
+  var audience = copy start
+  for at, definition in key.definitions {
+    if not @pass_through(definition, key.name_of(at, reference), edit audience) { return none }
+  }
+
+  for at, edit viewpoint in audience.viewpoints {
+    viewpoint.scope =
+      title_scope(@keys, start.viewpoints.get(at)?.scope else scope, viewpoint.scope)
+  }
+
+  audience
+}
+
+// Returns the topic that a key leads to. A key from another branch leads to that branch's copy of
+// the file, whose first kept topic may not be the user's.
+fn Resolver.find_key_topic(edit self, key: Key, address: Str, user: Filters) -> Id {
+  home = key.last().filters()
+  is_inside = @library.listed(home).all(filter => @library.listed(user).has(filter))
+  @library.find_optional_topic(address, if is_inside { user } else { home })
+}
+
+// Returns none if there's no title for the element to show. Fails if that's the topic's fault.
+fn Resolver.take_title(
+  edit self,
+  edit user: Piece,
+  key: Key,
+  address: Str,
+  reference: Attribute,
+  scope: ScopeId,
+) -> List<xml.Node>? {
+  audience = try @title_audience(key, reference, scope)
+  id = @find_key_topic(key, address, reference.site.context.filters)
+  inner_scope = title_scope(@keys, scope, key.last().place.scope)
+  var start = Site { id, context: Context { scope: inner_scope, filters: audience.filters } }
+  start.set_text_viewpoints(audience.viewpoints)
+
+  // If it borrows a range of topics, only the first has its address.
+  parts = @expand(start)
+  :piece(topic) = (try parts.first())
+    else fail Unresolved { reason: "a filter excludes {@library.describe(id)}" }
+
+  lenders = if topic.borrowed_through.is_empty() { [] } else { topic.route() }
+  element = @library.element(topic.content.id)
+  for child in element.children {
+    :element(title) = child else continue
+    if not dita.is_title(@library.element(title).name, @library.element(title).attributes) {
+      continue
+    }
+
+    var target = Target.of_link(title, inner_scope, audience.filters)
+    target.context.topic = topic.content.id
+    through = route_through(key.definitions) + lenders
+    step = Step { source: reference.site.id, attribute: "keyref", target, through }
+    var site = try @follow(reference.site, step)
+    site.set_text_viewpoints(audience.viewpoints)
+    text = @flatten_key_text(site, edit user) else continue
+    if not text.all(node => node.is_blank()) { return text }
+
+    // It may be blank only for want of what it borrows.
+    if @problems.has_error { return none }
+    break
+  }
+
+  fail Unresolved { reason: "{@library.describe(id)} has no title" }
+}
