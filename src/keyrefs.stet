@@ -203,7 +203,10 @@ fn Resolver.use_key(edit self, edit piece: Piece, reference: Attribute) -> List<
 
   if usage == :no_text or not @is_blank(piece.content) { return none }
 
-  // An element that turns out to borrow only excluded content gives way to the next.
+  topic_address = if usage.takes_title() { key.topic_address() } else { none }
+
+  // An element that turns out to borrow only excluded content gives way to the next. So does a
+  // blank one, if there's a title to fall back on.
   var left_out = Set<Id>()
   loop {
     invariant identical(@keys, old @keys) and uses_only_own_keys(@keys, scope)
@@ -214,13 +217,16 @@ fn Resolver.use_key(edit self, edit piece: Piece, reference: Attribute) -> List<
     proof keys.encloses_through(@keys, step.target.context.scope else scope)
     var site = try @follow(reference.site, step)
     site.set_text_viewpoints(viewpoints)
-    if @flatten_key_text(site, edit piece) is some(text) { return usage.wrap(text) }
+    if @flatten_key_text(site, edit piece, skips_blank: topic_address is not none) is some(text) {
+      return usage.wrap(text)
+    }
+
     left_out.add(site.id)
   }
 
   // After a runaway, the search for the text may have been cut short.
   if @problems.has_runaway { return none }
-  if usage.takes_title() and key.topic_address() is some(address) {
+  if topic_address is some(address) {
     title = @take_title(edit piece, key, address, reference, scope) catch e {
       @warn(reference.site.id, "keyref", "this is left empty, since {e.reason}")
       none
@@ -238,21 +244,34 @@ fn Resolver.use_key(edit self, edit piece: Piece, reference: Attribute) -> List<
   none
 }
 
-// Returns none if the filters leave this element out.
-fn Resolver.flatten_key_text(edit self, site: Site, edit user: Piece) -> List<xml.Node>? {
+// Returns none if the filters leave this element out, or it's skipped for being blank.
+fn Resolver.flatten_key_text(
+  edit self,
+  site: Site,
+  edit user: Piece,
+  skips_blank: Bool,
+) -> List<xml.Node>? {
   claim uses_only_own_keys(@keys, site.context.scope)
   claim user.content.context == (old user).content.context
 
   // If it borrows a range, only the first element counts, as it would if they were written out.
   parts = @expand(site)
   element = @library.element(site.id)
-  is_first_left_out = parts.first() is some(:excluded(_))
+  var is_first_left_out = parts.first() is some(:excluded(_))
   for part in take parts {
     :piece(holder) = take part else continue
     if holder.name != element.name { continue }
     namespaces = holder.attributes.filter(attribute => xml.declares_namespace(attribute.name))
+    text = @flatten_piece(holder).children
+
+    // After an error, it may be blank only for want of what it borrows.
+    if skips_blank and not @problems.has_error and text.all(node => node.is_blank()) {
+      is_first_left_out = true
+      continue
+    }
+
     user.add_missing(@not_in_force(namespaces, at: user.content.id))
-    return @flatten_piece(holder).children
+    return text
   }
 
   if is_first_left_out { none } else { [] }

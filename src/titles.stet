@@ -74,12 +74,7 @@ fn Resolver.take_title(
     step = Step { source: reference.site.id, attribute: "keyref", target, through }
     var site = try @follow(reference.site, step)
     site.set_text_viewpoints(audience.viewpoints)
-    text = @flatten_key_text(site, edit user) else continue
-    if not text.all(node => node.is_blank()) { return text }
-
-    // It may be blank only for want of what it borrows.
-    if @problems.has_error { return none }
-    break
+    if @flatten_key_text(site, edit user, skips_blank: true) is some(text) { return text }
   }
 
   fail Unresolved { reason: "{@library.describe(id)} has no title" }

@@ -71,6 +71,26 @@ test "only a whole local topic gives a title, and no other address warns for wan
   expect manuals.without_tags(show(with_files(map, "<xref keyref='{keyref}'/>", c))) == ""
 }
 
+fn with_metadata(metadata: Str) -> Text {
+  map = "{use_a}<keydef keys='k' href='c.dita'><topicmeta>{metadata}</topicmeta></keydef>"
+  show(
+    with_files(map, link_k, titled("Care"), topic("<keyword id='a'/><keyword id='b'>Own</keyword>"))
+  )
+}
+
+test "a key's blank text gives way to its next, and only then to the title" {
+  blank = each(
+    "<linktext/>",
+    "<linktext> </linktext>",
+    "<keywords><keyword conref='l.dita#t/a'/></keywords>",
+  )
+  expect with_metadata(blank) == link("Care")
+  expect with_metadata("{blank}<navtitle>Own</navtitle>") == link("Own")
+  expect with_metadata(
+    "{blank}<keywords><keyword conref='l.dita#t/a' conrefend='l.dita#t/b'/></keywords>"
+  ) == link("Own")
+}
+
 test "a topic with no title gives none of the others in its file" {
   inside = each(
     titled("Inner", id: "i"),
