@@ -74,7 +74,12 @@ fn Resolver.take_title(
     step = Step { source: reference.site.id, attribute: "keyref", target, through }
     var site = try @follow(reference.site, step)
     site.set_text_viewpoints(audience.viewpoints)
-    if @flatten_key_text(site, edit user, skips_blank: true) is some(text) { return text }
+
+    // A topic often declares namespaces that its title has no use for.
+    var declared = copy user
+    text = @flatten_key_text(site, edit declared, skips_blank: true) else continue
+    user.add_missing(declared.attributes.filter(each => xml.uses_namespace(text, each.name)))
+    return text
   }
 
   fail Unresolved { reason: "{@library.describe(id)} has no title" }

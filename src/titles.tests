@@ -91,6 +91,16 @@ test "a key's blank text gives way to its next, and only then to the title" {
   ) == link("Own")
 }
 
+test "a title brings no attribute but the namespaces that its markup uses" {
+  attributes =
+    " xml:lang='de' audience='home' xmlns:m='urn:m' xmlns:arch='urn:a' arch:version='1.3'"
+  expect with_target(link_k, titled("<b>Care</b>", attributes: attributes)) == link("<b>Care</b>")
+
+  markup = each("<m:x/>", "<b><m:x/></b>", "<b m:y='1'/>")
+  expect with_target(link_k, titled(markup, attributes: attributes))
+    == "<xref href='c.dita' xmlns:m='urn:m'>{markup}</xref>"
+}
+
 test "a topic with no title gives none of the others in its file" {
   inside = each(
     titled("Inner", id: "i"),

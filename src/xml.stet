@@ -257,6 +257,21 @@ pub fn Node.is_blank(self) -> Bool {
 
 pub fn declares_namespace(attribute_name: Str) -> Bool { attribute_name.cut(':').0 == "xmlns" }
 
+// Returns true if these nodes use the namespace that an attribute such as xmlns:m declares.
+pub fn uses_namespace(nodes: [Node], declaration: Str) -> Bool {
+  prefix = declaration.cut(':').1
+  nodes.any(node => {
+    :element(element) = node else return false
+    prefix_of(element.name) == prefix
+      or (prefix is not none and element.attributes.any(each => prefix_of(each.name) == prefix))
+      or uses_namespace(element.children, declaration)
+  })
+}
+
+fn prefix_of(name: Str) -> Str? {
+  if name.has(':') { name.cut(':').0 } else { none }
+}
+
 // Returns a whole document. It adds no indentation, since that would change mixed content.
 pub fn write(root: Element) -> Text {
   var output = "<?xml version=\"1.0\" encoding=\"UTF-8\"?>\n"
