@@ -226,7 +226,7 @@ fn Library.locate_member(self, container: Id, name: Str, filters: Filters) -> Id
 // Adds a file's pushes to the list. One that's missing has none, and few files need parsing.
 pub fn Library.load_if_it_pushes(edit self, address: Str, filterings: Set<Filters>) {
   path = uri.file_path(address, @map_folder)
-  if not @by_path.has(path) and may_push(path) { _ = @load(path) }
+  if @by_path.get(path) is not some(:root(_)) and may_push(path) { _ = @load(path) }
   some(:root(root)) = @by_path.get(path) else return
   for filters in filterings { @note_use(root, filters) }
 }

@@ -125,6 +125,12 @@ test "a topic that can't be read or found leaves the element empty, and warns" {
     == left_empty(reason, href)
 }
 
+test "a malformed topic still warns of a missed push, after its title has been looked for" {
+  expect with_target(link_k, "<topic><p conaction='mark'>")
+    .lines()
+    .has("root.ditamap:1: warning: any push in this topic is missed: c.dita:1: <p> isn't closed")
+}
+
 test "a topic that borrows another has the title that it borrows" {
   l = "<dita>{titled("Lent", id: "l")}<topic id='m'/>{titled("Last", id: "n")}</dita>"
   expect with_target(link_k, titled("Dropped", attributes: " conref='l.dita#l'"), l) == link("Lent")
