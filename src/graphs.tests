@@ -6,16 +6,27 @@ import ./resolver { Outcome }
 type Vertex = Int where 0 <= it < 4
 
 // How one element leads to another. `reference` stands in the first, `definition` in the root map,
-// and the lenders each in a file of their own. TO is the address that it all leads to, and E is the
-// edge's name, so every element on the way has an id that starts with that.
+// and the lenders and topics each in a file of their own. TO is the address that it all leads to,
+// and E is the edge's name, so every element on the way has an id that starts with that.
 type Way {
   reference: Text,
   definition: Text = "",
   lenders: List<Text> = [],
+  topics: List<Text> = [],
   is_used_by_root: Bool = false,  // The definition alone leads there, even if nothing uses it.
 }
 
-type TopicWay = conref | range | conkeyref | alias | borrowed_key | key_text | borrowed_text
+type TopicWay =
+  | conref
+  | range
+  | conkeyref
+  | alias
+  | borrowed_key
+  | key_text
+  | borrowed_text
+  | title
+  | borrowed_title
+
 type MapWay = href | conref | range | keyref | conkeyref | alias | borrowed_href
 
 const direct_key = "<keydef id='E-key' keys='E' href='TO'/>"
@@ -24,6 +35,8 @@ const aliased_key =
   "<keydef id='E-alias' keys='E' keyref='E.2'/><keydef id='E-key' keys='E.2' href='TO'/>"
 
 const key_keyword = "<keyword id='E-text'><div id='E-use' conref='TO'/></keyword>"
+
+const topic_title = "<title id='E-title'><div id='E-use' conref='TO'/></title>"
 
 fn TopicWay.way(self) -> Way {
   by_key = "<div id='E-from' conkeyref='E'/>"
@@ -58,6 +71,16 @@ fn TopicWay.way(self) -> Way {
         "<keywords id='E-lent'>{key_keyword}</keywords>",
       ],
       is_used_by_root: true,
+    }
+    :title => Way {
+      reference: by_text,
+      definition: "<keydef id='E-key' keys='E' href='E.0.dita'/>",
+      topics: ["<topic>{topic_title}</topic>"],
+    }
+    :borrowed_title => Way {
+      reference: by_text,
+      definition: aliased_key.replace("TO", "E.0.dita"),
+      topics: ["<topic id='E-via' conref='E.1.dita'/>", "<topic id='E-lent'>{topic_title}</topic>"],
     }
   }
 }
@@ -130,6 +153,8 @@ fn Graph.manual(self) -> Manual {
     for number, lender in way.lenders {
       files.push(("e{at}.{number}.ditamap", "<map>{@fill_in(lender, at)}</map>"))
     }
+
+    for number, titled in way.topics { files.push(("e{at}.{number}.dita", @fill_in(titled, at))) }
   }
 
   for vertex, inside in references {
@@ -181,6 +206,7 @@ fn Graph.elements_on(self, at: Int) -> List<(Text, Text)> {
     ("{edge.to}.{extension}", " id='v{edge.to}'"),
   ]
   for number, lender in way.lenders { sources.push(("e{at}.{number}.ditamap", lender)) }
+  for number, titled in way.topics { sources.push(("e{at}.{number}.dita", titled)) }
 
   var elements = List<(Text, Text)>()
   for (file, markup) in sources {
@@ -252,6 +278,17 @@ test "a filter that excludes nothing changes no graph's manual, and no cycle's r
 
 type Damage = remove_file | cut_file_short | rename_id(u8)
 
+// A link can do without its topic's title, so this file alone gives only a warning.
+fn expect_lost_title(graph: Graph, edge: Str, outcome: Outcome) {
+  var rest = copy graph
+  _ = rest.edges.remove(edge[1..].to_int() else panic("an edge is named by its number"))
+  expect plain_text(Outcome { document: outcome.document, messages: [] }) == rest.model_text(0)
+  expect outcome.messages.is_empty() == (rest.model_text(0) == graph.model_text(0))
+  expect outcome.messages.all(
+    message => message.cut_text(": warning: ").1?.contains("{edge}.0.dita") == true
+  )
+}
+
 test "a damaged file either makes no difference, or is named in an error that stops the manual" (
   drawn: Graph,
   choice: u8,
@@ -271,7 +308,9 @@ test "a damaged file either makes no difference, or is named in an error that st
   }
 
   outcome = manual.flatten()
-  if outcome.document is none {
+  if name.strip_suffix(".0.dita") is some(edge) and damage is not :rename_id(_) {
+    expect_lost_title(graph, edge, outcome)
+  } else if outcome.document is none {
     expect outcome.messages.any(message => message.cut_text(": error: ").1?.contains(name) == true)
   } else {
     expect plain_text(outcome) == graph.model_text(0)

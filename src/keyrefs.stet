@@ -225,7 +225,7 @@ fn Resolver.use_key(edit self, edit piece: Piece, reference: Attribute) -> List<
   }
 
   // After a runaway, the search for the text may have been cut short.
-  if @problems.has_runaway { return none }
+  if @problems.has_runaway and (topic_address is none or @has_metadata(key)) { return none }
   if topic_address is some(address) {
     title = @take_title(edit piece, key, address, reference, scope) catch e {
       @warn(reference.site.id, "keyref", "this is left empty, since {e.reason}")
@@ -242,6 +242,13 @@ fn Resolver.use_key(edit self, edit piece: Piece, reference: Attribute) -> List<
   }
 
   none
+}
+
+fn Resolver.has_metadata(self, key: Key) -> Bool {
+  key.definitions.any(definition => {
+    @library.child_ids(definition.piece.content.id)
+      .any(id => @library.element(id).name == "topicmeta")
+  })
 }
 
 // Returns none if the filters leave this element out, or it's skipped for being blank.

@@ -176,6 +176,23 @@ test "a topic may show its own title, but a title that needs itself is a cycle" 
     """
 }
 
+test "each circular title is reported, and one that gets its key's text isn't" {
+  c = "<dita>{["x", "y", "z"].map(id => titled("<ph keyref='{id}'/>", id)).join("")}</dita>"
+  keys = "<keydef keys='x' href='c.dita#x'/><keydef keys='y' href='c.dita#y'/>"
+    + "<keydef keys='z' href='c.dita#z'><topicmeta conref='l.dita#t/m'/></keydef>"
+  l = topic("<topicmeta id='m'><linktext>Z</linktext></topicmeta>")
+  outcome = with_files(
+    use_a + keys,
+    "<ph keyref='x'/><ph keyref='y'/><ph keyref='z'/><ph keyref='z'/>",
+    c,
+    l,
+  )
+  expect outcome.messages.map(message => copy message.lines()[1].trim()) == [
+    "c.dita:1 <ph keyref=\"x\"> leads to c.dita:1 <title>",
+    "c.dita:1 <ph keyref=\"y\"> leads to c.dita:1 <title>",
+  ]
+}
+
 const about_name = titled("<ph keyref='name'/>")
 
 // Returns the messages, and then the text of each copy of a.dita.
