@@ -1,5 +1,5 @@
 // Generated manuals in which any element may be for the kettle or the blender alone.
-import ./manuals { show, topic }
+import ./manuals { show }
 import ./resolver { Outcome }
 
 table Product | attribute: Str {
@@ -21,7 +21,14 @@ table InTopic | markup: Str {
   range       | "<div conref='w.dita#t/a' conrefend='w.dita#t/b'@/>"
   key_text    | "<ph keyref='name'@>*</ph>"
   link        | "<xref keyref='w/a'@/>"
+  title       | "<term keyref='w'@>*</term>"
   push        | "<p conaction='mark'@/>"
+}
+
+table InTitle | markup: Str {
+  phrase      | "<title>[<ph@>TEXT</ph>]</title>"
+  whole       | "<title@>TEXT</title>"
+  key_text    | "<title>[<ph keyref='name'@/>]</title>"
 }
 
 table InMap     | markup: Str {
@@ -37,7 +44,13 @@ table InMap     | markup: Str {
 // An element that's open holds those after it, up to the next one that closes.
 type Nesting = stays | opens | closes
 type Elements<T> = List<(T, Product, Nesting)> where it.size <= 8
-type Manual { map: Elements<InMap>, chapter: Elements<InTopic>, warnings: Elements<InTopic> }
+
+type Manual {
+  map: Elements<InMap>,
+  chapter: Elements<InTopic>,
+  warnings: Elements<InTopic>,
+  titles: Elements<InTitle>,
+}
 
 // Text says "scalding" if it's inside an element for the kettle, and is a number otherwise.
 fn write(
@@ -83,8 +96,10 @@ fn Manual.flatten(
   spares: Str = "",
 ) -> Outcome {
   map = write_all(@map.map(each => (copy each.0.markup, each.1, each.2)), unwritten)
+  titles = write_all(@titles.map(each => (copy each.0.markup, each.1, each.2)), unwritten)
   [chapter, warnings] = [@chapter, @warnings].map(elements => {
-    topic(write_all(elements.map(each => (copy each.0.markup, each.1, each.2)), unwritten) + spares)
+    body = write_all(elements.map(each => (copy each.0.markup, each.1, each.2)), unwritten)
+    "<topic id='t'>{titles}<body>{body}{spares}</body></topic>"
   }) else panic("there are two topics")
 
   submap = "<map>{map}<keydef keys='w' href='w.dita'/><topicref href='t.dita'/></map>"

@@ -25,7 +25,7 @@ table Reference | markup: Str {
 }
 
 // How the key k gets what it gives. Each definition of k that needs a base brings one too.
-type Source = itself | base_key | base_text
+type Source = itself | base_key | base_text | title | base_title
 
 // A map refers to later ones, and the last has only a definition.
 type MapLink { reference: Reference, product: Product, skips_a_map: Bool }
@@ -48,15 +48,26 @@ fn definition(keys: Str, number: Int, product: Product, keyref: Str = "", more: 
     + "<topicmeta>{text}</topicmeta></keydef>"
 }
 
+// This one has no text, so its topic's title is used.
+fn bare_definition(href: Str, product: Product) -> Text {
+  "<keydef keys='k a.k' href='{href}'{product.attribute}/>"
+}
+
+fn Manual.base_name(self) -> Text {
+  if @has_dotted_base { "a.base" } else { "base" }
+}
+
 fn Manual.definitions(self, map: Int) -> Text {
   submap = @submaps[map]
-  name = if @has_dotted_base { "a.base" } else { "base" }
+  name = @base_name()
   base = definition(name, map + 3, submap.base else :any_product)
   product = submap.key else return if submap.base is none { "" } else { base }
   match @source {
     :itself => definition("k a.k", map, product)
     :base_key => definition("k a.k", map, product, keyref: " keyref='{name}'") + base
     :base_text => definition("k a.k", map, product, more: "<ph keyref='{name}'/>") + base
+    :title => bare_definition("d.dita#t{map}", product)
+    :base_title => bare_definition("d.dita#t{map}", product) + base
   }
 }
 
@@ -91,7 +102,11 @@ table Use | in_topic: Str                     | in_map: Str {
 
 // Returns the topics in the blender's branch, or none if the manual is refused.
 fn Manual.flatten(self, body: Str, branch: Str, filters: [Str] = []) -> Text? {
-  targets = List.filled_by(6, n => "<topic id='t{n}'><body><p id='p'>{n}</p></body></topic>")
+  more: Text = if @source == :base_title { "<ph keyref='{@base_name()}'/>" } else { "" }
+  targets = List.filled_by(
+    6,
+    n => "<topic id='t{n}'><title>{n}{more}</title><body><p id='p'>{n}</p></body></topic>",
+  )
   var files: List<(Text, Text)> = [
     ("c.dita", topic(body)),
     ("d.dita", "<dita>{targets.join("")}</dita>"),
@@ -111,7 +126,10 @@ fn Manual.flatten(self, body: Str, branch: Str, filters: [Str] = []) -> Text? {
 
 // Returns the numbers of all the definitions that a use goes through, with no ditavalref.
 fn Manual.definitions_for(self, body: Str, branch: Str, key: Str, filters: [Str]) -> List<u8>? {
-  (try @flatten("{body}<xref keyref='{key}'/>", branch, filters)).bytes.filter(
+  // The link shows which definition won, and the keys in its title only if a chapter has that
+  // title.
+  own = if @source == :base_title and branch.is_empty() { "own" } else { "" }
+  (try @flatten("{body}<xref keyref='{key}'>{own}</xref>", branch, filters)).bytes.filter(
     byte => byte.is_digit()
   )
 }
@@ -138,8 +156,10 @@ test "a key that's named by its scope is held to the same rule" (manual: Manual,
 }
 
 test "a link with a dot always gets its address, and no text but the blender's own" (
-  manual: Manual,
+  drawn: Manual,
 ) {
+  // An excluded key inside a title is an error, as it is inside a link's text. That's tested above.
+  manual = if drawn.source == :base_title { Manual { ..drawn, source: :title } } else { drawn }
   link = "<xref keyref='{each("a.k", "s.k")}'/>"
   unfiltered = manual.flatten(link, "") else panic("nothing is excluded")
   filtered = manual.flatten(link, "", ["blender.ditaval"]) else panic("a link needs no key")
