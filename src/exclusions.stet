@@ -127,9 +127,18 @@ fn Library.choose(self, candidates: [Id], filters: Filters) -> Id? {
 
 // A <dita> element only wraps topics, so if they're all excluded, an address finds nothing else.
 fn Library.first_of_excluded_topics(self, root: Id, filters: Filters) -> Id? {
-  if @element(root).name != "dita" { return none }
-  topics = @child_ids(root)
-  if topics.all(id => @excludes(id, filters)) { topics.first() } else { none }
+  if @element(root).name != "dita" or @first_kept_child(root, filters) is not none { return none }
+  @child_ids(root).first()
+}
+
+// A glossary may have thousands of topics, so this doesn't list them all.
+fn Library.first_kept_child(self, parent: Id, filters: Filters) -> Id? {
+  element = @element(parent)
+  for child in element.children {
+    if child is :element(id) and not @excludes(id, filters) { return id }
+  }
+
+  none
 }
 
 // Returns the first kept element with this one's id, among it and its later siblings.

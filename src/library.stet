@@ -149,7 +149,9 @@ pub fn Library.first_topic(self, id: Id, filters: Filters) -> Id {
 
 fn Library.locate_first_topic(self, id: Id, filters: Filters) -> Id {
   if @element(id).name != "dita" { return id }
-  @choose(@child_ids(id), filters) else fail Unresolved { reason: "{@describe(id)} has no topic" }
+  @first_kept_child(id, filters)
+    else @choose(@child_ids(id), filters)
+    else fail Unresolved { reason: "{@describe(id)} has no topic" }
 }
 
 pub fn Library.child_ids(self, parent: Id) -> List<Id> {

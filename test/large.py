@@ -122,6 +122,43 @@ def check_common_map(products, count):
     assert one_short.returncode == 1 and one_short.stderr.count("filter excludes") == count
 
 
+def check_glossary(count=40_000):
+    """Finding one entry's title mustn't take time for all the others. This needs a second."""
+    entries = "".join(f"<glossentry id='g{n}'><glossterm>{n}</glossterm></glossentry>" for n in range(count))
+    keys = "".join(f"<keydef keys='g{n}' href='terms.dita#g{n}'/>" for n in range(count))
+    write_topic("a.dita", "".join(f"<term keyref='g{n}'/> <xref keyref='all'/> " for n in range(count)))
+    for glossary, title in [
+        (f"<dita>{entries}</dita>", "0"),
+        (f"<glossgroup><title>All</title>{entries}</glossgroup>", "All"),
+    ]:
+        Path("terms.dita").write_text(glossary)
+        result = flatten(f"<keydef keys='all' href='terms.dita'/>{keys}<topicref href='a.dita'/>", timeout=30)
+        assert (result.returncode, result.stderr) == (0, ""), result.stderr
+        body = ElementTree.fromstring(result.stdout.encode()).find(".//body")
+        assert "".join(body.itertext()).split() == [word for n in range(count) for word in (str(n), title)]
+
+
+def flatten_titles(length, end):
+    """Each title shows the next one."""
+    titles = [f"<ph keyref='k{n + 1}'/>" for n in range(length)] + [end]
+    topics = "".join(f"<topic id='t{n}'><title>{title}</title></topic>" for n, title in enumerate(titles))
+    Path("titles.dita").write_text(f"<dita>{topics}</dita>")
+    write_topic("a.dita", "<xref keyref='k0'/>")
+    keys = "".join(f"<keydef keys='k{n}' href='titles.dita#t{n}'/>" for n in range(length + 1))
+    return flatten(f"{keys}<topicref href='a.dita'/>")
+
+
+def check_deep_titles():
+    deep = flatten_titles(990, "<b>" * 990 + "end" + "</b>" * 990)
+    assert deep.returncode == 0 and "<b>end</b>" in deep.stdout, deep.stderr
+
+    ring = flatten_titles(990, "<ph keyref='k0'/>")
+    assert ring.returncode == 1 and ring.stderr.count(" leads to ") == 991
+
+    too_deep = flatten_titles(5000, "end")
+    assert too_deep.returncode == 1 and "more than 2000 levels deep" in too_deep.stderr
+
+
 def flatten_chain(length, end, ditavalref=""):
     write_topic("a.dita", "<div conref='chain.dita#t/d0'/>")
     links = "\n".join(f"<div id='d{n}' conref='#t/d{n + 1}'/>" for n in range(length))
@@ -157,5 +194,7 @@ check_filtered_branches()
 check_filtered_ranges()
 check_common_map(products=2, count=30_000)
 check_common_map(products=300, count=100)
+check_glossary()
+check_deep_titles()
 check_deep_nesting()
 check_wide_ring()
