@@ -45,6 +45,11 @@ fn only_excluded(parts: [Part]) -> Id? {
 // Returns true if an element has no text, and no child that the filters leave in.
 fn Resolver.is_blank(edit self, site: Site) -> Bool {
   claim uses_only_own_keys(@keys, site.context.scope)
+  claim if result {
+    every child in (old @library).element(site.id).children {
+      if child is :leaf(node) { node.is_blank() } else { site.context.filters is not none }
+    }
+  }
 
   // After a runaway, a look at a child would use up the one visit to what it borrows.
   may_lose_children = site.context.filters is not none and not @problems.has_runaway

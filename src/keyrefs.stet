@@ -192,6 +192,11 @@ fn Resolver.use_key(edit self, edit piece: Piece, reference: Attribute) -> List<
   claim uses_only_own_keys(@keys, (old piece).content.context.scope)
   claim piece.content.context == (old piece).content.context
 
+  // Neither takes the place of the element's own content.
+  claim if result is not none {
+    any Resolver.is_blank(_, site) returned true { site.id == (old piece).content.id }
+  }
+
   scope = piece.content.context.scope else panic("content is resolved after keys are collected")
   usage = dita.key_text_usage(piece.name)
   purpose: Purpose = if usage is :xref | :link { :pointing } else { :content }
@@ -264,7 +269,7 @@ fn Resolver.flatten_key_text(
   // If it borrows a range, only the first element counts, as it would if they were written out.
   parts = @expand(site)
   element = @library.element(site.id)
-  var is_first_left_out = parts.first() is some(:excluded(_))
+  var gives_way = parts.first() is some(:excluded(_))
   for part in take parts {
     :piece(holder) = take part else continue
     if holder.name != element.name { continue }
@@ -273,7 +278,7 @@ fn Resolver.flatten_key_text(
 
     // After an error, it may be blank only for want of what it borrows.
     if skips_blank and not @problems.has_error and text.all(node => node.is_blank()) {
-      is_first_left_out = true
+      gives_way = true
       continue
     }
 
@@ -281,7 +286,7 @@ fn Resolver.flatten_key_text(
     return text
   }
 
-  if is_first_left_out { none } else { [] }
+  if gives_way { none } else { [] }
 }
 
 // Who a key's text is for. It has to pass its user's filters, and those of each definition on the

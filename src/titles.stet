@@ -49,6 +49,9 @@ fn Resolver.take_title(
   reference: Attribute,
   scope: ScopeId,
 ) -> List<xml.Node>? {
+  claim if is_own_key(@keys, key, scope) { uses_only_own_keys(@keys, scope) }
+  claim user.content.context == (old user).content.context
+
   audience = try @title_audience(key, reference, scope)
   id = @find_key_topic(key, address, reference.site.context.filters)
   inner_scope = title_scope(@keys, scope, key.last().place.scope)
