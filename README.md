@@ -14,6 +14,9 @@ that's used under two scopes appears twice, resolved for each:
     <topicref href="cleaning.dita" resolved-keyscope="kettle"><task id="cleaning">
       <title>Cleaning your <keyword>Acme Kettle</keyword></title>
 
+An empty element with a `keyref` takes its key's text. If the key has none, it takes the title of the
+topic that it leads to, so `<xref keyref="cleaning"/>` needs no copy of that title in the map.
+
 Every relative `href` is respelled to work from the root map's folder. Problems go to standard error, and a
 circular inclusion comes with its whole chain:
 
@@ -45,14 +48,15 @@ with this filter a `<keydef keys="name" product="kettle">` defines nothing:
 - A borrower of excluded content is left out too, and warns if it has its own value for a filtering
   attribute. A range loses just its excluded elements. A reference to an excluded topic or map stays
   without it, and warns. A link stays as it is.
-- A key's text has to pass the filters of both its definition and its user.
+- A key's text, or its topic's title, has to pass the filters of both its definition and its user.
 - A definition outside a branch still wins there, and using one that the branch's filter excludes is an
   error. The mark may be on the definition, on any reference that brought its map, or around either. So
   give each product's branch a `keyscope`, and define its keys inside.
 - Several products may include one common map. Its definition passes if it would win anyway, counting
   only those that the branch's filters keep.
 - A key name with a dot may still point to another product's chapter, from an `xref`, a `link`, or a
-  map's reference that's resource-only or in a relationship table. That gets the address, and no text.
+  map's reference that's resource-only or in a relationship table. That gets the address, and no text
+  or title. A reference that would bring in a map is refused, even if it's resource-only.
 - Two kept `ditavalref`s in one element are an error. Write the branch once for each filter.
 - A grouped value, like `product="small(kettle)"`, is an error on an element that a filter has to judge.
 
@@ -62,7 +66,7 @@ with this filter a `<keydef keys="name" product="kettle">` defines nothing:
   that are defined by other keys.
 - `conref`, `conkeyref` and `conrefend` in topics and maps, with `#./id` and
   `-dita-use-conref-target`.
-- `keyref` for text, links, images, topics and submaps.
+- `keyref` for text, titles, links, images, topics and submaps.
 
 ## What's left out
 - Flagging, subject schemes, and renaming by `ditavalmeta`. The actions `flag` and `passthrough` just
@@ -72,7 +76,8 @@ with this filter a `<keydef keys="name" product="kettle">` defines nothing:
   `href`, or put the `keydef` for it inside that product's scope.
 - Keys in other deliverables (`scope="peer"` maps), which count as undefined.
 - `chunk`, `copy-to`, `coderef` and its kin, anchors, the cascade of metadata into topics, links
-  from relationship tables, and link text from a target's title. Their markup is passed on.
+  from relationship tables, and a title for a link by `href` alone or to an element inside a topic.
+  Their markup is passed on.
 - The text of an `abbreviated-form`, the keys of an `object` (`datakeyref` and its kin), and any
   metadata that a key would hand on besides its text, such as its `author`, or its `navtitle` for a
   `topicref`.
@@ -102,8 +107,9 @@ writing XML, finding what an address names, and telling maps, topics and links a
 
 **2 and 7. One product's warning never lands in another's chapter**
 - Proved: every definition that a topic uses is in the scope that it's published for, or in one
-  around it. That covers any depth of borrowing, keys that are defined by keys, and a key's text. The
-  proof says nothing of a topic that uses a key with a dot in its name, directly or not.
+  around it. That covers any depth of borrowing, keys that are defined by keys, a key's text and a
+  topic's title. The proof says nothing of a topic that uses a key with a dot in its name, directly
+  or not.
 - Only tested: those topics, that a topic is published for its reference's scope, and the keys in a
   map's own references and metadata. So is the refusal when a `keydef` of one product's map would give
   its keys to another. Generated manuals share a topic and a submap among products, with plain,
@@ -116,14 +122,15 @@ writing XML, finding what an address names, and telling maps, topics and links a
   limit, or a cycle or that limit has already been met.
 - Only tested: that every reference goes through that check, what counts as the same target, that the
   report names every file and element, and that the run ends. Generated graphs go through topics,
-  maps, ranges, keys that are defined by keys, borrowed definitions, a key's text and linked folders.
-  Generated maps have to give the same manual whether their references are borrowed or written out.
+  maps, ranges, keys that are defined by keys, borrowed definitions, a key's text, titles and linked
+  folders. Generated maps have to give the same manual whether their references are borrowed or written
+  out.
 
 **5 and 8. Nothing goes missing silently**
 - Proved: a manual is printed only if no error has been reported, and otherwise there's a message. There is
-  an error whenever an address that's followed leads nowhere (apart from a link into another manual),
-  a `conref` or `conkeyref` can't be resolved, a cycle is met, or an element or a submap resolves to
-  nothing though no filter excluded anything on the way.
+  an error whenever an address that's followed leads nowhere (apart from a link into another manual,
+  or a topic that's wanted only for its title), a `conref` or `conkeyref` can't be resolved, a cycle is
+  met, or an element or a submap resolves to nothing though no filter excluded anything on the way.
 - Only tested: that what's resolved all reaches the output, that a filter takes no more than it
   should, that a message says where, and all the warnings, such as those for a push or an undefined
   `keyref`. Generated manuals have a file, an id or a key taken away. Generated references inherit a
@@ -149,7 +156,7 @@ writing XML, finding what an address names, and telling maps, topics and links a
   takes its place was put to the filters in force there and passed, through any depth of borrowing.
   Where no filter is in force, every element passes.
 - Only tested: reading a filter, combining several, judging an element by those around it, which filters
-  are in force for a branch or a key's text, the text between a range's elements, which element an
+  are in force for a branch, a key's text or a title, the text between a range's elements, which element an
   address finds, and the refusals. So the three rules as a whole are only tested. Generated manuals have
   to match the same manual with the excluded elements never written, show none of their text, give each
   branch what its filter would alone, and be unchanged by a filter that excludes nothing.
@@ -160,3 +167,10 @@ writing XML, finding what an address names, and telling maps, topics and links a
   refused exactly if `--filter` would give it other definitions. A link with a dot has to get its address,
   and only text that `--filter` gives too. Several filters at once, grouped values, a common map inside
   the branch, a map's references that only point, and the message are tested on examples.
+
+**15 and 16. A title replaces no text of mine, and is the right topic's**
+- Proved: an element takes a key's text or a title only if it was found to be empty. One with text of
+  its own never is, and nor is one with a child element where no filter is in force.
+- Only tested: that a key's text comes before a title, which topic and which scope a title comes from,
+  and the warning when there's none. Generated links, with keys that are defined by keys in several scopes,
+  are compared with a slow model. The generated manuals for cycles and filters have titles too.
