@@ -92,6 +92,7 @@ NOTES.md has the finer rules.
 ## What's proved, and what's tested
 These follow the rules in NOTES.md. The proofs start from elements that have been read. Reading and
 writing XML, finding what an address names, and telling maps, topics and links apart are only tested.
+REVIEWS.md lists known bugs in the parts that are only tested.
 
 **1. The right definition wins**
 - Proved: a key is found exactly if the reference's scope, or one around it, has a definition for it.
@@ -103,7 +104,9 @@ writing XML, finding what an address names, and telling maps, topics and links a
   another name for a scope that has just begun.
 - Only tested, against a slow model on generated manuals: that maps are walked in document order,
   which names a scope gets, when two `keyscope`s name one scope, and the tie when one scope gives a
-  qualified name twice. The scope of an element that has a `conkeyref` is only tested too.
+  qualified name twice.
+- Also only tested: that a reference goes on to use the winner, and the scope of an element that has
+  a `conkeyref`.
 
 **2 and 7. One product's warning never lands in another's chapter**
 - Proved: every definition that a topic uses is in the scope that it's published for, or in one
@@ -127,10 +130,12 @@ writing XML, finding what an address names, and telling maps, topics and links a
   out.
 
 **5 and 8. Nothing goes missing silently**
-- Proved: a manual is printed only if no error has been reported, and otherwise there's a message. There is
-  an error whenever an address that's followed leads nowhere (apart from a link into another manual,
-  or a topic that's wanted only for its title), a `conref` or `conkeyref` can't be resolved, a cycle is
-  met, or an element or a submap resolves to nothing though no filter excluded anything on the way.
+- Proved: a manual is printed only if no error has been reported, and otherwise there's a message.
+- Proved: it's an error if a topic or a submap that's to be published can't be found, a `conref` or
+  `conkeyref` can't be resolved, or a cycle is met. So is an element or a submap that resolves to
+  nothing, unless a filter excluded something on the way.
+- Links and pictures aren't checked, so one to a missing file or id can pass with no message. A title
+  that can't be found gives only a warning.
 - Only tested: that what's resolved all reaches the output, that a filter takes no more than it
   should, that a message says where, and all the warnings, such as those for a push or an undefined
   `keyref`. Generated manuals have a file, an id or a key taken away. Generated references inherit a
@@ -150,16 +155,16 @@ writing XML, finding what an address names, and telling maps, topics and links a
   reach its element, and that nothing else needs the file.
 
 **10 to 12. A filter takes out what it excludes, only where it applies, and nothing else**
-- Proved: once a filter has been read, it excludes an element's own attributes exactly if a filtering
-  attribute has ungrouped values, and the closest `prop` for each excludes it.
-- Proved: when an element's `conref`, `conkeyref` or range is resolved, or it has none, each element that
-  takes its place was put to the filters in force there and passed, through any depth of borrowing.
-  Where no filter is in force, every element passes.
-- Only tested: reading a filter, combining several, judging an element by those around it, which filters
-  are in force for a branch, a key's text or a title, the text between a range's elements, which element an
-  address finds, and the refusals. So the three rules as a whole are only tested. Generated manuals have
-  to match the same manual with the excluded elements never written, show none of their text, give each
-  branch what its filter would alone, and be unchanged by a filter that excludes nothing.
+- Proved: one filter's verdict on an element's own attributes. It's "exclude" exactly if some filtering
+  attribute has values, none of them grouped, and the closest `prop` excludes each.
+- Proved: an element, or what it borrows at any depth, is used only if it passed a check against the
+  filters in force there. Where no filter is in force, every element passes.
+- Only tested: that this check follows each filter's verdict, on the element and on those around it. So
+  is reading a filter, which filters are in force for a branch, a key's text or a title, the text between
+  a range's elements, which element an address finds, and the refusals.
+- So the three rules as a whole are only tested. Generated manuals have to match the same manual with the
+  excluded elements never written, show none of their text, give each branch what its filter would
+  alone, and be unchanged by a filter that excludes nothing.
 
 **13 and 14. A branch gets nothing through an excluded definition, and a common map passes**
 - Only tested, apart from which attributes a filter excludes. In generated manuals, maps bring one
@@ -169,8 +174,10 @@ writing XML, finding what an address names, and telling maps, topics and links a
   the branch, a map's references that only point, and the message are tested on examples.
 
 **15 and 16. A title replaces no text of mine, and is the right topic's**
-- Proved: an element takes a key's text or a title only if it was found to be empty. One with text of
-  its own never is, and nor is one with a child element where no filter is in force.
-- Only tested: that a key's text comes before a title, which topic and which scope a title comes from,
-  and the warning when there's none. Generated links, with keys that are defined by keys in several scopes,
-  are compared with a slow model. The generated manuals for cycles and filters have titles too.
+- Proved: an element takes a key's text or a title only if all of its text is blank. Where no filter is
+  in force, it also has to have no child element. A borrower is judged by what it borrows, since its own
+  content is dropped.
+- Only tested: which text counts as blank, finding a key's text, that it comes before a title, which topic
+  and which scope a title comes from, and the warning when there's none. So none of rule 16 is proved.
+  Generated links, with keys that are defined by keys in several scopes, are compared with a slow model.
+  The generated manuals for cycles and filters have titles too.
