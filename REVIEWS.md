@@ -122,3 +122,127 @@ I saw each of these. They follow the ticket or NOTES.md, or aren't ruled out, bu
 - **`<anchorkey keyref="c"/>` gets a title,** though DITA has it empty, and README.md says that anchors are
   passed on.
 - **`<keydef keys="k" href="">` is a circular inclusion,** since the empty address means its own map.
+
+## 2027-01-07, at 6b77d32
+I looked where the review above didn't: the refusal of a `keydef`'s map together with filters, symbolic
+links, `processing-role`, pushes, odd addresses and encodings, and maps that are included many times. I also
+replaced, cut and removed topics during a run, which gave a whole manual or an error. About 19,000 random
+manuals, with keys, scopes, borrowing and filters mixed, gave no panic or hang, printed no element with an
+excluded mark, and were unchanged by an empty filter. I didn't try the bugs above again.
+
+`blender.ditaval` is as above. These files are used below too:
+
+    kettle.ditamap:  <map><keydef keys="warn" href="kw.dita"/><topicref href="t.dita"/></map>
+    blender.ditamap: <map><keydef keys="warn" href="bw.dita"/><topicref href="t.dita"/></map>
+    kw.dita:         <note id="w">HOT KETTLE</note>       (in the body of a topic with the id t)
+    bw.dita:         <note id="w">SHARP BLENDER</note>    (likewise)
+    t.dita:          <note conkeyref="warn/w"/>           (likewise)
+
+### Bugs, worst first
+
+**7. Filtered for the blender, the blender's chapter gets the kettle's warning, with no message.**
+
+    <map>
+      <keydef keys="km" href="kettle.ditamap"/>
+      <mapref href="kettle.ditamap" keyscope="kettle" product="kettle"/>
+      <mapref href="blender.ditamap" keyscope="blender" product="blender"/>
+    </map>
+
+    tmp/main --filter blender.ditaval root.ditamap
+
+- Right: the refusal that the same manual gets with no filter, "the scope blender would get another map's
+  …", or else SHARP BLENDER. See SPEC.md, and rule 7: "A `keydef` of a map that I include for one product
+  never puts its warning in place of another's own." NOTES.md also says that excluded elements count as never
+  written, which would allow this answer, but rule 7 is one that must always hold. A writer who always
+  builds with a filter never sees the refusal.
+- Got: HOT KETTLE under `resolved-keyscope="blender"`, exit 0, and nothing on standard error.
+- It's the same if the kettle is included by `keyref="km"`, or if the filter is a `ditavalref` of the root map.
+
+**8. So it does with no filter, if the `keydef` names the kettle's map through a symbolic link.**
+
+Take the map of bug 7, write `href="current.ditamap"` on the `keydef`, and run
+`ln -s kettle.ditamap current.ditamap`. Give no filter.
+- Right: the same refusal, by rule 7. NOTES.md says that a file "counts as being where its link is", but this
+  link is in the same folder, so it's the same map, and its addresses lead to the same files.
+- Got: HOT KETTLE in the blender's chapter, exit 0, and nothing on standard error.
+- It's the same through a linked folder, with `current/kettle.ditamap` on the `keydef` and `k2/kettle.ditamap`
+  on the `mapref`, where `current` leads to `k2`.
+
+**9. A link to one product's copy of a chapter names no copy, or the other product's.**
+
+    <map>
+      <keydef keys="src" href="c.dita"/>
+      <topicgroup keyscope="kettle"><topicref keys="c" keyref="src"/></topicgroup>
+      <topicgroup keyscope="blender"><topicref keys="c" keyref="src"/></topicgroup>
+      <topicref href="links.dita"/>
+    </map>
+
+    links.dita: <xref keyref="kettle.c">k</xref><xref keyref="blender.c">b</xref>
+
+- Right: the links have `resolved-keyscope="kettle"` and `"blender"`, like the two published copies. NOTES.md
+  says, "A link to a topic gets `resolved-keyscope` if the key's definition is in a named scope."
+- Got: `<xref href="c.dita">` for both, so nothing says which copy each means, and there's no warning.
+- Now give the kettle `<topicref keys="c" href="c.dita"/>`, and the blender `<topicref keys="c" keyref="kettle.c"/>`.
+  The blender has its own copy, but its `<xref keyref="c">` gets `resolved-keyscope="kettle"`, and so sends
+  the reader to the kettle's warnings. "The wrong product's name", above, is the like case for titles.
+
+**10. A `keydef` of a map publishes that map's chapters.**
+
+The root map is `<map><keydef keys="km" href="kettle.ditamap"/></map>`, and `kettle.ditamap` starts with
+`<map processing-role="normal">`.
+- Right: no topic. NOTES.md says, "A `keydef` whose `href` is a map brings in that map's keys, and nothing else."
+- Got: `t.dita`, with HOT KETTLE, inside the `keydef`, and no warning.
+- It's the same for a `mapref` with `processing-role="resource-only"`, and if `normal` is on a `topicref` in
+  that map. DITA lets the `topicref` have its way, so for that one it may be NOTES.md that should change.
+
+**11. A push from an unpublished topic in UTF-16 is missed with no warning.**
+
+    <map><topicref href="kw.dita"/><topicref href="p.dita" processing-role="resource-only"/></map>
+
+    p.dita, saved as UTF-16: <note conaction="pushreplace" conref="kw.dita#t/w">NEW</note>
+
+- Right: a warning, as there is if `p.dita` is in UTF-8 or Latin-1. NOTES.md says, "An unpublished topic that
+  can't be searched for one warns too, unless it's missing."
+- Got: the old note, exit 0, and nothing on standard error.
+
+**12. Respelling spoils three kinds of address.** README.md says that a relative `href` is respelled "to work".
+- `<xref href=" https://a.example/x" scope="external" format="html"/>`, with a space in front, should still
+  lead to that page. It comes out as `" https:/a.example/x"`, with one slash, or as `"s/ https:/a.example/x"`
+  from a topic in the folder `s`. There's no warning.
+- `./` is how a relative address protects a name with a colon, so it has to stay. `<image href="./shot-12:30.png"/>`
+  comes out as `shot-12:30.png`, which is a URL with the scheme `shot-12`, and there's no warning.
+  `<topicref href="./a:b.dita"/>` is refused with "a:b.dita isn't a path", though the file is there.
+- `<topicref href="50% off.dita"/>` works in a submap in the folder `docs`, so it should in any other. In
+  `my docs` it's refused with "can't read my%20docs/50% off.dita", and likewise in `Küche`.
+
+### For the owner to decide
+I saw each of these. They follow README.md, NOTES.md or a test, or aren't ruled out, but could hurt a writer.
+All exit with 0 and give no warning, unless they say otherwise.
+- **`dvrKeyscopePrefix` starts no scope.** In DITA 1.3 it gives a filtered branch a scope if that has none.
+  Include `kettle.ditamap` and `blender.ditamap` that way, each with its own `ditavalref`, and the blender's
+  chapter says HOT KETTLE. README.md leaves out "renaming by `ditavalmeta`", but this is more than a name.
+  Should it be refused?
+- **A map of keys drops out for what it inherits.** Inside `<topicgroup scope="external" format="html">`,
+  `<mapref href="keys.ditamap" processing-role="resource-only"/>` defines nothing, so a `conkeyref` takes its
+  fallback, which may be another product's warning. A test asks for the silence, but rule 8 says "never".
+- **A chapter drops out** if it's inside a `topicref` with `scope="peer"`. So does
+  `<topicref keyref="k" href="a.dita"/>` if `k` has only text, and an `image` with its own `alt` loses its
+  `href` that way.
+- **A filter that's mistyped excludes nothing.** `val="kettle toaster"` keeps even `product="kettle toaster"`.
+  An element whose `product` is a default in its file's own DOCTYPE is kept too.
+- **A linked folder changes what `../` means.** With `m/topics` a link to `lib/topics`, a topic's
+  `conref="../w.dita#t/w"` borrows from `m/w.dita`, where the system would open `lib/w.dita`. A linked root map
+  goes the other way, and takes its topics from beside the real file.
+- **One common map, linked into each product's folder, is refused** with "this branch's filter excludes the
+  definition that wins", if each `mapref` has its `product` and each chapter its `ditavalref`. See rule 14.
+- **A range whose first element is excluded loses the borrower's id,** so a link to the borrower leads nowhere.
+- **Only `href` is respelled.** An `object`'s `data` and an SVG's `xlink:href` break if the topic is in a
+  subfolder, and an SVG's `<use href="#i"/>` becomes `s/t.dita#i`.
+- **`<topicsubject keyref="s"/>` publishes its subject's topic,** though it only classifies a chapter.
+- **A key's text lands in odd places.** A specialized image, known only by its `class`, gets bare text with no
+  `alt` around it. An `image` with an `alt` attribute gets the key's `alt` element as well. A processing
+  instruction in an otherwise empty element is dropped.
+- **Some large manuals are slow.** 4,000 submaps that each include one map of 50 keys, and have ten topics that
+  use them all, take 37 s, against 4 s if only the root includes it. 20,000 scopes with one name, each using
+  a key by that name, take 84 s. Twenty maps of keys that each include all the earlier ones print 89 MB,
+  which doubles with each further map.
