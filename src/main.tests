@@ -775,3 +775,59 @@ test "a link to a missing topic stays empty, and warns" with scenarios {
     error_has: "gone.dita",
   )
 }
+
+// Each product's map has its own warning, which its chapter borrows.
+const product_files: List<(Text, Text)> = [
+  ("kettle.ditamap", "<map><keydef keys='warn' href='kw.dita'/><topicref href='t.dita'/></map>"),
+  ("blender.ditamap", "<map><keydef keys='warn' href='bw.dita'/><topicref href='t.dita'/></map>"),
+  ("kw.dita", titled("t", "<note id='w'>HOT KETTLE</note>")),
+  ("bw.dita", titled("t", "<note id='w'>SHARP BLENDER</note>")),
+  ("t.dita", titled("t", "<note conkeyref='warn/w'/>")),
+  ("blender.ditaval", for_blender),
+  ("kettle.ditaval", for_blender.replace("kettle", "blender")),
+]
+
+fn with_products(files: [(Str, Str)]) -> List<(Str, Str)> {
+  product_files.map(((name, text)) => (name[..], text[..])) + files
+}
+
+const use_kettle = "<mapref href='kettle.ditamap' keyscope='kettle' product='kettle'/>"
+const use_blender = "<mapref href='blender.ditamap' keyscope='blender' product='blender'"
+
+test "filtering for the blender doesn't lift the refusal of the kettle's keydef" with scenarios {
+  kettle = each(
+    use_kettle,
+    "<mapref keyref='km' keyscope='kettle' product='kettle'/>",
+    "<mapref href='hot.ditamap' product='kettle'/>",
+  )
+  (option, ditavalref) =
+    each(("--filter blender.ditaval ", ""), ("", "<ditavalref href='blender.ditaval'/>"))
+  root = "<map>{ditavalref}<keydef keys='km' href='kettle.ditamap'/>{kettle}{use_blender}/></map>"
+  check_case(
+    "{option}root.ditamap",
+    with_products([
+      ("root.ditamap", root),
+      ("hot.ditamap", "<map><mapref href='kettle.ditamap' keyscope='kettle'/></map>"),
+    ]),
+    exit_code: 1,
+    error_has: "the scope blender would get another map's kettle.ditamap:1",
+  )
+}
+
+test "an excluded keydef defines nothing, and an excluded map may be missing" with scenarios {
+  root = "<map><keydef keys='km' href='kettle.ditamap' product='kettle'/>"
+    + "<keydef keys='lm' href='legal.ditamap'/>{use_kettle}"
+    + "<mapref href='gone.ditamap' product='kettle'/>{use_blender}/></map>"
+  legal = "<map><keydef keys='warn' href='lw.dita'/></map>"
+  check_case(
+    "--filter blender.ditaval root.ditamap",
+    with_products([
+      ("root.ditamap", root),
+      ("legal.ditamap", legal),
+      ("lw.dita", titled("t", "<note id='w'>UNPLUG FIRST</note>")),
+    ]),
+    output: "<map><keydef keys='lm' href='legal.ditamap'>{legal}</keydef>{use_blender}><map>"
+      + "<keydef keys='warn' href='bw.dita'/><topicref href='t.dita' resolved-keyscope='blender'>"
+      + "{titled("t", "<note>UNPLUG FIRST</note>")}</topicref></map></mapref></map>",
+  )
+}
