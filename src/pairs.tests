@@ -21,13 +21,38 @@ table Asking | key: Str {
   qualified  | "safety.warning"
 }
 
+// How the kettle's part of the manual is marked as the kettle's. START and USE are the start of
+// that part and the reference in it. The root map can use the second column's map, hot.ditamap.
+table Marking  | in_root: Str                     | in_hot: Str {
+  unmarked     | "START>USE/></part>"             | ""
+  on_reference | "START>USE@/></part>"            | ""
+  around       | "START@>USE/></part>"            | ""
+  on_outer_map | "<mapref href='hot.ditamap'@/>"  | "START>USE/></part>"
+  on_both      | "<mapref href='hot.ditamap'@/>"  | "START>USE@/></part>"
+  on_lender    | "<part conref='hot.ditamap#a'/>" | "<part id='a'@>START>USE/></part></part>"
+  in_range     | "<part conref='hot.ditamap#a' conrefend='hot.ditamap#b'/>" | "<part id='a'/>START id='b'@>USE/></part>"
+  own_filter   | "START@><ditavalref href='blender.ditaval'/>USE/></part>" | ""
+  with_own_key | "START@><mapref keyref='own'/><keydef keys='own' href='kettle.ditamap'/></part>" | ""
+  on_own_key   | "START><mapref keyref='own'/><keydef keys='own' href='kettle.ditamap'@/></part>" | ""
+  on_first_key | "<keydef keys='own' href='kettle.ditamap'@/><keydef keys='own' href='hot.ditamap'/>START@><mapref keyref='own'/></part>" | ""
+  on_rival_key | "<keydef keys='own' href='hot.ditamap'@/><keydef keys='own' href='kettle.ditamap'/>START@><mapref keyref='own'/></part>" | ""
+}
+
+type Filtering = unfiltered | by_option | by_ditavalref
+
 type Product { has_keyscope: Bool, has_keydef: Bool, inclusion: Inclusion, keeping: Keeping }
 type Pair { kettle: Product, blender: Product, asking: Asking }
 
 fn Pair.products(self) -> List<(Text, Product)> { [("kettle", @kettle), ("blender", @blender)] }
 
-fn Pair.flatten(self, are_keydefs_moved: Bool = false) -> Outcome {
+fn Pair.flatten(
+  self,
+  are_keydefs_moved: Bool = false,
+  marking: Marking = :unmarked,
+  filtering: Filtering = :unfiltered,
+) -> Outcome {
   var map = "<keydef keys='alias' keyref='warning'/>", files = List<(Text, Text)>()
+  if filtering == :by_ditavalref { map.add("<ditavalref href='blender.ditaval'/>") }
   for (name, product) in @products() {
     var definition =
       "<keydef keys='warning'><topicmeta><linktext>{name}</linktext></topicmeta></keydef>"
@@ -51,12 +76,22 @@ fn Pair.flatten(self, are_keydefs_moved: Bool = false) -> Outcome {
     )
     has_keydef = product.has_keydef or product.inclusion.needs_keydef
     keydef = if has_keydef { "<keydef keys='{name}' href='{name}.ditamap'/>" } else { "" }
-    start = if product.has_keyscope { "<part keyscope='{name}'>" } else { "<part>" }
-    map.add((if are_keydefs_moved { start + keydef } else { keydef + start }) + use + "</part>")
+    start = if product.has_keyscope { "<part keyscope='{name}'" } else { "<part" }
+    marks = if name == "kettle" { marking } else { Marking.unmarked }
+    [in_root, in_hot] = [marks.in_root, marks.in_hot].map(markup => {
+      markup
+        .replace("START", start)
+        .replace("USE", (if are_keydefs_moved { copy keydef } else { "" }) + use.trim_suffix("/>"))
+        .replace("@", " product='kettle'")
+    }) else panic("there are two maps")
+
+    map.add(if are_keydefs_moved { in_root } else { keydef + in_root })
+    if name == "kettle" { files.push(("hot.ditamap", "<map>{in_hot}</map>")) }
   }
 
   files.push(("t.dita", topic("<ph keyref='{@asking.key}'/>")))
-  manuals.flatten(map, files.map(file => (file.0[..], file.1[..])))
+  filters: List<Str> = if filtering == :by_option { ["blender.ditaval"] } else { [] }
+  manuals.flatten(map, files.map(file => (file.0[..], file.1[..])), filters)
 }
 
 // Returns the warning in the kettle's chapter and in the blender's, or none for a refusal.
@@ -102,4 +137,38 @@ test "following a refusal's advice gives each product its own warning" (drawn: P
   own: List<Text> =
     pair.products().map(((name, product)) => if product.keeping == :nowhere { "" } else { name })
   expect warnings(pair.flatten(are_keydefs_moved: true)) == own
+}
+
+// Returns the blender's edition, in which the kettle's part is left out.
+fn Pair.for_blender(self, marking: Marking) -> Outcome {
+  @flatten(marking: marking, filtering: each(:by_option, :by_ditavalref))
+}
+
+test "however the kettle is filtered out, its warning never takes the place of the blender's" (
+  pair: Pair,
+  marking: Marking,
+) {
+  if marking == :unmarked or pair.blender.keeping == :nowhere { return }
+  chapters = warnings(pair.for_blender(marking)) else return
+  expect not chapters.has("kettle")
+}
+
+fn kettle_refusals(outcome: Outcome) -> List<Text> {
+  outcome.messages.filter(message => message.contains("would get another map's kettle"))
+}
+
+test "filtering out a kettle that has a keyscope neither lifts a refusal nor adds one" (
+  drawn: Pair,
+  marking: Marking,
+) {
+  var pair = drawn
+  pair.kettle.has_keyscope = true
+
+  // These include all of the kettle's map by a key, and that can't have an inner scope.
+  if marking.in_root.contains("keyref") {
+    pair.kettle.inclusion = :keyref
+    if pair.asking == :qualified { pair.asking = :plain }
+  }
+
+  expect kettle_refusals(pair.for_blender(marking)) == kettle_refusals(pair.flatten())
 }
