@@ -5,6 +5,12 @@
   that a key gives, so that a link to the kettle's chapter never has the blender's words. But if two
   filtered branches with no `keyscope` both define the key, the first wins, and the second's links get
   only the words that both filters keep. A `keyscope` on each branch avoids that.
+- When a filter excludes a map that has no `keyscope`, is that map still common to its scope? Today a map
+  of only keys is, as it is unfiltered. One with chapters is taken for another product's, by rule 7, so
+  its `keydef` is refused if it would displace a chapter's own definition.
+- An excluded `keydef` defines nothing, but may it say which map a reference includes? Today it may, for
+  the refusal of rule 7 alone. Otherwise a filter would lift that refusal for a product whose map is
+  named by its own key.
 
 ## Rules that must always hold
 1. The right definition wins: an enclosing scope beats an inner one, and within a scope the
@@ -17,7 +23,8 @@
 5. Nothing goes missing silently. If borrowed content can't be filled in, I'm told where, and I get
    no half-finished manual.
 6. My text comes out as I wrote it, and my files are never changed.
-7. A `keydef` of a map that I include for one product never puts its warning in place of another's own.
+7. A `keydef` of a map that I include for one product never puts its warning in place of another's own,
+   however I filter the manual.
 8. A local .dita or .ditamap file never drops out in silence because of an inherited `format` or
    `scope="external"`.
 9. A link into another manual never needs that manual's files.
@@ -57,6 +64,8 @@ Keys
   isn't included at all and is named from another map or scope, as in a product's own map.
 - A chapter in the root scope with no definition of its own may use a product's key. A map that's
   included with no `keyscope` serves all of the scope that it's in.
+- For that refusal alone, an excluded reference still includes its map, even from inside an excluded map.
+  That never lifts a refusal. An excluded map that can't be read includes nothing, and gives no message.
 - The refusal also says to give the other product a `keyscope`, if moving the `keydef` isn't enough.
 - A reference to a branch of a map gets only the keys and scopes in that branch.
 - An empty element takes its key's first keyword, term, linktext or navtitle, in that order. Links

@@ -57,6 +57,8 @@ with this filter a `<keydef keys="name" product="kettle">` defines nothing:
 - A key name with a dot may still point to another product's chapter, from an `xref`, a `link`, or a
   map's reference that's resource-only or in a relationship table. That gets the address, and no text
   or title. A reference that would bring in a map is refused, even if it's resource-only.
+- A `keydef` of one product's map is refused if it would give that product's keys to another, even when
+  the filter leaves the first product out.
 - Two kept `ditavalref`s in one element are an error. Write the branch once for each filter.
 - A grouped value, like `product="small(kettle)"`, is an error on an element that a filter has to judge.
 
@@ -117,7 +119,8 @@ REVIEWS.md lists known bugs in the parts that are only tested.
   map's own references and metadata. So is the refusal when a `keydef` of one product's map would give
   its keys to another. Generated manuals share a topic and a submap among products, with plain,
   dotted and qualified keys, and are compared with a model. Generated pairs of products, with and
-  without a `keyscope`, have to keep their own warnings or be refused, with advice that works.
+  without a `keyscope`, have to keep their own warnings or be refused, with advice that works. So
+  does the blender when the kettle is filtered out.
 
 **3 and 4. A cycle is reported with its chain, and harmless reuse passes**
 - Proved: the check for cycles refuses a step exactly when it leads to something that it's already
@@ -130,7 +133,8 @@ REVIEWS.md lists known bugs in the parts that are only tested.
   out.
 
 **5 and 8. Nothing goes missing silently**
-- Proved: a manual is printed only if no error has been reported, and otherwise there's a message.
+- Proved: a manual is printed only if no error has been reported, and otherwise there's a message. What
+  goes wrong in a trial look at excluded content isn't reported, and doesn't count here or below.
 - Proved: it's an error if a topic or a submap that's to be published can't be found, a `conref` or
   `conkeyref` can't be resolved, or a cycle is met. So is an element or a submap that resolves to
   nothing, unless a filter excluded something on the way.

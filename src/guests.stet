@@ -12,6 +12,7 @@ type Guests {
   // Where the manual includes each map, or each branch that has an id, and where any part of a map.
   wholes: Map<Id, Set<ScopeId>> = Map(),
   parts: Map<Id, Set<ScopeId>> = Map(),
+  maps_with_chapters: Set<Id> = Set(),  // Only a survey finds these.
   first_uses: Map<GuestUse, Mention> = Map(),
 }
 
@@ -45,7 +46,7 @@ fn Guests.note_inclusion(edit self, piece: Piece, place: Place, library: Library
 }
 
 fn Guests.note_late_rival(edit self, winner: Definition, rival: Place) {
-  if winner.place.host is not none and rival.host is none {
+  if winner.place.host is not none and rival.host is none and not rival.is_surveyed {
     @ousted.get_or_insert(winner.piece.route(), Set()).add(rival.scope)
   }
 }
@@ -144,14 +145,13 @@ fn Guests.is_intruder(self, guest: Definition, chapter: ScopeId, space: KeySpace
     or (chapter != host and homes?.any(space, home => space.is_within(home, host)) == true)
 }
 
-// Returns the chapter's own definition that would win, if another product's guest didn't.
+// Returns the chapter's own definition that would win, if this guest didn't.
 fn Resolver.displaced(
   self,
   use: GuestUse,
   guest: Definition,
   edit space: KeySpace,
 ) -> keys.Winner? {
-  if not @guests.is_foreign(guest, use.chapter, @keys) { return none }
   winner = try space.look_up_among(use.scope, use.name, binding => {
     @guests.is_own(@definitions[binding.definition], guest, use.chapter, @keys)
   })
@@ -171,22 +171,48 @@ fn Resolver.needs_keyscope(self, guest: Definition, chapter: ScopeId, own: keys.
   }))
 }
 
-// This has to come last, since a definition's home may be later in the manual than its use.
-fn Resolver.reject_intruders(edit self) {
+// Returns true if a guest came from a map with chapters, which only excluded references include.
+// That's another product's, even if they're around this one.
+fn Resolver.is_left_out(self, guest: Definition, survey: Resolver) -> Bool {
+  @guests.inclusions(guest, @keys).is_empty()
+    and guest.place.named_maps.any(
+      map => survey.guests.maps_with_chapters.has(@library.container(map.id))
+    )
+}
+
+// Returns why a use of a guest is refused, if it is.
+fn Resolver.intrusion(
+  self,
+  use: GuestUse,
+  guest: Definition,
+  edit space: KeySpace,
+  is_left_out: Bool = false,
+) -> Text? {
+  is_foreign = is_left_out or @guests.is_foreign(guest, use.chapter, @keys)
+  own = if is_foreign { @displaced(use, guest, edit space) } else { none }
+  if own is none and not @guests.is_intruder(guest, use.chapter, @keys) { return none }
+
+  var reason =
+    "{@describe_scope(use.chapter)} would get another map's {@library.describe(guest.id)}. "
+      + "Move the keydef that names that map into its own scope, or use the map only by href"
+  if @needs_keyscope(guest, use.chapter, own) {
+    reason.add(", and also give the other product a keyscope")
+  }
+
+  reason
+}
+
+// This has to come last, since a definition's home may be later in the manual than its use. A use
+// has to pass both with and without the excluded references, so that they never lift a refusal.
+fn Resolver.reject_intruders(edit self, survey: Resolver?) {
   if @guests.first_uses.is_empty() { return }
   var space = copy @keys
   for use, mention in copy @guests.first_uses {
     guest = mention.guest
-    own = @displaced(use, guest, edit space)
-    if own is none and not @guests.is_intruder(guest, use.chapter, @keys) { continue }
-
-    var reason =
-      "{@describe_scope(use.chapter)} would get another map's {@library.describe(guest.id)}. "
-        + "Move the keydef that names that map into its own scope, or use the map only by href"
-    if @needs_keyscope(guest, use.chapter, own) {
-      reason.add(", and also give the other product a keyscope")
-    }
-
+    is_left_out = survey is some(surveyed) and @is_left_out(guest, surveyed)
+    reason = survey?.intrusion(use, guest, edit space)
+      else @intrusion(use, guest, edit space, is_left_out)
+      else continue
     @reject(mention.source, mention.attribute, reason)
   }
 }

@@ -92,6 +92,15 @@ pub fn KeySpace.define(edit self, scope: ScopeId, key: Str, binding: Binding) {
   @bindings.get_or_insert((scope, key), []).push(binding)
 }
 
+// Takes back the definition with this number, and all the later ones. Their scopes stay.
+pub fn KeySpace.forget_from(edit self, first: Int) {
+  claim every scope: ScopeId, made: Binding {
+    if is_made_in(self, scope, made) { is_made_in(old self, scope, made) }
+  }
+
+  for _, edit bindings in @bindings { bindings.retain(binding => binding.definition < first) }
+}
+
 fn KeySpace.own_bindings(self, scope: ScopeId, key: Str) -> [Binding] {
   from self
 

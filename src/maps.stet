@@ -33,6 +33,7 @@ type Place {
   map_depth: Int = 0,
   cascade: Cascade = Cascade {},
   is_behind_key: Bool = false,
+  is_surveyed: Bool = false,  // It's seen with no filter, only for the maps that it includes.
   brought_by: ReferrerId? = none,  // The last reference on the way here, to a map or to content.
   host: ScopeId? = none,  // If its map is here only because a keydef names it, that keydef's scope.
   named_maps: List<NamedMap> = [],  // What that keydef names, and then each keydef on the way here.
@@ -52,6 +53,11 @@ fn Place.purpose(self) -> Purpose {
 // Returns the place from which the element that stands here refers to a submap.
 fn Place.for_submap_of(self, piece: Piece) -> Place {
   if @has_keydef(piece) and @host is none { Place { ..self, host: @scope } } else { self }
+}
+
+// Returns the same for a keyref, whose key has given the element this cascade.
+fn Place.for_keyed_submap_of(self, piece: Piece, cascade: Cascade) -> Place {
+  Place { ..self, cascade, is_behind_key: true }.for_submap_of(piece)
 }
 
 // The address of a topic or a submap, and the href or keyref that gave it.
@@ -82,7 +88,8 @@ fn Resolver.outline(edit self, site: Site, place: Place) -> List<Entry> {
     return [:awaits_keys(site.in_scope(scope), later)]
   }
 
-  parts = @apply_ditavalrefs(expanded)
+  parts = if place.is_surveyed { expanded } else { @apply_ditavalrefs(expanded) }
+  @omissions.note(site, place, parts, @library)
   @warn_if_unpublished(site, parts)
   var entries = List<Entry>()
   for at, part in parts {
@@ -125,8 +132,9 @@ fn Resolver.outline_branch(edit self, piece: Piece, outer: Place) -> Branch {
   // An href beside a keyref is only a fallback, so it has to wait for the keys too.
   var submap = List<Entry>()
   if piece.attribute("href") is some(href) and piece.attribute("keyref") is none {
-    if cascade.role(href.value) == :submap {
-      submap = @outline_submap(piece, Link.direct(href), place.for_submap_of(piece))
+    referrer = place.for_submap_of(piece)
+    if cascade.role(href.value) == :submap and @omissions.needs_outline(href.value, referrer) {
+      submap = @outline_submap(piece, Link.direct(href), referrer)
     }
   }
 
@@ -305,7 +313,7 @@ fn Resolver.publish_target(
     }
     :submap if has_keyref => {
       if not @may_bring_map(link, place.scope) { return [] }
-      later = Place { ..place, cascade, is_behind_key: true }.for_submap_of(piece)
+      later = place.for_keyed_submap_of(piece, cascade)
       @guests.enter(later)
       @publish(@outline_submap(piece, link, later), later)
     }

@@ -153,8 +153,11 @@ test "however the kettle is filtered out, its warning never takes the place of t
   expect not chapters.has("kettle")
 }
 
+// Leaves out any refusal of the kettle's own chapter, which isn't in the blender's edition.
 fn kettle_refusals(outcome: Outcome) -> List<Text> {
-  outcome.messages.filter(message => message.contains("would get another map's kettle"))
+  outcome.messages.filter(message => {
+    message.contains("would get another map's kettle") and not message.contains("the scope kettle")
+  })
 }
 
 test "filtering out a kettle that has a keyscope neither lifts a refusal nor adds one" (

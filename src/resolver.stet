@@ -8,7 +8,7 @@ import ./trail { Context, Cycle, Step, Target, Trail, history }
 import ./uri
 import ./xml
 
-part maps, content, conrefs, keyrefs, titles, guests, filtering, ditavalrefs, outsiders
+part maps, content, conrefs, keyrefs, titles, guests, omissions, filtering, ditavalrefs, outsiders
 
 // Each level takes a few stack frames, so this is what stands between deep input and a crash.
 const max_nesting = 2000
@@ -22,6 +22,7 @@ type Resolver {
   definitions: List<Frozen<Definition>> = [],
   last_order: Int = 0,  // The place in document order of the latest key or scope.
   guests: Guests = Guests {},
+  omissions: Omissions = Omissions {},
   outsiders: Outsiders = Outsiders {},
   unpublished_topics: Map<Text, Unpublished> = Map(),  // These are keyed by their addresses.
   problems: Problems = Problems(),
@@ -100,11 +101,28 @@ fn Site.in_scope(self, scope: ScopeId) -> Site {
 
 // Fails if the root map itself can't be read, or one of these filters is bad.
 pub fn flatten(take library: Library, root_address: Str, filter_paths: [Str]) -> Outcome {
+  // What a scratch resolver can't find is no loss, so the claims about that are on these two.
   claim if succeeds and result.document is not none {
-    is_nothing_lost() and Problems.error never called
+    resolve called
+      and Draft.finish called
+      and every resolve returned draft { not draft.resolver.problems.has_error }
+      and every Draft.finish returned outcome { outcome.document is not none }
   }
 
   claim if succeeds and result.document is none { not result.messages.is_empty() }
+
+  draft = resolve(library, root_address, filter_paths)
+  survey = survey_omissions(draft.resolver)
+  draft.finish(survey)
+}
+
+// A manual that still has to pass the checks that need all of it.
+type Draft { resolver: Resolver, root: Id, nodes: List<xml.Node> }
+
+fn resolve(take library: Library, root_address: Str, filter_paths: [Str]) -> Draft {
+  claim if succeeds and not result.resolver.problems.has_error {
+    is_nothing_lost() and Problems.error never called
+  }
 
   given = filter_paths.map(path => library.manual_filter(path))
   filters = library.extended(none, given)
@@ -118,9 +136,26 @@ pub fn flatten(take library: Library, root_address: Str, filter_paths: [Str]) ->
 
   // If a map is broken, its keys are missing, and the errors from that would bury the real one.
   nodes = if resolver.problems.has_error { [] } else { resolver.publish(outline, Place {}) }
-  resolver.reject_intruders()
+  Draft { resolver, root, nodes }
+}
+
+fn Draft.finish(take self, survey: Resolver?) -> Outcome {
+  claim if result.document is not none {
+    not (old self).resolver.problems.has_error and is_nothing_lost() and Problems.error never called
+  }
+
+  claim if result.document is none { not result.messages.is_empty() }
+
+  var resolver = take @resolver
+  resolver.reject_intruders(survey)
   resolver.warn_of_pushes()
-  Outcome { document: resolver.document(nodes, root), messages: resolver.problems.messages.keys() }
+  document = resolver.document(take @nodes, @root)
+  Outcome { document, messages: resolver.problems.messages.keys() }
+}
+
+// Returns a copy in which to try things out. Its problems are never reported.
+fn Resolver.scratch(self) -> Resolver {
+  Resolver { ..self, omissions: Omissions {}, problems: Problems(), explored: Set() }
 }
 
 fn Resolver.document(edit self, take nodes: List<xml.Node>, root: Id) -> xml.Element? {
