@@ -315,3 +315,30 @@ test "a tangle of excluded maps is surveyed quickly" {
   )
   expect show(outcome) == "<ph>Kettle</ph>"
 }
+
+// Flattens a map whose keydef names this path. The products' maps are in the folder maps.
+fn with_links(path: Str) -> Text {
+  chapter = "<topicref href='../t.dita'/>"
+  uses = ["kettle", "blender"].map(name => "<mapref href='maps/{name}.ditamap' keyscope='{name}'/>")
+  files: List<(Str, Str)> = [
+    ("t.dita", topic("<ph keyref='product'/>")),
+    ("maps/kettle.ditamap", "<map>{kettle_name}{chapter}</map>"),
+    ("maps/blender.ditamap", "<map>{blender_name}{chapter}</map>"),
+    ("other/copy.ditamap", "<map>{kettle_name}{chapter}</map>"),
+  ]
+  show(manuals.flatten("<keydef keys='k' href='{path}'/>{uses.join("")}", files, links: [
+    ("/maps/current.ditamap", "kettle.ditamap"),
+    ("/current", "maps"),
+    ("/other/kettle.ditamap", "../maps/kettle.ditamap"),
+  ]))
+}
+
+test "a keydef is refused if it names a product's map through a symbolic link" {
+  path = each("maps/current.ditamap", "current/kettle.ditamap", "current/current.ditamap")
+  expect with_links(path) == refusal().replace("kettle.ditamap", path)
+}
+
+test "a link from another folder is another map, like a copy, since its addresses start there" {
+  expect with_links(each("other/kettle.ditamap", "other/copy.ditamap"))
+    == "<ph>Kettle</ph>\n<ph>Kettle</ph>"
+}

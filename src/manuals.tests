@@ -7,8 +7,13 @@ import ./xml
 
 // The map's content goes in /root.ditamap, and the other files are named from there. The folder
 // /again is a symbolic link that leads back there. kettle.ditaval and blender.ditaval are there
-// too, and each excludes the other product.
-pub fn flatten(map: Str, files: [(Str, Str)] = [], filters: [Str] = []) -> Outcome {
+// too, and each excludes the other product. Each of `links` is a name and where that leads.
+pub fn flatten(
+  map: Str,
+  files: [(Str, Str)] = [],
+  filters: [Str] = [],
+  links: [(Path, Path)] = [],
+) -> Outcome {
   var disk = FakeDisk.new()
   disk.files["/root.ditamap"] = "<map>{map}</map>".bytes
   for (own, other) in [("kettle", "blender"), ("blender", "kettle")] {
@@ -19,6 +24,10 @@ pub fn flatten(map: Str, files: [(Str, Str)] = [], filters: [Str] = []) -> Outco
   for (name, text) in files { disk.files["/{name}"] = text.bytes }
   with Fs, Disk, FileInfo, FileControl = take disk {
     file_details.make_symlink(".", "/again") catch e { panic("a new disk takes a link: {e}") }
+    for (name, target) in links {
+      file_details.make_symlink(target, name) catch e { panic("a new disk takes a link: {e}") }
+    }
+
     resolver.flatten(Library("/", "/"), "root.ditamap", filters) catch e {
       Outcome { document: none, messages: [e.reason] }
     }
