@@ -3,12 +3,12 @@ import ./manuals { show, topic }
 import ./resolver { Outcome }
 
 // How a product's chapter is included. The last two leave its definitions to the keydef.
-table Inclusion    | markup: Str                              | needs_keydef: Bool {
-  href             | "<mapref href='NAME.ditamap'/>"          | false
-  conref           | "<part conref='NAME.ditamap#all'/>"      | false
-  keyref           | "<mapref keyref='NAME'/>"                | true
-  branch_href      | "<mapref href='NAME.ditamap#chapters'/>" | true
-  branch_conkeyref | "<part conkeyref='NAME/chapters'/>"      | true
+table Inclusion    | markup: Str                         | needs_keydef: Bool {
+  href             | "<mapref href='PATH'/>"             | false
+  conref           | "<part conref='PATH#all'/>"         | false
+  keyref           | "<mapref keyref='NAME'/>"           | true
+  branch_href      | "<mapref href='PATH#chapters'/>"    | true
+  branch_conkeyref | "<part conkeyref='NAME/chapters'/>" | true
 }
 
 // Where a product's map has its warning.
@@ -32,11 +32,21 @@ table Marking  | in_root: Str                     | in_hot: Str {
   on_lender    | "<part conref='hot.ditamap#a'/>" | "<part id='a'@>START>USE/></part></part>"
   in_range     | "<part conref='hot.ditamap#a' conrefend='hot.ditamap#b'/>" | "<part id='a'/>START id='b'@>USE/></part>"
   own_filter   | "START@><ditavalref href='blender.ditaval'/>USE/></part>" | ""
-  with_own_key | "START@><mapref keyref='own'/><keydef keys='own' href='kettle.ditamap'/></part>" | ""
-  on_own_key   | "START><mapref keyref='own'/><keydef keys='own' href='kettle.ditamap'@/></part>" | ""
-  on_first_key | "<keydef keys='own' href='kettle.ditamap'@/><keydef keys='own' href='hot.ditamap'/>START@><mapref keyref='own'/></part>" | ""
-  on_rival_key | "<keydef keys='own' href='hot.ditamap'@/><keydef keys='own' href='kettle.ditamap'/>START@><mapref keyref='own'/></part>" | ""
+  with_own_key | "START@><mapref keyref='own'/><keydef keys='own' href='PATH'/></part>" | ""
+  on_own_key   | "START><mapref keyref='own'/><keydef keys='own' href='PATH'@/></part>" | ""
+  on_first_key | "<keydef keys='own' href='PATH'@/><keydef keys='own' href='hot.ditamap'/>START@><mapref keyref='own'/></part>" | ""
+  on_rival_key | "<keydef keys='own' href='hot.ditamap'@/><keydef keys='own' href='PATH'/>START@><mapref keyref='own'/></part>" | ""
 }
+
+// The paths that lead to a product's map. All but the first go through symbolic links.
+table Spelling  | path: Str {
+  direct        | "NAME/NAME.ditamap"
+  linked_file   | "NAME/current.ditamap"
+  linked_folder | "NAME-now/NAME.ditamap"
+  linked_twice  | "NAME-now/latest.ditamap"
+}
+
+type Spellings { on_keydefs: Spelling = :direct, on_references: Spelling = :direct }
 
 type Filtering = unfiltered | by_option | by_ditavalref
 
@@ -50,6 +60,7 @@ fn Pair.flatten(
   are_keydefs_moved: Bool = false,
   marking: Marking = :unmarked,
   filtering: Filtering = :unfiltered,
+  spellings: Spellings = Spellings {},
 ) -> Outcome {
   var map = "<keydef keys='alias' keyref='warning'/>", files = List<(Text, Text)>()
   if filtering == :by_ditavalref { map.add("<ditavalref href='blender.ditaval'/>") }
@@ -64,24 +75,24 @@ fn Pair.flatten(
       :behind_keydef => "<keydef keys='{name}-keys' href='{name}-keys.ditamap'/>"
     }
 
-    chapters = "<part id='chapters'><topicref href='t.dita'/></part>"
-    files.push(("{name}.ditamap", "<map><part id='all'>{keys}{chapters}</part></map>"))
-    files.push(("{name}-keys.ditamap", "<map>{definition}</map>"))
+    chapters = "<part id='chapters'><topicref href='../t.dita'/></part>"
+    files.push(("{name}/{name}.ditamap", "<map><part id='all'>{keys}{chapters}</part></map>"))
+    files.push(("{name}/{name}-keys.ditamap", "<map>{definition}</map>"))
 
     // A map that's reached through a key can't have an inner scope.
     is_too_late = product.inclusion == :keyref and @asking == :qualified
-    use = (if is_too_late { Inclusion.href } else { product.inclusion }).markup.replace(
-      "NAME",
-      name,
-    )
+    use = (if is_too_late { Inclusion.href } else { product.inclusion }).markup
+    path = spellings.on_keydefs.path.replace("NAME", name)
     has_keydef = product.has_keydef or product.inclusion.needs_keydef
-    keydef = if has_keydef { "<keydef keys='{name}' href='{name}.ditamap'/>" } else { "" }
+    keydef = if has_keydef { "<keydef keys='{name}' href='{path}'/>" } else { "" }
     start = if product.has_keyscope { "<part keyscope='{name}'" } else { "<part" }
     marks = if name == "kettle" { marking } else { Marking.unmarked }
     [in_root, in_hot] = [marks.in_root, marks.in_hot].map(markup => {
       markup
         .replace("START", start)
         .replace("USE", (if are_keydefs_moved { copy keydef } else { "" }) + use.trim_suffix("/>"))
+        .replace("PATH", spellings.on_references.path)
+        .replace("NAME", name)
         .replace("@", " product='kettle'")
     }) else panic("there are two maps")
 
@@ -91,7 +102,14 @@ fn Pair.flatten(
 
   files.push(("t.dita", topic("<ph keyref='{@asking.key}'/>")))
   filters: List<Str> = if filtering == :by_option { ["blender.ditaval"] } else { [] }
-  manuals.flatten(map, files.map(file => (file.0[..], file.1[..])), filters)
+  manuals.flatten(map, files.map(file => (file.0[..], file.1[..])), filters, [
+    ("/kettle/current.ditamap", "kettle.ditamap"),
+    ("/kettle/latest.ditamap", "current.ditamap"),
+    ("/kettle-now", "kettle"),
+    ("/blender/current.ditamap", "blender.ditamap"),
+    ("/blender/latest.ditamap", "current.ditamap"),
+    ("/blender-now", "blender"),
+  ])
 }
 
 // Returns the warning in the kettle's chapter and in the blender's, or none for a refusal.
@@ -153,6 +171,17 @@ test "however the kettle is filtered out, its warning never takes the place of t
   expect not chapters.has("kettle")
 }
 
+// Some markings include all of the kettle's map by a key, and then that can't have an inner scope.
+fn Pair.fit_for(self, marking: Marking) -> Pair {
+  var pair = self
+  if marking.in_root.contains("keyref") {
+    pair.kettle.inclusion = :keyref
+    if pair.asking == :qualified { pair.asking = :plain }
+  }
+
+  pair
+}
+
 // Leaves out any refusal of the kettle's own chapter, which isn't in the blender's edition.
 fn kettle_refusals(outcome: Outcome) -> List<Text> {
   outcome.messages.filter(message => {
@@ -164,14 +193,18 @@ test "filtering out a kettle that has a keyscope neither lifts a refusal nor add
   drawn: Pair,
   marking: Marking,
 ) {
-  var pair = drawn
+  var pair = drawn.fit_for(marking)
   pair.kettle.has_keyscope = true
-
-  // These include all of the kettle's map by a key, and that can't have an inner scope.
-  if marking.in_root.contains("keyref") {
-    pair.kettle.inclusion = :keyref
-    if pair.asking == :qualified { pair.asking = :plain }
-  }
-
   expect kettle_refusals(pair.for_blender(marking)) == kettle_refusals(pair.flatten())
+}
+
+test "symbolic links on the way to the maps change no warning, and no refusal" (
+  drawn: Pair,
+  marking: Marking,
+  filtering: Filtering,
+  spellings: Spellings,
+) {
+  pair = drawn.fit_for(marking)
+  expect warnings(pair.flatten(marking: marking, filtering: filtering, spellings: spellings))
+    == warnings(pair.flatten(marking: marking, filtering: filtering))
 }
