@@ -24,7 +24,7 @@
    no half-finished manual.
 6. My text comes out as I wrote it, and my files are never changed.
 7. A `keydef` of a map that I include for one product never puts its warning in place of another's own,
-   however I filter the manual.
+   however I filter the manual or name the map.
 8. A local .dita or .ditamap file never drops out in silence because of an inherited `format` or
    `scope="external"`.
 9. A link into another manual never needs that manual's files.
@@ -66,6 +66,8 @@ Keys
   included with no `keyscope` serves all of the scope that it's in.
 - For that refusal alone, an excluded reference still includes its map, even from inside an excluded map.
   That never lifts a refusal. An excluded map that can't be read includes nothing, and gives no message.
+- For that refusal, two paths name one map if, with links followed, both their files and their folders
+  are the same.
 - The refusal also says to give the other product a `keyscope`, if moving the `keydef` isn't enough.
 - A reference to a branch of a map gets only the keys and scopes in that branch.
 - An empty element takes its key's first keyword, term, linktext or navtitle, in that order. Links

@@ -120,7 +120,7 @@ REVIEWS.md lists known bugs in the parts that are only tested.
   its keys to another. Generated manuals share a topic and a submap among products, with plain,
   dotted and qualified keys, and are compared with a model. Generated pairs of products, with and
   without a `keyscope`, have to keep their own warnings or be refused, with advice that works. So
-  does the blender when the kettle is filtered out.
+  does the blender when the kettle is filtered out, and symbolic links to the maps have to change nothing.
 
 **3 and 4. A cycle is reported with its chain, and harmless reuse passes**
 - Proved: the check for cycles refuses a step exactly when it leads to something that it's already

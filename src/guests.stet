@@ -3,21 +3,35 @@
 // product's, DITA's rules would put that product's text in the others' chapters. We refuse that.
 part of resolver
 
-// A definition is known here by its route, which is the same in each copy of its map.
+// A definition is known here by its route, which is the same in each copy of its map, whichever
+// path names that.
+type Originals = List<Original>
+
 type Guests {
   chapter: ScopeId? = none,  // The scope that's being published. A guest's own map has none.
   // Where each definition stands other than as a guest.
-  homes: Map<List<Id>, Set<ScopeId>> = Map(),
-  ousted: Map<List<Id>, Set<ScopeId>> = Map(),  // Where each beat one that's reached through a key.
+  homes: Map<Originals, Set<ScopeId>> = Map(),
+  // Where each beat one that's reached through a key.
+  ousted: Map<Originals, Set<ScopeId>> = Map(),
   // Where the manual includes each map, or each branch that has an id, and where any part of a map.
-  wholes: Map<Id, Set<ScopeId>> = Map(),
-  parts: Map<Id, Set<ScopeId>> = Map(),
-  maps_with_chapters: Set<Id> = Set(),  // Only a survey finds these.
+  wholes: Map<Original, Set<ScopeId>> = Map(),
+  parts: Map<Original, Set<ScopeId>> = Map(),
+  maps_with_chapters: Set<Original> = Set(),  // Only a survey finds these.
   first_uses: Map<GuestUse, Mention> = Map(),
 }
 
-// A map or a branch that a keydef names, and the map that has the keydef.
-type NamedMap { id: Id, named_in: Id }
+// A map or a branch that a keydef names, the whole of that map, and the map that has the keydef.
+type NamedMap { id: Original, whole: Original, named_in: Original }
+
+fn NamedMap.of(id: Id, keydef: Id, library: Library) -> NamedMap {
+  NamedMap {
+    id: library.original(id),
+    whole: map_of(id, library),
+    named_in: map_of(keydef, library),
+  }
+}
+
+fn map_of(id: Id, library: Library) -> Original { library.original(library.container(id)) }
 
 // A chapter needed a key, which was looked up from `scope`, and a guest won.
 type GuestUse { name: Text, scope: ScopeId, chapter: ScopeId }
@@ -27,8 +41,8 @@ fn Guests.enter(edit self, place: Place) {
   @chapter = if place.host is none { place.scope } else { none }
 }
 
-fn Guests.note_definition(edit self, piece: Piece, place: Place) {
-  if place.host is none { @homes.get_or_insert(piece.route(), Set()).add(place.scope) }
+fn Guests.note_definition(edit self, definition: Originals, place: Place) {
+  if place.host is none { @homes.get_or_insert(definition, Set()).add(place.scope) }
 }
 
 fn Guests.note_inclusion(edit self, piece: Piece, place: Place, library: Library) {
@@ -36,18 +50,18 @@ fn Guests.note_inclusion(edit self, piece: Piece, place: Place, library: Library
   id = piece.content.id
   element = library.element(id)
   if element.kind == :map or element.attribute("id") is not none {
-    @wholes.get_or_insert(id, Set()).add(place.scope)
+    @wholes.get_or_insert(library.original(id), Set()).add(place.scope)
   }
 
   // Any other element is inside one of these, and so adds no scope that's outside theirs.
   if piece.content.context.link_target == id or not piece.borrowed_through.is_empty() {
-    @parts.get_or_insert(library.container(id), Set()).add(place.scope)
+    @parts.get_or_insert(map_of(id, library), Set()).add(place.scope)
   }
 }
 
 fn Guests.note_late_rival(edit self, winner: Definition, rival: Place) {
   if winner.place.host is not none and rival.host is none and not rival.is_surveyed {
-    @ousted.get_or_insert(winner.piece.route(), Set()).add(rival.scope)
+    @ousted.get_or_insert(winner.originals, Set()).add(rival.scope)
   }
 }
 
@@ -83,7 +97,7 @@ fn Guests.homes_of(self, guest: Definition, space: KeySpace) -> Inclusion? {
 
   // A key in one of its map's own scopes is known, by a qualified name, wherever that map is put.
   levels = space.depth(guest.place.scope) - space.depth(try guest.place.host)
-  Inclusion { scopes: try @homes.get(guest.piece.route()), levels }
+  Inclusion { scopes: try @homes.get(guest.originals), levels }
 }
 
 // Returns where the manual includes the maps that brought a guest. That's nowhere if they're named
@@ -140,7 +154,7 @@ fn Guests.is_intruder(self, guest: Definition, chapter: ScopeId, space: KeySpace
   homes = @homes_of(guest, space)
   if homes?.is_around(chapter, space) == true { return false }
 
-  ousted = @ousted.get(guest.piece.route())?.keys() else []
+  ousted = @ousted.get(guest.originals)?.keys() else []
   ousted.any(scope => space.is_within(chapter, scope))
     or (chapter != host and homes?.any(space, home => space.is_within(home, host)) == true)
 }
@@ -157,7 +171,7 @@ fn Resolver.displaced(
   })
 
   rival = @definitions[winner.binding.definition]
-  if rival.piece.route() == guest.piece.route() { none } else { winner }
+  if rival.originals == guest.originals { none } else { winner }
 }
 
 // Returns true if moving a guest's keydef isn't enough. Either the chapter's product has no scope
@@ -175,9 +189,7 @@ fn Resolver.needs_keyscope(self, guest: Definition, chapter: ScopeId, own: keys.
 // That's another product's, even if they're around this one.
 fn Resolver.is_left_out(self, guest: Definition, survey: Resolver) -> Bool {
   @guests.inclusions(guest, @keys).is_empty()
-    and guest.place.named_maps.any(
-      map => survey.guests.maps_with_chapters.has(@library.container(map.id))
-    )
+    and guest.place.named_maps.any(map => survey.guests.maps_with_chapters.has(map.whole))
 }
 
 // Returns why a use of a guest is refused, if it is.

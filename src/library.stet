@@ -28,10 +28,15 @@ pub data Element {
 // Says why a reference can't be followed.
 pub data Unresolved { reason: Text }
 
+// A file is read once for each path. This is the same for an element in each reading of one map.
+pub type Original { file: FileId, offset: Int }
+
 type File {
   name: Text,
   address: Text,
   is_map: Bool,
+  original: FileId? = none,          // If it's a map, its first reading.
+  start: Int,                        // How many elements were stored before its own.
   filterings: Set<Filters> = Set(),  // The filters of each use, which only pushes need.
 }
 
@@ -44,6 +49,7 @@ pub type Library {
   files: List<File> = [],
   elements: List<Stored> = [],
   by_path: Map<Text, Loaded> = Map(),
+  maps_by_real_path: Map<(Text, Text), FileId> = Map(),  // The keys are a folder and a file.
   topics: Map<(FileId, Text), List<Id>> = Map(),
   members: Map<(Id, Text), List<Id>> = Map(),  // These are keyed by the enclosing topic or map.
   pushes: List<Id> = [],                       // The elements that have a conaction.
@@ -73,6 +79,11 @@ pub fn Element.borrowing_attribute(self) -> Text {
 }
 
 fn Library.file(self, id: Id) -> read File { @files[@elements[id].file] }
+
+pub fn Library.original(self, id: Id) -> Original {
+  file = @file(id)
+  Original { file: file.original else @elements[id].file, offset: Int(id) - file.start }
+}
 
 pub fn Library.is_in_map(self, id: Id) -> Bool { @file(id).is_map }
 
@@ -270,9 +281,15 @@ fn without_laps(path: Str) -> Text {
   "{names.join("/")}/{file_name}"
 }
 
-// Returns none if a folder can't be reached. Reading a file in it will then say why.
-fn real_path(folder: Str) -> Text? {
-  io.real_path(system.any_path(folder)) catch _ { none }
+// Returns none if a path can't be reached. Reading a file there will then say why.
+fn real_path(path: Str) -> Text? {
+  io.real_path(system.any_path(path)) catch _ { none }
+}
+
+// Two paths name one map if both of these are the same. The folder counts because a file's own
+// addresses start from where its link is.
+fn real_folder_and_file(path: Str) -> (Text, Text)? {
+  (try real_path("{path.cut_last('/').0}/"), try real_path(path))
 }
 
 fn Library.load(edit self, path: Str) -> Id {
@@ -298,9 +315,15 @@ fn Library.read_file(edit self, path: Str) -> Id {
 
   root = xml.parse(bytes) catch e { fail Unresolved { reason: "{name}:{e.line}: {e.message}" } }
   is_map = dita.is_map(root)
-  @files.push(File { name, address: uri.address_of(path, @map_folder), is_map })
+  address = uri.address_of(path, @map_folder)
+  @files.push(File { name, address, is_map, start: @elements.size })
+  file = FileId.at(@files, @files.size - 1)
+  if is_map and real_folder_and_file(path) is some(real) {
+    @files[file].original = @maps_by_real_path.get_or_insert(real, file)
+  }
+
   kind: Kind = if is_map { :map } else if root.name == "dita" { :other } else { :topic }
-  @store(root, kind, FileId.at(@files, @files.size - 1), parent: none, position: 0, container: none)
+  @store(root, kind, file, parent: none, position: 0, container: none)
 }
 
 fn Library.store(

@@ -66,7 +66,7 @@ type Link { reference: Attribute, address: Text, key: Key? = none }
 fn Link.direct(href: Attribute) -> Link { Link { reference: href, address: href.value } }
 
 // An element that has a keys attribute.
-type Definition { id: Id, piece: Piece, place: Place, order: Int }
+type Definition { id: Id, piece: Piece, place: Place, order: Int, originals: Originals }
 
 fn Definition.filters(self) -> Filters { @piece.content.context.filters }
 
@@ -161,7 +161,7 @@ fn Resolver.outline_submap(edit self, referrer: Piece, link: Link, place: Place)
 
   scope: ScopeId? = if place.is_behind_key { place.scope } else { none }
   submap = @open(link, scope, wants_map: true) else return []
-  named = NamedMap { id: submap.id, named_in: @library.container(link.reference.site.id) }
+  named = NamedMap.of(submap.id, link.reference.site.id, @library)
   brought_by = @outsiders.add_referrer(referrer, place)
   @outline(submap, Place {
     ..place,
@@ -223,7 +223,8 @@ fn Resolver.define_keys(edit self, piece: Piece, place: Place) {
   }
 
   names = piece.attribute("keys") else return
-  @guests.note_definition(piece, place)
+  originals = piece.route().map(id => @library.original(id))
+  @guests.note_definition(originals, place)
   if place.is_behind_key { return @check_late_keys(names, piece, place) }
   binding = keys.Binding { position: @next_position(place), definition: @definitions.size }
   @definitions.push(Frozen.of(Definition {
@@ -231,6 +232,7 @@ fn Resolver.define_keys(edit self, piece: Piece, place: Place) {
     piece,
     place,
     order: binding.position.order,
+    originals,
   }))
 
   @outsiders.origins.push(@definitions[binding.definition].origin())

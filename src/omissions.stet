@@ -89,7 +89,7 @@ fn survey_branch(edit survey: Resolver, branch: Branch) -> Bool {
     survey_entries(edit survey, branch.children),
   ].has(true)
   if has_chapter {
-    survey.guests.maps_with_chapters.add(survey.library.container(branch.piece.content.id))
+    survey.guests.maps_with_chapters.add(map_of(branch.piece.content.id, survey.library))
   }
 
   has_chapter
