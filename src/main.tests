@@ -831,3 +831,38 @@ test "an excluded keydef defines nothing, and an excluded map may be missing" wi
       + "{titled("t", "<note>UNPLUG FIRST</note>")}</topicref></map></mapref></map>",
   )
 }
+
+fn renaming(product: Str, affix: Str = "dvrKeyscopePrefix") -> Text {
+  "<ditavalref href='{product}.ditaval'><ditavalmeta><{affix}>{product}</{affix}></ditavalmeta>"
+    + "</ditavalref>"
+}
+
+test "branches that rely on dvrKeyscopePrefix are refused" with scenarios {
+  root = "<map><mapref href='kettle.ditamap'>{renaming("kettle")}</mapref>"
+    + "<mapref href='blender.ditamap'>{renaming("blender")}</mapref></map>"
+  check_case(
+    "root.ditamap",
+    with_products([("root.ditamap", root)]),
+    exit_code: 1,
+    error_has: "keyscope",
+  )
+}
+
+test "a branch with a keyscope may have a prefix or a suffix, and keeps its name" with scenarios {
+  kettle = "<mapref href='kettle.ditamap' keyscope='k'>"
+  blender = "<mapref href='blender.ditamap'>"
+  prefix = renaming("kettle")
+  suffix = renaming("blender", "dvrKeyscopeSuffix")
+  blender_start = "<map keyscope='b'><keydef keys='warn' href='bw.dita'/><topicref href='t.dita'"
+  check_case(
+    "root.ditamap",
+    with_products([
+      ("root.ditamap", "<map>{kettle}{prefix}</mapref>{blender}{suffix}</mapref></map>"),
+      ("blender.ditamap", "{blender_start}/></map>"),
+    ]),
+    output: "<map>{kettle}<map><keydef keys='warn' href='kw.dita'/><topicref href='t.dita' "
+      + "resolved-keyscope='k'>{titled("t", "<note>HOT KETTLE</note>")}</topicref></map>{prefix}"
+      + "</mapref>{blender}{blender_start} resolved-keyscope='b'>"
+      + "{titled("t", "<note>SHARP BLENDER</note>")}</topicref></map>{suffix}</mapref></map>",
+  )
+}
