@@ -144,6 +144,9 @@ Filtering
 - A `ditavalref` may be borrowed with its parent, or by its own `conref`. One that comes too late to
   filter, by `conkeyref` or in another element's range, is an error. One in a borrower's dropped content
   filters nothing, and warns. A reference to a branch of a map gets only the `ditavalref`s in that branch.
+- A kept `ditavalref` whose `dvrKeyscopePrefix` or `dvrKeyscopeSuffix` isn't blank is an error, unless its
+  parent is the root map or starts a scope. The `keyscope` may be on the parent, on the reference if the
+  parent is a map, or on what the parent refers to if it has no other branch inside it.
 
 What's published and reported
 - A topic isn't put in the output for a reference that's resource-only, in a relationship table,

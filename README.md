@@ -60,6 +60,9 @@ with this filter a `<keydef keys="name" product="kettle">` defines nothing:
 - A `keydef` of one product's map is refused if it would give that product's keys to another, even when
   the filter leaves the first product out.
 - Two kept `ditavalref`s in one element are an error. Write the branch once for each filter.
+- `dvrKeyscopePrefix` and `dvrKeyscopeSuffix` start no scope and rename none. A `ditavalref` that has one is
+  an error, unless its branch starts a scope by a `keyscope`, or is the whole manual. The scope's names
+  stay as they're written.
 - A grouped value, like `product="small(kettle)"`, is an error on an element that a filter has to judge.
 
 ## What's covered
@@ -121,6 +124,7 @@ REVIEWS.md lists known bugs in the parts that are only tested.
   dotted and qualified keys, and are compared with a model. Generated pairs of products, with and
   without a `keyscope`, have to keep their own warnings or be refused, with advice that works. So
   does the blender when the kettle is filtered out, and symbolic links to the maps have to change nothing.
+  Generated branches with a `dvrKeyscopePrefix` have to keep their own warnings, or be refused.
 
 **3 and 4. A cycle is reported with its chain, and harmless reuse passes**
 - Proved: the check for cycles refuses a step exactly when it leads to something that it's already

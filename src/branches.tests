@@ -90,6 +90,38 @@ test "two ditavalrefs in one element are an error, if both are kept" {
   expect texts("{excluded}{for_blender}{use_a}", filters: ["blender.ditaval"]) == "Bb"
 }
 
+fn prefixed(attributes: Str = "", on_prefix: Str = "") -> Text {
+  prefix = "<dvrKeyscopePrefix{on_prefix}>b</dvrKeyscopePrefix>"
+  "<ditavalref href='blender.ditaval'{attributes}><ditavalmeta>{prefix}</ditavalmeta></ditavalref>"
+}
+
+const prefix_error =
+  "error: <ditavalref href='blender.ditaval'>: its dvrKeyscopePrefix starts no scope. "
+    + "Add a keyscope to the element that it filters"
+
+test "a prefix with no keyscope is an error that names its place, and no topic is checked" {
+  start = each("<part>", "<part keyscope=' '>")
+  expect show(flatten("{start}\n{prefixed()}<topicref href='gone.dita'/></part>"))
+    == "root.ditamap:2: {prefix_error}"
+}
+
+test "a prefix needs a keyscope in a map that's reached through a key too" {
+  files: List<(Str, Str)> = [("s.ditamap", "<map><part id='all'>{prefixed()}</part></map>")]
+  key = "<keydef keys='s' href='s.ditamap' scope='peer'/>"
+  expect show(flatten("{key}<part conkeyref='s/all'/>", files)) == "s.ditamap:1: {prefix_error}"
+  expect show(flatten("{key}<part conkeyref='s/all' keyscope='b'/>", files)) == ""
+}
+
+test "a prefix needs no keyscope for the whole manual, or if it's excluded" {
+  expect texts(prefixed() + use_a) == "Bb"
+  excluded = each(prefixed(" product='kettle'"), prefixed(on_prefix: " product='kettle'"))
+  expect texts("<part>{excluded}{use_a}</part>", filters: ["blender.ditaval"]) == "Bb"
+}
+
+test "a prefix for files' names needs no keyscope" {
+  expect texts("<part>{prefixed().replace("Keyscope", "Resource")}{use_a}</part>") == "Bb"
+}
+
 // Flattens a map that can borrow a filtered branch, or its children, from l.ditamap.
 fn borrowing(map: Str) -> Text {
   inside = "<part id='a'/><ditavalref id='f' href='blender.ditaval'/><part id='z'>{use_a}</part>"

@@ -27,6 +27,9 @@ fn Piece.attribute(self, name: Str) -> read Attribute? {
 // Returns every element that went into a piece, from the one that it replaces to the last lender.
 fn Piece.route(self) -> List<Id> { @borrowed_through + [@content.id] }
 
+// Returns the element whose place a piece takes, which is its own unless it's borrowed.
+fn Piece.written_at(self) -> Id { @borrowed_through.first() else @content.id }
+
 fn Piece.set(edit self, name: Str, value: Str) {
   @remove(name)
   @attributes.push(Attribute { name, value, site: @content })

@@ -49,6 +49,12 @@ pub fn is_ditavalref(name: Str, attributes: [xml.Attribute]) -> Bool {
   name == "ditavalref" or has_class(attributes, "ditavalref-d/ditavalref")
 }
 
+pub fn is_keyscope_affix(name: Str, attributes: [xml.Attribute]) -> Bool {
+  ["dvrKeyscopePrefix", "dvrKeyscopeSuffix"].any(
+    affix => name == affix or has_class(attributes, "ditavalref-d/{affix}")
+  )
+}
+
 // The attributes that an element of a map passes down to those inside it.
 pub data Cascade {
   scope: Text? = none,

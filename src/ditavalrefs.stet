@@ -89,7 +89,8 @@ fn Resolver.warn_of_dropped_ditavalrefs(edit self, borrower: Id, filters: Filter
 }
 
 // Makes sure that a ditavalref in the output doesn't just seem to have been honored.
-fn Resolver.check_ditavalref(edit self, piece: Piece) {
+fn Resolver.check_ditavalref(edit self, piece: Piece, place: Place) {
+  if not place.is_parent_set_apart { @unscoped_ditavalrefs.push((piece, place)) }
   if piece.attribute("keyref") is some(keyref) {
     @warn(keyref.site.id, "keyref", "only an href can name a filter")
   }
@@ -98,4 +99,52 @@ fn Resolver.check_ditavalref(edit self, piece: Piece) {
   if not @library.is_in_force(href.value, piece.content.context.filters) {
     @reject(href.site.id, "href", "this is borrowed too late to filter its branch")
   }
+}
+
+// Returns true if a branch with no keyscope of its own still shares its scope with no other. It may
+// be the root map, a map whose reference has a keyscope, or a bare reference to a map that has one.
+fn Resolver.is_set_apart(self, piece: Piece, outer: Place, submap: [Entry]) -> Bool {
+  if outer.joins_scope { return true }
+  if outer.map_depth == 0 and @library.element(piece.written_at()).parent is none { return true }
+  is_submap_scoped = submap.any(entry => match entry {
+    :branch(branch) => branch.place.joins_scope
+    :awaits_keys(_, place) => place.joins_scope
+    :metadata(_) | :leaf(_) => false
+  })
+
+  is_submap_scoped and @library.child_ids(piece.content.id).all(id => {
+    child = @library.element(id)
+    dita.is_ditavalref(child.name, child.attributes)
+      or dita.is_metadata(child.name, child.attributes)
+      or @library.excludes(id, piece.content.context.filters)
+  })
+}
+
+// In DITA a prefix or a suffix gives a branch a scope if it has none. Here it doesn't, so the
+// branch could get another's keys. This waits for the keys, since a ditavalmeta may be borrowed by
+// one.
+fn Resolver.reject_implied_scopes(edit self) {
+  if @problems.has_error { return }
+  for (piece, place) in replace(edit @unscoped_ditavalrefs, []) {
+    @guests.enter(place)
+    affix = @find_keyscope_affix(piece.content.in_scope(place.scope)) else continue
+    reason = "its {affix} starts no scope. Add a keyscope to the element that it filters"
+    @reject(piece.written_at(), "href", reason)
+  }
+}
+
+// Returns the name of the first prefix or suffix inside an element that isn't blank.
+fn Resolver.find_keyscope_affix(edit self, parent: Site) -> Text? {
+  for id in @library.child_ids(parent.id) {
+    for part in @expand(parent.child(id)) {
+      :piece(piece) = part else continue
+      if dita.is_keyscope_affix(piece.name, piece.plain_attributes()) {
+        if @flatten_piece(piece).has_text() { return piece.name }
+      } else if @find_keyscope_affix(piece.content) is some(name) {
+        return name
+      }
+    }
+  }
+
+  none
 }

@@ -40,6 +40,7 @@ type Place {
 
   // If a mapref and its map both have a keyscope, those name one scope and not two.
   joins_scope: Bool = false,
+  is_parent_set_apart: Bool = false,  // Its parent starts a scope, or is the whole manual.
 }
 
 fn Place.has_keydef(self, piece: Piece) -> Bool {
@@ -127,7 +128,7 @@ fn Resolver.outline_branch(edit self, piece: Piece, outer: Place) -> Branch {
   place = Place { ..outer, scope, cascade, joins_scope }
   @define_keys(piece, place)
   @guests.note_inclusion(piece, place, @library)
-  if dita.is_ditavalref(piece.name, attributes) { @check_ditavalref(piece) }
+  if dita.is_ditavalref(piece.name, attributes) { @check_ditavalref(piece, outer) }
 
   // An href beside a keyref is only a fallback, so it has to wait for the keys too.
   var submap = List<Entry>()
@@ -138,7 +139,8 @@ fn Resolver.outline_branch(edit self, piece: Piece, outer: Place) -> Branch {
     }
   }
 
-  var inside = Place { ..place, joins_scope: false }
+  is_parent_set_apart = joins_scope or @is_set_apart(piece, outer, submap)
+  var inside = Place { ..place, joins_scope: false, is_parent_set_apart }
   if not piece.borrowed_through.is_empty() {
     inside.brought_by = @outsiders.add_referrer(piece, place)
   }

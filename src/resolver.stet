@@ -25,6 +25,7 @@ type Resolver {
   omissions: Omissions = Omissions {},
   outsiders: Outsiders = Outsiders {},
   unpublished_topics: Map<Text, Unpublished> = Map(),  // These are keyed by their addresses.
+  unscoped_ditavalrefs: List<(Piece, Place)> = [],  // These haven't been checked for a prefix yet.
   problems: Problems = Problems(),
   // The targets that were entered after a runaway was found.
   explored: Set<(Target, Filter?)> = Set(),
@@ -133,9 +134,11 @@ fn resolve(take library: Library, root_address: Str, filter_paths: [Str]) -> Dra
 
   var resolver = Resolver { library }
   outline = resolver.outline(Site { id: root, context: Context { filters } }, Place {})
+  resolver.reject_implied_scopes()
 
   // If a map is broken, its keys are missing, and the errors from that would bury the real one.
   nodes = if resolver.problems.has_error { [] } else { resolver.publish(outline, Place {}) }
+  resolver.reject_implied_scopes()  // This is for the maps that were reached through keys.
   Draft { resolver, root, nodes }
 }
 

@@ -255,6 +255,15 @@ pub fn Node.is_blank(self) -> Bool {
   }
 }
 
+// Returns true if there's text that isn't blank, at any depth.
+pub fn Element.has_text(self) -> Bool {
+  @children.any(node => if node is :element(inner) {
+    inner.has_text()
+  } else {
+    not node.is_blank()
+  })
+}
+
 pub fn declares_namespace(attribute_name: Str) -> Bool { attribute_name.cut(':').0 == "xmlns" }
 
 // Returns true if these nodes use the namespace that an attribute such as xmlns:m declares.
