@@ -38,6 +38,7 @@
 14. Including one common map for several products is never, alone, a reason to refuse its keys.
 15. A title never replaces text that I wrote, in the element or in its key's definition.
 16. An element shows the title of the topic that it leads to, and never another topic's.
+17. A link by a key whose definition publishes a chapter leads to that copy.
 
 ## Other rules
 Keys
@@ -74,7 +75,9 @@ Keys
   and images prefer the linktext. If the key has no text, and no title applies, it stays empty. That
   warns, unless it's a link or an image that gets an `href`.
 - A resolved `keyref` is removed, and the key's `href` replaces the element's, even if it has none.
-  A link to a topic gets `resolved-keyscope` if the key's definition is in a named scope.
+- A link to a topic leads to the copy of the first definition on its key's way that publishes the topic,
+  or else to that of the definition with the address. It gets `resolved-keyscope` if that one is in a
+  named scope. A definition whose filter excludes the topic doesn't publish it.
 - A `keyref` with an element's id, whose key is peer or external, trusts the id that the key's `href`
   gives for a DITA topic, and reads no file. Otherwise it takes the id from the file, and if it can't,
   it links to the `href` as it is, and warns. A `conkeyref` needs the file, and so does a local key.
@@ -85,6 +88,8 @@ Titles
   An image takes no title, nor does a `keyref` or an address that names an element inside a topic.
 - Where a title could apply, a blank keyword, term, linktext or navtitle gives way to the key's next one,
   and then to the title.
+- In these rules, the first definition on the way that publishes the topic counts as the one with the
+  address. The filters of those past it don't apply to the title, but an excluded one still gives none.
 - Keys and borrowed content in a title use the element's scope. If the definition with the address is
   neither in that scope nor around it, they use the definition's. `#./id` means the title's topic.
 - If the topic can't be read or found, is excluded, or has no title or a blank one, the element stays

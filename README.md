@@ -15,7 +15,9 @@ that's used under two scopes appears twice, resolved for each:
       <title>Cleaning your <keyword>Acme Kettle</keyword></title>
 
 An empty element with a `keyref` takes its key's text. If the key has none, it takes the title of the
-topic that it leads to, so `<xref keyref="cleaning"/>` needs no copy of that title in the map.
+topic that it leads to, so `<xref keyref="cleaning"/>` needs no copy of that title in the map. A link's
+`resolved-keyscope` says which copy it means. Where keys are defined by keys, that's the copy of the first
+definition on the way that publishes the topic.
 
 Every relative `href` is respelled to work from the root map's folder. Problems go to standard error, and a
 circular inclusion comes with its whole chain:
@@ -189,3 +191,7 @@ REVIEWS.md lists known bugs in the parts that are only tested.
   and which scope a title comes from, and the warning when there's none. So none of rule 16 is proved.
   Generated links, with keys that are defined by keys in several scopes, are compared with a slow model.
   The generated manuals for cycles and filters have titles too.
+
+**17. A link leads to the copy that its key publishes**
+- Only tested. Generated links pass through definitions that may or may not publish the topic, in several
+  scopes and branches, and have to name the first copy that's in the output.

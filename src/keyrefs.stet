@@ -186,6 +186,39 @@ fn Piece.link_to(edit self, address: Text?, definition: Cascade) {
   if definition.format is some(format) { @set("format", format) }
 }
 
+// A local topic that a key leads to, or into. The copy that's meant belongs to the definition at
+// `home` among the key's.
+type LinkedTopic { address: Text, is_whole: Bool, home: Int }
+
+// The home is the first definition that publishes the topic, or else the one with the address.
+fn Resolver.linked_topic(edit self, key: Key) -> LinkedTopic? {
+  last = key.last()
+  address = (try last.piece.attribute("href")).value
+  is_whole = key.member is none and not uri.names_member(address)
+  last_at = key.definitions.size - 1
+  for home, alias in key.definitions[..last_at] {
+    if @publishes(alias, address, last.place.cascade) {
+      return LinkedTopic { address, is_whole, home }
+    }
+  }
+
+  if not last.place.cascade.is_topic(address) { return none }
+  LinkedTopic { address, is_whole, home: last_at }
+}
+
+// Returns true if a definition publishes the topic that its keyref gives it, with this cascade.
+fn Resolver.publishes(edit self, alias: Definition, address: Str, given: Cascade) -> Bool {
+  if alias.place.purpose() == :pointing { return false }
+  var piece = alias.piece
+  piece.link_to(address, given)
+  cascade = alias.inherited.enter(piece.name, piece.plain_attributes())
+  if cascade.role(address) != :topic { return false }
+
+  // If the topic can't be found, publishing it reports that.
+  topic = @library.find_optional_topic(address, alias.filters()) catch _ { return true }
+  not @library.excludes(topic, alias.filters())
+}
+
 // Resolves a keyref in a topic or in metadata. Returns the key's text, or else its topic's title,
 // if the element needs it.
 fn Resolver.use_key(edit self, edit piece: Piece, reference: Attribute) -> List<xml.Node>? {
@@ -201,14 +234,14 @@ fn Resolver.use_key(edit self, edit piece: Piece, reference: Attribute) -> List<
   usage = dita.key_text_usage(piece.name)
   purpose: Purpose = if usage is :xref | :link { :pointing } else { :content }
   key = try @apply_key(edit piece, reference, scope, purpose)
-  home = key.last().place
-  if piece.attribute("href") is some(href) and home.cascade.is_topic(href.value) {
-    @mark_scope(edit piece, home.scope)
+  topic = @linked_topic(key)
+  if topic is some(linked) {
+    @mark_scope(edit piece, key.definitions[linked.home].place.scope)
   }
 
   if usage == :no_text or not @is_blank(piece.content) { return none }
 
-  topic_address = if usage.takes_title() { key.topic_address() } else { none }
+  titled = if usage.takes_title() and topic?.is_whole == true { topic } else { none }
 
   // An element that turns out to borrow only excluded content gives way to the next. So does a
   // blank one, if there's a title to fall back on.
@@ -222,7 +255,7 @@ fn Resolver.use_key(edit self, edit piece: Piece, reference: Attribute) -> List<
     proof keys.encloses_through(@keys, step.target.context.scope else scope)
     var site = try @follow(reference.site, step)
     site.set_text_viewpoints(viewpoints)
-    if @flatten_key_text(site, edit piece, skips_blank: topic_address is not none) is some(text) {
+    if @flatten_key_text(site, edit piece, skips_blank: titled is not none) is some(text) {
       return usage.wrap(text)
     }
 
@@ -230,9 +263,9 @@ fn Resolver.use_key(edit self, edit piece: Piece, reference: Attribute) -> List<
   }
 
   // After a runaway, the search for the text may have been cut short.
-  if @problems.has_runaway and (topic_address is none or @has_metadata(key)) { return none }
-  if topic_address is some(address) {
-    title = @take_title(edit piece, key, address, reference, scope) catch e {
+  if @problems.has_runaway and (titled is none or @has_metadata(key)) { return none }
+  if titled is some(linked) {
+    title = @take_title(edit piece, key, linked, reference, scope) catch e {
       @warn(reference.site.id, "keyref", "this is left empty, since {e.reason}")
       none
     }

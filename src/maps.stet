@@ -67,7 +67,14 @@ type Link { reference: Attribute, address: Text, key: Key? = none }
 fn Link.direct(href: Attribute) -> Link { Link { reference: href, address: href.value } }
 
 // An element that has a keys attribute.
-type Definition { id: Id, piece: Piece, place: Place, order: Int, originals: Originals }
+type Definition {
+  id: Id,
+  piece: Piece,
+  place: Place,
+  inherited: Cascade,  // What holds around it, before its own attributes or its key's.
+  order: Int,
+  originals: Originals,
+}
 
 fn Definition.filters(self) -> Filters { @piece.content.context.filters }
 
@@ -126,7 +133,7 @@ fn Resolver.outline_branch(edit self, piece: Piece, outer: Place) -> Branch {
   cascade = outer.cascade.enter(piece.name, attributes)
   joins_scope = piece.attribute("keyscope") is some(names) and not names.value.is_blank()
   place = Place { ..outer, scope, cascade, joins_scope }
-  @define_keys(piece, place)
+  @define_keys(piece, place, outer.cascade)
   @guests.note_inclusion(piece, place, @library)
   if dita.is_ditavalref(piece.name, attributes) { @check_ditavalref(piece, outer) }
 
@@ -212,7 +219,7 @@ fn Resolver.enter_scope(edit self, id: Id, keyscope: Str, outer: Place) -> Scope
   scope
 }
 
-fn Resolver.define_keys(edit self, piece: Piece, place: Place) {
+fn Resolver.define_keys(edit self, piece: Piece, place: Place, inherited: Cascade) {
   // Unless it comes too late, an element defines each of its keys, at its own place.
   claim if piece.attribute("keys") is some(names) and not place.is_behind_key {
     @definitions.size == (old @definitions).size + 1
@@ -233,6 +240,7 @@ fn Resolver.define_keys(edit self, piece: Piece, place: Place) {
     id: names.site.id,
     piece,
     place,
+    inherited,
     order: binding.position.order,
     originals,
   }))

@@ -1,14 +1,6 @@
 // An empty element whose key gives no text shows the title of the topic that it leads to.
 part of resolver
 
-// Returns a key's address, if that's a whole local topic.
-fn Key.topic_address(self) -> Text? {
-  definition = @last()
-  href = (try definition.piece.attribute("href")).value
-  is_whole = @member is none and not uri.names_member(href)
-  if is_whole and definition.place.cascade.is_topic(href) { href } else { none }
-}
-
 // Returns the scope for the keys in a title, given its user's and its definition's.
 fn title_scope(space: KeySpace, user: ScopeId, home: ScopeId) -> ScopeId {
   claim result == if keys.encloses(space, home, user) { user } else { home }
@@ -16,12 +8,20 @@ fn title_scope(space: KeySpace, user: ScopeId, home: ScopeId) -> ScopeId {
   if space.is_within(user, home) { user } else { home }
 }
 
-// Returns who a title is for, or none if it would come through an excluded definition.
-fn Resolver.title_audience(edit self, key: Key, reference: Attribute, scope: ScopeId) -> Audience? {
+// Returns who a title is for, or none if it would come through an excluded definition. Those past
+// its home only supply the address, and their filters are for other copies.
+fn Resolver.title_audience(
+  edit self,
+  key: Key,
+  home: Int,
+  reference: Attribute,
+  scope: ScopeId,
+) -> Audience? {
   start = @audience(reference.site, scope)
-  var audience = copy start
+  var passed = copy start, audience = copy start
   for at, definition in key.definitions {
-    if not @pass_through(definition, key.name_of(at, reference), edit audience) { return none }
+    if not @pass_through(definition, key.name_of(at, reference), edit passed) { return none }
+    if at == home { audience = passed }
   }
 
   for at, edit viewpoint in audience.viewpoints {
@@ -34,8 +34,7 @@ fn Resolver.title_audience(edit self, key: Key, reference: Attribute, scope: Sco
 
 // Returns the topic that a key leads to. A key from another branch leads to that branch's copy of
 // the file, whose first kept topic may not be the user's.
-fn Resolver.find_key_topic(edit self, key: Key, address: Str, user: Filters) -> Id {
-  home = key.last().filters()
+fn Resolver.find_key_topic(edit self, address: Str, home: Filters, user: Filters) -> Id {
   is_inside = @library.listed(home).all(filter => @library.listed(user).has(filter))
   @library.find_optional_topic(address, if is_inside { user } else { home })
 }
@@ -45,16 +44,17 @@ fn Resolver.take_title(
   edit self,
   edit user: Piece,
   key: Key,
-  address: Str,
+  linked: LinkedTopic,
   reference: Attribute,
   scope: ScopeId,
 ) -> List<xml.Node>? {
   claim if is_own_key(@keys, key, scope) { uses_only_own_keys(@keys, scope) }
   claim user.content.context == (old user).content.context
 
-  audience = try @title_audience(key, reference, scope)
-  id = @find_key_topic(key, address, reference.site.context.filters)
-  inner_scope = title_scope(@keys, scope, key.last().place.scope)
+  home = key.definitions[linked.home]
+  audience = try @title_audience(key, linked.home, reference, scope)
+  id = @find_key_topic(linked.address, home.filters(), reference.site.context.filters)
+  inner_scope = title_scope(@keys, scope, home.place.scope)
   var start = Site { id, context: Context { scope: inner_scope, filters: audience.filters } }
   start.set_text_viewpoints(audience.viewpoints)
 

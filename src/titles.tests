@@ -259,3 +259,25 @@ test "a key in a title is held to its user's filter, and a common map passes" {
   expect show(with_files("{start}<mapref href='l.dita'/></part>", link_k, about_name, common))
     == link("<ph>Acme</ph>")
 }
+
+test "a link leads past a definition whose filter leaves the topic out" {
+  kettle = "<part keyscope='kettle'>{for_kettle}<topicref keys='c' href='c.dita'/></part>"
+  blender = "<part keyscope='blender'>{for_blender}<topicref keys='c' keyref='kettle.c'/></part>"
+  c = titled("K", attributes: " product='kettle'")
+  shown = show(with_files(kettle + blender + use_a, "<xref keyref='blender.c'>own</xref>", c))
+  expect shown.lines().last() == "<xref href='c.dita' resolved-keyscope='kettle'>own</xref>"
+}
+
+test "an excluded definition gives no title, even if it's past the one that publishes the topic" {
+  kettle =
+    "<keydef keys='k' href='c.dita' product='kettle'/><topicref keyscope='a' keys='c' keyref='k'/>"
+  expect show(
+    with_files("{kettle}<part>{for_blender}{use_a}</part>", "<xref keyref='a.c'/>", titled("K"))
+  ) == "<xref href='c.dita' resolved-keyscope='a'/>"
+}
+
+test "a link to an element names the copy that's published too" {
+  map = "{key_c}<topicref keyscope='a' keys='c' keyref='k'/>{use_a}"
+  expect show(with_files(map, "<xref keyref='a.c/f'/>", "<topic id='c'><fig id='f'/></topic>"))
+    == "<xref href='c.dita#c/f' resolved-keyscope='a'/>"
+}
