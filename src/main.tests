@@ -898,3 +898,33 @@ test "a link leads to the copy of the first definition that publishes its topic"
       + "{titled("t", "<p>{links.join(", ")}</p>")}</topicref></topicgroup></map>",
   )
 }
+
+test "a command's name in keywords is a key's text, and an index term isn't" with scenarios {
+  keys = [
+    ("cmd' href='c.dita", "<indexterm>scale</indexterm><cmdname>descale</cmdname>"),
+    ("part", "<partno class='+ topic/keyword my-d/partno '>K-12</partno>"),
+    (
+      "idx' href='c.dita",
+      "<entry-word class='+ topic/indexterm my-d/entry-word '>scale</entry-word>",
+    ),
+  ].map(((start, words)) => {
+    "<keydef keys='{start}'><topicmeta><keywords>{words}</keywords></topicmeta></keydef>"
+  })
+
+  written =
+    "<p>Type <cmdname keyref='cmd'/>. Order <keyword keyref='part'/>. See <ph keyref='idx'/>.</p>"
+  resolved = "<p>Type <cmdname href='c.dita'>descale</cmdname>. Order <keyword>K-12</keyword>. "
+    + "See <ph href='c.dita'>Removing limescale</ph>.</p>"
+  check_case(
+    "root.ditamap",
+    [
+      ("root.ditamap", "<map>{keys.join("")}<topicref href='t.dita'/></map>"),
+      (
+        "c.dita",
+        "<topic id='c'><title>Removing limescale</title><body><p>Boil.</p></body></topic>",
+      ),
+      ("t.dita", titled("t", written)),
+    ],
+    output: "<map>{keys.join("")}<topicref href='t.dita'>{titled("t", resolved)}</topicref></map>",
+  )
+}
