@@ -74,6 +74,8 @@ Keys
 - An empty element takes its key's first keyword, term, linktext or navtitle, in that order. Links
   and images prefer the linktext. If the key has no text, and no title applies, it stays empty. That
   warns, unless it's a link or an image that gets an `href`.
+- Every element directly in `keywords` counts as a keyword, unless its name or its `class` makes it a term
+  or an indexterm. An `abbreviated-form` is a term.
 - A resolved `keyref` is removed, and the key's `href` replaces the element's, even if it has none.
 - A link to a topic leads to the copy of the first definition on its key's way that publishes the topic,
   or else to that of the definition with the address. It gets `resolved-keyscope` if that one is in a

@@ -190,7 +190,7 @@ REVIEWS.md lists known bugs in the parts that are only tested.
 - Only tested: which text counts as blank, finding a key's text, that it comes before a title, which topic
   and which scope a title comes from, and the warning when there's none. So none of rule 16 is proved.
   Generated links, with keys that are defined by keys in several scopes, are compared with a slow model.
-  The generated manuals for cycles and filters have titles too.
+  Generated keys have keywords of every kind. The generated manuals for cycles and filters have titles too.
 
 **17. A link leads to the copy that its key publishes**
 - Only tested. Generated links pass through definitions that may or may not publish the topic, in several

@@ -158,6 +158,13 @@ fn Cascade.format_of(self, href: Str) -> Text? {
   if extension == "xml" { "dita" } else { extension }
 }
 
+// Returns what an element that's directly in keywords counts as: keyword, term or indexterm.
+pub fn keyword_kind(name: Str, attributes: [xml.Attribute]) -> Text {
+  if name == "indexterm" or has_class(attributes, "topic/indexterm") { return "indexterm" }
+  is_term = name is "term" | "abbreviated-form" or has_class(attributes, "topic/term")
+  if is_term { "term" } else { "keyword" }
+}
+
 // How an empty element with a keyref takes its text from the key. `sources` are paths inside the
 // definition's topicmeta, best first. `wrapper` is the child element that has to hold the text.
 pub table KeyTextUsage | sources: Str                              | wrapper: Str? {

@@ -200,6 +200,14 @@ test "a key's text comes from its first element that isn't left out" {
   expect with_key("<ph keyref='k'/>", "{kettle}<topicmeta>{keywords}</topicmeta>") == "<ph>B</ph>"
 }
 
+test "a range that loses its first keyword gives its next, of whatever kind" {
+  lent = "<keyword id='a' product='kettle'>K</keyword><term>T</term><cmdname id='b'>B</cmdname>"
+  keywords = "<keywords><keyword conref='w.dita#t/a' conrefend='w.dita#t/b'/></keywords>"
+  map = "<keydef keys='k'><topicmeta>{keywords}</topicmeta></keydef><topicref href='a.dita'/>"
+  expect show(filtered(map, [("a.dita", topic("<ph keyref='k'/>")), ("w.dita", topic(lent))]))
+    == "<ph>B</ph>"
+}
+
 test "a key whose text is all left out has none" {
   keywords = "<keywords><keyword {each("product='kettle'", "conref='w.dita#t/a'")}/></keywords>"
   expect with_key("<ph keyref='k'/>", "<topicmeta>{keywords}</topicmeta>")

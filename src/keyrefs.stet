@@ -305,7 +305,7 @@ fn Resolver.flatten_key_text(
   var gives_way = parts.first() is some(:excluded(_))
   for part in take parts {
     :piece(holder) = take part else continue
-    if holder.name != element.name { continue }
+    if not holder.is_like(element, @library) { continue }
     namespaces = holder.attributes.filter(attribute => xml.declares_namespace(attribute.name))
     text = @flatten_piece(holder).children
 
@@ -320,6 +320,15 @@ fn Resolver.flatten_key_text(
   }
 
   if gives_way { none } else { [] }
+}
+
+// Returns true if a piece of a range is the same kind of text as the element that borrows it.
+fn Piece.is_like(self, borrower: Element, library: Library) -> Bool {
+  if @name == borrower.name { return true }
+  borrower.parent is some(parent)
+    and library.element(parent).name == "keywords"
+    and dita.keyword_kind(@name, @plain_attributes())
+      == dita.keyword_kind(borrower.name, borrower.attributes)
 }
 
 // Who a key's text is for. It has to pass its user's filters, and those of each definition on the
@@ -399,8 +408,9 @@ fn Resolver.descendant(edit self, parent: Site, path: Str, left_out: Set<Id>) ->
 
   (name, rest) = path.cut('/')
   for id in @library.child_ids(parent.id) {
-    if @library.element(id).name != name { continue }
+    if name is not "keyword" | "term" and @library.element(id).name != name { continue }
     if left_out.has(id) or @library.excludes(id, parent.context.filters) { continue }
+    if name is "keyword" | "term" and @keyword_kind(parent.child(id)) != name { continue }
     below = rest else return (id, [])
     for part in @expand(parent.child(id)) {
       :piece(piece) = part else continue
@@ -413,4 +423,18 @@ fn Resolver.descendant(edit self, parent: Site, path: Str, left_out: Set<Id>) ->
   }
 
   none
+}
+
+// Returns what an element of keywords counts as. If only a class could tell, it may borrow one.
+fn Resolver.keyword_kind(edit self, site: Site) -> Text {
+  claim uses_only_own_keys(@keys, site.context.scope)
+
+  element = @library.element(site.id)
+  written = dita.keyword_kind(element.name, element.attributes)
+  is_known =
+    written != "keyword" or element.name == "keyword" or element.attribute("class") is not none
+  if is_known { return written }
+  parts = @expand(site)
+  some(:piece(piece)) = parts.first() else return written
+  dita.keyword_kind(piece.name, piece.plain_attributes())
 }

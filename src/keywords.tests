@@ -27,7 +27,11 @@ test "a key's text is its first keyword of any kind, or else its first term, and
   for at, (word, is_borrowed) in words {
     class = if word.class.is_empty() { "" } else { " class='- {word.class} own/{word.tag} '" }
     element = "<{word.tag} id='w{at}'{class}>word {at}</{word.tag}>"
-    written.add(if is_borrowed { "<{word.tag} conref='c.dita#c/w{at}'/>" } else { copy element })
+
+    // A borrower that's named keyword is one, unless its own class says otherwise.
+    own_class: Text = if word == :term_as_keyword { copy class } else { "" }
+    borrower = "<{word.tag} conref='c.dita#c/w{at}'{own_class}/>"
+    written.add(if is_borrowed { borrower } else { copy element })
     lent.add(element)
   }
 

@@ -2,7 +2,7 @@
 // it refers to.
 import ./dita { Cascade, KeyTextUsage }
 import ./keys { KeySpace, ScopeId }
-import ./library { Fate, Filter, Filters, Id, Library, Original, Unresolved }
+import ./library { Element, Fate, Filter, Filters, Id, Library, Original, Unresolved }
 import ./problems { Problems }
 import ./trail { Context, Cycle, Step, Target, Trail, history }
 import ./uri
