@@ -928,3 +928,24 @@ test "a command's name in keywords is a key's text, and an index term isn't" wit
     output: "<map>{keys.join("")}<topicref href='t.dita'>{titled("t", resolved)}</topicref></map>",
   )
 }
+
+test "a link that shows half of another product's title warns" with scenarios {
+  kettle = "<topicgroup keyscope='kettle'><ditavalref href='kettle.ditaval'/><topicref keys='c' href='c.dita'"
+  blender =
+    "<topicgroup keyscope='blender'><ditavalref href='blender.ditaval'/><topicref href='t.dita'"
+  cleaning = "<topic id='c'><title>Cleaning the <ph product='kettle'>kettle</ph>@</title>"
+    + "<body><p>Rinse.</p></body></topic>"
+  link = "<xref href='c.dita' resolved-keyscope='kettle'>Cleaning the </xref>"
+  check_case(
+    "root.ditamap",
+    with_products([
+      ("root.ditamap", "<map>{kettle}/></topicgroup>{blender}/></topicgroup></map>"),
+      ("c.dita", cleaning.replace("@", "<ph product='blender'>blender</ph>")),
+      ("t.dita", titled("t", "<p>See <xref keyref='kettle.c'/>.</p>")),
+    ]),
+    output: "<map>{kettle} resolved-keyscope='kettle'>{cleaning.replace("@", "")}</topicref>"
+      + "</topicgroup>{blender} resolved-keyscope='blender'>{titled("t", "<p>See {link}.</p>")}"
+      + "</topicref></topicgroup></map>",
+    error_has: "kettle.c",
+  )
+}
