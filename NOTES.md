@@ -1,16 +1,14 @@
 # Notes
 
 ## Open questions
-- Should a title have to pass the filter of the branch that defines its key? Today it does, like any text
-  that a key gives, so that a link to the kettle's chapter never has the blender's words. But if two
-  filtered branches with no `keyscope` both define the key, the first wins, and the second's links get
-  only the words that both filters keep. A `keyscope` on each branch avoids that.
 - When a filter excludes a map that has no `keyscope`, is that map still common to its scope? Today a map
   of only keys is, as it is unfiltered. One with chapters is taken for another product's, by rule 7, so
   its `keydef` is refused if it would displace a chapter's own definition.
 - An excluded `keydef` defines nothing, but may it say which map a reference includes? Today it may, for
   the refusal of rule 7 alone. Otherwise a filter would lift that refusal for a product whose map is
   named by its own key.
+- Should an empty link warn if its branch excludes the other product's definition itself? Today it gets the
+  address and stays empty, with no message. It has lost the whole title, so rule 18 doesn't apply.
 
 ## Rules that must always hold
 1. The right definition wins: an enclosing scope beats an inner one, and within a scope the
@@ -39,6 +37,7 @@
 15. A title never replaces text that I wrote, in the element or in its key's definition.
 16. An element shows the title of the topic that it leads to, and never another topic's.
 17. A link by a key whose definition publishes a chapter leads to that copy.
+18. A link to another product's chapter never shows half of its title in silence.
 
 ## Other rules
 Keys
@@ -146,6 +145,9 @@ Filtering
   `keydef` that would bring in a map does more than point, whatever is in that map.
 - A key's text has to pass the filters of its user, its definition, and each definition on the way. Each
   of those branches judges the later definitions by itself.
+- If the definition with the text, or with a title's address, is in a scope or a branch that the element
+  isn't in, and the element shows less of the text or the title than the definition's filters keep, it
+  warns. So it does for a definition that only passes the key on, if that's in another filtered branch.
 - A `ditavalref` counts if the filters outside it keep it, and isn't judged by its own.
   With no `href` it adds no filter. Its `keyref` is never used for one, which warns.
 - A `ditavalref` may be borrowed with its parent, or by its own `conref`. One that comes too late to

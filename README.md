@@ -50,7 +50,8 @@ with this filter a `<keydef keys="name" product="kettle">` defines nothing:
 - A borrower of excluded content is left out too, and warns if it has its own value for a filtering
   attribute. A range loses just its excluded elements. A reference to an excluded topic or map stays
   without it, and warns. A link stays as it is.
-- A key's text, or its topic's title, has to pass the filters of both its definition and its user.
+- A key's text, or its topic's title, has to pass the filters of both its definition and its user. If the
+  definition is in another scope or branch, and the user's filters cut anything that it keeps, that warns.
 - A definition outside a branch still wins there, and using one that the branch's filter excludes is an
   error. The mark may be on the definition, on any reference that brought its map, or around either. So
   give each product's branch a `keyscope`, and define its keys inside.
@@ -195,3 +196,7 @@ REVIEWS.md lists known bugs in the parts that are only tested.
 **17. A link leads to the copy that its key publishes**
 - Only tested. Generated links pass through definitions that may or may not publish the topic, in several
   scopes and branches, and have to name the first copy that's in the output.
+
+**18. Half of another product's title is never shown in silence**
+- Only tested. Generated uses of another product's key have to warn exactly if they show less than that
+  product's own use does, whether what's cut is written there, borrowed or given by a key.

@@ -263,7 +263,10 @@ test "a key's text passes the filters of its user, its definition and any betwee
 
   own = each(name, "<keydef keys='name' keyref='name'/>")
   map = "{name}<part keyscope='k'>{for_kettle}{own}</part>"
-  expect blender_chapter(map, "<ph keyref='k.name'/>") == "<ph>both</ph>"
+  expect blender_chapter(map, "<ph keyref='k.name'/>") == """
+    c.dita:1: warning: <ph keyref='k.name'>: a filter leaves out some of the text that's kept for root.ditamap:1 <keydef keys='name'>
+    <ph>both</ph>
+    """
 }
 
 test "an excluded definition gives a link no text, not even another key's" {

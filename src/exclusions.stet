@@ -29,6 +29,10 @@ pub fn Library.branch_filter(edit self, address: Str, branch: Id, ditavalref: Id
 
 pub fn Library.listed(self, filters: Filters) -> [Filter] { @filter_lists[filters else return []] }
 
+pub fn Library.has_all(self, filters: Filters, others: Filters) -> Bool {
+  @listed(others).all(filter => @listed(filters).has(filter))
+}
+
 // Adds those that aren't in force yet. A cycle meets the same filters again, and has to arrive in
 // the same context to be noticed.
 pub fn Library.extended(edit self, filters: Filters, more: [Filter]) -> Filters {

@@ -242,37 +242,15 @@ fn Resolver.use_key(edit self, edit piece: Piece, reference: Attribute) -> List<
   if usage == :no_text or not @is_blank(piece.content) { return none }
 
   titled = if usage.takes_title() and topic?.is_whole == true { topic } else { none }
-
-  // An element that turns out to borrow only excluded content gives way to the next. So does a
-  // blank one, if there's a title to fall back on.
-  var left_out = Set<Id>()
-  loop {
-    invariant identical(@keys, old @keys) and uses_only_own_keys(@keys, scope)
-    invariant @problems.has_error or is_nothing_lost()
-    invariant if old @problems.has_error or Problems.error called { @problems.has_error }
-
-    (step, viewpoints) = @find_key_text(key, usage, reference, scope, left_out) else break
-    proof keys.encloses_through(@keys, step.target.context.scope else scope)
-    var site = try @follow(reference.site, step)
-    site.set_text_viewpoints(viewpoints)
-    if @flatten_key_text(site, edit piece, skips_blank: titled is not none) is some(text) {
-      return usage.wrap(text)
-    }
-
-    left_out.add(site.id)
+  use = TextUse { key, usage, titled, reference, scope }
+  shown = @text_for(edit piece, use) catch e {
+    @warn(reference.site.id, "keyref", "this is left empty, since {e.reason}")
+    return none
   }
 
-  // After a runaway, the search for the text may have been cut short.
-  if @problems.has_runaway and (titled is none or @has_metadata(key)) { return none }
-  if titled is some(linked) {
-    title = @take_title(edit piece, key, linked, reference, scope) catch e {
-      @warn(reference.site.id, "keyref", "this is left empty, since {e.reason}")
-      none
-    }
-
-    return usage.wrap(try title)
-  }
-
+  @note_excerpt(use, shown)
+  if shown is some(text) { return usage.wrap(text.nodes) }
+  if titled is not none or @problems.has_runaway { return none }
   if piece.attribute("href") is none {
     @warn(reference.site.id, "keyref", "the key has no text and no href")
   } else if usage == :phrase {
@@ -280,6 +258,53 @@ fn Resolver.use_key(edit self, edit piece: Piece, reference: Attribute) -> List<
   }
 
   none
+}
+
+// An empty element's use of a key. `titled` is the topic whose title it may fall back on.
+type TextUse {
+  key: Key,
+  usage: KeyTextUsage,
+  titled: LinkedTopic?,
+  reference: Attribute,
+  scope: ScopeId,
+}
+
+// `source` is the position among the key's definitions of the one that gave this.
+type KeyText { nodes: List<xml.Node>, source: Int, is_title: Bool = false }
+
+// Returns a key's text, or else its topic's title. Fails if it's the topic's fault that there's
+// none.
+fn Resolver.text_for(edit self, edit user: Piece, use: TextUse) -> KeyText? {
+  claim if is_own_key(@keys, use.key, use.scope) { uses_only_own_keys(@keys, use.scope) }
+  claim user.content.context == (old user).content.context
+
+  TextUse { key, usage, titled, reference, scope } = use
+
+  // An element that turns out to borrow only excluded content gives way to the next. So does a
+  // blank one, if there's a title to fall back on.
+  var left_out = Set<Id>()
+  loop {
+    invariant identical(@keys, old @keys)
+    invariant if is_own_key(@keys, key, scope) { uses_only_own_keys(@keys, scope) }
+    invariant @problems.has_error or is_nothing_lost()
+    invariant if old @problems.has_error or Problems.error called { @problems.has_error }
+
+    (step, viewpoints, source) = @find_key_text(key, usage, reference, scope, left_out) else break
+    proof keys.encloses_through(@keys, step.target.context.scope else scope)
+    var site = try @follow(reference.site, step)
+    site.set_text_viewpoints(viewpoints)
+    if @flatten_key_text(site, edit user, skips_blank: titled is not none) is some(nodes) {
+      return KeyText { nodes, source }
+    }
+
+    left_out.add(site.id)
+  }
+
+  // After a runaway, the search for the text may have been cut short.
+  if @problems.has_runaway and @has_metadata(key) { return none }
+  linked = try titled
+  nodes = try @take_title(edit user, key, linked, reference, scope)
+  KeyText { nodes, source: linked.home, is_title: true }
 }
 
 fn Resolver.has_metadata(self, key: Key) -> Bool {
@@ -359,9 +384,9 @@ fn Resolver.pass_through(
   true
 }
 
-// Returns the step to the element that holds a key's text, and the branches that it's for. Keys in
-// that text are looked up where it's defined, so that another product's name never takes on this
-// product's details.
+// Returns the step to the element that holds a key's text, the branches that it's for, and which
+// definition has it. Keys in that text are looked up where it's defined, so that another product's
+// name never takes on this product's details.
 fn Resolver.find_key_text(
   edit self,
   key: Key,
@@ -369,12 +394,12 @@ fn Resolver.find_key_text(
   reference: Attribute,
   scope: ScopeId,
   left_out: Set<Id>,
-) -> (Step, List<Viewpoint>)? {
+) -> (Step, List<Viewpoint>, Int)? {
   claim every user: ScopeId {
     if is_own_key(@keys, key, user) { uses_only_own_keys(@keys, user) }
   }
 
-  claim if result is some((step, _)) {
+  claim if result is some((step, _, _)) {
     any definition in key.definitions { step.target.context.scope == definition.place.scope }
   }
 
@@ -394,7 +419,7 @@ fn Resolver.find_key_text(
         through: route_through(key.definitions[..at + 1]) + lenders,
       }
 
-      return (step, audience.viewpoints)
+      return (step, audience.viewpoints, at)
     }
   }
 

@@ -31,12 +31,6 @@ fn Omissions.needs_outline(edit self, address: Str, place: Place) -> Bool {
   true
 }
 
-// One runaway mustn't cut the next search short.
-fn forget_problems(edit scratch: Resolver) {
-  scratch.problems = Problems()
-  scratch.explored = Set()
-}
-
 // Returns a resolver with the same keys, in which the excluded references include their maps too.
 // Returns none if that can't matter.
 fn survey_omissions(resolver: Resolver) -> Resolver? {

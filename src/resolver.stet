@@ -8,7 +8,17 @@ import ./trail { Context, Cycle, Step, Target, Trail, history }
 import ./uri
 import ./xml
 
-part maps, content, conrefs, keyrefs, titles, guests, omissions, filtering, ditavalrefs, outsiders
+part maps
+part content
+part conrefs
+part keyrefs
+part titles
+part excerpts
+part guests
+part omissions
+part filtering
+part ditavalrefs
+part outsiders
 
 // Each level takes a few stack frames, so this is what stands between deep input and a crash.
 const max_nesting = 2000
@@ -24,6 +34,7 @@ type Resolver {
   guests: Guests = Guests {},
   omissions: Omissions = Omissions {},
   outsiders: Outsiders = Outsiders {},
+  excerpts: List<Excerpt> = [],
   unpublished_topics: Map<Text, Unpublished> = Map(),  // These are keyed by their addresses.
   unscoped_ditavalrefs: List<(Piece, Place)> = [],  // These haven't been checked for a prefix yet.
   problems: Problems = Problems(),
@@ -114,7 +125,8 @@ pub fn flatten(take library: Library, root_address: Str, filter_paths: [Str]) ->
 
   draft = resolve(library, root_address, filter_paths)
   survey = survey_omissions(draft.resolver)
-  draft.finish(survey)
+  cuts = find_cuts(draft.resolver)
+  draft.finish(survey, cuts)
 }
 
 // A manual that still has to pass the checks that need all of it.
@@ -142,7 +154,7 @@ fn resolve(take library: Library, root_address: Str, filter_paths: [Str]) -> Dra
   Draft { resolver, root, nodes }
 }
 
-fn Draft.finish(take self, survey: Resolver?) -> Outcome {
+fn Draft.finish(take self, survey: Resolver?, cuts: [Cut]) -> Outcome {
   claim if result.document is not none {
     not (old self).resolver.problems.has_error and is_nothing_lost() and Problems.error never called
   }
@@ -151,6 +163,7 @@ fn Draft.finish(take self, survey: Resolver?) -> Outcome {
 
   var resolver = take @resolver
   resolver.reject_intruders(survey)
+  resolver.warn_of_cuts(cuts)
   resolver.warn_of_pushes()
   document = resolver.document(take @nodes, @root)
   Outcome { document, messages: resolver.problems.messages.keys() }
@@ -158,7 +171,13 @@ fn Draft.finish(take self, survey: Resolver?) -> Outcome {
 
 // Returns a copy in which to try things out. Its problems are never reported.
 fn Resolver.scratch(self) -> Resolver {
-  Resolver { ..self, omissions: Omissions {}, problems: Problems(), explored: Set() }
+  Resolver { ..self, omissions: Omissions {}, excerpts: [], problems: Problems(), explored: Set() }
+}
+
+// One runaway mustn't cut the next search short.
+fn forget_problems(edit scratch: Resolver) {
+  scratch.problems = Problems()
+  scratch.explored = Set()
 }
 
 fn Resolver.document(edit self, take nodes: List<xml.Node>, root: Id) -> xml.Element? {

@@ -35,8 +35,7 @@ fn Resolver.title_audience(
 // Returns the topic that a key leads to. A key from another branch leads to that branch's copy of
 // the file, whose first kept topic may not be the user's.
 fn Resolver.find_key_topic(edit self, address: Str, home: Filters, user: Filters) -> Id {
-  is_inside = @library.listed(home).all(filter => @library.listed(user).has(filter))
-  @library.find_optional_topic(address, if is_inside { user } else { home })
+  @library.find_optional_topic(address, if @library.has_all(user, home) { user } else { home })
 }
 
 // Returns none if there's no title for the element to show. Fails if that's the topic's fault.
