@@ -281,6 +281,13 @@ test "an excluded reference doesn't include a map that it wouldn't if it were ke
     == "<ph>Kettle</ph>"
 }
 
+test "a kept borrower includes the map that an excluded definition would give it" {
+  key = "<keydef keys='own' href='hot.ditamap' product='kettle'/>"
+  borrower = "<part keyscope='kettle' conkeyref='own/a' conref='#b'/><part id='b'/>"
+  expect filtered(key + borrower, hot: "<part id='a'><mapref href='kettle.ditamap'/></part>")
+    == refusal()
+}
+
 test "a fault in an excluded map gives no message, and hides no other reference" {
   fault = each(
     "<mapref href='gone.ditamap'/>",

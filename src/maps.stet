@@ -97,7 +97,7 @@ fn Resolver.outline(edit self, site: Site, place: Place) -> List<Entry> {
   }
 
   parts = if place.is_surveyed { expanded } else { @apply_ditavalrefs(expanded) }
-  @omissions.note(site, place, parts, @library)
+  @omissions.note_parts(site, place, parts)
   @warn_if_unpublished(site, parts)
   var entries = List<Entry>()
   for at, part in parts {
@@ -279,6 +279,7 @@ fn Resolver.publish(edit self, take entries: List<Entry>, parent: Place) -> List
       }
       :awaits_keys(site, place) => {
         @guests.enter(place)
+        @omissions.note_borrower(site, place)
         nodes.append(@publish(@outline(site, place), place))
       }
       :leaf(node) => nodes.push(node)
@@ -295,6 +296,7 @@ fn Resolver.publish_branch(edit self, take branch: Branch) -> xml.Element {
   Branch { piece: written, outer, place, submap, children } = take branch
   var piece = written
   @guests.enter(place)
+  @omissions.note_reference(piece, place, outer.cascade)
   var nodes = @publish_target(edit piece, place, outer.cascade)
   nodes.append(@publish(submap, place))
   nodes.append(@publish(children, place))

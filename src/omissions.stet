@@ -3,23 +3,41 @@
 part of resolver
 
 // An element of a map, which may include more when there's no filter.
-type Omission { id: Id, link_target: Id?, place: Place }
+type Omission { site: Site, place: Place }
+
+// An element of a map that has a keyref, and the cascade around it.
+type KeyedReference { piece: Piece, place: Place, inherited: Cascade }
 
 type Omissions {
-  elements: List<Omission> = [],
-  has_exclusion: Bool = false,
+  excluded: List<Omission> = [],
+
+  // These are kept, but an excluded definition may give their keys other maps.
+  borrowers: List<Omission> = [],
+  references: List<KeyedReference> = [],
   surveyed: Set<(Text, ScopeId, ScopeId?, Cascade)> = Set(),
 }
 
-// A kept reference counts too if it has a key, whose definition may be excluded.
-fn Omissions.note(edit self, site: Site, place: Place, parts: [Part], library: Library) {
-  is_cut = parts.any(part => part is :excluded(_))
-  has_key = library.element(site.id).attribute("conkeyref") is not none
-    or parts.any(part => part is :piece(piece) and piece.attribute("keyref") is not none)
-  if is_cut { @has_exclusion = true }
-  if is_cut or has_key {
-    @elements.push(Omission { id: site.id, link_target: site.context.link_target, place })
-  }
+fn Omission.of(site: Site, place: Place) -> Omission {
+  Omission { site: site.unfiltered(), place: Place { ..place, is_surveyed: true } }
+}
+
+fn Site.unfiltered(self) -> Site {
+  Site { id: @id, context: Context { ..@context, filters: none } }
+}
+
+fn Omissions.note_parts(edit self, site: Site, place: Place, parts: [Part]) {
+  if parts.any(part => part is :excluded(_)) { @excluded.push(Omission.of(site, place)) }
+}
+
+fn Omissions.note_borrower(edit self, site: Site, place: Place) {
+  if not @excluded.is_empty() { @borrowers.push(Omission.of(site, place)) }
+}
+
+fn Omissions.note_reference(edit self, piece: Piece, place: Place, inherited: Cascade) {
+  if @excluded.is_empty() or piece.attribute("keyref") is none { return }
+  var reference = KeyedReference { piece, place: Place { ..place, is_surveyed: true }, inherited }
+  for edit attribute in reference.piece.attributes { attribute.site = attribute.site.unfiltered() }
+  @references.push(reference)
 }
 
 // Returns false if the survey has already been through this map, from such a place.
@@ -34,24 +52,40 @@ fn Omissions.needs_outline(edit self, address: Str, place: Place) -> Bool {
 // Returns a resolver with the same keys, in which the excluded references include their maps too.
 // Returns none if that can't matter.
 fn survey_omissions(resolver: Resolver) -> Resolver? {
-  if not resolver.omissions.has_exclusion or resolver.guests.first_uses.is_empty() { return none }
+  omissions = resolver.omissions
+  if omissions.excluded.is_empty() or resolver.guests.first_uses.is_empty() { return none }
   var survey = resolver.scratch(), outlines = List<List<Entry>>()
-  for omission in resolver.omissions.elements {
-    site = Site { id: omission.id, context: Context { link_target: omission.link_target } }
-
-    // At this depth, an excluded definition beats the kept ones in its scope.
-    var place = copy omission.place
+  for omission in omissions.excluded {
+    // The keys aren't all there yet. At this depth, an excluded one beats those kept in its scope.
+    var site = copy omission.site, place = copy omission.place
+    site.context.scope = none
     place.map_depth -= max_nesting
-    place.is_surveyed = true
     forget_problems(edit survey)
     outlines.push(survey.outline(site, place))
   }
 
   // A key may name one map in another edition, and a different one in this.
-  survey_keyed_maps(edit survey, outlines)
-  survey.keys.forget_from(resolver.definitions.size)
+  if survey.definitions.size > resolver.definitions.size {
+    survey_keyed_maps(edit survey, outlines)
+    survey_kept_references(edit survey, omissions)
+    survey.keys.forget_from(resolver.definitions.size)
+  }
+
   survey_keyed_maps(edit survey, outlines)
   survey
+}
+
+fn survey_kept_references(edit survey: Resolver, omissions: Omissions) {
+  for borrower in omissions.borrowers {
+    forget_problems(edit survey)
+    borrowed = survey.outline(borrower.site, borrower.place)
+    _ = survey_entries(edit survey, borrowed)
+  }
+
+  for reference in omissions.references {
+    forget_problems(edit survey)
+    _ = survey_target(edit survey, reference.piece, reference.place, reference.inherited)
+  }
 }
 
 fn survey_keyed_maps(edit survey: Resolver, outlines: [List<Entry>]) {
@@ -78,7 +112,7 @@ fn survey_entries(edit survey: Resolver, entries: [Entry]) -> Bool {
 
 fn survey_branch(edit survey: Resolver, branch: Branch) -> Bool {
   has_chapter = [
-    survey_target(edit survey, branch),
+    survey_target(edit survey, branch.piece, branch.place, branch.outer.cascade),
     survey_entries(edit survey, branch.submap),
     survey_entries(edit survey, branch.children),
   ].has(true)
@@ -89,14 +123,14 @@ fn survey_branch(edit survey: Resolver, branch: Branch) -> Bool {
   has_chapter
 }
 
-fn survey_target(edit survey: Resolver, branch: Branch) -> Bool {
-  var piece = branch.piece
-  link = survey.resolve_link(edit piece, branch.place) else return false
-  cascade = branch.outer.cascade.enter(piece.name, piece.plain_attributes())
+fn survey_target(edit survey: Resolver, written: Piece, place: Place, inherited: Cascade) -> Bool {
+  var piece = written
+  link = survey.resolve_link(edit piece, place) else return false
+  cascade = inherited.enter(piece.name, piece.plain_attributes())
   role = cascade.role(link.address)
-  if role != :submap or branch.piece.attribute("keyref") is none { return role == :topic }
+  if role != :submap or written.attribute("keyref") is none { return role == :topic }
 
-  later = branch.place.for_keyed_submap_of(piece, cascade)
+  later = place.for_keyed_submap_of(piece, cascade)
   if not survey.omissions.needs_outline(link.address, later) { return false }
   submap = survey.outline_submap(piece, link, later)
   survey_entries(edit survey, submap)

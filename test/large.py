@@ -122,6 +122,31 @@ def check_common_map(products, count):
     assert one_short.returncode == 1 and one_short.stderr.count("filter excludes") == count
 
 
+def check_excluded_products(count=10_000, depth=900):
+    """Looking through what's excluded mustn't go over a nested reference again for each one around it."""
+    Path("kettle.ditamap").write_text("<map><keydef keys='k' href='a.dita'/></map>")
+    write_topic("a.dita", "")
+    excluded = "".join(f"<mapref href='kettle.ditamap' keyscope='s{n}' product='kettle'/>" for n in range(count))
+    chapters = "<topicref keyref='k'>" * depth + "<topicref keyref='k'/>" * count + "</topicref>" * depth
+    start = f"{write_filter('blender')}<keydef keys='m' href='kettle.ditamap'/>{excluded}"
+    result = flatten(start + chapters, timeout=30)
+    assert (result.returncode, result.stderr) == (0, ""), result.stderr
+
+    refused = flatten(f"{start}<part keyscope='blender'>{chapters}</part>", timeout=30)
+    [error] = refused.stderr.splitlines()
+    assert refused.returncode == 1 and "the scope blender would get" in error, error
+
+
+def check_cut_titles(count=40_000):
+    """Each link to the other product's chapter is resolved once more. This needs a second."""
+    Path("c.dita").write_text("<topic id='c'><title>Care<ph product='kettle'> of the kettle</ph></title></topic>")
+    write_topic("a.dita", "<xref keyref='kettle.c'/>\n" * count)
+    kettle = "<topicref keyscope='kettle' keys='c' href='c.dita'/>"
+    result = flatten(f"{kettle}<topicref href='a.dita'>{write_filter('blender')}</topicref>", timeout=30)
+    assert result.returncode == 0 and result.stdout.count(">Care</xref>") == count
+    assert result.stderr.count("a filter leaves out some of the text") == count
+
+
 def check_glossary(count=40_000):
     """Finding one entry's title mustn't take time for all the others. This needs a second."""
     entries = "".join(f"<glossentry id='g{n}'><glossterm>{n}</glossterm></glossentry>" for n in range(count))
@@ -194,6 +219,8 @@ check_filtered_branches()
 check_filtered_ranges()
 check_common_map(products=2, count=30_000)
 check_common_map(products=300, count=100)
+check_excluded_products()
+check_cut_titles()
 check_glossary()
 check_deep_titles()
 check_deep_nesting()
