@@ -30,6 +30,11 @@ fn Piece.route(self) -> List<Id> { @borrowed_through + [@content.id] }
 // Returns the element whose place a piece takes, which is its own unless it's borrowed.
 fn Piece.written_at(self) -> Id { @borrowed_through.first() else @content.id }
 
+// Returns true if a link or a borrower led straight to this piece.
+fn Piece.is_addressed(self) -> Bool {
+  @content.context.link_target == @content.id or not @borrowed_through.is_empty()
+}
+
 fn Piece.set(edit self, name: Str, value: Str) {
   @remove(name)
   @attributes.push(Attribute { name, value, site: @content })

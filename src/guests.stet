@@ -54,7 +54,7 @@ fn Guests.note_inclusion(edit self, piece: Piece, place: Place, library: Library
   }
 
   // Any other element is inside one of these, and so adds no scope that's outside theirs.
-  if piece.content.context.link_target == id or not piece.borrowed_through.is_empty() {
+  if piece.is_addressed() {
     @parts.get_or_insert(map_of(id, library), Set()).add(place.scope)
   }
 }

@@ -288,6 +288,12 @@ test "a kept borrower includes the map that an excluded definition would give it
     == refusal()
 }
 
+test "an address includes the excluded branch that it passes over" {
+  reference = each("<mapref href='hot.ditamap#a'/>", "<part conref='hot.ditamap#a'/>")
+  branches = "<part id='a' product='kettle'><mapref href='kettle.ditamap'/></part><part id='a'/>"
+  expect filtered("<part keyscope='kettle'>{reference}</part>", hot: branches) == refusal()
+}
+
 test "a fault in an excluded map gives no message, and hides no other reference" {
   fault = each(
     "<mapref href='gone.ditamap'/>",

@@ -97,7 +97,7 @@ fn Resolver.outline(edit self, site: Site, place: Place) -> List<Entry> {
   }
 
   parts = if place.is_surveyed { expanded } else { @apply_ditavalrefs(expanded) }
-  @omissions.note_parts(site, place, parts)
+  @omissions.note_parts(site, place, parts, @library)
   @warn_if_unpublished(site, parts)
   var entries = List<Entry>()
   for at, part in parts {

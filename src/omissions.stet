@@ -25,8 +25,16 @@ fn Site.unfiltered(self) -> Site {
   Site { id: @id, context: Context { ..@context, filters: none } }
 }
 
-fn Omissions.note_parts(edit self, site: Site, place: Place, parts: [Part]) {
+fn Omissions.note_parts(edit self, site: Site, place: Place, parts: [Part], library: Library) {
   if parts.any(part => part is :excluded(_)) { @excluded.push(Omission.of(site, place)) }
+
+  // An address passes over the excluded elements that have its id.
+  some(:piece(piece)) = parts.first() else return
+  if site.context.filters is none or not piece.is_addressed() { return }
+  for id in library.namesakes(piece.content.id) {
+    if not library.excludes(id, site.context.filters) { break }
+    @excluded.push(Omission.of(Site { id, context: Context { link_target: id } }, place))
+  }
 }
 
 fn Omissions.note_borrower(edit self, site: Site, place: Place) {
