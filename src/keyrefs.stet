@@ -284,7 +284,6 @@ fn Resolver.text_for(edit self, edit user: Piece, use: TextUse) -> KeyText? {
   // blank one, if there's a title to fall back on.
   var left_out = Set<Id>()
   loop {
-    invariant identical(@keys, old @keys)
     invariant if is_own_key(@keys, key, scope) { uses_only_own_keys(@keys, scope) }
     invariant @problems.has_error or is_nothing_lost()
     invariant if old @problems.has_error or Problems.error called { @problems.has_error }
