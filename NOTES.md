@@ -115,9 +115,10 @@ Borrowing
 - `conref="#./id"` means the borrowing topic, or the topic that it's written in if that has no such id.
 
 Filtering
-- The manual is resolved as if excluded elements had never been written. Where an address finds only
-  excluded content, its borrower is left out, a range loses just those elements, a reference stays
-  without its topic or map and warns, and a link stays. An address that finds nothing is still an error.
+- The manual is resolved as if excluded elements had never been written, apart from the refusal of rule 7.
+  Where an address finds only excluded content, its borrower is left out, a range loses just those
+  elements, a reference stays without its topic or map and warns, and a link stays. An address that finds
+  nothing is still an error.
 - A bad filter, an excluded root map, two kept `ditavalref`s in one element, and a grouped value on an
   element that a filter has to judge are refused.
 - Any value with a parenthesis is a group. It isn't refused in content that the manual doesn't use, or

@@ -140,8 +140,8 @@ REVIEWS.md lists known bugs in the parts that are only tested.
   out.
 
 **5 and 8. Nothing goes missing silently**
-- Proved: a manual is printed only if no error has been reported, and otherwise there's a message. What
-  goes wrong in a trial look at excluded content isn't reported, and doesn't count here or below.
+- Proved: a manual is printed only if no error has been reported, and otherwise there's a message. The
+  checks for rules 7 and 18 also look through excluded content. A fault there isn't an error, here or below.
 - Proved: it's an error if a topic or a submap that's to be published can't be found, a `conref` or
   `conkeyref` can't be resolved, or a cycle is met. So is an element or a submap that resolves to
   nothing, unless a filter excluded something on the way.

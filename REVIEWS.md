@@ -1,4 +1,6 @@
 # Reviews
+Bugs 2, 7, 8 and 9 have since been fixed. Of the owner's items, "Half a title", "The wrong product's name"
+and `dvrKeyscopePrefix` are settled.
 
 ## 2027-01-07, at 2c07dce
 I ran the built program on hand-made manuals, mostly for titles: keys that are defined by keys, other

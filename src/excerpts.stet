@@ -74,7 +74,8 @@ fn find_cut(edit scratch: Resolver, excerpt: Excerpt) -> Id? {
   none
 }
 
-// Returns what a key would give from this definition on, to an element under just its filters.
+// Returns what a key would give from this definition on, to an element under just its filters. From
+// past the topic's home, a title still counts as that home's.
 fn uncut_text(edit scratch: Resolver, use: TextUse, at: Int) -> KeyText? {
   context = Context { scope: use.scope, filters: use.key.definitions[at].filters() }
   site = Site { id: use.reference.site.id, context }
