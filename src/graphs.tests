@@ -283,7 +283,12 @@ fn expect_lost_title(graph: Graph, edge: Str, outcome: Outcome) {
   var rest = copy graph
   _ = rest.edges.remove(edge[1..].to_int() else panic("an edge is named by its number"))
   expect plain_text(Outcome { document: outcome.document, messages: [] }) == rest.model_text(0)
-  expect outcome.messages.is_empty() == (rest.model_text(0) == graph.model_text(0))
+
+  // The root map shows its keys' texts too, and those may have the title.
+  starts =
+    [0] + graph.edges.filter(each => graph.way(each).is_used_by_root).map(each => Int(each.to))
+  expect outcome.messages.is_empty()
+    == starts.all(at => rest.model_text(at) == graph.model_text(at))
   expect outcome.messages.all(
     message => message.cut_text(": warning: ").1?.contains("{edge}.0.dita") == true
   )

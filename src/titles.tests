@@ -314,3 +314,9 @@ test "a link to an element names the copy that's published too" {
   expect show(with_files(map, "<xref keyref='a.c/f'/>", "<topic id='c'><fig id='f'/></topic>"))
     == "<xref href='c.dita#c/f' resolved-keyscope='a'/>"
 }
+
+test "a lost title warns even if only a key's text in the map shows it" {
+  map = "<keydef keys='k' href='gone.dita'/>{text_key("unused", "<p conref='l.dita#t/p'/>")}"
+  expect show(with_files(map, "", "", topic("<p id='p'>{link_k}</p>")))
+    .starts_with("l.dita:1: warning: <xref keyref='k'>: this is left empty")
+}
