@@ -1,43 +1,32 @@
 # Notes
 
-## Open questions
-- When a filter excludes a map that has no `keyscope`, is that map still common to its scope? Today a map
-  of only keys is, as it is unfiltered. One with chapters is taken for another product's, by rule 7, so
-  its `keydef` is refused if it would displace a chapter's own definition.
-- An excluded `keydef` defines nothing, but may it say which map a reference includes? Today it may, for
-  the refusal of rule 7 alone. Otherwise a filter would lift that refusal for a product whose map is
-  named by its own key.
-- Should an empty link warn if its branch excludes the other product's definition itself? Today it gets the
-  address and stays empty, with no message. It has lost the whole title, so rule 18 doesn't apply.
-
 ## Rules that must always hold
+README.md lists the known exceptions, under Known limits.
+
 1. The right definition wins: an enclosing scope beats an inner one, and within a scope the
    shallowest map wins, then document order.
 2. One product's warning never lands in another's chapter. A topic is resolved separately for each
-   scope that uses it.
-3. A circular inclusion is reported with every file and element in its chain, unless it's past the
-   limit on depth, and it never hangs the run.
-4. Harmless repeated reuse passes.
-5. Nothing goes missing silently. If borrowed content can't be filled in, I'm told where, and I get
-   no half-finished manual.
-6. My text comes out as I wrote it, and my files are never changed.
-7. A `keydef` of a map that I include for one product never puts its warning in place of another's own,
-   however I filter the manual or name the map.
-8. A local .dita or .ditamap file never drops out in silence because of an inherited `format` or
-   `scope="external"`.
-9. A link into another manual never needs that manual's files.
-10. Text that a filter excludes never appears in what it filters, whether written there, borrowed or
-    given by a key.
-11. A branch's filter never applies to another branch's copy of the same topic or map, apart from the
-    text of a key that the first branch defines.
-12. A filter that excludes nothing changes nothing, apart from the refusals under Filtering.
-13. A filtered branch never gets text, borrowed content, a picture or a chapter through a definition that
-    its filter excludes, whether the mark is on the definition or on a reference that brought it.
-14. Including one common map for several products is never, alone, a reason to refuse its keys.
-15. A title never replaces text that I wrote, in the element or in its key's definition.
-16. An element shows the title of the topic that it leads to, and never another topic's.
-17. A link by a key whose definition publishes a chapter leads to that copy.
-18. A link to another product's chapter never shows half of its title in silence.
+   scope that uses it. A `keydef` of a map that I include for one product never puts its warning in place
+   of another's own, however I filter the manual or name the map.
+3. A circular inclusion never hangs the run, and is reported with every file and element in its chain.
+   Past the limit on depth, it's an error with no chain. Harmless repeated reuse passes.
+4. Nothing goes missing silently. If borrowed content can't be filled in, I'm told where, and I get
+   no half-finished manual. A local .dita or .ditamap file never drops out in silence because of an
+   inherited `format` or `scope="external"`.
+5. My text comes out as I wrote it, and my files are never changed. A title never replaces text that I
+   wrote, in the element or in its key's definition.
+6. A link into another manual never needs that manual's files.
+7. Text that a filter excludes never appears in what it filters, whether written there, borrowed or
+   given by a key. Nor does a filtered branch get text, borrowed content, a picture or a chapter through a
+   definition that its filter excludes, whether the mark is on the definition or on a reference that
+   brought it. But including one common map for several products is never, alone, a reason to refuse its
+   keys.
+8. A branch's filter never applies to another branch's copy of the same topic or map, apart from the
+   text of a key that the first branch defines.
+9. A filter that excludes nothing changes nothing, apart from the refusals under Filtering.
+10. An element shows the title of the topic that it leads to, and never another topic's. A link to another
+    product's chapter never shows half of its title in silence.
+11. A link by a key whose definition publishes a chapter leads to that copy.
 
 ## Other rules
 Keys
@@ -64,12 +53,16 @@ Keys
   isn't included at all and is named from another map or scope, as in a product's own map.
 - A chapter in the root scope with no definition of its own may use a product's key. A map that's
   included with no `keyscope` serves all of the scope that it's in.
-- For that refusal alone, an excluded reference still includes its map, even from inside an excluded map.
-  That never lifts a refusal. An excluded map that can't be read includes nothing, and gives no message.
+- For that refusal alone, an excluded reference still includes its map, even from inside an excluded map,
+  and an excluded `keydef` may say which map a reference includes. That never lifts a refusal. An excluded
+  map that can't be read includes nothing, and gives no message.
+- An excluded map with no `keyscope` stays common to its scope if it has only keys, as it is unfiltered. One
+  with chapters is another product's, so its `keydef` is refused if it would displace a chapter's own
+  definition.
 - For that refusal, two paths name one map if, with links followed, both their files and their folders
   are the same.
 - The refusal also says to give the other product a `keyscope`, if moving the `keydef` isn't enough.
-- A reference to a branch of a map gets only the keys and scopes in that branch.
+- A reference to a branch of a map gets only the keys, scopes and `ditavalref`s in that branch.
 - An empty element takes its key's first keyword, term, linktext or navtitle, in that order. Links
   and images prefer the linktext. If the key has no text, and no title applies, it stays empty. That
   warns, unless it's a link or an image that gets an `href`.
@@ -115,14 +108,14 @@ Borrowing
 - `conref="#./id"` means the borrowing topic, or the topic that it's written in if that has no such id.
 
 Filtering
-- The manual is resolved as if excluded elements had never been written, apart from the refusal of rule 7.
+- The manual is resolved as if excluded elements had never been written, apart from the refusal of rule 2.
   Where an address finds only excluded content, its borrower is left out, a range loses just those
-  elements, a reference stays without its topic or map and warns, and a link stays. An address that finds
-  nothing is still an error.
+  elements, a reference stays without its topic or map and warns, and a link stays.
 - A bad filter, an excluded root map, two kept `ditavalref`s in one element, and a grouped value on an
   element that a filter has to judge are refused.
 - Any value with a parenthesis is a group. It isn't refused in content that the manual doesn't use, or
-  on an element that's excluded anyway, by another attribute, filter or element around it.
+  on an element that's excluded anyway, by another attribute, filter or element around it. On a reference
+  outside a branch, it's refused if that brought the winning definition, or what would win in its place.
 - `-dita-use-conref-target` isn't a value of an element's own.
 - A borrower that's left out gives no key text, and doesn't stop its parent from being empty. An address
   still finds it by its id.
@@ -137,10 +130,10 @@ Filtering
   the branch's filters keep. The keys that it's made from are then judged from that copy's scope, though
   the answer is still the first copy's. Borrowers of one definition count as that one, unless they have
   their own `keys`, `href`, `keyref`, `scope` or `format`.
-- A grouped value on a reference is refused if it brought the winner, or what would win in its place.
 - Using an outside definition that the branch's filter excludes is an error, unless the use only points,
   and its key, or one that led to it through other definitions, was named with a dot. Then it gives its
-  address, but no title and no text, not even that of a key that it's defined by.
+  address, but no title and no text, not even that of a key that it's defined by. So an empty link gets the
+  address and stays empty, with no message.
 - What only points is the `keyref` of an element named `xref` or `link`, whatever its `class`, and of a
   map's reference that's resource-only or in a relationship table. A resource-only reference or a
   `keydef` that would bring in a map does more than point, whatever is in that map.
@@ -153,7 +146,7 @@ Filtering
   With no `href` it adds no filter. Its `keyref` is never used for one, which warns.
 - A `ditavalref` may be borrowed with its parent, or by its own `conref`. One that comes too late to
   filter, by `conkeyref` or in another element's range, is an error. One in a borrower's dropped content
-  filters nothing, and warns. A reference to a branch of a map gets only the `ditavalref`s in that branch.
+  filters nothing, and warns.
 - A kept `ditavalref` whose `dvrKeyscopePrefix` or `dvrKeyscopeSuffix` isn't blank is an error, unless its
   parent is the root map or starts a scope. The `keyscope` may be on the parent, on the reference if the
   parent is a map, or on what the parent refers to if it has no other branch inside it.
@@ -175,6 +168,5 @@ What's published and reported
 - If the maps have errors, topics aren't checked until those are mended.
 - A cycle is reported once. Where cycles overlap, or one goes through an element twice, mending one
   may bring another to light.
-- A cycle past the limit on depth is an error with no chain.
 - A root map that's a symbolic link is read from the place that it leads to. Any other file counts as
   being where its link is, unless its path comes back to a folder that it has already been through.
