@@ -23,7 +23,8 @@ README.md lists the known exceptions, under Known limits.
    keys.
 8. A branch's filter never applies to another branch's copy of the same topic or map, apart from the
    text of a key that the first branch defines.
-9. A filter that excludes nothing changes nothing, apart from the refusals under Filtering.
+9. A filter that excludes nothing changes nothing, apart from the refusals in the two
+   lists on filtering below.
 10. An element shows the title of the topic that it leads to, and never another topic's. A link to another
     product's chapter never shows half of its title in silence.
 11. A link by a key whose definition publishes a chapter leads to that copy.
@@ -34,9 +35,8 @@ Keys
   gives the same qualified name twice, the shallower definition wins, and then the earlier.
 - A `keyscope` on a mapref and one on its map name a single scope.
 - A topic is resolved for the scope of its topicref, even if a key from another scope names it.
-- Part of a map that's reached by `keyref` or `conkeyref` comes too late to define keys, which warns,
-  or to start a scope, which is an error. The referring element's own `keyscope` does count. A key
-  that's defined too late defines nothing, so another definition may win.
+- In a part of a map that's reached by `keyref` or `conkeyref`, a `keyscope` is an error, though the
+  referring element's own does count. A key there warns and defines nothing, so another definition may win.
 - A key's text uses the keys of the scope that defines it, so a key in the root map can't build its
   text from keys that only the products define.
 - An undefined `keyref` warns, and the element keeps its own `href` and text. An undefined `conkeyref`
@@ -108,48 +108,54 @@ Borrowing
 - `conref="#./id"` means the borrowing topic, or the topic that it's written in if that has no such id.
 
 Filtering
-- The manual is resolved as if excluded elements had never been written, apart from the refusal of rule 2.
-  Where an address finds only excluded content, its borrower is left out, a range loses just those
-  elements, a reference stays without its topic or map and warns, and a link stays.
-- A bad filter, an excluded root map, two kept `ditavalref`s in one element, and a grouped value on an
-  element that a filter has to judge are refused.
-- Any value with a parenthesis is a group. It isn't refused in content that the manual doesn't use, or
-  on an element that's excluded anyway, by another attribute, filter or element around it. On a reference
+- A filter judges `audience`, `platform`, `product`, `otherprops`, `props`, `deliveryTarget`, and any
+  other attribute that it names. Each value takes the action of the `prop` with its `att` and `val`, else
+  with only its `att`, else with neither. An element goes, with all that's inside it in its file, if
+  one filter excludes all the values of one attribute. `-dita-use-conref-target` isn't a value of its own.
+- A bad filter and an excluded root map are refused.
+- A grouped value, like `product="small(kettle)"`, is refused on an element that a filter has to judge. Any
+  value with a parenthesis is a group. It isn't refused in content that the manual doesn't use, or on an
+  element that's excluded anyway, by another attribute, filter or element around it. On a reference
   outside a branch, it's refused if that brought the winning definition, or what would win in its place.
-- `-dita-use-conref-target` isn't a value of an element's own.
-- A borrower that's left out gives no key text, and doesn't stop its parent from being empty. An address
-  still finds it by its id.
-- A `<dita>` file whose topics are all excluded counts as excluded. A `keydef` of an excluded map warns,
-  like any other reference whose map would be in the output.
+- Where an address finds only excluded content, a range loses just those elements, and a link stays as it
+  is. A reference stays without its topic or map, and warns, even if it's a `keydef` of a map. A `<dita>`
+  file whose topics are all excluded counts as excluded.
+- A borrower of only excluded content is left out, and warns if it has its own value for a filtering
+  attribute. It gives no key text, and doesn't stop its parent from being empty, but an address can find
+  it by its id.
+- A key's text, or its topic's title, has to pass the filters of its user, its definition, and each
+  definition on the way. Each of those branches judges the later definitions by itself.
+- If the definition with the text, or with a title's address, is in a scope or a branch that the element
+  isn't in, and the element shows less of the text or the title than the definition's filters keep, it
+  warns. So it does for a definition that only passes the key on, if that's in another filtered branch.
+
+Filtering a branch
+- A `ditavalref` counts if the filters outside it keep it, and isn't judged by its own. Two kept ones in
+  one element are refused. With no `href` it adds no filter. Its `keyref` is never used for one, which warns.
+- A `ditavalref` may be borrowed with its parent, or by its own `conref`. One that comes too late to
+  filter, by `conkeyref` or in another element's range, is an error. One in a borrower's dropped content
+  filters nothing, and warns.
+- `dvrKeyscopePrefix` and `dvrKeyscopeSuffix` start no scope and rename none. A kept `ditavalref` in which one
+  isn't blank is an error, unless its parent is the root map or starts a scope. The `keyscope` may be on the
+  parent, on the reference if the parent is a map, or on what the parent refers to if it has no other
+  branch inside it.
 - A branch's filter doesn't judge the elements around the branch, unless it's asked about something
   outside the branch that's inside them, such as a definition or borrowed content. The same goes for the
   references that brought the branch. Another copy of the same written branch isn't outside it.
-- A branch's filter excludes an outside definition if it excludes any reference that brought it, at any
-  depth, or an element around one. A `keydef` of a map counts, and so does a `conref` in a map.
+- A definition outside a branch wins there, whatever the branch's filter makes of it. That filter excludes it
+  if it excludes the definition, any reference that brought it, at any depth, or an element around one of
+  those. A `keydef` of a map counts as a reference, and so does a `conref` in a map.
 - A definition isn't excluded if the same written one would win anyway, counting only those that all of
   the branch's filters keep. The keys that it's made from are then judged from that copy's scope, though
   the answer is still the first copy's. Borrowers of one definition count as that one, unless they have
   their own `keys`, `href`, `keyref`, `scope` or `format`.
-- Using an outside definition that the branch's filter excludes is an error, unless the use only points,
-  and its key, or one that led to it through other definitions, was named with a dot. Then it gives its
+- Using an outside definition that the branch's filter excludes isn't an error if the use only points, and
+  its key, or one that led to it through other definitions, was named with a dot. Then it gives its
   address, but no title and no text, not even that of a key that it's defined by. So an empty link gets the
   address and stays empty, with no message.
 - What only points is the `keyref` of an element named `xref` or `link`, whatever its `class`, and of a
   map's reference that's resource-only or in a relationship table. A resource-only reference or a
   `keydef` that would bring in a map does more than point, whatever is in that map.
-- A key's text has to pass the filters of its user, its definition, and each definition on the way. Each
-  of those branches judges the later definitions by itself.
-- If the definition with the text, or with a title's address, is in a scope or a branch that the element
-  isn't in, and the element shows less of the text or the title than the definition's filters keep, it
-  warns. So it does for a definition that only passes the key on, if that's in another filtered branch.
-- A `ditavalref` counts if the filters outside it keep it, and isn't judged by its own.
-  With no `href` it adds no filter. Its `keyref` is never used for one, which warns.
-- A `ditavalref` may be borrowed with its parent, or by its own `conref`. One that comes too late to
-  filter, by `conkeyref` or in another element's range, is an error. One in a borrower's dropped content
-  filters nothing, and warns.
-- A kept `ditavalref` whose `dvrKeyscopePrefix` or `dvrKeyscopeSuffix` isn't blank is an error, unless its
-  parent is the root map or starts a scope. The `keyscope` may be on the parent, on the reference if the
-  parent is a map, or on what the parent refers to if it has no other branch inside it.
 
 What's published and reported
 - A topic isn't put in the output for a reference that's resource-only, in a relationship table,

@@ -1,26 +1,36 @@
 # ditaflat
 
-Reads an OASIS DITA 1.3 root map, fills in all reused content through scoped keys, and prints the
-manual as one XML document. It's written in Stet.
+ditaflat turns a manual that's written in OASIS DITA 1.3 into one XML document, with all of its reused
+content filled in. It's for technical writers who share topics among several products, and who need each
+product's chapters to get that product's own names and warnings.
 
-    stet build                                  # writes tmp/main
+In DITA, topics hold the text and maps arrange the topics. An element can borrow another's content by its
+address (`conref`) or through a key (`conkeyref`), which is a name that a map defines. A `keyscope` lets one
+key mean different things in different branches of a map.
+
+## Flattening a manual
+The program is written in Stet. Run these commands from the top of the project. The first builds the
+program as `tmp/main`, and the second flattens the example manual, given its root map.
+
+    stet build
     tmp/main example/manual.ditamap > tmp/flat.xml
-    tmp/main example/circular.ditamap
-    tmp/main --filter blender.ditaval --filter home.ditaval your.ditamap
 
-The output is the root map, with each submap and topic inside the element that refers to it. A topic
-that's used under two scopes appears twice, resolved for each:
+The output is the root map, with each submap and topic inside the element that refers to it. The example's
+kettle and blender share the topic `cleaning.dita`, so it appears twice, filled in for each. The kettle's
+copy starts like this:
 
     <topicref href="cleaning.dita" resolved-keyscope="kettle"><task id="cleaning">
       <title>Cleaning your <keyword>Acme Kettle</keyword></title>
 
-An empty element with a `keyref` takes its key's text. If the key has none, it takes the title of the
-topic that it leads to, so `<xref keyref="cleaning"/>` needs no copy of that title in the map. A link's
-`resolved-keyscope` says which copy it means. Where keys are defined by keys, that's the copy of the first
-definition on the way that publishes the topic.
+The attribute `resolved-keyscope` tells the copies apart, and on a link it says which copy the link means.
+Every relative `href` is respelled to start from the root map's folder.
 
-Every relative `href` is respelled to work from the root map's folder. Problems go to standard error, and a
-circular inclusion comes with its whole chain:
+Warnings and errors go to standard error. If there's an error, no manual is printed. This example has two
+elements that borrow each other:
+
+    tmp/main example/circular.ditamap
+
+The error names every file and element in the circle:
 
     example/circular.dita:5: error: circular inclusion
       example/circular.dita:5 <div conref="#t/power"> leads to example/circular.dita:7 <div id="power">
@@ -35,168 +45,124 @@ circular inclusion comes with its whole chain:
 | 2 | The command line is wrong, a `--filter` is bad, or the root map can't be read as a map. |
 | 3 | The output couldn't be written. |
 
+## What's covered
+- It reads maps, bookmaps, submaps, branches of maps (`sub.ditamap#id`), nested topics and `<dita>` files.
+- It resolves `keys` and `keyscope`, which may each have several names. A key may be defined by another
+  key, and a qualified name such as `kettle.product` reaches into another scope.
+- It fills in `conref`, `conkeyref` and `conrefend` in topics and maps, with `#./id` and
+  `-dita-use-conref-target`.
+- It resolves `keyref` for text, links, images, topics and submaps. An empty element takes its key's text,
+  or else the title of the topic that the key leads to.
+- It filters the whole manual, or one branch, by DITAVAL files.
+
 ## Filtering
-`--filter FILE` filters the whole manual by a DITAVAL file, and may be repeated. A
-`<ditavalref href="FILE"/>` adds a filter for its parent element, all that's published under it, and
-whatever that borrows. The manual is resolved as if the excluded elements had never been written, so
-with this filter a `<keydef keys="name" product="kettle">` defines nothing:
+A filter is a DITAVAL file that says which content to leave out. This one, `example/blender.ditaval`,
+excludes every element that's marked `product="kettle"`:
 
     <val><prop att="product" val="kettle" action="exclude"/></val>
 
-- A filter judges `audience`, `platform`, `product`, `otherprops`, `props`, `deliveryTarget`, and any
-  other attribute that it names. Each value takes the action of the `prop` with its `att` and `val`, else
-  with only its `att`, else with neither. An element goes, with all that's inside it in its file, if
-  one filter excludes all the values of one attribute.
-- A borrower of excluded content is left out too, and warns if it has its own value for a filtering
-  attribute. A range loses just its excluded elements. A reference to an excluded topic or map stays
-  without it, and warns. A link stays as it is.
-- A key's text, or its topic's title, has to pass the filters of both its definition and its user. If the
-  definition is in another scope or branch, and the user's filters cut anything that it keeps, that warns.
-- A definition outside a branch still wins there, and using one that the branch's filter excludes is an
-  error. The mark may be on the definition, on any reference that brought its map, or around either. So
-  give each product's branch a `keyscope`, and define its keys inside.
-- Several products may include one common map. Its definition passes if it would win anyway, counting
-  only those that the branch's filters keep.
-- A key name with a dot may still point to another product's chapter, from an `xref`, a `link`, or a
-  map's reference that's resource-only or in a relationship table. That gets the address, and no text
-  or title. A reference that would bring in a map is refused, even if it's resource-only.
-- A `keydef` of one product's map is refused if it would give that product's keys to another, even when
-  the filter leaves the first product out.
-- Two kept `ditavalref`s in one element are an error. Write the branch once for each filter.
-- `dvrKeyscopePrefix` and `dvrKeyscopeSuffix` start no scope and rename none. A `ditavalref` that has one is
-  an error, unless its branch starts a scope by a `keyscope`, or is the whole manual. The scope's names
-  stay as they're written.
-- A grouped value, like `product="small(kettle)"`, is an error on an element that a filter has to judge.
+So this command prints the blender's manual alone. You can give `--filter` more than once.
 
-## What's covered
-- Maps, bookmaps, submaps, branches of maps (`sub.ditamap#id`), nested topics and `<dita>` files.
-- `keys` and `keyscope`, with several names each, qualified names such as `kettle.product`, and keys
-  that are defined by other keys.
-- `conref`, `conkeyref` and `conrefend` in topics and maps, with `#./id` and
-  `-dita-use-conref-target`.
-- `keyref` for text, titles, links, images, topics and submaps.
+    tmp/main --filter example/blender.ditaval example/manual.ditamap
+
+To filter just one branch of a map, put a `<ditavalref href="blender.ditaval"/>` inside it. That filter
+applies to its parent element, all that's published under it, and whatever that borrows.
+
+The manual is resolved as if the excluded elements had never been written. But a branch's filter can't take
+away a key's definition outside that branch, and using one that it excludes is an error. So give each
+product's branch a `keyscope`, and define its keys inside.
+
+NOTES.md has the finer rules, for filters and for everything else.
 
 ## What's left out
-- Flagging, subject schemes, and renaming by `ditavalmeta`. The actions `flag` and `passthrough` just
-  keep, and attributes such as `product` are passed on.
-- Pushing content with `conaction`, which warns, even from a resource-only topic.
-- Keys and scopes in a part of a map that's itself reached through a key. Refer to a product's map by
-  `href`, or put the `keydef` for it inside that product's scope.
-- Keys in other deliverables (`scope="peer"` maps), which count as undefined.
-- `chunk`, `copy-to`, `coderef` and its kin, anchors, the cascade of metadata into topics, links
-  from relationship tables, and a title for a link by `href` alone or to an element inside a topic.
-  Their markup is passed on.
-- The text of an `abbreviated-form`, the keys of an `object` (`datakeyref` and its kin), and any
-  metadata that a key would hand on besides its text, such as its `author`, or its `navtitle` for a
+- There's no flagging, no renaming by `ditavalmeta`, and no use of subject schemes. The actions `flag` and
+  `passthrough` just keep an element, and attributes such as `product` are passed on.
+- Content isn't pushed. A `conaction` gives a warning, even from a resource-only topic.
+- A part of a map that's itself reached through a key can't define keys or start scopes. Refer to a
+  product's map by `href`, or put the `keydef` for it inside that product's scope.
+- Keys in other deliverables (`scope="peer"` maps) count as undefined.
+- The markup for `chunk`, `copy-to`, `coderef` and its kin, and anchors is passed on, and isn't acted on.
+  Metadata doesn't cascade into topics, and relationship tables make no links.
+- A link gets no title if it has only an `href`, or if it leads to an element inside a topic.
+- An `abbreviated-form` gets no text, and the keys of an `object` (`datakeyref` and its kin) aren't
+  resolved. A key hands on no metadata besides its text, such as its `author`, or its `navtitle` for a
   `topicref`.
-- Reading from a URL, even a `file:` one.
-- DTDs and schemas, so there's no validation, and no entity but XML's own and `&nbsp;`.
-- Any encoding but UTF-8. Comments are dropped.
-- Deep nesting: a file can nest 1,000 elements, and reuse can go 2,000 levels deep, counting both
-  elements and references. More is an error.
+- Nothing is read from a URL, even a `file:` one.
+- DTDs and schemas aren't read, so there's no validation, and no entity but XML's own and `&nbsp;`.
+- Files have to be in UTF-8. Comments are dropped.
+- A file can nest 1,000 elements, and reuse can go 2,000 levels deep, counting both elements and
+  references. More is an error.
 
-NOTES.md has the finer rules.
+## What's proved, and what's only tested
+Stet's compiler has checked each proved statement for every input. A tested one has been tried on examples,
+and usually on generated manuals too. The proofs start from elements that have already been read, so reading
+and writing XML, finding what an address names, and telling maps, topics and links apart are only tested.
 
-## What's proved, and what's tested
-These follow the rules in NOTES.md. The proofs start from elements that have been read. Reading and
-writing XML, finding what an address names, and telling maps, topics and links apart are only tested.
-REVIEWS.md lists known bugs in the parts that are only tested.
+**The right definition of a key wins.**
+- It's proved that a key is found exactly if the reference's scope, or one around it, defines it. An
+  enclosing scope beats an inner one, then the shallowest map wins, and then the earliest definition. That
+  holds for a qualified name too, in each scope that it names.
+- It's proved that each definition competes in the scope and at the depth of its element. Only a `keyscope`
+  changes the scope, a submap is one level deeper than its reference, and a definition that's met later
+  ranks later. A `keyscope` starts a new scope, unless it's refused, or is taken as another name for a scope
+  that has just begun.
+- It's only tested that maps are walked in document order, and that a reference goes on to use the winner.
+  The same goes for which names a scope gets, when two `keyscope`s name one scope, the scope of an element
+  that has a `conkeyref`, and the tie when one scope gives a qualified name twice.
 
-**1. The right definition wins**
-- Proved: a key is found exactly if the reference's scope, or one around it, has a definition for it.
-  An enclosing scope beats an inner one, then the shallowest map wins, then the earliest. That holds
-  for a qualified name too, in each scope that it names.
-- Proved: each definition competes in the scope and at the depth of its element. Only a `keyscope`
-  changes the scope, a submap is one level deeper than its reference, and a definition that's met
-  later ranks later. A `keyscope` puts its element in a new scope, unless it's refused, or is taken as
-  another name for a scope that has just begun.
-- Only tested, against a slow model on generated manuals: that maps are walked in document order,
-  which names a scope gets, when two `keyscope`s name one scope, and the tie when one scope gives a
-  qualified name twice.
-- Also only tested: that a reference goes on to use the winner, and the scope of an element that has
-  a `conkeyref`.
+**One product's warning never lands in another's chapter.**
+- It's proved that every definition that a topic uses is in the scope that the topic is published for, or
+  in one around it. That covers any depth of borrowing, keys that are defined by keys, a key's text and a
+  topic's title. The proof says nothing of a topic that uses a key with a dot in its name, directly or not.
+- Those topics are only tested, and so are the keys in a map's own references and metadata, and that a topic
+  is published for its reference's scope. It's also only tested that a manual is refused if a `keydef` of
+  one product's map would give its keys to another, or if a branch relies on `dvrKeyscopePrefix`.
 
-**2 and 7. One product's warning never lands in another's chapter**
-- Proved: every definition that a topic uses is in the scope that it's published for, or in one
-  around it. That covers any depth of borrowing, keys that are defined by keys, a key's text and a
-  topic's title. The proof says nothing of a topic that uses a key with a dot in its name, directly
-  or not.
-- Only tested: those topics, that a topic is published for its reference's scope, and the keys in a
-  map's own references and metadata. So is the refusal when a `keydef` of one product's map would give
-  its keys to another. Generated manuals share a topic and a submap among products, with plain,
-  dotted and qualified keys, and are compared with a model. Generated pairs of products, with and
-  without a `keyscope`, have to keep their own warnings or be refused, with advice that works. So
-  does the blender when the kettle is filtered out, and symbolic links to the maps have to change nothing.
-  Generated branches with a `dvrKeyscopePrefix` have to keep their own warnings, or be refused.
+**A circular inclusion is reported with its chain, and harmless reuse passes.**
+- It's proved that the check for cycles refuses a step exactly when it leads to something that it's already
+  inside, and that its chain has every step since then. Any other step is taken, unless it's past the limit
+  on depth, or a cycle or that limit has already been met.
+- It's only tested that every reference goes through that check, that the report names every file and
+  element, and that the run ends. What counts as the same target is only tested too.
 
-**3 and 4. A cycle is reported with its chain, and harmless reuse passes**
-- Proved: the check for cycles refuses a step exactly when it leads to something that it's already
-  inside, and its chain has every step since then. Any other step is taken, unless it's past the depth
-  limit, or a cycle or that limit has already been met.
-- Only tested: that every reference goes through that check, what counts as the same target, that the
-  report names every file and element, and that the run ends. Generated graphs go through topics,
-  maps, ranges, keys that are defined by keys, borrowed definitions, a key's text, titles and linked
-  folders. Generated maps have to give the same manual whether their references are borrowed or written
-  out.
+**Nothing goes missing silently.**
+- It's proved that a manual is printed only if no error has been reported, and that otherwise there's a
+  message. Two checks also look through excluded content, for another product's map and for text that a
+  filter has cut. A fault that they meet there isn't an error.
+- It's proved to be an error if a topic or a submap that's to be published can't be found, a `conref` or a
+  `conkeyref` can't be resolved, or a cycle is met. So is an element or a submap that resolves to nothing,
+  unless a filter excluded something on the way. This doesn't cover links, pictures or a link's title.
+- It's only tested that all that's resolved reaches the output, and that a message says where its problem
+  is. All the warnings are only tested, such as those for a push, an undefined `keyref`, a missing title, or
+  a chapter that's left out for a `format` that it inherits.
 
-**5 and 8. Nothing goes missing silently**
-- Proved: a manual is printed only if no error has been reported, and otherwise there's a message. The
-  checks for rules 7 and 18 also look through excluded content. A fault there isn't an error, here or below.
-- Proved: it's an error if a topic or a submap that's to be published can't be found, a `conref` or
-  `conkeyref` can't be resolved, or a cycle is met. So is an element or a submap that resolves to
-  nothing, unless a filter excluded something on the way.
-- Links and pictures aren't checked, so one to a missing file or id can pass with no message. A title
-  that can't be found gives only a warning.
-- Only tested: that what's resolved all reaches the output, that a filter takes no more than it
-  should, that a message says where, and all the warnings, such as those for a push or an undefined
-  `keyref`. Generated manuals have a file, an id or a key taken away. Generated references inherit a
-  `format` or a `scope`, and have to warn exactly if that leaves them out, with advice that works.
+**Your text comes out as you wrote it, and your files aren't changed.**
+- The compiler checks that the program only reads files. It reads any regular file that a map or a topic
+  names, wherever that is, so look over a stranger's manual before you publish its output.
+- It's proved that an element takes a key's text or a title only if all of its own text is blank. Where no
+  filter is in force, it also has to have no child element. A borrower is judged by what it borrows, since
+  its own content is dropped. Which text counts as blank is only tested.
+- It's only tested that content comes through unchanged, with its language and namespaces, and that the
+  output is well formed. So is how an `href` is respelled, and how a borrower's attributes are merged.
 
-**6. Text comes out as it was written, and no file is changed**
-- Only tested: generated content comes through the whole resolver unchanged, in place or borrowed, and
-  keeps its language and namespaces. Another parser reads what's printed for damaged topics. How
-  an `href` is respelled, and how a borrower's attributes are merged, are tested on examples.
-- The compiler checks that the program only reads files. It reads any regular file that a map or a
-  topic names, wherever that is, so look over a stranger's manual before you publish its output.
-
-**9. A link into another manual never needs that manual's files**
-- Proved: once a `keyref`'s key has been found, and is peer or external, making its address never
+**A link into another manual never needs that manual's files.**
+- It's proved that once a `keyref`'s key has been found, and is peer or external, making its address never
   gives an error.
-- Only tested: which keys count as peer or external, the address itself, the warning when it can't
-  reach its element, and that nothing else needs the file.
+- It's only tested that the right keys count as peer or external, that the address is right, and that
+  nothing else needs the file.
 
-**10 to 12. A filter takes out what it excludes, only where it applies, and nothing else**
-- Proved: one filter's verdict on an element's own attributes. It's "exclude" exactly if some filtering
-  attribute has values, none of them grouped, and the closest `prop` excludes each.
-- Proved: an element, or what it borrows at any depth, is used only if it passed a check against the
-  filters in force there. Where no filter is in force, every element passes.
-- Only tested: that this check follows each filter's verdict, on the element and on those around it. So
-  is reading a filter, which filters are in force for a branch, a key's text or a title, the text between
-  a range's elements, which element an address finds, and the refusals.
-- So the three rules as a whole are only tested. Generated manuals have to match the same manual with the
-  excluded elements never written, show none of their text, give each branch what its filter would
-  alone, and be unchanged by a filter that excludes nothing.
+**A filter takes out what it excludes, only where it applies, and nothing else.**
+- It's proved that one filter excludes an element by its own attributes exactly if some filtering attribute
+  has values, none of them grouped, and the closest `prop` excludes each.
+- It's proved that an element, or what it borrows at any depth, is used only if it passed a check against
+  the filters in force there. Where no filter is in force, every element passes.
+- It's only tested that this check follows each filter's verdict, on the element and on those around it. The
+  same goes for reading a filter, which filters are in force for a branch, a key's text or a title, the text
+  between a range's elements, and every refusal. So the promise as a whole is only tested.
+- It's only tested that a filtered branch gets nothing through a definition that its filter excludes, and
+  that a map which several products share still passes.
 
-**13 and 14. A branch gets nothing through an excluded definition, and a common map passes**
-- Only tested, apart from which attributes a filter excludes. In generated manuals, maps bring one
-  another's keys for any product. A branch that takes text, content, a picture or a chapter has to be
-  refused exactly if `--filter` would give it other definitions. A link with a dot has to get its address,
-  and only text that `--filter` gives too. Several filters at once, grouped values, a common map inside
-  the branch, a map's references that only point, and the message are tested on examples.
-
-**15 and 16. A title replaces no text of mine, and is the right topic's**
-- Proved: an element takes a key's text or a title only if all of its text is blank. Where no filter is
-  in force, it also has to have no child element. A borrower is judged by what it borrows, since its own
-  content is dropped.
-- Only tested: which text counts as blank, finding a key's text, that it comes before a title, which topic
-  and which scope a title comes from, and the warning when there's none. So none of rule 16 is proved.
-  Generated links, with keys that are defined by keys in several scopes, are compared with a slow model.
-  Generated keys have keywords of every kind. The generated manuals for cycles and filters have titles too.
-
-**17. A link leads to the copy that its key publishes**
-- Only tested. Generated links pass through definitions that may or may not publish the topic, in several
-  scopes and branches, and have to name the first copy that's in the output.
-
-**18. Half of another product's title is never shown in silence**
-- Only tested. Generated uses of another product's key have to warn exactly if they show less than that
-  product's own use does, whether what's cut is written there, borrowed or given by a key.
+**A link leads to the right copy of its topic, and shows the right text.**
+- None of this is proved. It's only tested that a link names the copy that its key publishes, that a key's
+  text is found and comes before a title, and that a title comes from the right topic and scope. So is the
+  warning when a filter cuts another product's title.

@@ -2,6 +2,6 @@
 <!DOCTYPE map PUBLIC "-//OASIS//DTD DITA Map//EN" "map.dtd">
 <map>
   <title>Kitchen appliances</title>
-  <mapref keyscope="kettle" href="kettle.ditamap"/>
-  <mapref keyscope="blender" href="blender.ditamap"/>
+  <mapref keyscope="kettle" href="kettle.ditamap" product="kettle"/>
+  <mapref keyscope="blender" href="blender.ditamap" product="blender"/>
 </map>

@@ -108,6 +108,15 @@ test "the example gives each product its own warning, and its cycle is refused" 
   })
 }
 
+test "the example's filter leaves only the blender's manual" with scenarios {
+  scenarios.run(main, autostart: false, () => {
+    for (name, bytes) in example { scenarios.write_file(name, bytes) }
+    manual = run_command("--filter blender.ditaval manual.ditamap")
+    expect manual.exit_code == 0 and manual.stderr == ""
+    expect manual.stdout.contains("blades") and not manual.stdout.lower_ascii().contains("kettle")
+  })
+}
+
 // Runs one of the owner's cases. Its output is written with single quotes. With no `error_has`,
 // there must be no message at all.
 fn check_case(

@@ -1,0 +1,1 @@
+<val><prop att="product" val="kettle" action="exclude"/></val>
