@@ -93,10 +93,63 @@ NOTES.md has the finer rules, for filters and for everything else.
 - A file can nest 1,000 elements, and reuse can go 2,000 levels deep, counting both elements and
   references. More is an error.
 
+## Known limits
+These are faults and surprises that haven't been mended. None gives a message, unless it says so.
+
+The first ones are exceptions to the rules that must always hold, which NOTES.md lists.
+- **A link may show another topic's title.** In a filtered branch, a link to a chapter in another scope takes
+  the title of the file's first topic that its own filter keeps, which may not be the chapter's first. It
+  only warns of cut text, and if the chapter is in the root scope, it doesn't warn at all.
+- **A link may miss the copy that's published.** It may name an empty copy, if that topic only borrows an
+  excluded one. The empty copy's own reference does warn.
+- **Content may go missing silently.**
+  - A term stays empty if its key passes through a filtered branch to a definition that the branch excludes.
+  - A push is missed if its topic is unpublished and in UTF-16.
+  - A resource-only map of keys defines nothing if it inherits `scope="external"`. A `conkeyref` then takes its
+    fallback, which may be another product's warning.
+  - A chapter drops out inside a `topicref` with `scope="peer"`. A `topicref` or an `image` loses its own
+    `href` if its key has only text.
+- **Your text may not come out as you wrote it.**
+  - A borrower that binds a namespace prefix differently from its lender changes the borrowed elements'
+    namespace.
+  - A link to `#./id` inside a title leads into the topic that shows the title, and not the title's own.
+  - Respelling spoils a URL with a space in front. It also drops the `./` that protects a name with a colon,
+    and breaks a name with a bare `%` in a folder such as `my docs`. A topic with such a name is refused.
+  - A `navtitle` attribute isn't a key's text, even with `locktitle="yes"`, so the topic's title replaces it.
+  - A processing instruction is dropped from an otherwise empty element that takes a key's text.
+- **A common map may be refused.** If it's symbolically linked into each product's folder, it counts as a
+  different map in each, so using its keys in a filtered branch can be an error.
+
+The rest can still surprise a writer.
+- A `keydef` of a map, or a resource-only `mapref`, publishes that map's chapters if the map or their
+  `topicref`s say `processing-role="normal"`. A `topicsubject` publishes its subject's topic, and an empty key
+  reference in a `ditavalmeta` gets a whole topic in place of a title.
+- A broken link or a missing picture usually passes. A range whose first element is excluded loses its
+  borrower's id, so a link to that borrower leads nowhere.
+- A mistyped filter excludes nothing, as with two values in one `val`. A filter doesn't see an attribute
+  that's a default in the file's DOCTYPE.
+- A link with only a `desc`, or an empty `linktext`, isn't empty, so it gets no title. An `anchorkey` does get
+  one. An image that's known only by its `class` gets its key's text with no `alt` around it, and one with an
+  `alt` attribute gets an `alt` element too.
+- One empty link stops the manual if its topic's title can't be filled in there, as when the title borrows by
+  a key that only the products define. The error doesn't name the link.
+- `<keydef keys="k" href="">` is reported as a circular inclusion, since the empty address means its own map.
+- Only `href` is respelled, so an `object`'s `data` and an SVG's `xlink:href` break in a subfolder. An SVG's
+  `<use href="#i"/>` is respelled, which breaks it too.
+- In a folder that's reached by a symbolic link, `../` starts from the link, and not from the real folder.
+- Some large manuals are slow.
+  - Empty links to a chapter with 40,000 `topicref`s directly inside it, one from each, took 68 s.
+  - 4,000 submaps that each include one map of 50 keys took 37 s, against 4 s if only the root includes it.
+  - 20,000 scopes with one name, each using a key by that name, took 84 s.
+  - Twenty maps of keys that each include all the earlier ones print 89 MB, which doubles with each further map.
+  - A filtered manual that uses a key from a `keydef`'s map reads its excluded maps too. With 200 products of
+    2,000 keys each, that took 1.1 GB.
+
 ## What's proved, and what's only tested
 Stet's compiler has checked each proved statement for every input. A tested one has been tried on examples,
 and usually on generated manuals too. The proofs start from elements that have already been read, so reading
 and writing XML, finding what an address names, and telling maps, topics and links apart are only tested.
+The known limits above are all in the parts that aren't proved.
 
 **The right definition of a key wins.**
 - It's proved that a key is found exactly if the reference's scope, or one around it, defines it. An
