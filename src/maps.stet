@@ -393,11 +393,6 @@ fn Resolver.publish_topic(edit self, link: Link, scope: ScopeId) -> List<xml.Nod
   if nodes.is_empty() { [] } else { [xml.pack(nodes)] }
 }
 
-// A topic can be in the output several times, and this attribute tells the copies apart.
-fn Resolver.mark_scope(self, edit piece: Piece, scope: ScopeId) {
-  if scope != keys.root_scope { piece.set("resolved-keyscope", @keys.label(scope)) }
-}
-
 fn Resolver.resolve_link(edit self, edit piece: Piece, place: Place) -> Link? {
   keyref: Attribute? = copy piece.attribute("keyref")
   if keyref is some(reference)

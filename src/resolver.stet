@@ -12,8 +12,9 @@ part maps
 part content
 part conrefs
 part keyrefs
-part titles
-part excerpts
+part key_links
+part key_text
+part key_text_cuts
 part guests
 part omissions
 part filtering

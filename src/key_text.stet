@@ -1,0 +1,333 @@
+// An empty element with a keyref shows its key's text, or else the title of the topic that it leads
+// to.
+part of resolver
+
+// Resolves a keyref in a topic or in metadata. Returns the key's text, or else its topic's title,
+// if the element needs it.
+fn Resolver.use_key(edit self, edit piece: Piece, reference: Attribute) -> List<xml.Node>? {
+  claim uses_only_own_keys(@keys, (old piece).content.context.scope)
+  claim piece.content.context == (old piece).content.context
+
+  // Neither takes the place of the element's own content.
+  claim if result is not none {
+    any Resolver.is_blank(_, site) returned true { site.id == (old piece).content.id }
+  }
+
+  scope = piece.content.context.scope else panic("content is resolved after keys are collected")
+  usage = dita.key_text_usage(piece.name)
+  purpose: Purpose = if usage is :xref | :link { :pointing } else { :content }
+  key = try @apply_key(edit piece, reference, scope, purpose)
+  topic = @linked_topic(key)
+  if topic is some(linked) {
+    @mark_scope(edit piece, key.definitions[linked.home].place.scope)
+  }
+
+  if usage == :no_text or not @is_blank(piece.content) { return none }
+
+  titled = if usage.takes_title() and topic?.is_whole == true { topic } else { none }
+  use = TextUse { key, usage, titled, reference, scope }
+  shown = @text_for(edit piece, use) catch e {
+    @warn(reference.site.id, "keyref", "this is left empty, since {e.reason}")
+    return none
+  }
+
+  @note_excerpt(use, shown)
+  if shown is some(text) { return usage.wrap(text.nodes) }
+  if titled is not none or @problems.has_runaway { return none }
+  if piece.attribute("href") is none {
+    @warn(reference.site.id, "keyref", "the key has no text and no href")
+  } else if usage == :phrase {
+    @warn(reference.site.id, "keyref", "the key has no text, so this is left empty")
+  }
+
+  none
+}
+
+// An empty element's use of a key. `titled` is the topic whose title it may fall back on.
+type TextUse {
+  key: Key,
+  usage: KeyTextUsage,
+  titled: LinkedTopic?,
+  reference: Attribute,
+  scope: ScopeId,
+}
+
+// `source` is the position among the key's definitions of the one that gave this.
+type KeyText { nodes: List<xml.Node>, source: Int, is_title: Bool = false }
+
+// Returns a key's text, or else its topic's title. Fails if it's the topic's fault that there's
+// none.
+fn Resolver.text_for(edit self, edit user: Piece, use: TextUse) -> KeyText? {
+  claim if is_own_key(@keys, use.key, use.scope) { uses_only_own_keys(@keys, use.scope) }
+  claim user.content.context == (old user).content.context
+
+  TextUse { key, usage, titled, reference, scope } = use
+
+  // An element that turns out to borrow only excluded content gives way to the next. So does a
+  // blank one, if there's a title to fall back on.
+  var left_out = Set<Id>()
+  loop {
+    invariant if is_own_key(@keys, key, scope) { uses_only_own_keys(@keys, scope) }
+    invariant @problems.has_error or is_nothing_lost()
+    invariant if old @problems.has_error or Problems.error called { @problems.has_error }
+
+    (step, viewpoints, source) = @find_key_text(key, usage, reference, scope, left_out) else break
+    proof keys.encloses_through(@keys, step.target.context.scope else scope)
+    var site = try @follow(reference.site, step)
+    site.set_text_viewpoints(viewpoints)
+    if @flatten_key_text(site, edit user, skips_blank: titled is not none) is some(nodes) {
+      return KeyText { nodes, source }
+    }
+
+    left_out.add(site.id)
+  }
+
+  // After a runaway, the search for the text may have been cut short.
+  if @problems.has_runaway and @has_metadata(key) { return none }
+  linked = try titled
+  nodes = try @take_title(edit user, key, linked, reference, scope)
+  KeyText { nodes, source: linked.home, is_title: true }
+}
+
+fn Resolver.has_metadata(self, key: Key) -> Bool {
+  key.definitions.any(definition => {
+    @library.child_ids(definition.piece.content.id)
+      .any(id => @library.element(id).name == "topicmeta")
+  })
+}
+
+// Returns none if the filters leave this element out, or it's skipped for being blank.
+fn Resolver.flatten_key_text(
+  edit self,
+  site: Site,
+  edit user: Piece,
+  skips_blank: Bool,
+) -> List<xml.Node>? {
+  claim uses_only_own_keys(@keys, site.context.scope)
+  claim user.content.context == (old user).content.context
+
+  // If it borrows a range, only the first element counts, as it would if they were written out.
+  parts = @expand(site)
+  element = @library.element(site.id)
+  var gives_way = parts.first() is some(:excluded(_))
+  for part in take parts {
+    :piece(holder) = take part else continue
+    if not holder.is_like(element, @library) { continue }
+    namespaces = holder.attributes.filter(attribute => xml.declares_namespace(attribute.name))
+    text = @flatten_piece(holder).children
+
+    // After an error, it may be blank only for want of what it borrows.
+    if skips_blank and not @problems.has_error and text.all(node => node.is_blank()) {
+      gives_way = true
+      continue
+    }
+
+    user.add_missing(@not_in_force(namespaces, at: user.content.id))
+    return text
+  }
+
+  if gives_way { none } else { [] }
+}
+
+// Returns true if a piece of a range is the same kind of text as the element that borrows it.
+fn Piece.is_like(self, borrower: Element, library: Library) -> Bool {
+  if @name == borrower.name { return true }
+  borrower.parent is some(parent)
+    and library.element(parent).name == "keywords"
+    and dita.keyword_kind(@name, @plain_attributes())
+      == dita.keyword_kind(borrower.name, borrower.attributes)
+}
+
+// Who a key's text is for. It has to pass its user's filters, and those of each definition on the
+// way to it.
+type Audience { filters: Filters, viewpoints: List<Viewpoint> }
+
+fn Resolver.audience(self, user: Site, scope: ScopeId) -> Audience {
+  Audience { filters: user.context.filters, viewpoints: @viewpoints(user, scope) }
+}
+
+// Adds a definition's filters to an audience. Returns false if that audience excludes it.
+fn Resolver.pass_through(
+  edit self,
+  definition: Definition,
+  name: Str,
+  edit audience: Audience,
+) -> Bool {
+  if @exclusion(definition, name, edit audience.viewpoints) is not none { return false }
+  extended = @library.extended(audience.filters, copy @library.listed(definition.filters()))
+  if extended != audience.filters {
+    audience.viewpoints.push(Viewpoint {
+      filters: definition.filters(),
+      scope: definition.place.scope,
+    })
+  }
+
+  audience.filters = extended
+  true
+}
+
+// Returns the step to the element that holds a key's text, the branches that it's for, and which
+// definition has it. Keys in that text are looked up where it's defined, so that another product's
+// name never takes on this product's details.
+fn Resolver.find_key_text(
+  edit self,
+  key: Key,
+  usage: KeyTextUsage,
+  reference: Attribute,
+  scope: ScopeId,
+  left_out: Set<Id>,
+) -> (Step, List<Viewpoint>, Int)? {
+  claim every user: ScopeId {
+    if is_own_key(@keys, key, user) { uses_only_own_keys(@keys, user) }
+  }
+
+  claim if result is some((step, _, _)) {
+    any definition in key.definitions { step.target.context.scope == definition.place.scope }
+  }
+
+  var audience = @audience(reference.site, scope)
+  for at, definition in key.definitions {
+    proof keys.encloses_through(@keys, definition.place.scope)
+    if not @pass_through(definition, key.name_of(at, reference), edit audience) { break }
+    context = Context { scope: definition.place.scope, filters: audience.filters }
+    var start = Site { id: definition.piece.content.id, context }
+    start.set_text_viewpoints(audience.viewpoints)
+    for path in usage.sources.words() {
+      (element, lenders) = @descendant(start, "topicmeta/{path}", left_out) else continue
+      step = Step {
+        source: reference.site.id,
+        attribute: "keyref",
+        target: Target.of_link(element, definition.place.scope, audience.filters),
+        through: route_through(key.definitions[..at + 1]) + lenders,
+      }
+
+      return (step, audience.viewpoints, at)
+    }
+  }
+
+  none
+}
+
+// Returns the first kept element at a path such as a/b/c, and the route of any borrowing on the
+// way.
+fn Resolver.descendant(edit self, parent: Site, path: Str, left_out: Set<Id>) -> (Id, List<Id>)? {
+  claim uses_only_own_keys(@keys, parent.context.scope)
+
+  (name, rest) = path.cut('/')
+  for id in @library.child_ids(parent.id) {
+    if name is not "keyword" | "term" and @library.element(id).name != name { continue }
+    if left_out.has(id) or @library.excludes(id, parent.context.filters) { continue }
+    if name is "keyword" | "term" and @keyword_kind(parent.child(id)) != name { continue }
+    below = rest else return (id, [])
+    for part in @expand(parent.child(id)) {
+      :piece(piece) = part else continue
+      (found, lenders) = @descendant(piece.content, below, left_out) else continue
+      return (
+        found,
+        if piece.borrowed_through.is_empty() { lenders } else { piece.route() + lenders },
+      )
+    }
+  }
+
+  none
+}
+
+// Returns what an element of keywords counts as. If only a class could tell, it may borrow one.
+fn Resolver.keyword_kind(edit self, site: Site) -> Text {
+  claim uses_only_own_keys(@keys, site.context.scope)
+
+  element = @library.element(site.id)
+  written = dita.keyword_kind(element.name, element.attributes)
+  is_known =
+    written != "keyword" or element.name == "keyword" or element.attribute("class") is not none
+  if is_known { return written }
+  parts = @expand(site)
+  some(:piece(piece)) = parts.first() else return written
+  dita.keyword_kind(piece.name, piece.plain_attributes())
+}
+
+// Returns the scope for the keys in a title, given its user's and its definition's.
+fn title_scope(space: KeySpace, user: ScopeId, home: ScopeId) -> ScopeId {
+  claim result == if keys.encloses(space, home, user) { user } else { home }
+
+  if space.is_within(user, home) { user } else { home }
+}
+
+// Returns who a title is for, or none if it would come through an excluded definition. Those past
+// its home only supply the address, and their filters are for other copies.
+fn Resolver.title_audience(
+  edit self,
+  key: Key,
+  home: Int,
+  reference: Attribute,
+  scope: ScopeId,
+) -> Audience? {
+  start = @audience(reference.site, scope)
+  var passed = copy start, audience = copy start
+  for at, definition in key.definitions {
+    if not @pass_through(definition, key.name_of(at, reference), edit passed) { return none }
+    if at == home { audience = passed }
+  }
+
+  for at, edit viewpoint in audience.viewpoints {
+    viewpoint.scope =
+      title_scope(@keys, start.viewpoints.get(at)?.scope else scope, viewpoint.scope)
+  }
+
+  audience
+}
+
+// Returns the topic that a key leads to. A key from another branch leads to that branch's copy of
+// the file, whose first kept topic may not be the user's.
+fn Resolver.find_key_topic(edit self, address: Str, home: Filters, user: Filters) -> Id {
+  @library.find_optional_topic(address, if @library.has_all(user, home) { user } else { home })
+}
+
+// Returns none if there's no title for the element to show. Fails if that's the topic's fault.
+fn Resolver.take_title(
+  edit self,
+  edit user: Piece,
+  key: Key,
+  linked: LinkedTopic,
+  reference: Attribute,
+  scope: ScopeId,
+) -> List<xml.Node>? {
+  claim if is_own_key(@keys, key, scope) { uses_only_own_keys(@keys, scope) }
+  claim user.content.context == (old user).content.context
+
+  home = key.definitions[linked.home]
+  audience = try @title_audience(key, linked.home, reference, scope)
+  id = @find_key_topic(linked.address, home.filters(), reference.site.context.filters)
+  inner_scope = title_scope(@keys, scope, home.place.scope)
+  var start = Site { id, context: Context { scope: inner_scope, filters: audience.filters } }
+  start.set_text_viewpoints(audience.viewpoints)
+
+  // If it borrows a range of topics, only the first has its address.
+  parts = @expand(start)
+  :piece(topic) = (try parts.first())
+    else fail Unresolved { reason: "a filter excludes {@library.describe(id)}" }
+
+  lenders = if topic.borrowed_through.is_empty() { [] } else { topic.route() }
+  element = @library.element(topic.content.id)
+  for child in element.children {
+    :element(title) = child else continue
+    if not dita.is_title(@library.element(title).name, @library.element(title).attributes) {
+      continue
+    }
+
+    var target = Target.of_link(title, inner_scope, audience.filters)
+    target.context.topic = topic.content.id
+    through = route_through(key.definitions) + lenders
+    step = Step { source: reference.site.id, attribute: "keyref", target, through }
+    var site = try @follow(reference.site, step)
+    site.set_text_viewpoints(audience.viewpoints)
+
+    // A topic often declares namespaces that its title has no use for.
+    var declared = copy user
+    text = @flatten_key_text(site, edit declared, skips_blank: true) else continue
+    user.add_missing(declared.attributes.filter(each => xml.uses_namespace(text, each.name)))
+    return text
+  }
+
+  fail Unresolved { reason: "{@library.describe(id)} has no title" }
+}
