@@ -77,24 +77,24 @@ fn Piece.link_to(edit self, address: Text?, definition: Cascade) {
   if definition.format is some(format) { @set("format", format) }
 }
 
-// A local topic that a key leads to, or into. The copy that's meant belongs to the definition at
-// `home` among the key's.
-type LinkedTopic { address: Text, is_whole: Bool, home: Int }
+// A local topic that a key leads to, or into. The copy that's meant belongs to one of the key's
+// definitions, its owner, which is at `owner_at` among them.
+type LinkedTopic { address: Text, is_whole: Bool, owner_at: Int }
 
-// The home is the first definition that publishes the topic, or else the one with the address.
+// The owner is the first definition that publishes the topic, or else the one with the address.
 fn Resolver.linked_topic(edit self, key: Key) -> LinkedTopic? {
   last = key.last()
   address = (try last.piece.attribute("href")).value
   is_whole = key.member is none and not uri.names_member(address)
   last_at = key.definitions.size - 1
-  for home, alias in key.definitions[..last_at] {
+  for at, alias in key.definitions[..last_at] {
     if @publishes(alias, address, last.place.cascade) {
-      return LinkedTopic { address, is_whole, home }
+      return LinkedTopic { address, is_whole, owner_at: at }
     }
   }
 
   if not last.place.cascade.is_topic(address) { return none }
-  LinkedTopic { address, is_whole, home: last_at }
+  LinkedTopic { address, is_whole, owner_at: last_at }
 }
 
 // Returns true if a definition publishes the topic that its keyref gives it, with this cascade.

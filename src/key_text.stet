@@ -2,6 +2,23 @@
 // to.
 part of resolver
 
+// An empty element's use of a key. `titled` is the topic whose title it may fall back on.
+type TextUse {
+  key: Key,
+  usage: KeyTextUsage,
+  titled: LinkedTopic?,
+  reference: Attribute,
+  scope: ScopeId,
+}
+
+// What an element shows, and the declarations of the namespaces that this needs.
+type KeyText {
+  nodes: List<xml.Node>,
+  namespaces: List<Attribute>,
+  definition_at: Int,  // The position among the key's definitions of the one that gave this.
+  is_title: Bool = false,
+}
+
 // Resolves a keyref in a topic or in metadata. Returns the key's text, or else its topic's title,
 // if the element needs it.
 fn Resolver.use_key(edit self, edit piece: Piece, reference: Attribute) -> List<xml.Node>? {
@@ -19,20 +36,24 @@ fn Resolver.use_key(edit self, edit piece: Piece, reference: Attribute) -> List<
   key = try @apply_key(edit piece, reference, scope, purpose)
   topic = @linked_topic(key)
   if topic is some(linked) {
-    @mark_scope(edit piece, key.definitions[linked.home].place.scope)
+    @mark_scope(edit piece, key.definitions[linked.owner_at].place.scope)
   }
 
   if usage == :no_text or not @is_blank(piece.content) { return none }
 
   titled = if usage.takes_title() and topic?.is_whole == true { topic } else { none }
   use = TextUse { key, usage, titled, reference, scope }
-  shown = @text_for(edit piece, use) catch e {
+  shown = @text_for(use) catch e {
     @warn(reference.site.id, "keyref", "this is left empty, since {e.reason}")
     return none
   }
 
-  @note_excerpt(use, shown)
-  if shown is some(text) { return usage.wrap(text.nodes) }
+  @note_possible_cut(use, shown)
+  if shown is some(text) {
+    piece.add_missing(@not_in_force(text.namespaces, at: piece.content.id))
+    return usage.wrap(text.nodes)
+  }
+
   if titled is not none or @problems.has_runaway { return none }
   if piece.attribute("href") is none {
     @warn(reference.site.id, "keyref", "the key has no text and no href")
@@ -43,50 +64,31 @@ fn Resolver.use_key(edit self, edit piece: Piece, reference: Attribute) -> List<
   none
 }
 
-// An empty element's use of a key. `titled` is the topic whose title it may fall back on.
-type TextUse {
-  key: Key,
-  usage: KeyTextUsage,
-  titled: LinkedTopic?,
-  reference: Attribute,
-  scope: ScopeId,
-}
-
-// `source` is the position among the key's definitions of the one that gave this.
-type KeyText { nodes: List<xml.Node>, source: Int, is_title: Bool = false }
-
 // Returns a key's text, or else its topic's title. Fails if it's the topic's fault that there's
 // none.
-fn Resolver.text_for(edit self, edit user: Piece, use: TextUse) -> KeyText? {
+fn Resolver.text_for(edit self, use: TextUse) -> KeyText? {
   claim if is_own_key(@keys, use.key, use.scope) { uses_only_own_keys(@keys, use.scope) }
-  claim user.content.context == (old user).content.context
-
-  TextUse { key, usage, titled, reference, scope } = use
 
   // An element that turns out to borrow only excluded content gives way to the next. So does a
   // blank one, if there's a title to fall back on.
   var left_out = Set<Id>()
   loop {
-    invariant if is_own_key(@keys, key, scope) { uses_only_own_keys(@keys, scope) }
+    invariant if is_own_key(@keys, use.key, use.scope) { uses_only_own_keys(@keys, use.scope) }
     invariant @problems.has_error or is_nothing_lost()
     invariant if old @problems.has_error or Problems.error called { @problems.has_error }
 
-    (step, viewpoints, source) = @find_key_text(key, usage, reference, scope, left_out) else break
-    proof keys.encloses_through(@keys, step.target.context.scope else scope)
-    var site = try @follow(reference.site, step)
-    site.set_text_viewpoints(viewpoints)
-    if @flatten_key_text(site, edit user, skips_blank: titled is not none) is some(nodes) {
-      return KeyText { nodes, source }
-    }
-
+    source = @find_key_text(use, left_out) else break
+    proof keys.encloses_through(@keys, source.step.target.context.scope else use.scope)
+    var site = try @follow(use.reference.site, source.step)
+    site.set_text_viewpoints(source.viewpoints)
+    text = @flatten_holder(site, source.definition_at, skips_blank: use.titled is not none)
+    if text is not none { return text }
     left_out.add(site.id)
   }
 
   // After a runaway, the search for the text may have been cut short.
-  if @problems.has_runaway and @has_metadata(key) { return none }
-  linked = try titled
-  nodes = try @take_title(edit user, key, linked, reference, scope)
-  KeyText { nodes, source: linked.home, is_title: true }
+  if @problems.has_runaway and @has_metadata(use.key) { return none }
+  @take_title(use, try use.titled)
 }
 
 fn Resolver.has_metadata(self, key: Key) -> Bool {
@@ -96,15 +98,15 @@ fn Resolver.has_metadata(self, key: Key) -> Bool {
   })
 }
 
-// Returns none if the filters leave this element out, or it's skipped for being blank.
-fn Resolver.flatten_key_text(
+// Returns the content of an element that holds a key's text or a title. Returns none if the filters
+// leave that element out, or it's skipped for being blank.
+fn Resolver.flatten_holder(
   edit self,
   site: Site,
-  edit user: Piece,
+  definition_at: Int,
   skips_blank: Bool,
-) -> List<xml.Node>? {
+) -> KeyText? {
   claim uses_only_own_keys(@keys, site.context.scope)
-  claim user.content.context == (old user).content.context
 
   // If it borrows a range, only the first element counts, as it would if they were written out.
   parts = @expand(site)
@@ -114,19 +116,18 @@ fn Resolver.flatten_key_text(
     :piece(holder) = take part else continue
     if not holder.is_like(element, @library) { continue }
     namespaces = holder.attributes.filter(attribute => xml.declares_namespace(attribute.name))
-    text = @flatten_piece(holder).children
+    nodes = @flatten_piece(holder).children
 
     // After an error, it may be blank only for want of what it borrows.
-    if skips_blank and not @problems.has_error and text.all(node => node.is_blank()) {
+    if skips_blank and not @problems.has_error and nodes.all(node => node.is_blank()) {
       gives_way = true
       continue
     }
 
-    user.add_missing(@not_in_force(namespaces, at: user.content.id))
-    return text
+    return KeyText { nodes, namespaces, definition_at }
   }
 
-  if gives_way { none } else { [] }
+  if gives_way { none } else { KeyText { nodes: [], namespaces: [], definition_at } }
 }
 
 // Returns true if a piece of a range is the same kind of text as the element that borrows it.
@@ -142,17 +143,16 @@ fn Piece.is_like(self, borrower: Element, library: Library) -> Bool {
 // way to it.
 type Audience { filters: Filters, viewpoints: List<Viewpoint> }
 
-fn Resolver.audience(self, user: Site, scope: ScopeId) -> Audience {
-  Audience { filters: user.context.filters, viewpoints: @viewpoints(user, scope) }
+fn Resolver.first_audience(self, use: TextUse) -> Audience {
+  user = use.reference.site
+  Audience { filters: user.context.filters, viewpoints: @viewpoints(user, use.scope) }
 }
 
-// Adds a definition's filters to an audience. Returns false if that audience excludes it.
-fn Resolver.pass_through(
-  edit self,
-  definition: Definition,
-  name: Str,
-  edit audience: Audience,
-) -> Bool {
+// Adds the filters of one of a key's definitions to an audience. Returns false if that audience
+// excludes it.
+fn Resolver.pass_through(edit self, use: TextUse, at: Int, edit audience: Audience) -> Bool {
+  definition = use.key.definitions[at]
+  name = use.key.name_of(at, use.reference)
   if @exclusion(definition, name, edit audience.viewpoints) is not none { return false }
   extended = @library.extended(audience.filters, copy @library.listed(definition.filters()))
   if extended != audience.filters {
@@ -166,42 +166,49 @@ fn Resolver.pass_through(
   true
 }
 
-// Returns the step to the element that holds a key's text, the branches that it's for, and which
-// definition has it. Keys in that text are looked up where it's defined, so that another product's
-// name never takes on this product's details.
-fn Resolver.find_key_text(
-  edit self,
-  key: Key,
-  usage: KeyTextUsage,
-  reference: Attribute,
-  scope: ScopeId,
-  left_out: Set<Id>,
-) -> (Step, List<Viewpoint>, Int)? {
+fn Resolver.has_excluded_definition(edit self, use: TextUse) -> Bool {
+  var audience = @first_audience(use)
+  for at in 0..use.key.definitions.size {
+    if not @pass_through(use, at, edit audience) { return true }
+  }
+
+  false
+}
+
+// The step to the element that holds a key's text, the branches that it's for, and the position of
+// the definition that has it.
+type TextSource { step: Step, viewpoints: List<Viewpoint>, definition_at: Int }
+
+// Keys in a key's text are looked up where it's defined, so that another product's name never takes
+// on this product's details.
+fn Resolver.find_key_text(edit self, use: TextUse, left_out: Set<Id>) -> TextSource? {
   claim every user: ScopeId {
-    if is_own_key(@keys, key, user) { uses_only_own_keys(@keys, user) }
+    if is_own_key(@keys, use.key, user) { uses_only_own_keys(@keys, user) }
   }
 
-  claim if result is some((step, _, _)) {
-    any definition in key.definitions { step.target.context.scope == definition.place.scope }
+  claim if result is some(source) {
+    any definition in use.key.definitions {
+      source.step.target.context.scope == definition.place.scope
+    }
   }
 
-  var audience = @audience(reference.site, scope)
-  for at, definition in key.definitions {
+  var audience = @first_audience(use)
+  for at, definition in use.key.definitions {
     proof keys.encloses_through(@keys, definition.place.scope)
-    if not @pass_through(definition, key.name_of(at, reference), edit audience) { break }
+    if not @pass_through(use, at, edit audience) { break }
     context = Context { scope: definition.place.scope, filters: audience.filters }
     var start = Site { id: definition.piece.content.id, context }
     start.set_text_viewpoints(audience.viewpoints)
-    for path in usage.sources.words() {
+    for path in use.usage.sources.words() {
       (element, lenders) = @descendant(start, "topicmeta/{path}", left_out) else continue
       step = Step {
-        source: reference.site.id,
+        source: use.reference.site.id,
         attribute: "keyref",
         target: Target.of_link(element, definition.place.scope, audience.filters),
-        through: route_through(key.definitions[..at + 1]) + lenders,
+        through: route_through(use.key.definitions[..at + 1]) + lenders,
       }
 
-      return (step, audience.viewpoints, at)
+      return TextSource { step, viewpoints: audience.viewpoints, definition_at: at }
     }
   }
 
@@ -246,60 +253,16 @@ fn Resolver.keyword_kind(edit self, site: Site) -> Text {
   dita.keyword_kind(piece.name, piece.plain_attributes())
 }
 
-// Returns the scope for the keys in a title, given its user's and its definition's.
-fn title_scope(space: KeySpace, user: ScopeId, home: ScopeId) -> ScopeId {
-  claim result == if keys.encloses(space, home, user) { user } else { home }
-
-  if space.is_within(user, home) { user } else { home }
-}
-
-// Returns who a title is for, or none if it would come through an excluded definition. Those past
-// its home only supply the address, and their filters are for other copies.
-fn Resolver.title_audience(
-  edit self,
-  key: Key,
-  home: Int,
-  reference: Attribute,
-  scope: ScopeId,
-) -> Audience? {
-  start = @audience(reference.site, scope)
-  var passed = copy start, audience = copy start
-  for at, definition in key.definitions {
-    if not @pass_through(definition, key.name_of(at, reference), edit passed) { return none }
-    if at == home { audience = passed }
-  }
-
-  for at, edit viewpoint in audience.viewpoints {
-    viewpoint.scope =
-      title_scope(@keys, start.viewpoints.get(at)?.scope else scope, viewpoint.scope)
-  }
-
-  audience
-}
-
-// Returns the topic that a key leads to. A key from another branch leads to that branch's copy of
-// the file, whose first kept topic may not be the user's.
-fn Resolver.find_key_topic(edit self, address: Str, home: Filters, user: Filters) -> Id {
-  @library.find_optional_topic(address, if @library.has_all(user, home) { user } else { home })
-}
-
 // Returns none if there's no title for the element to show. Fails if that's the topic's fault.
-fn Resolver.take_title(
-  edit self,
-  edit user: Piece,
-  key: Key,
-  linked: LinkedTopic,
-  reference: Attribute,
-  scope: ScopeId,
-) -> List<xml.Node>? {
-  claim if is_own_key(@keys, key, scope) { uses_only_own_keys(@keys, scope) }
-  claim user.content.context == (old user).content.context
+fn Resolver.take_title(edit self, use: TextUse, linked: LinkedTopic) -> KeyText? {
+  claim if is_own_key(@keys, use.key, use.scope) { uses_only_own_keys(@keys, use.scope) }
 
-  home = key.definitions[linked.home]
-  audience = try @title_audience(key, linked.home, reference, scope)
-  id = @find_key_topic(linked.address, home.filters(), reference.site.context.filters)
-  inner_scope = title_scope(@keys, scope, home.place.scope)
-  var start = Site { id, context: Context { scope: inner_scope, filters: audience.filters } }
+  user = use.reference.site
+  owner = use.key.definitions[linked.owner_at]
+  audience = try @title_audience(use, linked)
+  id = @find_titled_topic(linked.address, owner.filters(), user.context.filters)
+  scope = title_scope(@keys, use.scope, owner.place.scope)
+  var start = Site { id, context: Context { scope, filters: audience.filters } }
   start.set_text_viewpoints(audience.viewpoints)
 
   // If it borrows a range of topics, only the first has its address.
@@ -315,19 +278,57 @@ fn Resolver.take_title(
       continue
     }
 
-    var target = Target.of_link(title, inner_scope, audience.filters)
+    var target = Target.of_link(title, scope, audience.filters)
     target.context.topic = topic.content.id
-    through = route_through(key.definitions) + lenders
-    step = Step { source: reference.site.id, attribute: "keyref", target, through }
-    var site = try @follow(reference.site, step)
+    through = route_through(use.key.definitions) + lenders
+    step = Step { source: user.id, attribute: "keyref", target, through }
+    var site = try @follow(user, step)
     site.set_text_viewpoints(audience.viewpoints)
+    var text = @flatten_holder(site, linked.owner_at, skips_blank: true) else continue
+    text.is_title = true
 
     // A topic often declares namespaces that its title has no use for.
-    var declared = copy user
-    text = @flatten_key_text(site, edit declared, skips_blank: true) else continue
-    user.add_missing(declared.attributes.filter(each => xml.uses_namespace(text, each.name)))
+    text.namespaces.retain(each => xml.uses_namespace(text.nodes, each.name))
     return text
   }
 
   fail Unresolved { reason: "{@library.describe(id)} has no title" }
+}
+
+// Returns who a title is for, or none if it would come through an excluded definition. Those past
+// the topic's owner only supply the address, and their filters are for other copies.
+fn Resolver.title_audience(edit self, use: TextUse, linked: LinkedTopic) -> Audience? {
+  first = @first_audience(use)
+  var passed = copy first, audience = copy first
+  for at in 0..use.key.definitions.size {
+    if not @pass_through(use, at, edit passed) { return none }
+    if at == linked.owner_at { audience = passed }
+  }
+
+  for at, edit viewpoint in audience.viewpoints {
+    user_scope = first.viewpoints.get(at)?.scope else use.scope
+    viewpoint.scope = title_scope(@keys, user_scope, viewpoint.scope)
+  }
+
+  audience
+}
+
+// Returns the scope for the keys in a title.
+fn title_scope(space: KeySpace, user_scope: ScopeId, owner_scope: ScopeId) -> ScopeId {
+  claim result
+    == if keys.encloses(space, owner_scope, user_scope) { user_scope } else { owner_scope }
+
+  if space.is_within(user_scope, owner_scope) { user_scope } else { owner_scope }
+}
+
+// A key from another branch leads to that branch's copy of the file, whose first kept topic may not
+// be the user's.
+fn Resolver.find_titled_topic(
+  edit self,
+  address: Str,
+  owner_filters: Filters,
+  user_filters: Filters,
+) -> Id {
+  is_in_branch = @library.has_all(user_filters, owner_filters)
+  @library.find_optional_topic(address, if is_in_branch { user_filters } else { owner_filters })
 }

@@ -3,7 +3,7 @@
 part of resolver
 
 // What an element shows for a key that's defined in a scope or a branch that the element isn't in.
-type Excerpt { use: TextUse, shown: KeyText? }
+type PossibleCut { use: TextUse, shown: KeyText? }
 
 fn Resolver.is_in_branch_of(self, use: TextUse, definition: Definition) -> Bool {
   @library.has_all(use.reference.site.context.filters, definition.filters())
@@ -22,9 +22,9 @@ fn Resolver.may_cut(self, use: TextUse, at: Int) -> Bool {
     )
 }
 
-fn Resolver.note_excerpt(edit self, use: TextUse, shown: KeyText?) {
+fn Resolver.note_possible_cut(edit self, use: TextUse, shown: KeyText?) {
   for at in 0..use.key.definitions.size {
-    if @may_cut(use, at) { return @excerpts.push(Excerpt { use, shown }) }
+    if @may_cut(use, at) { return @possible_cuts.push(PossibleCut { use, shown }) }
   }
 }
 
@@ -40,54 +40,53 @@ fn Resolver.warn_of_cuts(edit self, cuts: [Cut]) {
 }
 
 fn find_cuts(resolver: Resolver) -> List<Cut> {
-  if resolver.excerpts.is_empty() or resolver.problems.has_error { return [] }
+  if resolver.possible_cuts.is_empty() or resolver.problems.has_error { return [] }
   var scratch = resolver.scratch(), cuts = List<Cut>()
-  for excerpt in resolver.excerpts {
-    if find_cut(edit scratch, excerpt) is some(definition) {
-      cuts.push(Cut { element: excerpt.use.reference.site.id, definition })
+  for possible in resolver.possible_cuts {
+    if find_cut(edit scratch, possible.use, possible.shown) is some(definition) {
+      cuts.push(Cut { element: possible.use.reference.site.id, definition })
     }
   }
 
   cuts
 }
 
-fn find_cut(edit scratch: Resolver, excerpt: Excerpt) -> Id? {
-  use = excerpt.use
-
+// Returns the definition whose filters keep more than is shown, if any does.
+fn find_cut(edit scratch: Resolver, use: TextUse, shown: KeyText?) -> Id? {
   // A link through an excluded definition is meant to get only an address.
-  if excerpt.shown is none
-      and scratch.title_audience(use.key, 0, use.reference, use.scope) is none {
-    return none
-  }
+  if shown is none and scratch.has_excluded_definition(use) { return none }
 
   for at, definition in use.key.definitions {
-    if excerpt.shown is some(shown) and not shown.is_title and shown.source < at { break }
+    if shown is some(text) and not text.is_title and text.definition_at < at { break }
     if not scratch.may_cut(use, at) { continue }
     whole = uncut_text(edit scratch, use, at) else continue
 
     // A definition that only passes the text on has a say in it if it has a filter of its own.
-    has_say =
-      whole.source == at or (whole.source > at and not scratch.is_in_branch_of(use, definition))
-    if has_say and whole.nodes != (excerpt.shown?.nodes else []) { return definition.id }
+    has_say = whole.definition_at == at
+      or (whole.definition_at > at and not scratch.is_in_branch_of(use, definition))
+    if has_say and whole.nodes != (shown?.nodes else []) { return definition.id }
   }
 
   none
 }
 
 // Returns what a key would give from this definition on, to an element under just its filters. From
-// past the topic's home, a title still counts as that home's.
+// past the topic's owner, a title still counts as that owner's.
 fn uncut_text(edit scratch: Resolver, use: TextUse, at: Int) -> KeyText? {
-  context = Context { scope: use.scope, filters: use.key.definitions[at].filters() }
-  site = Site { id: use.reference.site.id, context }
-  rest = TextUse {
-    ..use,
-    key: Key { ..use.key, definitions: use.key.definitions[at..] },
-    reference: Attribute { name: "keyref", value: use.key.name_of(at, use.reference), site },
-    titled: use.titled.map(linked => LinkedTopic { ..linked, home: max(linked.home - at, 0) }),
-  }
-
   forget_problems(edit scratch)
-  var element = Piece { name: "", attributes: [], content: site }
-  text = try (scratch.text_for(edit element, rest) catch _ { none })
-  KeyText { ..text, source: if text.is_title { (try use.titled).home } else { at + text.source } }
+  text = try (scratch.text_for(use.starting_at(at)) catch _ { none })
+  definition_at = if text.is_title { (try use.titled).owner_at } else { at + text.definition_at }
+  KeyText { ..text, definition_at }
+}
+
+// Returns this use as if it named one of its key's definitions, and had only that one's filters.
+fn TextUse.starting_at(self, at: Int) -> TextUse {
+  context = Context { scope: @scope, filters: @key.definitions[at].filters() }
+  site = Site { id: @reference.site.id, context }
+  TextUse {
+    ..self,
+    key: Key { ..@key, definitions: @key.definitions[at..] },
+    reference: Attribute { name: "keyref", value: @key.name_of(at, @reference), site },
+    titled: @titled.map(linked => LinkedTopic { ..linked, owner_at: max(linked.owner_at - at, 0) }),
+  }
 }

@@ -35,7 +35,7 @@ type Resolver {
   guests: Guests = Guests {},
   omissions: Omissions = Omissions {},
   outsiders: Outsiders = Outsiders {},
-  excerpts: List<Excerpt> = [],
+  possible_cuts: List<PossibleCut> = [],
   unpublished_topics: Map<Text, Unpublished> = Map(),  // These are keyed by their addresses.
   unscoped_ditavalrefs: List<(Piece, Place)> = [],  // These haven't been checked for a prefix yet.
   problems: Problems = Problems(),
@@ -172,7 +172,13 @@ fn Draft.finish(take self, survey: Resolver?, cuts: [Cut]) -> Outcome {
 
 // Returns a copy in which to try things out. Its problems are never reported.
 fn Resolver.scratch(self) -> Resolver {
-  Resolver { ..self, omissions: Omissions {}, excerpts: [], problems: Problems(), explored: Set() }
+  Resolver {
+    ..self,
+    omissions: Omissions {},
+    possible_cuts: [],
+    problems: Problems(),
+    explored: Set(),
+  }
 }
 
 // One runaway mustn't cut the next search short.
