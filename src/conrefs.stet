@@ -27,6 +27,11 @@ fn Piece.attribute(self, name: Str) -> read Attribute? {
 // Returns every element that went into a piece, from the one that it replaces to the last lender.
 fn Piece.route(self) -> List<Id> { @borrowed_through + [@content.id] }
 
+// Returns the same, or nothing if the piece doesn't borrow.
+fn Piece.borrowed_route(self) -> List<Id> {
+  if @borrowed_through.is_empty() { [] } else { @route() }
+}
+
 // Returns the element whose place a piece takes, which is its own unless it's borrowed.
 fn Piece.written_at(self) -> Id { @borrowed_through.first() else @content.id }
 

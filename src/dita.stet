@@ -158,21 +158,32 @@ fn Cascade.format_of(self, href: Str) -> Text? {
   if extension == "xml" { "dita" } else { extension }
 }
 
-// Returns what an element that's directly in keywords counts as: keyword, term or indexterm.
-pub fn keyword_kind(name: Str, attributes: [xml.Attribute]) -> Text {
-  if name == "indexterm" or has_class(attributes, "topic/indexterm") { return "indexterm" }
+// What an element that's directly in keywords counts as, whatever its name.
+pub type KeywordKind = keyword | term | indexterm
+
+pub fn keyword_kind(name: Str, attributes: [xml.Attribute]) -> KeywordKind {
+  if name == "indexterm" or has_class(attributes, "topic/indexterm") { return :indexterm }
   is_term = name is "term" | "abbreviated-form" or has_class(attributes, "topic/term")
-  if is_term { "term" } else { "keyword" }
+  if is_term { :term } else { :keyword }
 }
 
-// How an empty element with a keyref takes its text from the key. `sources` are paths inside the
-// definition's topicmeta, best first. `wrapper` is the child element that has to hold the text.
-pub table KeyTextUsage | sources: Str                              | wrapper: Str? {
-  phrase               | "keywords/keyword keywords/term linktext navtitle" | none
-  xref                 | "linktext keywords/keyword keywords/term navtitle" | none
-  link                 | "linktext keywords/keyword keywords/term navtitle" | "linktext"
-  image                | "linktext keywords/keyword keywords/term" | "alt"
-  no_text              | ""                                        | none
+// An element that can hold a key's text, and the path from the definition to its parent. It's known
+// by its kind if it has one here, and otherwise by its name.
+pub table TextHolder | parent_path: Str     | keyword_kind: KeywordKind? {
+  keyword            | "topicmeta/keywords" | :keyword
+  term               | "topicmeta/keywords" | :term
+  linktext           | "topicmeta"          | none
+  navtitle           | "topicmeta"          | none
+}
+
+// How an empty element with a keyref takes its text from the key. The best of the `holders` comes
+// first. `wrapper` is the child element that the text has to be put in.
+pub table KeyTextUsage | holders: [TextHolder]                   | wrapper: Str? {
+  phrase               | [:keyword, :term, :linktext, :navtitle] | none
+  xref                 | [:linktext, :keyword, :term, :navtitle] | none
+  link                 | [:linktext, :keyword, :term, :navtitle] | "linktext"
+  image                | [:linktext, :keyword, :term]            | "alt"
+  no_text              | []                                      | none
 }
 
 pub fn KeyTextUsage.takes_title(self) -> Bool { self is :phrase | :xref | :link }

@@ -199,13 +199,13 @@ fn Resolver.find_key_text(edit self, use: TextUse, left_out: Set<Id>) -> TextSou
     context = Context { scope: definition.place.scope, filters: audience.filters }
     var start = Site { id: definition.piece.content.id, context }
     start.set_text_viewpoints(audience.viewpoints)
-    for path in use.usage.sources.words() {
-      (element, lenders) = @descendant(start, "topicmeta/{path}", left_out) else continue
+    for holder in use.usage.holders {
+      found = @find_holder(start, holder.parent_path, holder, left_out) else continue
       step = Step {
         source: use.reference.site.id,
         attribute: "keyref",
-        target: Target.of_link(element, definition.place.scope, audience.filters),
-        through: route_through(use.key.definitions[..at + 1]) + lenders,
+        target: Target.of_link(found.element, definition.place.scope, audience.filters),
+        through: route_through(use.key.definitions[..at + 1]) + found.lenders,
       }
 
       return TextSource { step, viewpoints: audience.viewpoints, definition_at: at }
@@ -215,38 +215,60 @@ fn Resolver.find_key_text(edit self, use: TextUse, left_out: Set<Id>) -> TextSou
   none
 }
 
-// Returns the first kept element at a path such as a/b/c, and the route of any borrowing on the
-// way.
-fn Resolver.descendant(edit self, parent: Site, path: Str, left_out: Set<Id>) -> (Id, List<Id>)? {
+// `lenders` is the route of any borrowing on the way to the element.
+type FoundHolder { element: Id, lenders: List<Id> = [] }
+
+// Walks down a path such as a/b, and returns the first holder of this kind in an element at its
+// end.
+fn Resolver.find_holder(
+  edit self,
+  parent: Site,
+  path: Str,
+  holder: TextHolder,
+  left_out: Set<Id>,
+) -> FoundHolder? {
   claim uses_only_own_keys(@keys, parent.context.scope)
+
+  if path.is_empty() {
+    return FoundHolder { element: try @child_holder(parent, holder, left_out) }
+  }
 
   (name, rest) = path.cut('/')
   for id in @library.child_ids(parent.id) {
-    if name is not "keyword" | "term" and @library.element(id).name != name { continue }
+    if @library.element(id).name != name { continue }
     if left_out.has(id) or @library.excludes(id, parent.context.filters) { continue }
-    if name is "keyword" | "term" and @keyword_kind(parent.child(id)) != name { continue }
-    below = rest else return (id, [])
     for part in @expand(parent.child(id)) {
       :piece(piece) = part else continue
-      (found, lenders) = @descendant(piece.content, below, left_out) else continue
-      return (
-        found,
-        if piece.borrowed_through.is_empty() { lenders } else { piece.route() + lenders },
-      )
+      found = @find_holder(piece.content, rest else "", holder, left_out) else continue
+      return FoundHolder { ..found, lenders: piece.borrowed_route() + found.lenders }
     }
   }
 
   none
 }
 
+// Returns an element's first kept child that's this kind of holder.
+fn Resolver.child_holder(edit self, parent: Site, holder: TextHolder, left_out: Set<Id>) -> Id? {
+  claim uses_only_own_keys(@keys, parent.context.scope)
+
+  for id in @library.child_ids(parent.id) {
+    if holder.keyword_kind is none and @library.element(id).name != holder.name { continue }
+    if left_out.has(id) or @library.excludes(id, parent.context.filters) { continue }
+    kind = holder.keyword_kind else return id
+    if @keyword_kind(parent.child(id)) == kind { return id }
+  }
+
+  none
+}
+
 // Returns what an element of keywords counts as. If only a class could tell, it may borrow one.
-fn Resolver.keyword_kind(edit self, site: Site) -> Text {
+fn Resolver.keyword_kind(edit self, site: Site) -> KeywordKind {
   claim uses_only_own_keys(@keys, site.context.scope)
 
   element = @library.element(site.id)
   written = dita.keyword_kind(element.name, element.attributes)
   is_known =
-    written != "keyword" or element.name == "keyword" or element.attribute("class") is not none
+    written != :keyword or element.name == "keyword" or element.attribute("class") is not none
   if is_known { return written }
   parts = @expand(site)
   some(:piece(piece)) = parts.first() else return written
@@ -270,7 +292,6 @@ fn Resolver.take_title(edit self, use: TextUse, linked: LinkedTopic) -> KeyText?
   :piece(topic) = (try parts.first())
     else fail Unresolved { reason: "a filter excludes {@library.describe(id)}" }
 
-  lenders = if topic.borrowed_through.is_empty() { [] } else { topic.route() }
   element = @library.element(topic.content.id)
   for child in element.children {
     :element(title) = child else continue
@@ -280,7 +301,7 @@ fn Resolver.take_title(edit self, use: TextUse, linked: LinkedTopic) -> KeyText?
 
     var target = Target.of_link(title, scope, audience.filters)
     target.context.topic = topic.content.id
-    through = route_through(use.key.definitions) + lenders
+    through = route_through(use.key.definitions) + topic.borrowed_route()
     step = Step { source: user.id, attribute: "keyref", target, through }
     var site = try @follow(user, step)
     site.set_text_viewpoints(audience.viewpoints)

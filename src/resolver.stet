@@ -1,6 +1,6 @@
 // Flattens a root map into one document, in which each reference to a map or a topic holds what
 // it refers to.
-import ./dita { Cascade, KeyTextUsage }
+import ./dita { Cascade, KeyTextUsage, KeywordKind, TextHolder }
 import ./keys { KeySpace, ScopeId }
 import ./library { Element, Fate, Filter, Filters, Id, Library, Original, Unresolved }
 import ./problems { Problems }
