@@ -56,11 +56,6 @@ fn Place.for_submap_of(self, piece: Piece) -> Place {
   if @has_keydef(piece) and @host is none { Place { ..self, host: @scope } } else { self }
 }
 
-// Returns the same for a keyref, whose key has given the element this cascade.
-fn Place.for_keyed_submap_of(self, piece: Piece, cascade: Cascade) -> Place {
-  Place { ..self, cascade, is_behind_key: true }.for_submap_of(piece)
-}
-
 // The address of a topic or a submap, and the href or keyref that gave it.
 type Link { reference: Attribute, address: Text, key: Key? = none }
 
@@ -316,31 +311,65 @@ fn Resolver.publish_target(
   }
 
   written = copy piece
-  has_keyref = piece.attribute("keyref") is not none
-  link = @resolve_link(edit piece, place) else return []
-  cascade = inherited.enter(piece.name, piece.plain_attributes())
-  match cascade.role(link.address) {
-    :topic => {
+  match @resolve_referent(edit piece, place, inherited) {
+    :topic(link) => {
       // The topic is resolved for the scope that uses it, wherever its key was defined.
       @mark_scope(edit piece, place.scope)
       @publish_topic(link, place.scope)
     }
-    :submap if has_keyref => {
-      if not @may_bring_map(link, place.scope) { return [] }
-      later = place.for_keyed_submap_of(piece, cascade)
+    :keyed_submap(link, later) => {
       @guests.enter(later)
       @publish(@outline_submap(piece, link, later), later)
     }
-    :link_only if cascade.is_topic(link.address) => {
+    :link_only(link, cascade) if cascade.is_topic(link.address) => {
       @note_unpublished(link.address, link.reference.site)
       []
     }
-    :link_only => {
+    :link_only(link, cascade) => {
       @warn_if_hindered(written, link, cascade, inherited)
       []
     }
-    :submap => []
+    :nothing => []
   }
+}
+
+// What an element of a map brings in, once the keys are known. A submap that's named by its href is
+// in the outline already, so it counts as nothing.
+type Referent =
+  | topic(Link)
+  | keyed_submap(Link, Place)  // The place is the one from which to outline it.
+  | link_only(Link, Cascade)
+  | nothing
+
+// Replaces an element's keyref, if it has one, with its key's address.
+fn Resolver.resolve_referent(
+  edit self,
+  edit piece: Piece,
+  place: Place,
+  inherited: Cascade,
+) -> Referent {
+  has_keyref = piece.attribute("keyref") is not none
+  link = @resolve_link(edit piece, place) else return :nothing
+  cascade = inherited.enter(piece.name, piece.plain_attributes())
+  match cascade.role(link.address) {
+    :topic => :topic(link)
+    :link_only => :link_only(link, cascade)
+    :submap => {
+      if not has_keyref or not @may_bring_map(link, place.scope) { return :nothing }
+      :keyed_submap(link, Place { ..place, cascade, is_behind_key: true }.for_submap_of(piece))
+    }
+  }
+}
+
+fn Resolver.resolve_link(edit self, edit piece: Piece, place: Place) -> Link? {
+  keyref: Attribute? = copy piece.attribute("keyref")
+  if keyref is some(reference)
+      and @apply_key(edit piece, reference, place.scope, place.purpose()) is some(key) {
+    address = (try piece.attribute("href")).value
+    return Link { reference, address, key }
+  }
+
+  Link.direct(try piece.attribute("href"))
 }
 
 // Warns of a reference that's left out only for a format or a scope that it or its key inherits.
@@ -391,17 +420,6 @@ fn Resolver.publish_topic(edit self, link: Link, scope: ScopeId) -> List<xml.Nod
   topic = @open(link, scope, wants_map: false) else return []
   nodes = @flatten_content(topic)
   if nodes.is_empty() { [] } else { [xml.pack(nodes)] }
-}
-
-fn Resolver.resolve_link(edit self, edit piece: Piece, place: Place) -> Link? {
-  keyref: Attribute? = copy piece.attribute("keyref")
-  if keyref is some(reference)
-      and @apply_key(edit piece, reference, place.scope, place.purpose()) is some(key) {
-    address = (try piece.attribute("href")).value
-    return Link { reference, address, key }
-  }
-
-  Link.direct(try piece.attribute("href"))
 }
 
 fn Resolver.open(edit self, link: Link, scope: ScopeId?, wants_map: Bool) -> Site? {

@@ -133,13 +133,13 @@ fn survey_branch(edit survey: Resolver, branch: Branch) -> Bool {
 
 fn survey_target(edit survey: Resolver, written: Piece, place: Place, inherited: Cascade) -> Bool {
   var piece = written
-  link = survey.resolve_link(edit piece, place) else return false
-  cascade = inherited.enter(piece.name, piece.plain_attributes())
-  role = cascade.role(link.address)
-  if role != :submap or written.attribute("keyref") is none { return role == :topic }
-
-  later = place.for_keyed_submap_of(piece, cascade)
-  if not survey.omissions.needs_outline(link.address, later) { return false }
-  submap = survey.outline_submap(piece, link, later)
-  survey_entries(edit survey, submap)
+  match survey.resolve_referent(edit piece, place, inherited) {
+    :topic(_) => true
+    :keyed_submap(link, later) => {
+      if not survey.omissions.needs_outline(link.address, later) { return false }
+      submap = survey.outline_submap(piece, link, later)
+      survey_entries(edit survey, submap)
+    }
+    :link_only(_, _) | :nothing => false
+  }
 }
