@@ -16,7 +16,6 @@ type Guests {
   // Where the manual includes each map, or each branch that has an id, and where any part of a map.
   wholes: Map<Original, Set<ScopeId>> = Map(),
   parts: Map<Original, Set<ScopeId>> = Map(),
-  maps_with_chapters: Set<Original> = Set(),  // Only a survey finds these.
   first_uses: Map<GuestUse, Mention> = Map(),
 }
 
@@ -60,7 +59,7 @@ fn Guests.note_inclusion(edit self, piece: Piece, place: Place, library: Library
 }
 
 fn Guests.note_late_rival(edit self, winner: Definition, rival: Place) {
-  if winner.place.host is not none and rival.host is none and not rival.is_surveyed {
+  if winner.place.host is not none and rival.host is none {
     @ousted.get_or_insert(winner.originals, Set()).add(rival.scope)
   }
 }
@@ -187,9 +186,9 @@ fn Resolver.needs_keyscope(self, guest: Definition, chapter: ScopeId, own: keys.
 
 // Returns true if a guest came from a map with chapters, which only excluded references include.
 // That's another product's, even if they're around this one.
-fn Resolver.is_left_out(self, guest: Definition, survey: Resolver) -> Bool {
+fn Resolver.is_left_out(self, guest: Definition, survey: Survey) -> Bool {
   @guests.inclusions(guest, @keys).is_empty()
-    and guest.place.named_maps.any(map => survey.guests.maps_with_chapters.has(map.whole))
+    and guest.place.named_maps.any(map => survey.maps_with_chapters.has(map.whole))
 }
 
 // Returns why a use of a guest is refused, if it is.
@@ -214,17 +213,27 @@ fn Resolver.intrusion(
   reason
 }
 
-// This has to come last, since a definition's home may be later in the manual than its use. A use
-// has to pass both with and without the excluded references, so that they never lift a refusal.
-fn Resolver.reject_intruders(edit self, survey: Resolver?) {
+// A use has to pass both with and without the excluded references, so that they never lift a
+// refusal.
+fn Resolver.refusal(
+  self,
+  use: GuestUse,
+  guest: Definition,
+  survey: Survey?,
+  edit space: KeySpace,
+) -> Text? {
+  surveyed = survey else return @intrusion(use, guest, edit space)
+  with_excluded = surveyed.resolver.intrusion(use, guest, edit space)
+  if with_excluded is not none { return with_excluded }
+  @intrusion(use, guest, edit space, is_left_out: @is_left_out(guest, surveyed))
+}
+
+// This has to come last, since a definition's home may be later in the manual than its use.
+fn Resolver.reject_intruders(edit self, survey: Survey?) {
   if @guests.first_uses.is_empty() { return }
   var space = copy @keys
   for use, mention in copy @guests.first_uses {
-    guest = mention.guest
-    is_left_out = survey is some(surveyed) and @is_left_out(guest, surveyed)
-    reason = survey?.intrusion(use, guest, edit space)
-      else @intrusion(use, guest, edit space, is_left_out)
-      else continue
+    reason = @refusal(use, mention.guest, survey, edit space) else continue
     @reject(mention.source, mention.attribute, reason)
   }
 }

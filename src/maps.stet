@@ -33,7 +33,6 @@ type Place {
   map_depth: Int = 0,
   cascade: Cascade = Cascade {},
   is_behind_key: Bool = false,
-  is_surveyed: Bool = false,  // It's seen with no filter, only for the maps that it includes.
   brought_by: ReferrerId? = none,  // The last reference on the way here, to a map or to content.
   host: ScopeId? = none,  // If its map is here only because a keydef names it, that keydef's scope.
   named_maps: List<NamedMap> = [],  // What that keydef names, and then each keydef on the way here.
@@ -91,8 +90,8 @@ fn Resolver.outline(edit self, site: Site, place: Place) -> List<Entry> {
     return [:awaits_keys(site.in_scope(scope), later)]
   }
 
-  parts = if place.is_surveyed { expanded } else { @apply_ditavalrefs(expanded) }
-  @omissions.note_parts(site, place, parts, @library)
+  parts = if @job is :surveying(_) { expanded } else { @apply_ditavalrefs(expanded) }
+  @job.note_parts(site, place, parts, @library)
   @warn_if_unpublished(site, parts)
   var entries = List<Entry>()
   for at, part in parts {
@@ -136,7 +135,7 @@ fn Resolver.outline_branch(edit self, piece: Piece, outer: Place) -> Branch {
   var submap = List<Entry>()
   if piece.attribute("href") is some(href) and piece.attribute("keyref") is none {
     referrer = place.for_submap_of(piece)
-    if cascade.role(href.value) == :submap and @omissions.needs_outline(href.value, referrer) {
+    if cascade.role(href.value) == :submap and @job.needs_outline(href.value, referrer) {
       submap = @outline_submap(piece, Link.direct(href), referrer)
     }
   }
@@ -249,7 +248,7 @@ fn Resolver.check_late_keys(edit self, names: Attribute, piece: Piece, place: Pl
     if @keys.look_up(place.scope, name) is some(winner) {
       definition = @definitions[winner.binding.definition]
       if definition.piece.route() == piece.route() { continue }
-      @guests.note_late_rival(definition, place)
+      if @job is :flattening(_) { @guests.note_late_rival(definition, place) }
     }
 
     @warn(names.site.id, "keys", "this is reached through a key, so it can't define keys")
@@ -274,7 +273,7 @@ fn Resolver.publish(edit self, take entries: List<Entry>, parent: Place) -> List
       }
       :awaits_keys(site, place) => {
         @guests.enter(place)
-        @omissions.note_borrower(site, place)
+        @job.note_borrower(site, place)
         nodes.append(@publish(@outline(site, place), place))
       }
       :leaf(node) => nodes.push(node)
@@ -291,7 +290,7 @@ fn Resolver.publish_branch(edit self, take branch: Branch) -> xml.Element {
   Branch { piece: written, outer, place, submap, children } = take branch
   var piece = written
   @guests.enter(place)
-  @omissions.note_reference(piece, place, outer.cascade)
+  @job.note_reference(piece, place, outer.cascade)
   var nodes = @publish_target(edit piece, place, outer.cascade)
   nodes.append(@publish(submap, place))
   nodes.append(@publish(children, place))

@@ -16,7 +16,7 @@ part key_links
 part key_text
 part key_text_cuts
 part guests
-part omissions
+part guests_survey
 part filtering
 part ditavalrefs
 part outsiders
@@ -29,11 +29,11 @@ pub data Outcome { document: xml.Element?, messages: List<Text> }
 
 type Resolver {
   library: Library,
+  job: Job = :flattening(Omissions {}),
   keys: KeySpace = KeySpace(),
   definitions: List<Frozen<Definition>> = [],
   last_order: Int = 0,  // The place in document order of the latest key or scope.
   guests: Guests = Guests {},
-  omissions: Omissions = Omissions {},
   outsiders: Outsiders = Outsiders {},
   possible_cuts: List<PossibleCut> = [],
   unpublished_topics: Map<Text, Unpublished> = Map(),  // These are keyed by their addresses.
@@ -155,7 +155,7 @@ fn resolve(take library: Library, root_address: Str, filter_paths: [Str]) -> Dra
   Draft { resolver, root, nodes }
 }
 
-fn Draft.finish(take self, survey: Resolver?, cuts: [Cut]) -> Outcome {
+fn Draft.finish(take self, survey: Survey?, cuts: [Cut]) -> Outcome {
   claim if result.document is not none {
     not (old self).resolver.problems.has_error and is_nothing_lost() and Problems.error never called
   }
@@ -171,14 +171,8 @@ fn Draft.finish(take self, survey: Resolver?, cuts: [Cut]) -> Outcome {
 }
 
 // Returns a copy in which to try things out. Its problems are never reported.
-fn Resolver.scratch(self) -> Resolver {
-  Resolver {
-    ..self,
-    omissions: Omissions {},
-    possible_cuts: [],
-    problems: Problems(),
-    explored: Set(),
-  }
+fn Resolver.scratch(self, take job: Job = :flattening(Omissions {})) -> Resolver {
+  Resolver { ..self, job, possible_cuts: [], problems: Problems(), explored: Set() }
 }
 
 // One runaway mustn't cut the next search short.
