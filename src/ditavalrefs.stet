@@ -58,6 +58,11 @@ fn Resolver.apply_ditavalref(edit self, take piece: Piece) -> Part? {
   :piece(piece)
 }
 
+// This is asked of every element of a map, and the only attribute that matters is the class.
+fn Piece.is_ditavalref(self) -> Bool {
+  dita.is_ditavalref(@name, if @attribute("class") is none { [] } else { @plain_attributes() })
+}
+
 fn Resolver.written_ditavalrefs(self, parent: Id) -> List<Id> {
   @library.child_ids(parent).filter(id => {
     element = @library.element(id)
@@ -71,9 +76,7 @@ fn Resolver.kept_ditavalrefs(edit self, parent: Site) -> List<(Id, Piece)> {
   for id in @written_ditavalrefs(parent.id) {
     parts = @expand_in_outline(parent.child(id)) catch NeedsKeys(_) { continue }
     for part in parts {
-      if part is :piece(piece) and dita.is_ditavalref(piece.name, piece.plain_attributes()) {
-        found.push((id, piece))
-      }
+      if part is :piece(piece) and piece.is_ditavalref() { found.push((id, piece)) }
     }
   }
 
@@ -90,7 +93,7 @@ fn Resolver.warn_of_dropped_ditavalrefs(edit self, borrower: Id, filters: Filter
 
 // Makes sure that a ditavalref in the output doesn't just seem to have been honored.
 fn Resolver.check_ditavalref(edit self, piece: Piece, place: Place) {
-  if not place.is_parent_set_apart { @unscoped_ditavalrefs.push((piece, place)) }
+  if not place.allows_prefix { @unscoped_ditavalrefs.push((piece, place)) }
   if piece.attribute("keyref") is some(keyref) {
     @warn(keyref.site.id, "keyref", "only an href can name a filter")
   }
@@ -101,14 +104,21 @@ fn Resolver.check_ditavalref(edit self, piece: Piece, place: Place) {
   }
 }
 
-// Returns true if a branch with no keyscope of its own still shares its scope with no other. It may
-// be the root map, a map whose reference has a keyscope, or a bare reference to a map that has one.
-fn Resolver.is_set_apart(self, piece: Piece, outer: Place, submap: [Entry]) -> Bool {
-  if outer.joins_scope { return true }
+// Returns true if a ditavalref in this element may have a keyscope prefix or suffix, which takes a
+// branch that shares its scope with no other. That's one with a keyscope, a map whose reference has
+// one, the root map, or a bare reference to a map that has one.
+fn Resolver.allows_prefix(
+  self,
+  piece: Piece,
+  outer: Place,
+  scope: ScopeId,
+  submap: [Entry],
+) -> Bool {
+  if piece.has_keyscope() or outer.joins_scope { return true }
   if outer.map_depth == 0 and @library.element(piece.written_at()).parent is none { return true }
   is_submap_scoped = submap.any(entry => match entry {
-    :branch(branch) => branch.place.joins_scope
-    :awaits_keys(_, place) => place.joins_scope
+    :branch(branch) => branch.piece.has_keyscope()
+    :awaits_keys(_, place) => place.scope != scope
     :metadata(_) | :leaf(_) => false
   })
 

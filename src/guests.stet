@@ -30,6 +30,11 @@ fn NamedMap.of(id: Id, keydef: Id, library: Library) -> NamedMap {
   }
 }
 
+// A definition has a host exactly if it's a guest.
+fn Definition.host(self) -> ScopeId? { @place.arrival.host }
+
+fn Definition.named_maps(self) -> [NamedMap] { @place.arrival.named_maps }
+
 fn map_of(id: Id, library: Library) -> Original { library.original(library.container(id)) }
 
 // A chapter needed a key, which was looked up from `scope`, and a guest won.
@@ -37,15 +42,15 @@ type GuestUse { name: Text, scope: ScopeId, chapter: ScopeId }
 type Mention { source: Id, attribute: Text, guest: Frozen<Definition> }
 
 fn Guests.enter(edit self, place: Place) {
-  @chapter = if place.host is none { place.scope } else { none }
+  @chapter = if place.arrival.host is none { place.scope } else { none }
 }
 
 fn Guests.note_definition(edit self, definition: Originals, place: Place) {
-  if place.host is none { @homes.get_or_insert(definition, Set()).add(place.scope) }
+  if place.arrival.host is none { @homes.get_or_insert(definition, Set()).add(place.scope) }
 }
 
 fn Guests.note_inclusion(edit self, piece: Piece, place: Place, library: Library) {
-  if place.host is not none { return }
+  if place.arrival.host is not none { return }
   id = piece.content.id
   element = library.element(id)
   if element.kind == :map or element.attribute("id") is not none {
@@ -59,7 +64,7 @@ fn Guests.note_inclusion(edit self, piece: Piece, place: Place, library: Library
 }
 
 fn Guests.note_late_rival(edit self, winner: Definition, rival: Place) {
-  if winner.place.host is not none and rival.host is none {
+  if winner.host() is not none and rival.arrival.host is none {
     @ousted.get_or_insert(winner.originals, Set()).add(rival.scope)
   }
 }
@@ -67,7 +72,7 @@ fn Guests.note_late_rival(edit self, winner: Definition, rival: Place) {
 fn Guests.note_uses(edit self, key: Key, reference: Attribute, scope: ScopeId, space: KeySpace) {
   chapter = @chapter else return
   for at, guest in key.definitions {
-    if guest.place.host is none { continue }
+    if guest.host() is none { continue }
     asked_in = if at == 0 { scope } else { key.definitions[at - 1].place.scope }
 
     // From inside that scope the chapter sees the same winner, and its own definitions too.
@@ -95,7 +100,7 @@ fn Guests.homes_of(self, guest: Definition, space: KeySpace) -> Inclusion? {
   from self
 
   // A key in one of its map's own scopes is known, by a qualified name, wherever that map is put.
-  levels = space.depth(guest.place.scope) - space.depth(try guest.place.host)
+  levels = space.depth(guest.place.scope) - space.depth(try guest.host())
   Inclusion { scopes: try @homes.get(guest.originals), levels }
 }
 
@@ -107,7 +112,7 @@ fn Guests.inclusions(self, guest: Definition, space: KeySpace) -> List<Inclusion
   var found = List<Inclusion>()
   homes = @homes_of(guest, space)
   if homes is some(inclusion) { found.push(inclusion) }
-  for map in guest.place.named_maps {
+  for map in guest.named_maps() {
     if @wholes.get(map.id) is some(scopes) {
       found.push(Inclusion { scopes })
     } else if homes is none and @parts.get(map.id) is some(scopes) {
@@ -133,20 +138,19 @@ fn Guests.is_own(
   chapter: ScopeId,
   space: KeySpace,
 ) -> Bool {
-  if rival.place.host is none { return true }
+  if rival.host() is none { return true }
   inclusions = @inclusions(rival, space)
   if not inclusions.is_empty() {
     return inclusions.all(each => each.is_around(chapter, space))
   }
 
   // A map that's named only for its keys is a product's own, unless it's named beside the guest's.
-  rival.place.host != guest.place.host
-    or rival.place.named_maps[0].named_in != guest.place.named_maps[0].named_in
+  rival.host() != guest.host() or rival.named_maps()[0].named_in != guest.named_maps()[0].named_in
 }
 
 // Returns true if a guest is out of place in a chapter, whatever else could have won there.
 fn Guests.is_intruder(self, guest: Definition, chapter: ScopeId, space: KeySpace) -> Bool {
-  host = guest.place.host else return false
+  host = guest.host() else return false
 
   // From outside its host, a guest is reached only by naming that scope.
   if not space.is_within(chapter, host) { return false }
@@ -176,7 +180,7 @@ fn Resolver.displaced(
 // Returns true if moving a guest's keydef isn't enough. Either the chapter's product has no scope
 // that sets it apart from that keydef, or its own definition would go on to win in the guest's.
 fn Resolver.needs_keyscope(self, guest: Definition, chapter: ScopeId, own: keys.Winner?) -> Bool {
-  if guest.place.host == chapter { return true }
+  if guest.host() == chapter { return true }
   winner = own else return false
   definition = @definitions[winner.binding.definition]
   @guests.inclusions(guest, @keys).any(inclusion => inclusion.any(@keys, home => {
@@ -188,7 +192,7 @@ fn Resolver.needs_keyscope(self, guest: Definition, chapter: ScopeId, own: keys.
 // That's another product's, even if they're around this one.
 fn Resolver.is_left_out(self, guest: Definition, survey: Survey) -> Bool {
   @guests.inclusions(guest, @keys).is_empty()
-    and guest.place.named_maps.any(map => survey.maps_with_chapters.has(map.whole))
+    and guest.named_maps().any(map => survey.maps_with_chapters.has(map.whole))
 }
 
 // Returns why a use of a guest is refused, if it is.

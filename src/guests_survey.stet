@@ -60,7 +60,12 @@ fn Job.note_reference(edit self, piece: Piece, place: Place, inherited: Cascade)
 // Returns false if a survey has already been through this map, from such a place.
 fn Job.needs_outline(edit self, address: Str, place: Place) -> Bool {
   :surveying(visits) = edit self else return true
-  visits.add(MapVisit { address, scope: place.scope, host: place.host, cascade: place.cascade })
+  visits.add(MapVisit {
+    address,
+    scope: place.scope,
+    host: place.arrival.host,
+    cascade: place.cascade,
+  })
 }
 
 // `resolver` has the manual's own keys, but in it the excluded references include their maps too.

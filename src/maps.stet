@@ -32,14 +32,25 @@ type Place {
   scope: ScopeId = keys.root_scope,
   map_depth: Int = 0,
   cascade: Cascade = Cascade {},
+  arrival: Arrival = Arrival {},
+
+  // A keyscope that's put here is another name for `scope`, and starts no new one. That's so for a
+  // map whose mapref has a keyscope, and for a borrower whose scope began while it awaited its key.
+  joins_scope: Bool = false,
+  // A ditavalref that's put here may have a keyscope prefix or suffix.
+  allows_prefix: Bool = false,
+}
+
+// How a part of a map came to be in the manual.
+type Arrival {
   is_behind_key: Bool = false,
   brought_by: ReferrerId? = none,  // The last reference on the way here, to a map or to content.
   host: ScopeId? = none,  // If its map is here only because a keydef names it, that keydef's scope.
   named_maps: List<NamedMap> = [],  // What that keydef names, and then each keydef on the way here.
+}
 
-  // If a mapref and its map both have a keyscope, those name one scope and not two.
-  joins_scope: Bool = false,
-  is_parent_set_apart: Bool = false,  // Its parent starts a scope, or is the whole manual.
+fn Place.behind_key(self) -> Place {
+  Place { ..self, arrival: Arrival { ..@arrival, is_behind_key: true } }
 }
 
 fn Place.has_keydef(self, piece: Piece) -> Bool {
@@ -52,7 +63,13 @@ fn Place.purpose(self) -> Purpose {
 
 // Returns the place from which the element that stands here refers to a submap.
 fn Place.for_submap_of(self, piece: Piece) -> Place {
-  if @has_keydef(piece) and @host is none { Place { ..self, host: @scope } } else { self }
+  var place = self
+  if @has_keydef(piece) and @arrival.host is none { place.arrival.host = @scope }
+  place
+}
+
+fn Piece.has_keyscope(self) -> Bool {
+  @attribute("keyscope") is some(names) and not names.value.is_blank()
 }
 
 // The address of a topic or a submap, and the href or keyref that gave it.
@@ -86,7 +103,7 @@ fn Resolver.outline(edit self, site: Site, place: Place) -> List<Entry> {
     scope =
       @enter_scope(site.id, if keyscope == dita.use_conref_target { "" } else { keyscope }, place)
     joins_scope = place.joins_scope or scope != place.scope
-    later = Place { ..place, scope, joins_scope, is_behind_key: true }
+    later = Place { ..place, scope, joins_scope }.behind_key()
     return [:awaits_keys(site.in_scope(scope), later)]
   }
 
@@ -123,29 +140,17 @@ fn Resolver.outline_branch(edit self, piece: Piece, outer: Place) -> Branch {
     scope = @enter_scope(names.site.id, names.value, outer)
   }
 
-  attributes = piece.plain_attributes()
-  cascade = outer.cascade.enter(piece.name, attributes)
-  joins_scope = piece.attribute("keyscope") is some(names) and not names.value.is_blank()
-  place = Place { ..outer, scope, cascade, joins_scope }
+  cascade = outer.cascade.enter(piece.name, piece.plain_attributes())
+  place = Place { ..outer, scope, cascade, joins_scope: false }
   @define_keys(piece, place, outer.cascade)
-  @guests.note_inclusion(piece, place, @library)
-  if dita.is_ditavalref(piece.name, attributes) { @check_ditavalref(piece, outer) }
+  @note_branch(piece, outer, place)
 
-  // An href beside a keyref is only a fallback, so it has to wait for the keys too.
   var submap = List<Entry>()
-  if piece.attribute("href") is some(href) and piece.attribute("keyref") is none {
-    referrer = place.for_submap_of(piece)
-    if cascade.role(href.value) == :submap and @job.needs_outline(href.value, referrer) {
-      submap = @outline_submap(piece, Link.direct(href), referrer)
-    }
+  if @direct_submap(piece, place) is some((link, referrer)) {
+    submap = @outline_submap(piece, link, referrer)
   }
 
-  is_parent_set_apart = joins_scope or @is_set_apart(piece, outer, submap)
-  var inside = Place { ..place, joins_scope: false, is_parent_set_apart }
-  if not piece.borrowed_through.is_empty() {
-    inside.brought_by = @outsiders.add_referrer(piece, place)
-  }
-
+  inside = @place_for_children(piece, outer, place, submap)
   element = @library.element(piece.content.id)
   var children = List<Entry>()
   for child in element.children {
@@ -158,25 +163,54 @@ fn Resolver.outline_branch(edit self, piece: Piece, outer: Place) -> Branch {
   Branch { piece, outer, place, submap, children }
 }
 
+// Tells the checks that aren't part of the outline about one of its elements.
+fn Resolver.note_branch(edit self, piece: Piece, outer: Place, place: Place) {
+  @guests.note_inclusion(piece, place, @library)
+  if piece.is_ditavalref() { @check_ditavalref(piece, outer) }
+}
+
+// Returns the link to a submap that's to be outlined now, and the place from which to do that. An
+// href beside a keyref is only a fallback, so it has to wait for the keys too.
+fn Resolver.direct_submap(edit self, piece: Piece, place: Place) -> (Link, Place)? {
+  href = try piece.attribute("href")
+  if piece.attribute("keyref") is not none { return none }
+  if place.cascade.role(href.value) != :submap { return none }
+  referrer = place.for_submap_of(piece)
+  if @job.needs_outline(href.value, referrer) { (Link.direct(href), referrer) } else { none }
+}
+
+fn Resolver.place_for_children(
+  edit self,
+  piece: Piece,
+  outer: Place,
+  place: Place,
+  submap: [Entry],
+) -> Place {
+  var inside = Place { ..place, allows_prefix: @allows_prefix(piece, outer, place.scope, submap) }
+  if not piece.borrowed_through.is_empty() {
+    inside.arrival.brought_by = @outsiders.add_referrer(piece, place)
+  }
+
+  inside
+}
+
 fn Resolver.outline_submap(edit self, referrer: Piece, link: Link, place: Place) -> List<Entry> {
   claim are_put_in(result, place.scope, place.map_depth + 1)
   claim @problems.has_error or is_anything_excluded() or not result.is_empty()
 
-  scope: ScopeId? = if place.is_behind_key { place.scope } else { none }
+  scope: ScopeId? = if place.arrival.is_behind_key { place.scope } else { none }
   submap = @open(link, scope, wants_map: true) else return []
-  named = NamedMap.of(submap.id, link.reference.site.id, @library)
-  brought_by = @outsiders.add_referrer(referrer, place)
+  var arrival = Arrival { ..place.arrival, brought_by: @outsiders.add_referrer(referrer, place) }
+  if place.has_keydef(referrer) {
+    arrival.named_maps.push(NamedMap.of(submap.id, link.reference.site.id, @library))
+  }
+
   @outline(submap, Place {
     ..place,
-    brought_by,
-    named_maps: if place.has_keydef(referrer) {
-      place.named_maps + [named]
-    } else {
-      place.named_maps
-    },
+    arrival,
     map_depth: place.map_depth + 1,
     cascade: Cascade { ..place.cascade, format: none },
-    joins_scope: place.joins_scope and @library.element(submap.id).kind == :map,
+    joins_scope: referrer.has_keyscope() and @library.element(submap.id).kind == :map,
   })
 }
 
@@ -194,7 +228,7 @@ fn Resolver.enter_scope(edit self, id: Id, keyscope: Str, outer: Place) -> Scope
     }
 
   first_name = keyscope.words().first() else return outer.scope
-  if outer.is_behind_key {
+  if outer.arrival.is_behind_key {
     if not outer.joins_scope {
       @reject(id, "keyscope", "this is reached through a key, so it can't start a scope")
     }
@@ -215,7 +249,7 @@ fn Resolver.enter_scope(edit self, id: Id, keyscope: Str, outer: Place) -> Scope
 
 fn Resolver.define_keys(edit self, piece: Piece, place: Place, inherited: Cascade) {
   // Unless it comes too late, an element defines each of its keys, at its own place.
-  claim if piece.attribute("keys") is some(names) and not place.is_behind_key {
+  claim if piece.attribute("keys") is some(names) and not place.arrival.is_behind_key {
     @definitions.size == (old @definitions).size + 1
       and @definitions[@definitions.size - 1].place == place
       and every name in names.value.words().list() {
@@ -228,7 +262,7 @@ fn Resolver.define_keys(edit self, piece: Piece, place: Place, inherited: Cascad
   names = piece.attribute("keys") else return
   originals = piece.route().map(id => @library.original(id))
   @guests.note_definition(originals, place)
-  if place.is_behind_key { return @check_late_keys(names, piece, place) }
+  if place.arrival.is_behind_key { return @check_late_keys(names, piece, place) }
   binding = keys.Binding { position: @next_position(place), definition: @definitions.size }
   @definitions.push(Frozen.of(Definition {
     id: names.site.id,
@@ -355,7 +389,7 @@ fn Resolver.resolve_referent(
     :link_only => :link_only(link, cascade)
     :submap => {
       if not has_keyref or not @may_bring_map(link, place.scope) { return :nothing }
-      :keyed_submap(link, Place { ..place, cascade, is_behind_key: true }.for_submap_of(piece))
+      :keyed_submap(link, Place { ..place, cascade }.behind_key().for_submap_of(piece))
     }
   }
 }

@@ -18,7 +18,7 @@ type Viewpoint { filters: Filters, scope: ScopeId }
 type Origin { brought_by: ReferrerId?, passed: Filters }
 
 fn Definition.origin(self) -> Origin {
-  Origin { brought_by: @place.brought_by, passed: @filters() }
+  Origin { brought_by: @place.arrival.brought_by, passed: @filters() }
 }
 
 fn Origin.untried(self, filters: Filters, library: Library) -> List<Filter> {
@@ -37,7 +37,7 @@ type Outsiders {
 }
 
 fn Outsiders.add_referrer(edit self, piece: Piece, place: Place) -> ReferrerId {
-  @referrers.push(Referrer { route: piece.route(), brought_by: place.brought_by })
+  @referrers.push(Referrer { route: piece.route(), brought_by: place.arrival.brought_by })
   ReferrerId.at(@referrers, @referrers.size - 1)
 }
 
