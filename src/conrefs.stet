@@ -205,7 +205,7 @@ fn hand_over(edit parts: List<Part>, borrower: Piece, lent_name: Str) {
 fn Resolver.content_reference(edit self, borrower: Piece) -> Step? {
   claim fails Unresolved or fails Cycle or is_nothing_lost()
 
-  if borrower.attribute("conaction") is not none { return none }  // See warn_of_pushes.
+  if borrower.attribute("conaction") is not none { return none }  // See library_pushes.stet.
 
   site = borrower.content
   filters = site.context.filters
@@ -319,29 +319,4 @@ fn Resolver.check_type(edit self, borrower: Id, lender: Id) {
     @library.location(borrower),
     "<{name}> borrows from another type of element, {@library.describe(lender)}",
   )
-}
-
-// The first reference to a topic that isn't published, and the filters of every one.
-type Unpublished { source: Id, filterings: Set<Filters> = Set() }
-
-fn Resolver.note_unpublished(edit self, address: Str, reference: Site) {
-  file = address.cut('#').0
-  edit topic = @unpublished_topics.get_or_insert(file, Unpublished { source: reference.id })
-  topic.filterings.add(reference.context.filters)
-}
-
-// A push changes another topic, so it matters even if its own is never published.
-fn Resolver.warn_of_pushes(edit self) {
-  for address, topic in copy @unpublished_topics {
-    @library.load_if_it_pushes(address, topic.filterings) catch e {
-      @problems.warn(
-        @library.location(topic.source),
-        "any push in this topic is missed: {e.reason}",
-      )
-    }
-  }
-
-  for id in @library.kept_pushes() {
-    @warn(id, "conaction", "pushing content isn't supported, so this is left as it is")
-  }
 }

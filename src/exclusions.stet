@@ -23,7 +23,7 @@ pub fn Library.manual_filter(edit self, path: Str) -> Filter {
 
 pub fn Library.branch_filter(edit self, address: Str, branch: Id, ditavalref: Id) -> Filter {
   filter = Filter { ditaval: @load_ditaval(@path_of(address)), branch, ditavalref }
-  @branch_filters[branch] = filter
+  @pushes.note_branch(branch, filter)
   filter
 }
 
@@ -162,27 +162,4 @@ pub fn Library.filtering_attribute(self, id: Id, filters: Filters) -> Text? {
   element.attributes.first_where(
     attribute => @listed(filters).any(filter => @ditavals[filter.ditaval].judges(attribute))
   )?.name
-}
-
-fn Library.note_use(edit self, root: Id, filters: Filters) {
-  if not @pushes.is_empty() { @files[@elements[root].file].filterings.add(filters) }
-}
-
-// Returns the elements with a conaction that are kept in some use of their file.
-pub fn Library.kept_pushes(self) -> List<Id> {
-  @pushes.filter(id => {
-    @file(id).filterings
-      .any(filters => @fate(id, @branch_filters_around(id) + @listed(filters)) is not :excluded(_))
-  })
-}
-
-fn Library.branch_filters_around(self, id: Id) -> List<Filter> {
-  var filters = if @element(id).parent is some(parent) {
-    @branch_filters_around(parent)
-  } else {
-    []
-  }
-
-  if @branch_filters.get(id) is some(own) { filters.push(own) }
-  filters
 }

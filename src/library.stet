@@ -8,6 +8,7 @@ import ./uri
 import ./xml
 
 part exclusions
+part library_pushes
 
 pub type Id = index of Library.elements
 type FileId = index of Library.files
@@ -35,9 +36,8 @@ type File {
   name: Text,
   address: Text,
   is_map: Bool,
-  original: FileId? = none,          // If it's a map, its first reading.
-  start: Int,                        // How many elements were stored before its own.
-  filterings: Set<Filters> = Set(),  // The filters of each use, which only pushes need.
+  original: FileId? = none,  // If it's a map, its first reading.
+  start: Int,                // How many elements were stored before its own.
 }
 
 type Stored { element: Frozen<Element>, file: FileId }
@@ -52,12 +52,11 @@ pub type Library {
   maps_by_real_path: Map<(Text, Text), FileId> = Map(),  // The keys are a folder and a file.
   topics: Map<(FileId, Text), List<Id>> = Map(),
   members: Map<(Id, Text), List<Id>> = Map(),  // These are keyed by the enclosing topic or map.
-  pushes: List<Id> = [],                       // The elements that have a conaction.
   ditavals: List<Ditaval> = [],
   ditavals_by_path: Map<Text, DitavalId> = Map(),
   filter_lists: List<List<Filter>> = [],
   filter_list_ids: Map<List<Filter>, FilterListId> = Map(),
-  branch_filters: Map<Id, Filter> = Map(),
+  pushes: Pushes = Pushes {},
 }
 
 // Both folders are absolute paths.
@@ -95,6 +94,13 @@ pub fn Library.describe(self, id: Id, attribute: Str = "id") -> Text {
   element = @element(id)
   shown = element.attributes.filter(each => each.name is "id" | "keys" or each.name == attribute)
   "{@location(id)} <{element.name}{shown.map(each => " {each.name}=\"{each.value}\"").join("")}>"
+}
+
+// Returns an element's start tag with only this attribute.
+pub fn Library.quote(self, id: Id, attribute: Str) -> Text {
+  element = @element(id)
+  value = element.attribute(attribute) else return "<{element.name}>"
+  "<{element.name} {attribute}=\"{value}\">"
 }
 
 // Respells an address that was written on this element.
@@ -140,7 +146,7 @@ fn Library.path_of(self, address: Str) -> Text {
 
 fn Library.locate(edit self, address: Str, filters: Filters) -> Id {
   root = @load(@path_of(address))
-  @note_use(root, filters)
+  @pushes.note_use(@elements[root].file, filters)
   fragment = uri.fragment(address)
   if fragment.is_empty() { return @first_of_excluded_topics(root, filters) else root }
   if @element(root).kind == :map { return @locate_member(root, fragment, filters) }
@@ -233,20 +239,6 @@ fn Library.locate_member(self, container: Id, name: Str, filters: Filters) -> Id
   @choose(@members.get((container, name)) else [], filters) else {
     place = "the <{@element(container).name}> at {@location(container)}"
     fail Unresolved { reason: "{place} has no element with the id \"{name}\"" }
-  }
-}
-
-// Adds a file's pushes to the list. One that's missing has none, and few files need parsing.
-pub fn Library.load_if_it_pushes(edit self, address: Str, filterings: Set<Filters>) {
-  path = uri.file_path(address, @map_folder)
-  if @by_path.get(path) is not some(:root(_)) and may_push(path) { _ = @load(path) }
-  some(:root(root)) = @by_path.get(path) else return
-  for filters in filterings { @note_use(root, filters) }
-}
-
-fn may_push(path: Str) -> Bool {
-  read_bytes(path).contains("conaction") catch e {
-    e.reason is not :missing | :is_folder | :not_folder
   }
 }
 
@@ -349,7 +341,7 @@ fn Library.store(
   @elements.push(Stored { element: Frozen.of(element), file })
   id = Id.at(@elements, @elements.size - 1)
   inner_container = if kind == :other { container } else { id }
-  if xml.value_of(source.attributes, "conaction") is not none { @pushes.push(id) }
+  @pushes.note_element(id, source.attributes)
 
   if xml.value_of(source.attributes, "id") is some(name) {
     if kind == :topic {

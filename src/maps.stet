@@ -355,7 +355,8 @@ fn Resolver.publish_target(
       @publish(@outline_submap(piece, link, later), later)
     }
     :link_only(link, cascade) if cascade.is_topic(link.address) => {
-      @note_unpublished(link.address, link.reference.site)
+      source = link.reference.site
+      @library.note_unpublished(link.address, source.id, source.context.filters)
       []
     }
     :link_only(link, cascade) => {

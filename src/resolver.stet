@@ -36,7 +36,6 @@ type Resolver {
   guests: Guests = Guests {},
   outsiders: Outsiders = Outsiders {},
   possible_cuts: List<PossibleCut> = [],
-  unpublished_topics: Map<Text, Unpublished> = Map(),  // These are keyed by their addresses.
   unscoped_ditavalrefs: List<(Piece, Place)> = [],  // These haven't been checked for a prefix yet.
   problems: Problems = Problems(),
   // The targets that were entered after a runaway was found.
@@ -165,7 +164,10 @@ fn Draft.finish(take self, survey: Survey?, cuts: [Cut]) -> Outcome {
   var resolver = take @resolver
   resolver.reject_intruders(survey)
   resolver.warn_of_cuts(cuts)
-  resolver.warn_of_pushes()
+  for warning in resolver.library.push_warnings() {
+    resolver.problems.warn(resolver.library.location(warning.element), warning.message)
+  }
+
   document = resolver.document(take @nodes, @root)
   Outcome { document, messages: resolver.problems.messages.keys() }
 }
@@ -217,7 +219,10 @@ fn Resolver.follow(edit self, site: Site, step: Step) -> Site? {
 
   if site.nesting >= max_nesting {
     reason = "reuse is nested more than {max_nesting} levels deep"
-    @problems.runaway(@library.location(site.id), "{@quote(site.id, step.attribute)}: {reason}")
+    @problems.runaway(
+      @library.location(site.id),
+      "{@library.quote(site.id, step.attribute)}: {reason}",
+    )
     return none
   }
 
@@ -241,15 +246,9 @@ fn Resolver.follow(edit self, site: Site, step: Step) -> Site? {
 }
 
 fn Resolver.reject(edit self, id: Id, attribute: Str, reason: Str) {
-  @problems.error(@library.location(id), "{@quote(id, attribute)}: {reason}")
+  @problems.error(@library.location(id), "{@library.quote(id, attribute)}: {reason}")
 }
 
 fn Resolver.warn(edit self, id: Id, attribute: Str, reason: Str) {
-  @problems.warn(@library.location(id), "{@quote(id, attribute)}: {reason}")
-}
-
-fn Resolver.quote(self, id: Id, attribute: Str) -> Text {
-  element = @library.element(id)
-  value = element.attribute(attribute) else return "<{element.name}>"
-  "<{element.name} {attribute}=\"{value}\">"
+  @problems.warn(@library.location(id), "{@library.quote(id, attribute)}: {reason}")
 }
