@@ -261,7 +261,8 @@ fn Resolver.find_content(edit self, address: Str, site: Site) -> Id {
 
   filters = site.context.filters
   if not uri.is_same_topic(address) {
-    return @library.first_topic(@library.find(@library.rebase(address, site.id), filters), filters)
+    found = @library.find(@library.rebase(address, site.id), filters)
+    return @library.find_first_topic(found, filters)
   }
 
   written_in = @library.container(site.id)
@@ -273,7 +274,7 @@ fn Resolver.find_content(edit self, address: Str, site: Site) -> Id {
   topic = topics.first_where(id => @library.has_member(id, name, filters))
     else topics.first_where(id => @library.has_member(id, name, none))
     else written_in
-  @library.member(topic, name, filters)
+  @library.find_member(topic, name, filters)
 }
 
 // Gives a borrowed element the name and the attributes of the element that borrows it.

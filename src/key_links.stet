@@ -42,13 +42,13 @@ fn Resolver.key_address(edit self, key: Key, reference: Attribute) -> Text? {
   cascade = key.last().place.cascade
   filters = reference.site.context.filters
   if not cascade.is_elsewhere(href) {
-    container = @find_container(href, member, filters)
+    container = @library.find_container(href, member, filters)
     return @member_address(href, container, member)
   }
 
   if cascade.topic_id(href) is some(topic_id) { return "{href.cut('#').0}#{topic_id}/{member}" }
   {
-    container = @library.find_optional_container(href, member, filters)
+    container = @library.locate_container(href, member, filters)
     @member_address(href, container, member)
   } catch e {
     @warn(reference.site.id, "keyref", "the link won't reach the element: {e.reason}")
@@ -106,7 +106,7 @@ fn Resolver.publishes(edit self, alias: Definition, address: Str, given: Cascade
   if cascade.role(address) != :topic { return false }
 
   // If the topic can't be found, publishing it reports that.
-  topic = @library.find_optional_topic(address, alias.filters()) catch _ { return true }
+  topic = @library.locate_topic(address, alias.filters()) catch _ { return true }
   not @library.excludes(topic, alias.filters())
 }
 

@@ -282,7 +282,7 @@ fn Resolver.take_title(edit self, use: TextUse, linked: LinkedTopic) -> KeyText?
   user = use.reference.site
   owner = use.key.definitions[linked.owner_at]
   audience = try @title_audience(use, linked)
-  id = @find_titled_topic(linked.address, owner.filters(), user.context.filters)
+  id = @locate_titled_topic(linked.address, owner.filters(), user.context.filters)
   scope = title_scope(@keys, use.scope, owner.place.scope)
   var start = Site { id, context: Context { scope, filters: audience.filters } }
   start.set_text_viewpoints(audience.viewpoints)
@@ -344,12 +344,12 @@ fn title_scope(space: KeySpace, user_scope: ScopeId, owner_scope: ScopeId) -> Sc
 
 // A key from another branch leads to that branch's copy of the file, whose first kept topic may not
 // be the user's.
-fn Resolver.find_titled_topic(
+fn Resolver.locate_titled_topic(
   edit self,
   address: Str,
   owner_filters: Filters,
   user_filters: Filters,
 ) -> Id {
   is_in_branch = @library.has_all(user_filters, owner_filters)
-  @library.find_optional_topic(address, if is_in_branch { user_filters } else { owner_filters })
+  @library.locate_topic(address, if is_in_branch { user_filters } else { owner_filters })
 }

@@ -96,16 +96,9 @@ fn Resolver.find_key_content(edit self, key: Key, filters: Filters) -> Id {
     reason: "the key's definition, {@library.describe(definition.id)}, has no href",
   }
 
-  name = key.member else return @library.first_topic(@library.find(href.value, filters), filters)
-  @library.member(@find_container(href.value, name, filters), name, filters)
-}
+  name =
+    key.member else return @library.find_first_topic(@library.find(href.value, filters), filters)
 
-// Returns the topic or the map that a key's href gives for the id after its slash.
-fn Resolver.find_container(edit self, href: Str, member: Str, filters: Filters) -> Id {
-  claim if succeeds { is_nothing_lost() }
-
-  found = @library.find(href, filters)
-  topic = @library.first_topic(found, filters)
-  if filters is none { return @library.container(topic) }
-  @library.container_for(member, topic, @library.first_topic(found, none))
+  container = @library.find_container(href.value, name, filters)
+  @library.find_member(container, name, filters)
 }

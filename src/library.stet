@@ -108,42 +108,26 @@ pub fn Library.rebase(self, address: Str, written_on: Id) -> Text {
   uri.rebase(address, @file(written_on).address)
 }
 
-// Returns the element that an address names, which is the root if it has no fragment. It's an
-// excluded one only if the address finds nothing else.
+// Each search below has two names, and only the proofs tell them apart. Use a `find` for what the
+// manual needs: resolver.stet's `is_nothing_lost` lists all four, so it's proved that no manual is
+// printed after one has failed. Use the `locate` that does its work for what the manual can do
+// without, such as a link's title. So a `locate` must never call a `find`.
 pub fn Library.find(edit self, address: Str, filters: Filters) -> Id { @locate(address, filters) }
 
-// Returns the topic or the map that an address leads into, in a file that the manual can do
-// without. A failure of `find`, `first_topic` or `member` is proved to stop the manual, so this
-// uses none.
-pub fn Library.find_optional_container(
-  edit self,
-  address: Str,
-  member: Str,
-  filters: Filters,
-) -> Id {
-  found = @locate(address, filters)
-  @container_for(member, @locate_first_topic(found, filters), @locate_first_topic(found, none))
+pub fn Library.find_first_topic(self, id: Id, filters: Filters) -> Id {
+  @locate_first_topic(id, filters)
 }
 
-// Returns the topic that an address names, or its file's first. The manual can do without this too.
-pub fn Library.find_optional_topic(edit self, address: Str, filters: Filters) -> Id {
-  found = @locate(address, filters)
-  topic = @locate_first_topic(found, filters)
-  if @element(topic).kind != :topic {
-    fail Unresolved { reason: "{@describe(topic)} isn't a topic" }
-  }
-
-  topic
+pub fn Library.find_container(edit self, address: Str, member: Str, filters: Filters) -> Id {
+  @locate_container(address, member, filters)
 }
 
-fn Library.path_of(self, address: Str) -> Text {
-  if uri.is_remote(address) {
-    fail Unresolved { reason: "{address} isn't a path, and no other kind of address is read" }
-  }
-
-  uri.file_path(address, @map_folder)
+pub fn Library.find_member(self, container: Id, name: Str, filters: Filters) -> Id {
+  @locate_member(container, name, filters)
 }
 
+// Returns the element that an address names, which is the root if it has no fragment. It's an
+// excluded one only if the address finds nothing else.
 fn Library.locate(edit self, address: Str, filters: Filters) -> Id {
   root = @load(@path_of(address))
   @pushes.note_use(@elements[root].file, filters)
@@ -160,15 +144,46 @@ fn Library.locate(edit self, address: Str, filters: Filters) -> Id {
 }
 
 // A <dita> element only wraps topics, and an address of its file means the first of them.
-pub fn Library.first_topic(self, id: Id, filters: Filters) -> Id {
-  @locate_first_topic(id, filters)
-}
-
 fn Library.locate_first_topic(self, id: Id, filters: Filters) -> Id {
   if @element(id).name != "dita" { return id }
   @first_kept_child(id, filters)
     else @choose(@child_ids(id), filters)
     else fail Unresolved { reason: "{@describe(id)} has no topic" }
+}
+
+// Returns the topic or the map that a key's address gives for the id after the keyref's slash.
+pub fn Library.locate_container(edit self, address: Str, member: Str, filters: Filters) -> Id {
+  found = @locate(address, filters)
+  topic = @locate_first_topic(found, filters)
+  if filters is none { return @container(topic) }
+  @container_for(member, topic, @locate_first_topic(found, none))
+}
+
+// Returns the first kept element with this id in a topic or a map, leaving out nested topics.
+fn Library.locate_member(self, container: Id, name: Str, filters: Filters) -> Id {
+  @choose(@members.get((container, name)) else [], filters) else {
+    place = "the <{@element(container).name}> at {@location(container)}"
+    fail Unresolved { reason: "{place} has no element with the id \"{name}\"" }
+  }
+}
+
+// Returns the topic that an address names, or its file's first. Only links ask for this.
+pub fn Library.locate_topic(edit self, address: Str, filters: Filters) -> Id {
+  found = @locate(address, filters)
+  topic = @locate_first_topic(found, filters)
+  if @element(topic).kind != :topic {
+    fail Unresolved { reason: "{@describe(topic)} isn't a topic" }
+  }
+
+  topic
+}
+
+fn Library.path_of(self, address: Str) -> Text {
+  if uri.is_remote(address) {
+    fail Unresolved { reason: "{address} isn't a path, and no other kind of address is read" }
+  }
+
+  uri.file_path(address, @map_folder)
 }
 
 pub fn Library.child_ids(self, parent: Id) -> List<Id> {
@@ -195,7 +210,7 @@ pub fn Library.container(self, id: Id) -> Id {
 
 // Returns the topic or the map in which to look for an id, given where an address leads with and
 // without filters. An id that's only in an excluded topic is excluded, and not missing.
-pub fn Library.container_for(self, name: Str, filtered: Id, unfiltered: Id) -> Id {
+fn Library.container_for(self, name: Str, filtered: Id, unfiltered: Id) -> Id {
   kept = @container(filtered)
   if @has_member(kept, name, none) { return kept }
   first = @namesakes(@container(unfiltered)).first() else @container(unfiltered)
@@ -228,18 +243,6 @@ pub fn Library.xml_context(self, id: Id) -> List<xml.Attribute> {
 
 pub fn Library.has_member(self, container: Id, name: Str, filters: Filters) -> Bool {
   @members.get((container, name)) is some(ids) and ids.any(id => not @excludes(id, filters))
-}
-
-// Returns the first kept element with this id in a topic or a map, leaving out nested topics.
-pub fn Library.member(self, container: Id, name: Str, filters: Filters) -> Id {
-  @locate_member(container, name, filters)
-}
-
-fn Library.locate_member(self, container: Id, name: Str, filters: Filters) -> Id {
-  @choose(@members.get((container, name)) else [], filters) else {
-    place = "the <{@element(container).name}> at {@location(container)}"
-    fail Unresolved { reason: "{place} has no element with the id \"{name}\"" }
-  }
 }
 
 // A map may lead anywhere, as to ../shared/warnings.dita.

@@ -75,7 +75,6 @@ type Resolver {
   }
   claim every method except [
     content_reference,
-    find_container,
     find_content,
     find_key_content,
     key_address,
@@ -83,10 +82,12 @@ type Resolver {
   ] { @problems.has_error or is_nothing_lost() }
 
 // True if each address and each key so far has led to its content, and each step there was taken.
+// What the manual can do without is searched for by a `Library.locate`, which isn't listed here.
 spec fn is_nothing_lost() -> Bool {
   Library.find never failed
-    and Library.first_topic never failed
-    and Library.member never failed
+    and Library.find_first_topic never failed
+    and Library.find_container never failed
+    and Library.find_member never failed
     and Resolver.look_up never failed
     and Resolver.content_reference never failed Unresolved
     and Trail.follow never failed
