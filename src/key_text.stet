@@ -153,7 +153,7 @@ fn Resolver.first_audience(self, use: TextUse) -> Audience {
 fn Resolver.pass_through(edit self, use: TextUse, at: Int, edit audience: Audience) -> Bool {
   definition = use.key.definitions[at]
   name = use.key.name_of(at, use.reference)
-  if @exclusion(definition, name, edit audience.viewpoints) is not none { return false }
+  if @excluding_mark(definition, name, edit audience.viewpoints) is not none { return false }
   extended = @library.extended(audience.filters, copy @library.listed(definition.filters()))
   if extended != audience.filters {
     audience.viewpoints.push(Viewpoint {

@@ -7,8 +7,8 @@ import ./ditaval { Ditaval }
 import ./uri
 import ./xml
 
-part exclusions
-part library_pushes
+part library_filters  // Reads the filters, and says which elements they exclude.
+part library_pushes   // Warns of conaction.
 
 pub type Id = index of Library.elements
 type FileId = index of Library.files

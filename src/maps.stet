@@ -192,7 +192,7 @@ fn Resolver.place_for_children(
 ) -> Place {
   var inside = Place { ..place, allows_prefix: @allows_prefix(piece, outer, place.scope, submap) }
   if not piece.borrowed_through.is_empty() {
-    inside.arrival.brought_by = @outsiders.add_referrer(piece, place)
+    inside.arrival.brought_by = @outside.add_referrer(piece, place)
   }
 
   inside
@@ -204,7 +204,7 @@ fn Resolver.outline_submap(edit self, referrer: Piece, link: Link, place: Place)
 
   scope: ScopeId? = if place.arrival.is_behind_key { place.scope } else { none }
   submap = @open(link, scope, wants_map: true) else return []
-  var arrival = Arrival { ..place.arrival, brought_by: @outsiders.add_referrer(referrer, place) }
+  var arrival = Arrival { ..place.arrival, brought_by: @outside.add_referrer(referrer, place) }
   if place.has_keydef(referrer) {
     arrival.named_maps.push(NamedMap.of(submap.id, link.reference.site.id, @library))
   }
@@ -277,7 +277,7 @@ fn Resolver.define_keys(edit self, piece: Piece, place: Place, inherited: Cascad
     originals,
   }))
 
-  @outsiders.origins.push(@definitions[binding.definition].origin())
+  @outside.origins.push(@definitions[binding.definition].origin())
   for name in names.value.words() { @keys.define(place.scope, name, binding) }
 }
 

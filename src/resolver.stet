@@ -1,5 +1,14 @@
 // Flattens a root map into one document, in which each reference to a map or a topic holds what
-// it refers to.
+// it refers to. This is the place to start reading, and `flatten` has the whole of a run:
+// 1. Outline the maps, to collect their scopes and keys.
+// 2. Publish that outline, filling in each topic for the scope and the filters of its reference.
+// 3. Make the checks that need the whole manual, for guests, cut text and pushes.
+//
+// The resolver's own work is in the parts that are listed below. It stands on these modules:
+// - library reads each file once, finds what an address names, and says what the filters exclude.
+// - keys has the scopes, and decides which definition wins.
+// - trail finds cycles, and problems collects the messages.
+// - dita, ditaval, uri and xml know the formats, and nothing of a whole manual.
 import ./dita { Cascade, KeyTextUsage, KeywordKind, TextHolder }
 import ./keys { KeySpace, ScopeId }
 import ./library { Element, Fate, Filter, Filters, Id, Library, Original, Unresolved }
@@ -8,18 +17,25 @@ import ./trail { Context, Cycle, Step, Target, Trail, history }
 import ./uri
 import ./xml
 
-part maps
-part content
-part conrefs
-part keyrefs
-part key_links
-part key_text
-part key_text_cuts
-part guests
-part guests_survey
-part filtering
-part ditavalrefs
-part outsiders
+// Maps, topics and borrowing
+part maps     // Outlines the maps, and publishes them.
+part content  // Fills in a topic's text.
+part conrefs  // Works out what an element borrows.
+
+// Keys
+part keyrefs        // Looks a key up.
+part key_links      // Gives a link its address, and chooses the copy that it means.
+part key_text       // Gives an empty element its key's text, or its topic's title.
+part key_text_cuts  // Warns if a filter cuts another product's text.
+
+// A keydef that names a map
+part guests         // Refuses it if it gives one product's keys to another.
+part guests_survey  // Looks through excluded maps, so that a filter doesn't lift that refusal.
+
+// Filters
+part excluded_content     // Leaves out what's excluded, and tells the writer where that matters.
+part ditavalrefs          // Gives a branch its own filter.
+part outside_definitions  // Refuses a branch's use of a definition that its filter excludes.
 
 // Each level takes a few stack frames, so this is what stands between deep input and a crash.
 const max_nesting = 2000
@@ -34,7 +50,7 @@ type Resolver {
   definitions: List<Frozen<Definition>> = [],
   last_order: Int = 0,  // The place in document order of the latest key or scope.
   guests: Guests = Guests {},
-  outsiders: Outsiders = Outsiders {},
+  outside: OutsideDefinitions = OutsideDefinitions {},
   possible_cuts: List<PossibleCut> = [],
   unscoped_ditavalrefs: List<(Piece, Place)> = [],  // These haven't been checked for a prefix yet.
   problems: Problems = Problems(),

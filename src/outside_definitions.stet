@@ -5,7 +5,7 @@ part of resolver
 // A link only points to what its key names, as does a map's reference that brings in nothing.
 type Purpose = pointing | content
 
-type ReferrerId = index of Outsiders.referrers
+type ReferrerId = index of OutsideDefinitions.referrers
 
 // A reference that brought a map or a part of one, and the reference that brought that.
 type Referrer { route: List<Id>, brought_by: ReferrerId? }
@@ -28,7 +28,7 @@ fn Origin.untried(self, filters: Filters, library: Library) -> List<Filter> {
 
 // Each product may have its own copy of a common map, and each product's branch has to go through
 // them all for every key. So that's kept cheap.
-type Outsiders {
+type OutsideDefinitions {
   referrers: List<Referrer> = [],
   origins: List<Origin> = [],  // Each definition's, which are much quicker to read side by side.
   latest_filters: Filters = none,
@@ -36,13 +36,13 @@ type Outsiders {
   kept_winners: Map<(Viewpoint, Text), keys.Winner?> = Map(),
 }
 
-fn Outsiders.add_referrer(edit self, piece: Piece, place: Place) -> ReferrerId {
+fn OutsideDefinitions.add_referrer(edit self, piece: Piece, place: Place) -> ReferrerId {
   @referrers.push(Referrer { route: piece.route(), brought_by: place.arrival.brought_by })
   ReferrerId.at(@referrers, @referrers.size - 1)
 }
 
 // Judges a definition, and each reference that brought it, by the filters that it's outside of.
-fn Outsiders.fate(
+fn OutsideDefinitions.fate(
   edit self,
   definition: Definition,
   origin: Origin,
@@ -111,7 +111,7 @@ fn Resolver.check_definitions(
   for at, definition in key.definitions {
     name = key.name_of(at, reference)
     if purpose == :pointing and name.has('.') { return }
-    marked = @exclusion(definition, name, edit viewpoints) else continue
+    marked = @excluding_mark(definition, name, edit viewpoints) else continue
 
     var reason =
       "this branch's filter excludes the definition that wins, {@library.describe(definition.id)}"
@@ -138,20 +138,20 @@ fn Resolver.may_bring_map(edit self, link: Link, scope: ScopeId) -> Bool {
 
 // Returns the element whose mark keeps a name's winning definition from one of these branches. If
 // there's none, it moves them on to where that definition's own keys are looked up.
-fn Resolver.exclusion(
+fn Resolver.excluding_mark(
   edit self,
   winner: Definition,
   name: Str,
   edit viewpoints: List<Viewpoint>,
 ) -> Id? {
   for edit viewpoint in viewpoints {
-    fate = @outsiders.fate(winner, winner.origin(), viewpoint.filters, @library)
+    fate = @outside.fate(winner, winner.origin(), viewpoint.filters, @library)
     if @is_excluded(fate) and fate is :excluded(marked) {
       // A map that several products share may have a copy that wins anyway.
       rival = @kept_winner(viewpoint, name) else return marked
 
       // That one isn't excluded, but it may have a grouped value, which this refuses.
-      _ = @is_excluded(@outsiders.fate(rival, rival.origin(), viewpoint.filters, @library))
+      _ = @is_excluded(@outside.fate(rival, rival.origin(), viewpoint.filters, @library))
       if not rival.is_written_like(winner) { return marked }
       viewpoint.scope = rival.place.scope
     } else {
@@ -173,15 +173,15 @@ fn Definition.is_written_like(self, other: Definition) -> Bool {
 // Returns what would win if the definitions that a branch excludes had never been made. One with a
 // grouped value counts, so that only a group that matters is refused.
 fn Resolver.kept_winner(edit self, viewpoint: Viewpoint, name: Str) -> Frozen<Definition>? {
-  if not @outsiders.kept_winners.has((viewpoint, name)) {
+  if not @outside.kept_winners.has((viewpoint, name)) {
     winner = @keys.look_up_among(viewpoint.scope, name, binding => {
-      origin = @outsiders.origins[binding.definition]
-      @outsiders.fate(@definitions[binding.definition], origin, viewpoint.filters, @library)
+      origin = @outside.origins[binding.definition]
+      @outside.fate(@definitions[binding.definition], origin, viewpoint.filters, @library)
         is not :excluded(_)
     })
 
-    @outsiders.kept_winners[(viewpoint, name)] = winner
+    @outside.kept_winners[(viewpoint, name)] = winner
   }
 
-  @definitions[(try @outsiders.kept_winners[(viewpoint, name)]).binding.definition]
+  @definitions[(try @outside.kept_winners[(viewpoint, name)]).binding.definition]
 }
