@@ -56,8 +56,7 @@ fn published(references: [Reference], markup: fn(Reference) -> Text) -> Text? {
     files.push(("{number}.dita", topic("{number}")))
   }
 
-  outcome =
-    manuals.flatten("<mapref href='0.ditamap'/>", files.map(file => (file.0[..], file.1[..])))
+  outcome = manuals.flatten("<mapref href='0.ditamap'/>", files)
   expect outcome.messages.all(message => message.contains("error: circular inclusion"))
   if outcome.document is none { none } else { show(outcome) }
 }

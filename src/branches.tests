@@ -7,16 +7,16 @@ const for_blender = "<ditavalref href='blender.ditaval'/>"
 const use_a = "<topicref href='a.dita'/>"
 
 // Unfiltered, a.dita says KBkb, and it borrows the second half.
-fn flatten(map: Str, files: [(Str, Str)] = [], filters: [Str] = []) -> Outcome {
+fn flatten(map: Str, files: [(Text, Text)] = [], filters: [Str] = []) -> Outcome {
   a = topic("<ph product='kettle'>K</ph><ph product='blender'>B</ph><p conref='w.dita#t/p'/>")
   w = topic("<p id='p'><ph product='kettle'>k</ph><ph product='blender'>b</ph></p>")
   submap = "<map><part id='all'>{use_a}</part></map>"
-  usual: List<(Str, Str)> = [("a.dita", a), ("w.dita", w), ("s.ditamap", submap)]
+  usual: List<(Text, Text)> = [("a.dita", a), ("w.dita", w), ("s.ditamap", submap)]
   manuals.flatten(map, usual + files, filters)
 }
 
 // Returns the messages, and then the text of each topic.
-fn texts(map: Str, files: [(Str, Str)] = [], filters: [Str] = []) -> Text {
+fn texts(map: Str, files: [(Text, Text)] = [], filters: [Str] = []) -> Text {
   manuals.without_tags(show(flatten(map, files, filters)))
 }
 
@@ -106,7 +106,7 @@ test "a prefix with no keyscope is an error that names its place, and no topic i
 }
 
 test "a prefix needs a keyscope in a map that's reached through a key too" {
-  files: List<(Str, Str)> = [("s.ditamap", "<map><part id='all'>{prefixed()}</part></map>")]
+  files: List<(Text, Text)> = [("s.ditamap", "<map><part id='all'>{prefixed()}</part></map>")]
   key = "<keydef keys='s' href='s.ditamap' scope='peer'/>"
   expect show(flatten("{key}<part conkeyref='s/all'/>", files)) == "s.ditamap:1: {prefix_error}"
   expect show(flatten("{key}<part conkeyref='s/all' keyscope='b'/>", files)) == ""
@@ -163,7 +163,7 @@ test "a tangle of maps, each with a filter of its own, is reported quickly" {
   references = List.filled_by(12, n => "<mapref href='{n}.ditamap'/>").join("")
   map = "<map>{for_blender}{references}</map>"
   names = List.filled_by(12, n => "{n}.ditamap")
-  expect texts(references, names.map(name => (name[..], map[..]))).contains("circular inclusion")
+  expect texts(references, names.map(name => (copy name, copy map))).contains("circular inclusion")
 }
 
 // Flattens a map that ends with the blender's chapter.
@@ -306,10 +306,10 @@ const common_keys = "<ph keyref='company'/>, <ph keyref='maker'/>, <ph keyref='s
 
 test "a definition in a branch isn't judged by the references that brought that branch" {
   inside = "{for_blender}<mapref href='common.ditamap'/><topicref href='c.dita'/>"
-  files = [
-    ("s.ditamap", "<map>{inside}</map>"[..]),
-    ("common.ditamap", common[..]),
-    ("c.dita", topic(common_keys)[..]),
+  files: List<(Text, Text)> = [
+    ("s.ditamap", "<map>{inside}</map>"),
+    ("common.ditamap", common),
+    ("c.dita", topic(common_keys)),
   ]
   expect texts("<mapref href='s.ditamap' product='kettle'/>", files) == "Acme, Acme, Go Acme"
 }
@@ -324,7 +324,7 @@ test "a common map's keys pass, and so do the keys that they're made from" {
 
 test "products may borrow one common definition, unless a borrower changes what it gives" {
   definitions = "<keydef id='a' keys='k' href='w.dita'/><keydef id='z' keys='z'/>"
-  files: List<(Str, Str)> = [("l.ditamap", "<map>{definitions}</map>")]
+  files: List<(Text, Text)> = [("l.ditamap", "<map>{definitions}</map>")]
   start = "<keydef conref='l.ditamap#a'{each("", " conrefend='l.ditamap#z'")}"
   rest = "{start} product='blender'/><topicref keyref='k'>{for_blender}</topicref>"
   expect texts("{start} product='kettle'/>{rest}", files) == "b"
@@ -338,10 +338,10 @@ test "a copy of a common map counts only if all of a branch's filters keep it" {
   service = "<mapref href='common.ditamap' audience='service'/>"
   chapter = "<topicref href='c.dita'>{for_blender}</topicref>"
   map = "{service}<part><ditavalref href='home.ditaval'/>{common_for("kettle")}{chapter}</part>"
-  files = [
-    ("home.ditaval", home[..]),
-    ("common.ditamap", common[..]),
-    ("c.dita", topic("<ph keyref='company'/>")[..]),
+  files: List<(Text, Text)> = [
+    ("home.ditaval", home),
+    ("common.ditamap", common),
+    ("c.dita", topic("<ph keyref='company'/>")),
   ]
   expect texts(map, files).contains("filter excludes")
   expect texts(map + common_for("blender"), files) == "Acme"
@@ -375,7 +375,7 @@ test "a resource-only reference can't bring an excluded definition's map, whatev
     "<mapref href='s.ditamap' processing-role='normal'/>",
     "<mapref keyref='n'/>",
   )
-  files: List<(Str, Str)> = [
+  files: List<(Text, Text)> = [
     ("m.ditamap", "<map>{content}</map>"),
     ("n.ditamap", "<map>{chapter}</map>"),
   ]

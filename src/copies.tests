@@ -1,6 +1,6 @@
 // Generated manuals in which a link's key is defined by keys, and any of those may publish the
 // topic. What's right is read from the output, where each copy is inside its own definition.
-import ./manuals { show, topic }
+import ./manuals { show_document, topic }
 import ./resolver { Outcome }
 
 // Only the products define the key name, and each may have a filter.
@@ -55,11 +55,10 @@ fn Manual.scope_content(self, scope: Scope) -> Text {
 
 fn Manual.flatten(self) -> Outcome {
   title = "Care <ph keyref='name'/><ph product='kettle'>K</ph><ph product='blender'>B</ph>"
-  outcome = manuals.flatten(Scope.all.map(scope => @scope_content(scope)).join(""), [
+  manuals.flatten(Scope.all.map(scope => @scope_content(scope)).join(""), [
     ("a.dita", topic("<xref keyref='{@aliases[0].scope.prefix}k0'/>")),
     ("c.dita", "<topic id='c'><title>{title}</title></topic>"),
   ])
-  Outcome { document: outcome.document else panic("there's no error"), messages: [] }
 }
 
 test "a link names the first copy that's published on its key's way, and has its title" (
@@ -67,12 +66,15 @@ test "a link names the first copy that's published on its key's way, and has its
 ) {
   outcome = manual.flatten()
   scopes = manual.aliases.map(alias => alias.scope) + [manual.last]
-  copies = List.filled_by(3, at => manuals.without_tags(show(outcome, "def{at}")))
+  copies = List.filled_by(3, at => {
+    manuals.without_tags(show_document(outcome, "def{at}") else panic("there's no error"))
+  })
+
   first = copies.find_where(title => not title.is_empty())
 
   scope = scopes[first else 2]
   mark: Text = if scope == :root { "" } else { " resolved-keyscope='{scope}'" }
-  link = show(outcome)
+  link = show_document(outcome) else panic("there's no error")
   expect link.starts_with("<xref href='c.dita'{mark}>")
 
   // A product's link fills in a root chapter's title for itself, and filters another product's.

@@ -1,5 +1,5 @@
 // Generated manuals in which any element may be for the kettle or the blender alone.
-import ./manuals { show }
+import ./manuals { show, show_document }
 import ./resolver { Outcome }
 
 table Product | attribute: Str {
@@ -103,7 +103,7 @@ fn Manual.flatten(
   }) else panic("there are two topics")
 
   submap = "<map>{map}<keydef keys='w' href='w.dita'/><topicref href='t.dita'/></map>"
-  files: List<(Str, Str)> = [
+  files: List<(Text, Text)> = [
     ("s.ditamap", submap),
     ("t.dita", chapter),
     ("w.dita", warnings),
@@ -138,21 +138,15 @@ test "a filter that excludes nothing changes nothing" (manual: Manual) {
   expect show(manual.flatten(branch, [], spares: kept_ids), "mapref") == unfiltered
 }
 
-// Returns each copy of the submap, or none if the manual is refused.
-fn copies(outcome: Outcome) -> Text? {
-  show(Outcome { document: try outcome.document, messages: [] }, "mapref")
-}
-
 test "each branch's copy is what its own filter would make of it alone" (manual: Manual) {
   var root = "", alone = List<Text?>()
   for name in ["kettle", "all", "blender"] {
     root.add("<part keyscope='{name}'><ditavalref href='{name}.ditaval'/>{whole}</part>")
     filter = "{name}.ditaval"
-    alone.push(
-      copies(manual.flatten("<part keyscope='{name}'>{whole}</part>", [filter], spares: kettle_ids))
-    )
+    outcome = manual.flatten("<part keyscope='{name}'>{whole}</part>", [filter], spares: kettle_ids)
+    alone.push(show_document(outcome, "mapref"))
   }
 
   expected: Text? = if alone.has(none) { none } else { alone.filter_map(each => each).join("\n") }
-  expect copies(manual.flatten(root, [], spares: kettle_ids)) == expected
+  expect show_document(manual.flatten(root, [], spares: kettle_ids), "mapref") == expected
 }

@@ -1,6 +1,6 @@
 // Generated manuals in which the blender uses a key of the kettle's, whose text or title is partly
 // for one product. The kettle's own use of that key shows all that its definition keeps.
-import ./manuals { topic }
+import ./manuals { show_document, topic }
 import ./resolver { Outcome }
 
 table Product | attribute: Str {
@@ -85,9 +85,8 @@ test "a use of another product's key warns exactly if it shows less than that pr
   manual: Manual,
 ) {
   outcome = manual.flatten()
-  document = outcome.document else panic("there's no error")
   [own, shown] = ["own", "use"].map(name => {
-    manuals.without_tags(manuals.show(Outcome { document, messages: [] }, name))
+    manuals.without_tags(show_document(outcome, name) else panic("there's no error"))
   }) else panic("there are two uses")
 
   is_cut = manual.home != :common and shown != own

@@ -2,7 +2,7 @@ import ./manuals { show, topic }
 import ./resolver { Outcome }
 
 // Flattens the blender's manual.
-fn filtered(map: Str, files: [(Str, Str)] = []) -> Outcome {
+fn filtered(map: Str, files: [(Text, Text)] = []) -> Outcome {
   manuals.flatten(map, files, filters: ["blender.ditaval"])
 }
 

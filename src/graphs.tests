@@ -1,5 +1,5 @@
 // Generated graphs of reuse, whose edges take every way from one piece of content to another.
-import ./manuals { show, topic }
+import ./manuals { show, show_document, topic }
 import ./resolver { Outcome }
 
 // Each vertex is an element in a file of its own. The manual starts at the first.
@@ -172,9 +172,7 @@ fn Graph.manual(self) -> Manual {
   Manual { map, files }
 }
 
-fn Manual.flatten(self, filters: [Str] = []) -> Outcome {
-  manuals.flatten(@map, @files.map(file => (file.0[..], file.1[..])), filters)
-}
+fn Manual.flatten(self, filters: [Str] = []) -> Outcome { manuals.flatten(@map, @files, filters) }
 
 // Returns a vertex's flattened text, or none if that never ends.
 fn Graph.model_text(self, vertex: Int, depth: Int = 0) -> Text? {
@@ -192,8 +190,8 @@ fn Graph.is_circular(self) -> Bool {
     or @edges.any(edge => @way(edge).is_used_by_root and @model_text(edge.to) is none)
 }
 
-// Returns the messages, and then the text of all the topics, with no tags.
-fn plain_text(outcome: Outcome) -> Text { manuals.without_tags(show(outcome).replace("\n", "")) }
+// Returns what's shown of a manual, on one line and with no tags.
+fn plain_text(shown: Str) -> Text { manuals.without_tags(shown.replace("\n", "")) }
 
 // Returns the file and the id of each element on an edge's way, and of the vertex at its end.
 fn Graph.elements_on(self, at: Int) -> List<(Text, Text)> {
@@ -260,13 +258,13 @@ test "a graph is refused exactly if it's circular, and each chain has just what'
     expect outcome.document is none and not outcome.messages.is_empty()
     for message in outcome.messages { expect_whole_chain(graph, message) }
   } else {
-    expect plain_text(outcome) == graph.model_text(0)
+    expect plain_text(show(outcome)) == graph.model_text(0)
   }
 }
 
 test "repeated reuse passes, whichever ways it takes" (drawn: Graph) {
   graph = drawn.without_cycles()
-  expect plain_text(graph.manual().flatten()) == graph.model_text(0)
+  expect plain_text(show(graph.manual().flatten())) == graph.model_text(0)
 }
 
 test "a filter that excludes nothing changes no graph's manual, and no cycle's report" (
@@ -282,7 +280,8 @@ type Damage = remove_file | cut_file_short | rename_id(u8)
 fn expect_lost_title(graph: Graph, edge: Str, outcome: Outcome) {
   var rest = copy graph
   _ = rest.edges.remove(edge[1..].to_int() else panic("an edge is named by its number"))
-  expect plain_text(Outcome { document: outcome.document, messages: [] }) == rest.model_text(0)
+  shown = show_document(outcome) else panic("there's no error")
+  expect plain_text(shown) == rest.model_text(0)
 
   // The root map shows its keys' texts too, and those may have the title.
   starts =
@@ -318,7 +317,7 @@ test "a damaged file either makes no difference, or is named in an error that st
   } else if outcome.document is none {
     expect outcome.messages.any(message => message.cut_text(": error: ").1?.contains(name) == true)
   } else {
-    expect plain_text(outcome) == graph.model_text(0)
+    expect plain_text(show(outcome)) == graph.model_text(0)
   }
 }
 
@@ -334,7 +333,7 @@ test "a key that isn't defined either makes no difference, or is reported" (
 
   outcome = manual.flatten()
   if outcome.messages.is_empty() {
-    expect plain_text(outcome) == graph.model_text(0)
+    expect plain_text(show(outcome)) == graph.model_text(0)
   } else {
     expect outcome.messages.any(message => message.contains("the key isn't defined"))
     expect (outcome.document is none)

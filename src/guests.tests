@@ -317,7 +317,7 @@ test "a tangle of excluded maps is surveyed quickly" {
     "<map>{later.map(name => "<mapref href='{name}'{keyscope}/>").join("")}</map>"
   })
 
-  files = List.filled_by(names.size, n => (names[n][..], maps[n][..]))
+  files = List.filled_by(names.size, n => (names[n], maps[n]))
   outcome = manuals.flatten(
     "{kettle_key}<mapref href='0.ditamap' product='kettle'/><topicref href='t.dita'/>",
     files + [
@@ -333,7 +333,7 @@ test "a tangle of excluded maps is surveyed quickly" {
 fn with_links(path: Str) -> Text {
   chapter = "<topicref href='../t.dita'/>"
   uses = ["kettle", "blender"].map(name => "<mapref href='maps/{name}.ditamap' keyscope='{name}'/>")
-  files: List<(Str, Str)> = [
+  files: List<(Text, Text)> = [
     ("t.dita", topic("<ph keyref='product'/>")),
     ("maps/kettle.ditamap", "<map>{kettle_name}{chapter}</map>"),
     ("maps/blender.ditamap", "<map>{blender_name}{chapter}</map>"),

@@ -357,7 +357,7 @@ test "no link into another manual needs its files, and one that misses its eleme
   )
 
   is_in_map = use.starts_with("<topicref")
-  var files: List<(Str, Str)> = []
+  var files: List<(Text, Text)> = []
   if content == "sound" {
     files = [("other/s.dita", "<topic id='s'/>"), ("other/s.ditamap", "<map><part id='s'/></map>")]
   } else if content != "missing" {
@@ -368,7 +368,7 @@ test "no link into another manual needs its files, and one that misses its eleme
   outcome = manuals.flatten(
     "<part{around}><keydef keys='k' href='{start}{name}'{own}/></part><keydef keys='alias' keyref='k/fuse'/>"
       + "{use_a}<chapter>{if is_in_map { use } else { "" }}</chapter>",
-    files + [("a.dita", chapter[..])],
+    files + [("a.dita", chapter)],
   )
 
   reached = if content == "sound" and start == "other/" { checked } else { trusted }

@@ -1,5 +1,5 @@
 // Compares what a link shows with a slow model that's written from the rules for titles.
-import ./manuals { show, topic }
+import ./manuals { show_document, topic }
 import ./resolver { Outcome }
 
 // The scope inner is inside a. Only a and b define the key name.
@@ -109,6 +109,6 @@ test "a link shows its own text, or else its key's, or else the title of its own
   for edit definition in bare.definitions { definition.metadata = :absent }
 
   tried = each(manual, Manual { ..manual, has_own_text: false }, bare)
-  document = tried.flatten().document else panic("there's no error")
-  expect manuals.without_tags(show(Outcome { document, messages: [] })) == tried.model_text()
+  shown = show_document(tried.flatten()) else panic("there's no error")
+  expect manuals.without_tags(shown) == tried.model_text()
 }

@@ -121,7 +121,7 @@ test "the example's filter leaves only the blender's manual" with scenarios {
 // there must be no message at all.
 fn check_case(
   command: Str,
-  files: [(Str, Str)],
+  files: [(Text, Text)],
   output: Str = "",
   exit_code: Int = 0,
   error_has: Str? = none,
@@ -796,9 +796,7 @@ const product_files: List<(Text, Text)> = [
   ("kettle.ditaval", for_blender.replace("kettle", "blender")),
 ]
 
-fn with_products(files: [(Str, Str)]) -> List<(Str, Str)> {
-  product_files.map(((name, text)) => (name[..], text[..])) + files
-}
+fn with_products(files: [(Text, Text)]) -> List<(Text, Text)> { product_files + files }
 
 const use_kettle = "<mapref href='kettle.ditamap' keyscope='kettle' product='kettle'/>"
 const use_blender = "<mapref href='blender.ditamap' keyscope='blender' product='blender'"

@@ -10,7 +10,7 @@ import ./xml
 // too, and each excludes the other product. Each of `links` is a name and where that leads.
 pub fn flatten(
   map: Str,
-  files: [(Str, Str)] = [],
+  files: [(Text, Text)] = [],
   filters: [Str] = [],
   links: [(Path, Path)] = [],
 ) -> Outcome {
@@ -39,9 +39,20 @@ pub fn topic(body: Str) -> Text { "<topic id='t'><body>{body}</body></topic>" }
 // Returns the messages, and then the XML inside each element with this name, a line for each.
 // Double quotes become single ones, which are easier to write in a test.
 pub fn show(outcome: Outcome, name: Str = "body") -> Text {
-  var lines = copy outcome.messages
+  joined(outcome.messages + contents(outcome, name))
+}
+
+// Returns the same without the messages, or none if the manual is refused.
+pub fn show_document(outcome: Outcome, name: Str = "body") -> Text? {
+  if outcome.document is none { none } else { joined(contents(outcome, name)) }
+}
+
+fn joined(lines: [Text]) -> Text { lines.join("\n").replace("\"", "'") }
+
+fn contents(outcome: Outcome, name: Str) -> List<Text> {
+  var lines = List<Text>()
   if outcome.document is some(root) { collect(root, name, edit lines) }
-  lines.join("\n").replace("\"", "'")
+  lines
 }
 
 pub fn without_tags(markup: Str) -> Text {

@@ -161,7 +161,7 @@ test "the output may nest more deeply than any one file can" {
   }
 
   files.push(("500.ditamap", "<map><topicref href='a.dita'/></map>"))
-  outcome = manuals.flatten("<mapref href='0.ditamap'/>", files.map(f => (f.0[..], f.1[..])))
+  outcome = manuals.flatten("<mapref href='0.ditamap'/>", files)
   expect show(outcome) == "end"
 }
 

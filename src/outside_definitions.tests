@@ -1,8 +1,7 @@
 // Generated manuals whose maps include one another, each time for any product, and which define a
 // key many times outside the blender's branch. A `--filter` never meets an excluded definition, so
 // it shows which ones the blender may have.
-import ./manuals { show, topic }
-import ./resolver { Outcome }
+import ./manuals { show_document, topic }
 
 const for_kettle = "<ditavalref href='kettle.ditaval'/>"
 const for_blender = "<ditavalref href='blender.ditaval'/>"
@@ -120,8 +119,7 @@ fn Manual.flatten(self, body: Str, branch: Str, filters: [Str] = []) -> Text? {
   beside = if @beside is some(link) { @references([link], next: 1) } else { "" }
   blender = "<part{keyscope}>{beside}<topicref href='c.dita'>{branch}</topicref></part>"
   map = @references(@root, next: 0) + blender
-  outcome = manuals.flatten(map, files.map(((name, text)) => (name[..], text[..])), filters)
-  show(Outcome { document: try outcome.document, messages: [] })
+  show_document(manuals.flatten(map, files, filters))
 }
 
 // Returns the numbers of all the definitions that a use goes through, with no ditavalref.

@@ -1,5 +1,5 @@
 // Generated manuals in which keydefs name two products' maps, whether or not each has a keyscope.
-import ./manuals { show, topic }
+import ./manuals { show, show_document, topic }
 import ./resolver { Outcome }
 
 // How a product's chapter is included. The last two leave its definitions to the keydef.
@@ -102,7 +102,7 @@ fn Pair.flatten(
 
   files.push(("t.dita", topic("<ph keyref='{@asking.key}'/>")))
   filters: List<Str> = if filtering == :by_option { ["blender.ditaval"] } else { [] }
-  manuals.flatten(map, files.map(file => (file.0[..], file.1[..])), filters, [
+  manuals.flatten(map, files, filters, [
     ("/kettle/current.ditamap", "kettle.ditamap"),
     ("/kettle/latest.ditamap", "current.ditamap"),
     ("/kettle-now", "kettle"),
@@ -114,13 +114,13 @@ fn Pair.flatten(
 
 // Returns the warning in the kettle's chapter and in the blender's, or none for a refusal.
 fn warnings(outcome: Outcome) -> List<Text>? {
-  if outcome.document is none {
+  shown = show_document(outcome) else {
     errors = outcome.messages.filter(message => message.contains(": error: "))
     expect errors.all(error => error.contains("would get another map's"))
     return none
   }
 
-  show(Outcome { document: outcome.document, messages: [] }).lines().map(manuals.without_tags)
+  shown.lines().map(manuals.without_tags)
 }
 
 test "the warning of a product with a keyscope never takes the place of another's own" (

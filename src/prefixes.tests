@@ -59,7 +59,7 @@ fn Manual.flatten(self, text: Str) -> Outcome {
   manuals.flatten(
     "<keydef keys='l' href='l.ditamap' scope='peer'/>"
       + if @is_in_scope { "<part keyscope='all'>{map}</part>" } else { map },
-    files.map(file => (file.0[..], file.1[..])),
+    files,
   )
 }
 

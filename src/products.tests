@@ -1,6 +1,5 @@
 // Generated manuals in which several products share a topic, and each has its own text for it.
-import ./manuals { show, topic }
-import ./resolver { Outcome }
+import ./manuals { show_document, topic }
 
 // `full` has `name` in its text, and `alias` is defined by `warning`.
 type KeyName = name | full | warning | alias
@@ -105,14 +104,14 @@ fn Lineup.chapters(self) -> List<Text>? {
     })
   }
 
-  outcome = manuals.flatten(map, files.map(file => (file.0[..], file.1[..])))
-  if outcome.document is none {
+  outcome = manuals.flatten(map, files)
+  shown = show_document(outcome) else {
     errors = outcome.messages.filter(message => message.contains(": error: "))
     expect not errors.is_empty() and errors.all(error => error.contains("would get another map's"))
     return none
   }
 
-  show(Outcome { document: outcome.document, messages: [] }).lines().map(manuals.without_tags)
+  shown.lines().map(manuals.without_tags)
 }
 
 // Whose definition wins, and the product in whose scope it stands, if any.

@@ -1,5 +1,5 @@
 // Compares the resolver with slow models that are written from DITA's rules, on generated manuals.
-import ./manuals { show, topic }
+import ./manuals { show, show_document, topic }
 
 table KeyName | text: Str {
   k           | "k"
@@ -132,7 +132,7 @@ test "every use of a topic gets the keys that the model gives it" (
   body = KeyName.all.map(key => "<ph keyref='{key.text}'/>").join("")
   var files: List<(Text, Text)> = [("t.dita", topic(body))], at = 0
   map = write_moves(moves, edit at, edit files)
-  outcome = manuals.flatten(map, files.map(file => (file.0[..], file.1[..])))
+  outcome = manuals.flatten(map, files)
 
   expected = model_winners(moves).map(
     winners => KeyName.all
@@ -142,7 +142,7 @@ test "every use of a topic gets the keys that the model gives it" (
       })
       .join("")
   )
-  expect show(Outcome { document: outcome.document, messages: [] }) == expected.join("\n")
+  expect show_document(outcome) == expected.join("\n")
 }
 
 // A generated graph has five elements, each in a file of its own. The manual starts at the first.
@@ -177,7 +177,7 @@ test "a graph of reuse is refused exactly if it's circular, with a chain that cl
     map.add("<keydef keys='k{vertex}' href='{vertex}.dita'/>")
   }
 
-  outcome = manuals.flatten(map, files.map(file => (file.0[..], file.1[..])))
+  outcome = manuals.flatten(map, files)
   if model_content(0, edges) is some(content) {
     expect show(outcome) == "<div id='d'>{content}</div>"
     return
