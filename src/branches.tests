@@ -1,13 +1,9 @@
 // Filters that a ditavalref adds for one branch of a map.
-import ./manuals { show, topic }
+import ./manuals { for_blender, for_kettle, show, topic, use_a }
 import ./resolver { Outcome }
 
-const for_kettle = "<ditavalref href='kettle.ditaval'/>"
-const for_blender = "<ditavalref href='blender.ditaval'/>"
-const use_a = "<topicref href='a.dita'/>"
-
 // Unfiltered, a.dita says KBkb, and it borrows the second half.
-fn flatten(map: Str, files: [(Text, Text)] = [], filters: [Str] = []) -> Outcome {
+fn with_usual_files(map: Str, files: [(Text, Text)] = [], filters: [Str] = []) -> Outcome {
   a = topic("<ph product='kettle'>K</ph><ph product='blender'>B</ph><p conref='w.dita#t/p'/>")
   w = topic("<p id='p'><ph product='kettle'>k</ph><ph product='blender'>b</ph></p>")
   submap = "<map><part id='all'>{use_a}</part></map>"
@@ -17,7 +13,7 @@ fn flatten(map: Str, files: [(Text, Text)] = [], filters: [Str] = []) -> Outcome
 
 // Returns the messages, and then the text of each topic.
 fn texts(map: Str, files: [(Text, Text)] = [], filters: [Str] = []) -> Text {
-  manuals.without_tags(show(flatten(map, files, filters)))
+  manuals.without_tags(show(with_usual_files(map, files, filters)))
 }
 
 test "a branch's filter applies to all that it publishes, and to no other copy" {
@@ -43,7 +39,10 @@ test "a branch's filter adds to those around it" {
 }
 
 test "a branch's filter judges its parent, but not the elements around that" {
-  expect show(flatten("<part product='kettle' href='gone.dita'>{for_blender}</part>"), "map") == ""
+  expect show(
+    with_usual_files("<part product='kettle' href='gone.dita'>{for_blender}</part>"),
+    "map",
+  ) == ""
   expect texts("<part product='kettle'><part>{for_blender}{use_a}</part></part>") == "Bb"
   expect texts("<part props='a(b)'><part>{for_blender}{use_a}</part></part>") == "Bb"
   expect texts("<part props='a(b)'>{for_blender}</part>").contains("a grouped value")
@@ -56,7 +55,8 @@ test "a branch's filter judges its parent, but not the elements around that" {
 
 test "a ditavalref stays in the output, and isn't judged by its own filter" {
   start = "<ditavalref href='blender.ditaval' product='kettle'"
-  expect show(flatten("{start}><data product='kettle'/></ditavalref>"), "map") == "{start}/>"
+  expect show(with_usual_files("{start}><data product='kettle'/></ditavalref>"), "map")
+    == "{start}/>"
 }
 
 test "a ditavalref is known by its class too, and names its file from its own map" {
@@ -67,15 +67,15 @@ test "a ditavalref is known by its class too, and names its file from its own ma
 
 test "a ditavalref with no href adds no filter, and warns if it has a keyref" {
   expect texts("<ditavalref/>{use_a}") == "KBkb"
-  expect show(flatten("<keydef keys='f' href='blender.ditaval'/><ditavalref keyref='f'/>"))
+  expect show(with_usual_files("<keydef keys='f' href='blender.ditaval'/><ditavalref keyref='f'/>"))
     == "root.ditamap:1: warning: <ditavalref keyref='f'>: only an href can name a filter"
 }
 
 test "a bad filter is an error that names its file, and nothing in its branch is checked" {
-  expect show(flatten("<mapref href='gone.ditamap'><ditavalref href='a.dita'/></mapref>"))
+  expect show(with_usual_files("<mapref href='gone.ditamap'><ditavalref href='a.dita'/></mapref>"))
     == "root.ditamap:1: error: <ditavalref href='a.dita'>: a.dita:1: a filter has to be a <val>, not a <topic>"
   file = each("gone.ditaval", "https://example.com/blender.ditaval")
-  outcome = flatten("<ditavalref href='{file}'/>")
+  outcome = with_usual_files("<ditavalref href='{file}'/>")
   expect outcome.document is none and manuals.without_tags(show(outcome)).contains(file)
 }
 
@@ -101,15 +101,16 @@ const prefix_error =
 
 test "a prefix with no keyscope is an error that names its place, and no topic is checked" {
   start = each("<part>", "<part keyscope=' '>")
-  expect show(flatten("{start}\n{prefixed()}<topicref href='gone.dita'/></part>"))
+  expect show(with_usual_files("{start}\n{prefixed()}<topicref href='gone.dita'/></part>"))
     == "root.ditamap:2: {prefix_error}"
 }
 
 test "a prefix needs a keyscope in a map that's reached through a key too" {
   files: List<(Text, Text)> = [("s.ditamap", "<map><part id='all'>{prefixed()}</part></map>")]
   key = "<keydef keys='s' href='s.ditamap' scope='peer'/>"
-  expect show(flatten("{key}<part conkeyref='s/all'/>", files)) == "s.ditamap:1: {prefix_error}"
-  expect show(flatten("{key}<part conkeyref='s/all' keyscope='b'/>", files)) == ""
+  expect show(with_usual_files("{key}<part conkeyref='s/all'/>", files))
+    == "s.ditamap:1: {prefix_error}"
+  expect show(with_usual_files("{key}<part conkeyref='s/all' keyscope='b'/>", files)) == ""
 }
 
 test "a prefix needs no keyscope for the whole manual, or if it's excluded" {
@@ -149,13 +150,13 @@ test "a push warns only if some use of it is kept" {
   push = "<data product='kettle' conaction='mark'/>"
   reference = each(use_a, "<keydef keys='k' href='a.dita'/>")
   branch = "<part>{for_blender}{push}{reference}</part>"
-  expect flatten(branch, [("a.dita", topic(push))]).messages.is_empty()
-  expect flatten(branch + reference, [("a.dita", topic(push))]).messages.size == 1
+  expect with_usual_files(branch, [("a.dita", topic(push))]).messages.is_empty()
+  expect with_usual_files(branch + reference, [("a.dita", topic(push))]).messages.size == 1
 }
 
 test "a cycle through a filtered branch is reported, unless the filter breaks it" {
   again = "<mapref href='root.ditamap'>{for_blender}</mapref>"
-  expect show(flatten(again)) == show(flatten("<mapref href='root.ditamap'/>"))
+  expect show(with_usual_files(again)) == show(with_usual_files("<mapref href='root.ditamap'/>"))
   expect texts("{use_a}<part product='kettle'>{again}</part>") == "KBkb\nBb"
 }
 
@@ -167,9 +168,9 @@ test "a tangle of maps, each with a filter of its own, is reported quickly" {
 }
 
 // Flattens a map that ends with the blender's chapter.
-fn blender_chapter(map: Str, body: Str) -> Text {
+fn with_blender_chapter(map: Str, body: Str) -> Text {
   chapter = "<topicref href='c.dita'>{for_blender}</topicref>"
-  show(flatten(map + chapter, [("c.dita", topic(body)), ("common.ditamap", common)]))
+  show(with_usual_files(map + chapter, [("c.dita", topic(body)), ("common.ditamap", common)]))
 }
 
 // Its slogan is made from its company's name, which its maker stands for too.
@@ -195,9 +196,9 @@ test "using an outside definition that the branch's filter excludes is an error"
   )
   use = "p {each("keyref", "conkeyref")}='{each("k", "alias")}/{each("p", "p.1")}'"
   map = "{definitions}<keydef keys='k' href='a.dita'/><keydef keys='alias' keyref='k'/>"
-  expect blender_chapter(map, "<{use}/>")
+  expect with_blender_chapter(map, "<{use}/>")
     == "c.dita:1: error: <{use}>: this branch's filter excludes the definition that wins, root.ditamap:1 <keydef keys='k'>{cause}"
-  expect blender_chapter(map, "<{use} product='kettle'/>") == ""
+  expect with_blender_chapter(map, "<{use} product='kettle'/>") == ""
 }
 
 test "a branch's own keyref is held to its filter, which has to judge the definition" {
@@ -214,12 +215,12 @@ const kettle_scope =
 test "in a topic, only a link's keyref may lead by a dot to an excluded definition" {
   key = each("k.w", "k.inner", "alias")
   for link in ["xref", "link"] {
-    expect blender_chapter(kettle_scope, "<{link} keyref='{key}/p'/>")
+    expect with_blender_chapter(kettle_scope, "<{link} keyref='{key}/p'/>")
       == "<{link} href='w.dita#t/p' resolved-keyscope='k'/>"
   }
 
   for use in ["p conkeyref", "xref conkeyref", "ph keyref", "image keyref", "coderef keyref"] {
-    expect blender_chapter(kettle_scope, "<{use}='{key}/p'/>")
+    expect with_blender_chapter(kettle_scope, "<{use}='{key}/p'/>")
       == "c.dita:1: error: <{use}='{key}/p'>: this branch's filter excludes the definition that wins, root.ditamap:1 <keydef keys='w'>"
   }
 }
@@ -231,7 +232,7 @@ test "in a map, only a reference that publishes nothing may lead by a dot to an 
     "<part processing-role='resource-only'><topicref {keyref}/></part>",
     "<reltable><relrow><relcell><topicref {keyref}/></relcell></relrow></reltable>",
   ] {
-    expect show(flatten("{kettle_scope}<branch>{pointer}{for_blender}</branch>"), "branch")
+    expect show(with_usual_files("{kettle_scope}<branch>{pointer}{for_blender}</branch>"), "branch")
       == pointer.replace(keyref, "href='w.dita'") + for_blender
   }
 
@@ -247,23 +248,25 @@ test "in a map, only a reference that publishes nothing may lead by a dot to an 
 
 test "a link with no dot on its way can't lead to an excluded definition" {
   map = "<keydef keys='k' href='w.dita' product='kettle'/>"
-  expect blender_chapter(map, "<{each("xref", "link")} keyref='k'/>").contains("filter excludes")
+  expect with_blender_chapter(map, "<{each("xref", "link")} keyref='k'/>")
+    .contains("filter excludes")
   expect texts("{map}<part>{for_blender}<keydef keys='own' keyref='k'/></part>")
     .contains("filter excludes")
 }
 
 fn keywords(inside: Str) -> Text { "<topicmeta><keywords>{inside}</keywords></topicmeta>" }
 
-const products = "<keyword product='kettle'>K</keyword><keyword product='blender'>B</keyword>"
-  + "<keyword>both</keyword>"
+const product_keywords =
+  "<keyword product='kettle'>K</keyword><keyword product='blender'>B</keyword>"
+    + "<keyword>both</keyword>"
 
 test "a key's text passes the filters of its user, its definition and any between them" {
-  name = "<keydef keys='name'>{keywords(products)}</keydef>"
-  expect blender_chapter(name, "<ph keyref='name'/>") == "<ph>B</ph>"
+  name = "<keydef keys='name'>{keywords(product_keywords)}</keydef>"
+  expect with_blender_chapter(name, "<ph keyref='name'/>") == "<ph>B</ph>"
 
   own = each(name, "<keydef keys='name' keyref='name'/>")
   map = "{name}<part keyscope='k'>{for_kettle}{own}</part>"
-  expect blender_chapter(map, "<ph keyref='k.name'/>") == """
+  expect with_blender_chapter(map, "<ph keyref='k.name'/>") == """
     c.dita:1: warning: <ph keyref='k.name'>: a filter leaves out some of the text that's kept for root.ditamap:1 <keydef keys='name'>
     <ph>both</ph>
     """
@@ -271,19 +274,22 @@ test "a key's text passes the filters of its user, its definition and any betwee
 
 test "an excluded definition gives a link no text, not even another key's" {
   definition = each(
-    "<keydef keys='k.name' product='kettle'>{keywords(products)}</keydef>",
-    "<keydef keys='k.name' product='kettle' conref='#d'/><keydef id='d'>{keywords(products)}</keydef>",
-    "<keydef keys='k.name' product='kettle' keyref='d'/><keydef keys='d'>{keywords(products)}</keydef>",
+    "<keydef keys='k.name' product='kettle'>{keywords(product_keywords)}</keydef>",
+    "<keydef keys='k.name' product='kettle' conref='#d'/><keydef id='d'>{keywords(product_keywords)}</keydef>",
+    "<keydef keys='k.name' product='kettle' keyref='d'/><keydef keys='d'>{keywords(product_keywords)}</keydef>",
   )
-  expect blender_chapter(definition, "<xref keyref='k.name'/>")
+  expect with_blender_chapter(definition, "<xref keyref='k.name'/>")
     == "c.dita:1: warning: <xref keyref='k.name'>: the key has no text and no href\n<xref/>"
-  expect blender_chapter(definition, "<ph keyref='k.name'/>").contains("filter excludes")
+  expect with_blender_chapter(definition, "<ph keyref='k.name'/>").contains("filter excludes")
 }
 
 test "a definition in a branch isn't judged by what's around that branch" {
-  inside = "<keydef keys='name'>{keywords(products)}</keydef><data><ph keyref='name'/></data>"
-  expect show(flatten("<part product='kettle'><part>{for_blender}{inside}</part></part>"), "data")
-    == "<ph>B</ph>"
+  inside =
+    "<keydef keys='name'>{keywords(product_keywords)}</keydef><data><ph keyref='name'/></data>"
+  expect show(
+    with_usual_files("<part product='kettle'><part>{for_blender}{inside}</part></part>"),
+    "data",
+  ) == "<ph>B</ph>"
 }
 
 test "the error names the excluded reference that brought a definition, if that's used" {
@@ -296,10 +302,10 @@ test "the error names the excluded reference that brought a definition, if that'
     ("<part product='kettle'><mapref href='common.ditamap#all'/></part>", "<part>"),
     ("<part conref='common.ditamap#all' product='kettle'/>", "<part>"),
   )
-  expect blender_chapter(reference, "<ph keyref='company'/>")
+  expect with_blender_chapter(reference, "<ph keyref='company'/>")
     == "c.dita:1: error: <ph keyref='company'>: this branch's filter excludes the definition that wins, "
       + "common.ditamap:1 <keydef keys='company'>, since it excludes root.ditamap:1 {marked}"
-  expect blender_chapter(reference, "unused") == "unused"
+  expect with_blender_chapter(reference, "unused") == "unused"
 }
 
 const common_keys = "<ph keyref='company'/>, <ph keyref='maker'/>, <ph keyref='slogan'/>"
@@ -349,11 +355,13 @@ test "a copy of a common map counts only if all of a branch's filters keep it" {
 
 test "a grouped value on a reference is refused only if it decides what the branch may have" {
   use = "<ph keyref='company'/>"
-  expect blender_chapter(each("", common_for("kettle")) + common_for("a(b)"), use)
+  expect with_blender_chapter(each("", common_for("kettle")) + common_for("a(b)"), use)
     == "root.ditamap:1: error: <mapref product='a(b)'>: a grouped value can't be filtered"
-  expect blender_chapter(common_for("kettle") + common_for("blender") + common_for("a(b)"), use)
-    == "<ph>Acme</ph>"
-  expect blender_chapter(
+  expect with_blender_chapter(
+    common_for("kettle") + common_for("blender") + common_for("a(b)"),
+    use,
+  ) == "<ph>Acme</ph>"
+  expect with_blender_chapter(
     "<part product='kettle'>{common_for("a(b)")}</part>{common_for("blender")}",
     use,
   ) == "<ph>Acme</ph>"
@@ -380,10 +388,11 @@ test "a resource-only reference can't bring an excluded definition's map, whatev
     ("n.ditamap", "<map>{chapter}</map>"),
   ]
   reference = "<{pointer} keyref='{key}'/>"
-  expect show(flatten("{map_keys}<branch>{for_blender}{reference}</branch>", files))
+  expect show(with_usual_files("{map_keys}<branch>{for_blender}{reference}</branch>", files))
     == "root.ditamap:1: error: <{pointer.cut(' ').0} keyref='{key}'>: "
       + "this branch's filter excludes the definition that wins, root.ditamap:1 <keydef keys='k.map'>"
-  expect flatten("{map_keys}<branch>{for_kettle}{reference}</branch>", files).document is not none
+  expect with_usual_files("{map_keys}<branch>{for_kettle}{reference}</branch>", files).document
+    is not none
 }
 
 test "a reference that brings no map may still point to an excluded definition's" {
@@ -391,7 +400,7 @@ test "a reference that brings no map may still point to an excluded definition's
     "<reltable><relrow><relcell><mapref keyref='k.map'/></relcell></relrow></reltable>",
     "<keydef keys='own' keyref='k.map' scope='peer'/>",
   )
-  outcome = flatten("{map_keys}<branch>{for_blender}{pointer}</branch>", [
+  outcome = with_usual_files("{map_keys}<branch>{for_blender}{pointer}</branch>", [
     ("m.ditamap", "<map><title>Kettle</title></map>"),
     ("n.ditamap", "<map/>"),
   ])

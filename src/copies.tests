@@ -1,6 +1,6 @@
 // Generated manuals in which a link's key is defined by keys, and any of those may publish the
 // topic. What's right is read from the output, where each copy is inside its own definition.
-import ./manuals { show_document, topic }
+import ./manuals { linktext_key, show_document, topic }
 import ./resolver { Outcome }
 
 // Only the products define the key name, and each may have a filter.
@@ -48,7 +48,7 @@ fn Manual.scope_content(self, scope: Scope) -> Text {
   }
 
   if scope == :root { return content }
-  name = "<keydef keys='name'><topicmeta><linktext>{scope}</linktext></topicmeta></keydef>"
+  name = linktext_key("name", "{scope}")
   filter = if @has_filters { "<ditavalref href='{scope}.ditaval'/>" } else { "" }
   "<part keyscope='{scope}'>{filter}{name}{content}</part>"
 }

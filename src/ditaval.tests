@@ -41,18 +41,18 @@ test "a group can't be judged, unless another attribute settles it" {
   expect verdict(no_kettle, "props='a(b)' product='kettle'") == :excluded
 }
 
-fn complaint(filter: Str) -> Text {
+fn filter_complaint(filter: Str) -> Text {
   _ = parse(filter) catch e { return "{e.line}: {e.message}" }
   ""
 }
 
 test "a bad filter says where and why" {
-  expect complaint("<map/>") == "1: a filter has to be a <val>, not a <map>"
-  expect complaint("<val>") == "1: <val> isn't closed"
-  expect complaint("<val>\n<prop att='a'/></val>") == "2: a <prop> has no action"
-  expect complaint("<val><prop action='exlude'/></val>")
+  expect filter_complaint("<map/>") == "1: a filter has to be a <val>, not a <map>"
+  expect filter_complaint("<val>") == "1: <val> isn't closed"
+  expect filter_complaint("<val>\n<prop att='a'/></val>") == "2: a <prop> has no action"
+  expect filter_complaint("<val><prop action='exlude'/></val>")
     == "1: a <prop> has the unknown action \"exlude\""
-  expect complaint("<val><prop val='a' action='flag'/></val>")
+  expect filter_complaint("<val><prop val='a' action='flag'/></val>")
     == "1: a <prop> has a val, but no att"
 }
 
@@ -61,5 +61,6 @@ test "two props about the same values have to agree on whether to exclude" {
   first = each(Action.all)
   second = each(Action.all)
   props = [first, second].map(action => "<prop {subject} action='{action.name}'/>").join("")
-  expect complaint("<val>{props}</val>").is_empty() == ((first == :exclude) == (second == :exclude))
+  expect filter_complaint("<val>{props}</val>").is_empty()
+    == ((first == :exclude) == (second == :exclude))
 }

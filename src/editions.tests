@@ -1,13 +1,6 @@
 // Generated manuals in which any element may be for the kettle or the blender alone.
-import ./manuals { show, show_document }
+import ./manuals { ProductMark, show, show_document }
 import ./resolver { Outcome }
-
-table Product | attribute: Str {
-  any_product | ""
-  both        | " product='kettle blender'"
-  kettle      | " product='kettle'"
-  blender     | " product='blender'"
-}
 
 // An element's product goes in place of the @, and its content in place of the *. If there's other
 // markup around it, it's in brackets.
@@ -43,7 +36,7 @@ table InMap     | markup: Str {
 
 // An element that's open holds those after it, up to the next one that closes.
 type Nesting = stays | opens | closes
-type Elements<T> = List<(T, Product, Nesting)> where it.size <= 8
+type Elements<T> = List<(T, ProductMark, Nesting)> where it.size <= 8
 
 type Manual {
   map: Elements<InMap>,
@@ -54,9 +47,9 @@ type Manual {
 
 // Text says "scalding" if it's inside an element for the kettle, and is a number otherwise.
 fn write(
-  elements: [(Text, Product, Nesting)],
+  elements: [(Text, ProductMark, Nesting)],
   edit at: Int,
-  unwritten: Product?,
+  unwritten: ProductMark?,
   is_in_kettle: Bool = false,
 ) -> Text {
   var written = ""
@@ -81,7 +74,7 @@ fn write(
   written
 }
 
-fn write_all(elements: [(Text, Product, Nesting)], unwritten: Product?) -> Text {
+fn write_all(elements: [(Text, ProductMark, Nesting)], unwritten: ProductMark?) -> Text {
   var written = "", at = 0
   while at < elements.size { written.add(write(elements, edit at, unwritten)) }
   written
@@ -92,7 +85,7 @@ fn Manual.flatten(
   self,
   root: Str,
   filters: [Str],
-  unwritten: Product? = none,
+  unwritten: ProductMark? = none,
   spares: Str = "",
 ) -> Outcome {
   map = write_all(@map.map(each => (copy each.0.markup, each.1, each.2)), unwritten)

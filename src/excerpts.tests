@@ -1,13 +1,7 @@
 // Generated manuals in which the blender uses a key of the kettle's, whose text or title is partly
 // for one product. The kettle's own use of that key shows all that its definition keeps.
-import ./manuals { show_document, topic }
+import ./manuals { SimpleMark, show_document, topic }
 import ./resolver { Outcome }
-
-table Product | attribute: Str {
-  any_product | ""
-  kettle      | " product='kettle'"
-  blender     | " product='blender'"
-}
 
 // A piece of the text. The product goes in place of the @, and what it needs is written beside it.
 table Phrase | markup: Str                 | in_lender: Str                            | in_map: Str {
@@ -36,9 +30,9 @@ table Home | attributes: Str      | filter: Str {
 type Way = direct | by_own_alias | by_alias_from_root
 
 type Manual {
-  phrases: [(Phrase, Product); 2],
+  phrases: [(Phrase, SimpleMark); 2],
   holder: Holder,
-  whole: Product,
+  whole: SimpleMark,
   home: Home,
   way: Way,
   is_link: Bool,

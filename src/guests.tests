@@ -1,8 +1,4 @@
-import ./manuals { show, topic }
-
-fn name_key(key: Str, text: Str) -> Text {
-  "<keydef keys='{key}'><topicmeta><linktext>{text}</linktext></topicmeta></keydef>"
-}
+import ./manuals { linktext_key, show, topic }
 
 // Flattens a map that can use two products' maps. Each has these definitions, and a chapter that
 // shows the key product.
@@ -19,8 +15,8 @@ const kettle_key = "<keydef keys='k' href='kettle.ditamap'/>"
 const blender_key = "<keydef keys='b' href='blender.ditamap'/>"
 const use_kettle = "<mapref keyref='k' keyscope='kettle'/>"
 const use_blender = "<mapref keyref='b' keyscope='blender'/>"
-const kettle_name = name_key("product", "Kettle")
-const blender_name = name_key("product", "Blender")
+const kettle_name = linktext_key("product", "Kettle")
+const blender_name = linktext_key("product", "Blender")
 
 const late_warning = "blender.ditamap:1: warning: <keydef keys='product'>: this is reached through a key, so it can't define keys"
 
@@ -52,10 +48,10 @@ test "nor does a product that's reached by its href, or that has no name of its 
 test "another product's name can't come in through the root map's own key" {
   product = each(
     "<keydef keys='product' keyref='model'/>",
-    name_key("product", "Acme <ph keyref='model'/>"),
+    linktext_key("product", "Acme <ph keyref='model'/>"),
   )
   map = product + kettle_key + blender_key + use_kettle + use_blender
-  expect with_products(map, name_key("model", "K1"), "")
+  expect with_products(map, linktext_key("model", "K1"), "")
     .contains("the scope blender would get another map's kettle.ditamap:1 <keydef keys='model'>")
 }
 
@@ -95,7 +91,7 @@ test "the root scope may use a product's key, and so may a scope inside that pro
 }
 
 test "the root map's own definition beats a product's, however that's reached" {
-  map = name_key("product", "Acme") + blender_key + use_blender
+  map = linktext_key("product", "Acme") + blender_key + use_blender
   expect with_products(map, "", blender_name) == "{late_warning}\n<ph>Acme</ph>"
 }
 
@@ -110,8 +106,8 @@ test "a product's key can be asked for by the name of the scope that has its key
 // Flattens a map that can use two products' maps, whose chapters show the key safety.warning.
 fn with_safety_scopes(map: Str) -> Text {
   chapter = "<topicref href='t.dita'/>"
-  kettle = "<part keyscope='safety'>{name_key("warning", "Hot")}</part>"
-  blender = "<part keyscope='safety'>{name_key("warning", "Sharp")}</part>"
+  kettle = "<part keyscope='safety'>{linktext_key("warning", "Hot")}</part>"
+  blender = "<part keyscope='safety'>{linktext_key("warning", "Sharp")}</part>"
   show(manuals.flatten(map, [
     ("t.dita", topic("<ph keyref='safety.warning'/>")),
     ("kettle.ditamap", "<map>{kettle}{chapter}</map>"),
@@ -194,7 +190,7 @@ test "naming the keydef's scope doesn't let its guest take the place of that sco
     <keydef keys='product' keyref='x.name'/><topicref href='t.dita'/>
     <part keyscope='x'>{kettle_key}<mapref href='blender.ditamap'/>{use_kettle}</part>
     """
-  expect with_products(map, name_key("name", "Kettle"), name_key("name", "Blender"))
+  expect with_products(map, linktext_key("name", "Kettle"), linktext_key("name", "Blender"))
     .contains("the root scope would get another map's kettle.ditamap:1 <keydef keys='name'>")
 }
 
@@ -223,7 +219,7 @@ test "a definition that two products share takes the place of nothing" {
   chapter = "<topicref href='t.dita'/>"
   outcome = manuals.flatten("{kettle_key}{use_kettle}<mapref href='blender.ditamap'/>", [
     ("t.dita", topic("<ph keyref='product'/>")),
-    ("common.ditamap", "<map>{name_key("product", "Acme")}</map>"),
+    ("common.ditamap", "<map>{linktext_key("product", "Acme")}</map>"),
     ("kettle.ditamap", "<map><mapref href='common.ditamap'/>{chapter}</map>"),
     ("blender.ditamap", "<map><mapref href='common.ditamap'/>{chapter}</map>"),
   ])
@@ -231,7 +227,7 @@ test "a definition that two products share takes the place of nothing" {
 }
 
 // Flattens the blender's edition of a map that has the kettle's keydef, and ends with the blender.
-fn filtered(map: Str, blender: Str = blender_name, hot: Str = "") -> Text {
+fn blender_edition(map: Str, blender: Str = blender_name, hot: Str = "") -> Text {
   chapter = "<topicref href='t.dita'/>"
   show(
     manuals.flatten(
@@ -251,14 +247,14 @@ const excluded_kettle = "<mapref href='kettle.ditamap' product='kettle'/>"
 const excluded_hot = "<mapref href='hot.ditamap' product='kettle'/>"
 
 test "an excluded reference around a chapter doesn't lift a refusal" {
-  expect filtered(use_kettle + excluded_kettle, each("", blender_name)) == refusal()
-  expect filtered(use_kettle, excluded_kettle) == refusal()
+  expect blender_edition(use_kettle + excluded_kettle, each("", blender_name)) == refusal()
+  expect blender_edition(use_kettle, excluded_kettle) == refusal()
 }
 
 test "a product that's excluded around a chapter may give it a key, but not in place of its own" {
-  expect filtered(excluded_kettle, "") == "<ph>Kettle</ph>"
-  expect filtered("", excluded_kettle) == "<ph>Kettle</ph>"
-  expect filtered(excluded_kettle) == refusal()
+  expect blender_edition(excluded_kettle, "") == "<ph>Kettle</ph>"
+  expect blender_edition("", excluded_kettle) == "<ph>Kettle</ph>"
+  expect blender_edition(excluded_kettle) == refusal()
 }
 
 test "a map of only keys that's excluded around a chapter still serves it, as it does unfiltered" {
@@ -277,21 +273,21 @@ test "an excluded reference doesn't include a map that it wouldn't if it were ke
     "<reltable><relrow><relcell><mapref keyref='k'/></relcell></relrow></reltable>",
     "<topicmeta><xref href='kettle.ditamap'/></topicmeta>",
   )
-  expect filtered("<part keyscope='kettle' product='kettle'>{reference}</part>")
+  expect blender_edition("<part keyscope='kettle' product='kettle'>{reference}</part>")
     == "<ph>Kettle</ph>"
 }
 
 test "a kept borrower includes the map that an excluded definition would give it" {
   key = "<keydef keys='own' href='hot.ditamap' product='kettle'/>"
   borrower = "<part keyscope='kettle' conkeyref='own/a' conref='#b'/><part id='b'/>"
-  expect filtered(key + borrower, hot: "<part id='a'><mapref href='kettle.ditamap'/></part>")
+  expect blender_edition(key + borrower, hot: "<part id='a'><mapref href='kettle.ditamap'/></part>")
     == refusal()
 }
 
 test "an address includes the excluded branch that it passes over" {
   reference = each("<mapref href='hot.ditamap#a'/>", "<part conref='hot.ditamap#a'/>")
   branches = "<part id='a' product='kettle'><mapref href='kettle.ditamap'/></part><part id='a'/>"
-  expect filtered("<part keyscope='kettle'>{reference}</part>", hot: branches) == refusal()
+  expect blender_edition("<part keyscope='kettle'>{reference}</part>", hot: branches) == refusal()
 }
 
 test "a fault in an excluded map gives no message, and hides no other reference" {
@@ -305,8 +301,8 @@ test "a fault in an excluded map gives no message, and hides no other reference"
     "<part conaction='mark'/>",
     "<ditavalref href='gone.ditaval'/>",
   )
-  expect filtered(excluded_hot, hot: fault) == "<ph>Kettle</ph>"
-  expect filtered(excluded_hot, hot: fault + use_kettle) == refusal()
+  expect blender_edition(excluded_hot, hot: fault) == "<ph>Kettle</ph>"
+  expect blender_edition(excluded_hot, hot: fault + use_kettle) == refusal()
 }
 
 test "a tangle of excluded maps is surveyed quickly" {

@@ -1,4 +1,4 @@
-import ./manuals { show, topic }
+import ./manuals { keyword_key, show, topic, use_a }
 
 // Flattens a map that can use a.dita, with this body, and one.dita and two.dita. Each of those has
 // a paragraph p that gives its name, and a paragraph outer that borrows from the key inner.
@@ -12,7 +12,6 @@ fn with_keys(map: Str, body: Str, submap: Str = "") -> Text {
   ]))
 }
 
-const use_a = "<topicref href='a.dita'/>"
 const k_one = "<keydef keys='j k' href='one.dita'/>"
 const k_two = "<keydef keys='k' href='two.dita#t'/>"
 const borrow_k = "<p conkeyref='k/p'/>"
@@ -83,24 +82,20 @@ test "keys that are defined by each other are a cycle" {
     """
 }
 
-fn text_key(name: Str, text: Str) -> Text {
-  "<keydef keys='{name}'><topicmeta><keywords><keyword>{text}</keyword></keywords></topicmeta></keydef>"
-}
-
 test "an empty element takes its key's text, for each scope" {
   map = """
-    <part keyscope='a'>{text_key("name", "Pro<tm>X</tm>")}{use_a}</part>
-    <part keyscope='b'>{text_key("name", "Lite")}{use_a}</part>
+    <part keyscope='a'>{keyword_key("name", "Pro<tm>X</tm>")}{use_a}</part>
+    <part keyscope='b'>{keyword_key("name", "Lite")}{use_a}</part>
     """
   expect with_keys(map, "<ph keyref='name'> </ph><ph keyref='name'>own</ph>")
     == "<ph>Pro<tm>X</tm></ph><ph>own</ph>\n<ph>Lite</ph><ph>own</ph>"
 }
 
 test "keys in a key's text belong to the scope that defines it" {
-  full = text_key("full", "Acme <keyword keyref='model'/>")
+  full = keyword_key("full", "Acme <keyword keyref='model'/>")
   map = """
-    <part keyscope='a'>{full}{text_key("model", "100")}</part>
-    <part keyscope='b'>{full}{text_key("model", "200")}{use_a}</part>
+    <part keyscope='a'>{full}{keyword_key("model", "100")}</part>
+    <part keyscope='b'>{full}{keyword_key("model", "200")}{use_a}</part>
     """
   expect with_keys(map, "<ph keyref='a.full'/><ph keyref='full'/>")
     == "<ph>Acme <keyword>100</keyword></ph><ph>Acme <keyword>200</keyword></ph>"
@@ -142,7 +137,7 @@ test "a keyref that gives nothing warns, and the element keeps what it has" {
 }
 
 test "a key whose text needs itself is a cycle" {
-  map = "{text_key("k", "<ph conref='a.dita#t/p'/>")}\n{use_a}"
+  map = "{keyword_key("k", "<ph conref='a.dita#t/p'/>")}\n{use_a}"
   expect with_keys(map, "\n<ph id='p' keyref='k'/>") == """
     a.dita:2: error: circular inclusion
       a.dita:2 <ph id='p' keyref='k'> leads to root.ditamap:1 <keyword>
@@ -153,8 +148,8 @@ test "a key whose text needs itself is a cycle" {
 
 test "an element may be inside its own copy from another scope" {
   map = """
-    <part keyscope='a'>{text_key("k", "<ph conref='a.dita#t/p'/>")}{text_key("j", "end")}</part>
-    <part keyscope='b'>{text_key("k", "<ph conref='a.dita#t/p'/>")}
+    <part keyscope='a'>{keyword_key("k", "<ph conref='a.dita#t/p'/>")}{keyword_key("j", "end")}</part>
+    <part keyscope='b'>{keyword_key("k", "<ph conref='a.dita#t/p'/>")}
     <keydef keys='j' keyref='a.k'/></part>
     <part keyscope='c'><keydef keys='j' keyref='b.k'/>{use_a}</part>
     """
@@ -162,7 +157,7 @@ test "an element may be inside its own copy from another scope" {
 }
 
 test "a key's text brings the namespaces that it needs" {
-  map = "{use_a}<part xmlns:m='urn:m'>{text_key("k", "<m:x/>")}</part>"
+  map = "{use_a}<part xmlns:m='urn:m'>{keyword_key("k", "<m:x/>")}</part>"
   expect with_keys(map, "<ph keyref='k'/>") == "<ph xmlns:m='urn:m'><m:x/></ph>"
 }
 
@@ -219,9 +214,9 @@ test "a key takes the first keyword of a borrowed range, as it does of those wri
 }
 
 test "a key's text may borrow the element that uses it, if that's given another key" {
-  definitions = text_key("full", "<ph conref='l.dita#t/p'/>")
-    + text_key("model", "<ph conref='l.dita#t/p' keyref='brand'/> Pro")
-    + text_key("brand", "Acme")
+  definitions = keyword_key("full", "<ph conref='l.dita#t/p'/>")
+    + keyword_key("model", "<ph conref='l.dita#t/p' keyref='brand'/> Pro")
+    + keyword_key("brand", "Acme")
   outcome = manuals.flatten(use_a + definitions, [
     ("a.dita", topic("<ph keyref='full'/>")),
     ("l.dita", topic("<ph id='p' keyref='model'/>")),
@@ -230,7 +225,7 @@ test "a key's text may borrow the element that uses it, if that's given another 
 }
 
 test "an element keeps its own content, even if that's only another element" {
-  expect with_keys(use_a + text_key("k", "Pro"), "<ph keyref='k'><image href='a.png'/></ph>")
+  expect with_keys(use_a + keyword_key("k", "Pro"), "<ph keyref='k'><image href='a.png'/></ph>")
     == "<ph><image href='a.png'/></ph>"
 }
 
@@ -286,7 +281,7 @@ test "an empty element gets text or a warning, unless it's a link that can take 
 
 test "a space that XML doesn't ignore is an element's own content" {
   space = each("\u{a0}", "\u{2009}", "\u{200b}", "\u{3000}")
-  expect with_keys(use_a + text_key("k", "Pro"), "<ph keyref='k'>{space}</ph>")
+  expect with_keys(use_a + keyword_key("k", "Pro"), "<ph keyref='k'>{space}</ph>")
     == "<ph>{space}</ph>"
 }
 

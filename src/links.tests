@@ -1,5 +1,5 @@
 // Compares what a link shows with a slow model that's written from the rules for titles.
-import ./manuals { show_document, topic }
+import ./manuals { linktext_key, show_document, topic }
 import ./resolver { Outcome }
 
 // The scope inner is inside a. Only a and b define the key name.
@@ -55,11 +55,7 @@ fn Manual.scope_content(self, scope: Scope) -> Text {
     content.add("<keydef keys='k{at}'{definition.address.attributes}{keyref}>{metadata}</keydef>")
   }
 
-  if scope is :a | :b {
-    content.add(
-      "<keydef keys='name'><topicmeta><linktext>{scope.product}</linktext></topicmeta></keydef>"
-    )
-  }
+  if scope is :a | :b { content.add(linktext_key("name", scope.product)) }
 
   content
 }

@@ -1,5 +1,6 @@
 // These tests run the real main on a simulated machine.
 import server/scenarios { CommandResult, run_command }
+import ./manuals { blender_ditaval, kettle_ditaval, keyword_key, whole_topic }
 
 const declaration = "<?xml version=\"1.0\" encoding=\"UTF-8\"?>\n"
 
@@ -140,7 +141,7 @@ test "a filter chooses among definitions, and hides a missing map and a cycle" w
   check_case(
     "--filter blender.ditaval root.ditamap",
     [
-      ("blender.ditaval", "<val><prop att='product' val='kettle' action='exclude'/></val>"),
+      ("blender.ditaval", blender_ditaval),
       (
         "root.ditamap",
         "<map><keydef keys='name' product='kettle'><topicmeta><keywords><keyword>"
@@ -199,7 +200,7 @@ test "borrowers and ranges lose what's excluded" with scenarios {
   check_case(
     "--filter blender.ditaval root.ditamap",
     [
-      ("blender.ditaval", "<val><prop att='product' val='kettle' action='exclude'/></val>"),
+      ("blender.ditaval", blender_ditaval),
       ("root.ditamap", "<map><keydef keys='w' href='w.dita'/><topicref href='t.dita'/></map>"),
       (
         "w.dita",
@@ -228,7 +229,7 @@ test "an excluded topic's reference and links stay" with scenarios {
   check_case(
     "--filter blender.ditaval root.ditamap",
     [
-      ("blender.ditaval", "<val><prop att='product' val='kettle' action='exclude'/></val>"),
+      ("blender.ditaval", blender_ditaval),
       (
         "root.ditamap",
         "<map><topicref keys='d' href='descale.dita'><topicref href='t.dita'/></topicref>"
@@ -256,8 +257,8 @@ test "two branches share a map, each under its own filter" with scenarios {
   check_case(
     "--filter home.ditaval root.ditamap",
     [
-      ("blender.ditaval", "<val><prop att='product' val='kettle' action='exclude'/></val>"),
-      ("kettle.ditaval", "<val><prop att='product' val='blender' action='exclude'/></val>"),
+      ("blender.ditaval", blender_ditaval),
+      ("kettle.ditaval", kettle_ditaval),
       ("home.ditaval", "<val><prop att='audience' val='service' action='exclude'/></val>"),
       (
         "root.ditamap",
@@ -309,7 +310,7 @@ test "a branch can't use the other product's definition" with scenarios {
   check_case(
     "root.ditamap",
     [
-      ("blender.ditaval", "<val><prop att='product' val='kettle' action='exclude'/></val>"),
+      ("blender.ditaval", blender_ditaval),
       (
         "root.ditamap",
         "<map><keydef keys='w' href='hot.dita' product='kettle'/>"
@@ -353,8 +354,8 @@ test "two ditavalrefs in one element are refused" with scenarios {
   check_case(
     "root.ditamap",
     [
-      ("blender.ditaval", "<val><prop att='product' val='kettle' action='exclude'/></val>"),
-      ("kettle.ditaval", "<val><prop att='product' val='blender' action='exclude'/></val>"),
+      ("blender.ditaval", blender_ditaval),
+      ("kettle.ditaval", kettle_ditaval),
       (
         "root.ditamap",
         "<map><topicref href='t.dita'><ditavalref href='kettle.ditaval'/>"
@@ -371,31 +372,21 @@ test "two ditavalrefs in one element are refused" with scenarios {
   )
 }
 
-const for_blender = "<val><prop att='product' val='kettle' action='exclude'/></val>"
-
 const key_maps = "<mapref href='kettle-keys.ditamap' product='kettle'/>"
   + "<mapref href='blender-keys.ditamap' product='blender'/>"
 
 const blender_chapter =
   "<topicref href='t.dita' keyscope='blender'><ditavalref href='blender.ditaval'/></topicref>"
 
-fn text_key(name: Str, text: Str) -> Text {
-  "<keydef keys='{name}'><topicmeta><keywords><keyword>{text}</keyword></keywords></topicmeta></keydef>"
-}
-
-fn titled(id: Str, body: Str) -> Text {
-  "<topic id='{id}'><title>T</title><body>{body}</body></topic>"
-}
-
 test "a branch can't use the other product's map of keys" with scenarios {
   check_case(
     "root.ditamap",
     [
-      ("blender.ditaval", for_blender),
+      ("blender.ditaval", blender_ditaval),
       ("root.ditamap", "<map>{key_maps}{blender_chapter}</map>"),
-      ("kettle-keys.ditamap", "<map>{text_key("warning", "Hot water")}</map>"),
-      ("blender-keys.ditamap", "<map>{text_key("warning", "Sharp blades")}</map>"),
-      ("t.dita", titled("t", "<p><ph keyref='warning'/></p>")),
+      ("kettle-keys.ditamap", "<map>{keyword_key("warning", "Hot water")}</map>"),
+      ("blender-keys.ditamap", "<map>{keyword_key("warning", "Sharp blades")}</map>"),
+      ("t.dita", whole_topic("t", "<p><ph keyref='warning'/></p>")),
     ],
     exit_code: 1,
     error_has: "kettle-keys.ditamap",
@@ -406,17 +397,17 @@ test "a branch can't use the map of keys that another branch keeps" with scenari
   check_case(
     "root.ditamap",
     [
-      ("kettle.ditaval", "<val><prop att='product' val='blender' action='exclude'/></val>"),
-      ("blender.ditaval", for_blender),
+      ("kettle.ditaval", kettle_ditaval),
+      ("blender.ditaval", blender_ditaval),
       (
         "root.ditamap",
         "<map><mapref href='body.ditamap'><ditavalref href='kettle.ditaval'/></mapref>"
           + "<mapref href='body.ditamap'><ditavalref href='blender.ditaval'/></mapref></map>",
       ),
       ("body.ditamap", "<map>{key_maps}<topicref href='t.dita'/></map>"),
-      ("kettle-keys.ditamap", "<map>{text_key("warning", "Hot water")}</map>"),
-      ("blender-keys.ditamap", "<map>{text_key("warning", "Sharp blades")}</map>"),
-      ("t.dita", titled("t", "<p><ph keyref='warning'/></p>")),
+      ("kettle-keys.ditamap", "<map>{keyword_key("warning", "Hot water")}</map>"),
+      ("blender-keys.ditamap", "<map>{keyword_key("warning", "Sharp blades")}</map>"),
+      ("t.dita", whole_topic("t", "<p><ph keyref='warning'/></p>")),
     ],
     exit_code: 1,
     error_has: "kettle-keys.ditamap",
@@ -427,7 +418,7 @@ test "a mark around a reference excludes the definitions at any depth" with scen
   check_case(
     "root.ditamap",
     [
-      ("blender.ditaval", for_blender),
+      ("blender.ditaval", blender_ditaval),
       (
         "root.ditamap",
         "<map><topicgroup product='kettle'><mapref href='kettle.ditamap'/></topicgroup>"
@@ -435,8 +426,8 @@ test "a mark around a reference excludes the definitions at any depth" with scen
       ),
       ("kettle.ditamap", "<map><mapref href='safety.ditamap'/></map>"),
       ("safety.ditamap", "<map><keydef keys='w' href='hot.dita'/></map>"),
-      ("hot.dita", titled("w", "<note id='care'>Hot water</note>")),
-      ("t.dita", titled("t", "<note conkeyref='w/care'/>")),
+      ("hot.dita", whole_topic("w", "<note id='care'>Hot water</note>")),
+      ("t.dita", whole_topic("t", "<note conkeyref='w/care'/>")),
     ],
     exit_code: 1,
     error_has: "topicgroup",
@@ -444,23 +435,23 @@ test "a mark around a reference excludes the definitions at any depth" with scen
 }
 
 test "both products' maps may include a common one" with scenarios {
-  warning = text_key("warning", "Hot water")
-  common = "<map>{text_key("company", "Acme")}</map>"
+  warning = keyword_key("warning", "Hot water")
+  common = "<map>{keyword_key("company", "Acme")}</map>"
   included = "<mapref href='common.ditamap'>{common}</mapref>"
   check_case(
     "root.ditamap",
     [
-      ("blender.ditaval", for_blender),
+      ("blender.ditaval", blender_ditaval),
       ("root.ditamap", "<map>{key_maps}{blender_chapter}</map>"),
       ("kettle-keys.ditamap", "<map>{warning}<mapref href='common.ditamap'/></map>"),
       ("blender-keys.ditamap", "<map><mapref href='common.ditamap'/></map>"),
       ("common.ditamap", common),
-      ("t.dita", titled("t", "<p><ph keyref='company'/></p>")),
+      ("t.dita", whole_topic("t", "<p><ph keyref='company'/></p>")),
     ],
     output: "<map><mapref href='kettle-keys.ditamap' product='kettle'><map>{warning}{included}</map>"
       + "</mapref><mapref href='blender-keys.ditamap' product='blender'><map>{included}</map>"
       + "</mapref><topicref href='t.dita' keyscope='blender' resolved-keyscope='blender'>"
-      + "{titled("t", "<p><ph>Acme</ph></p>")}<ditavalref href='blender.ditaval'/></topicref></map>",
+      + "{whole_topic("t", "<p><ph>Acme</ph></p>")}<ditavalref href='blender.ditaval'/></topicref></map>",
   )
 }
 
@@ -468,18 +459,18 @@ test "a common map's key is refused if the branch's own would otherwise win" wit
   check_case(
     "root.ditamap",
     [
-      ("blender.ditaval", for_blender),
+      ("blender.ditaval", blender_ditaval),
       (
         "root.ditamap",
         "<map><mapref href='common.ditamap' product='kettle'/>"
           + "<mapref href='blender-keys.ditamap' product='blender'/>{blender_chapter}</map>",
       ),
-      ("common.ditamap", "<map>{text_key("warning", "Hot water")}</map>"),
+      ("common.ditamap", "<map>{keyword_key("warning", "Hot water")}</map>"),
       (
         "blender-keys.ditamap",
-        "<map>{text_key("warning", "Sharp blades")}<mapref href='common.ditamap'/></map>",
+        "<map>{keyword_key("warning", "Sharp blades")}<mapref href='common.ditamap'/></map>",
       ),
-      ("t.dita", titled("t", "<p><ph keyref='warning'/></p>")),
+      ("t.dita", whole_topic("t", "<p><ph keyref='warning'/></p>")),
     ],
     exit_code: 1,
     error_has: "common.ditamap",
@@ -491,15 +482,15 @@ test "a dot in a key's name doesn't let a branch borrow the other product's warn
   check_case(
     "root.ditamap",
     [
-      ("blender.ditaval", for_blender),
+      ("blender.ditaval", blender_ditaval),
       (
         "root.ditamap",
         "<map><keydef keys='safety.notes' href='hot.dita' product='kettle'/>"
           + "<keydef keys='safety.notes' href='sharp.dita' product='blender'/>{blender_chapter}</map>",
       ),
-      ("hot.dita", titled("w", "<note id='care'>Hot water</note>")),
-      ("sharp.dita", titled("w", "<note id='care'>Sharp blades</note>")),
-      ("t.dita", titled("t", "<note conkeyref='safety.notes/care'/>")),
+      ("hot.dita", whole_topic("w", "<note id='care'>Hot water</note>")),
+      ("sharp.dita", whole_topic("w", "<note id='care'>Sharp blades</note>")),
+      ("t.dita", whole_topic("t", "<note conkeyref='safety.notes/care'/>")),
     ],
     exit_code: 1,
     error_has: "safety.notes/care",
@@ -510,7 +501,7 @@ test "a scope's name doesn't let a branch show the other product's picture" with
   check_case(
     "root.ditamap",
     [
-      ("blender.ditaval", for_blender),
+      ("blender.ditaval", blender_ditaval),
       (
         "root.ditamap",
         "<map><topicgroup keyscope='shared'>"
@@ -518,7 +509,7 @@ test "a scope's name doesn't let a branch show the other product's picture" with
           + "<keydef keys='front' href='blender.png' format='png' product='blender'/>"
           + "</topicgroup>{blender_chapter}</map>",
       ),
-      ("t.dita", titled("t", "<image keyref='shared.front'/>")),
+      ("t.dita", whole_topic("t", "<image keyref='shared.front'/>")),
     ],
     exit_code: 1,
     error_has: "shared.front",
@@ -527,21 +518,21 @@ test "a scope's name doesn't let a branch show the other product's picture" with
 
 test "a branch may point to the other product's chapter" with scenarios {
   reference = "<mapref href='kettle.ditamap' keyscope='kettle' product='kettle'"
-  descale = titled("d", "<p>Use vinegar.</p>")
+  descale = whole_topic("d", "<p>Use vinegar.</p>")
   link = "<xref href='descale.dita' resolved-keyscope='kettle'>Descaling</xref>"
   check_case(
     "root.ditamap",
     [
-      ("blender.ditaval", for_blender),
+      ("blender.ditaval", blender_ditaval),
       ("root.ditamap", "<map>{reference}/>{blender_chapter}</map>"),
       ("kettle.ditamap", "<map><topicref keys='descale' href='descale.dita'/></map>"),
       ("descale.dita", descale),
-      ("t.dita", titled("t", "<p><xref keyref='kettle.descale'>Descaling</xref></p>")),
+      ("t.dita", whole_topic("t", "<p><xref keyref='kettle.descale'>Descaling</xref></p>")),
     ],
     output: "<map>{reference}><map><topicref keys='descale' href='descale.dita' "
       + "resolved-keyscope='kettle'>{descale}</topicref></map></mapref>"
       + "<topicref href='t.dita' keyscope='blender' resolved-keyscope='blender'>"
-      + "{titled("t", "<p>{link}</p>")}<ditavalref href='blender.ditaval'/></topicref></map>",
+      + "{whole_topic("t", "<p>{link}</p>")}<ditavalref href='blender.ditaval'/></topicref></map>",
   )
 }
 
@@ -549,7 +540,7 @@ test "a resource-only reference may not bring the other product's map" with scen
   check_case(
     "root.ditamap",
     [
-      ("blender.ditaval", for_blender),
+      ("blender.ditaval", blender_ditaval),
       (
         "root.ditamap",
         "<map><keydef keys='kettle.manual' href='kettle.ditamap' product='kettle'/>"
@@ -789,30 +780,30 @@ test "a link to a missing topic stays empty, and warns" with scenarios {
 const product_files: List<(Text, Text)> = [
   ("kettle.ditamap", "<map><keydef keys='warn' href='kw.dita'/><topicref href='t.dita'/></map>"),
   ("blender.ditamap", "<map><keydef keys='warn' href='bw.dita'/><topicref href='t.dita'/></map>"),
-  ("kw.dita", titled("t", "<note id='w'>HOT KETTLE</note>")),
-  ("bw.dita", titled("t", "<note id='w'>SHARP BLENDER</note>")),
-  ("t.dita", titled("t", "<note conkeyref='warn/w'/>")),
-  ("blender.ditaval", for_blender),
-  ("kettle.ditaval", for_blender.replace("kettle", "blender")),
+  ("kw.dita", whole_topic("t", "<note id='w'>HOT KETTLE</note>")),
+  ("bw.dita", whole_topic("t", "<note id='w'>SHARP BLENDER</note>")),
+  ("t.dita", whole_topic("t", "<note conkeyref='warn/w'/>")),
+  ("blender.ditaval", blender_ditaval),
+  ("kettle.ditaval", kettle_ditaval),
 ]
 
-fn with_products(files: [(Text, Text)]) -> List<(Text, Text)> { product_files + files }
+fn with_product_files(files: [(Text, Text)]) -> List<(Text, Text)> { product_files + files }
 
-const use_kettle = "<mapref href='kettle.ditamap' keyscope='kettle' product='kettle'/>"
-const use_blender = "<mapref href='blender.ditamap' keyscope='blender' product='blender'"
+const kettle_mapref = "<mapref href='kettle.ditamap' keyscope='kettle' product='kettle'/>"
+const blender_mapref_start = "<mapref href='blender.ditamap' keyscope='blender' product='blender'"
 
 test "filtering for the blender doesn't lift the refusal of the kettle's keydef" with scenarios {
   kettle = each(
-    use_kettle,
+    kettle_mapref,
     "<mapref keyref='km' keyscope='kettle' product='kettle'/>",
     "<mapref href='hot.ditamap' product='kettle'/>",
   )
   (option, ditavalref) =
     each(("--filter blender.ditaval ", ""), ("", "<ditavalref href='blender.ditaval'/>"))
-  root = "<map>{ditavalref}<keydef keys='km' href='kettle.ditamap'/>{kettle}{use_blender}/></map>"
+  root = "<map>{ditavalref}<keydef keys='km' href='kettle.ditamap'/>{kettle}{blender_mapref_start}/></map>"
   check_case(
     "{option}root.ditamap",
-    with_products([
+    with_product_files([
       ("root.ditamap", root),
       ("hot.ditamap", "<map><mapref href='kettle.ditamap' keyscope='kettle'/></map>"),
     ]),
@@ -823,19 +814,19 @@ test "filtering for the blender doesn't lift the refusal of the kettle's keydef"
 
 test "an excluded keydef defines nothing, and an excluded map may be missing" with scenarios {
   root = "<map><keydef keys='km' href='kettle.ditamap' product='kettle'/>"
-    + "<keydef keys='lm' href='legal.ditamap'/>{use_kettle}"
-    + "<mapref href='gone.ditamap' product='kettle'/>{use_blender}/></map>"
+    + "<keydef keys='lm' href='legal.ditamap'/>{kettle_mapref}"
+    + "<mapref href='gone.ditamap' product='kettle'/>{blender_mapref_start}/></map>"
   legal = "<map><keydef keys='warn' href='lw.dita'/></map>"
   check_case(
     "--filter blender.ditaval root.ditamap",
-    with_products([
+    with_product_files([
       ("root.ditamap", root),
       ("legal.ditamap", legal),
-      ("lw.dita", titled("t", "<note id='w'>UNPLUG FIRST</note>")),
+      ("lw.dita", whole_topic("t", "<note id='w'>UNPLUG FIRST</note>")),
     ]),
-    output: "<map><keydef keys='lm' href='legal.ditamap'>{legal}</keydef>{use_blender}><map>"
+    output: "<map><keydef keys='lm' href='legal.ditamap'>{legal}</keydef>{blender_mapref_start}><map>"
       + "<keydef keys='warn' href='bw.dita'/><topicref href='t.dita' resolved-keyscope='blender'>"
-      + "{titled("t", "<note>UNPLUG FIRST</note>")}</topicref></map></mapref></map>",
+      + "{whole_topic("t", "<note>UNPLUG FIRST</note>")}</topicref></map></mapref></map>",
   )
 }
 
@@ -849,7 +840,7 @@ test "branches that rely on dvrKeyscopePrefix are refused" with scenarios {
     + "<mapref href='blender.ditamap'>{renaming("blender")}</mapref></map>"
   check_case(
     "root.ditamap",
-    with_products([("root.ditamap", root)]),
+    with_product_files([("root.ditamap", root)]),
     exit_code: 1,
     error_has: "keyscope",
   )
@@ -863,21 +854,21 @@ test "a branch with a keyscope may have a prefix or a suffix, and keeps its name
   blender_start = "<map keyscope='b'><keydef keys='warn' href='bw.dita'/><topicref href='t.dita'"
   check_case(
     "root.ditamap",
-    with_products([
+    with_product_files([
       ("root.ditamap", "<map>{kettle}{prefix}</mapref>{blender}{suffix}</mapref></map>"),
       ("blender.ditamap", "{blender_start}/></map>"),
     ]),
     output: "<map>{kettle}<map><keydef keys='warn' href='kw.dita'/><topicref href='t.dita' "
-      + "resolved-keyscope='k'>{titled("t", "<note>HOT KETTLE</note>")}</topicref></map>{prefix}"
+      + "resolved-keyscope='k'>{whole_topic("t", "<note>HOT KETTLE</note>")}</topicref></map>{prefix}"
       + "</mapref>{blender}{blender_start} resolved-keyscope='b'>"
-      + "{titled("t", "<note>SHARP BLENDER</note>")}</topicref></map>{suffix}</mapref></map>",
+      + "{whole_topic("t", "<note>SHARP BLENDER</note>")}</topicref></map>{suffix}</mapref></map>",
   )
 }
 
 test "a link leads to the copy of the first definition that publishes its topic" with scenarios {
   source = "<keydef keys='src' href='c.dita'/>"
-  kettle = "<topicgroup keyscope='kettle'>{text_key("name", "Kettle")}<topicref keys='c'"
-  blender = "<topicgroup keyscope='blender'>{text_key("name", "Blender")}<topicref keys='c'"
+  kettle = "<topicgroup keyscope='kettle'>{keyword_key("name", "Kettle")}<topicref keys='c'"
+  blender = "<topicgroup keyscope='blender'>{keyword_key("name", "Blender")}<topicref keys='c'"
   cleaning = "<topic id='c'><title>Cleaning @</title><body><p>Rinse.</p></body></topic>"
   uses = ["kettle.c", "c", "theirs", "src"].map(key => "<xref keyref='{key}'/>")
   links = [
@@ -895,14 +886,14 @@ test "a link leads to the copy of the first definition that publishes its topic"
           + "<keydef keys='theirs' keyref='kettle.c'/><topicref href='t.dita'/></topicgroup></map>",
       ),
       ("c.dita", cleaning.replace("@", "<ph keyref='name'/>")),
-      ("t.dita", titled("t", "<p>{uses.join(", ")}</p>")),
+      ("t.dita", whole_topic("t", "<p>{uses.join(", ")}</p>")),
     ],
     output: "<map>{source}{kettle} href='c.dita' resolved-keyscope='kettle'>"
       + "{cleaning.replace("@", "<ph>Kettle</ph>")}</topicref></topicgroup>"
       + "{blender} href='c.dita' resolved-keyscope='blender'>"
       + "{cleaning.replace("@", "<ph>Blender</ph>")}</topicref><keydef keys='theirs' href='c.dita'/>"
       + "<topicref href='t.dita' resolved-keyscope='blender'>"
-      + "{titled("t", "<p>{links.join(", ")}</p>")}</topicref></topicgroup></map>",
+      + "{whole_topic("t", "<p>{links.join(", ")}</p>")}</topicref></topicgroup></map>",
   )
 }
 
@@ -930,9 +921,9 @@ test "a command's name in keywords is a key's text, and an index term isn't" wit
         "c.dita",
         "<topic id='c'><title>Removing limescale</title><body><p>Boil.</p></body></topic>",
       ),
-      ("t.dita", titled("t", written)),
+      ("t.dita", whole_topic("t", written)),
     ],
-    output: "<map>{keys.join("")}<topicref href='t.dita'>{titled("t", resolved)}</topicref></map>",
+    output: "<map>{keys.join("")}<topicref href='t.dita'>{whole_topic("t", resolved)}</topicref></map>",
   )
 }
 
@@ -945,13 +936,13 @@ test "a link that shows half of another product's title warns" with scenarios {
   link = "<xref href='c.dita' resolved-keyscope='kettle'>Cleaning the </xref>"
   check_case(
     "root.ditamap",
-    with_products([
+    with_product_files([
       ("root.ditamap", "<map>{kettle}/></topicgroup>{blender}/></topicgroup></map>"),
       ("c.dita", cleaning.replace("@", "<ph product='blender'>blender</ph>")),
-      ("t.dita", titled("t", "<p>See <xref keyref='kettle.c'/>.</p>")),
+      ("t.dita", whole_topic("t", "<p>See <xref keyref='kettle.c'/>.</p>")),
     ]),
     output: "<map>{kettle} resolved-keyscope='kettle'>{cleaning.replace("@", "")}</topicref>"
-      + "</topicgroup>{blender} resolved-keyscope='blender'>{titled("t", "<p>See {link}.</p>")}"
+      + "</topicgroup>{blender} resolved-keyscope='blender'>{whole_topic("t", "<p>See {link}.</p>")}"
       + "</topicref></topicgroup></map>",
     error_has: "kettle.c",
   )

@@ -95,13 +95,13 @@ fn with_submap(map: Str, submap: Str = "") -> Text {
   ]))
 }
 
-const k_one = "<keydef keys='k' href='one.dita'/>"
-const k_two = "<keydef keys='k' href='two.dita'/>"
+const key_one = "<keydef keys='k' href='one.dita'/>"
+const key_two = "<keydef keys='k' href='two.dita'/>"
 
 test "a topic that's named by a key is resolved for the scope that uses it" {
   map = """
-    <part keyscope='a'>{k_one}<keydef keys='t' href='a.dita'/><topicref keyref='t'/></part>
-    <part keyscope='b'>{k_two}<topicref keyref='a.t' href='gone.dita'/></part>
+    <part keyscope='a'>{key_one}<keydef keys='t' href='a.dita'/><topicref keyref='t'/></part>
+    <part keyscope='b'>{key_two}<topicref keyref='a.t' href='gone.dita'/></part>
     """
   expect with_submap(map) == "<p>one</p>\n<p>two</p>"
 }
@@ -115,14 +115,14 @@ test "a topicref falls back on its href if its key isn't defined" {
 
 test "a conref in a map can bring in keys" {
   map = "<part conref='sub.ditamap#b'/><topicref href='a.dita'/>"
-  expect with_submap(map, "<part id='b'>{k_one}</part>") == "<p>one</p>"
+  expect with_submap(map, "<part id='b'>{key_one}</part>") == "<p>one</p>"
 }
 
 test "a submap or a branch can be reached through a key, and used in several scopes" {
   use = each("<mapref keyref='m'/>", "<part conkeyref='m/b'/>")
   map = """
     <keydef keys='m' href='sub.ditamap'/>
-    <part keyscope='a'>{k_one}{use}</part><part keyscope='b'>{k_two}{use}</part>
+    <part keyscope='a'>{key_one}{use}</part><part keyscope='b'>{key_two}{use}</part>
     """
   expect with_submap(map, "<part id='b'><topicref keys='t' href='a.dita'/></part>")
     == "<p>one</p>\n<p>two</p>"
@@ -136,7 +136,7 @@ test "an element that borrows through a key keeps its own scope" {
 
 test "what's reached through a key can't define keys or scopes" {
   map = "<keydef keys='m' href='sub.ditamap' scope='peer'/><part conkeyref='m/b'/>"
-  expect with_submap(map, "<part id='b'>{k_one}\n<part keyscope='s'/></part>") == """
+  expect with_submap(map, "<part id='b'>{key_one}\n<part keyscope='s'/></part>") == """
     sub.ditamap:1: warning: <keydef keys='k'>: this is reached through a key, so it can't define keys
     sub.ditamap:2: error: <part keyscope='s'>: this is reached through a key, so it can't start a scope
     """
@@ -311,7 +311,7 @@ test "a map under a reference to a web page is left out, with a warning" {
 }
 
 test "a warning names both attributes if both are needed, and the address that a key gives" {
-  map = "{k_one}<topicref href='https://example.com/' scope='external' format='html'><topicref keyref='k'/></topicref>"
+  map = "{key_one}<topicref href='https://example.com/' scope='external' format='html'><topicref keyref='k'/></topicref>"
   expect with_submap(map)
     == "root.ditamap:1: warning: <topicref keyref='k'>: one.dita is left out, since it inherits format='html' and scope='external'. "
       + "To publish it, write format='dita' scope='local' on this reference"
@@ -323,7 +323,7 @@ test "what wouldn't be published anyway, or isn't plainly local DITA, is left ou
     "<topicref href='one.dita' scope='external'/>",
     "<topicref href='one.dita' scope='peer'/>",
     "<topicref href='sub.ditamap' processing-role='resource-only'/>",
-    "<keydef keys='m' href='sub.ditamap'/>{k_one}",
+    "<keydef keys='m' href='sub.ditamap'/>{key_one}",
     "<keydef keys='k' href='one.dita' format='pdf'/><topicref keyref='k'/>",
     "<reltable><relrow><relcell><topicref href='one.dita'/></relcell></relrow></reltable>",
     "<anchorref href='sub.ditamap#a'/>",

@@ -1,16 +1,7 @@
 // Generated manuals whose maps include one another, each time for any product, and which define a
 // key many times outside the blender's branch. A `--filter` never meets an excluded definition, so
 // it shows which ones the blender may have.
-import ./manuals { show_document, topic }
-
-const for_kettle = "<ditavalref href='kettle.ditaval'/>"
-const for_blender = "<ditavalref href='blender.ditaval'/>"
-
-table Product | attribute: Str {
-  any_product | ""
-  kettle      | " product='kettle'"
-  blender     | " product='blender'"
-}
+import ./manuals { SimpleMark, for_blender, for_kettle, show_document, topic }
 
 // The product goes in place of the @. REF is a mapref or a keydef, and N is the entry's number.
 table Reference | markup: Str {
@@ -27,8 +18,8 @@ table Reference | markup: Str {
 type Source = itself | base_key | base_text | title | base_title
 
 // A map refers to later ones, and the last has only a definition.
-type MapLink { reference: Reference, product: Product, skips_a_map: Bool }
-type Submap { key: Product?, base: Product?, links: [MapLink; 2] }
+type MapLink { reference: Reference, product: SimpleMark, skips_a_map: Bool }
+type Submap { key: SimpleMark?, base: SimpleMark?, links: [MapLink; 2] }
 
 type Manual {
   root: [MapLink; 2],
@@ -41,14 +32,20 @@ type Manual {
 }
 
 // Whatever a definition gives has its number, and there are no other digits in a chapter.
-fn definition(keys: Str, number: Int, product: Product, keyref: Str = "", more: Str = "") -> Text {
+fn definition(
+  keys: Str,
+  number: Int,
+  product: SimpleMark,
+  keyref: Str = "",
+  more: Str = "",
+) -> Text {
   text = "<linktext>{number}</linktext><keywords><keyword>{number}{more}</keyword></keywords>"
   "<keydef keys='{keys}' href='d.dita#t{number}'{keyref}{product.attribute}>"
     + "<topicmeta>{text}</topicmeta></keydef>"
 }
 
 // This one has no text, so its topic's title is used.
-fn bare_definition(href: Str, product: Product) -> Text {
+fn bare_definition(href: Str, product: SimpleMark) -> Text {
   "<keydef keys='k a.k' href='{href}'{product.attribute}/>"
 }
 

@@ -1,5 +1,5 @@
 // Generated manuals in which keydefs name two products' maps, whether or not each has a keyscope.
-import ./manuals { show, show_document, topic }
+import ./manuals { for_blender, linktext_key, show, show_document, topic }
 import ./resolver { Outcome }
 
 // How a product's chapter is included. The last two leave its definitions to the keydef.
@@ -50,10 +50,12 @@ type Spellings { on_keydefs: Spelling = :direct, on_references: Spelling = :dire
 
 type Filtering = unfiltered | by_option | by_ditavalref
 
-type Product { has_keyscope: Bool, has_keydef: Bool, inclusion: Inclusion, keeping: Keeping }
-type Pair { kettle: Product, blender: Product, asking: Asking }
+type PairedProduct { has_keyscope: Bool, has_keydef: Bool, inclusion: Inclusion, keeping: Keeping }
+type Pair { kettle: PairedProduct, blender: PairedProduct, asking: Asking }
 
-fn Pair.products(self) -> List<(Text, Product)> { [("kettle", @kettle), ("blender", @blender)] }
+fn Pair.products(self) -> List<(Text, PairedProduct)> {
+  [("kettle", @kettle), ("blender", @blender)]
+}
 
 fn Pair.flatten(
   self,
@@ -63,10 +65,9 @@ fn Pair.flatten(
   spellings: Spellings = Spellings {},
 ) -> Outcome {
   var map = "<keydef keys='alias' keyref='warning'/>", files = List<(Text, Text)>()
-  if filtering == :by_ditavalref { map.add("<ditavalref href='blender.ditaval'/>") }
+  if filtering == :by_ditavalref { map.add(for_blender) }
   for (name, product) in @products() {
-    var definition =
-      "<keydef keys='warning'><topicmeta><linktext>{name}</linktext></topicmeta></keydef>"
+    var definition = linktext_key("warning", name)
     if @asking == :qualified { definition = "<part keyscope='safety'>{definition}</part>" }
     keys = match product.keeping {
       :nowhere => ""

@@ -1,5 +1,5 @@
 // Generated manuals whose products' branches ask for scopes by dvrKeyscopePrefix or its suffix.
-import ./manuals { show, topic }
+import ./manuals { linktext_key, show, topic }
 import ./resolver { Outcome }
 
 // A product's branch. FILTER is its ditavalref, and BODY is its warning and its chapter. The
@@ -39,8 +39,7 @@ fn Manual.flatten(self, text: Str) -> Outcome {
     name = products[at]
     href = if branch.has_href { " href='{name}.ditaval'" } else { "" }
     inside = branch.writing.inside.replace("AFFIX", affix).replace("TEXT", text)
-    body = "<keydef keys='warning'><topicmeta><linktext>{name}</linktext></topicmeta></keydef>"
-      + "<topicref href='t.dita'/>"
+    body = linktext_key("warning", name) + "<topicref href='t.dita'/>"
     [in_root, own_map] = [branch.shape.in_root, branch.shape.own_map].map(markup => {
       markup
         .replace("@", if branch.has_keyscope { " keyscope='{name}'" } else { "" })

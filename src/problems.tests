@@ -1,7 +1,7 @@
 import system { FakeDisk }
 import ./trail { Context, Target, Trail }
 
-fn sample_disk() -> FakeDisk {
+fn circular_disk() -> FakeDisk {
   var disk = FakeDisk.new()
   disk.files["/m.ditamap"] = """
     <map><topicref id="start" conref="#a"/>
@@ -11,7 +11,7 @@ fn sample_disk() -> FakeDisk {
   disk
 }
 
-with Fs, Disk, FileInfo, FileControl = sample_disk()
+with Fs, Disk, FileInfo, FileControl = circular_disk()
 
 // Follows references from each named element to the next, and reports any cycle.
 fn walk(names: [Str], edit library: Library, edit problems: Problems) {

@@ -1,5 +1,5 @@
 // Generated manuals in which several products share a topic, and each has its own text for it.
-import ./manuals { show_document, topic }
+import ./manuals { linktext_key, show_document, topic }
 
 // `full` has `name` in its text, and `alias` is defined by `warning`.
 type KeyName = name | full | warning | alias
@@ -66,8 +66,8 @@ fn Lineup.reach(self, product: Product) -> Reach {
 fn definitions(owner: Str, keys: Set<KeyName>) -> Text {
   keys
     .map(key => match key {
-      :name => "<keydef keys='name'><topicmeta><linktext>{owner}</linktext></topicmeta></keydef>"
-      :full => "<keydef keys='full'><topicmeta><linktext>{owner}+<ph keyref='name'/></linktext></topicmeta></keydef>"
+      :name => linktext_key("name", owner)
+      :full => linktext_key("full", "{owner}+<ph keyref='name'/>")
       :warning => "<keydef keys='warning' href='{owner}.dita'/>"
       :alias => "<keydef keys='alias' keyref='warning' href='nobody.dita'/>"
     })

@@ -1,5 +1,5 @@
 // Compares the resolver with slow models that are written from DITA's rules, on generated manuals.
-import ./manuals { show, show_document, topic }
+import ./manuals { linktext_key, show, show_document, topic }
 
 table KeyName | text: Str {
   k           | "k"
@@ -32,9 +32,7 @@ fn write_moves(moves: [Move], edit at: Int, edit files: List<(Text, Text)>) -> T
     number = at
     at += 1
     match moves[number] {
-      :define(key) => map.add(
-        "<keydef keys='{key.text}'><topicmeta><linktext>{number}</linktext></topicmeta></keydef>"
-      )
+      :define(key) => map.add(linktext_key(key.text, "{number}"))
       :use_topic => map.add("<topicref href='t.dita'/>")
       :open_group(names) => {
         map.add("<part keyscope='{names.text}'>{write_moves(moves, edit at, edit files)}</part>")

@@ -1,19 +1,8 @@
-import ./manuals { show, topic }
+import ./manuals { for_blender, for_kettle, linktext_key, show, titled, topic, use_a }
 import ./resolver { Outcome }
 
-const use_a = "<topicref href='a.dita'/>"
 const key_c = "<keydef keys='k' href='c.dita'/>"
 const link_k = "<xref keyref='k'/>"
-const for_kettle = "<ditavalref href='kettle.ditaval'/>"
-const for_blender = "<ditavalref href='blender.ditaval'/>"
-
-fn titled(title: Str, id: Str = "c", attributes: Str = "") -> Text {
-  "<topic id='{id}'{attributes}><title>{title}</title></topic>"
-}
-
-fn text_key(name: Str, text: Str, attributes: Str = "") -> Text {
-  "<keydef keys='{name}'{attributes}><topicmeta><linktext>{text}</linktext></topicmeta></keydef>"
-}
 
 // Flattens a map that can use a.dita, with this body, and the files c.dita and l.dita.
 fn with_files(map: Str, body: Str, c: Str, l: Str = "", filters: [Str] = []) -> Outcome {
@@ -196,16 +185,16 @@ test "each circular title is reported, and one that gets its key's text isn't" {
 const about_name = titled("<ph keyref='name'/>")
 
 // Returns the messages, and then the text of each copy of a.dita.
-fn texts(map: Str, body: Str, c: Str, filters: [Str] = []) -> Text {
+fn shown_texts(map: Str, body: Str, c: Str, filters: [Str] = []) -> Text {
   manuals.without_tags(show(with_files(map, body, c, filters: filters)))
 }
 
 test "a title's scope depends on the definition with the address, and not on those on the way" {
-  kettle = "<part keyscope='kettle'>{text_key("name", "K")}<keydef keys='back' keyref='k'/>"
+  kettle = "<part keyscope='kettle'>{linktext_key("name", "K")}<keydef keys='back' keyref='k'/>"
     + "<keydef keys='own' href='c.dita'/></part>"
-  blender = "<part keyscope='blender'>{text_key("name", "B")}{use_a}</part>"
+  blender = "<part keyscope='blender'>{linktext_key("name", "B")}{use_a}</part>"
   map = "{key_c}<keydef keys='away' keyref='kettle.own'/>{kettle}{blender}"
-  expect texts(map, "<ph keyref='kettle.back'/>,<ph keyref='away'/>", about_name) == "B,K"
+  expect shown_texts(map, "<ph keyref='kettle.back'/>,<ph keyref='away'/>", about_name) == "B,K"
 }
 
 const cut_warning =
@@ -214,21 +203,22 @@ const cut_warning =
 const by_product = titled("<ph product='kettle'>K</ph><ph product='blender'>B</ph>!")
 
 test "a title passes the filters of its user, its definition and any between them" {
-  expect texts(key_c + use_a, link_k, by_product, ["blender.ditaval"]) == "B!"
+  expect shown_texts(key_c + use_a, link_k, by_product, ["blender.ditaval"]) == "B!"
   blender = "<part>{for_blender}{use_a}</part>"
-  expect texts("{key_c}<part>{for_kettle}{use_a}</part>{blender}", link_k, by_product) == "K!\nB!"
+  expect shown_texts("{key_c}<part>{for_kettle}{use_a}</part>{blender}", link_k, by_product)
+    == "K!\nB!"
 
   own = each("<keydef keys='own' href='c.dita'/>", "<keydef keys='own' keyref='k'/>")
   map = "{key_c}<part keyscope='kettle'>{for_kettle}{own}</part>{use_a}{blender}"
-  expect texts(map, "<xref keyref='kettle.own'/>", by_product) == "{cut_warning}\nK!\n!"
+  expect shown_texts(map, "<xref keyref='kettle.own'/>", by_product) == "{cut_warning}\nK!\n!"
 }
 
 test "a title that's cut warns only if its definition is somewhere else" {
   own = "<keydef keys='own' {each("href='c.dita'", "keyref='k'")}/>"
   map = "{key_c}<part keyscope='kettle'>{own}</part>{use_a}"
   use = "<xref keyref='kettle.own'/>"
-  expect texts(map, use, by_product, ["blender.ditaval"]) == "B!"
-  expect texts(map.replace(use_a, "<part>{for_blender}{use_a}</part>"), use, by_product)
+  expect shown_texts(map, use, by_product, ["blender.ditaval"]) == "B!"
+  expect shown_texts(map.replace(use_a, "<part>{for_blender}{use_a}</part>"), use, by_product)
     == if own.contains("href") { "{cut_warning}\nB!" } else { "B!" }
 }
 
@@ -236,21 +226,21 @@ test "a link to the blender's own copy has its whole title, though its key is th
   kettle = "<part keyscope='kettle'>{for_kettle}<topicref keys='c' href='c.dita'/></part>"
   blender =
     "<part keyscope='blender'>{for_blender}<topicref keys='k' keyref='kettle.c'/>{use_a}</part>"
-  expect texts(kettle + blender, link_k, by_product) == "B!"
+  expect shown_texts(kettle + blender, link_k, by_product) == "B!"
 }
 
 test "a link warns if it loses all of another product's text, unless that definition is excluded" {
   mark = each("", " product='kettle'")
   key = "<keydef keys='k' href='c.pdf'{mark}><topicmeta><linktext product='kettle'>K</linktext></topicmeta></keydef>"
   map = "<part keyscope='kettle'>{key}</part><part>{for_blender}{use_a}</part>"
-  expect texts(map, "<xref keyref='kettle.k'/>", "")
+  expect shown_texts(map, "<xref keyref='kettle.k'/>", "")
     == if mark == "" { "{cut_warning}\n" } else { "" }
 }
 
 test "what only the other product's title can't borrow is no error" {
   c = titled("Care <ph product='kettle'>K<ph conref='gone.dita'/><ph keyref='kettle.k'/></ph>")
   map = "<part keyscope='kettle'>{key_c}</part><part>{for_blender}{use_a}</part>"
-  expect texts(map, "<xref keyref='kettle.k'/>", c) == "{cut_warning}\nCare "
+  expect shown_texts(map, "<xref keyref='kettle.k'/>", c) == "{cut_warning}\nCare "
 }
 
 test "an excluded topic or title gives no text, and warns" {
@@ -266,13 +256,13 @@ test "an excluded topic or title gives no text, and warns" {
 test "an excluded title or key's text gives way to the next title" {
   c = "<topic><title product='kettle'>K</title><title>B</title></topic>"
   key = "<keydef keys='k' href='c.dita'><topicmeta product='kettle'><navtitle>K</navtitle></topicmeta></keydef>"
-  expect texts(key + use_a, link_k, c, ["blender.ditaval"]) == "B"
+  expect shown_texts(key + use_a, link_k, c, ["blender.ditaval"]) == "B"
 }
 
 test "a link to another branch never shows the title of the topic that its own would keep" {
   c = "<dita>{titled("K", attributes: " product='kettle'")}{titled("Common", id: "d")}</dita>"
   blender = "<part>{for_blender}{use_a}</part>"
-  expect texts(key_c + blender, link_k, c) == "Common"
+  expect shown_texts(key_c + blender, link_k, c) == "Common"
   expect show(with_files("<part>{for_kettle}{key_c}</part>{blender}", link_k, c))
     == left_empty("a filter excludes c.dita:1 <topic id='c'>")
 }
@@ -284,7 +274,7 @@ test "an excluded definition gives no title, directly or on the way" {
 }
 
 test "a key in a title is held to its user's filter, and a common map passes" {
-  common = "<map>{text_key("name", "Acme")}</map>"
+  common = "<map>{linktext_key("name", "Acme")}</map>"
   start = "{key_c}<mapref href='l.dita' format='ditamap' product='kettle'/>"
     + "<part keyscope='blender'>{for_blender}{use_a}"
   expect show(with_files("{start}</part>", link_k, about_name, common))
@@ -316,7 +306,7 @@ test "a link to an element names the copy that's published too" {
 }
 
 test "a lost title warns even if only a key's text in the map shows it" {
-  map = "<keydef keys='k' href='gone.dita'/>{text_key("unused", "<p conref='l.dita#t/p'/>")}"
+  map = "<keydef keys='k' href='gone.dita'/>{linktext_key("unused", "<p conref='l.dita#t/p'/>")}"
   expect show(with_files(map, "", "", topic("<p id='p'>{link_k}</p>")))
     .starts_with("l.dita:1: warning: <xref keyref='k'>: this is left empty")
 }
