@@ -1,5 +1,5 @@
 // Generated manuals in which several products share a topic, and each has its own text for it.
-import ./manuals { linktext_key, show_document, topic }
+import /src/manuals { linktext_key, show_document, topic }
 
 // `full` has `name` in its text, and `alias` is defined by `warning`.
 type KeyName = name | full | warning | alias

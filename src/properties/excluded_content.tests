@@ -1,6 +1,6 @@
 // Generated manuals in which any element may be for the kettle or the blender alone.
-import ./manuals { ProductMark, show, show_document }
-import ./resolver { Outcome }
+import /src/manuals { ProductMark, show, show_document }
+import /src/resolver { Outcome }
 
 // An element's product goes in place of the @, and its content in place of the *. If there's other
 // markup around it, it's in brackets.

@@ -1,6 +1,6 @@
 // Compares what a link shows with a slow model that's written from the rules for titles.
-import ./manuals { linktext_key, show_document, topic }
-import ./resolver { Outcome }
+import /src/manuals { linktext_key, show_document, topic }
+import /src/resolver { Outcome }
 
 // The scope inner is inside a. Only a and b define the key name.
 table Scope | prefix: Str | product: Str {

@@ -1,5 +1,5 @@
 // Generated definitions whose keywords are of any kind, and are written out or borrowed.
-import ./manuals { show, topic }
+import /src/manuals { show, topic }
 
 type Kind = keyword | term | indexterm
 

@@ -1,6 +1,6 @@
 // Generated manuals in which keydefs name two products' maps, whether or not each has a keyscope.
-import ./manuals { for_blender, linktext_key, show, show_document, topic }
-import ./resolver { Outcome }
+import /src/manuals { for_blender, linktext_key, show, show_document, topic }
+import /src/resolver { Outcome }
 
 // How a product's chapter is included. The last two leave its definitions to the keydef.
 table Inclusion    | markup: Str                         | needs_keydef: Bool {

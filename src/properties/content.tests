@@ -1,5 +1,7 @@
 // Generated topics with no references, which have to come through the resolver as they went in.
-import ./manuals
+import /src/manuals
+import /src/uri
+import /src/xml
 
 table Tag    | text: Str {
   p          | "p"

@@ -1,5 +1,5 @@
 // Generated references to local DITA, under elements that pass down a format or a scope.
-import ./manuals { show, topic }
+import /src/manuals { show, topic }
 
 table Format | markup: Str {
   unstated   | ""

@@ -1,6 +1,6 @@
 // Generated manuals whose products' branches ask for scopes by dvrKeyscopePrefix or its suffix.
-import ./manuals { linktext_key, show, topic }
-import ./resolver { Outcome }
+import /src/manuals { linktext_key, show, topic }
+import /src/resolver { Outcome }
 
 // A product's branch. FILTER is its ditavalref, and BODY is its warning and its chapter. The
 // branch can use its own map, MAP, and an @ is where a keyscope may be written.

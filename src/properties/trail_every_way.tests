@@ -1,6 +1,6 @@
 // Generated graphs of reuse, whose edges take every way from one piece of content to another.
-import ./manuals { show, show_document, topic }
-import ./resolver { Outcome }
+import /src/manuals { show, show_document, topic }
+import /src/resolver { Outcome }
 
 // Each vertex is an element in a file of its own. The manual starts at the first.
 type Vertex = Int where 0 <= it < 4

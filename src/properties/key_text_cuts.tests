@@ -1,7 +1,7 @@
 // Generated manuals in which the blender uses a key of the kettle's, whose text or title is partly
 // for one product. The kettle's own use of that key shows all that its definition keeps.
-import ./manuals { SimpleMark, show_document, topic }
-import ./resolver { Outcome }
+import /src/manuals { SimpleMark, show_document, topic }
+import /src/resolver { Outcome }
 
 // A piece of the text. The product goes in place of the @, and what it needs is written beside it.
 table Phrase | markup: Str                 | in_lender: Str                            | in_map: Str {

@@ -1,7 +1,7 @@
 // Generated manuals whose maps include one another, each time for any product, and which define a
 // key many times outside the blender's branch. A `--filter` never meets an excluded definition, so
 // it shows which ones the blender may have.
-import ./manuals { SimpleMark, for_blender, for_kettle, show_document, topic }
+import /src/manuals { SimpleMark, for_blender, for_kettle, show_document, topic }
 
 // The product goes in place of the @. REF is a mapref or a keydef, and N is the entry's number.
 table Reference | markup: Str {

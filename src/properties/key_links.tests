@@ -1,7 +1,7 @@
 // Generated manuals in which a link's key is defined by keys, and any of those may publish the
 // topic. What's right is read from the output, where each copy is inside its own definition.
-import ./manuals { linktext_key, show_document, topic }
-import ./resolver { Outcome }
+import /src/manuals { linktext_key, show_document, topic }
+import /src/resolver { Outcome }
 
 // Only the products define the key name, and each may have a filter.
 table Scope | prefix: Str {

@@ -1,5 +1,5 @@
 // Borrowing an element has to be just like writing it out, whatever its surroundings make of it.
-import ./manuals { show, topic }
+import /src/manuals { show, topic }
 
 // The maps are 0.ditamap to 2.ditamap. The manual starts at the first.
 type MapNumber = Int where 0 <= it < 3
