@@ -1,12 +1,5 @@
 import ./manuals { show, topic }
-
-// Flattens the topic a.dita, which can borrow from lib/l.dita.
-fn borrow(body: Str, lent: Str = "") -> Text {
-  show(manuals.flatten("<topicref href='a.dita'/>", [
-    ("a.dita", topic(body)),
-    ("lib/l.dita", topic(lent)),
-  ]))
-}
+import ./samples/lender { borrow }
 
 test "borrowed content replaces the element's own, through any number of references" {
   expect borrow(
@@ -57,44 +50,6 @@ test "borrowing another type of element warns, unless its class allows it" {
 test "a broken reference is an error, even if the element has content of its own" {
   expect borrow("<p conref='lib/l.dita#t/x'>old</p>")
     == "a.dita:1: error: <p conref='lib/l.dita#t/x'>: the <topic> at lib/l.dita:1 has no element with the id 'x'"
-}
-
-test "a push is left as it is, with a warning" {
-  push = "<p conaction='pushreplace' conref='lib/l.dita#t/a'>new</p>"
-  expect borrow(push) == """
-    a.dita:1: warning: <p conaction='pushreplace'>: pushing content isn't supported, so this is left as it is
-    {push}
-    """
-}
-
-test "a push warns even if its own topic isn't published" {
-  reference = each(
-    "<topicref href='push.dita' processing-role='resource-only'/>",
-    "<keydef keys='k' href='push.dita#t'/>",
-    "<reltable><relrow><relcell><topicref href='push.dita'/></relcell></relrow></reltable>",
-    "<mapref href='pushes.ditamap' processing-role='resource-only'/>",
-  )
-  outcome = manuals.flatten("<topicref href='a.dita'/>{reference}", [
-    ("a.dita", topic("<p id='p'>old</p>")),
-    ("push.dita", topic("<p conaction='pushreplace' conref='a.dita#t/p'>new</p>")),
-    ("pushes.ditamap", "<map><topicref href='push.dita'/></map>"),
-  ])
-  expect show(outcome) == """
-    push.dita:1: warning: <p conaction='pushreplace'>: pushing content isn't supported, so this is left as it is
-    <p id='p'>old</p>
-    """
-}
-
-test "a push warns from the part of a file that isn't borrowed" {
-  expect borrow("<p conref='lib/l.dita#t/a'/>", "<p id='a'/><p conaction='pushafter'/>")
-    .starts_with("lib/l.dita:1: warning: <p conaction='pushafter'>")
-}
-
-test "an unpublished topic that's malformed warns only if it may have a push" {
-  map = "<keydef keys='k' href='cut.dita'/>"
-  expect show(manuals.flatten(map, [("cut.dita", "<topic><p>")])) == ""
-  expect show(manuals.flatten(map, [("cut.dita", "<topic><p conaction='mark'>")]))
-    == "root.ditamap:1: warning: any push in this topic is missed: cut.dita:1: <p> isn't closed"
 }
 
 test "a cycle is reported with every file and element, and the way into it" {

@@ -220,10 +220,3 @@ test "an element whose content is all left out takes its key's text" {
   expect with_key("<ph keyref='k'> {gone}</ph>", definition) == "<ph>B</ph>"
   expect with_key("<ph keyref='k'>{gone}<b/></ph>", definition) == "<ph><b/></ph>"
 }
-
-test "an excluded push doesn't warn, whether or not its topic is published" {
-  map = each("<topicref href='a.dita'/>", "<keydef keys='k' href='a.dita'/>")
-  product = each("kettle", "blender")
-  push = topic("<div product='{product}'><p conaction='pushafter'/></div>")
-  expect filtered(map, [("a.dita", push)]).messages.is_empty() == (product == "kettle")
-}

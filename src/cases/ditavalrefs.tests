@@ -2,7 +2,7 @@
 import server/scenarios
 import /src/main { check_case }
 import /src/manuals { blender_ditaval, kettle_ditaval, whole_topic }
-import ./products { with_product_files }
+import /src/samples/products { with_product_files }
 
 test "two branches share a map, each under its own filter" with scenarios {
   check_case(

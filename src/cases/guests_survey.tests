@@ -2,7 +2,7 @@
 import server/scenarios
 import /src/main { check_case }
 import /src/manuals { whole_topic }
-import ./products { with_product_files }
+import /src/samples/products { with_product_files }
 
 const kettle_mapref = "<mapref href='kettle.ditamap' keyscope='kettle' product='kettle'/>"
 

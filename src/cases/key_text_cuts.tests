@@ -2,7 +2,7 @@
 import server/scenarios
 import /src/main { check_case }
 import /src/manuals { whole_topic }
-import ./products { with_product_files }
+import /src/samples/products { with_product_files }
 
 test "a link that shows half of another product's title warns" with scenarios {
   kettle = "<topicgroup keyscope='kettle'><ditavalref href='kettle.ditaval'/><topicref keys='c' href='c.dita'"

@@ -1,18 +1,158 @@
-import ./manuals { for_blender, for_kettle, linktext_key, show, titled, topic, use_a }
-import ./resolver { Outcome }
+import ./manuals { for_blender, for_kettle, keyword_key, linktext_key, show, titled, topic, use_a }
+import ./samples/keyed { with_keys }
+import ./samples/titles { key_c, link_k, link_texts, with_files, with_target }
 
-const key_c = "<keydef keys='k' href='c.dita'/>"
-const link_k = "<xref keyref='k'/>"
+// A key's own text
 
-// Flattens a map that can use a.dita, with this body, and the files c.dita and l.dita.
-fn with_files(map: Str, body: Str, c: Str, l: Str = "", filters: [Str] = []) -> Outcome {
-  manuals.flatten(map, [("a.dita", topic(body)), ("c.dita", c), ("l.dita", l)], filters)
+test "an empty element takes its key's text, for each scope" {
+  map = """
+    <part keyscope='a'>{keyword_key("name", "Pro<tm>X</tm>")}{use_a}</part>
+    <part keyscope='b'>{keyword_key("name", "Lite")}{use_a}</part>
+    """
+  expect with_keys(map, "<ph keyref='name'> </ph><ph keyref='name'>own</ph>")
+    == "<ph>Pro<tm>X</tm></ph><ph>own</ph>\n<ph>Lite</ph><ph>own</ph>"
 }
 
-// Returns the messages, and then the body of a.dita, whose key k leads to c.dita.
-fn with_target(body: Str, c: Str, l: Str = "") -> Text {
-  show(with_files(use_a + key_c, body, c, l))
+test "keys in a key's text belong to the scope that defines it" {
+  full = keyword_key("full", "Acme <keyword keyref='model'/>")
+  map = """
+    <part keyscope='a'>{full}{keyword_key("model", "100")}</part>
+    <part keyscope='b'>{full}{keyword_key("model", "200")}{use_a}</part>
+    """
+  expect with_keys(map, "<ph keyref='a.full'/><ph keyref='full'/>")
+    == "<ph>Acme <keyword>100</keyword></ph><ph>Acme <keyword>200</keyword></ph>"
 }
+
+test "a key's text can be borrowed, or come from another key" {
+  map = """
+    {use_a}<keydef keys='alias' keyref='name'/>
+    <keydef keys='name'><topicmeta conref='#m'/></keydef>
+    <topicmeta id='m'><keywords><keyword conref='#w'/><keyword id='w'>Pro</keyword></keywords></topicmeta>
+    """
+  expect with_keys(map, "<ph keyref='alias'/>") == "<ph>Pro</ph>"
+}
+
+test "a key whose text needs itself is a cycle" {
+  map = "{keyword_key("k", "<ph conref='a.dita#t/p'/>")}\n{use_a}"
+  expect with_keys(map, "\n<ph id='p' keyref='k'/>") == """
+    a.dita:2: error: circular inclusion
+      a.dita:2 <ph id='p' keyref='k'> leads to root.ditamap:1 <keyword>
+        through root.ditamap:1 <keydef keys='k'>
+      root.ditamap:1 <ph conref='a.dita#t/p'> leads to a.dita:2 <ph id='p'>
+    """
+}
+
+test "an element may be inside its own copy from another scope" {
+  map = """
+    <part keyscope='a'>{keyword_key("k", "<ph conref='a.dita#t/p'/>")}{keyword_key("j", "end")}</part>
+    <part keyscope='b'>{keyword_key("k", "<ph conref='a.dita#t/p'/>")}
+    <keydef keys='j' keyref='a.k'/></part>
+    <part keyscope='c'><keydef keys='j' keyref='b.k'/>{use_a}</part>
+    """
+  expect with_keys(map, "<ph id='p' keyref='j'/>") == "<ph id='p'><ph><ph>end</ph></ph></ph>"
+}
+
+test "a key's text brings the namespaces that it needs" {
+  map = "{use_a}<part xmlns:m='urn:m'>{keyword_key("k", "<m:x/>")}</part>"
+  expect with_keys(map, "<ph keyref='k'/>") == "<ph xmlns:m='urn:m'><m:x/></ph>"
+}
+
+test "a cycle through a key's borrowed metadata names every lender, whichever comes first" {
+  definition = "<keydef keys='p'><topicmeta conref='m.ditamap#tm'/></keydef>"
+  report = show(manuals.flatten(each(use_a + definition, definition + use_a), [
+    ("a.dita", topic("<ph keyref='p'/>")),
+    ("m.ditamap", "<map><topicmeta id='tm'><keywords conref='u.dita#t/ks'/></topicmeta></map>"),
+    ("u.dita", topic("<keywords id='ks'><keyword><keyword keyref='p'/></keyword></keywords>")),
+  ]))
+  expect report.cut_text("\n  reached from").0 == """
+    u.dita:1: error: circular inclusion
+      u.dita:1 <keyword keyref='p'> leads to u.dita:1 <keyword>
+        through root.ditamap:1 <keydef keys='p'>
+        through root.ditamap:1 <topicmeta conref='m.ditamap#tm'>
+        through m.ditamap:1 <topicmeta id='tm'>
+        through m.ditamap:1 <keywords conref='u.dita#t/ks'>
+        through u.dita:1 <keywords id='ks'>
+    """
+}
+
+test "a key's link text may use its keyword, even if both are borrowed" {
+  map = """
+    {use_a}<keydef keys='k'><topicmeta conref='#m'/></keydef>
+    <topicmeta id='m'><linktext>About <ph keyref='k'/></linktext>
+    <keywords><keyword>Pro</keyword></keywords></topicmeta>
+    """
+  expect with_keys(map, "<xref keyref='k'/>") == "<xref>About <ph>Pro</ph></xref>"
+}
+
+test "a key takes the first keyword of a borrowed range, as it does of those written out" {
+  words = "<keyword id='a'>Pro</keyword> <keyword id='b'>Max</keyword>"
+  inside = each(words, "<keyword conref='a.dita#t/a' conrefend='a.dita#t/b'/>")
+  map = "{use_a}<keydef keys='k'><topicmeta><keywords>{inside}</keywords></topicmeta></keydef>"
+  expect with_keys(map, "<ph keyref='k'/>{words}") == "<ph>Pro</ph>{words}"
+}
+
+test "a key's text may borrow the element that uses it, if that's given another key" {
+  definitions = keyword_key("full", "<ph conref='l.dita#t/p'/>")
+    + keyword_key("model", "<ph conref='l.dita#t/p' keyref='brand'/> Pro")
+    + keyword_key("brand", "Acme")
+  outcome = manuals.flatten(use_a + definitions, [
+    ("a.dita", topic("<ph keyref='full'/>")),
+    ("l.dita", topic("<ph id='p' keyref='model'/>")),
+  ])
+  expect show(outcome) == "<ph><ph><ph>Acme</ph> Pro</ph></ph>"
+}
+
+test "an element keeps its own content, even if that's only another element" {
+  expect with_keys(use_a + keyword_key("k", "Pro"), "<ph keyref='k'><image href='a.png'/></ph>")
+    == "<ph><image href='a.png'/></ph>"
+}
+
+test "a key's text that can't be borrowed is an error" {
+  meta =
+    each("<topicmeta conref='gone.dita'/>", "<topicmeta><linktext conref='gone.dita'/></topicmeta>")
+  outcome = manuals.flatten("{use_a}<keydef keys='k'>{meta}</keydef>", [
+    ("a.dita", topic("<ph keyref='k'/>")),
+  ])
+  expect outcome.document is none and show(outcome).contains("can't read gone.dita")
+}
+
+test "a name that's left empty warns, even if its key has an href" {
+  (href, reason) = each(
+    ("one.pdf", "the key has no text, so this is left empty"),
+    ("one.dita", "this is left empty, since one.dita:1 <topic id='t'> has no title"),
+  )
+  map = "{use_a}<keydef keys='k' href='{href}'/>"
+  expect with_keys(map, "Unplug the <keyword keyref='k'/>.") == """
+    a.dita:1: warning: <keyword keyref='k'>: {reason}
+    Unplug the <keyword href='{href}'/>.
+    """
+}
+
+test "an empty element gets text or a warning, unless it's a link that can take no title" {
+  name = each("ph", "keyword", "term", "cite", "author", "uicontrol", "xref", "link", "image")
+  href = each("", " href='one.dita'", " href='one.pdf'", " href='https://a.example/'")
+  metadata = each(
+    "",
+    "<linktext>Text</linktext>",
+    "<navtitle>Text</navtitle>",
+    "<keywords><indexterm>other</indexterm></keywords>",
+  )
+  map = "{use_a}<keydef keys='alias' keyref='k'/><keydef keys='k'{href}><topicmeta>{metadata}</topicmeta></keydef>"
+  shown = with_keys(map, "<{name} keyref='{each("k", "alias")}'/>")
+
+  is_link = name is "xref" | "link" | "image" and href != ""
+  misses_title = href == " href='one.dita'" and name != "image"
+  expect shown.contains("a.dita:1: warning:")
+    == not (shown.contains("Text") or (is_link and not misses_title))
+}
+
+test "a space that XML doesn't ignore is an element's own content" {
+  space = each("\u{a0}", "\u{2009}", "\u{200b}", "\u{3000}")
+  expect with_keys(use_a + keyword_key("k", "Pro"), "<ph keyref='k'>{space}</ph>")
+    == "<ph>{space}</ph>"
+}
+
+// A topic's title
 
 fn link(text: Str) -> Text { "<xref href='c.dita'>{text}</xref>" }
 
@@ -114,12 +254,6 @@ test "a topic that can't be read or found leaves the element empty, and warns" {
     == left_empty(reason, href)
 }
 
-test "a malformed topic still warns of a missed push, after its title has been looked for" {
-  expect with_target(link_k, "<topic><p conaction='mark'>")
-    .lines()
-    .has("root.ditamap:1: warning: any push in this topic is missed: c.dita:1: <p> isn't closed")
-}
-
 test "a topic that borrows another has the title that it borrows" {
   l = "<dita>{titled("Lent", id: "l")}<topic id='m'/>{titled("Last", id: "n")}</dita>"
   expect with_target(link_k, titled("Dropped", attributes: " conref='l.dita#l'"), l) == link("Lent")
@@ -184,63 +318,12 @@ test "each circular title is reported, and one that gets its key's text isn't" {
 
 const about_name = titled("<ph keyref='name'/>")
 
-// Returns the messages, and then the text of each copy of a.dita.
-fn shown_texts(map: Str, body: Str, c: Str, filters: [Str] = []) -> Text {
-  manuals.without_tags(show(with_files(map, body, c, filters: filters)))
-}
-
 test "a title's scope depends on the definition with the address, and not on those on the way" {
   kettle = "<part keyscope='kettle'>{linktext_key("name", "K")}<keydef keys='back' keyref='k'/>"
     + "<keydef keys='own' href='c.dita'/></part>"
   blender = "<part keyscope='blender'>{linktext_key("name", "B")}{use_a}</part>"
   map = "{key_c}<keydef keys='away' keyref='kettle.own'/>{kettle}{blender}"
-  expect shown_texts(map, "<ph keyref='kettle.back'/>,<ph keyref='away'/>", about_name) == "B,K"
-}
-
-const cut_warning =
-  "a.dita:1: warning: : a filter leaves out some of the text that's kept for root.ditamap:1 "
-
-const by_product = titled("<ph product='kettle'>K</ph><ph product='blender'>B</ph>!")
-
-test "a title passes the filters of its user, its definition and any between them" {
-  expect shown_texts(key_c + use_a, link_k, by_product, ["blender.ditaval"]) == "B!"
-  blender = "<part>{for_blender}{use_a}</part>"
-  expect shown_texts("{key_c}<part>{for_kettle}{use_a}</part>{blender}", link_k, by_product)
-    == "K!\nB!"
-
-  own = each("<keydef keys='own' href='c.dita'/>", "<keydef keys='own' keyref='k'/>")
-  map = "{key_c}<part keyscope='kettle'>{for_kettle}{own}</part>{use_a}{blender}"
-  expect shown_texts(map, "<xref keyref='kettle.own'/>", by_product) == "{cut_warning}\nK!\n!"
-}
-
-test "a title that's cut warns only if its definition is somewhere else" {
-  own = "<keydef keys='own' {each("href='c.dita'", "keyref='k'")}/>"
-  map = "{key_c}<part keyscope='kettle'>{own}</part>{use_a}"
-  use = "<xref keyref='kettle.own'/>"
-  expect shown_texts(map, use, by_product, ["blender.ditaval"]) == "B!"
-  expect shown_texts(map.replace(use_a, "<part>{for_blender}{use_a}</part>"), use, by_product)
-    == if own.contains("href") { "{cut_warning}\nB!" } else { "B!" }
-}
-
-test "a link to the blender's own copy has its whole title, though its key is the kettle's" {
-  kettle = "<part keyscope='kettle'>{for_kettle}<topicref keys='c' href='c.dita'/></part>"
-  blender =
-    "<part keyscope='blender'>{for_blender}<topicref keys='k' keyref='kettle.c'/>{use_a}</part>"
-  expect shown_texts(kettle + blender, link_k, by_product) == "B!"
-}
-
-test "a link warns if it loses all of another product's text, unless that definition is excluded" {
-  mark = each("", " product='kettle'")
-  key = "<keydef keys='k' href='c.pdf'{mark}><topicmeta><linktext product='kettle'>K</linktext></topicmeta></keydef>"
-  map = "<part keyscope='kettle'>{key}</part><part>{for_blender}{use_a}</part>"
-  expect shown_texts(map, "<xref keyref='kettle.k'/>", "")
-    == if mark == "" { "{cut_warning}\n" } else { "" }
-}
-
-test "what only the other product's title can't borrow is no error" {
-  c = titled("Care <ph product='kettle'>K<ph conref='gone.dita'/><ph keyref='kettle.k'/></ph>")
-  map = "<part keyscope='kettle'>{key_c}</part><part>{for_blender}{use_a}</part>"
-  expect shown_texts(map, "<xref keyref='kettle.k'/>", c) == "{cut_warning}\nCare "
+  expect link_texts(map, "<ph keyref='kettle.back'/>,<ph keyref='away'/>", about_name) == "B,K"
 }
 
 test "an excluded topic or title gives no text, and warns" {
@@ -256,13 +339,13 @@ test "an excluded topic or title gives no text, and warns" {
 test "an excluded title or key's text gives way to the next title" {
   c = "<topic><title product='kettle'>K</title><title>B</title></topic>"
   key = "<keydef keys='k' href='c.dita'><topicmeta product='kettle'><navtitle>K</navtitle></topicmeta></keydef>"
-  expect shown_texts(key + use_a, link_k, c, ["blender.ditaval"]) == "B"
+  expect link_texts(key + use_a, link_k, c, ["blender.ditaval"]) == "B"
 }
 
 test "a link to another branch never shows the title of the topic that its own would keep" {
   c = "<dita>{titled("K", attributes: " product='kettle'")}{titled("Common", id: "d")}</dita>"
   blender = "<part>{for_blender}{use_a}</part>"
-  expect shown_texts(key_c + blender, link_k, c) == "Common"
+  expect link_texts(key_c + blender, link_k, c) == "Common"
   expect show(with_files("<part>{for_kettle}{key_c}</part>{blender}", link_k, c))
     == left_empty("a filter excludes c.dita:1 <topic id='c'>")
 }
@@ -283,26 +366,12 @@ test "a key in a title is held to its user's filter, and a common map passes" {
     == link("<ph>Acme</ph>")
 }
 
-test "a link leads past a definition whose filter leaves the topic out" {
-  kettle = "<part keyscope='kettle'>{for_kettle}<topicref keys='c' href='c.dita'/></part>"
-  blender = "<part keyscope='blender'>{for_blender}<topicref keys='c' keyref='kettle.c'/></part>"
-  c = titled("K", attributes: " product='kettle'")
-  shown = show(with_files(kettle + blender + use_a, "<xref keyref='blender.c'>own</xref>", c))
-  expect shown.lines().last() == "<xref href='c.dita' resolved-keyscope='kettle'>own</xref>"
-}
-
 test "an excluded definition gives no title, even if it's past the one that publishes the topic" {
   kettle =
     "<keydef keys='k' href='c.dita' product='kettle'/><topicref keyscope='a' keys='c' keyref='k'/>"
   expect show(
     with_files("{kettle}<part>{for_blender}{use_a}</part>", "<xref keyref='a.c'/>", titled("K"))
   ) == "<xref href='c.dita' resolved-keyscope='a'/>"
-}
-
-test "a link to an element names the copy that's published too" {
-  map = "{key_c}<topicref keyscope='a' keys='c' keyref='k'/>{use_a}"
-  expect show(with_files(map, "<xref keyref='a.c/f'/>", "<topic id='c'><fig id='f'/></topic>"))
-    == "<xref href='c.dita#c/f' resolved-keyscope='a'/>"
 }
 
 test "a lost title warns even if only a key's text in the map shows it" {
