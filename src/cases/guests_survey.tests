@@ -45,3 +45,28 @@ test "an excluded keydef defines nothing, and an excluded map may be missing" wi
       + "{whole_topic("t", "<note>UNPLUG FIRST</note>")}</topicref></map></mapref></map>",
   )
 }
+
+test "an excluded map with chapters is another product's, even with no keyscope" with scenarios {
+  root = "<map><keydef keys='km' href='kettle.ditamap'/>"
+    + "<mapref href='kettle.ditamap' product='kettle'/>"
+    + "<mapref href='blender.ditamap' keyscope='blender' product='blender'/></map>"
+  check_case(
+    "--filter blender.ditaval root.ditamap",
+    with_product_files([("root.ditamap", root)]),
+    exit_code: 1,
+    error_has: "would get",
+  )
+}
+
+test "an excluded keydef may say which map an excluded reference includes" with scenarios {
+  root = "<map><keydef keys='km' href='kettle.ditamap'/>"
+    + "<topicgroup keyscope='kettle' product='kettle'>"
+    + "<keydef keys='own' href='kettle.ditamap'/><mapref keyref='own'/></topicgroup>"
+    + "<mapref href='blender.ditamap' keyscope='blender' product='blender'/></map>"
+  check_case(
+    "--filter blender.ditaval root.ditamap",
+    with_product_files([("root.ditamap", root)]),
+    exit_code: 1,
+    error_has: "would get",
+  )
+}

@@ -211,3 +211,31 @@ test "a resource-only reference may not bring the other product's map" with scen
     error_has: "excludes",
   )
 }
+
+test "an empty link through an excluded definition gets only its address, and no message"
+    with scenarios {
+  check_case(
+    "root.ditamap",
+    [
+      ("blender.ditaval", blender_ditaval),
+      (
+        "root.ditamap",
+        "<map><topicgroup keyscope='kettle' product='kettle'>"
+          + "<topicref keys='d' href='d.dita'/></topicgroup><topicgroup keyscope='blender'>"
+          + "<ditavalref href='blender.ditaval'/><topicref href='t.dita'/></topicgroup></map>",
+      ),
+      ("d.dita", "<topic id='d'><title>Descaling</title><body><p>Boil.</p></body></topic>"),
+      (
+        "t.dita",
+        "<topic id='t'><title>T</title><body><p><xref keyref='kettle.d'/></p></body></topic>",
+      ),
+    ],
+    output: "<map><topicgroup keyscope='kettle' product='kettle'>"
+      + "<topicref keys='d' href='d.dita' resolved-keyscope='kettle'><topic id='d'>"
+      + "<title>Descaling</title><body><p>Boil.</p></body></topic></topicref></topicgroup>"
+      + "<topicgroup keyscope='blender'><ditavalref href='blender.ditaval'/>"
+      + "<topicref href='t.dita' resolved-keyscope='blender'><topic id='t'><title>T</title>"
+      + "<body><p><xref href='d.dita' resolved-keyscope='kettle'/></p></body></topic>"
+      + "</topicref></topicgroup></map>",
+  )
+}
