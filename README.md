@@ -219,3 +219,20 @@ The known limits above are all in the parts that aren't proved.
 - None of this is proved. It's only tested that a link names the copy that its key publishes, that a key's
   text is found and comes before a title, and that a title comes from the right topic and scope. So is the
   warning when a filter cuts another product's title.
+
+## Working on the code
+Start at the top of `src/resolver.stet`, which says what each file does. NOTES.md has the rules that a change
+has to keep. These commands check the proofs and run the tests:
+
+    stet prove --thorough
+    stet test --thorough --scripts
+
+Each file of tests is named for the code that it tries.
+
+| Where | What's there |
+|-|-|
+| `src/NAME.tests` | Examples for `src/NAME.stet`. Those in `main.tests` try the command line and `example/`. |
+| `src/cases/` | The owner's cases, which run through the whole command. |
+| `src/properties/` | Tests on generated manuals, and the slow models that they're compared with. |
+| `src/manuals.tests`, `src/samples/` | The helpers and the small manuals that tests share. |
+| `test/` | Scripts that run the built program, on real files and on very large manuals. |
