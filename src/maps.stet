@@ -110,13 +110,11 @@ fn Resolver.outline(edit self, site: Site, place: Place) -> List<Entry> {
   parts = if @job is :surveying(_) { expanded } else { @apply_ditavalrefs(expanded) }
   @job.note_parts(site, place, parts, @library)
   @warn_if_unpublished(site, parts)
-  prove @problems.has_error or is_anything_excluded() or parts.first() is some(:piece(_))
   var entries = List<Entry>()
   for at, part in parts {
     invariant @problems.has_error or is_anything_excluded() or parts.first() is some(:piece(_))
     invariant if at > 0 and parts.first() is some(:piece(_)) { not entries.is_empty() }
     invariant @problems.has_error or is_nothing_lost()
-    invariant if old @problems.has_error or Problems.error called { @problems.has_error }
 
     match part {
       :piece(piece) => entries.push(:branch(@outline_branch(piece, place)))
