@@ -23,8 +23,7 @@ README.md lists the known exceptions, under Known limits.
    keys.
 8. A branch's filter never applies to another branch's copy of the same topic or map, apart from the
    text of a key that the first branch defines.
-9. A filter that excludes nothing changes nothing, apart from the refusals in the two
-   lists on filtering below.
+9. A filter that excludes nothing changes nothing, apart from the refusals in the rules on filtering below.
 10. An element shows the title of the topic that it leads to, and never another topic's. A link to another
     product's chapter never shows half of its title in silence.
 11. A link by a key whose definition publishes a chapter leads to that copy.
@@ -41,27 +40,6 @@ Keys
   text from keys that only the products define.
 - An undefined `keyref` warns, and the element keeps its own `href` and text. An undefined `conkeyref`
   with no `conref` to fall back on is an error.
-- A `keydef` whose `href` is a map brings in that map's keys, and nothing else. A manual is refused if
-  that would give one product's keys to another. So it's an error for a chapter to use one of them,
-  by a plain or a qualified name, if the chapter is outside every scope that the manual includes that
-  map in, and
-  - the manual includes that map, or a branch of it, and a different definition of the chapter's own
-    would otherwise win, or
-  - the key beats a definition of the chapter's own that's reached through a key, or
-  - the chapter's scope and the map's are both inside the `keydef`'s.
-- What another `keydef` brings is a chapter's own only if that map is included around the chapter, or
-  isn't included at all and is named from another map or scope, as in a product's own map.
-- A chapter in the root scope with no definition of its own may use a product's key. A map that's
-  included with no `keyscope` serves all of the scope that it's in.
-- For that refusal alone, an excluded reference still includes its map, even from inside an excluded map,
-  and an excluded `keydef` may say which map a reference includes. That never lifts a refusal. An excluded
-  map that can't be read includes nothing, and gives no message.
-- An excluded map with no `keyscope` stays common to its scope if it has only keys, as it is unfiltered. One
-  with chapters is another product's, so its `keydef` is refused if it would displace a chapter's own
-  definition.
-- For that refusal, two paths name one map if, with links followed, both their files and their folders
-  are the same.
-- The refusal also says to give the other product a `keyscope`, if moving the `keydef` isn't enough.
 - A reference to a branch of a map gets only the keys, scopes and `ditavalref`s in that branch.
 - An empty element takes its key's first keyword, term, linktext or navtitle, in that order. Links
   and images prefer the linktext. If the key has no text, and no title applies, it stays empty. That
@@ -75,6 +53,29 @@ Keys
 - A `keyref` with an element's id, whose key is peer or external, trusts the id that the key's `href`
   gives for a DITA topic, and reads no file. Otherwise it takes the id from the file, and if it can't,
   it links to the `href` as it is, and warns. A `conkeyref` needs the file, and so does a local key.
+
+A keydef that names a map
+- A `keydef` whose `href` is a map brings in that map's keys, and nothing else. A manual is refused if
+  that would give one product's keys to another. So it's an error for a chapter to use one of them,
+  by a plain or a qualified name, if the chapter is outside every scope that the manual includes that
+  map in, and
+  - the manual includes that map, or a branch of it, and a different definition of the chapter's own
+    would otherwise win, or
+  - the key beats a definition of the chapter's own that's reached through a key, or
+  - the chapter's scope and the map's are both inside the `keydef`'s.
+- What another `keydef` brings is a chapter's own only if that map is included around the chapter, or
+  isn't included at all and is named from another map or scope, as in a product's own map.
+- A chapter in the root scope with no definition of its own may use a product's key. A map that's
+  included with no `keyscope` serves all of the scope that it's in.
+- For this refusal, two paths name one map if, with links followed, both their files and their folders
+  are the same.
+- For this refusal alone, an excluded reference still includes its map, even from inside an excluded map,
+  and an excluded `keydef` may say which map a reference includes. That never lifts a refusal. An excluded
+  map that can't be read includes nothing, and gives no message.
+- An excluded map with no `keyscope` stays common to its scope if it has only keys, as it is unfiltered. One
+  with chapters is another product's, so its `keydef` is refused if it would displace a chapter's own
+  definition.
+- The refusal also says to give the other product a `keyscope`, if moving the `keydef` isn't enough.
 
 Titles
 - An empty element whose key gives no text, and leads to a local DITA topic, takes the content of that

@@ -96,20 +96,20 @@ NOTES.md has the finer rules, for filters and for everything else.
 ## Known limits
 These are faults and surprises that haven't been mended. None gives a message, unless it says so.
 
-The first ones are exceptions to the rules that must always hold, which NOTES.md lists.
-- **A link may show another topic's title.** In a filtered branch, a link to a chapter in another scope takes
-  the title of the file's first topic that its own filter keeps, which may not be the chapter's first. It
-  only warns of cut text, and if the chapter is in the root scope, it doesn't warn at all.
-- **A link may miss the copy that's published.** It may name an empty copy, if that topic only borrows an
-  excluded one. The empty copy's own reference does warn.
-- **Content may go missing silently.**
+The first ones are exceptions to the rules that must always hold. Each gives its rule's number in NOTES.md.
+- **A link may show another topic's title, against rule 10.** In a filtered branch, a link to an unfiltered
+  chapter takes the title of the file's first topic that the branch keeps, which may not be the chapter's
+  first. It only warns of cut text, and if the chapter is in the root scope, it doesn't warn at all.
+- **A link may miss the copy that's published, against rule 11.** It may name an empty copy, if that topic only
+  borrows an excluded one. The empty copy's own reference does warn.
+- **Content may go missing silently, against rule 4.**
   - A term stays empty if its key passes through a filtered branch to a definition that the branch excludes.
   - A push is missed if its topic is unpublished and in UTF-16.
   - A resource-only map of keys defines nothing if it inherits `scope="external"`. A `conkeyref` then takes its
-    fallback, which may be another product's warning.
+    fallback, which may be another product's warning, against rule 2 as well.
   - A chapter drops out inside a `topicref` with `scope="peer"`. A `topicref` or an `image` loses its own
     `href` if its key has only text.
-- **Your text may not come out as you wrote it.**
+- **Your text may not come out as you wrote it, against rule 5.**
   - A borrower that binds a namespace prefix differently from its lender changes the borrowed elements'
     namespace.
   - A link to `#./id` inside a title leads into the topic that shows the title, and not the title's own.
@@ -117,8 +117,8 @@ The first ones are exceptions to the rules that must always hold, which NOTES.md
     and breaks a name with a bare `%` in a folder such as `my docs`. A topic with such a name is refused.
   - A `navtitle` attribute isn't a key's text, even with `locktitle="yes"`, so the topic's title replaces it.
   - A processing instruction is dropped from an otherwise empty element that takes a key's text.
-- **A common map may be refused.** If it's symbolically linked into each product's folder, it counts as a
-  different map in each, so using its keys in a filtered branch can be an error.
+- **A common map may be refused, against rule 7.** If it's symbolically linked into each product's folder, it
+  counts as a different map in each, so using its keys in a filtered branch can be an error.
 
 The rest can still surprise a writer.
 - A `keydef` of a map, or a resource-only `mapref`, publishes that map's chapters if the map or their
